@@ -49,11 +49,23 @@ pub fn Description.excerpt(self, first: Size, last: Size) -> Str {
   @text[@pieces[first].start..@pieces[last].end]
 }
 
+pub fn Description.number_at(self, at: Size) -> Number {
+  :number(number) = @pieces[at].kind else panic("only a number is chosen as a measure")
+  number
+}
+
 // Whether a piece carries on a code such as A2 or PA66, with no space or separator before it.
 pub fn Description.continues_code(self, at: Size) -> Bool {
   previous = @pieces.get(at - 1) else return false
   piece = @pieces.get(at) else return false
   previous.end == piece.start and previous.kind is not :separator and piece.kind is not :separator
+}
+
+// The last piece of the word or code that this piece is in.
+pub fn Description.code_end(self, from: Size) -> Size {
+  var last = from
+  while @continues_code(last + 1) { last += 1 }
+  last
 }
 
 // The same for all descriptions that differ only in their numbers.

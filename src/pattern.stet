@@ -1,0 +1,251 @@
+// Patterns: how each finds a field in a description, and how it's put into words.
+import ./choice { Choice, Measure, Span, Value }
+import ./exact { Mark }
+import ./pieces { Description }
+import ./units { Unit }
+
+// `edge` is the start or the end of the description, and `number` is any number.
+pub type Neighbor = edge | number | text(Text)
+
+// How to read a number that has no unit. In "2x30cm", the 2 may share the unit that follows.
+pub type BareUnit = refused | fixed(Unit) | next_written
+
+pub type Target =
+  | number(BareUnit)
+  | number_in(Unit)
+  // One of the pattern's `materials`.
+  | known_material
+  // A word, or a code such as A2.
+  | word
+  // All that's between the rule's neighbors.
+  | stretch
+
+// Which match to take. The counts begin at 0.
+pub type Occurrence = only | from_start(Size) | from_end(Size)
+
+// Both lists of neighbors begin with the nearest.
+pub data Rule {
+  target: Target,
+  before: List<Neighbor> = [],
+  after: List<Neighbor> = [],
+  occurrence: Occurrence = :only,
+}
+
+// What a pattern's rules take for granted about their product group.
+pub data Conventions {
+  // The marks that separate thousands in a number such as 1,250.
+  thousands_marks: List<Mark> = [],
+  // The keys of each material's pieces, with the longest material first.
+  materials: List<List<Text>> = [],
+}
+
+// The first rule that finds something decides. A pattern with no rules never finds anything.
+pub data Pattern { rules: List<Rule>, conventions: Frozen<Conventions> }
+
+pub fn Pattern.choose(self, description: Description) -> Choice {
+  for rule in @rules {
+    choice = rule.choose(description, @conventions.value)
+    if choice is not :nothing { return choice }
+  }
+
+  :nothing
+}
+
+pub fn Pattern.value(self, description: Description) -> Value {
+  @choose(description).value(description)
+}
+
+pub fn Rule.choose(self, description: Description, conventions: Conventions) -> Choice {
+  spans = @matches(description, conventions)
+  index = match @occurrence {
+    :only => if spans.size == 1 { 0 } else { return :nothing }
+    :from_start(count) => count
+    :from_end(count) => spans.size - 1 - count
+  }
+
+  span = spans.get(index) else return :nothing
+  match @target {
+    :number(bare_unit) => measure_at(description, span.first, bare_unit, conventions)
+    :number_in(_) => measure_at(description, span.first, :refused, conventions)
+    :known_material | :word | :stretch => :words(span)
+  }
+}
+
+// Returns each place where the target has the rule's neighbors. They don't overlap.
+pub fn Rule.matches(self, description: Description, conventions: Conventions) -> List<Span> {
+  var spans = List<Span>(), first = 0
+  while first < description.pieces.size {
+    if has_neighbors(description, first, -1, @before)
+        and @target_end(description, first, conventions) is some(last)
+        and has_neighbors(description, last, 1, @after) {
+      spans.push(Span { first, last })
+      first = last
+    }
+
+    first += 1
+  }
+
+  spans
+}
+
+// Returns the target's last piece, if the target begins at `first`.
+fn Rule.target_end(self, description: Description, first: Size, conventions: Conventions) -> Size? {
+  piece = description.pieces[first]
+  if piece.kind is :separator { return none }
+  match @target {
+    :number(_) => if piece.is_numeric() { first } else { none }
+    :number_in(unit) => if piece.kind is :number(number) and number.unit == unit {
+      first
+    } else {
+      none
+    }
+    :known_material => material_end(description, first, conventions.materials)
+    :word => if description.continues_code(first) { none } else { description.code_end(first) }
+    :stretch => {
+      for last in first..description.pieces.size {
+        if has_neighbors(description, last, 1, @after) { return last }
+      }
+
+      none
+    }
+  }
+}
+
+// Returns the last piece of the first of `materials` that begins here and isn't part of a code.
+pub fn material_end(description: Description, first: Size, materials: [List<Text>]) -> Size? {
+  if description.continues_code(first) { return none }
+  rest = description.pieces[first..]
+  found = try materials.first_where(keys => {
+    keys.size <= rest.size
+      and (every i in 0..keys.size { rest[i].key == keys[i] })
+      and not description.continues_code(first + keys.size)
+  })
+
+  first + found.size - 1
+}
+
+// `step` is -1 to look to the left of the piece at `from`, and 1 to look to its right.
+fn has_neighbors(description: Description, from: Size, step: Int, neighbors: [Neighbor]) -> Bool {
+  for distance, neighbor in neighbors {
+    at = from + step * (distance + 1)
+    is_inside = 0 <= at < description.pieces.size
+    is_match = match neighbor {
+      :edge => not is_inside
+      :number => is_inside and description.pieces[at].is_numeric()
+      :text(key) => is_inside and description.pieces[at].key == key
+    }
+
+    if not is_match { return false }
+  }
+
+  true
+}
+
+pub fn measure_at(
+  description: Description,
+  at: Size,
+  bare_unit: BareUnit,
+  conventions: Conventions,
+) -> Choice {
+  :number(number) = description.pieces[at].kind else return :nothing
+  unit = number.unit else match bare_unit {
+    :refused => return :nothing
+    :fixed(unit) => unit
+    :next_written => next_written_unit(description, at) else return :nothing
+  }
+
+  is_in_thousands = number.doubtful_mark is some(mark) and conventions.thousands_marks.has(mark)
+  :measure(Measure { at, unit, is_in_thousands })
+}
+
+pub fn next_written_unit(description: Description, at: Size) -> Unit? {
+  for piece in description.pieces[at..] {
+    if piece.kind is :number(number) and number.unit is some(unit) { return unit }
+  }
+
+  none
+}
+
+// Describes the whole pattern.
+pub fn Pattern.text(self) -> Text {
+  if @rules.is_empty() { return "never given" }
+  rules = @rules.map(rule => rule.text()).join("; or else ")
+  "{rules}{@conventions.value.text()}"
+}
+
+// Describes just the rule that decides this description.
+pub fn Pattern.reason(self, description: Description) -> Text {
+  for rule in @rules {
+    choice = rule.choose(description, @conventions.value)
+    if choice is :measure(measure) and measure.is_in_thousands {
+      return "{rule.text()}{@conventions.value.text()}"
+    }
+
+    if choice is not :nothing { return rule.text() }
+  }
+
+  @text()
+}
+
+fn Conventions.text(self) -> Text {
+  @thousands_marks.map(mark => ", with 1{Char(mark)}000 as a thousand").join("")
+}
+
+pub fn Rule.text(self) -> Text {
+  which = match @occurrence {
+    :only => ""
+    :from_start(0) => "first "
+    :from_end(0) => "last "
+    :from_start(count) => "{ordinal(count + 1)} "
+    :from_end(count) => "{ordinal(count + 1)}-last "
+  }
+
+  what = match @target {
+    :number(_) => "number"
+    :number_in(unit) => "number written in {unit.symbol}"
+    :known_material => "known material"
+    :word => "word"
+    :stretch => "text"
+  }
+
+  places = [
+    place_text("after", @before.reversed(), "the start"),
+    place_text("before", @after, "the end"),
+  ]
+    .filter_map(place => place)
+    .join(" and")
+  unit = match @target {
+    :number(:refused) => ", if it has a unit"
+    :number(:fixed(bare_unit)) => ", in {bare_unit.symbol} by default"
+    :number(:next_written) => ", in the next written unit"
+    :number_in(_) | :known_material | :word | :stretch => ""
+  }
+
+  "the {which}{what}{places}{unit}"
+}
+
+// Gives a phrase such as ` after [# x]`, in which # is any number.
+fn place_text(side: Str, neighbors: [Neighbor], edge: Str) -> Text? {
+  if neighbors.is_empty() { return none }
+  if neighbors is [:edge] { return " at {edge}" }
+  words = neighbors
+    .filter_map(neighbor => match neighbor {
+      :edge => none
+      :number => "#"
+      :text(key) => copy key
+    })
+    .join(" ")
+  if neighbors.has(:edge) { " {side} [{words}] at {edge}" } else { " {side} [{words}]" }
+}
+
+fn ordinal(n: Int) -> Text {
+  suffix = match n % 10 {
+    _ if n % 100 is 11..=13 => "th"
+    1 => "st"
+    2 => "nd"
+    3 => "rd"
+    else => "th"
+  }
+
+  "{n}{suffix}"
+}
