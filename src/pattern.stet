@@ -19,6 +19,8 @@ pub type Target =
   | word
   // All that's between the rule's neighbors.
   | stretch
+  // This many pieces, for a material that none of the others can pick out.
+  | pieces(Size)
 
 // Which match to take. The counts begin at 0.
 pub type Occurrence = only | from_start(Size) | from_end(Size)
@@ -67,11 +69,11 @@ pub fn Rule.choose(self, description: Description, conventions: Conventions) -> 
   match @target {
     :number(bare_unit) => measure_at(description, span.first, bare_unit, conventions)
     :number_in(_) => measure_at(description, span.first, :refused, conventions)
-    :known_material | :word | :stretch => :words(span)
+    :known_material | :word | :stretch | :pieces(_) => :words(span)
   }
 }
 
-// Returns each place where the target has the rule's neighbors. They don't overlap.
+// Returns each place where the target has the rule's neighbors.
 pub fn Rule.matches(self, description: Description, conventions: Conventions) -> List<Span> {
   var spans = List<Span>(), first = 0
   while first < description.pieces.size {
@@ -79,7 +81,9 @@ pub fn Rule.matches(self, description: Description, conventions: Conventions) ->
         and @target_end(description, first, conventions) is some(last)
         and has_neighbors(description, last, 1, @after) {
       spans.push(Span { first, last })
-      first = last
+
+      // The steel in "stainless steel" isn't a second material.
+      if @target is :known_material { first = last }
     }
 
     first += 1
@@ -101,6 +105,11 @@ fn Rule.target_end(self, description: Description, first: Size, conventions: Con
     }
     :known_material => material_end(description, first, conventions.materials)
     :word => if description.continues_code(first) { none } else { description.code_end(first) }
+    :pieces(count) => if first + count <= description.pieces.size {
+      first + count - 1
+    } else {
+      none
+    }
     :stretch => {
       for last in first..description.pieces.size {
         if has_neighbors(description, last, 1, @after) { return last }
@@ -206,6 +215,7 @@ pub fn Rule.text(self) -> Text {
     :known_material => "known material"
     :word => "word"
     :stretch => "text"
+    :pieces(count) => "run of {count.with_noun("piece", "pieces")}"
   }
 
   places = [
@@ -218,7 +228,7 @@ pub fn Rule.text(self) -> Text {
     :number(:refused) => ", if it has a unit"
     :number(:fixed(bare_unit)) => ", in {bare_unit.symbol} by default"
     :number(:next_written) => ", in the next written unit"
-    :number_in(_) | :known_material | :word | :stretch => ""
+    :number_in(_) | :known_material | :word | :stretch | :pieces(_) => ""
   }
 
   "the {which}{what}{places}{unit}"

@@ -1,0 +1,124 @@
+import ./choice { Field, Measure, Span }
+import ./helpers { marked }
+
+fn taught(field: Field, texts: [Str]) -> Lesson { Lesson(texts.map(text => marked(text, field))) }
+
+fn Lesson.says(self, text: Str) -> Text {
+  match @verdict(Description(text)) {
+    :no_patterns => "no patterns"
+    :disputed => "disputed"
+    :agreed(value) => value.text('.')
+  }
+}
+
+test "with no examples, nothing is filled in" {
+  expect taught(:length, []).says("BOLT M8x40") == "no patterns"
+}
+
+test "one example settles only descriptions that are like it" {
+  lesson = taught(:diameter, ["BOLT M<8>x40 STEEL"])
+  expect lesson.says("BOLT M2,5x16 BRASS") == "2.5 mm"
+  expect lesson.says("SCREW M6x20 STEEL") == "disputed"
+}
+
+test "a second example rules out what was a coincidence" {
+  lesson = taught(:diameter, ["BOLT M<8>x40 STEEL", "DIN 912 SCREW M<6>x20"])
+  expect lesson.says("STUD M12x100 BRASS") == "12 mm"
+  expect lesson.says("STUD M12x100 A2") == "disputed"  // It was the 2nd-last number in both.
+  expect lesson.patterns[0].text() == "the number after [m], in mm by default"
+}
+
+test "a group may have several formats" {
+  lesson = taught(:length, ["M8x<40>", "BOLT M6x<20> A2", "D=8 L=<30>", "L=<25> D=4 BRASS"])
+  expect lesson.says("STUD M10x60 STEEL") == "60 mm"
+  expect lesson.says("D=3 L=12") == "12 mm"
+  expect lesson.patterns[0].rules.size == 2
+}
+
+test "a position that fits every example doesn't settle an unfamiliar description" {
+  lesson = taught(:diameter, ["M<8>x40", "PIN D=<6> L=30", "ROD Ø<5> 100 LONG"])
+  expect lesson.says("PIN L=40 D=8") == "disputed"
+  expect lesson.says("ISO 4017 8/40") == "disputed"
+}
+
+test "units tell numbers apart, and are converted" {
+  lesson = taught(:length, ["HOSE 12mm <5m> RED", "TUBE <2,5 m> 8mm"])
+  expect lesson.says("PIPE 20mm PVC 0,75 m") == "750 mm"
+}
+
+test "a number with no unit takes the one that was confirmed" {
+  lesson = Lesson([marked("ROD L=<12>", :length, :cm)])
+  expect lesson.says("ROD L=3,5") == "35 mm"
+  expect taught(:length, ["ROD L=<12mm>"]).says("ROD L=3,5") == "nothing"
+  expect taught(:diameter, ["ROD <8>x40mm"]).says("ROD 2x30cm") == "disputed"
+}
+
+test "1,250 is disputed until one like it is confirmed" {
+  plain = marked("ROD L=<40>", :length)
+  expect Lesson([plain]).says("ROD L=1,250") == "disputed"
+  decimal = Lesson([plain, marked("ROD L=<3,175>", :length)])
+  expect decimal.says("ROD L=1,250") == "1.25 mm" and decimal.says("ROD L=1.250") == "disputed"
+  thousands = Lesson([plain, marked("ROD L=<2.000>", :length, is_in_thousands: true)])
+  expect thousands.says("ROD L=1.250") == "1250 mm" and thousands.says("ROD L=1.25") == "1.25 mm"
+}
+
+test "a word in a material's place isn't taken for one until it's confirmed" {
+  lesson =
+    taught(:material, ["PIN 8x40 <STEEL>", "BOLT M6x20 <A2>", "STUD M4x10 <STAINLESS STEEL>"])
+  expect lesson.says("STUD M5x30 Stainless Steel") == "Stainless Steel"
+  expect lesson.says("STUD M5x30 BLACK") == "disputed"
+}
+
+test "a material can be picked out of the middle of a code" {
+  expect taught(:material, ["M M 8 A2 A<2 A2>"]).says("M M 8 A2 A2 A2") == "2 A2"
+}
+
+test "an example may say that a field isn't given" {
+  expect taught(:length, ["WASHER 8x1,6"]).says("WASHER 10x2") == "nothing"
+  lesson = taught(:length, ["WASHER 8x1,6", "PIN 8x<40>"])
+  expect lesson.says("WASHER 10x2") != "2 mm"
+}
+
+test "examples that contradict each other leave no patterns" {
+  lesson = taught(:diameter, ["PIN <8>x40", "PIN 40x<8>"])
+  expect lesson.says("PIN 6x20") == "no patterns" and lesson.unexplained == 0
+}
+
+test "opinions say who wants what" {
+  lesson = taught(:diameter, ["BOLT M<8>x40"])
+  opinions = lesson.opinions(Description("933 BOLT M6x20"))
+  expect opinions.map(opinion => opinion.value.text('.')) == ["6 mm", "933 mm"]
+  expect opinions[1].reason == "the first number, in mm by default"
+  expect opinions.sum(opinion => opinion.votes) == lesson.patterns.size
+}
+
+const words = ["M", "x", "8", "40", "1,250", "2 cm", "1/2\"", "steel", "A2", "=", "L", ","]
+
+// Returns an example of any valid choice, in a description made of `words`.
+fn any_example(field: Field, picks: [u8], place: u8) -> Example {
+  description = Description(picks.map(pick => words[pick % words.size]).join(" "))
+  at = place % 8
+  choice: Choice = if field.is_length {
+    :measure(Measure {
+      at,
+      unit: if place < 128 { :mm } else { :cm },
+      is_in_thousands: place % 3 == 1,
+    })
+  } else {
+    :words(Span { first: at, last: at + place % 3 })
+  }
+
+  Example {
+    description,
+    choice: if choice.is_valid(field, description) { choice } else { :nothing },
+  }
+}
+
+test "the search finds patterns or names an obstacle" (field: Field, drawn: List<([u8; 6], u8)>) {
+  lesson = Lesson(drawn.first_items(6).map(((picks, place)) => any_example(field, picks, place)))
+  if not drawn.is_empty() {
+    expect lesson.patterns.is_empty() == (lesson.unexplained is not none)
+  }
+
+  if drawn.size == 1 { expect not lesson.patterns.is_empty() }
+}

@@ -1,0 +1,222 @@
+// Searches for the patterns that fit some examples. This only proposes: a Lesson decides which of
+// them are used.
+import ./choice { Choice, Span, Value }
+import ./exact { Mark }
+import ./pattern { Conventions, Neighbor, Occurrence, Pattern, Rule, Target }
+import ./pieces { Description }
+
+pub data Example { description: Description, choice: Choice }
+
+pub fn Example.value(self) -> Value { @choice.value(@description) }
+
+// If there are no patterns, `unexplained` is the position of an example that no rule could fit.
+pub data Proposal { patterns: List<Pattern> = [], unexplained: Size? = none }
+
+// A rule that's wrong about no example. `explains` says, for each example, whether it finds it.
+data SoundRule { rule: Rule, explains: List<Bool> }
+
+// How many neighbors a rule looks at on each side.
+const max_neighbors = 2
+
+// The first pattern is the simplest. Each of the others differs from it in one way that the
+// examples haven't ruled out, so that it disagrees wherever that difference matters.
+pub fn propose(examples: [Example]) -> Proposal {
+  if examples.is_empty() { return Proposal {} }
+  readings = possible_conventions(examples)
+  conventions = readings[0]
+  rules = sound_rules(examples, conventions.value)
+  wanted = examples.map(example => example.choice is not :nothing)
+  for at, is_wanted in wanted {
+    if is_wanted and not rules.any(sound => sound.explains[at]) {
+      return Proposal { unexplained: at }
+    }
+  }
+
+  base = cover(rules, wanted)
+  base_rules = base.map(sound => sound.rule)
+  var patterns = readings.map(reading => Pattern { rules: base_rules, conventions: reading })
+  for sound in rules {
+    if not base_rules.has(sound.rule) {
+      patterns.push(Pattern { rules: led_by(sound, base, wanted), conventions })
+    }
+  }
+
+  Proposal { patterns }
+}
+
+// Returns one Conventions for each way of reading 1,250 and 1.250 that the examples leave open.
+fn possible_conventions(examples: [Example]) -> List<Frozen<Conventions>> {
+  var materials = List<List<Text>>()
+  for example in examples {
+    :words(span) = example.choice else continue
+    materials.push_unique(
+      example.description.pieces[span.first..span.last + 1].map(piece => copy piece.key)
+    )
+  }
+
+  materials.sort_by(keys => -keys.size)
+  var mark_sets: List<List<Mark>> = [[]]
+  if examples.any(example => example.choice is :measure(_)) {
+    mark_sets = with_mark(with_mark(mark_sets, ',', examples), '.', examples)
+  }
+
+  mark_sets.map(thousands_marks => Frozen.of(Conventions { thousands_marks, materials }))
+}
+
+// Adds the mark to each set if it's known to separate thousands, or doubles the sets if it may.
+fn with_mark(sets: [List<Mark>], mark: Mark, examples: [Example]) -> List<List<Mark>> {
+  added = sets.map(marks => marks + [mark])
+  for example in examples {
+    if example.choice is :measure(measure)
+        and example.description.number_at(measure.at).doubtful_mark == mark {
+      return if measure.is_in_thousands { added } else { copy sets }
+    }
+  }
+
+  sets + added
+}
+
+// Returns the rules that some example suggests and none contradicts, with the simplest first.
+fn sound_rules(examples: [Example], conventions: Conventions) -> List<SoundRule> {
+  var suggested = Set<Rule>()
+  for example in examples { suggested.extend(suggested_rules(example, conventions)) }
+
+  values = examples.map(example => example.value())
+  var rules = suggested.filter_map(rule => check_rule(rule, examples, values, conventions))
+  rules.sort_by(sound => complexity(sound.rule))
+  rules
+}
+
+fn check_rule(
+  rule: Rule,
+  examples: [Example],
+  values: [Value],
+  conventions: Conventions,
+) -> SoundRule? {
+  var explains = List<Bool>()
+  for at, example in examples {
+    choice = rule.choose(example.description, conventions)
+    if choice is not :nothing and choice.value(example.description) != values[at] { return none }
+    explains.push(choice is not :nothing)
+  }
+
+  if explains.has(true) { SoundRule { rule, explains } } else { none }
+}
+
+fn complexity(rule: Rule) -> Int {
+  rule.before.size + rule.after.size + if rule.occurrence is :only { 0 } else { 2 }
+}
+
+// Returns the rules that lead to this example's pieces.
+fn suggested_rules(example: Example, conventions: Conventions) -> List<Rule> {
+  span = example.choice.span() else return []
+  rules = rules_for(example, span, targets(example), conventions)
+  if not rules.is_empty() { return rules }
+  rules_for(example, span, [:pieces(span.last - span.first + 1)], conventions)
+}
+
+fn rules_for(
+  example: Example,
+  span: Span,
+  wanted: [Target],
+  conventions: Conventions,
+) -> List<Rule> {
+  before = neighbors(example.description, span.first, -1)
+  after = neighbors(example.description, span.last, 1)
+  var rules = List<Rule>()
+  for target in wanted {
+    least = if target is :stretch { 1 } else { 0 }
+    for after_count in least..=after.size {
+      for before_count in least..=before.size {
+        rule = Rule {
+          target,
+          before: copy before[..before_count],
+          after: copy after[..after_count],
+        }
+
+        for occurrence in occurrences(span, rule.matches(example.description, conventions)) {
+          rules.push(Rule { ..rule, occurrence })
+        }
+      }
+    }
+  }
+
+  rules
+}
+
+fn targets(example: Example) -> List<Target> {
+  :measure(measure) = example.choice else return [:known_material, :word, :stretch]
+  if example.description.number_at(measure.at).unit is none {
+    [:number(:fixed(measure.unit)), :number(:next_written)]
+  } else {
+    [:number(:refused), :number_in(measure.unit)]
+  }
+}
+
+fn neighbors(description: Description, from: Size, step: Int) -> List<Neighbor> {
+  var found = List<Neighbor>()
+  for distance in 1..=max_neighbors {
+    piece = description.pieces.get(from + step * distance) else return found + [:edge]
+    found.push(if piece.is_numeric() { :number } else { :text(piece.key) })
+  }
+
+  found
+}
+
+fn occurrences(span: Span, matches: [Span]) -> List<Occurrence> {
+  at = matches.find(span) else return []
+  if matches.size == 1 { [:only] } else { [:from_start(at), :from_end(matches.size - 1 - at)] }
+}
+
+// A rule such as "the first number" finds something in almost any description, even one that's
+// unlike every example.
+fn is_indiscriminate(rule: Rule) -> Bool {
+  rule.before.is_empty()
+    and rule.after.is_empty()
+    and not (rule.occurrence is :only and rule.target is :number_in(_) | :known_material)
+}
+
+// Picks a few rules that together explain the wanted examples, which must be possible. It avoids
+// indiscriminate ones, so that an unfamiliar description is asked about and not guessed at.
+fn cover(rules: [SoundRule], wanted: [Bool]) -> List<SoundRule> {
+  var picked = List<SoundRule>(), left = copy wanted
+  while left.has(true) {
+    best = rules.min_by(sound => {
+      gain = sound.gain(left)
+      (gain == 0, is_indiscriminate(sound.rule), -gain)
+    }) else panic("each wanted example has a rule")
+
+    best.cross_off(edit left)
+    picked.push(best)
+  }
+
+  picked
+}
+
+// Returns `leader`, followed by those of the base's rules that are still needed after it.
+fn led_by(leader: SoundRule, base: [SoundRule], wanted: [Bool]) -> List<Rule> {
+  var rules: List<Rule> = [leader.rule], left = copy wanted
+  leader.cross_off(edit left)
+  for sound in base {
+    if sound.gain(left) > 0 { rules.push(sound.rule) }
+    sound.cross_off(edit left)
+  }
+
+  rules
+}
+
+// How many of the examples that are left this rule explains.
+fn SoundRule.gain(self, left: [Bool]) -> Int {
+  var count = 0
+  for at, is_left in left {
+    if is_left and @explains[at] { count += 1 }
+  }
+
+  count
+}
+
+fn SoundRule.cross_off(self, edit left: List<Bool>) {
+  for at, is_explained in @explains {
+    if is_explained { left[at] = false }
+  }
+}
