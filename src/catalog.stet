@@ -1,0 +1,124 @@
+// Reads a catalog from CSV, and finds its columns.
+import csv
+import unicode
+import ./choice { Field }
+import ./units { Unit }
+
+// `unit` is the one in the column's heading, as in "Length (m)".
+pub data Column { at: Size, unit: Unit? }
+
+// How the file was written, so that the export can be written the same way.
+pub data Dialect {
+  separator: csv.Separator,
+  line_ending: csv.LineEnding,
+  has_byte_order_mark: Bool,
+}
+
+pub data Headings { description: Text = "description", group: Text? = none }
+
+pub type Catalog {
+  pub readonly dialect: Dialect,
+  // These include an empty column for each field that the file has none for.
+  pub readonly header: List<Text>,
+  pub readonly rows: List<List<Text>>,
+  description_at: Size,
+  group_at: Size?,
+  field_columns: List<Column>,
+}
+
+pub type Problem = no_column(Text) | two_columns(Text) | is_an_export(Text)
+
+pub Problem is Shown {
+  fn text(self) -> LogLine {
+    match self {
+      :no_column(name) => "there's no column named {name}"
+      :two_columns(name) => "there's more than one column for {name}"
+      :is_an_export(name) => "it has a column {name}, as an export does, so open the original"
+    }
+  }
+}
+
+pub fn Catalog.read(text: Str, headings: Headings = Headings {}) -> Catalog {
+  dialect = Dialect {
+    separator: csv.guess_separator(text),
+    line_ending: if text.cut('\n').0.ends_with("\r") { :crlf } else { :lf },
+    has_byte_order_mark: text.starts_with("\u{feff}"),
+  }
+
+  var reader = csv.named_reader(text, dialect.separator)
+  var header = copy reader.names
+  if header.first_where(name => added_headings().has(plain(name))) is some(name) {
+    fail Problem.is_an_export(name)
+  }
+
+  description_at = named_column(header, headings.description)
+  group_at = if headings.group is some(name) {
+    named_column(header, name)
+  } else {
+    only_column(header, "group", name => name is "group" | "product_group")
+  }
+
+  var field_columns = List<Column>()
+  for field in Field.all { field_columns.push(field_column(edit header, field)) }
+
+  var rows = List<List<Text>>()
+  while reader.next() {
+    rows.push(reader.row + List.filled(header.size - reader.row.size, Text()))
+  }
+
+  Catalog { dialect, header, rows, description_at, group_at, field_columns }
+}
+
+// The columns that an export adds after the catalog's own.
+pub fn added_headings() -> List<Text> {
+  var names = List<Text>()
+  for field in Field.all { names += ["{field.name}_status", "{field.name}_pattern"] }
+  names
+}
+
+pub fn Catalog.description(self, row: Size) -> Str { @rows[row][@description_at] }
+
+// With no column for it, the whole catalog is one group.
+pub fn Catalog.group(self, row: Size) -> Str { unicode.trim(@rows[row][@group_at else return ""]) }
+
+pub fn Catalog.column(self, field: Field) -> Column { @field_columns[Int(field)] }
+
+pub fn Catalog.is_missing(self, row: Size, field: Field) -> Bool {
+  @rows[row][@column(field).at].is_blank()
+}
+
+// Turns a heading such as "Length (mm)" into length_mm.
+fn plain(heading: Str) -> Text {
+  unicode.lower(heading)
+    .split_in(ascii_set(" _-()[]"))
+    .filter(word => not word.is_empty())
+    .join("_")
+}
+
+fn only_column(header: [Text], name: Str, is_match: fn(Str) -> Bool) -> Size? {
+  if header.count(heading => is_match(plain(heading))) > 1 { fail Problem.two_columns(name) }
+  header.find_where(heading => is_match(plain(heading)))
+}
+
+fn named_column(header: [Text], name: Str) -> Size {
+  only_column(header, name, heading => heading == plain(name)) else fail Problem.no_column(name)
+}
+
+// Adds the column if it's missing.
+fn field_column(edit header: List<Text>, field: Field) -> Column {
+  found = only_column(
+    header,
+    field.name,
+    name => name == field.name or heading_unit(name, field) is not none,
+  )
+  if found is none {
+    header.push(if field.is_length { "{field.name}_mm" } else { copy field.name })
+  }
+
+  at = found else header.size - 1
+  Column { at, unit: heading_unit(plain(header[at]), field) }
+}
+
+fn heading_unit(name: Str, field: Field) -> Unit? {
+  if field.is_length { units.unit_named(try name.strip_prefix("{field.name}_")) } else { none }
+}

@@ -1,0 +1,33 @@
+test "columns are found however they're written, and missing ones are added" {
+  catalog =
+    Catalog.read("id,Product Group,DESCRIPTION,Length (m)\n1, bolts ,M8x40,\n2,rods,ROD,2\n")
+  expect catalog.header
+    == ["id", "Product Group", "DESCRIPTION", "Length (m)", "diameter_mm", "material"]
+  expect catalog.group(0) == "bolts" and catalog.description(0) == "M8x40"
+  expect catalog.column(:length) == Column { at: 3, unit: :m }
+  expect catalog.column(:diameter) == Column { at: 4, unit: :mm }
+  expect catalog.is_missing(0, :length) and not catalog.is_missing(1, :length)
+  expect catalog.is_missing(1, :material)
+}
+
+test "a spreadsheet's semicolons, line endings and byte-order mark are noticed" {
+  catalog = Catalog.read("\u{feff}description;diameter\r\nPIN 2,5x10; \r\n")
+  expect catalog.dialect
+    == Dialect { separator: ';', line_ending: :crlf, has_byte_order_mark: true }
+  expect catalog.description(0) == "PIN 2,5x10" and catalog.group(0) == ""
+  expect catalog.column(:diameter).unit is none and catalog.is_missing(0, :diameter)
+}
+
+test "other headings can be named" {
+  catalog =
+    Catalog.read("Gruppe;Text\nStifte;PIN\n", Headings { description: "text", group: "Gruppe" })
+  expect catalog.group(0) == "Stifte" and catalog.description(0) == "PIN"
+  expect Catalog.read("description\n", Headings { group: "kind" }) fails Problem.no_column("kind")
+}
+
+test "a file that could be misread is refused" {
+  expect Catalog.read("id,name\n1,PIN\n") fails Problem.no_column("description")
+  expect Catalog.read("description,length,length_cm\n") fails Problem.two_columns("length")
+  expect Catalog.read("description,length_status\n") fails Problem.is_an_export("length_status")
+  expect Catalog.read("id,description\n1,PIN 2,5x10\n") fails csv.ParseError { line: 2, .. }
+}
