@@ -19,7 +19,12 @@ pub data Piece { kind: Kind, start: Size, end: Size, key: Text }
 
 pub fn Piece.is_numeric(self) -> Bool { @kind is :number(_) | :other_number }
 
-pub type Description { pub readonly text: Text, pub readonly pieces: List<Piece> }
+pub type Description {
+  pub readonly text: Text,
+  pub readonly pieces: List<Piece>,
+  // This is the same for all descriptions that differ only in their numbers.
+  pub readonly layout: Text,
+}
 
 pub fn Description.new(text: Str) -> Description {
   var pieces = List<Piece>(), at = 0
@@ -41,7 +46,8 @@ pub fn Description.new(text: Str) -> Description {
     at = end
   }
 
-  Description { text, pieces }
+  layout = pieces.map(piece => if piece.is_numeric() { "0" } else { copy piece.key }).join(" ")
+  Description { text, pieces, layout }
 }
 
 // The text of the pieces from `first` to `last`, as it's written.
@@ -66,11 +72,6 @@ pub fn Description.code_end(self, from: Size) -> Size {
   var last = from
   while @continues_code(last + 1) { last += 1 }
   last
-}
-
-// The same for all descriptions that differ only in their numbers.
-pub fn Description.layout(self) -> Text {
-  @pieces.map(piece => if piece.is_numeric() { "0" } else { copy piece.key }).join(" ")
 }
 
 fn key_of(text: Str) -> Text {
