@@ -1,0 +1,185 @@
+// A catalog, sorted into product groups, with the editor's answers and the queue of questions.
+import ./catalog { Catalog }
+import ./choice { Choice, Field }
+import ./findings { Doubt, Findings, Outcome }
+import ./pieces { Description }
+
+// A part is a description in a group. Rows that have both in common are one part.
+pub data PartId { group: Size, part: Size }
+
+// Answers name their part by its text, so that they outlast a change to the catalog's order.
+pub data Answer { group: Text, description: Text, field: Field, choice: Choice }
+
+type Part {
+  rows: List<Size> = [],
+  // How many of the group's parts have this one's layout.
+  lookalikes: Int = 0,
+}
+
+type Group {
+  name: Text,
+  descriptions: Frozen<List<Description>>,
+  parts: List<Part>,
+  // One for each Field.
+  findings: List<Findings>,
+}
+
+pub type Workbook {
+  pub readonly catalog: Catalog,
+  // Every part, group by group.
+  pub readonly ids: List<PartId>,
+  // The part that each of the catalog's rows belongs to.
+  pub readonly row_parts: List<PartId>,
+  groups: List<Group>,
+}
+
+data Entry { rows: List<Size> = [], answers: [Choice?; 3] = [none; 3] }
+
+// An answer about a part that has left the catalog is still an example, so that part is kept, with
+// no rows.
+pub fn Workbook.new(take catalog: Catalog, answers: [Answer] = []) -> Workbook {
+  var entries = Map<Text, Map<Text, Entry>>()
+  for row in 0..catalog.rows.size {
+    edit group = entries.get_or_insert(catalog.group(row), Map())
+    group.get_or_insert(catalog.description(row), Entry {}).rows.push(row)
+  }
+
+  for answer in answers {
+    edit group = entries.get_or_insert(answer.group, Map())
+    group.get_or_insert(answer.description, Entry {}).answers[Int(answer.field)] = answer.choice
+  }
+
+  groups = entries.map((name, parts) => Group(name, parts))
+  var ids = List<PartId>(), row_parts = List.filled(catalog.rows.size, PartId { group: 0, part: 0 })
+  for group_at, group in groups {
+    for part_at, part in group.parts {
+      id = PartId { group: group_at, part: part_at }
+      ids.push(id)
+      for row in part.rows { row_parts[row] = id }
+    }
+  }
+
+  Workbook { catalog, ids, row_parts, groups }
+}
+
+fn Group.new(name: Str, entries: Map<Text, Entry>) -> Group {
+  descriptions = Frozen.of(entries.map((text, _) => Description(text)))
+  var layouts = Map<Text, Int>()
+  for description in descriptions.value { layouts.increment(description.layout) }
+
+  var parts = entries.map((_, entry) => Part { rows: entry.rows })
+  for at, description in descriptions.value {
+    parts[at].lookalikes = layouts.get(description.layout) else panic("it was just counted")
+  }
+
+  findings = Field.all.map(
+    field => Findings(descriptions, entries.map((_, entry) => entry.answers[Int(field)]))
+  )
+  Group { name, descriptions, parts, findings }
+}
+
+pub fn Workbook.group_name(self, id: PartId) -> Str { @groups[id.group].name }
+
+pub fn Workbook.description(self, id: PartId) -> read Description {
+  @groups[id.group].descriptions.value[id.part]
+}
+
+pub fn Workbook.rows(self, id: PartId) -> [Size] { @groups[id.group].parts[id.part].rows }
+
+pub fn Workbook.findings(self, id: PartId, field: Field) -> read Findings {
+  @groups[id.group].findings[Int(field)]
+}
+
+pub fn Workbook.answer(self, id: PartId, field: Field) -> Choice? {
+  @findings(id, field).answers[id.part]
+}
+
+pub fn Workbook.outcome(self, id: PartId, field: Field) -> Outcome {
+  @findings(id, field).outcome(id.part)
+}
+
+pub fn Workbook.is_missing(self, id: PartId, field: Field) -> Bool {
+  @rows(id).any(row => @catalog.is_missing(row, field))
+}
+
+pub fn Workbook.set_answer(edit self, id: PartId, field: Field, answer: Choice?) {
+  require answer is none or answer is some(choice) and choice.is_valid(field, @description(id))
+
+  @groups[id.group].findings[Int(field)].set_answer(id.part, answer)
+}
+
+pub fn Workbook.answers(self) -> List<Answer> {
+  var answers = List<Answer>()
+  for id in @ids {
+    for field in Field.all {
+      choice = @answer(id, field) else continue
+      answers.push(Answer {
+        group: @group_name(id),
+        description: @description(id).text,
+        field,
+        choice,
+      })
+    }
+  }
+
+  answers
+}
+
+// The most urgent doubt about a field that the catalog is missing for this part.
+pub fn Workbook.doubt(self, id: PartId) -> Doubt? {
+  claim (result is :disputed) == any field in Field.all {
+    @is_missing(id, field) and @outcome(id, field) is :review(:disputed)
+  }
+
+  var most_urgent: Doubt? = none
+  for field in Field.all {
+    if not @is_missing(id, field) { continue }
+    :review(doubt) = @outcome(id, field) else continue
+    if most_urgent is some(other) and Int(other) <= Int(doubt) { continue }
+    most_urgent = doubt
+  }
+
+  most_urgent
+}
+
+// There's nothing to ask about a blank description.
+fn Workbook.question(self, id: PartId, skipped: Set<PartId>) -> Doubt? {
+  if skipped.has(id) or @description(id).pieces.is_empty() { none } else { @doubt(id) }
+}
+
+// Returns the part with the most urgent doubt. Among those, the commonest layout comes first, since
+// its answer is likely to settle the most.
+pub fn Workbook.next_question(self, skipped: Set<PartId>) -> PartId? {
+  claim (result is none) == every id in @ids { @question(id, skipped) is none }
+  claim if any id in @ids { @question(id, skipped) is :disputed } {
+    result is some(next) and @question(next, skipped) is :disputed
+  }
+
+  for doubt in Doubt.all {
+    waiting = @ids.filter(id => @question(id, skipped) == doubt)
+    if waiting.max_by(id => @groups[id.group].parts[id.part].lookalikes) is some(id) { return id }
+  }
+
+  none
+}
+
+// Counts the catalog's missing cells.
+pub data Tally { settled: Size = 0, disputed: Size = 0, other: Size = 0 }
+
+pub fn Tally.total(self) -> Size { @settled + @disputed + @other }
+
+pub fn Workbook.tally(self) -> Tally {
+  var tally = Tally {}
+  for row, id in @row_parts {
+    for field in Field.all {
+      if not @catalog.is_missing(row, field) { continue }
+      match @outcome(id, field) {
+        :confirmed(_) | :filled(_) | :absent => tally.settled += 1
+        :review(:disputed) => tally.disputed += 1
+        :review(_) => tally.other += 1
+      }
+    }
+  }
+
+  tally
+}

@@ -1,0 +1,118 @@
+import random
+import ./helpers { marked }
+import ./search { Example }
+
+fn opened(lines: [Str], answers: [Answer] = []) -> Workbook {
+  Workbook(Catalog.read("group;description;diameter;material\n{lines.join("\n")}"), answers)
+}
+
+fn Workbook.asks(self, skipped: [PartId] = []) -> Text {
+  copy @description(@next_question(Set.of(skipped)) else return "nothing").text
+}
+
+fn Workbook.teach(edit self, row: Size, text: Str) {
+  @set_answer(@row_parts[row], :length, marked(text, :length).choice)
+}
+
+test "the commonest layout is asked first, and then a disagreement before a new group" {
+  var book = opened([
+    "a;ROD 5;1;x", "a;ROD 6;1;x", "b;PIN 4x9 A2;1;x", "b;PIN 8x40;1;x", "b;PIN 6x20;1;x",
+    "b;PIN 5x9;1;x",
+  ])
+  expect book.asks() == "PIN 8x40"
+  book.teach(3, "PIN 8x<40>")
+  expect book.asks() == "PIN 4x9 A2"
+  expect book.tally() == Tally { settled: 3, disputed: 1, other: 2 }
+  expect book.asks(skipped: [book.row_parts[2]]) == "ROD 5"
+}
+
+test "an example teaches only its own group" {
+  var book = opened(["a;PIN 8x40;;", "b;PIN 8x40;;"])
+  book.teach(0, "PIN 8x<40>")
+  expect book.outcome(book.row_parts[1], :length) is :review(:untaught)
+}
+
+test "rows with the same description are one question, and a blank one is none" {
+  var book = opened(["a;PIN 8x40;8;steel", "a;;;", "a;PIN 8x40;8;steel"])
+  book.teach(0, "PIN 8x<40>")
+  expect book.asks() == "nothing" and book.tally() == Tally { settled: 2, other: 3 }
+}
+
+test "answers carry over to another catalog" {
+  var book = opened(["a;PIN 8x40;8;steel"])
+  book.teach(0, "PIN 8x<40>")
+  later = opened(["a;PIN 6x20;6;steel"], book.answers())
+  expect later.asks() == "nothing" and later.answers() == book.answers()
+}
+
+// Each group's formats. $D, $L and $S are the diameter, length and material, and $N is a name.
+const formats: List<List<Text>> = [
+  ["$N M$Dx$L $S", "DIN 933 $N M$Dx$L $S", "$N,M$D X $L,$S,ZN"],
+  ["$N D=$D L=$L $S", "$S $N L=$L D=$D", "$N Ø$Dx$L ($S)"],
+  ["$N $D mm x $L m $S", "$N $S $Lm $Dmm"],
+  ["$N M$D $S", "$N M$Dx$L $S"],
+]
+
+const names = ["BOLT", "HEX SCREW", "PIN", "STUD"]
+const materials = ["STEEL", "STAINLESS STEEL", "BRASS", "A2", "PA66"]
+
+// Returns a part's true example for each field.
+fn made_up_part(format: Str, edit rng: random.Rng) -> List<Example> {
+  name = rng.choice(names) else panic("there are names")
+  material = rng.choice(materials) else panic("there are materials")
+  diameter = "{2 + rng.below(20)}{if rng.below(3) == 0 { ",5" } else { "" }}"
+  length = "{25 + rng.below(200)}"
+  slots = [("$D", "$D mm", "$Dmm"), ("$L", "$L m", "$Lm"), ("$S", "$S", "$S")]
+  Field.all.map(field => {
+    (bare, spaced, joined) = slots[Int(field)]
+    slot = if format.contains(spaced) {
+      spaced
+    } else if format.contains(joined) {
+      joined
+    } else {
+      bare
+    }
+
+    text = format.replace(slot, "<{slot}>")
+    marked(
+      text
+        .replace("$D", diameter)
+        .replace("$L", length)
+        .replace("$S", material)
+        .replace("$N", name),
+      field,
+    )
+  })
+}
+
+// Answers every question truly, checks every field, and returns how many questions there were.
+fn work_through(group: Size, seed: u64, size: Size) -> Int {
+  var rng = random.new(seed), truth = Map<Text, List<Example>>()
+  for _ in 0..size {
+    part = made_up_part(rng.choice(formats[group]) else panic("there are formats"), edit rng)
+    truth[part[0].description.text] = part
+  }
+
+  var book = Workbook(Catalog.read("id;description\n1;{truth.keys().join("\n1;")}")), questions = 0
+  while book.next_question(Set()) is some(id) {
+    questions += 1
+    examples = truth.get(book.description(id).text) else panic("it's in the catalog")
+    for field in Field.all { book.set_answer(id, field, examples[Int(field)].choice) }
+  }
+
+  for id in book.ids {
+    examples = truth.get(book.description(id).text) else panic("it's in the catalog")
+    for field in Field.all {
+      value = examples[Int(field)].value()
+      expect book.outcome(id, field) == :confirmed(value)
+        or book.outcome(id, field) == if value is :nothing { :absent } else { :filled(value) }
+    }
+  }
+
+  questions
+}
+
+test "a few answers fill in every part correctly" {
+  set_time_limit(120s)
+  expect work_through(each(0..formats.size), each(1, 2), 300) <= 25
+}
