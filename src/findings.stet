@@ -1,16 +1,19 @@
 // What's known about one field of every part in a product group: the editor's answers, the patterns
 // that were learned from them, and what those say about the other parts.
-import ./choice { Choice, Value }
+import ./choice { Choice, Field, Value }
 import ./lesson { Lesson, Verdict }
 import ./pieces { Description }
 import ./search { Example }
 
 // Each list has an item for each part.
 pub type Findings {
+  field: Field,
   pub readonly descriptions: Frozen<List<Description>>,
   pub readonly answers: List<Choice?>,
   pub readonly lesson: Lesson,
   verdicts: List<Verdict>,
+  // The cues of the examples that don't give the field, or none if there are no such examples.
+  false_cues: Set<Text>?,
 }
   claim @answers.size == @descriptions.value.size and @verdicts.size == @answers.size
 
@@ -23,6 +26,7 @@ pub type Findings {
   claim every part, verdict in @verdicts { verdict == @lesson.verdict(@descriptions.value[part]) }
 
 pub fn Findings.new(
+  field: Field,
   take descriptions: Frozen<List<Description>>,
   take answers: List<Choice?>,
 ) -> Findings {
@@ -38,7 +42,28 @@ pub fn Findings.new(
 
   lesson = Lesson(examples)
   verdicts = descriptions.value.map(description => lesson.verdict(description))
-  Findings { descriptions, answers, lesson, verdicts }
+  false_cues = cues_of_empty_examples(field, lesson.examples)
+  Findings { field, descriptions, answers, lesson, verdicts, false_cues }
+}
+
+// What could be a sign of the field: the piece before each number, or for a material any word.
+fn cues(field: Field, description: Description) -> List<Text> {
+  var found = List<Text>()
+  for at, piece in description.pieces {
+    if not field.is_length and piece.kind is :word { found.push(piece.key) }
+    if field.is_length and piece.is_numeric() {
+      previous = description.pieces.get(at - 1)
+      found.push(if previous is some(cue) and not cue.is_numeric() { copy cue.key } else { "" })
+    }
+  }
+
+  found
+}
+
+fn cues_of_empty_examples(field: Field, examples: [Example]) -> Set<Text>? {
+  empty = examples.filter(example => example.choice is :nothing)
+  if empty.is_empty() { return none }
+  Set.of(empty.flat_map(example => cues(field, example.description)))
 }
 
 // Replaces or withdraws an answer, and learns again from the start.
@@ -46,7 +71,7 @@ pub fn Findings.set_answer(edit self, part: Size, answer: Choice?) {
   if @answers[part] == answer { return }
   var answers = copy @answers
   answers[part] = answer
-  self = Findings(@descriptions, answers)
+  self = Findings(@field, @descriptions, answers)
 }
 
 // Why a field needs the editor, with the most urgent first.
@@ -57,8 +82,8 @@ pub table Doubt | explanation: Str {
   unexplained   | "no pattern fits all the examples"
 }
 
-// `absent` means that no pattern finds the field, and that the editor found none in a description
-// with the same layout.
+// `absent` means that no pattern finds the field, and that the editor has turned down every
+// cue that the description has.
 pub type Outcome = confirmed(Value) | filled(Value) | absent | review(Doubt)
 
 pub fn Findings.outcome(self, part: Size) -> Outcome {
@@ -95,7 +120,5 @@ pub fn Findings.outcome(self, part: Size) -> Outcome {
 }
 
 fn Findings.is_known_absent(self, description: Description) -> Bool {
-  @lesson.examples.any(example => {
-    example.choice is :nothing and example.description.layout == description.layout
-  })
+  @false_cues is some(known) and cues(@field, description).all(cue => known.has(cue))
 }

@@ -73,7 +73,7 @@ fn Group.new(name: Str, entries: Map<Text, Entry>) -> Group {
   }
 
   findings = Field.all.map(
-    field => Findings(descriptions, entries.map((_, entry) => entry.answers[Int(field)]))
+    field => Findings(field, descriptions, entries.map((_, entry) => entry.answers[Int(field)]))
   )
   Group { name, descriptions, parts, findings }
 }

@@ -114,5 +114,5 @@ fn work_through(group: Size, seed: u64, size: Size) -> Int {
 
 test "a few answers fill in every part correctly" {
   set_time_limit(120s)
-  expect work_through(each(0..formats.size), each(1, 2), 300) <= 25
+  expect work_through(each(0..formats.size), each(1, 2), 300) <= 12
 }
