@@ -1,0 +1,88 @@
+// Keeps the editor's answers in a JSON file. Patterns aren't saved, since they follow from these.
+import file_changes { Snapshot }
+import json { Json }
+import ./choice { Choice, Field, Measure, Span }
+import ./pieces { Description }
+import ./units { Unit }
+import ./workbook { Answer }
+
+// `start` and `end` are byte offsets and not positions of pieces, so that a later way of splitting
+// descriptions can't silently move a choice.
+data Pick { start: Size, end: Size, unit: Unit? = none, is_in_thousands: Bool = false }
+
+data SavedAnswer { group: Text, description: Text, field: Field, pick: Pick? = none }
+data Saved { answers: List<SavedAnswer> }
+Saved is Json { is_saved = true }
+
+pub data BadAnswer { number: Int }
+
+pub BadAnswer is Shown {
+  fn text(self) -> LogLine { "answer {@number} doesn't fit its description" }
+}
+
+pub type AnswerFile { path: Path, last_seen: Snapshot }
+
+// A file that's missing has no answers yet.
+pub fn AnswerFile.open(take path: Path) -> (AnswerFile, List<Answer>) {
+  last_seen = file_changes.snapshot(path)
+  answers = if last_seen.bytes is some(bytes) { decode(bytes) } else { List<Answer>() }
+  (AnswerFile { path, last_seen }, answers)
+}
+
+// Fails with `changed` instead of overwriting what another session has saved.
+pub fn AnswerFile.save(edit self, answers: [Answer]) {
+  text = encode(answers)
+  @last_seen.replace_if_unchanged(@path, text)
+  @last_seen = Snapshot { bytes: text.into_bytes() }
+}
+
+fn encode(answers: [Answer]) -> Text {
+  saved = answers.map(answer => SavedAnswer {
+    group: answer.group,
+    description: answer.description,
+    field: answer.field,
+    pick: pick_of(answer.choice, Description(answer.description)),
+  })
+
+  "{json.pretty(json.encode(Saved { answers: saved }))}\n"
+}
+
+fn pick_of(choice: Choice, description: Description) -> Pick? {
+  span = try choice.span()
+  pick = Pick {
+    start: description.pieces[span.first].start,
+    end: description.pieces[span.last].end,
+  }
+
+  :measure(measure) = choice else return pick
+  Pick { ..pick, unit: measure.unit, is_in_thousands: measure.is_in_thousands }
+}
+
+fn decode(bytes: [u8]) -> List<Answer> {
+  var answers = List<Answer>()
+  for at, saved in json.decode_saved<Saved>(bytes).answers {
+    choice = choice_of(saved) else fail BadAnswer { number: at + 1 }
+    answers.push(Answer {
+      group: saved.group,
+      description: saved.description,
+      field: saved.field,
+      choice,
+    })
+  }
+
+  answers
+}
+
+fn choice_of(saved: SavedAnswer) -> Choice? {
+  pick = saved.pick else return Choice.nothing
+  description = Description(saved.description)
+  first = try description.pieces.find_where(piece => piece.start == pick.start)
+  last = try description.pieces.find_where(piece => piece.end == pick.end)
+  choice: Choice = if pick.unit is some(unit) and first == last {
+    :measure(Measure { at: first, unit, is_in_thousands: pick.is_in_thousands })
+  } else {
+    :words(Span { first, last })
+  }
+
+  if choice.is_valid(saved.field, description) { choice } else { none }
+}

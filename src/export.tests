@@ -1,0 +1,62 @@
+import ./catalog { Catalog }
+import ./helpers { marked }
+import ./workbook { Answer }
+
+fn answer(text: Str, field: Field) -> Answer {
+  example = marked(text, field)
+  Answer { group: "", description: example.description.text, field, choice: example.choice }
+}
+
+fn exported(text: Str, answers: [Answer]) -> Text { to_csv(Workbook(Catalog.read(text), answers)) }
+
+fn column(text: Str, name: Str) -> List<Text> {
+  var reader = csv.named_reader(text, csv.guess_separator(text)), cells = List<Text>()
+  while reader.next() {
+    cells.push(reader.get(name) else panic("there's no such column"))
+  }
+
+  cells
+}
+
+test "each field comes with its status and its pattern" {
+  text = exported("id,description,diameter\n1,M8x40 A2,\n2,\"M2,5x16 A2\",\n3,M6x20 A2,6.1\n", [
+    answer("M<8>x40 A2", :diameter),
+    answer("M8x40 <A2>", :material),
+  ])
+  rule = `"the number after [m], in mm by default"`
+  rest = "review,no examples in this group yet"
+  expect text.lines() == [
+    "id,description,diameter,length_mm,material,diameter_status,diameter_pattern,length_status,length_pattern,material_status,material_pattern",
+    "1,M8x40 A2,8 mm,,A2,confirmed,{rule},{rest},confirmed,the known material",
+    "2,\"M2,5x16 A2\",2.5 mm,,A2,filled,{rule},{rest},filled,the known material",
+    "3,M6x20 A2,6.1,,A2,given,,{rest},filled,the known material",
+  ]
+}
+
+test "a disputed field stays empty, with the competing values beside it" {
+  text = exported("id;description\n1;933 M6x20\n", [answer("M<8>x40", :diameter)])
+  expect column(text, "diameter_mm") == [""] and column(text, "diameter_status") == ["review"]
+  expect column(text, "diameter_pattern")[0]
+    .starts_with("patterns disagree: 6 mm by the number after [m]")
+  expect column(text, "diameter_pattern")[0].contains(" | 933 mm by the first number")
+}
+
+test "a length is in its column's unit, and the file is written as the catalog was" {
+  text = exported("\u{feff}description;Length (m)\r\nL=1,1cm;\r\nL=0,07 km;\r\nL=3,1750mm;\r\n", [
+    answer("L=<5mm>", :length),
+    answer("L=<2m>", :length),
+  ])
+  expect column(text, "Length (m)") == ["0,011", "70", "0,003175"]
+  expect text.starts_with("\u{feff}description;") and text.ends_with("\r\n")
+}
+
+test "the catalog's own cells come through unchanged" (rows: List<(Text, Text, Text)>) {
+  var writer = csv.Writer.for_programs(',')
+  writer.write_row(["note", "description", "length"])
+  for (note, description, length) in rows { writer.write_row([note, description, length]) }
+
+  text = exported(writer.take_text(), [answer("<8>", :length)])
+  expect column(text, "note") == rows.map(row => row.0)
+  expect column(text, "description") == rows.map(row => row.1)
+  for at, length in column(text, "length") { expect rows[at].2.is_blank() or length == rows[at].2 }
+}
