@@ -45,7 +45,9 @@ pub fn Catalog.read(text: Str, headings: Headings = Headings {}) -> Catalog {
     has_byte_order_mark: text.starts_with("\u{feff}"),
   }
 
-  var reader = csv.named_reader(text, dialect.separator)
+  // Inch marks are common in descriptions, and not every program quotes them.
+  repaired = csv.repair(text, dialect.separator, csv.Leniency { quotes: :allow_bare })
+  var reader = csv.named_reader(repaired, dialect.separator)
   var header = copy reader.names
   if header.first_where(name => added_headings().has(plain(name))) is some(name) {
     fail Problem.is_an_export(name)

@@ -18,6 +18,10 @@ test "a spreadsheet's semicolons, line endings and byte-order mark are noticed" 
   expect catalog.column(:diameter).unit is none and catalog.is_missing(0, :diameter)
 }
 
+test "an inch mark needn't be quoted" {
+  expect Catalog.read("id,description\n1,PIPE 1/2\" x 30\n").description(0) == `PIPE 1/2" x 30`
+}
+
 test "other headings can be named" {
   catalog =
     Catalog.read("Gruppe;Text\nStifte;PIN\n", Headings { description: "text", group: "Gruppe" })

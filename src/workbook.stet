@@ -10,6 +10,9 @@ pub data PartId { group: Size, part: Size }
 // Answers name their part by its text, so that they outlast a change to the catalog's order.
 pub data Answer { group: Text, description: Text, field: Field, choice: Choice }
 
+// A part's answer for each Field.
+pub type Answers = [Choice?; 3]
+
 type Part {
   rows: List<Size> = [],
   // How many of the group's parts have this one's layout.
@@ -33,7 +36,7 @@ pub type Workbook {
   groups: List<Group>,
 }
 
-data Entry { rows: List<Size> = [], answers: [Choice?; 3] = [none; 3] }
+data Entry { rows: List<Size> = [], answers: Answers = [none; 3] }
 
 // An answer about a part that has left the catalog is still an example, so that part is kept, with
 // no rows.

@@ -1,0 +1,58 @@
+import ./catalog { Catalog }
+import ./helpers { marked }
+
+fn book_of(rows: Str) -> Workbook { Workbook(Catalog.read("description;diameter\n{rows}")) }
+
+fn form_for(text: Str) -> Form { Form(book_of("{text};"), PartId { group: 0, part: 0 }) }
+
+fn Form.values(self) -> Text {
+  @choices.map(choice => choice?.value(@description).text('.') else "given").join(", ")
+}
+
+test "before any examples, the proposal is a guess" {
+  expect form_for("DIN 933 M8x40 A2").values() == "8 mm, 40 mm, A2"
+  expect form_for("Stainless steel pin L=2,5cm D=3").values() == "3 mm, 25 mm, Stainless steel"
+  expect form_for("HOSE 12mm 5m").values() == "12 mm, 5000 mm, nothing"
+}
+
+test "patterns propose once there are some, and a field that's given isn't asked" {
+  var book = book_of("PIN 40x8;8\nPIN 30x6;6")
+  book.set_answer(book.ids[0], :length, marked("PIN <40>x8", :length, :cm).choice)
+  var form = Form(book, book.ids[1])
+  expect form.values() == "given, 300 mm, nothing" and form.field == :material
+  form.switch_field(1)
+  form.move_choice(1)
+  expect form.values() == "given, 60 mm, nothing"
+}
+
+test "a length moves between the numbers that can be read" {
+  var form = form_for("M8 1/2\" 3 cm 40"), seen = List<Text>()
+  for step in [1, 1, 1, -1] {
+    form.move_choice(Step(step))
+    seen.push(form.values().cut(',').0)
+  }
+
+  expect seen == ["30 mm", "40 mm", "8 mm", "40 mm"]
+}
+
+test "a unit can be changed unless it's written, and so can the reading of 1,250" {
+  var bare = form_for("D=1,250"), written = form_for("D=1,25mm")
+  bare.next_unit()
+  expect bare.values().starts_with("12.5 mm")
+  bare.toggle_thousands()
+  expect bare.values().starts_with("12500 mm")
+  written.next_unit()
+  written.toggle_thousands()
+  expect written.values().starts_with("1.25 mm")
+}
+
+test "a material can grow and shrink" {
+  var form = form_for("M8 A2-70")
+  form.switch_field(-1)
+  for _ in 0..3 { form.resize_choice(1) }
+  expect form.values().ends_with("A2-70")
+  for _ in 0..9 { form.resize_choice(-1) }
+  expect form.values().ends_with(", A")
+  form.choose_nothing()
+  expect form.values().ends_with("nothing")
+}
