@@ -1,4 +1,5 @@
 // A catalog, sorted into product groups, with the editor's answers and the queue of questions.
+import arrays
 import ./catalog { Catalog }
 import ./choice { Choice, Field }
 import ./findings { Doubt, Findings, Outcome }
@@ -111,6 +112,14 @@ pub fn Workbook.set_answer(edit self, id: PartId, field: Field, answer: Choice?)
   @groups[id.group].findings[Int(field)].set_answer(id.part, answer)
 }
 
+pub fn Workbook.part_answers(self, id: PartId) -> Answers {
+  arrays.map(Field.all, field => @answer(id, field))
+}
+
+pub fn Workbook.set_part_answers(edit self, id: PartId, answers: Answers) {
+  for at, field in Field.all { @set_answer(id, field, answers[at]) }
+}
+
 pub fn Workbook.answers(self) -> List<Answer> {
   var answers = List<Answer>()
   for id in @ids {
@@ -170,6 +179,12 @@ pub fn Workbook.next_question(self, skipped: Set<PartId>) -> PartId? {
 pub data Tally { settled: Size = 0, disputed: Size = 0, other: Size = 0 }
 
 pub fn Tally.total(self) -> Size { @settled + @disputed + @other }
+
+pub Tally is Shown {
+  fn text(self) -> LogLine {
+    "{@settled} of {@total()} missing fields settled, {@disputed + @other} for review"
+  }
+}
 
 pub fn Workbook.tally(self) -> Tally {
   var tally = Tally {}
