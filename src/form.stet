@@ -47,8 +47,13 @@ fn usual_bare_unit(book: Workbook, id: PartId, field: Field) -> Unit {
 fn proposal(book: Workbook, id: PartId, field: Field, bare_unit: Unit) -> Choice {
   description = book.description(id)
   if book.outcome(id, field) is :absent { return :nothing }
+  is_in_doubt = book.outcome(id, field) is :review(_)
   for pattern in book.findings(id, field).lesson.patterns {
     choice = pattern.choose(description)
+    if choice is :words(span) and is_in_doubt {
+      return :words(guess.whole_material(description, span))
+    }
+
     if choice is not :nothing { return choice }
   }
 

@@ -13,6 +13,13 @@ test "before any examples, the proposal is a guess" {
   expect form_for("DIN 933 M8x40 A2").values() == "8 mm, 40 mm, A2"
   expect form_for("Stainless steel pin L=2,5cm D=3").values() == "3 mm, 25 mm, Stainless steel"
   expect form_for("HOSE 12mm 5m").values() == "12 mm, 5000 mm, nothing"
+  expect form_for("HOSE 1/2\" 15m").values() == "nothing, 15000 mm, nothing"
+}
+
+test "a disputed material is proposed by its whole name" {
+  var book = book_of("PIN 8 BRASS;\nPIN 6 STAINLESS STEEL;")
+  book.set_answer(book.ids[0], :material, marked("PIN 8 <BRASS>", :material).choice)
+  expect Form(book, book.ids[1]).values().ends_with(", STAINLESS STEEL")
 }
 
 test "patterns propose once there are some, and a field that's given isn't asked" {

@@ -7,6 +7,7 @@ import ./pieces { Description }
 const diameter_labels = ["ø", "m", "d", "dia", "diam", "diameter", "dn", "od"]
 const length_labels = ["l", "xl", "lg", "len", "length", "länge"]
 
+// A name comes before any that it begins with.
 const material_names = [
   "stainless steel", "cast iron", "steel", "stainless", "brass", "bronze", "copper", "aluminium",
   "aluminum", "alu", "titanium", "nylon", "rubber", "silicone", "a2", "a4", "pa6", "pa66", "pom",
@@ -17,7 +18,8 @@ const materials = material_names.map(name => Description(name).pieces.map(piece 
 
 pub fn guess(field: Field, description: Description) -> Span? {
   at = match field {
-    :diameter => labeled(description, diameter_labels) else find_number(description, _ => true)
+    :diameter => labeled(description, diameter_labels)
+      else find_number(description, at => description.number_at(at).unit is not :m)
     :length => labeled(description, length_labels)
       else labeled(description, ["x"])
       else find_number(description, at => description.number_at(at).unit is :m)
@@ -51,4 +53,15 @@ fn find_material(description: Description) -> Span? {
   }
 
   none
+}
+
+// Widens a material to a common name that it's part of, as from "steel" to "stainless steel".
+pub fn whole_material(description: Description, span: Span) -> Span {
+  for first in 0..=span.first {
+    if pattern.material_end(description, first, materials) is some(last) and last >= span.last {
+      return Span { first, last }
+    }
+  }
+
+  span
 }

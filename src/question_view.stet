@@ -1,7 +1,7 @@
 // Shows one part's pieces and the choice for each field, and lets keys move those.
 import unicode
 import extra/term_ui as ui
-import extra/tui { Color, Key, Run, Style }
+import extra/tui { Color, Run, Style }
 import ./choice { Choice, Field }
 import ./form { Form }
 import ./workbook { Workbook }
@@ -26,37 +26,40 @@ pub fn show(book: Workbook, edit form: Form) {
   })
 
   for field in Field.all { field_row(book, form, field) }
+  key_hints(form)
   ui.label("")
-  opinions(book, form)
+  ui.column(height: :fill, () => opinions(book, form))
   keys(edit form)
 }
 
-fn is_pressed_any(keys: [Key], help: Str = "") -> Bool {
-  var is_pressed = false
-  for at, key in keys {
-    if ui.is_pressed(key, help: if at == 0 { help } else { "" }) { is_pressed = true }
+fn keys(edit form: Form) {
+  if ui.is_pressed(:left) or ui.is_pressed(:char('h')) { form.move_choice(-1) }
+  if ui.is_pressed(:right) or ui.is_pressed(:char('l')) { form.move_choice(1) }
+  if ui.is_pressed(:up) or ui.is_pressed(:char('k')) { form.switch_field(-1) }
+  if ui.is_pressed(:down) or ui.is_pressed(:char('j')) or ui.is_pressed(:tab) {
+    form.switch_field(1)
   }
 
-  is_pressed
+  if ui.is_pressed(:char('n')) { form.choose_nothing() }
+  if ui.is_pressed(:char('u')) { form.next_unit() }
+  if ui.is_pressed(:char('t')) { form.toggle_thousands() }
+  if ui.is_pressed(:char('+')) or ui.is_pressed(:char('=')) { form.resize_choice(1) }
+  if ui.is_pressed(:char('-')) { form.resize_choice(-1) }
 }
 
-fn keys(edit form: Form) {
-  if is_pressed_any([:left, :char('h')], "previous piece") { form.move_choice(-1) }
-  if is_pressed_any([:right, :char('l')], "next piece") { form.move_choice(1) }
-  if is_pressed_any([:up, :char('k')]) { form.switch_field(-1) }
-  if is_pressed_any([:down, :tab, :char('j')], "next field") { form.switch_field(1) }
-  if ui.is_pressed(:char('n'), help: "nothing") { form.choose_nothing() }
+// Lists just the keys that would change the current choice.
+fn key_hints(form: Form) {
+  var hints: List<(Str, Str)> = [("←→", "move the choice"), ("↑↓", "field"), ("n", "nothing")]
   if form.number() is some(number) {
-    if number.unit is none and ui.is_pressed(:char('u'), help: "unit") { form.next_unit() }
-    if number.doubtful_mark is not none and ui.is_pressed(:char('t'), help: "thousands") {
-      form.toggle_thousands()
-    }
+    if number.unit is none { hints.push(("u", "unit")) }
+    if number.doubtful_mark is not none { hints.push(("t", "thousands")) }
   }
 
-  if form.choice() is :words(_) {
-    if is_pressed_any([:char('+'), :char('=')], "longer") { form.resize_choice(1) }
-    if ui.is_pressed(:char('-'), help: "shorter") { form.resize_choice(-1) }
-  }
+  if form.choice() is :words(_) { hints += [("+", "longer"), ("-", "shorter")] }
+  ui.styled_text(hints.flat_map(((key, help)) => [
+    Run { text: "  {key} ", style: Style { bold: true } },
+    Run { text: help, style: muted },
+  ]))
 }
 
 // Draws the pieces in a line, with the initial of a field under each piece that fills it.
