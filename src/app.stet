@@ -8,11 +8,16 @@ import ./workbook { Answers, PartId, Tally, Workbook }
 
 pub data Notice { text: Text = "", is_problem: Bool = false }
 
+pub type Page = queue | parts(List<PartId>) | patterns
+
 data UndoStep { id: PartId, answers: Answers }
 
 pub type App {
   pub readonly book: Workbook,
   pub readonly tally: Tally,
+  pub readonly page: Page = :queue,
+  // The row that's selected in a list of parts.
+  pub selected: Size = 0,
   // This is none when there's nothing left to ask.
   pub form: Form? = none,
   pub readonly skipped: Set<PartId> = Set(),
@@ -32,7 +37,28 @@ pub fn App.ask_next(edit self) {
   @form = @book.next_question(@skipped).map(id => Form(@book, id))
 }
 
-pub fn App.open(edit self, id: PartId) { @form = Form(@book, id) }
+pub fn App.open(edit self, id: PartId) {
+  @form = Form(@book, id)
+  @page = :queue
+}
+
+pub fn App.list_parts(edit self, only_answered: Bool) {
+  ids = @book.ids.filter(
+    id => not only_answered or @book.part_answers(id).any(answer => answer is not none)
+  )
+  @selected = ids.find_where(id => id == @form?.id) else 0
+  @page = :parts(ids)
+}
+
+pub fn App.list_patterns(edit self) { @page = :patterns }
+
+pub fn App.back_to_queue(edit self) { @page = :queue }
+
+pub fn App.withdraw(edit self, id: PartId) {
+  if @book.part_answers(id).all(answer => answer is none) or not @change(id, [none; 3]) { return }
+  @notice = Notice { text: "Withdrawn." }
+  @ask_next()
+}
 
 pub fn App.confirm(edit self) {
   (id, choices) = if @form is some(form) { (form.id, form.choices) } else { return }

@@ -2,6 +2,7 @@
 import extra/term_ui as ui
 import extra/tui { Style }
 import ./app { App, Notice }
+import ./lists_view
 import ./question_view
 
 // This runs again after every key, so change the state only inside a handler.
@@ -14,7 +15,7 @@ pub fn show(edit app: App) {
 
   ui.column(padding: (1, 0), () => {
     progress(app)
-    ui.column(height: :fill, () => queue(edit app))
+    ui.column(height: :fill, () => page(edit app))
     ui.text(app.notice.text, style: Style {
       color: if app.notice.is_problem { :red } else { :green },
     })
@@ -35,11 +36,29 @@ fn progress(app: App) {
   })
 }
 
+fn page(edit app: App) {
+  match copy app.page {
+    :queue => queue(edit app)
+    :parts(ids) => lists_view.show_parts(edit app, ids)
+    :patterns => if app.form is some(form) {
+      lists_view.show_patterns(app.book, form.id, form.field)
+    }
+  }
+
+  if app.page is :queue {
+    if ui.is_pressed(:char('b'), help: "browse") { app.list_parts(only_answered: false) }
+    if ui.is_pressed(:char('a'), help: "answers") { app.list_parts(only_answered: true) }
+  } else if ui.is_pressed(:escape, help: "back") {
+    app.back_to_queue()
+  }
+}
+
 fn queue(edit app: App) {
   if edit app.form is some(form) {
     question_view.show(app.book, edit form)
     if ui.is_pressed(:enter, help: "confirm") { app.confirm() }
     if ui.is_pressed(:char('s'), help: "skip") { app.skip() }
+    if ui.is_pressed(:char('p'), help: "patterns") { app.list_patterns() }
   } else if app.skipped.is_empty() {
     ui.panel("Done", padding: (1, 1), () => ui.text("No questions are left. Press e to export."))
   } else {

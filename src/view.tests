@@ -72,6 +72,29 @@ test "a number that may be in thousands can be read either way" {
   expect screen.press("\r\r").contains("No questions are left")
 }
 
+test "any part can be opened from the list, and corrected" {
+  var screen = Screen()
+  text = screen.press("\rb")
+  expect text.contains("BOLT M8x40 A2 ✓ 8 mm ✓ 40 mm ✓ A2") and text.contains("A2 2.5 mm 16 mm A2")
+  expect text.contains("M6x20 A2 ? ? ?") and text.contains(`1/2" ? ? ·`)
+  expect screen.press("\x1b[A\r").contains("> Diameter 2.5 mm all patterns agree")
+  expect screen.press("u").contains("25 mm (2,5 cm) your correction")
+}
+
+test "an answer can be withdrawn, and brought back" {
+  var screen = Screen()
+  expect not screen.press("\ra").contains("M2,5")
+  expect screen.press("x").contains("0/14 fields settled")
+  expect screen.press("z").contains("6/14 fields settled")
+}
+
+test "the patterns in use can be read" {
+  var screen = Screen()
+  expect screen.press("p").contains("There are none")
+  _ = screen.press("\x1b")
+  expect screen.press("\rp").contains("6 mm the number after [m], in mm by default")
+}
+
 test "after any keys, the saved answers give what the screen has" (
   picks: List<u8>,
   columns: u8,
