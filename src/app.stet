@@ -23,6 +23,7 @@ pub type App {
   pub readonly skipped: Set<PartId> = Set(),
   pub notice: Notice = Notice {},
   pub readonly export_path: Path,
+  pub readonly has_unexported_changes: Bool = false,
   answer_file: AnswerFile,
   undo_steps: List<UndoStep> = [],
 }
@@ -118,6 +119,7 @@ pub fn App.export(edit self) {
     return
   }
 
+  @has_unexported_changes = false
   @notice = Notice { text: "Exported to {@export_path.display()}: {@tally}." }
 }
 
@@ -146,5 +148,6 @@ fn App.save_answers(edit self, id: PartId, answers: Answers) -> Bool {
   }
 
   @tally = @book.tally()
+  @has_unexported_changes = true
   true
 }

@@ -4,6 +4,7 @@
 import cli
 import io
 import screen_io { ScreenIo }
+import system
 import terminal
 import extra/term_ui as ui
 import ./answer_file { AnswerFile }
@@ -16,10 +17,11 @@ import ./workbook { Workbook }
 // diameters, lengths and materials.
 data Options {
   catalog: cli.File,
-  answers: cli.File?,                        // where your answers are kept (default: answers.json)
-  out: cli.File?,                            // where the export goes (default: filled.csv)
+  answers: cli.File?,  // where your answers are kept (default: answers.json)
+  out: cli.File?,  // where the export goes (default: filled.csv)
+  export: Bool,  // export what the saved answers give, without asking anything
   description_column: Text = "description",  // the heading of the descriptions
-  group_column: Text?,                       // the heading of the product groups (default: group)
+  group_column: Text?,  // the heading of the product groups (default: group)
 }
 
 Options is cli.Cli {
@@ -33,10 +35,28 @@ const time_to_stop = 5s
 
 type Failure { message: LogLine }
 
+// The export replaces its file, so that mustn't be one that can't be made again.
+fn check_paths(catalog_path: Path, answers_path: Path, export_path: Path) {
+  is_clash = (io.is_same_file(export_path, catalog_path)
+      or is_same_place(export_path, answers_path)) catch e {
+    fail Failure { message: "can't export there: {e}" }
+  }
+
+  if is_clash {
+    fail Failure {
+      message: "the export would overwrite the catalog or the answers, so choose another --out",
+    }
+  }
+}
+
+// Unlike `io.is_same_file`, this works before the file is there.
+fn is_same_place(a: Path, b: Path) -> Bool { io.is_within(a, b) and io.is_within(b, a) }
+
 fn load(options: Options) -> App {
   catalog_path = options.catalog.path()
   answers_path: Path = options.answers?.path() else "answers.json"
   export_path: Path = options.out?.path() else "filled.csv"
+  check_paths(catalog_path, answers_path, export_path)
   headings = Headings { description: options.description_column, group: options.group_column }
   catalog = Catalog.read(io.read_text(catalog_path), headings) catch e {
     fail Failure { message: "can't read the catalog: {e}" }
@@ -68,7 +88,24 @@ fn run_on_screen(edit app: App) -> ui.Ending {
 
 fn run(options: Options) -> u8 {
   var app = load(options)
-  match run_on_screen(edit app) {
+  if options.export {
+    app.export()
+    if app.notice.is_problem {
+      fail Failure { message: "{system.unquoted_line(app.notice.text)}" }
+    }
+
+    Console.print(app.notice.text)
+    return 0
+  }
+
+  ending = run_on_screen(edit app)
+  if app.has_unexported_changes {
+    Console.print(
+      "Your answers are saved, but the latest aren't exported. Run this again with --export."
+    )
+  }
+
+  match ending {
     :quit => 0
     :interrupted => 130  // as a shell reports Ctrl-C
   }

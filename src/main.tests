@@ -73,6 +73,34 @@ fn refusal(message: Str) -> CommandResult {
   CommandResult { exit_code: 1, stderr: "dimensions: {message}\n" }
 }
 
+test "--export needs no terminal, and uses the saved answers" with scenarios {
+  with_catalog(() => {
+    app = started("0/6 fields")
+    press(app, "\r", "Confirmed")
+    press(app, "q", "aren't exported")
+    expect app.wait_for_exit(5s) == 0
+    expect run_command("pins.csv --export --out done.csv") == CommandResult {
+      stdout: "Exported to done.csv: 6 of 6 missing fields settled, 0 for review.\n",
+    }
+
+    expect (read_file("done.csv") else "").contains(",2.5,16,STEEL,filled,")
+    expect run_command("pins.csv --export --out no/folder.csv").exit_code == 1
+  })
+}
+
+test "an export is never left half written" with scenarios {
+  with_catalog(() => scenarios.check_all_or_nothing("pins.csv --export"))
+}
+
+test "the export can't overwrite the catalog or the answers" with scenarios {
+  with_catalog(() => {
+    out = each("pins.csv", "./pins.csv", "answers.json", "./answers.json")
+    expect run_command("pins.csv --export --out {out}")
+      == refusal("the export would overwrite the catalog or the answers, so choose another --out")
+    expect read_file("pins.csv") == pins and read_file("answers.json") is none
+  })
+}
+
 test "it says why it can't start" with scenarios {
   with_catalog(() => {
     expect run_command("x.csv")
