@@ -69,6 +69,12 @@ test "a word in a material's place isn't taken for one until it's confirmed" {
   expect lesson.says("STUD M5x30 BLACK") == "disputed"
 }
 
+test "a known material with a word in front of it may be another material" {
+  lesson = taught(:material, ["PIN 8x40 <STEEL>", "<BRASS> ROD L=5", "NUT, <STEEL>, M8"])
+  expect lesson.says("RIVET (STEEL) 4") == "STEEL"
+  expect lesson.says("RIVET (STAINLESS STEEL) 4") == "disputed"
+}
+
 test "a material can be picked out of the middle of a code" {
   expect taught(:material, ["M M 8 A2 A<2 A2>"]).says("M M 8 A2 A2 A2") == "2 A2"
 }

@@ -15,6 +15,8 @@ pub type Target =
   | number_in(Unit)
   // One of the pattern's `materials`.
   | known_material
+  // The same, with the words in front of it, as in "stainless steel" when only steel is known.
+  | qualified_material
   // A word, or a code such as A2.
   | word
   // All that's between the rule's neighbors.
@@ -69,7 +71,7 @@ pub fn Rule.choose(self, description: Description, conventions: Conventions) -> 
   match @target {
     :number(bare_unit) => measure_at(description, span.first, bare_unit, conventions)
     :number_in(_) => measure_at(description, span.first, :refused, conventions)
-    :known_material | :word | :stretch | :pieces(_) => :words(span)
+    :known_material | :qualified_material | :word | :stretch | :pieces(_) => :words(span)
   }
 }
 
@@ -104,6 +106,7 @@ fn Rule.target_end(self, description: Description, first: Size, conventions: Con
       none
     }
     :known_material => material_end(description, first, conventions.materials)
+    :qualified_material => qualified_material_end(description, first, conventions.materials)
     :word => if description.continues_code(first) { none } else { description.code_end(first) }
     :pieces(count) => if first + count <= description.pieces.size {
       first + count - 1
@@ -131,6 +134,16 @@ pub fn material_end(description: Description, first: Size, materials: [List<Text
   })
 
   first + found.size - 1
+}
+
+fn qualified_material_end(description: Description, first: Size, materials: [List<Text>]) -> Size? {
+  if description.pieces.get(first - 1)?.kind is :word { return none }
+  for at in first..description.pieces.size {
+    if material_end(description, at, materials) is some(last) { return last }
+    if description.pieces[at].kind is not :word { break }
+  }
+
+  none
 }
 
 // `step` is -1 to look to the left of the piece at `from`, and 1 to look to its right.
@@ -213,6 +226,7 @@ pub fn Rule.text(self) -> Text {
     :number(_) => "number"
     :number_in(unit) => "number written in {unit.symbol}"
     :known_material => "known material"
+    :qualified_material => "known material with the words before it"
     :word => "word"
     :stretch => "text"
     :pieces(count) => "run of {count.with_noun("piece", "pieces")}"
@@ -228,7 +242,7 @@ pub fn Rule.text(self) -> Text {
     :number(:refused) => ", if it has a unit"
     :number(:fixed(bare_unit)) => ", in {bare_unit.symbol} by default"
     :number(:next_written) => ", in the next written unit"
-    :number_in(_) | :known_material | :word | :stretch | :pieces(_) => ""
+    :number_in(_) | :known_material | :qualified_material | :word | :stretch | :pieces(_) => ""
   }
 
   "the {which}{what}{places}{unit}"

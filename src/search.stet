@@ -145,7 +145,8 @@ fn rules_for(
 }
 
 fn targets(example: Example) -> List<Target> {
-  :measure(measure) = example.choice else return [:known_material, :word, :stretch]
+  :measure(measure) =
+    example.choice else return [:known_material, :qualified_material, :word, :stretch]
   if example.description.number_at(measure.at).unit is none {
     [:number(:fixed(measure.unit)), :number(:next_written)]
   } else {
