@@ -35,13 +35,28 @@ pub fn propose(examples: [Example]) -> Proposal {
   base = cover(rules, wanted)
   base_rules = base.map(sound => sound.rule)
   var patterns = readings.map(reading => Pattern { rules: base_rules, conventions: reading })
+  all_sound = Set.of(rules.map(sound => sound.rule))
   for sound in rules {
-    if not base_rules.has(sound.rule) {
-      patterns.push(Pattern { rules: led_by(sound, base, wanted), conventions })
+    if base_rules.has(sound.rule) { continue }
+    variant = led_by(sound, base, wanted)
+
+    // Put in front of the whole base, a narrower rule would only repeat a wider one's objections.
+    if variant.size > base.size and wider_rules(sound.rule).any(rule => all_sound.has(rule)) {
+      continue
     }
+
+    patterns.push(Pattern { rules: variant, conventions })
   }
 
   Proposal { patterns }
+}
+
+// Returns the rule with one neighbor fewer, on either side.
+fn wider_rules(rule: Rule) -> List<Rule> {
+  var left = copy rule, right = copy rule, wider = List<Rule>()
+  if left.before.pop() is not none { wider.push(left) }
+  if right.after.pop() is not none { wider.push(right) }
+  wider
 }
 
 // Returns one Conventions for each way of reading 1,250 and 1.250 that the examples leave open.
