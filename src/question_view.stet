@@ -152,7 +152,14 @@ fn opinions(book: Workbook, form: Form) {
   if form.choice() is none or lesson.patterns.is_empty() { return }
   patterns = lesson.patterns.size.with_noun("pattern", "patterns")
   examples = lesson.examples.size.with_noun("example", "examples")
-  ui.label("{form.field.title}: {patterns} from {examples}", style: Style { underline: true })
+  ui.styled_text([
+    Run {
+      text: "{form.field.title}: {patterns} from {examples}",
+      style: Style { underline: true },
+    },
+    Run { text: "  p ", style: Style { bold: true } },
+    Run { text: "list them", style: muted },
+  ])
   for opinion in lesson.opinions(form.description) {
     ui.row(gap: 1, () => {
       ui.label("{opinion.votes} ×", style: muted, align: :right, width: :fixed(6))

@@ -58,7 +58,7 @@ fn queue(edit app: App) {
     question_view.show(app.book, edit form)
     if ui.is_pressed(:enter, help: "confirm") { app.confirm() }
     if ui.is_pressed(:char('s'), help: "skip") { app.skip() }
-    if ui.is_pressed(:char('p'), help: "patterns") { app.list_patterns() }
+    if ui.is_pressed(:char('p')) { app.list_patterns() }
   } else if app.skipped.is_empty() {
     ui.panel("Done", padding: (1, 1), () => ui.text("No questions are left. Press e to export."))
   } else {
