@@ -3,6 +3,8 @@
 ## Open questions
 - **Is `1,250` a decimal or a thousand?** The spec only speaks of decimal commas, but a wrong guess is off by a factor of 1,000. So the decimal is proposed, and such a number waits for review until the editor has confirmed one with the same mark, for that field and group.
 - **Does a pattern that finds nothing disagree with one that finds a value?** Here it does, so the field is left for review.
+- **Can a pattern have alternatives?** One group often has several formats, such as `M8x40` and `D=8 L=40`. So a pattern may be a few rules, of which the first that finds something decides. The pattern as a whole has to give every confirmed answer.
+- **Should a material that has never been confirmed be filled in?** The word in its usual place may be a finish or a color, so each new material is asked about once in each group.
 
 ## Rules that must always hold
 1. Every pattern in use gives my answer for every example that I confirmed in its product group.
@@ -11,3 +13,19 @@
 4. Nothing that my catalog already says is changed or lost.
 5. An answer that the screen has accepted is saved, and is what gets exported.
 6. While patterns disagree about a description that I haven't skipped, that's what I'm asked about next.
+
+## Other rules
+- Patterns agree or disagree by value, so two that pick different pieces of `10x10` agree.
+- If no pattern fits all of a group's examples, that field is left for review in the whole group, and the screen names an example that's in the way.
+- Questions come in this order: disputes, groups with no examples, fields that no pattern finds, and fields that no pattern fits. Within each, the commonest layout is first. A blank description is never asked about, and stays for review.
+- Rows with the same group and description are one part. Spaces around a group's name don't count, but its case does. With no group column, the catalog is one group.
+- Values that the catalog already has aren't examples, and aren't checked against the description.
+- Answers about parts that have left the catalog still count as examples, and can be withdrawn from the list.
+- A field is `absent` if no pattern finds it, and the piece before each number (for a material, each word) was seen in that role in an example that doesn't give the field.
+- The units are µm, mm, cm, dm, m and km, in any case. An M before a number is a thread, as in `933 M8`. A number with no unit is proposed in the unit that an example had, or else in mm.
+- A number in inches, feet, kg, %, degrees or square units can't be chosen as a length. A following `in` always means inches.
+- A comma or a point between digits is part of the number, so `M8,40` has the one number 8.40. A space never is, so `1 250` has two.
+- The export has the catalog's separator, line endings and byte-order mark. It has decimal commas if the separator is a semicolon, and otherwise points. It replaces any earlier export, and an export can't be opened as a catalog.
+- An answer that can't be saved isn't accepted. Once another session has saved to the same answers file, this one accepts no more.
+- Skips and the undo history last only for the session.
+- The program exits with 0 after quitting or exporting, 1 if it can't start or `--export` fails, 2 for a wrong option and 130 after Ctrl-C.
