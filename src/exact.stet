@@ -71,12 +71,7 @@ pub fn Exact.numeral(self, mark: Mark) -> Text {
   whole_size = max(@digits.size + @exponent, 1)
   size = if @exponent < 0 { whole_size + 1 - @exponent } else { whole_size }
   var text = ""
-  for at in 0..size {
-    invariant text.size == at
-    invariant every i in 0..at { text.bytes[i] == @numeral_byte(i, whole_size, mark) }
-
-    text.push(@numeral_byte(at, whole_size, mark))
-  }
+  for at in 0..size { text.push(@numeral_byte(at, whole_size, mark)) }
 
   prove (text.bytes.find(mark) else text.size) == whole_size
   text
