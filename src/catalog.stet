@@ -40,13 +40,12 @@ pub Problem is Shown {
 
 pub fn Catalog.read(text: Str, headings: Headings = Headings {}) -> Catalog {
   dialect = Dialect {
-    separator: csv.guess_separator(text),
+    separator: find_separator(text, headings.description),
     line_ending: if text.cut('\n').0.ends_with("\r") { :crlf } else { :lf },
     has_byte_order_mark: text.starts_with("\u{feff}"),
   }
 
-  // Inch marks are common in descriptions, and not every program quotes them.
-  repaired = csv.repair(text, dialect.separator, csv.Leniency { quotes: :allow_bare })
+  repaired = repair(text, dialect.separator)
   var reader = csv.named_reader(repaired, dialect.separator)
   var header = copy reader.names
   if header.first_where(name => added_headings().has(plain(name))) is some(name) {
@@ -69,6 +68,35 @@ pub fn Catalog.read(text: Str, headings: Headings = Headings {}) -> Catalog {
   }
 
   Catalog { dialect, header, rows, description_at, group_at, field_columns }
+}
+
+// Inch marks are common in descriptions, and not every program quotes them.
+fn repair(text: Str, separator: csv.Separator) -> Text {
+  csv.repair(text, separator, csv.Leniency { quotes: :allow_bare })
+}
+
+const separators: List<csv.Separator> = [',', ';', '\t', '|']
+
+// Descriptions are full of punctuation, so this goes by the header. If several separators suit
+// that, as when there's just one column, the rows decide.
+fn find_separator(text: Str, description_heading: Str) -> csv.Separator {
+  var likeliest: csv.Separator? = none
+  for separator in separators {
+    repaired = repair(text, separator)
+    var reader = csv.named_reader(repaired, separator) catch _ { continue }
+    if not reader.names.any(name => plain(name) == plain(description_heading)) { continue }
+    likeliest = likeliest else separator
+    {
+      while reader.next() {}
+    } catch _ {
+      continue
+    }
+
+    return separator
+  }
+
+  // Reading with this one will say what's wrong.
+  likeliest else csv.guess_separator(text)
 }
 
 // The columns that an export adds after the catalog's own.

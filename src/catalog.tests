@@ -22,6 +22,11 @@ test "an inch mark needn't be quoted" {
   expect Catalog.read("id,description\n1,PIPE 1/2\" x 30\n").description(0) == `PIPE 1/2" x 30`
 }
 
+test "punctuation in the cells isn't taken for the separator" {
+  expect Catalog.read("note,description,length\r\n,,\";\n;\n;a\"\r\n").dialect.separator == ','
+  expect Catalog.read("description\nPIN 2,5x10\nBOLT,M8\n").description(0) == "PIN 2,5x10"
+}
+
 test "other headings can be named" {
   catalog =
     Catalog.read("Gruppe;Text\nStifte;PIN\n", Headings { description: "text", group: "Gruppe" })

@@ -10,7 +10,8 @@ fn answer(text: Str, field: Field) -> Answer {
 fn exported(text: Str, answers: [Answer]) -> Text { to_csv(Workbook(Catalog.read(text), answers)) }
 
 fn column(text: Str, name: Str) -> List<Text> {
-  var reader = csv.named_reader(text, csv.guess_separator(text)), cells = List<Text>()
+  separator = csv.guess_separator(text.cut('\n').0)
+  var reader = csv.named_reader(text, separator), cells = List<Text>()
   while reader.next() {
     cells.push(reader.get(name) else panic("there's no such column"))
   }
