@@ -1,5 +1,4 @@
 // A catalog, sorted into product groups, with the editor's answers and the queue of questions.
-import arrays
 import ./catalog { Catalog }
 import ./choice { Choice, Field }
 import ./findings { Doubt, Findings, Outcome }
@@ -113,7 +112,9 @@ pub fn Workbook.set_answer(edit self, id: PartId, field: Field, answer: Choice?)
 }
 
 pub fn Workbook.part_answers(self, id: PartId) -> Answers {
-  arrays.map(Field.all, field => @answer(id, field))
+  var answers: Answers = [none; 3]
+  for at, field in Field.all { answers[at] = @answer(id, field) }
+  answers
 }
 
 pub fn Workbook.set_part_answers(edit self, id: PartId, answers: Answers) {
