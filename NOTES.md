@@ -1,11 +1,5 @@
 # Notes
 
-## Open questions
-- **Is `1,250` a decimal or a thousand?** The spec only speaks of decimal commas, but a wrong guess is off by a factor of 1,000. So the decimal is proposed, and such a number waits for review until the editor has confirmed one with the same mark, for that field and group.
-- **Does a pattern that finds nothing disagree with one that finds a value?** Here it does, so the field is left for review.
-- **Can a pattern have alternatives?** One group often has several formats, such as `M8x40` and `D=8 L=40`. So a pattern may be a few rules, of which the first that finds something decides. The pattern as a whole has to give every confirmed answer.
-- **Should a material that has never been confirmed be filled in?** The word in its usual place may be a finish or a color, so each new material is asked about once in each group.
-
 ## Rules that must always hold
 1. Every pattern in use gives my answer for every example that I confirmed in its product group.
 2. A field is filled in only if all of those patterns give the same value. If they disagree, it's left for me to review.
@@ -15,6 +9,10 @@
 6. While patterns disagree about a description that I haven't skipped, that's what I'm asked about next.
 
 ## Other rules
+- A number such as `1,250` is proposed as a decimal, and waits for review until the editor has confirmed one with the same mark, for that field and group.
+- A pattern that finds nothing disagrees with one that finds a value.
+- A pattern may be a few rules, of which the first that finds something decides. The pattern as a whole has to give every confirmed answer.
+- A material that has never been confirmed isn't filled in, so each new one is asked about once in each group.
 - Patterns agree or disagree by value, so two that pick different pieces of `10x10` agree.
 - If no pattern fits all of a group's examples, that field is left for review in the whole group, and the screen names an example that's in the way.
 - Questions come in this order: disputes, groups with no examples, fields that no pattern finds, and fields that no pattern fits. Within each, the commonest layout is first. A blank description is never asked about, and stays for review.
