@@ -61,3 +61,42 @@ test "the catalog's own cells come through unchanged" (rows: List<(Text, Text, T
   expect column(text, "description") == rows.map(row => row.1)
   for at, length in column(text, "length") { expect rows[at].2.is_blank() or length == rows[at].2 }
 }
+
+// One group, with every field missing.
+fn group_of(descriptions: [Text], answers: [Answer]) -> Workbook {
+  var writer = csv.Writer.for_programs(',')
+  writer.write_row(["id", "description"])
+  for description in descriptions { writer.write_row(["1", description]) }
+  Workbook(Catalog.read(writer.take_text()), answers)
+}
+
+// Answers all three fields of a part, whose marks are [diameter], {length} and (material).
+fn confirmed(text: Str) -> List<Answer> {
+  marks = [("[", "]"), ("\{", "}"), ("(", ")")]
+  Field.all.map(field => {
+    var only_this = copy text
+    for at, (open, close) in marks {
+      (new_open, new_close) = if at == Int(field) { ("<", ">") } else { ("", "") }
+      only_this = only_this.replace(open, new_open).replace(close, new_close)
+    }
+
+    answer(only_this, field)
+  })
+}
+
+// Each row's exported cell for the field, followed by its status.
+fn cells(book: Workbook, field: Field) -> List<Text> {
+  text = to_csv(book)
+  values = column(text, if field.is_length { "{field.name}_mm" } else { copy field.name })
+  statuses = column(text, "{field.name}_status")
+  List.filled_by(values.size, row => copy "{values[row]} {statuses[row]}".trim())
+}
+
+test "one and a half inches isn't filled in as 1 mm" {
+  sizes = [`1½"`, `1 1/2"`, `1-1/4"`, `1 ½"`, "2 1/2 in", "2-inch", "1½"]
+  book = group_of(
+    sizes.map(size => "PIPE PVC Ø{size} L=2m"),
+    confirmed(`PIPE (PVC) Ø[32] L={2m}`) + confirmed(`PIPE (PVC) Ø[40] PN16 L={3m}`),
+  )
+  expect cells(book, :diameter) == List<Text>.filled(sizes.size, "review")
+}

@@ -63,3 +63,20 @@ test "a material can grow and shrink" {
   form.choose_nothing()
   expect form.values().ends_with("nothing")
 }
+
+test "no key puts a diameter on a part of a size in inches" {
+  size = each(`1½"`, `1 1/2"`, `1-1/4"`, `1 ½"`, "2 1/2 in", "2-inch", "1½")
+  var form = form_for("PIPE PVC Ø{size} L=2m")
+  expect form.values() == "nothing, 2000 mm, PVC"
+  step = Step(each(-1, 1))
+  for _ in form.description.pieces {
+    form.move_choice(step)
+    expect form.values() == "2000 mm, 2000 mm, PVC"
+  }
+}
+
+test "what stands next to a size in inches can still be chosen" {
+  expect form_for(`HOSE PVC ID 13mm 1/2" L=5m`).values() == "13 mm, 5000 mm, PVC"
+  expect form_for(`WASHER A2 1/2"`).values() == "nothing, nothing, A2"
+  expect form_for("HEX BOLT M8x60/22 A2").values() == "8 mm, 60 mm, A2"
+}

@@ -113,3 +113,25 @@ test "it says why it can't start" with scenarios {
     expect read_file("answers.json") == "shopping list"
   })
 }
+
+const answers_with_inches_as_millimeters = """
+  \{"answers": [
+    \{"group": "", "description": "PIPE PVC Ø1 1/2\\" L=2m", "field": "diameter",
+      "pick": \{"start": 11, "end": 12, "unit": "mm", "is_in_thousands": false}},
+    \{"group": "", "description": "PIPE PVC Ø1 1/2\\" L=2m", "field": "length",
+      "pick": \{"start": 20, "end": 22, "unit": "m", "is_in_thousands": false}},
+    \{"group": "", "description": "PIPE PVC Ø1 1/2\\" L=2m", "field": "material",
+      "pick": \{"start": 5, "end": 8, "unit": null, "is_in_thousands": false}}
+  ]}
+  """
+
+test "a saved answer that took inches for millimeters counts as unanswered" with scenarios {
+  with_catalog(() => {
+    write_file("pipes.csv", "id,description\n1,\"PIPE PVC Ø1 1/2\"\" L=2m\"\n")
+    write_file("answers.json", answers_with_inches_as_millimeters)
+    expect run_command("pipes.csv --export").exit_code == 0
+    row = (read_file("filled.csv") else "").lines()[1]
+    expect row.contains(`L=2m",,2000,PVC,review,no examples in this group yet,confirmed,`)
+    expect row.ends_with(",confirmed,the known material")
+  })
+}
