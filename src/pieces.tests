@@ -82,3 +82,79 @@ test "everything but spaces is in exactly one piece" (text: Text, picks: List<u8
   expect_nothing_lost(text)
   expect_nothing_lost(picks.map(pick => fragments[pick % fragments.size]).join(""))
 }
+
+// The text of each piece that could be a metric measurement. No pattern, key or saved answer can
+// make one of any other piece.
+fn measurable(text: Str) -> List<Text> {
+  Description(text).pieces.filter(piece => piece.kind is :number(_)).map(piece => copy piece.key)
+}
+
+const inch_marks = [
+  "\"",
+  "''",
+  "\u{2033}",
+  "”",
+  "in",
+  " in",
+  " IN.",
+  "-in",
+  "inch",
+  " inch",
+  "-inch",
+  " inches",
+  "-Inches",
+  " Zoll",
+  "-Zoll",
+  "'",
+  "′",
+  "ft",
+  " feet",
+  "-foot",
+]
+
+const fraction_signs = ["¼", "½", "¾", "⅓", "⅛", "⅞"]
+const gaps = [" ", "  ", "\u{a0}", "-", "\u{2011}", "–"]
+
+// Every way of writing the number of a size in inches.
+fn inch_amounts(whole: Int) -> List<Text> {
+  var amounts: List<Text> = ["{whole}", "{whole}.5", "{whole},25"]
+  for fraction in ["1/2", "15/16", "3\u{2044}4"] {
+    amounts.push(fraction)
+    for gap in gaps { amounts.push("{whole}{gap}{fraction}") }
+  }
+
+  for sign in fraction_signs {
+    amounts += ["{sign}", "{whole}{sign}"]
+    for gap in gaps { amounts.push("{whole}{gap}{sign}") }
+  }
+
+  amounts
+}
+
+test "no part of a size in inches is a measurement, and the numbers around it still are" {
+  (before, after, expected) = each(
+    ("", "", ""),
+    ("PIPE Ø", " L=2m", "2m"),
+    ("SCREW 4x", " BOX 200", "4 200"),
+    ("ID 13mm ", ", 5 m", "13mm 5 m"),
+    ("13 mm-", " 40", "13 mm 40"),
+    ("Ø12,5 x ", " x 40", "12,5 40"),
+  )
+  for amount in inch_amounts(each(1, 20)) {
+    for mark in inch_marks {
+      text = "{before}{amount}{mark}{after}"
+      expect (text, measurable(text).join(" ")) == (text, copy expected)
+    }
+  }
+}
+
+test "a whole number is never read without the fraction sign after it" {
+  (sign, unit) = (fraction_signs[each(0..fraction_signs.size)], each("", "mm", " cm", "x"))
+  for gap in gaps { expect measurable("Ø1{gap}{sign}{unit}").is_empty() }
+  expect measurable("Ø1{sign}{unit}").is_empty()
+}
+
+test "a number that only looks like the start of a size in inches is a measurement" {
+  expect measurable("M8x60/22 M8 10/12 40-INOX 32-1/2").join(" ") == "8 60 22 8 10 12 40 32 1 2"
+  expect measurable(`12,5 1/2" 32 - 1/2" 20 1/2 kg 40 2" 8-"A"`).join(" ") == "12,5 32 20 40 8"
+}
