@@ -1,5 +1,9 @@
 # Notes
 
+## Open questions
+- **Is the 8 in `M8 1/2"` part of the inch size?** It's a whole number with no unit before a fraction in inches, so here it is, although an M suggests a metric thread.
+- **Do feet follow the rules for inches?** Here they do, since `1 1/2 ft` and `6-ft` would be misread in the same way. So the 40 in `M8x40-FT` can't be chosen.
+
 ## Rules that must always hold
 1. Every pattern in use gives my answer for every example that I confirmed in its product group.
 2. A field is filled in only if all of those patterns give the same value. If they disagree, it's left for me to review.
@@ -7,6 +11,7 @@
 4. Nothing that my catalog already says is changed or lost.
 5. An answer that the screen has accepted is saved, and is what gets exported.
 6. While patterns disagree about a description that I haven't skipped, that's what I'm asked about next.
+7. No part of a size in inches is ever exported as a metric measurement.
 
 ## Other rules
 - A number such as `1,250` is proposed as a decimal, and waits for review until the editor has confirmed one with the same mark, for that field and group.
@@ -22,6 +27,8 @@
 - A field is `absent` if no pattern finds it, and the piece before each number (for a material, each word) was seen in that role in an example that doesn't give the field.
 - The units are µm, mm, cm, dm, m and km, in any case. An M before a number is a thread, as in `933 M8`. A number with no unit is proposed in the unit that an example had, or else in mm.
 - A number in inches, feet, kg, %, degrees or square units can't be chosen as a length. A following `in` always means inches.
+- A whole number with no unit is part of an inch size if a fraction in inches follows it, after nothing, spaces or a hyphen, as in `1 1/2"` and `1-1/4 in`. Before a sign such as `½` that holds with any unit or none. The numbers in `2-inch` and `1/2-inch` are inches too. None of these is proposed, chosen or filled in as a diameter or a length.
+- If a saved answer chose such a number as a diameter or a length, that field counts as unanswered, and the file's other answers stand.
 - A comma or a point between digits is part of the number, so `M8,40` has the one number 8.40. A space never is, so `1 250` has two.
 - The export has the catalog's separator, line endings and byte-order mark. It has decimal commas if the separator is a semicolon, and otherwise points. It replaces any earlier export, and an export can't be opened as a catalog.
 - An answer that can't be saved isn't accepted. Once another session has saved to the same answers file, this one accepts no more.

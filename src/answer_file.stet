@@ -61,7 +61,9 @@ fn pick_of(choice: Choice, description: Description) -> Pick? {
 fn decode(bytes: [u8]) -> List<Answer> {
   var answers = List<Answer>()
   for at, saved in json.decode_saved<Saved>(bytes).answers {
-    choice = choice_of(saved) else fail BadAnswer { number: at + 1 }
+    description = Description(saved.description)
+    if measures_part_of_inches(saved, description) { continue }
+    choice = choice_of(saved, description) else fail BadAnswer { number: at + 1 }
     answers.push(Answer {
       group: saved.group,
       description: saved.description,
@@ -73,9 +75,19 @@ fn decode(bytes: [u8]) -> List<Answer> {
   answers
 }
 
-fn choice_of(saved: SavedAnswer) -> Choice? {
+// Earlier versions let a number such as the 1 in 1 1/2" be chosen. That counts as no answer. They
+// never allowed a piece that has its own inch mark, so such a pick still means a damaged file.
+fn measures_part_of_inches(saved: SavedAnswer, description: Description) -> Bool {
+  pick = saved.pick else return false
+  saved.field.is_length and pick.unit is not none and description.pieces.any(piece => {
+    (piece.start, piece.end) == (pick.start, pick.end)
+      and piece.kind is :inches
+      and piece.key[piece.key.size - 1].is_digit()
+  })
+}
+
+fn choice_of(saved: SavedAnswer, description: Description) -> Choice? {
   pick = saved.pick else return Choice.nothing
-  description = Description(saved.description)
   first = try description.pieces.find_where(piece => piece.start == pick.start)
   last = try description.pieces.find_where(piece => piece.end == pick.end)
   choice: Choice = if pick.unit is some(unit) and first == last {

@@ -50,3 +50,19 @@ test "a damaged file is refused" {
   expect decode("[]") fails json.Error { .. }
   expect decode(encode(some_answers()).replace("cast iron", "tin")) fails BadAnswer { number: 2 }
 }
+
+fn decoded_pick(text: Str, field: Field, pick: Pick) -> List<Answer> {
+  decode(json.encode(Saved {
+    answers: [SavedAnswer { group: "", description: text, field, pick }],
+  }))
+}
+
+test "only a measure of a part of an inch size is dropped" {
+  text = each(`A2 1/2"`, `A2½"`, "A2-inch", "A2/3-inch")
+  two = Pick { start: 1, end: 2, unit: :mm }
+  expect decoded_pick(text, each(Field.diameter, Field.length), two).is_empty()
+  material = decoded_pick(text, :material, Pick { start: 0, end: 2 })
+  expect material[0].choice.value(Description(text)) == :words("A2")
+  expect decoded_pick(text, :material, two) fails BadAnswer { number: 1 }
+  expect decoded_pick(`A2"`, :length, Pick { ..two, end: 3 }) fails BadAnswer { number: 1 }
+}

@@ -33,7 +33,7 @@ test "patterns propose once there are some, and a field that's given isn't asked
 }
 
 test "a length moves between the numbers that can be read" {
-  var form = form_for("M8 1/2\" 3 cm 40"), seen = List<Text>()
+  var form = form_for("M8 x 1/2\" 3 cm 40"), seen = List<Text>()
   for step in [1, 1, 1, -1] {
     form.move_choice(Step(step))
     seen.push(form.values().cut(',').0)

@@ -11,13 +11,14 @@ pub data Number {
   unit: Unit? = none,
 }
 
-// An `other_number` can't be read as a metric length. Examples are 1/2", 5 kg and 1.2.3.
-pub type Kind = word | separator | number(Number) | other_number
+// Only a `number` can be read as a metric length. `inches` is a size in inches or feet, or a part
+// of one, such as either piece of 1 1/2". Examples of an `other_number` are 5 kg and 1.2.3.
+pub type Kind = word | separator | number(Number) | inches | other_number
 
 // `start` and `end` are byte offsets in the description. `key` is the text to compare by.
 pub data Piece { kind: Kind, start: Size, end: Size, key: Text }
 
-pub fn Piece.is_numeric(self) -> Bool { @kind is :number(_) | :other_number }
+pub fn Piece.is_numeric(self) -> Bool { @kind is :number(_) | :inches | :other_number }
 
 pub type Description {
   pub readonly text: Text,
@@ -92,6 +93,12 @@ fn skip_chars(text: Str, from: Size, is_skipped: fn(Char) -> Bool) -> Size {
   at
 }
 
+// Returns the end of the character that begins here, if it's one that's wanted.
+fn char_end(text: Str, at: Size, is_wanted: fn(Char) -> Bool) -> Size? {
+  (char, size) = try text.bytes.decode_char(at)
+  if is_wanted(char) { at + size } else { none }
+}
+
 fn word_end(text: Str, from: Size) -> Size { skip_chars(text, from, is_word_char) }
 
 fn has_digit_at(text: Str, at: Int) -> Bool { text.get(at) is some(byte) and byte.is_digit() }
@@ -124,7 +131,8 @@ fn read_number(text: Str, start: Size) -> (Kind, Size) {
     end
   }
 
-  if other_unit_end(text, fraction_end) is some(unit_end) { return (:other_number, unit_end) }
+  if other_unit(text, fraction_end) is some(piece) { return piece }
+  if leads_into_inches(text, start, end) { return (:inches, end) }
   number = read_numeral(text[start..end]) else return (:other_number, end)
   (unit, unit_end) = metric_unit(text, end) else return (:number(number), end)
   (:number(Number { ..number, unit }), unit_end)
@@ -168,20 +176,53 @@ fn is_in_thousands(numeral: Str, mark: Mark) -> Bool {
 
 const other_unit_signs = ["\"", "''", "'", "\u{2033}", "′", "”", "%", "°"]
 
-// Returns the end of a unit that isn't a metric length, if one follows the number that ends here.
-fn other_unit_end(text: Str, number_end: Size) -> Size? {
+// What a number is if it has this unit, for the units that aren't metric lengths.
+table kind_with_unit(unit: Str) -> Kind? {
+  "\"" or "''" or "\u{2033}" or "”" or "in" or "inch" or "inches" or "zoll" => :inches
+  "'" or "′" or "ft" or "foot" or "feet" => :inches
+  "%" or "°" or "kg" or "mm²" or "m²"    => :other_number
+  else                                   => none
+}
+
+// If such a unit follows the number that ends here, returns the number's kind and the unit's end.
+fn other_unit(text: Str, number_end: Size) -> (Kind, Size)? {
   if other_unit_signs.first_where(sign => text[number_end..].starts_with(sign)) is some(sign) {
-    return number_end + sign.size
+    return (try kind_with_unit(sign), number_end + sign.size)
   }
 
   start = skip_chars(text, number_end, char => char.is_space())
   end = unit_word_end(text, start)
-  if is_other_unit(key_of(text[start..end])) { end } else { none }
+  (try kind_with_unit(key_of(text[start..end])), end)
 }
 
-fn is_other_unit(word: Str) -> Bool {
-  word is "in" | "inch" | "inches" | "zoll" | "ft" | "foot" | "feet" | "kg" | "mm²" | "m²"
+// Whether this numeral begins a size in inches that goes on in later pieces, as the 1 does in
+// 1 1/2", 1-inch and 1/2-inch. The 1 in 1½ counts whatever follows, since it would lose its half.
+fn leads_into_inches(text: Str, start: Size, end: Size) -> Bool {
+  if has_inch_unit(text, denominator_end(text, end) else end) { return true }
+  if not text[start..end].bytes.all(byte => byte.is_digit()) { return false }
+  next = hyphen_end(text, end) else skip_chars(text, end, char => char.is_space())
+  char_end(text, next, is_fraction_sign) is not none
+    or has_digit_at(text, next)
+      and denominator_end(text, numeral_end(text, next)) is some(fraction_end)
+      and has_inch_unit(text, fraction_end)
 }
+
+fn has_inch_unit(text: Str, number_end: Size) -> Bool {
+  start = hyphen_end(text, number_end) else return other_unit(text, number_end) is (:inches, _)
+  kind_with_unit(key_of(text[start..unit_word_end(text, start)])) is :inches
+}
+
+// If the numeral that ends here is a fraction's numerator, returns the end of the fraction.
+fn denominator_end(text: Str, numerator_end: Size) -> Size? {
+  start = try char_end(text, numerator_end, char => char is '/' | '\u{2044}')
+  if has_digit_at(text, start) { numeral_end(text, start) } else { none }
+}
+
+fn hyphen_end(text: Str, at: Size) -> Size? {
+  char_end(text, at, char => char is '-' | '\u{2010}'..='\u{2013}')
+}
+
+fn is_fraction_sign(char: Char) -> Bool { char is '¼'..='¾' | '⅐'..='⅟' }
 
 // Returns the unit after the number that ends here, and where the unit ends.
 fn metric_unit(text: Str, number_end: Size) -> (Unit, Size)? {
@@ -204,6 +245,6 @@ fn unit_word_end(text: Str, start: Size) -> Size {
   end = word_end(text, start)
   times = start + (text[start..end].find_in(ascii_set("xX")) else return end)
   word = key_of(text[start..times])
-  is_unit = units.unit_named(word) is not none or is_other_unit(word)
+  is_unit = units.unit_named(word) is not none or kind_with_unit(word) is not none
   if is_unit and (times + 1 == end or has_digit_at(text, end)) { times } else { end }
 }

@@ -11,7 +11,7 @@ fn numbers(text: Str) -> Text {
         doubt = if number.doubtful_mark is none { "" } else { "?" }
         "{number.amount.numeral('.')}{doubt}{number.unit?.name else ""}"
       }
-      :other_number => "other"
+      :inches | :other_number => "other"
       :word | :separator => none
     })
     .join(" ")
