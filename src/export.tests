@@ -100,3 +100,46 @@ test "one and a half inches isn't filled in as 1 mm" {
   )
   expect cells(book, :diameter) == List<Text>.filled(sizes.size, "review")
 }
+
+const screws: List<Text> = [
+  `WOOD SCREW 4x2" STEEL`,
+  "WOOD SCREW 4x40 STEEL",
+  "WOOD SCREW 5x30 STEEL",
+]
+
+test "a length in inches doesn't make the metric lengths absent" {
+  in_inches = confirmed(`WOOD SCREW [4]x2" (STEEL)`)
+  book = group_of(screws, in_inches)
+  expect cells(book, :length) == ["confirmed", "review", "review"]
+  expect book.next_question(Set()) is some(id) and id != book.row_parts[0]
+
+  later = group_of(
+    screws + [`WOOD SCREW 5x3" STEEL`],
+    in_inches + confirmed(`WOOD SCREW [4]x{40} (STEEL)`),
+  )
+  expect cells(later, :length) == ["confirmed", "40 confirmed", "30 filled", "absent"]
+}
+
+test "a diameter in inches doesn't make the metric diameters absent" {
+  book = group_of(
+    [`HOSE 1/2" 15m PVC`, "HOSE 12mm 5m PVC", "HOSE 19mm 25m PVC"],
+    confirmed(`HOSE 1/2" {15m} (PVC)`),
+  )
+  expect cells(book, :diameter) == ["confirmed", "review", "review"]
+  expect book.next_question(Set()) is not none
+}
+
+test "nor do the other numbers of parts in inches" {
+  book = group_of(
+    ["WOOD SCREW 10x40 BRASS"],
+    confirmed(`COACH SCREW [10]x3/4" (BRASS) BOX 200`)
+      + confirmed(`WOOD SCREW [8]x1-1/4" (BRASS) BOX 200`)
+      + confirmed(`WOOD SCREW [4]x{20} (STEEL)`),
+  )
+  expect cells(book, :length) == ["review"] or cells(book, :length) == ["40 filled"]
+}
+
+test "a metric part that has no length still makes its like absent" {
+  book = group_of(["HEX NUT M10 STEEL"], confirmed("HEX NUT M[8] (STEEL)"))
+  expect Field.all.flat_map(field => cells(book, field)) == ["10 filled", "absent", "STEEL filled"]
+}
