@@ -109,6 +109,13 @@ pub fn Findings.outcome(self, part: Size) -> Outcome {
     value is :nothing or result == :filled(value)
   }
 
+  // Answers for parts in inches are never enough to make a metric part's size absent.
+  claim if result is :absent and @field.is_length and is_metric(@descriptions.value[part]) {
+    any example in @lesson.examples {
+      example.choice is :nothing and not example.description.has_inches()
+    }
+  }
+
   description = @descriptions.value[part]
   if @answers[part] is some(choice) { return :confirmed(choice.value(description)) }
   match @verdicts[part] {
@@ -117,6 +124,10 @@ pub fn Findings.outcome(self, part: Size) -> Outcome {
     :agreed(:nothing) => if @is_known_absent(description) { :absent } else { :review(:not_found) }
     :agreed(value) => :filled(value)
   }
+}
+
+spec fn is_metric(description: Description) -> Bool {
+  not description.has_inches() and any piece in description.pieces { piece.kind is :number(_) }
 }
 
 fn Findings.is_known_absent(self, description: Description) -> Bool {

@@ -1,3 +1,4 @@
+import ./choice { Measure }
 import ./helpers { marked }
 
 fn unanswered(field: Field, texts: [Str]) -> Findings {
@@ -39,4 +40,109 @@ test "answers that contradict each other stand, but fill nothing" {
   diameters.set_answer(0, marked("PIN <8>x40", :diameter).choice)
   diameters.set_answer(1, marked("PIN 40x<8>", :diameter).choice)
   expect diameters.summary() == "confirmed 8 mm, confirmed 8 mm, unexplained"
+}
+
+// In these, $D and $L are the diameter and the length.
+const formats = [
+  "SCREW $Dx$L STEEL",
+  "SCREW $Dx$L BOX 200",
+  "SCREW $D x $L x 100",
+  "SCREW $D",
+  "PLATE $Dx20x$L",
+  "PLATE $Dx$Lx5",
+  "PIPE D=$D L=$L",
+  "PIPE L=$L D=$D",
+  "PIPE $L LONG D=$D",
+  "HOSE $D 15m",
+  "HOSE $D",
+  "HOSE 15m $D",
+  "ELBOW 90° Ø$D",
+]
+
+const inch_sizes = [`2"`, `1/2"`, `1-1/4"`, `1½"`, `½"`, "2-inch", "3 ft"]
+
+// The true example, with each size in inches if it's given, and else in mm.
+fn true_example(format: Str, field: Field, diameter: Str?, length: Str?) -> Example {
+  metric = if field is :diameter { ("<12>", "40") } else { ("12", "<40>") }
+  marked(format.replace("$D", diameter else metric.0).replace("$L", length else metric.1), field)
+}
+
+// What becomes of a description after the examples have been confirmed.
+fn outcome_after(field: Field, examples: [Example], description: Description) -> Outcome {
+  descriptions = examples.map(example => example.description) + [description]
+  answers: List<Choice?> = examples.map(example => some(example.choice)) + [none]
+  Findings(field, Frozen.of(descriptions), answers).outcome(examples.size)
+}
+
+test "true answers for parts in inches never make a metric size absent" {
+  (field, inches) = (each(Field.diameter, Field.length), inch_sizes[each(0..inch_sizes.size)])
+  var parts = List<Example>()
+  for format in formats {
+    for diameter in [none, some(inches)] {
+      for length in [none, some(inches)] {
+        parts.push_unique(true_example(format, field, diameter, length))
+      }
+    }
+  }
+
+  descriptions = Frozen.of(parts.map(part => part.description))
+  answers = parts.map(part => {
+    is_in_inches = part.description.text.contains(inches)
+    if is_in_inches and part.choice is :nothing { some(part.choice) } else { none }
+  })
+
+  findings = Findings(field, descriptions, answers)
+  lost = List
+    .filled_by(parts.size, at => at)
+    .filter(at => parts[at].choice is not :nothing and findings.outcome(at) is :absent)
+  expect lost.map(at => parts[at].description.text) == []
+}
+
+// A part such as "HOSE 12mm 5m", made from so few words that parts are often alike.
+data DrawnPart { is_hose: Bool, first: DrawnSize, second: DrawnSize?, answer: DrawnAnswer }
+type DrawnAnswer = nothing | first | second
+
+table DrawnSize | written: Str | is_in_inches: Bool {
+  bare          | "40"         | false
+  millimeters   | "12mm"       | false
+  meters        | "5m"         | false
+  angle         | "90°"        | false
+  inches        | `2"`         | true
+  sign          | `¾"`         | true
+}
+
+fn DrawnPart.is_in_inches(self) -> Bool { @first.is_in_inches or @second?.is_in_inches == true }
+
+fn DrawnPart.example(self) -> Example {
+  name = if @is_hose { "HOSE" } else { "TUBE" }
+  description = Description("{name} {@first.written} x {@second?.written else ""}")
+  at = match @answer {
+    :nothing => 0
+    :first => 1
+    :second => description.pieces.size - 1
+  }
+
+  :number(number) = description.pieces[at].kind
+    else return Example { description, choice: :nothing }
+  Example { description, choice: :measure(Measure { at, unit: number.unit else :mm }) }
+}
+
+test "a metric part's size that's absent stays so without the answers for parts in inches" (
+  answered: [DrawnPart; 4],
+) {
+  all = answered.map(part => part.example())
+  metric = answered.filter(part => not part.is_in_inches()).map(part => part.example())
+  for name in ["HOSE", "TUBE"] {
+    for sizes in ["30 x", "19mm x", "2m x", "19mm x 2m", "2m x 19mm", "45° x 30", "45° x 19mm"] {
+      description = Description("{name} {sizes}")
+      if outcome_after(:diameter, all, description) is :absent {
+        expect outcome_after(:diameter, metric, description) is :absent
+      }
+    }
+  }
+}
+
+test "nor is a size absent because a part in inches ruled out the pattern that finds it" {
+  examples = ["TUBE <12mm> 5m", "HOSE 5m", `PIPE 1/2" 500mm`].map(text => marked(text, :diameter))
+  expect outcome_after(:diameter, examples, Description("HOSE 19mm")) == :review(:not_found)
 }

@@ -20,6 +20,11 @@ pub data Piece { kind: Kind, start: Size, end: Size, key: Text }
 
 pub fn Piece.is_numeric(self) -> Bool { @kind is :number(_) | :inches | :other_number }
 
+// A fraction sign is in a word, as in x½.
+pub fn Piece.is_in_inches(self) -> Bool {
+  @kind is :inches or (@kind is :word and @key.chars.any(is_fraction_sign))
+}
+
 pub type Description {
   pub readonly text: Text,
   pub readonly pieces: List<Piece>,
@@ -60,6 +65,8 @@ pub fn Description.number_at(self, at: Size) -> Number {
   :number(number) = @pieces[at].kind else panic("only a number is chosen as a measure")
   number
 }
+
+pub fn Description.has_inches(self) -> Bool { @pieces.any(piece => piece.is_in_inches()) }
 
 // Whether a piece carries on a code such as A2 or PA66, with no space or separator before it.
 pub fn Description.continues_code(self, at: Size) -> Bool {
