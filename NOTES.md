@@ -12,6 +12,7 @@
 5. An answer that the screen has accepted is saved, and is what gets exported.
 6. While patterns disagree about a description that I haven't skipped, that's what I'm asked about next.
 7. No part of a size in inches is ever exported as a metric measurement.
+8. A metric size is never called `absent` because of what I answered for a part in inches.
 
 ## Other rules
 - A number such as `1,250` is proposed as a decimal, and waits for review until the editor has confirmed one with the same mark, for that field and group.
@@ -24,7 +25,8 @@
 - Rows with the same group and description are one part. Spaces around a group's name don't count, but its case does. With no group column, the catalog is one group.
 - Values that the catalog already has aren't examples, and aren't checked against the description.
 - Answers about parts that have left the catalog still count as examples, and can be withdrawn from the list.
-- A field is `absent` if no pattern finds it, and the piece before each number (for a material, each word) was seen in that role in an example that doesn't give the field.
+- A field is `absent` if no pattern finds it, and the piece before each number (for a material, each word) was seen in that role in an example that doesn't give the field. A number that can't be chosen says nothing there about one that can.
+- If a description has a number that can be chosen, its diameter or length is `absent` only if it would also be so without the answers for parts in inches. The exception is a part in inches that's like one that was answered with nothing: it has as many numbers, with the same labels and metric units, and inches in the same places. Otherwise the field is filled if the patterns agree on a value, or else asked about.
 - The units are µm, mm, cm, dm, m and km, in any case. An M before a number is a thread, as in `933 M8`. A number with no unit is proposed in the unit that an example had, or else in mm.
 - A number in inches, feet, kg, %, degrees or square units can't be chosen as a length. A following `in` always means inches.
 - A whole number with no unit is part of an inch size if a fraction in inches follows it, after nothing, spaces or a hyphen, as in `1 1/2"` and `1-1/4 in`. Before a sign such as `½` that holds with any unit or none. The numbers in `2-inch` and `1/2-inch` are inches too. None of these is proposed, chosen or filled in as a diameter or a length.

@@ -1,5 +1,6 @@
 // What's known about one field of every part in a product group: the editor's answers, the patterns
 // that were learned from them, and what those say about the other parts.
+import ./absence { Absence, has_empty_metric_example, is_metric }
 import ./choice { Choice, Field, Value }
 import ./lesson { Lesson, Verdict }
 import ./pieces { Description }
@@ -12,10 +13,10 @@ pub type Findings {
   pub readonly answers: List<Choice?>,
   pub readonly lesson: Lesson,
   verdicts: List<Verdict>,
-  // The cues of the examples that don't give the field, or none if there are no such examples.
-  false_cues: Set<Text>?,
+  are_absent: List<Bool>,
 }
   claim @answers.size == @descriptions.value.size and @verdicts.size == @answers.size
+  claim @are_absent.size == @answers.size
 
   // The patterns were learned from all of the answers, and no verdict is out of date.
   claim every part, answer in @answers {
@@ -24,6 +25,12 @@ pub type Findings {
     }
   }
   claim every part, verdict in @verdicts { verdict == @lesson.verdict(@descriptions.value[part]) }
+
+  claim every part, is_absent in @are_absent {
+    if is_absent and @field.is_length and is_metric(@descriptions.value[part]) {
+      has_empty_metric_example(@lesson.examples)
+    }
+  }
 
 pub fn Findings.new(
   field: Field,
@@ -42,28 +49,12 @@ pub fn Findings.new(
 
   lesson = Lesson(examples)
   verdicts = descriptions.value.map(description => lesson.verdict(description))
-  false_cues = cues_of_empty_examples(field, lesson.examples)
-  Findings { field, descriptions, answers, lesson, verdicts, false_cues }
-}
+  absence = Absence(field, lesson.examples)
+  are_absent = List.filled_by(verdicts.size, part => {
+    verdicts[part] is :agreed(:nothing) and absence.is_known(descriptions.value[part])
+  })
 
-// What could be a sign of the field: the piece before each number, or for a material any word.
-fn cues(field: Field, description: Description) -> List<Text> {
-  var found = List<Text>()
-  for at, piece in description.pieces {
-    if not field.is_length and piece.kind is :word { found.push(piece.key) }
-    if field.is_length and piece.is_numeric() {
-      previous = description.pieces.get(at - 1)
-      found.push(if previous is some(cue) and not cue.is_numeric() { copy cue.key } else { "" })
-    }
-  }
-
-  found
-}
-
-fn cues_of_empty_examples(field: Field, examples: [Example]) -> Set<Text>? {
-  empty = examples.filter(example => example.choice is :nothing)
-  if empty.is_empty() { return none }
-  Set.of(empty.flat_map(example => cues(field, example.description)))
+  Findings { field, descriptions, answers, lesson, verdicts, are_absent }
 }
 
 // Replaces or withdraws an answer, and learns again from the start.
@@ -82,8 +73,8 @@ pub table Doubt | explanation: Str {
   unexplained   | "no pattern fits all the examples"
 }
 
-// `absent` means that no pattern finds the field, and that the editor has turned down every
-// cue that the description has.
+// `absent` means that no pattern finds the field, and that the editor has turned down all in the
+// description that could be it.
 pub type Outcome = confirmed(Value) | filled(Value) | absent | review(Doubt)
 
 pub fn Findings.outcome(self, part: Size) -> Outcome {
@@ -111,9 +102,7 @@ pub fn Findings.outcome(self, part: Size) -> Outcome {
 
   // Answers for parts in inches are never enough to make a metric part's size absent.
   claim if result is :absent and @field.is_length and is_metric(@descriptions.value[part]) {
-    any example in @lesson.examples {
-      example.choice is :nothing and not example.description.has_inches()
-    }
+    has_empty_metric_example(@lesson.examples)
   }
 
   description = @descriptions.value[part]
@@ -121,15 +110,7 @@ pub fn Findings.outcome(self, part: Size) -> Outcome {
   match @verdicts[part] {
     :no_patterns => :review(if @lesson.examples.is_empty() { :untaught } else { :unexplained })
     :disputed => :review(:disputed)
-    :agreed(:nothing) => if @is_known_absent(description) { :absent } else { :review(:not_found) }
+    :agreed(:nothing) => if @are_absent[part] { :absent } else { :review(:not_found) }
     :agreed(value) => :filled(value)
   }
-}
-
-spec fn is_metric(description: Description) -> Bool {
-  not description.has_inches() and any piece in description.pieces { piece.kind is :number(_) }
-}
-
-fn Findings.is_known_absent(self, description: Description) -> Bool {
-  @false_cues is some(known) and cues(@field, description).all(cue => known.has(cue))
 }

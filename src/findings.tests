@@ -146,3 +146,41 @@ test "nor is a size absent because a part in inches ruled out the pattern that f
   examples = ["TUBE <12mm> 5m", "HOSE 5m", `PIPE 1/2" 500mm`].map(text => marked(text, :diameter))
   expect outcome_after(:diameter, examples, Description("HOSE 19mm")) == :review(:not_found)
 }
+
+test "a part in inches speaks for those that have the same numbers in the same places" {
+  var lengths = unanswered(:length, [
+    `SCREW 4x2" STEEL`,
+    `BIG SCREW 5x3/4" BRASS`,
+    `SCREW 3"`,
+    "SCREW",
+    `SCREW 1/4"x40`,
+    "SCREW 4",
+  ])
+  lengths.set_answer(0, Choice.nothing)
+  expect lengths.summary() == "confirmed nothing, absent, absent, absent, not_found, not_found"
+
+  var diameters = unanswered(:diameter, [
+    `PIPE 1/2" L=2m`,
+    `PIPE 3/4" L=5m`,
+    `PIPE 1/2" D=1m`,
+    `PIPE 1/2" L=20mm`,
+  ])
+  diameters.set_answer(0, Choice.nothing)
+  expect diameters.summary() == "confirmed nothing, absent, not_found, not_found"
+}
+
+test "a weight or an angle says nothing about its own place, but the rest of its part does" {
+  var lengths = unanswered(:length, ["ELBOW 90° Ø32", "ELBOW 45° Ø40", "BEND Ø40", "ELBOW 90 Ø40"])
+  lengths.set_answer(0, Choice.nothing)
+  expect lengths.summary() == "confirmed nothing, absent, absent, not_found"
+}
+
+test "a part in inches doesn't stop metric parts from being absent, or speak less for a material" {
+  var lengths = unanswered(:length, [`NUT 1/2"`, "NUT M8", "NUT M10"])
+  for part in 0..2 { lengths.set_answer(part, Choice.nothing) }
+  expect lengths.summary() == "confirmed nothing, confirmed nothing, absent"
+
+  var materials = unanswered(:material, [`NUT 1/2"`, "NUT 8"])
+  materials.set_answer(0, Choice.nothing)
+  expect materials.summary() == "confirmed nothing, absent"
+}

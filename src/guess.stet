@@ -39,10 +39,7 @@ fn find_number(description: Description, is_wanted: fn(Size) -> Bool) -> Size? {
 
 // Finds a number that follows one of the labels, as in "L40" or "L=40".
 fn labeled(description: Description, labels: [Str]) -> Size? {
-  find_number(description, at => {
-    label = description.pieces[..at].last_where(piece => piece.key is not "=" | ":" | ".")
-    label is some(piece) and labels.has(piece.key)
-  })
+  find_number(description, at => description.label_of(at) is some(label) and labels.has(label.key))
 }
 
 fn find_material(description: Description) -> Span? {

@@ -68,6 +68,14 @@ pub fn Description.number_at(self, at: Size) -> Number {
 
 pub fn Description.has_inches(self) -> Bool { @pieces.any(piece => piece.is_in_inches()) }
 
+// Whether it has a number that can be chosen as a diameter or a length.
+pub fn Description.has_measure(self) -> Bool { @pieces.any(piece => piece.kind is :number(_)) }
+
+// The piece that introduces this one, such as the L in "L40" or "L=40".
+pub fn Description.label_of(self, at: Size) -> read Piece? {
+  @pieces[..at].last_where(piece => piece.key is not "=" | ":" | ".")
+}
+
 // Whether a piece carries on a code such as A2 or PA66, with no space or separator before it.
 pub fn Description.continues_code(self, at: Size) -> Bool {
   previous = @pieces.get(at - 1) else return false
