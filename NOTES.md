@@ -26,7 +26,7 @@
 - Values that the catalog already has aren't examples, and aren't checked against the description.
 - Answers about parts that have left the catalog still count as examples, and can be withdrawn from the list.
 - A field is `absent` if no pattern finds it, and the piece before each number (for a material, each word) was seen in that role in an example that doesn't give the field. A number that can't be chosen says nothing there about one that can.
-- If a description has a number that can be chosen, its diameter or length is `absent` only if it would also be so without the answers for parts in inches. The exception is a part in inches that's like one that was answered with nothing: it has as many numbers, with the same labels and metric units, and inches in the same places. Otherwise the field is filled if the patterns agree on a value, or else asked about.
+- If a description has a number that can be chosen, its diameter or length is `absent` only if it would also be so without the answers for parts in inches. The exception is a part in inches, if each such number was turned down in the same position, with the same label and unit, in a part that has its inches in the same positions. Otherwise the field is filled if the patterns agree on a value, or else asked about.
 - The units are µm, mm, cm, dm, m and km, in any case. An M before a number is a thread, as in `933 M8`. A number with no unit is proposed in the unit that an example had, or else in mm.
 - A number in inches, feet, kg, %, degrees or square units can't be chosen as a length. A following `in` always means inches.
 - A whole number with no unit is part of an inch size if a fraction in inches follows it, after nothing, spaces or a hyphen, as in `1 1/2"` and `1-1/4 in`. Before a sign such as `½` that holds with any unit or none. The numbers in `2-inch` and `1/2-inch` are inches too. None of these is proposed, chosen or filled in as a diameter or a length.

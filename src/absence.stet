@@ -11,9 +11,9 @@ import ./units { Unit }
 // What could be a sign of the field: the piece before a number, or for a material any word.
 data Cue { key: Text, is_before_measure: Bool = false }
 
-// A number, or a piece of a size in inches, with its label.
-data Place { label: Text, content: Content }
-type Content = measure(Unit?) | inches | other_number
+// Where a number that can be chosen stands, and where the sizes in inches around it do. Positions
+// count a description's numbers and sizes.
+data Place { label: Text, unit: Unit?, position: Size, inch_positions: List<Size> }
 
 // An example is empty if its answer is nothing, and metric if it has no size in inches.
 pub type Absence {
@@ -24,8 +24,8 @@ pub type Absence {
   metric_false_cues: Set<Cue>?,
   // What the metric examples teach by themselves, if that's needed and there are others.
   metric_lesson: Lesson?,
-  // The places of each empty example that's in inches.
-  inch_outlines: Set<List<Place>>,
+  // The places of the empty examples that are in inches.
+  false_places: Set<Place>,
 }
 
 pub spec fn is_metric(description: Description) -> Bool {
@@ -49,7 +49,7 @@ pub fn Absence.new(field: Field, examples: [Example]) -> Absence {
     false_cues: cues_of_empty_examples(field, examples),
     metric_false_cues,
     metric_lesson: if is_relearned { Lesson(metric) } else { none },
-    inch_outlines: Set.of(empty_in_inches.map(example => outline(example.description))),
+    false_places: Set.of(empty_in_inches.flat_map(example => places(example.description))),
   }
 }
 
@@ -59,7 +59,9 @@ pub fn Absence.is_known(self, description: Description) -> Bool {
   found = cues(@field, description)
   if not are_turned_down(found, @false_cues) { return false }
   if not (@field.is_length and description.has_measure()) { return true }
-  if description.has_inches() and @inch_outlines.has(outline(description)) { return true }
+  if description.has_inches() and places(description).all(place => @false_places.has(place)) {
+    return true
+  }
 
   // An answer in inches may have ruled out the very pattern that would find the field here.
   are_turned_down(found, @metric_false_cues)
@@ -96,18 +98,20 @@ fn cues_of_empty_examples(field: Field, examples: [Example]) -> Set<Cue>? {
   Set.of(empty.flat_map(example => cues(field, example.description)))
 }
 
-fn outline(description: Description) -> List<Place> {
-  var places = List<Place>()
+fn places(description: Description) -> List<Place> {
+  var starts = List<Size>(), inch_positions = List<Size>()
   for at, piece in description.pieces {
-    content: Content = match piece.kind {
-      _ if piece.is_in_inches() => :inches
-      :number(number) => :measure(number.unit)
-      :other_number => :other_number
-      else => continue
-    }
-
-    places.push(Place { label: cue_key(description.label_of(at)), content })
+    if description.continues_inches(at) { continue }
+    if piece.is_in_inches() { inch_positions.push(starts.size) }
+    if piece.is_in_inches() or piece.is_numeric() { starts.push(at) }
   }
 
-  places
+  var found = List<Place>()
+  for position, at in starts {
+    :number(number) = description.pieces[at].kind else continue
+    label = cue_key(description.label_of(at))
+    found.push(Place { label, unit: number.unit, position, inch_positions })
+  }
+
+  found
 }

@@ -80,9 +80,7 @@ fn decode(bytes: [u8]) -> List<Answer> {
 fn measures_part_of_inches(saved: SavedAnswer, description: Description) -> Bool {
   pick = saved.pick else return false
   saved.field.is_length and pick.unit is not none and description.pieces.any(piece => {
-    (piece.start, piece.end) == (pick.start, pick.end)
-      and piece.kind is :inches
-      and piece.key[piece.key.size - 1].is_digit()
+    (piece.start, piece.end) == (pick.start, pick.end) and piece.is_open_inches()
   })
 }
 

@@ -150,14 +150,16 @@ test "nor is a size absent because a part in inches ruled out the pattern that f
 test "a part in inches speaks for those that have the same numbers in the same places" {
   var lengths = unanswered(:length, [
     `SCREW 4x2" STEEL`,
-    `BIG SCREW 5x3/4" BRASS`,
+    `BIG SCREW 5x1½" BRASS`,
+    `SCREW 5x3/4"`,
     `SCREW 3"`,
     "SCREW",
     `SCREW 1/4"x40`,
     "SCREW 4",
   ])
   lengths.set_answer(0, Choice.nothing)
-  expect lengths.summary() == "confirmed nothing, absent, absent, absent, not_found, not_found"
+  expect lengths.summary()
+    == "confirmed nothing, absent, absent, absent, absent, not_found, not_found"
 
   var diameters = unanswered(:diameter, [
     `PIPE 1/2" L=2m`,

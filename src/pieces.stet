@@ -25,6 +25,9 @@ pub fn Piece.is_in_inches(self) -> Bool {
   @kind is :inches or (@kind is :word and @key.chars.any(is_fraction_sign))
 }
 
+// Whether it's a number such as the 1 in 1 1/2" or 1-inch, whose size goes on in later pieces.
+pub fn Piece.is_open_inches(self) -> Bool { @kind is :inches and @key[@key.size - 1].is_digit() }
+
 pub type Description {
   pub readonly text: Text,
   pub readonly pieces: List<Piece>,
@@ -74,6 +77,13 @@ pub fn Description.has_measure(self) -> Bool { @pieces.any(piece => piece.kind i
 // The piece that introduces this one, such as the L in "L40" or "L=40".
 pub fn Description.label_of(self, at: Size) -> read Piece? {
   @pieces[..at].last_where(piece => piece.key is not "=" | ":" | ".")
+}
+
+// Whether a piece carries on a size in inches, as the fraction does in 1-1/2".
+pub fn Description.continues_inches(self, at: Size) -> Bool {
+  @pieces[at].is_in_inches()
+    and @pieces[..at].last_where(piece => piece.kind is not :separator) is some(previous)
+    and previous.is_open_inches()
 }
 
 // Whether a piece carries on a code such as A2 or PA66, with no space or separator before it.

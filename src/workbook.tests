@@ -86,10 +86,10 @@ fn made_up_part(format: Str, edit rng: random.Rng) -> List<Example> {
 }
 
 // Answers every question truly, checks every field, and returns how many questions there were.
-fn work_through(group: Size, seed: u64, size: Size) -> Int {
+fn work_through(group_formats: [Text], seed: u64, size: Size) -> Int {
   var rng = random.new(seed), truth = Map<Text, List<Example>>()
   for _ in 0..size {
-    part = made_up_part(rng.choice(formats[group]) else panic("there are formats"), edit rng)
+    part = made_up_part(rng.choice(group_formats) else panic("there are formats"), edit rng)
     truth[part[0].description.text] = part
   }
 
@@ -114,5 +114,12 @@ fn work_through(group: Size, seed: u64, size: Size) -> Int {
 
 test "a few answers fill in every part correctly" {
   set_time_limit(120s)
-  expect work_through(each(0..formats.size), each(1, 2), 300) <= 12
+  expect work_through(formats[each(0..formats.size)], each(1, 2), 300) <= 12
+}
+
+// Each of the four names may be asked about once with inches first, and once with inches second.
+test "parts in inches don't take a question each" {
+  set_time_limit(120s)
+  mixed: List<Text> = ["$N $Dx$L $S", `$N $Dx2" $S`, `$N $Dx1-1/4" $S`, `$N 1½"x$L $S`]
+  expect work_through(mixed, each(1, 2), 300) <= 16
 }
