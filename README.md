@@ -35,9 +35,18 @@ The export has all of its columns, with the empty cells of `diameter`, `length` 
 
 Patterns can agree and still be wrong, about a kind of description that no example is like. Look through the list (`b`) before you rely on an export.
 
+## Inches
+A size in inches or feet isn't converted, and no part of it can be chosen as a diameter or a length. Answer nothing (`n`) for it. Parts in inches that are like that one may then be `absent`, while metric parts are still filled in or asked about.
+
+There are three limits:
+- `20 1/2"` might mean 20 mm with a half-inch thread, and nothing can settle that. It's treated as inches, and so is `M8 1/2"`. A number with its own unit, as in `13mm 1/2"`, can be chosen.
+- Inches are known by a mark right after the number (`"`, `''`, `″` or `”`), or by `in`, `inch`, `inches` or `Zoll`. So the 4 in `4x2"`, the 2 in `2 "`, and the numbers of a `1/2` with no mark are read as metric.
+- Parts in inches count as alike if their numbers have the same places, labels and units. If you answer that `HOSE 1/2" 500mm` has no diameter, then `HOSE 1/2" 13mm` has none either.
+
 ## What's proved
 - Every pattern in use gives your answer for every example in its group. (Each is checked against them all whenever patterns are learned, and none that fails is kept.) Sorting rows into groups, and finding good patterns, are only tested.
 - A field that you haven't answered is filled in exactly when there are patterns and all of them find the same value. If two disagree, it's left for review. Your own answer always stands, and no verdict is out of date.
+- A part with a metric number and no inches never has an `absent` diameter or length, unless an example in its group that has no inches either gives nothing for that field. The rest is only tested: recognizing inches, that answers for parts in inches never tip such a field into `absent`, and the metric sizes of parts that also have inches.
 - Reading a decimal numeral, converting it and writing it keep every digit in its place, however many there are. Finding the numeral and its unit in a description, thousands marks, and the size of each unit are only tested.
 - Filling in a row changes no cell that isn't blank. Reading and writing the CSV, and putting each value in its cell, are only tested.
 - While a waiting part has a disputed field, the next question is such a part. Which parts are waiting is only tested.
@@ -49,6 +58,6 @@ The screen, the keys and saving are only tested, the last also with a power cut,
 |-|-|
 | exact, units, pieces | Exact numbers, metric units, and splitting a description |
 | choice, pattern | Picking pieces for a field, by hand and by a pattern |
-| search, lesson, findings | Proposing patterns, keeping those that fit, and applying them to a group |
+| search, lesson, absence, findings | Proposing patterns, keeping those that fit, telling when a field is absent, and applying all that to a group |
 | catalog, workbook, answer_file, export | The CSV, its groups and the queue, the saved answers, and the result |
 | guess, form, app, the views, main | Proposals, the session and the screen |
