@@ -4,24 +4,29 @@
 // speaks for other parts in inches, and never for a metric one.
 import ./choice { Field }
 import ./lesson { Lesson }
+import ./pattern { Neighbor }
 import ./pieces { Description, Piece }
 import ./search { Example }
 import ./units { Unit }
 
-// What could be a sign of the field: the piece before a number, or for a material any word.
-data Cue { key: Text, is_before_measure: Bool = false }
+// What could be the field: a number, or for a material a word. A number is known by the piece
+// before it and by the nearest that isn't a separator, which in "L=40" are the = and the L.
+type Cue = number(sign: Neighbor, label: Neighbor) | word(Text)
+
+// Some cues, each with how many numbers that can be chosen have it in one description.
+type Cues = Map<Cue, Size>
 
 // Where a number that can be chosen stands, and where the sizes in inches around it do. Positions
 // count a description's numbers and sizes.
-data Place { label: Text, unit: Unit?, position: Size, inch_positions: List<Size> }
+data Place { label: Neighbor, unit: Unit?, position: Size, inch_positions: List<Size> }
 
 // An example is empty if its answer is nothing, and metric if it has no size in inches.
 pub type Absence {
   field: Field,
   // The cues of the empty examples, or none if there are no such examples.
-  false_cues: Set<Cue>?,
+  false_cues: Cues?,
   // The same, for just the metric ones.
-  metric_false_cues: Set<Cue>?,
+  metric_false_cues: Cues?,
   // What the metric examples teach by themselves, if that's needed and there are others.
   metric_lesson: Lesson?,
   // The places of the empty examples that are in inches.
@@ -68,34 +73,53 @@ pub fn Absence.is_known(self, description: Description) -> Bool {
     and (@metric_lesson is none or @metric_lesson?.verdict(description) is :agreed(:nothing))
 }
 
-fn are_turned_down(found: [Cue], false_cues: Set<Cue>?) -> Bool {
-  false_cues is some(known) and found.all(cue => known.has(cue))
+// Turning down one number says nothing about a second with the same cue, and turning down one that
+// can't be chosen says nothing about one that can.
+fn are_turned_down(found: Cues, false_cues: Cues?) -> Bool {
+  false_cues is some(known)
+    and found.all((cue, measures) => known.get(cue) is some(most) and measures <= most)
 }
 
-// A number that can be chosen has a second cue, so that turning down one that can't be says nothing
-// about it.
-fn cues(field: Field, description: Description) -> List<Cue> {
-  var found = List<Cue>()
+fn cues(field: Field, description: Description) -> Cues {
+  var found: Cues = Map()
   for at, piece in description.pieces {
-    if not field.is_length and piece.kind is :word { found.push(Cue { key: piece.key }) }
-    if field.is_length and piece.is_numeric() {
-      key = cue_key(description.pieces.get(at - 1))
-      found.push(Cue { key })
-      if piece.kind is :number(_) { found.push(Cue { key, is_before_measure: true }) }
-    }
+    cue = cue_at(field, description, at) else continue
+    found.get_or_insert(cue, 0) += if piece.kind is :number(_) { 1 } else { 0 }
   }
 
   found
 }
 
-fn cue_key(previous: read Piece?) -> Text {
-  if previous is some(piece) and not piece.is_numeric() { copy piece.key } else { "" }
+fn cue_at(field: Field, description: Description, at: Size) -> Cue? {
+  piece = description.pieces[at]
+  if not field.is_length {
+    return if piece.kind is :word { Cue.word(piece.key) } else { none }
+  }
+
+  if not piece.is_numeric() { return none }
+  earlier = description.pieces[..at]
+  Cue.number(
+    as_neighbor(earlier.last()),
+    as_neighbor(earlier.last_where(other => other.kind is not :separator)),
+  )
 }
 
-fn cues_of_empty_examples(field: Field, examples: [Example]) -> Set<Cue>? {
-  empty = examples.filter(example => example.choice is :nothing)
-  if empty.is_empty() { return none }
-  Set.of(empty.flat_map(example => cues(field, example.description)))
+fn as_neighbor(found: read Piece?) -> Neighbor {
+  piece = found else return :edge
+  if piece.is_numeric() { :number } else { :text(piece.key) }
+}
+
+fn cues_of_empty_examples(field: Field, examples: [Example]) -> Cues? {
+  if not examples.any(example => example.choice is :nothing) { return none }
+  var most: Cues = Map()
+  for example in examples {
+    if example.choice is not :nothing { continue }
+    for cue, measures in cues(field, example.description) {
+      most[cue] = max(most.get(cue) else 0, measures)
+    }
+  }
+
+  most
 }
 
 fn places(description: Description) -> List<Place> {
@@ -109,7 +133,7 @@ fn places(description: Description) -> List<Place> {
   var found = List<Place>()
   for position, at in starts {
     :number(number) = description.pieces[at].kind else continue
-    label = cue_key(description.label_of(at))
+    label = as_neighbor(description.label_of(at))
     found.push(Place { label, unit: number.unit, position, inch_positions })
   }
 

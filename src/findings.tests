@@ -186,3 +186,27 @@ test "a part in inches doesn't stop metric parts from being absent, or speak les
   materials.set_answer(0, Choice.nothing)
   expect materials.summary() == "confirmed nothing, absent"
 }
+
+// What becomes of the field in `text`, once it's confirmed that each of `empty` doesn't give it.
+fn after_nothing(field: Field, empty: [Str], text: Str) -> Outcome {
+  outcome_after(field, empty.map(example => marked(example, field)), Description(text))
+}
+
+test "turning down D= says nothing about L=, whatever the sign is" {
+  sign = each("=", ":", ".", " = ", ".: ", "-", "/", "(", "~", "_", " ", "")
+  nut = "NUT D{sign}8 A2"
+  expect after_nothing(:length, [nut], "PIN D{sign}8 L{sign}40 A2") == :review(:not_found)
+  expect after_nothing(:length, [nut], "PIN L{sign}40 A2") == :review(:not_found)
+  expect after_nothing(:length, [nut], "WING NUT D{sign}10 A4") == :absent
+}
+
+test "one number that's turned down doesn't speak for two" {
+  (short, long) = each(
+    ("NUT M8x1", "BOLT M8x1x40"),
+    ("NUT/8/A2", "PIN/8/40/A2"),
+    ("8 NUT", "8 40 PIN"),
+    ("DIN 934 8", "DIN 933 8 40"),
+  )
+  expect after_nothing(:length, [short, short.replace("8", "6")], long) == :review(:not_found)
+  expect after_nothing(:length, [long.replace("PIN", "NUT")], short) == :absent
+}
