@@ -9,11 +9,12 @@ import ./pieces { Description, Piece }
 import ./search { Example }
 import ./units { Unit }
 
-// What could be the field: a number, or for a material a word. A number is known by the piece
-// before it and by the nearest that isn't a separator, which in "L=40" are the = and the L.
-type Cue = number(sign: Neighbor, label: Neighbor) | word(Text)
+// What could be the field: a number, or for a material also a word. A number is known by the piece
+// before it and by the nearest that isn't a separator, which in "L=40" are the = and the L. A word
+// that begins a code, as A does in A2, isn't that word by itself.
+type Cue = number(sign: Neighbor, label: Neighbor) | word(key: Text, begins_code: Bool)
 
-// Some cues, each with how many numbers that can be chosen have it in one description.
+// Some cues, each with how many numbers that can be chosen as a size have it in one description.
 type Cues = Map<Cue, Size>
 
 // Where a number that can be chosen stands, and where the sizes in inches around it do. Positions
@@ -84,7 +85,7 @@ fn cues(field: Field, description: Description) -> Cues {
   var found: Cues = Map()
   for at, piece in description.pieces {
     cue = cue_at(field, description, at) else continue
-    found.get_or_insert(cue, 0) += if piece.kind is :number(_) { 1 } else { 0 }
+    found.get_or_insert(cue, 0) += if field.is_length and piece.kind is :number(_) { 1 } else { 0 }
   }
 
   found
@@ -92,8 +93,8 @@ fn cues(field: Field, description: Description) -> Cues {
 
 fn cue_at(field: Field, description: Description, at: Size) -> Cue? {
   piece = description.pieces[at]
-  if not field.is_length {
-    return if piece.kind is :word { Cue.word(piece.key) } else { none }
+  if piece.kind is :word and not field.is_length {
+    return Cue.word(piece.key, description.continues_code(at + 1))
   }
 
   if not piece.is_numeric() { return none }

@@ -210,3 +210,14 @@ test "one number that's turned down doesn't speak for two" {
   expect after_nothing(:length, [short, short.replace("8", "6")], long) == :review(:not_found)
   expect after_nothing(:length, [long.replace("PIN", "NUT")], short) == :absent
 }
+
+test "a material that's a code or a number isn't absent because its letters were seen" {
+  (bare, with_material) = each(
+    ("WASHER DIN 125 A M8", "WASHER DIN 125 A M8 A2"),
+    ("WASHER A 8", "WASHER A2"),
+    ("NUT M8", "NUT M8 316"),
+    ("NUT M8", "NUT M8 (1.4301)"),
+  )
+  expect after_nothing(:material, [bare], with_material) == :review(:not_found)
+  expect after_nothing(:material, [bare], bare.replace("8", "10")) == :absent
+}
