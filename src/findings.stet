@@ -8,7 +8,7 @@ import ./search { Example }
 
 // Each list has an item for each part.
 pub type Findings {
-  field: Field,
+  pub readonly field: Field,
   pub readonly descriptions: Frozen<List<Description>>,
   pub readonly answers: List<Choice?>,
   pub readonly lesson: Lesson,
@@ -18,12 +18,20 @@ pub type Findings {
   claim @answers.size == @descriptions.value.size and @verdicts.size == @answers.size
   claim @are_absent.size == @answers.size
 
-  // The patterns were learned from all of the answers, and no verdict is out of date.
+  // Every answer is an example, and every example is a part's present answer.
   claim every part, answer in @answers {
     if answer is some(choice) {
       @lesson.examples.has(Example { description: @descriptions.value[part], choice })
     }
   }
+  claim every example in @lesson.examples {
+    any part, answer in @answers {
+      answer == example.choice and @descriptions.value[part] == example.description
+    }
+  }
+
+  // The patterns are just what those examples teach, and no verdict is out of date.
+  claim @lesson == Lesson(@lesson.examples)
   claim every part, verdict in @verdicts { verdict == @lesson.verdict(@descriptions.value[part]) }
 
   claim every part, is_absent in @are_absent {
@@ -39,6 +47,7 @@ pub fn Findings.new(
 ) -> Findings {
   require answers.size == descriptions.value.size
   claim result.answers == old answers
+  claim result.field == field and result.descriptions == old descriptions
 
   var examples = List<Example>()
   for part, answer in answers {
@@ -59,6 +68,10 @@ pub fn Findings.new(
 
 // Replaces or withdraws an answer, and learns again from the start.
 pub fn Findings.set_answer(edit self, part: Size, answer: Choice?) {
+  require part < @answers.size
+  claim @answers == (old @answers).with_item_at(part, answer)
+  claim @field == old @field and @descriptions == old @descriptions
+
   if @answers[part] == answer { return }
   var answers = copy @answers
   answers[part] = answer

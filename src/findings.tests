@@ -221,3 +221,20 @@ test "a material that's a code or a number isn't absent because its letters were
   expect after_nothing(:material, [bare], with_material) == :review(:not_found)
   expect after_nothing(:material, [bare], bare.replace("8", "10")) == :absent
 }
+
+test "an answer that's replaced or withdrawn teaches nothing more" {
+  var lengths = unanswered(:length, ["PIN 8x40", "PIN 6x20"])
+  lengths.set_answer(0, Choice.nothing)
+  expect lengths.summary() == "confirmed nothing, absent"
+  lengths.set_answer(0, marked("PIN <8>x40", :length, :cm).choice)
+  expect lengths.summary() == "confirmed 80 mm, 60 mm"
+  lengths.set_answer(0, marked("PIN 8x<40>", :length).choice)
+  expect lengths.summary() == "confirmed 40 mm, 20 mm"
+
+  var materials = unanswered(:material, ["PIN 8 STEEL", "PIN 8 BRASS", "PIN 6 BRASS"])
+  materials.set_answer(0, marked("PIN 8 <STEEL>", :material).choice)
+  materials.set_answer(1, marked("PIN 8 <BRASS>", :material).choice)
+  expect materials.summary() == "confirmed STEEL, confirmed BRASS, BRASS"
+  materials.set_answer(1, none)
+  expect materials.summary() == "confirmed STEEL, disputed, disputed"
+}
