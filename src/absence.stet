@@ -12,7 +12,7 @@ import ./units { Unit }
 // What could be the field: a number, or for a material also a word. A number is known by the piece
 // before it and by the nearest that isn't a separator, which in "L=40" are the = and the L. A word
 // that begins a code, as A does in A2, isn't that word by itself.
-type Cue = number(sign: Neighbor, label: Neighbor) | word(key: Text, begins_code: Bool)
+pub type Cue = number(sign: Neighbor, label: Neighbor) | word(key: Text, begins_code: Bool)
 
 // Some cues, each with how many numbers that can be chosen as a size have it in one description.
 type Cues = Map<Cue, Size>
@@ -23,7 +23,8 @@ data Place { label: Neighbor, unit: Unit?, position: Size, inch_positions: List<
 
 // An example is empty if its answer is nothing, and metric if it has no size in inches.
 pub type Absence {
-  field: Field,
+  pub readonly field: Field,
+  pub readonly examples: List<Example>,
   // The cues of the empty examples, or none if there are no such examples.
   false_cues: Cues?,
   // The same, for just the metric ones.
@@ -33,6 +34,11 @@ pub type Absence {
   // The places of the empty examples that are in inches.
   false_places: Set<Place>,
 }
+  claim sums_up(@false_cues, @field, @examples)
+  claim sums_up(@metric_false_cues, @field, metric_only(@examples))
+  claim (@metric_lesson is not none)
+    == (@field.is_length and @metric_false_cues is not none and metric_only(@examples) != @examples)
+  claim if @metric_lesson is some(lesson) { lesson == Lesson(metric_only(@examples)) }
 
 pub spec fn is_metric(description: Description) -> Bool {
   not description.has_inches() and any piece in description.pieces { piece.kind is :number(_) }
@@ -44,14 +50,116 @@ pub spec fn has_empty_metric_example(examples: [Example]) -> Bool {
   }
 }
 
+spec fn has_cue(field: Field, description: Description, cue: Cue) -> Bool {
+  any at in 0..description.pieces.size { cue_at(field, description, at) == cue }
+}
+
+// How many numbers with this cue can be chosen for the field, among the pieces before `end`.
+spec fn measure_count(field: Field, description: Description, cue: Cue, end: Int) -> Int {
+  claim result >= 0
+
+  if not (field.is_length and 0 < end <= description.pieces.size) { return 0 }
+  is_counted =
+    description.pieces[end - 1].kind is :number(_) and cue_at(field, description, end - 1) == cue
+  measure_count(field, description, cue, end - 1) + if is_counted { 1 } else { 0 }
+}
+
+// Whether one empty example has the cue, on at least this many numbers that could have been chosen.
+spec fn is_cue_turned_down(field: Field, examples: [Example], cue: Cue, measures: Int) -> Bool {
+  any example in examples {
+    example.choice is :nothing
+      and has_cue(field, example.description, cue)
+      and measures
+        <= measure_count(field, example.description, cue, example.description.pieces.size)
+  }
+}
+
+// Whether the editor has turned down the like of each piece that could be the field.
+pub spec fn is_turned_down(field: Field, examples: [Example], description: Description) -> Bool {
+  opaque
+  (any example in examples { example.choice is :nothing }) and every cue: Cue {
+    if has_cue(field, description, cue) {
+      is_cue_turned_down(
+        field,
+        examples,
+        cue,
+        measure_count(field, description, cue, description.pieces.size),
+      )
+    }
+  }
+}
+
+// The word that a number comes after, with any separators between them.
+pub spec fn is_number_after(description: Description, at: Int, word: Str) -> Bool {
+  0 <= at < description.pieces.size
+    and description.pieces[at].kind is :number(_) | :inches | :other_number
+    and description.pieces[..at].last_where(piece => piece.kind is not :separator) is some(label)
+    and label.kind is :word
+    and label.key == word
+}
+
+// However cues are told apart, a number after L is turned down only by one that's after L too.
+pub proof fn new_label_is_not_turned_down(
+  field: Field,
+  examples: [Example],
+  description: Description,
+  at: Size,
+  word: Str,
+) {
+  require is_turned_down(field, examples, description), is_number_after(description, at, word)
+  claim any example in examples {
+    example.choice is :nothing and any other in 0..example.description.pieces.size {
+      is_number_after(example.description, other, word)
+    }
+  }
+
+  if cue_at(field, description, at) is some(cue) { prove has_cue(field, description, cue) }
+}
+
+// Nor is a material turned down if the description has a word that no empty example had.
+pub proof fn new_word_is_not_turned_down(examples: [Example], description: Description, at: Size) {
+  require is_turned_down(:material, examples, description)
+  require description.pieces.get(at)?.kind is :word
+  claim any example in examples {
+    example.choice is :nothing
+      and any piece in example.description.pieces { piece.key == description.pieces[at].key }
+  }
+
+  if cue_at(:material, description, at) is some(cue) { prove has_cue(:material, description, cue) }
+}
+
+spec fn sums_up(false_cues: Cues?, field: Field, examples: [Example]) -> Bool {
+  opaque
+  (false_cues is not none) == (any example in examples { example.choice is :nothing })
+    and if false_cues is some(most) { has_the_most(most, field, examples) } else { true }
+}
+
+spec fn has_the_most(most: Cues, field: Field, examples: [Example]) -> Bool {
+  every cue: Cue {
+    if most.get(cue) is some(measures) {
+      is_cue_turned_down(field, examples, cue, measures)
+        and not is_cue_turned_down(field, examples, cue, measures + 1)
+    } else {
+      not is_cue_turned_down(field, examples, cue, 0)
+    }
+  }
+}
+
+pub fn metric_only(examples: [Example]) -> List<Example> {
+  examples.filter(example => not example.description.has_inches())
+}
+
 pub fn Absence.new(field: Field, examples: [Example]) -> Absence {
-  metric = examples.filter(example => not example.description.has_inches())
+  claim result.field == field and result.examples == examples
+
+  metric = metric_only(examples)
   metric_false_cues = cues_of_empty_examples(field, metric)
   is_relearned = field.is_length and metric_false_cues is not none and metric.size < examples.size
   empty_in_inches =
     examples.filter(example => example.choice is :nothing and example.description.has_inches())
   Absence {
     field,
+    examples,
     false_cues: cues_of_empty_examples(field, examples),
     metric_false_cues,
     metric_lesson: if is_relearned { Lesson(metric) } else { none },
@@ -62,6 +170,17 @@ pub fn Absence.new(field: Field, examples: [Example]) -> Absence {
 // Whether the editor has turned down all that could be the field, in a description where no pattern
 // finds it.
 pub fn Absence.is_known(self, description: Description) -> Bool {
+  claim if result { is_turned_down(@field, @examples, description) }
+  claim if not @field.is_length or metric_only(@examples) == @examples {
+    result == is_turned_down(@field, @examples, description)
+  }
+
+  spec is_metric_size = @field.is_length and is_metric(description)
+  claim if result and is_metric_size { is_turned_down(@field, metric_only(@examples), description) }
+  claim if result and is_metric_size and metric_only(@examples) != @examples {
+    Lesson(metric_only(@examples)).verdict(description) is :agreed(:nothing)
+  }
+
   found = cues(@field, description)
   if not are_turned_down(found, @false_cues) { return false }
   if not (@field.is_length and description.has_measure()) { return true }
@@ -82,8 +201,21 @@ fn are_turned_down(found: Cues, false_cues: Cues?) -> Bool {
 }
 
 fn cues(field: Field, description: Description) -> Cues {
+  claim every cue: Cue { result.has(cue) == has_cue(field, description, cue) }
+  claim every cue: Cue {
+    (result.get(cue) else 0) == measure_count(field, description, cue, description.pieces.size)
+  }
+
   var found: Cues = Map()
   for at, piece in description.pieces {
+    invariant every cue: Cue {
+      found.has(cue) == any done in 0..at { cue_at(field, description, done) == cue }
+    }
+
+    invariant every cue: Cue {
+      (found.get(cue) else 0) == measure_count(field, description, cue, at)
+    }
+
     cue = cue_at(field, description, at) else continue
     found.get_or_insert(cue, 0) += if field.is_length and piece.kind is :number(_) { 1 } else { 0 }
   }
@@ -111,16 +243,26 @@ fn as_neighbor(found: read Piece?) -> Neighbor {
 }
 
 fn cues_of_empty_examples(field: Field, examples: [Example]) -> Cues? {
+  claim sums_up(result, field, examples)
+
   if not examples.any(example => example.choice is :nothing) { return none }
   var most: Cues = Map()
-  for example in examples {
-    if example.choice is not :nothing { continue }
-    for cue, measures in cues(field, example.description) {
-      most[cue] = max(most.get(cue) else 0, measures)
-    }
+  for at, example in examples {
+    invariant has_the_most(most, field, examples[..at])
+
+    if example.choice is :nothing { keep_most(edit most, cues(field, example.description)) }
   }
 
   most
+}
+
+fn keep_most(edit most: Cues, more: Cues) {
+  claim every cue: Cue { most.has(cue) == ((old most).has(cue) or more.has(cue)) }
+  claim every cue: Cue {
+    (most.get(cue) else 0) == max((old most).get(cue) else 0, more.get(cue) else 0)
+  }
+
+  for cue, measures in more { most[cue] = max(most.get(cue) else 0, measures) }
 }
 
 fn places(description: Description) -> List<Place> {

@@ -1,6 +1,6 @@
 // What's known about one field of every part in a product group: the editor's answers, the patterns
 // that were learned from them, and what those say about the other parts.
-import ./absence { Absence, has_empty_metric_example, is_metric }
+import ./absence { Absence, has_empty_metric_example, is_metric, is_turned_down, metric_only }
 import ./choice { Choice, Field, Value }
 import ./lesson { Lesson, Verdict }
 import ./pieces { Description }
@@ -34,9 +34,27 @@ pub type Findings {
   claim @lesson == Lesson(@lesson.examples)
   claim every part, verdict in @verdicts { verdict == @lesson.verdict(@descriptions.value[part]) }
 
+  // `outcome` says what these mean.
+  claim every part, is_absent in @are_absent {
+    looks_absent = @verdicts[part] is :agreed(:nothing)
+      and is_turned_down(@field, @lesson.examples, @descriptions.value[part])
+    if not @field.is_length or metric_only(@lesson.examples) == @lesson.examples {
+      is_absent == looks_absent
+    } else {
+      looks_absent or not is_absent
+    }
+  }
   claim every part, is_absent in @are_absent {
     if is_absent and @field.is_length and is_metric(@descriptions.value[part]) {
-      has_empty_metric_example(@lesson.examples)
+      is_turned_down(@field, metric_only(@lesson.examples), @descriptions.value[part])
+    }
+  }
+  claim every part, is_absent in @are_absent {
+    if is_absent
+        and @field.is_length
+        and is_metric(@descriptions.value[part])
+        and metric_only(@lesson.examples) != @lesson.examples {
+      Lesson(metric_only(@lesson.examples)).verdict(@descriptions.value[part]) is :agreed(:nothing)
     }
   }
 
@@ -113,9 +131,21 @@ pub fn Findings.outcome(self, part: Size) -> Outcome {
     value is :nothing or result == :filled(value)
   }
 
+  // A field is absent only if no pattern finds it, and the editor has turned down the like of all
+  // that could be it. For a material that's enough, and so it is in a group with no inches.
+  spec is_unfound =
+    @answers[part] is none and @lesson.verdict(@descriptions.value[part]) is :agreed(:nothing)
+  spec looks_absent =
+    is_unfound and is_turned_down(@field, @lesson.examples, @descriptions.value[part])
+  claim if result is :absent { looks_absent }
+  claim if not @field.is_length or metric_only(@lesson.examples) == @lesson.examples {
+    (result is :absent) == looks_absent
+  }
+
   // Answers for parts in inches are never enough to make a metric part's size absent.
   claim if result is :absent and @field.is_length and is_metric(@descriptions.value[part]) {
     has_empty_metric_example(@lesson.examples)
+      and is_turned_down(@field, metric_only(@lesson.examples), @descriptions.value[part])
   }
 
   description = @descriptions.value[part]
@@ -126,4 +156,30 @@ pub fn Findings.outcome(self, part: Size) -> Outcome {
     :agreed(:nothing) => if @are_absent[part] { :absent } else { :review(:not_found) }
     :agreed(value) => :filled(value)
   }
+}
+
+// A metric size is never absent because of an answer for a part in inches: it's still absent once
+// all of those are withdrawn.
+pub proof fn inches_make_nothing_absent(all: Findings, metric: Findings, part: Size) {
+  require all.field.is_length, metric.field == all.field, metric.descriptions == all.descriptions
+  require metric.lesson.examples == metric_only(all.lesson.examples)
+  require part < all.answers.size, is_metric(all.descriptions.value[part])
+  require metric.answers[part] == all.answers[part]
+  claim if all.outcome(part) returns :absent {
+    if metric.outcome(part) returns outcome { outcome is :absent }
+  }
+
+  prove metric_only(metric.lesson.examples) == metric.lesson.examples
+  prove metric.lesson == Lesson(metric_only(all.lesson.examples))
+  prove metric.verdicts[part] == metric.lesson.verdict(all.descriptions.value[part])
+  prove if metric.lesson.examples == all.lesson.examples { metric.lesson == all.lesson }
+  prove if metric.lesson.examples == all.lesson.examples {
+    metric.verdicts[part] == all.verdicts[part]
+  }
+
+  prove if all.are_absent[part] and metric.lesson.examples != all.lesson.examples {
+    metric.lesson.verdict(all.descriptions.value[part]) is :agreed(:nothing)
+  }
+
+  prove if all.are_absent[part] { metric.verdicts[part] is :agreed(:nothing) }
 }
