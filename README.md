@@ -56,7 +56,7 @@ The screen, the keys and saving are only tested, the last also with a power cut,
 ## The code
 | In src/ | What it has |
 |-|-|
-| exact, units, pieces | Exact numbers, metric units, and splitting a description |
+| exact, units, numerals, pieces | Exact numbers, metric units, thousands marks, and splitting a description |
 | choice, pattern | Picking pieces for a field, by hand and by a pattern |
 | search, lesson, absence, findings | Proposing patterns, keeping those that fit, telling when a field is absent, and applying all that to a group |
 | catalog, workbook, answer_file, export | The CSV, its groups and the queue, the saved answers, and the result |

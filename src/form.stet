@@ -1,6 +1,7 @@
 // The choices for one part, as they're proposed and while the editor adjusts them.
 import ./choice { Choice, Field, Measure, Span }
 import ./guess
+import ./numerals { Number }
 import ./pieces { Description }
 import ./units { Unit }
 import ./workbook { Answers, PartId, Workbook }
@@ -113,7 +114,7 @@ pub fn Form.resize_choice(edit self, step: Step) {
   @choose(:words(Span { ..span, last: Size.of(span.last + step) else return }))
 }
 
-pub fn Form.number(self) -> pieces.Number? {
+pub fn Form.number(self) -> Number? {
   :measure(measure) = @choice() else return none
   @description.number_at(measure.at)
 }
