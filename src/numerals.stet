@@ -1,5 +1,5 @@
 // Reads a numeral whose commas and points may be decimal marks or thousands marks.
-import ./exact { Exact, Mark }
+import ./exact { Exact, Mark, written_digit }
 import ./units { Unit }
 
 pub data Number {
@@ -10,7 +10,70 @@ pub data Number {
   unit: Unit? = none,
 }
 
+spec fn is_mark(byte: u8) -> Bool { byte == ',' or byte == '.' }
+
+spec fn opposite(mark: u8) -> u8 {
+  if mark == ',' { '.' } else { ',' }
+}
+
+// Whether this is a whole number such as 12,500,000, with `mark` before every three digits.
+spec fn is_grouped(numeral: [u8], mark: u8) -> Bool {
+  numeral.size > 4 and numeral.size % 4 != 0 and numeral[0] != '0' and every at, byte in numeral {
+    if (numeral.size - at) % 4 == 0 { byte == mark } else { byte.is_digit() }
+  }
+}
+
+spec fn has_several_marks(numeral: [u8]) -> Bool {
+  numeral.find_where(byte => is_mark(byte)) is some(first)
+    and any later in first + 1..numeral.size { is_mark(numeral[later]) }
+}
+
+spec fn first_mark(numeral: [u8]) -> u8 {
+  if numeral.find_where(byte => is_mark(byte)) is some(at) { numeral[at] } else { '.' }
+}
+
+// The digit that counts 10^`place`, as a person reads it. The first mark separates thousands if
+// there's another after it, or if she's told that it does.
+pub spec fn read_digit(numeral: [u8], has_thousands: Bool, place: Int) -> Int {
+  mark = first_mark(numeral)
+  if has_thousands or has_several_marks(numeral) {
+    written_digit(numeral.filter(byte => byte != mark), opposite(mark), place)
+  } else {
+    written_digit(numeral, mark, place)
+  }
+}
+
+// Whether this has the numeral's digits, in each way that it can be read.
+pub spec fn Number.is_read_from(self, numeral: [u8]) -> Bool {
+  (every place: Int { @amount.digit_at(place) == read_digit(numeral, false, place) })
+    and (@doubtful_mark is none or every place: Int {
+      @amount.digit_at(place - 3) == read_digit(numeral, true, place)
+    })
+}
+
+// Several marks make sense only between thousands, so 8,40,2 is no number.
+spec fn is_well_formed(numeral: [u8]) -> Bool {
+  if not has_several_marks(numeral) {
+    return numeral.any(byte => byte.is_digit())
+      and every byte in numeral { byte.is_digit() or is_mark(byte) }
+  }
+
+  (whole, fraction) = numeral.cut(opposite(first_mark(numeral)))
+  is_grouped(whole, first_mark(numeral)) and every byte in (fraction else []) { byte.is_digit() }
+}
+
 pub fn read_numeral(numeral: Str) -> Number? {
+  claim (result is not none) == is_well_formed(numeral.bytes)
+  claim if result is some(number) { number.is_read_from(numeral.bytes) and number.unit is none }
+
+  // There's doubt just when a lone mark could separate thousands.
+  claim if result is some(number) {
+    every mark: Mark {
+      (number.doubtful_mark == mark)
+        == (is_grouped(numeral.bytes, mark) and not has_several_marks(numeral.bytes))
+    }
+  }
+
   mark: Mark = if (numeral.find_last(',') else -1) > (numeral.find_last('.') else -1) {
     ','
   } else {
@@ -18,6 +81,7 @@ pub fn read_numeral(numeral: Str) -> Number? {
   }
 
   if Exact.read(numeral, mark) is some(amount) {
+    proof lone_thousands_mark(numeral.bytes, mark)
     return Number {
       amount,
       doubtful_mark: if is_in_thousands(numeral, mark) { mark } else { none },
@@ -39,9 +103,41 @@ fn without(numeral: Str, mark: Mark) -> List<u8> { numeral.bytes.filter(byte => 
 
 // Whether this could be a whole number with `mark` between its groups of three digits.
 fn is_in_thousands(numeral: Str, mark: Mark) -> Bool {
+  claim result == is_grouped(numeral.bytes, mark)
+
   (first, some(rest)) = numeral.cut(mark) else return false
+  proof groups_of_three(rest.bytes, mark)
   1 <= first.size <= 3
     and first[0] != '0'
     and rest.split(mark).all(group => group.size == 3)
     and without(numeral, mark).all(byte => byte.is_digit())
+}
+
+proof fn groups_of_three(bytes: [u8], mark: u8) {
+  decreases bytes.size
+  claim (every group in bytes.parts(mark) { group.size == 3 })
+    == (bytes.size % 4 == 3 and every at, byte in bytes { (byte == mark) == (at % 4 == 3) })
+
+  end = bytes.find_or_end(mark)
+  if end < bytes.size { groups_of_three(bytes[end + 1..], mark) }
+}
+
+proof fn lone_thousands_mark(numeral: [u8], mark: Mark) {
+  claim if is_grouped(numeral, mark) and not has_several_marks(numeral) {
+    every place: Int {
+      written_digit(numeral, mark, place - 3) == read_digit(numeral, true, place)
+    }
+  }
+
+  if is_grouped(numeral, mark) and not has_several_marks(numeral) {
+    point = numeral.size - 4
+    (whole, rest) = (numeral[..point], numeral[point + 1..])
+    prove numeral[point] == mark
+    prove numeral.find(mark) == point and first_mark(numeral) == mark
+    prove numeral == whole + [mark] + rest
+    filter_all(whole, byte => byte != mark)
+    filter_all(rest, byte => byte != mark)
+    prove numeral.filter(byte => byte != mark) == whole + rest
+    prove (whole + rest).find(opposite(mark)) is none
+  }
 }
