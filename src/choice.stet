@@ -1,6 +1,7 @@
 // The fields, the choice of pieces that fills one, and the value that results.
-import ./exact { Exact, Mark }
-import ./pieces { Description }
+import ./exact { Exact, Mark, far_place }
+import ./numerals { read_digit }
+import ./pieces { Description, written_numeral }
 import ./units { Unit }
 
 pub table Field | title: Str | is_length: Bool {
@@ -41,11 +42,36 @@ pub fn Choice.is_valid(self, field: Field, description: Description) -> Bool {
   }
 }
 
+// The digit that counts 10^`place` millimeters, as a person reads it from the description.
+pub spec fn Measure.digit_at(self, description: Description, place: Int) -> Int {
+  piece = description.pieces.get(@at) else return '0'
+  read_digit(
+    written_numeral(description.text.bytes, piece.start),
+    @is_in_thousands,
+    place - @unit.power,
+  )
+}
+
 pub fn Choice.value(self, description: Description) -> Value {
+  claim (result is :nothing) == (self is :nothing)
+  claim if self is :measure(measure) and @is_valid(:length, description) {
+    result is :millimeters(amount) and every place in -2 * far_place..2 * far_place {
+      amount.digit_at(place) == measure.digit_at(description, place)
+    }
+  }
+
+  claim if self is :words(span) {
+    result is :words(words)
+      and words
+        == description.text[description.pieces[span.first].start..description.pieces[span.last].end]
+  }
+
   match self {
     :nothing => :nothing
     :measure(measure) => {
       amount = description.number_at(measure.at).amount
+      prove description.number_at(measure.at)
+        .is_read_from(written_numeral(description.text.bytes, description.pieces[measure.at].start))
       :millimeters(
         units.to_millimeters(
           if measure.is_in_thousands { amount.shifted(3) } else { amount },

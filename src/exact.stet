@@ -8,6 +8,9 @@ pub type Mark = Ascii where it == '.' or it == ','
 pub type Exact { digits: List<u8>, exponent: Int }
   claim every digit in @digits { digit.is_digit() }
 
+// No text is long enough to have a digit this far from its decimal mark.
+pub const far_place = 1 << 57
+
 // The digit that counts 10^`place`.
 pub spec fn Exact.digit_at(self, place: Int) -> Int {
   index = @digits.size - 1 - (place - @exponent)

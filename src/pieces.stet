@@ -26,10 +26,31 @@ pub type Description {
   // This is the same for all descriptions that differ only in their numbers.
   pub readonly layout: Text,
 }
+  // A number has the digits of all of the numeral that's written where it starts.
+  claim every piece in @pieces { piece.is_true_to(@text.bytes) }
+
+// The digits from `start` on, with each comma or point that has a digit after it.
+pub spec fn written_numeral(text: [u8], start: Int) -> [u8] {
+  decreases text.size - start
+
+  byte = text.get(start) else return []
+  is_inside = byte.is_digit() or byte is ',' | '.' and text.get(start + 1) is '0'..='9'
+  if is_inside { [byte] + written_numeral(text, start + 1) } else { [] }
+}
+
+pub spec fn Piece.is_true_to(self, text: [u8]) -> Bool {
+  opaque
+  :number(number) = @kind else return true
+  number.is_read_from(written_numeral(text, @start))
+}
 
 pub fn Description.new(text: Str) -> Description {
+  claim result.text == text
+
   var pieces = List<Piece>(), at = 0
   while text.bytes.decode_char(at) is some((char, size)) {
+    invariant every piece in pieces { piece.is_true_to(text.bytes) }
+
     if char.is_space() {
       at += size
       continue
@@ -131,8 +152,18 @@ fn starts_number(text: Str, at: Size, earlier: [Piece]) -> Bool {
 }
 
 fn numeral_end(text: Str, from: Size) -> Size {
+  claim if from <= text.size {
+    from <= result <= text.size and text.bytes[from..result] == written_numeral(text.bytes, from)
+  }
+
   var at = from
   while has_digit_at(text, at) or (text.get(at) is '.' | ',' and has_digit_at(text, at + 1)) {
+    invariant if from <= text.size {
+      from <= at <= text.size
+        and text.bytes[from..at] + written_numeral(text.bytes, at)
+          == written_numeral(text.bytes, from)
+    }
+
     at += 1
   }
 
@@ -141,6 +172,8 @@ fn numeral_end(text: Str, from: Size) -> Size {
 
 // Returns the kind of the piece that begins at `start`, and where it ends.
 fn read_number(text: Str, start: Size) -> (Kind, Size) {
+  claim if result.0 is :number(number) { number.is_read_from(written_numeral(text.bytes, start)) }
+
   end = numeral_end(text, start)
   fraction_end = if text.get(end) == '/' and has_digit_at(text, end + 1) {
     numeral_end(text, end + 1)

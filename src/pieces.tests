@@ -158,3 +158,17 @@ test "a number that only looks like the start of a size in inches is a measureme
   expect measurable("M8x60/22 M8 10/12 40-INOX 32-1/2").join(" ") == "8 60 22 8 10 12 40 32 1 2"
   expect measurable(`12,5 1/2" 32 - 1/2" 20 1/2 kg 40 2" 8-"A"`).join(" ") == "12,5 32 20 40 8"
 }
+
+test "each name of a unit has that unit's size, in any case" {
+  (names, unit) = each(
+    ("um \u{b5}m \u{3bc}m micron microns", "um"),
+    ("mm millimeter millimeters millimetre millimetres", "mm"),
+    ("cm centimeter centimeters centimetre centimetres", "cm"),
+    ("dm", "dm"),
+    ("m mtr meter meters metre metres", "m"),
+    ("km", "km"),
+  )
+  for name in names.words() {
+    expect numbers("2,5{name}, 3 {name.upper_ascii()}, 4{name}x5") == "2.5{unit} 3{unit} 4{unit} 5"
+  }
+}

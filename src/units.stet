@@ -11,6 +11,22 @@ pub table Unit | symbol: Str | power: Int {
   um           | "µm"        | -3
 }
 
+// The sizes that the metric system gives them.
+spec fn micrometers(unit: Unit) -> Int {
+  meter = 1_000_000
+  match unit {
+    :km => meter * 1000
+    :m => meter
+    :dm => meter / 10
+    :cm => meter / 100
+    :mm => meter / 1000
+    :um => 1
+  }
+}
+
+claim every unit: Unit { 10.power(unit.power + 3) == micrometers(unit) }
+claim every unit: Unit { unit_named(unit.symbol) == unit }
+
 // The unit that a word in lower case stands for.
 pub table unit_named(word: Str) -> Unit? {
   "mm" or "millimeter" or "millimeters" or "millimetre" or "millimetres" => :mm
