@@ -29,7 +29,7 @@ The export has all of its columns, with the empty cells of `diameter`, `length` 
 |-|-|-|
 | `given` | The catalog already had it | |
 | `confirmed` | You answered it | the rule that finds your answer, if there is one |
-| `filled` | All patterns agree | the rule that found it, such as `the number after [# x], in mm by default`, where # is any number |
+| `filled` | All patterns agree | the rule that found it, such as `the number after [# x], in mm by default`, where # is any number and "#" is that sign |
 | `absent` | The description is like those that you said don't give it | |
 | `review` | It's left empty | why, with the competing values and their rules |
 

@@ -1,5 +1,8 @@
+import random
+import ./by_hand
 import ./catalog { Catalog }
-import ./helpers { marked }
+import ./helpers { marked, random_choice }
+import ./pieces { Description }
 import ./workbook { Answer }
 
 fn answer(text: Str, field: Field) -> Answer {
@@ -142,4 +145,72 @@ test "nor do the other numbers of parts in inches" {
 test "a metric part that has no length still makes its like absent" {
   book = group_of(["HEX NUT M10 STEEL"], confirmed("HEX NUT M[8] (STEEL)"))
   expect Field.all.flat_map(field => cells(book, field)) == ["10 filled", "absent", "STEEL filled"]
+}
+
+// Follows each rule that the export names, and returns how many there were.
+fn check_rules(descriptions: [Text], answers: [Answer]) -> Int {
+  text = to_csv(group_of(descriptions, answers))
+  materials = answers
+    .filter(answer => answer.choice is :words(_))
+    .map(answer => answer.choice.value(Description(answer.description)).text('.'))
+  var count = 0
+  for field in Field.all {
+    values = column(text, if field.is_length { "{field.name}_mm" } else { copy field.name })
+    statuses = column(text, "{field.name}_status")
+    for row, source in column(text, "{field.name}_pattern") {
+      named = match statuses[row] {
+        "review" => copy (source.strip_prefix("patterns disagree: ") else continue)
+        "confirmed" | "absent" if source.is_empty() => continue
+        else => "{values[row]}{if field.is_length { " mm" } else { "" }} by {source}"
+      }
+
+      for opinion in named.split_text(" | ") {
+        (value, some(rule)) = opinion.cut_text(" by ") else panic("it names no rule")
+
+        // Where nothing was found, each of the pattern's rules is named.
+        for each_rule in rule.split_text("; or else ") {
+          found = by_hand.follow(each_rule, Description(descriptions[row]), materials).text('.')
+          expect "{descriptions[row]}: {found} by {each_rule}"
+            == "{descriptions[row]}: {value} by {each_rule}"
+          count += 1
+        }
+      }
+    }
+  }
+
+  count
+}
+
+// A description has one text from each of these, so that many are alike.
+const slots: List<List<Text>> = [
+  ["", "PIN ", "DIN 933 ", "STEEL PIN, "],
+  ["", "M", "D=", "#"],
+  ["8", "2,5", "12mm", "1.250", `1/2"`],
+  ["x", " L=", " "],
+  ["40", "3cm", "1,250", "1,250 m", ""],
+  ["", " STEEL", " STAINLESS STEEL", " A2", " (A2) 100"],
+]
+
+test "each rule in the export gives the value beside it, when it's followed by hand" (seed: u64) {
+  var rng = random.new(seed), descriptions = List<Text>(), answers = List<Answer>()
+  for _ in 0..12 {
+    descriptions.push_unique(slots.map(texts => copy texts[rng.below(texts.size)]).join(""))
+  }
+
+  for description in descriptions.first_items(1 + rng.below(3)) {
+    for field in Field.all {
+      choice = random_choice(field, Description(description), edit rng)
+      answers.push(Answer { group: "", description, field, choice })
+    }
+  }
+
+  _ = check_rules(descriptions, answers)
+}
+
+test "a rule tells the sign # from any number" {
+  expect check_rules(["SCREW #4 40", "SCREW #6 30"], [answer("SCREW #<4> 40", :diameter)]) == 2
+}
+
+test "a rule for a part of a code can be followed too" {
+  expect check_rules(["A2 A2 A2"], [answer("A<2 A2> A2", :material)]) == 1
 }

@@ -1,4 +1,5 @@
-// Lets a test mark a choice in a description, as in "BOLT M<8>x40".
+// Lets a test mark a choice in a description, as in "BOLT M<8>x40", or draw one.
+import random
 import ./choice { Choice, Field, Measure, Span }
 import ./pieces { Description }
 import ./search { Example }
@@ -28,4 +29,25 @@ pub fn marked(
   }
 
   Example { description, choice }
+}
+
+// Returns any choice that can fill the field.
+pub fn random_choice(field: Field, description: Description, edit rng: random.Rng) -> Choice {
+  for _ in 0..description.pieces.size * 3 {
+    at = rng.below(description.pieces.size)
+    choice: Choice = if not field.is_length {
+      :words(Span { first: at, last: at + rng.below(3) })
+    } else if description.pieces[at].kind is :number(number) {
+      unit = number.unit else Unit.all[rng.below(Unit.all.size)]
+      :measure(Measure { at, unit, is_in_thousands: rng.below(2) == 0 })
+    } else {
+      continue
+    }
+
+    if choice.is_valid(field, description) {
+      return if rng.below(6) == 0 { :nothing } else { choice }
+    }
+  }
+
+  :nothing
 }

@@ -248,7 +248,7 @@ pub fn Rule.text(self) -> Text {
   "the {which}{what}{places}{unit}"
 }
 
-// Gives a phrase such as ` after [# x]`, in which # is any number.
+// Gives a phrase such as ` after [# x]`, in which # is any number, and "#" is that sign.
 fn place_text(side: Str, neighbors: [Neighbor], edge: Str) -> Text? {
   if neighbors.is_empty() { return none }
   if neighbors is [:edge] { return " at {edge}" }
@@ -256,6 +256,7 @@ fn place_text(side: Str, neighbors: [Neighbor], edge: Str) -> Text? {
     .filter_map(neighbor => match neighbor {
       :edge => none
       :number => "#"
+      :text("#") => `"#"`
       :text(key) => copy key
     })
     .join(" ")

@@ -67,3 +67,12 @@ test "a rule is put into words" {
   expect Rule { target: :word, before: [:text("pin"), :edge], after: [:text(",")] }.text()
     == "the word after [pin] at the start and before [,]"
 }
+
+test ordinal {
+  2  => "2nd"
+  3  => "3rd"
+  4  => "4th"
+  11 => "11th"
+  13 => "13th"
+  21 => "21st"
+}

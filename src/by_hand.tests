@@ -1,0 +1,162 @@
+// Follows a rule from its words alone, as someone who checks an export would. This is a model of
+// pattern.stet, so it mustn't use that module.
+import ./choice { Span, Value }
+import ./pieces { Description }
+import ./units { Unit }
+
+// `materials` are those that have been confirmed.
+pub fn follow(rule: Str, description: Description, materials: [Text]) -> Value {
+  var words = Words { rest: rule }
+  expect words.skip("the ")
+  position = words.position()
+  target = words.target()
+  before = words.side(" after [", " at the start")
+  _ = words.skip(" and")
+  after = words.side(" before [", " at the end")
+
+  var spans = List<Span>()
+  for first in 0..description.pieces.size {
+    if description.pieces[first].kind is :separator { continue }
+    if target == "known material" and spans.any(span => first <= span.last) { continue }
+    start = first - before.keys.size
+    if not has_keys(description, start, before.keys) or before.is_at_edge and start != 0 {
+      continue
+    }
+
+    for last in first..description.pieces.size {
+      span = Span { first, last }
+      if is_target(target, description, span, materials)
+          and has_keys(description, last + 1, after.keys)
+          and (not after.is_at_edge or last + 1 + after.keys.size == description.pieces.size) {
+        spans.push(span)
+        break
+      }
+    }
+  }
+
+  if position == 0 and spans.size != 1 { return :nothing }
+  span = spans.get(if position < 0 { spans.size + position } else { max(position - 1, 0) })
+    else return :nothing
+  value = if target.starts_with("number") {
+    words.measure(description, span.first)
+  } else {
+    Value.words(description.excerpt(span.first, span.last))
+  }
+
+  expect words.rest == ""
+  value
+}
+
+type Words { rest: Text }
+data Side { keys: List<Text>, is_at_edge: Bool }
+
+fn Words.skip(edit self, phrase: Str) -> Bool {
+  @rest = copy (@rest.strip_prefix(phrase) else return false)
+  true
+}
+
+// Counts from 1 at the start or from -1 at the end, and is 0 if the rule doesn't say which.
+fn Words.position(edit self) -> Int {
+  if @skip("last ") { return -1 }
+  for at, name in ["first", "2nd", "3rd", "4th", "5th", "6th", "7th", "8th", "9th"] {
+    if @skip("{name} ") { return at + 1 }
+    if @skip("{name}-last ") { return -at - 1 }
+  }
+
+  0
+}
+
+fn Words.target(edit self) -> Text {
+  var target = copy @rest
+  for next in [" after [", " before [", " at the ", ", "] { target = copy target.cut_text(next).0 }
+  _ = @skip(target)
+  target
+}
+
+fn Words.side(edit self, opening: Str, edge: Str) -> Side {
+  var keys = List<Text>()
+  if @skip(opening) {
+    inside = copy @rest.cut(']').0
+    expect @skip("{inside}]")
+    keys = inside.words().map(key => copy key)
+  }
+
+  Side { keys, is_at_edge: @skip(edge) }
+}
+
+fn Words.measure(edit self, description: Description, at: Size) -> Value {
+  number = if description.pieces[at].kind is :number(found) { some(found) } else { none }
+  var unit = number?.unit, places = 0
+  _ = @skip(", if it has a unit")
+  for default_unit in Unit.all {
+    if @skip(", in {default_unit.symbol} by default") { unit = unit else default_unit }
+  }
+
+  if @skip(", in the next written unit") {
+    for piece in description.pieces[at..] {
+      if piece.kind is :number(later) { unit = unit else later.unit }
+    }
+  }
+
+  for mark in [",", "."] {
+    if @skip(", with 1{mark}000 as a thousand") and number?.doubtful_mark == mark[0] { places = 3 }
+  }
+
+  amount = number?.amount else return :nothing
+  :millimeters(amount.shifted(places + (unit else return :nothing).power))
+}
+
+fn has_keys(description: Description, start: Int, keys: [Text]) -> Bool {
+  for offset, key in keys {
+    piece = description.pieces.get(start + offset) else return false
+    is_match = match key {
+      "#" => piece.is_numeric()
+      `"#"` => piece.key == "#"
+      else => piece.key == key
+    }
+
+    if not is_match { return false }
+  }
+
+  true
+}
+
+fn is_target(target: Str, description: Description, span: Span, materials: [Text]) -> Bool {
+  piece = description.pieces[span.first]
+  size = span.last - span.first + 1
+  match target {
+    "number" => size == 1 and piece.is_numeric()
+    "word" =>
+      not description.continues_code(span.first) and description.code_end(span.first) == span.last
+    "text" => true
+    "known material" => longest_material(description, span.first, materials) == span.last
+    "known material with the words before it" => {
+      var start = span.first
+      while start < span.last
+          and description.pieces[start].kind is :word
+          and longest_material(description, start, materials) is none {
+        start += 1
+      }
+
+      description.pieces.get(span.first - 1)?.kind is not :word
+        and longest_material(description, start, materials) == span.last
+    }
+    else => target == "run of {size.with_noun("piece", "pieces")}"
+      or size == 1
+        and piece.kind is :number(number)
+        and target == "number written in {number.unit?.symbol else ""}"
+  }
+}
+
+// Returns its last piece.
+fn longest_material(description: Description, first: Size, materials: [Text]) -> Size? {
+  for last in reverse first..description.pieces.size {
+    if description.continues_code(first) or description.continues_code(last + 1) { continue }
+    keys = description.pieces[first..last + 1].map(piece => copy piece.key)
+    if materials.any(name => Description(name).pieces.map(piece => copy piece.key) == keys) {
+      return last
+    }
+  }
+
+  none
+}
