@@ -63,6 +63,16 @@ pub data Opinion { value: Value, choice: Choice, reason: Text, votes: Int }
 
 // Returns an opinion for each value that some pattern gives, with the simplest pattern's first.
 pub fn Lesson.opinions(self, description: Description) -> List<Opinion> {
+  claim every pattern in @patterns {
+    any opinion in result { opinion.value == pattern.value(description) }
+  }
+
+  claim every opinion in result {
+    any pattern in @patterns {
+      opinion.value == pattern.value(description) and opinion.reason == pattern.reason(description)
+    }
+  }
+
   var opinions = List<Opinion>()
   for pattern in @patterns {
     choice = pattern.choose(description)

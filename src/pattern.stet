@@ -47,6 +47,8 @@ pub data Conventions {
 pub data Pattern { rules: List<Rule>, conventions: Frozen<Conventions> }
 
 pub fn Pattern.choose(self, description: Description) -> Choice {
+  claim result is not :measure(_) or result.is_valid(:length, description)
+
   for rule in @rules {
     choice = rule.choose(description, @conventions.value)
     if choice is not :nothing { return choice }
@@ -60,6 +62,9 @@ pub fn Pattern.value(self, description: Description) -> Value {
 }
 
 pub fn Rule.choose(self, description: Description, conventions: Conventions) -> Choice {
+  // No rule overrules a written unit, or reads thousands into a number that can't have them.
+  claim result is not :measure(_) or result.is_valid(:length, description)
+
   spans = @matches(description, conventions)
   index = match @occurrence {
     :only => if spans.size == 1 { 0 } else { return :nothing }
@@ -195,18 +200,40 @@ pub fn Pattern.text(self) -> Text {
   "{rules}{@conventions.value.text()}"
 }
 
+// Whether `reason` describes one of this pattern's rules, which finds `value` by itself.
+pub spec fn Pattern.is_reason_for(
+  self,
+  description: Description,
+  reason: Str,
+  value: Value,
+) -> Bool {
+  any rule in @rules {
+    choice = rule.choose(description, @conventions.value)
+    reason == rule.reason(choice, @conventions.value) and choice.value(description) == value
+  }
+}
+
 // Describes just the rule that decides this description.
 pub fn Pattern.reason(self, description: Description) -> Text {
+  claim if @value(description) returns value {
+    value is :nothing or @is_reason_for(description, result, value)
+  }
+
   for rule in @rules {
     choice = rule.choose(description, @conventions.value)
-    if choice is :measure(measure) and measure.is_in_thousands {
-      return "{rule.text()}{@conventions.value.text()}"
-    }
-
-    if choice is not :nothing { return rule.text() }
+    if choice is not :nothing { return rule.reason(choice, @conventions.value) }
   }
 
   @text()
+}
+
+// The rule, with the conventions if its choice depends on them.
+fn Rule.reason(self, choice: Choice, conventions: Conventions) -> Text {
+  if choice is :measure(measure) and measure.is_in_thousands {
+    "{@text()}{conventions.text()}"
+  } else {
+    @text()
+  }
 }
 
 fn Conventions.text(self) -> Text {
