@@ -25,6 +25,12 @@ pub type Catalog {
   group_at: Size?,
   field_columns: List<Column>,
 }
+  // Each field has a column of its own, and every row has a cell there.
+  claim every row in @rows { row.size == @header.size }
+  claim @description_at < @header.size and (@group_at else 0) < @header.size
+  claim @field_columns.size == Field.all.size
+  claim every column in @field_columns { column.at < @header.size }
+  claim @field_columns.all_distinct(column => column.at)
 
 pub type Problem = no_column(Text) | two_columns(Text) | is_an_export(Text)
 
@@ -60,7 +66,11 @@ pub fn Catalog.read(text: Str, headings: Headings = Headings {}) -> Catalog {
   }
 
   var field_columns = List<Column>()
-  for field in Field.all { field_columns.push(field_column(edit header, field)) }
+  for field in Field.all {
+    invariant header.size >= reader.names.size
+
+    field_columns.push(field_column(edit header, reader.names, field))
+  }
 
   var rows = List<List<Text>>()
   while reader.next() {
@@ -134,10 +144,17 @@ fn named_column(header: [Text], name: Str) -> Size {
   only_column(header, name, heading => heading == plain(name)) else fail Problem.no_column(name)
 }
 
-// Adds the column if it's missing.
-fn field_column(edit header: List<Text>, field: Field) -> Column {
+// Adds the column to `header` if it's not among the file's own `names`.
+fn field_column(edit header: List<Text>, names: [Text], field: Field) -> Column {
+  claim if succeeds {
+    header.size == old header.size
+        and result.at < names.size
+        and plain(names[result.at]).starts_with(field.name)
+      or header.size == old header.size + 1 and result.at == old header.size
+  }
+
   found = only_column(
-    header,
+    names,
     field.name,
     name => name == field.name or heading_unit(name, field) is not none,
   )

@@ -1,4 +1,6 @@
 // A catalog, sorted into product groups, with the editor's answers and the queue of questions.
+part sorting
+
 import ./catalog { Catalog }
 import ./choice { Choice, Field }
 import ./findings { Doubt, Findings, Outcome }
@@ -6,6 +8,14 @@ import ./pieces { Description }
 
 // A part is a description in a group. Rows that have both in common are one part.
 pub data PartId { group: Size, part: Size }
+
+pub data PartName { group: Text, description: Text }
+
+spec fn is_row_of(catalog: Catalog, row: Size, name: PartName) -> Bool {
+  row < catalog.rows.size
+    and catalog.group(row) == name.group
+    and catalog.description(row) == name.description
+}
 
 // Answers name their part by its text, so that they outlast a change to the catalog's order.
 pub data Answer { group: Text, description: Text, field: Field, choice: Choice }
@@ -26,6 +36,12 @@ type Group {
   // One for each Field.
   findings: List<Findings>,
 }
+  // Each field is learned from this group's parts, and no others.
+  claim @parts.size == @descriptions.value.size and @findings.size == Field.all.size
+  claim every at, findings in @findings {
+    Int(findings.field) == at and findings.descriptions == @descriptions
+  }
+  claim @descriptions.value.all_distinct(description => description.text)
 
 pub type Workbook {
   pub readonly catalog: Catalog,
@@ -35,50 +51,43 @@ pub type Workbook {
   pub readonly row_parts: List<PartId>,
   groups: List<Group>,
 }
+  claim @groups.all_distinct(group => group.name)
+  claim every id: PartId { @ids.has(id) == is_part(@groups, id) }
 
-data Entry { rows: List<Size> = [], answers: Answers = [none; 3] }
+  // A row belongs to the part that has its group and its description.
+  claim @row_parts.size == @catalog.rows.size
+  claim every row, id in @row_parts {
+    is_part(@groups, id) and is_row_of(@catalog, row, name_of(@groups, id))
+  }
+  claim every id: PartId {
+    every row: Size { has_row(@groups, id, row) == (@row_parts.get(row) == id) }
+  }
+
+spec fn is_part(groups: [Group], id: PartId) -> Bool {
+  id.group < groups.size and id.part < groups[id.group].parts.size
+}
+
+spec fn name_of(groups: [Group], id: PartId) -> PartName {
+  if not is_part(groups, id) { return PartName { group: "", description: "" } }
+  group = groups[id.group]
+  PartName { group: group.name, description: group.descriptions.value.get(id.part)?.text else "" }
+}
+
+spec fn has_part(groups: [Group], name: PartName) -> Bool {
+  any id: PartId { is_part(groups, id) and name_of(groups, id) == name }
+}
+
+spec fn has_row(groups: [Group], id: PartId, row: Size) -> Bool {
+  is_part(groups, id) and groups[id.group].parts[id.part].rows.has(row)
+}
 
 // An answer about a part that has left the catalog is still an example, so that part is kept, with
 // no rows.
 pub fn Workbook.new(take catalog: Catalog, answers: [Answer] = []) -> Workbook {
-  var entries = Map<Text, Map<Text, Entry>>()
-  for row in 0..catalog.rows.size {
-    edit group = entries.get_or_insert(catalog.group(row), Map())
-    group.get_or_insert(catalog.description(row), Entry {}).rows.push(row)
-  }
-
-  for answer in answers {
-    edit group = entries.get_or_insert(answer.group, Map())
-    group.get_or_insert(answer.description, Entry {}).answers[Int(answer.field)] = answer.choice
-  }
-
-  groups = entries.map((name, parts) => Group(name, parts))
-  var ids = List<PartId>(), row_parts = List.filled(catalog.rows.size, PartId { group: 0, part: 0 })
-  for group_at, group in groups {
-    for part_at, part in group.parts {
-      id = PartId { group: group_at, part: part_at }
-      ids.push(id)
-      for row in part.rows { row_parts[row] = id }
-    }
-  }
-
+  groups = sort_into_groups(catalog, answers)
+  ids = part_ids(groups)
+  row_parts = parts_of_rows(groups, ids, catalog.rows.size)
   Workbook { catalog, ids, row_parts, groups }
-}
-
-fn Group.new(name: Str, entries: Map<Text, Entry>) -> Group {
-  descriptions = Frozen.of(entries.map((text, _) => Description(text)))
-  var layouts = Map<Text, Int>()
-  for description in descriptions.value { layouts.increment(description.layout) }
-
-  var parts = entries.map((_, entry) => Part { rows: entry.rows })
-  for at, description in descriptions.value {
-    parts[at].lookalikes = layouts.get(description.layout) else panic("it was just counted")
-  }
-
-  findings = Field.all.map(
-    field => Findings(field, descriptions, entries.map((_, entry) => entry.answers[Int(field)]))
-  )
-  Group { name, descriptions, parts, findings }
 }
 
 pub fn Workbook.group_name(self, id: PartId) -> Str { @groups[id.group].name }
