@@ -26,6 +26,15 @@ fn sort_into_groups(catalog: Catalog, answers: [Answer]) -> List<Group> {
     }
   }
 
+  claim every answer in answers { has_part(result, answer.part_name()) }
+  claim every id: PartId {
+    every field: Field {
+      if is_part(result, id) {
+        answer_of(result, id, field) == last_answer(answers, name_of(result, id), field)
+      }
+    }
+  }
+
   var entries = entries_of_rows(catalog)
   add_answers(edit entries, answers)
   groups = groups_of(entries)
@@ -39,7 +48,9 @@ fn sort_into_groups(catalog: Catalog, answers: [Answer]) -> List<Group> {
 
 spec fn Group.is_made_of(self, name: Str, entries: Map<Text, Entry>) -> Bool {
   @name == name and @parts.size == entries.size and every at, entry in entries.entry_list() {
-    @descriptions.value.get(at)?.text == entry.key and @parts[at].rows == entry.value.rows
+    @descriptions.value.get(at)?.text == entry.key
+      and @parts[at].rows == entry.value.rows
+      and every field: Field { @answer(at, field) == entry.value.answers[Int(field)] }
   }
 }
 
@@ -52,6 +63,9 @@ fn groups_of(entries: Entries) -> List<Group> {
   claim every id: PartId {
     if is_part(result, id) {
       result[id.group].parts[id.part].rows == entry_of(entries, name_of(result, id)).rows
+        and every field: Field {
+          answer_of(result, id, field) == entry_of(entries, name_of(result, id)).answers[Int(field)]
+        }
     }
   }
 
@@ -90,8 +104,11 @@ fn entries_of_rows(catalog: Catalog) -> Entries {
     }
   }
 
+  claim every name: PartName { entry_of(result, name).answers == Entry {}.answers }
+
   var entries: Entries = Map()
   for row in 0..catalog.rows.size {
+    invariant every name: PartName { entry_of(entries, name).answers == Entry {}.answers }
     invariant every name: PartName {
       every done: Size {
         entry_of(entries, name).rows.has(done) == (done < row and is_row_of(catalog, done, name))
@@ -105,12 +122,26 @@ fn entries_of_rows(catalog: Catalog) -> Entries {
   entries
 }
 
+spec fn has_answers_added(entries: Entries, before: Entries, answers: [Answer]) -> Bool {
+  every name: PartName {
+    every field: Field {
+      entry_of(entries, name).answers[Int(field)]
+        == (last_answer(answers, name, field) else entry_of(before, name).answers[Int(field)])
+    }
+  }
+}
+
 fn add_answers(edit entries: Entries, answers: [Answer]) {
   claim every name: PartName {
     entry_of(entries, name).rows == entry_of(old entries, name).rows
   }
 
-  for answer in answers {
+  claim every answer in answers { has_entry(entries, answer.part_name()) }
+  claim has_answers_added(entries, old entries, answers)
+
+  for at, answer in answers {
+    invariant has_answers_added(entries, old entries, answers[..at])
+
     edit group = entries.get_or_insert(answer.group, Map())
     group.get_or_insert(answer.description, Entry {}).answers[Int(answer.field)] = answer.choice
   }

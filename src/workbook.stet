@@ -81,9 +81,36 @@ spec fn has_row(groups: [Group], id: PartId, row: Size) -> Bool {
   is_part(groups, id) and groups[id.group].parts[id.part].rows.has(row)
 }
 
+spec fn Group.answer(self, part: Int, field: Field) -> Choice? {
+  findings = try @findings.get(Int(field))
+  if 0 <= part < findings.answers.size { findings.answers[part] } else { none }
+}
+
+spec fn answer_of(groups: [Group], id: PartId, field: Field) -> Choice? {
+  if is_part(groups, id) { groups[id.group].answer(id.part, field) } else { none }
+}
+
+spec fn Answer.part_name(self) -> PartName { PartName { group: @group, description: @description } }
+
+spec fn last_answer(answers: [Answer], name: PartName, field: Field) -> Choice? {
+  last = try answers.last()
+  if last.part_name() == name and last.field == field { return last.choice }
+  last_answer(answers[..answers.size - 1], name, field)
+}
+
 // An answer about a part that has left the catalog is still an example, so that part is kept, with
 // no rows.
 pub fn Workbook.new(take catalog: Catalog, answers: [Answer] = []) -> Workbook {
+  claim result.catalog == old catalog
+
+  // Each answer goes to the part and the field that it names, and to no other.
+  claim every answer in answers { has_part(result.groups, answer.part_name()) }
+  claim every id in result.ids {
+    every field: Field {
+      answer_of(result.groups, id, field) == last_answer(answers, name_of(result.groups, id), field)
+    }
+  }
+
   groups = sort_into_groups(catalog, answers)
   ids = part_ids(groups)
   row_parts = parts_of_rows(groups, ids, catalog.rows.size)
@@ -111,11 +138,27 @@ pub fn Workbook.outcome(self, id: PartId, field: Field) -> Outcome {
 }
 
 pub fn Workbook.is_missing(self, id: PartId, field: Field) -> Bool {
+  claim result == any row, other in @row_parts { other == id and @catalog.is_missing(row, field) }
+
   @rows(id).any(row => @catalog.is_missing(row, field))
 }
 
 pub fn Workbook.set_answer(edit self, id: PartId, field: Field, answer: Choice?) {
   require answer is none or answer is some(choice) and choice.is_valid(field, @description(id))
+  claim @catalog == old @catalog and @ids == old @ids
+  claim every other: PartId { name_of(@groups, other) == name_of(old @groups, other) }
+
+  // No other field, part or group is touched.
+  claim every other: PartId {
+    every other_field: Field {
+      answer_of(@groups, other, other_field)
+        == if other == id and other_field == field {
+          answer
+        } else {
+          answer_of(old @groups, other, other_field)
+        }
+    }
+  }
 
   @groups[id.group].findings[Int(field)].set_answer(id.part, answer)
 }
@@ -131,6 +174,26 @@ pub fn Workbook.set_part_answers(edit self, id: PartId, answers: Answers) {
 }
 
 pub fn Workbook.answers(self) -> List<Answer> {
+  // These are all of the present answers, and no others.
+  claim every id in @ids {
+    every field in Field.all {
+      if answer_of(@groups, id, field) is some(choice) {
+        any answer in result {
+          answer.part_name() == name_of(@groups, id)
+            and answer.field == field
+            and answer.choice == choice
+        }
+      }
+    }
+  }
+
+  claim every answer in result {
+    any id in @ids {
+      answer.part_name() == name_of(@groups, id)
+        and answer_of(@groups, id, answer.field) == answer.choice
+    }
+  }
+
   var answers = List<Answer>()
   for id in @ids {
     for field in Field.all {
@@ -166,6 +229,9 @@ pub fn Workbook.doubt(self, id: PartId) -> Doubt? {
 
 // There's nothing to ask about a blank description.
 fn Workbook.question(self, id: PartId, skipped: Set<PartId>) -> Doubt? {
+  claim (result is :disputed)
+    == (not skipped.has(id) and @description(id).pieces.size > 0 and @doubt(id) is :disputed)
+
   if skipped.has(id) or @description(id).pieces.is_empty() { none } else { @doubt(id) }
 }
 
