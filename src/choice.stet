@@ -52,12 +52,16 @@ pub spec fn Measure.digit_at(self, description: Description, place: Int) -> Int 
   )
 }
 
+pub spec fn Value.has_digits_of(self, measure: Measure, description: Description) -> Bool {
+  self is :millimeters(amount) and every place in -2 * far_place..2 * far_place {
+    amount.digit_at(place) == measure.digit_at(description, place)
+  }
+}
+
 pub fn Choice.value(self, description: Description) -> Value {
   claim (result is :nothing) == (self is :nothing)
   claim if self is :measure(measure) and @is_valid(:length, description) {
-    result is :millimeters(amount) and every place in -2 * far_place..2 * far_place {
-      amount.digit_at(place) == measure.digit_at(description, place)
-    }
+    result.has_digits_of(measure, description)
   }
 
   claim if self is :words(span) {

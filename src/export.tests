@@ -214,3 +214,22 @@ test "a rule tells the sign # from any number" {
 test "a rule for a part of a code can be followed too" {
   expect check_rules(["A2 A2 A2"], [answer("A<2 A2> A2", :material)]) == 1
 }
+
+test "a heading's unit is that of its own column, with any separator" {
+  (separator, mark) = each((",", "."), (";", ","), ("\t", "."), ("|", "."))
+  (heading, length) = each(
+    ("length", "1250.5 mm"),
+    ("Length [µm]", "1250500"),
+    ("length_mm", "1250.5"),
+    ("LENGTH-CM", "125.05"),
+    ("length dm", "12.505"),
+    ("Length (Metres)", "1.2505"),
+    ("length_km", "0.0012505"),
+  )
+  text = exported(
+    "material;{heading};description;diameter_cm\n;;ROD D=8 L=1250.5 A2;\n".replace(";", separator),
+    confirmed(`ROD D=[6] L={40} (A2)`),
+  )
+  expect csv.rows(text, csv.Separator(separator[0]))[1][..4].join("/")
+    == "A2/{length.replace(".", mark)}/ROD D=8 L=1250.5 A2/0{mark}8"
+}

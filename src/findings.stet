@@ -17,6 +17,7 @@ pub type Findings {
 }
   claim @answers.size == @descriptions.value.size and @verdicts.size == @answers.size
   claim @are_absent.size == @answers.size
+  claim are_valid(@field, @descriptions.value, @answers)
 
   // Every answer is an example, and every example is a part's present answer.
   claim every part, answer in @answers {
@@ -58,12 +59,18 @@ pub type Findings {
     }
   }
 
+fn are_valid(field: Field, descriptions: [Description], answers: [Choice?]) -> Bool {
+  every part, description in descriptions {
+    if answers.get(part) is some(some(choice)) { choice.is_valid(field, description) } else { true }
+  }
+}
+
 pub fn Findings.new(
   field: Field,
   take descriptions: Frozen<List<Description>>,
   take answers: List<Choice?>,
 ) -> Findings {
-  require answers.size == descriptions.value.size
+  require answers.size == descriptions.value.size, are_valid(field, descriptions.value, answers)
   claim result.answers == old answers
   claim result.field == field and result.descriptions == old descriptions
 
@@ -121,6 +128,16 @@ pub fn Findings.outcome(self, part: Size) -> Outcome {
   claim if result is :filled(value) {
     not @lesson.patterns.is_empty()
       and every pattern in @lesson.patterns { pattern.value(@descriptions.value[part]) == value }
+  }
+
+  // Either way, a measurement has the digits of the number that was chosen.
+  claim if @answers[part] is :measure(measure) {
+    result is :confirmed(value) and value.has_digits_of(measure, @descriptions.value[part])
+  }
+
+  claim if result is :filled(value)
+      and @lesson.patterns[0].choose(@descriptions.value[part]) is :measure(measure) {
+    value.has_digits_of(measure, @descriptions.value[part])
   }
 
   // An unanswered field is left for review if two patterns disagree, and filled if all find one
