@@ -32,6 +32,7 @@
 - A number in inches, feet, kg, %, degrees or square units can't be chosen as a length. A following `in` always means inches.
 - A whole number with no unit is part of an inch size if a fraction in inches follows it, after nothing, spaces or a hyphen, as in `1 1/2"` and `1-1/4 in`. Before a sign such as `½` that holds with any unit or none. The numbers in `2-inch` and `1/2-inch` are inches too. None of these is proposed, chosen or filled in as a diameter or a length.
 - If a saved answer chose such a number as a diameter or a length, that field counts as unanswered, and the file's other answers stand.
+- A unit may run on into an x and the next size, as in `2cmxL=40`, `2cmxØ 8` and `2inx½in`. If a saved answer chose such a number without its unit, that field counts as unanswered.
 - A comma or a point between digits is part of the number, so `M8,40` has the one number 8.40. A space never is, so `1 250` has two.
 - The export has the catalog's separator, line endings and byte-order mark. It has decimal commas if the separator is a semicolon, and otherwise points. It replaces any earlier export, and an export can't be opened as a catalog.
 - An answer that can't be saved isn't accepted. Once another session has saved to the same answers file, this one accepts no more.

@@ -62,7 +62,10 @@ fn decode(bytes: [u8]) -> List<Answer> {
   var answers = List<Answer>()
   for at, saved in json.decode_saved<Saved>(bytes).answers {
     description = Description(saved.description)
-    if measures_part_of_inches(saved, description) { continue }
+    if measures_part_of_inches(saved, description) or leaves_out_unit(saved, description) {
+      continue
+    }
+
     choice = choice_of(saved, description) else fail BadAnswer { number: at + 1 }
     answers.push(Answer {
       group: saved.group,
@@ -82,6 +85,15 @@ fn measures_part_of_inches(saved: SavedAnswer, description: Description) -> Bool
   saved.field.is_length and pick.unit is not none and description.pieces.any(piece => {
     (piece.start, piece.end) == (pick.start, pick.end) and piece.is_open_inches()
   })
+}
+
+// Earlier versions took the "inxL" of "2inxL=3" for a word, so the 2 could be chosen without its
+// unit. That counts as no answer too.
+fn leaves_out_unit(saved: SavedAnswer, description: Description) -> Bool {
+  pick = saved.pick else return false
+  at = description.pieces.find_where(piece => piece.start < pick.end < piece.end) else return false
+  next = description.pieces.get(at + 1) else return false
+  description.continues_code(at + 1) and next.key.starts_with("x") and next.key != "x"
 }
 
 fn choice_of(saved: SavedAnswer, description: Description) -> Choice? {

@@ -66,3 +66,10 @@ test "only a measure of a part of an inch size is dropped" {
   expect decoded_pick(text, :material, two) fails BadAnswer { number: 1 }
   expect decoded_pick(`A2"`, :length, Pick { ..two, end: 3 }) fails BadAnswer { number: 1 }
 }
+
+test "a number that was saved without the unit before its x is dropped" {
+  two = Pick { start: 0, end: 1, unit: :mm }
+  text = each("2inxL=3", "2-inchxL=3", "1/2inxL=3", `2cmx½"`, "2 cmxØ 3")
+  expect decoded_pick(text, :diameter, two).is_empty()
+  expect decoded_pick(each("2cmx3", "2cm XL", "2cm"), :diameter, two) fails BadAnswer { number: 1 }
+}

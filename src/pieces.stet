@@ -254,11 +254,17 @@ fn metric_unit(text: Str, number_end: Size) -> (Unit, Size)? {
   if is_thread { none } else { (unit, end) }
 }
 
-// Like `word_end`, but a unit stops before the x in "8mmx40" and "8mmxL40".
+// Like `word_end`, but a unit stops before the x in "8mmx40", "8mmxL=40" and "2inx½in".
 fn unit_word_end(text: Str, start: Size) -> Size {
   end = word_end(text, start)
   times = start + (text[start..end].find_in(ascii_set("xX")) else return end)
   word = key_of(text[start..times])
   is_unit = units.unit_named(word) is not none or kind_with_unit(word) is not none
-  if is_unit and (times + 1 == end or has_digit_at(text, end)) { times } else { end }
+  if not is_unit { return end }
+  if times + 1 == end or has_digit_at(text, end) { return times }
+  is_before_size = text.get(end) is '=' | ':'
+    or char_end(text, times + 1, char => char is 'Ø' | 'ø' or is_fraction_sign(char)) is not none
+
+  // The M in "A2 MxL=8x40" is a thread.
+  if is_before_size and text[start..times] != "M" { times } else { end }
 }

@@ -172,3 +172,17 @@ test "each name of a unit has that unit's size, in any case" {
     expect numbers("2,5{name}, 3 {name.upper_ascii()}, 4{name}x5") == "2.5{unit} 3{unit} 4{unit} 5"
   }
 }
+
+test "a unit is still a unit before an x, whatever size comes next" {
+  next = each("3", " 3", ".5", "Ø3", "L3", "L=3", "L: 3", "Ø 3", `½"`, `1/2"`)
+  for mark in inch_marks {
+    text = "2{mark}x{next}"
+    expect (text, measurable(text).has("2")) == (text, false)
+  }
+
+  expect measurable("2cmx{next}")[0] == "2cm"
+}
+
+test "a word that only begins like a unit and an x is a word" {
+  expect numbers("100 MXL 25 A2 MxL=8x40 5 INOX=3") == "100 25 2 8 40 5 3"
+}
