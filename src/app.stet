@@ -133,6 +133,10 @@ fn App.change(edit self, id: PartId, answers: Answers) -> Bool {
 
 // A change that can't be saved isn't made, so the screen never shows work that could be lost.
 fn App.save_answers(edit self, id: PartId, answers: Answers) -> Bool {
+  claim if result {
+    last AnswerFile.save(_, saved) returned _ and saved == @book.answers()
+  }
+
   before = @book.part_answers(id)
   @book.set_part_answers(id, answers)
   @answer_file.save(@book.answers()) catch e {

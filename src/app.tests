@@ -1,14 +1,14 @@
+import csv
+import random
 import system { FakeDisk }
 import ./catalog { Catalog }
+import ./choice { Choice }
 
 with Fs, Disk, FileInfo, FileControl = FakeDisk.new()
 
 const pins = "description;material\nPIN 8x40;steel\nPIN 6x2,5;steel\nPIN 40x8;steel\n"
 
-fn started() -> App {
-  (file, answers) = AnswerFile.open("answers.json")
-  App(Workbook(Catalog.read(pins), answers), file, "filled.csv")
-}
+fn started() -> App { started_on(pins) }
 
 fn App.asks(self) -> Text {
   if @form is some(form) { form.description.text } else { "nothing" }
@@ -56,4 +56,96 @@ test "an answer that no pattern can fit is pointed out" {
   expect app.notice.is_problem
     and app.notice.text.starts_with(`No diameter pattern fits both "PIN 8x40"`)
   expect app.asks() == "PIN 6x2,5"
+}
+
+const two_groups = """
+  group,description,diameter,length,material
+  a,PIN 8x40 A2,,,
+  b,PIN 8x40 A2,,,
+  a,PIN 6x1.250 BRASS,,,
+  b,NUT D=8,,,steel
+   a ,PIN 8x40 A2,,41,
+  """
+
+fn started_on(text: Str) -> App {
+  (file, answers) = AnswerFile.open("answers.json")
+  App(Workbook(Catalog.read(text), answers), file, "filled.csv")
+}
+
+// The value of each answer that was accepted, by group, description and field.
+type Accepted = Map<(Text, Text, Field), Text>
+
+fn record(edit accepted: Accepted, book: Workbook, id: PartId, choices: [Choice?]) {
+  for field in Field.all {
+    key = (copy book.group_name(id), copy book.description(id).text, field)
+    _ = accepted.swap_remove(key)
+    if choices[Int(field)] is some(choice) {
+      accepted[key] = choice.value(book.description(id)).text('.')
+    }
+  }
+}
+
+fn expect_exported(text: Str, accepted: Accepted) {
+  given = csv.rows(two_groups, ',')
+  for at, row in csv.rows(text, ',')[1..] {
+    for field in Field.all {
+      (cell, status) = (row[2 + Int(field)], row[5 + 2 * Int(field)])
+      own = given[at + 1][2 + Int(field)]
+      if not own.is_empty() {
+        expect cell == own and status == "given"
+      } else if accepted.get((copy row[0].trim(), copy row[1], field)) is some(value) {
+        expect cell == value.replace("nothing", "") and status == "confirmed"
+      } else {
+        expect status is "filled" | "absent" | "review"
+      }
+    }
+  }
+}
+
+test "just the answers that were accepted are saved and exported, even if the disk fills" (
+  seed: u64,
+) {
+  var app = started_on(two_groups), rng = random.new(seed)
+  var accepted: Accepted = Map(), history = List<Accepted>()
+  for _ in 0..12 {
+    id = app.book.ids[rng.below(app.book.ids.size)]
+    is_full = rng.below(4) == 0
+    Fs.free_bytes = if is_full { 0 } else { 1 << 20 }
+    before = copy accepted
+    match rng.below(4) {
+      0 => {
+        app.undo()
+        if not is_full { accepted = history.pop() else before }
+      }
+      1 => {
+        app.withdraw(id)
+        if not is_full { record(edit accepted, app.book, id, [none; 3]) }
+        if accepted != before { history.push(before) }
+      }
+      else => {
+        var form = Form(app.book, id)
+        for _ in 0..4 { press_any_key(edit form, edit rng) }
+        app.form = form
+        app.confirm()
+        if not is_full {
+          record(edit accepted, app.book, id, form.choices)
+          history.push(before)
+        }
+      }
+    }
+
+    text = export.to_csv(app.book)
+    expect_exported(text, accepted)
+    expect export.to_csv(started_on(two_groups).book) == text
+  }
+}
+
+fn press_any_key(edit form: Form, edit rng: random.Rng) {
+  match rng.below(5) {
+    0 => form.switch_field(1)
+    1 => form.move_choice(1)
+    2 => form.next_unit()
+    3 => form.toggle_thousands()
+    else => form.choose_nothing()
+  }
 }

@@ -135,3 +135,18 @@ test "a saved answer that took inches for millimeters counts as unanswered" with
     expect row.ends_with(",confirmed,the known material")
   })
 }
+
+test "--answers and --group-column are obeyed" with scenarios {
+  with_catalog(() => {
+    write_file("kinds.csv", "kind,description\na,PIN 8x40 STEEL\nb,PIN 6x20 STEEL\n")
+    app = start_command("kinds.csv --answers mine.json --group-column kind", has_terminal: true)
+    press(app, "", "0/6 fields")
+    press(app, "\r", "3/6 fields")
+    expect read_file("answers.json") is none
+    expect run_command("kinds.csv --answers mine.json --group-column kind --export").stdout
+      .contains("3 of 6")
+    expect run_command("kinds.csv --answers mine.json --out mine.json --export").exit_code == 1
+    expect run_command("pins.csv --answers pins.csv --export").exit_code == 1
+    expect run_command("pins.csv --answer-file mine.json").exit_code == 2
+  })
+}
