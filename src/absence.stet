@@ -124,8 +124,6 @@ pub proof fn new_word_is_not_turned_down(examples: [Example], description: Descr
     example.choice is :nothing
       and any piece in example.description.pieces { piece.key == description.pieces[at].key }
   }
-
-  if cue_at(:material, description, at) is some(cue) { prove has_cue(:material, description, cue) }
 }
 
 spec fn sums_up(false_cues: Cues?, field: Field, examples: [Example]) -> Bool {

@@ -67,8 +67,6 @@ pub fn Catalog.read(text: Str, headings: Headings = Headings {}) -> Catalog {
 
   var field_columns = List<Column>()
   for field in Field.all {
-    invariant header.size >= reader.names.size
-
     field_columns.push(field_column(edit header, reader.names, field))
   }
 

@@ -24,11 +24,7 @@ pub fn to_csv(book: Workbook) -> Text {
   // The writer for people would put quote marks into the catalog's own cells.
   var writer = csv.Writer.for_programs(dialect.separator, dialect.line_ending)
   writer.write_row(book.catalog.header + catalog.added_headings())
-  for row in 0..book.catalog.rows.size {
-    invariant csv.Writer.write_row.calls.size == 1 + row
-
-    writer.write_row(exported_row(book, row))
-  }
+  for row in 0..book.catalog.rows.size { writer.write_row(exported_row(book, row)) }
 
   if dialect.has_byte_order_mark { "\u{feff}{writer.take_text()}" } else { writer.take_text() }
 }
@@ -197,6 +193,7 @@ pub proof fn cell_is_exact(book: Workbook, row: Size, field: Field, measure: Mea
       }
   }
 
+  // The value has the description's digits, and the cell has the value's.
   prove book.outcome(id, field) is :confirmed(value) | :filled(value)
     and value.has_digits_of(measure, book.description(id))
   prove if filled_row(book, row) returns cells {

@@ -187,16 +187,6 @@ pub proof fn inches_make_nothing_absent(all: Findings, metric: Findings, part: S
   }
 
   prove metric_only(metric.lesson.examples) == metric.lesson.examples
-  prove metric.lesson == Lesson(metric_only(all.lesson.examples))
-  prove metric.verdicts[part] == metric.lesson.verdict(all.descriptions.value[part])
-  prove if metric.lesson.examples == all.lesson.examples { metric.lesson == all.lesson }
-  prove if metric.lesson.examples == all.lesson.examples {
-    metric.verdicts[part] == all.verdicts[part]
-  }
-
-  prove if all.are_absent[part] and metric.lesson.examples != all.lesson.examples {
-    metric.lesson.verdict(all.descriptions.value[part]) is :agreed(:nothing)
-  }
 
   prove if all.are_absent[part] { metric.verdicts[part] is :agreed(:nothing) }
 }

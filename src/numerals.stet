@@ -133,10 +133,6 @@ proof fn lone_thousands_mark(numeral: [u8], mark: Mark) {
     point = numeral.size - 4
     (whole, rest) = (numeral[..point], numeral[point + 1..])
     prove numeral[point] == mark
-    prove numeral.find(mark) == point and first_mark(numeral) == mark
-    prove numeral == whole + [mark] + rest
-    filter_all(whole, byte => byte != mark)
-    filter_all(rest, byte => byte != mark)
     prove numeral.filter(byte => byte != mark) == whole + rest
     prove (whole + rest).find(opposite(mark)) is none
   }

@@ -49,8 +49,6 @@ pub fn Description.new(text: Str) -> Description {
 
   var pieces = List<Piece>(), at = 0
   while text.bytes.decode_char(at) is some((char, size)) {
-    invariant every piece in pieces { piece.is_true_to(text.bytes) }
-
     if char.is_space() {
       at += size
       continue

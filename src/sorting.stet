@@ -70,14 +70,7 @@ fn groups_of(entries: Entries) -> List<Group> {
   }
 
   var groups = List<Group>()
-  for name, parts in entries {
-    invariant groups.size + _rest.size() == entries.size
-    invariant every at, group in groups {
-      group.is_made_of(entries.entry_list()[at].key, entries.entry_list()[at].value)
-    }
-
-    groups.push(Group(name, parts))
-  }
+  for name, parts in entries { groups.push(Group(name, parts)) }
 
   prove every name: PartName {
     if has_entry(entries, name) {
@@ -152,8 +145,6 @@ fn part_ids(groups: [Group]) -> List<PartId> {
 
   var ids = List<PartId>()
   for group in 0..groups.size {
-    invariant every id: PartId { ids.has(id) == (is_part(groups, id) and id.group < group) }
-
     for part in 0..groups[group].parts.size {
       invariant every id: PartId {
         ids.has(id)
