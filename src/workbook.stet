@@ -126,6 +126,10 @@ pub fn Workbook.description(self, id: PartId) -> read Description {
 pub fn Workbook.rows(self, id: PartId) -> [Size] { @groups[id.group].parts[id.part].rows }
 
 pub fn Workbook.findings(self, id: PartId, field: Field) -> read Findings {
+  // The export's claims rely on these being the right field's, in the right group.
+  claim result.field == field and result.descriptions == @groups[id.group].descriptions
+  claim if is_part(@groups, id) { result.answers[id.part] == answer_of(@groups, id, field) }
+
   @groups[id.group].findings[Int(field)]
 }
 
