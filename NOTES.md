@@ -1,6 +1,8 @@
 # Notes
 
 ## Open questions
+- **Should a new name stop a size from being `absent`?** Here it doesn't, so one answer covers `HEX NUT M8` and `WING NUT M10`. But no length for `NUT M8x1` then also makes that of `BOLT M8x40` `absent`, while no pattern finds it. Asking would cost a question for each name.
+- **Could any new number be a material?** Here it could, as 316 and 1.4301 are. So no material for `NUT M8` doesn't settle `NUT M8 316`, or `NUT M8x1`.
 - **Is the 8 in `M8 1/2"` part of the inch size?** It's a whole number with no unit before a fraction in inches, so here it is, although an M suggests a metric thread.
 - **Do feet follow the rules for inches?** Here they do, since `1 1/2 ft` and `6-ft` would be misread in the same way. So the 40 in `M8x40-FT` can't be chosen.
 

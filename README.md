@@ -33,25 +33,31 @@ The export has all of its columns, with the empty cells of `diameter`, `length` 
 | `absent` | The description is like those that you said don't give it | |
 | `review` | It's left empty | why, with the competing values and their rules |
 
-Patterns can agree and still be wrong, about a kind of description that no example is like. Look through the list (`b`) before you rely on an export.
+Patterns can agree and still be wrong, about a kind of description that no example is like. So can `absent`: after no length for `NUT M8x1`, that of `BOLT M8x40` is `absent` until a pattern finds it. Look through the list (`b`) before you rely on an export.
 
 ## Inches
 A size in inches or feet isn't converted, and no part of it can be chosen as a diameter or a length. Answer nothing (`n`) for it. Parts in inches that are like that one may then be `absent`, while metric parts are still filled in or asked about.
 
 There are three limits:
 - `20 1/2"` might mean 20 mm with a half-inch thread, and nothing can settle that. It's treated as inches, and so is `M8 1/2"`. A number with its own unit, as in `13mm 1/2"`, can be chosen.
-- Inches are known by a mark right after the number (`"`, `''`, `″` or `”`), or by `in`, `inch`, `inches` or `Zoll`. So the 4 in `4x2"`, the 2 in `2 "`, and the numbers of a `1/2` with no mark are read as metric.
+- Inches are known by a mark right after the number (`"`, `''`, `″` or `”`), or by `in`, `inch`, `inches` or `Zoll`. So the 4 in `4x2"`, the 2 in `2 "`, and the numbers of a `1/2` with no mark are read as metric. So are those whose unit runs into another word, as in `1/2inNPT`. A metric unit is missed there too, as in `2cmL=3`.
 - Parts in inches count as alike if their numbers have the same places, labels and units. If you answer that `HOSE 1/2" 500mm` has no diameter, then `HOSE 1/2" 13mm` has none either.
 
 ## What's proved
-- Every pattern in use gives your answer for every example in its group. (Each is checked against them all whenever patterns are learned, and none that fails is kept.) Sorting rows into groups, and finding good patterns, are only tested.
-- A field that you haven't answered is filled in exactly when there are patterns and all of them find the same value. If two disagree, it's left for review. Your own answer always stands, and no verdict is out of date.
-- A part with a metric number and no inches never has an `absent` diameter or length, unless an example in its group that has no inches either gives nothing for that field. The rest is only tested: recognizing inches, that answers for parts in inches never tip such a field into `absent`, and the metric sizes of parts that also have inches.
-- Reading a decimal numeral, converting it and writing it keep every digit in its place, however many there are. Finding the numeral and its unit in a description, thousands marks, and the size of each unit are only tested.
-- Filling in a row changes no cell that isn't blank. Reading and writing the CSV, and putting each value in its cell, are only tested.
-- While a waiting part has a disputed field, the next question is such a part. Which parts are waiting is only tested.
+The proofs are about what the program does when it doesn't crash. That it doesn't is only tested.
 
-The screen, the keys and saving are only tested, the last also with a power cut, a full disk and two sessions at once. A script checks an export of 20,000 parts against exact fractions. Learning a group of that size takes under a second.
+- **Patterns.** Every pattern in use gives your answer for every example in its group. (Each is checked against them all whenever patterns are learned, and none that fails is kept.) Finding good patterns is only tested.
+- **Examples.** A group's examples for a field are exactly your present answers for that field in that group, and the patterns depend on nothing else. So an answer that you withdraw or replace teaches nothing more. Each row belongs to the part with its group and description, and each answer to the part and field that it names. That an answer fits its description is checked whenever one is loaded or given. Finding the group and the description in a row is only tested.
+- **Filling in.** A field that you haven't answered is filled in exactly when there are patterns and all of them find the same value. If two disagree, it's left for review. Your own answer always stands, and no verdict is out of date.
+- **`absent`.** A field is `absent` only if no pattern finds it, and each number (for a material, each word too) has its like in an example where you answered nothing. A number after `L` is only like another after `L`, and for a size that example needs at least as many such numbers. For a material, or in a group with no examples in inches, that's also enough. The finer points of what counts as alike are only tested.
+- **Inches.** If a part has a metric number and no inches, and its diameter or length is `absent`, it's still so without your answers for parts in inches. Recognizing inches, that none is ever exported as a size, and the metric sizes of parts that also have inches are only tested.
+- **Exact values.** When you or the patterns choose a number, its cell has every digit that's written there in that row's description, with decimal and thousands marks read as such, and moved only by the true sizes of the units. No rule overrules a unit that was recognized. Splitting a description into pieces, recognizing the unit there or in a heading, and choosing the export's decimal mark are only tested.
+- **The export.** The CSV writer gets each row once and in order. Each missing field's value is in its own cell of its own row, with the right status, and no other cell of the catalog changes. Finding columns by their headings, naming the added ones, and reading and writing the CSV are only tested.
+- **The rule beside a value** that's filled or confirmed is one of a pattern in use, and finds that value by itself. Its wording, and the text of a dispute, are only tested, by a separate reader that follows the exported words.
+- **The queue.** While a part that isn't blank or skipped has a disputed field that one of its rows is missing, the queue's next question is such a part. The order of other questions, and that the screen shows the queue's, are only tested.
+- **Saving.** The step that saves a change reports success only once all present answers have been passed to a save that succeeded. The file's format, and that each key goes through that step, are only tested, also with a power cut, a full disk and two sessions at once.
+
+The screen and the keys are only tested. A script checks an export of 20,000 parts against exact fractions. Learning and exporting a group of that size takes about a second.
 
 ## The code
 | In src/ | What it has |
@@ -59,5 +65,5 @@ The screen, the keys and saving are only tested, the last also with a power cut,
 | exact, units, numerals, pieces | Exact numbers, metric units, thousands marks, and splitting a description |
 | choice, pattern | Picking pieces for a field, by hand and by a pattern |
 | search, lesson, absence, findings | Proposing patterns, keeping those that fit, telling when a field is absent, and applying all that to a group |
-| catalog, workbook, answer_file, export | The CSV, its groups and the queue, the saved answers, and the result |
+| catalog, workbook, sorting, answer_file, export | The CSV, its groups and the queue, the saved answers, and the result |
 | guess, form, app, the views, main | Proposals, the session and the screen |
