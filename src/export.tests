@@ -233,3 +233,13 @@ test "a heading's unit is that of its own column, with any separator" {
   expect csv.rows(text, csv.Separator(separator[0]))[1][..4].join("/")
     == "A2/{length.replace(".", mark)}/ROD D=8 L=1250.5 A2/0{mark}8"
 }
+
+test "no length for a hose of 12mm doesn't lose the length of a hose of 5m" {
+  book = group_of(["HOSE 5m PVC", "HOSE 19mm PVC"], confirmed("HOSE [12mm] (PVC)"))
+  expect cells(book, :length) == ["review", "absent"]
+}
+
+test "no material for a nut doesn't lose the 316 after its other numbers" {
+  book = group_of(["NUT M8 13 316", "NUT M10 17"], confirmed("NUT M[8] 13"))
+  expect cells(book, :material) == ["review", "absent"]
+}
