@@ -116,6 +116,24 @@ pub proof fn new_label_is_not_turned_down(
   if cue_at(field, description, at) is some(cue) { prove has_cue(field, description, cue) }
 }
 
+// And a number in meters only by one that's in meters too, or a bare one by a bare one.
+pub proof fn new_unit_is_not_turned_down(
+  field: Field,
+  examples: [Example],
+  description: Description,
+  at: Size,
+) {
+  require is_turned_down(field, examples, description)
+  require description.pieces.get(at)?.kind is :number(_)
+  claim any example in examples {
+    example.choice is :nothing and any piece in example.description.pieces {
+      piece.is_numeric() and piece.unit() == description.pieces[at].unit()
+    }
+  }
+
+  if cue_at(field, description, at) is some(cue) { prove has_cue(field, description, cue) }
+}
+
 // Nor is a material turned down if the description has a word that no empty example had.
 pub proof fn new_word_is_not_turned_down(examples: [Example], description: Description, at: Size) {
   require is_turned_down(:material, examples, description)

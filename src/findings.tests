@@ -238,3 +238,10 @@ test "an answer that's replaced or withdrawn teaches nothing more" {
   materials.set_answer(1, none)
   expect materials.summary() == "confirmed STEEL, disputed, disputed"
 }
+
+test "no field is absent from a description that has one more number than the example" {
+  (field, more) = (each(Field.all), each(" 13", "/13", "x13", " L=13", " 13mm"))
+  example = "NUT 8{more.repeat(each(0..4))}"
+  expect after_nothing(field, [example], "{example}{more}") == :review(:not_found)
+  expect after_nothing(field, ["{example}{more}"], example) == :absent
+}

@@ -12,6 +12,11 @@ pub data Piece { kind: Kind, start: Size, end: Size, key: Text }
 
 pub fn Piece.is_numeric(self) -> Bool { @kind is :number(_) | :inches | :other_number }
 
+// The metric unit that's written in it.
+pub fn Piece.unit(self) -> Unit? {
+  if @kind is :number(number) { number.unit } else { none }
+}
+
 // A fraction sign is in a word, as in x½.
 pub fn Piece.is_in_inches(self) -> Bool {
   @kind is :inches or (@kind is :word and @key.chars.any(is_fraction_sign))
