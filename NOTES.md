@@ -27,8 +27,8 @@
 - Rows with the same group and description are one part. Spaces around a group's name don't count, but its case does. With no group column, the catalog is one group.
 - Values that the catalog already has aren't examples, and aren't checked against the description.
 - Answers about parts that have left the catalog still count as examples, and can be withdrawn from the list.
-- A diameter or a length is `absent` if no pattern finds it, and each number's cue was seen in an example that doesn't give the field. A cue is the piece before the number, with the nearest that isn't a separator, so `D=` and `L=` differ. That example needs at least as many choosable numbers with the cue, so `M8x1` says nothing about `M8x1x40`, nor `90°` about `90`.
-- A material is `absent` if no pattern finds it, and each word and each number's cue was seen in an example that gives none. The `A` in `A2` isn't the word `A`.
+- A diameter or a length is `absent` if no pattern finds it, and each number's cue was seen in an example that doesn't give the field. A cue is the number's unit and the piece before it, with the nearest that isn't a separator. So `D=` and `L=` differ, as do `12mm` and `5m`. That example needs at least as many choosable numbers with the cue, so `M8x1` says nothing about `M8x1x40`, nor `90°` about `90`.
+- A material is `absent` if no pattern finds it, and each word and each number's cue was seen in an example that gives none, on at least as many numbers. The `A` in `A2` isn't the word `A`.
 - If a description has a number that can be chosen, its diameter or length is `absent` only if it would also be so without the answers for parts in inches. The exception is a part in inches, if each such number was turned down in the same position, with the same label and unit, in a part that has its inches in the same positions. Otherwise the field is filled if the patterns agree on a value, or else asked about.
 - The units are µm, mm, cm, dm, m and km, in any case. An M before a number is a thread, as in `933 M8`. A number with no unit is proposed in the unit that an example had, or else in mm.
 - A number in inches, feet, kg, %, degrees or square units can't be chosen as a length. A following `in` always means inches.

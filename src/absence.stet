@@ -9,12 +9,15 @@ import ./pieces { Description, Piece }
 import ./search { Example }
 import ./units { Unit }
 
-// What could be the field: a number, or for a material also a word. A number is known by the piece
-// before it and by the nearest that isn't a separator, which in "L=40" are the = and the L. A word
-// that begins a code, as A does in A2, isn't that word by itself.
-pub type Cue = number(sign: Neighbor, label: Neighbor) | word(key: Text, begins_code: Bool)
+// What could be the field: a number, or for a material also a word. A number is known by its unit,
+// the piece before it and the nearest that isn't a separator, which in "L=40" are the = and the L.
+// A word that begins a code, as A does in A2, isn't that word by itself.
+pub type Cue =
+  | number(sign: Neighbor, label: Neighbor, unit: Unit?)
+  | word(key: Text, begins_code: Bool)
 
-// Some cues, each with how many numbers that can be chosen as a size have it in one description.
+// Some cues, each with how many numbers that can be chosen for the field have it in one
+// description.
 type Cues = Map<Cue, Size>
 
 // Where a number that can be chosen stands, and where the sizes in inches around it do. Positions
@@ -58,9 +61,9 @@ spec fn has_cue(field: Field, description: Description, cue: Cue) -> Bool {
 spec fn measure_count(field: Field, description: Description, cue: Cue, end: Int) -> Int {
   claim result >= 0
 
-  if not (field.is_length and 0 < end <= description.pieces.size) { return 0 }
-  is_counted =
-    description.pieces[end - 1].kind is :number(_) and cue_at(field, description, end - 1) == cue
+  if not (0 < end <= description.pieces.size) { return 0 }
+  is_counted = is_choosable_number(field, description.pieces[end - 1])
+    and cue_at(field, description, end - 1) == cue
   measure_count(field, description, cue, end - 1) + if is_counted { 1 } else { 0 }
 }
 
@@ -233,10 +236,14 @@ fn cues(field: Field, description: Description) -> Cues {
     }
 
     cue = cue_at(field, description, at) else continue
-    found.get_or_insert(cue, 0) += if field.is_length and piece.kind is :number(_) { 1 } else { 0 }
+    found.get_or_insert(cue, 0) += if is_choosable_number(field, piece) { 1 } else { 0 }
   }
 
   found
+}
+
+fn is_choosable_number(field: Field, piece: Piece) -> Bool {
+  if field.is_length { piece.kind is :number(_) } else { piece.is_numeric() }
 }
 
 fn cue_at(field: Field, description: Description, at: Size) -> Cue? {
@@ -250,6 +257,7 @@ fn cue_at(field: Field, description: Description, at: Size) -> Cue? {
   Cue.number(
     as_neighbor(earlier.last()),
     as_neighbor(earlier.last_where(other => other.kind is not :separator)),
+    piece.unit(),
   )
 }
 
