@@ -243,3 +243,17 @@ test "no material for a nut doesn't lose the 316 after its other numbers" {
   book = group_of(["NUT M8 13 316", "NUT M10 17"], confirmed("NUT M[8] 13"))
   expect cells(book, :material) == ["review", "absent"]
 }
+
+test "two inches isn't filled in as 2 mm, however it's marked" {
+  sizes = ["2’’", "2“", `2 "`, `1 1/2 "`, "1/2inNPT"]
+  book = group_of(
+    sizes.map(size => "PIPE PVC Ø{size} L=2m"),
+    confirmed(`PIPE (PVC) Ø[32] L={2m}`) + confirmed(`PIPE (PVC) Ø[40] PN16 L={3m}`),
+  )
+  expect cells(book, :diameter) == List<Text>.filled(sizes.size, "review")
+}
+
+test "nor does a mark after a space make the metric lengths absent" {
+  book = group_of(["SCREW 4x40 A2"], confirmed(`SCREW [4]x2 " (A2)`))
+  expect cells(book, :length) == ["review"]
+}
