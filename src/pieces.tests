@@ -89,11 +89,7 @@ fn measurable(text: Str) -> List<Text> {
   Description(text).pieces.filter(piece => piece.kind is :number(_)).map(piece => copy piece.key)
 }
 
-const inch_marks = [
-  "\"",
-  "''",
-  "\u{2033}",
-  "”",
+const inch_marks: List<Text> = [
   "in",
   " in",
   " IN.",
@@ -105,20 +101,39 @@ const inch_marks = [
   "-Inches",
   " Zoll",
   "-Zoll",
-  "'",
-  "′",
   "ft",
   " feet",
   "-foot",
+] + quote_signs.flat_map(sign => typed_marks(sign))
+
+// What keyboards and word processors make of an inch mark or a foot mark.
+const quote_signs = [
+  "\"",
+  "'",
+  "\u{2033}",
+  "′",
+  "”",
+  "“",
+  "’",
+  "‘",
+  "´",
+  "`",
+  "\u{ff02}",
+  "\u{02ba}",
+  "\u{02dd}",
 ]
 
+fn typed_marks(sign: Str) -> List<Text> {
+  ["{sign}", "{sign}{sign}", " {sign}", " {sign}{sign}", "\u{a0}{sign}"]
+}
+
 const fraction_signs = ["¼", "½", "¾", "⅓", "⅛", "⅞"]
-const gaps = [" ", "  ", "\u{a0}", "-", "\u{2011}", "–"]
+const gaps = [" ", "  ", "\u{a0}", "-", "\u{2011}", "–", "\u{2212}"]
 
 // Every way of writing the number of a size in inches.
 fn inch_amounts(whole: Int) -> List<Text> {
   var amounts: List<Text> = ["{whole}", "{whole}.5", "{whole},25"]
-  for fraction in ["1/2", "15/16", "3\u{2044}4"] {
+  for fraction in ["1/2", "15/16", "3\u{2044}4", "3\u{2215}4"] {
     amounts.push(fraction)
     for gap in gaps { amounts.push("{whole}{gap}{fraction}") }
   }
@@ -185,4 +200,14 @@ test "a unit is still a unit before an x, whatever size comes next" {
 
 test "a word that only begins like a unit and an x is a word" {
   expect numbers("100 MXL 25 A2 MxL=8x40 5 INOX=3") == "100 25 2 8 40 5 3"
+}
+
+test "a word for inches counts when it runs into a word in capitals" {
+  (unit, next) = (each("in", " in", "-in", "inch", "INCH", " ZOLL", "ft"), each("NPT", "L=", "OD"))
+  for amount in inch_amounts(2) { expect measurable("Ø{amount}{unit}{next}").is_empty() }
+}
+
+test "a quotation or a word that begins with in isn't an inch mark" {
+  next = each(` "HEAVY"`, " 'A'", " “XL”", " Inox", "INOX", " innen")
+  expect measurable("L=40{next}") == ["40"]
 }
