@@ -40,7 +40,7 @@ A size in inches or feet isn't converted, and no part of it can be chosen as a d
 
 There are three limits:
 - `20 1/2"` might mean 20 mm with a half-inch thread, and nothing can settle that. It's treated as inches, and so is `M8 1/2"`. A number with its own unit, as in `13mm 1/2"`, can be chosen.
-- Inches are known by a mark right after the number (`"`, `''`, `″` or `”`), or by `in`, `inch`, `inches` or `Zoll`. So the 4 in `4x2"`, the 2 in `2 "`, and the numbers of a `1/2` with no mark are read as metric. So are those whose unit runs into another word, as in `1/2inNPT`. A metric unit is missed there too, as in `2cmL=3`.
+- Inches are known by a quote sign after the number, straight or curly, or by `in`, `inch`, `inches` or `Zoll`. So the 4 in `4x2"` and the numbers of a `1/2` with no mark are read as metric. A metric unit that runs into another word is missed, as in `2cmL=3`.
 - Parts in inches count as alike if their numbers have the same places, labels and units. If you answer that `HOSE 1/2" 500mm` has no diameter, then `HOSE 1/2" 13mm` has none either.
 
 ## What's proved

@@ -213,7 +213,8 @@ fn other_unit(text: Str, number_end: Size) -> (Kind, Size)? {
 }
 
 // Whether this numeral begins a size in inches that goes on in later pieces, as the 1 does in
-// 1 1/2", 1-inch and 1/2-inch. The 1 in 1½ counts whatever follows, since it would lose its half.
+// 1 1/2", 1 ", 1-inch and 1/2-inch. The 1 in 1½ counts whatever follows, since it would lose its
+// half.
 fn leads_into_inches(text: Str, start: Size, end: Size) -> Bool {
   if has_inch_unit(text, denominator_end(text, end) else end) { return true }
   if not text[start..end].bytes.all(byte => byte.is_digit()) { return false }
@@ -225,18 +226,46 @@ fn leads_into_inches(text: Str, start: Size, end: Size) -> Bool {
 }
 
 fn has_inch_unit(text: Str, number_end: Size) -> Bool {
-  start = hyphen_end(text, number_end) else return other_unit(text, number_end) is (:inches, _)
-  kind_with_unit(key_of(text[start..unit_word_end(text, start)])) is :inches
+  next = skip_chars(text, number_end, char => char.is_space())
+  if char_end(text, next, is_quote_sign) is not none {
+    return next == number_end or not opens_quotation(text, next)
+  }
+
+  start = hyphen_end(text, number_end) else next
+  names_inches(text[start..unit_word_end(text, start)])
+}
+
+// The unit may run into another word, as in "inNPT" and "INCHOD", but INOX has none.
+fn names_inches(word: Str) -> Bool {
+  key = key_of(word)
+  kind_with_unit(key) is :inches
+    or kind_with_unit(word[..skip_chars(word, 0, unicode.is_lower)]) is :inches
+    or key.starts_with("inch")
+    or key.starts_with("zoll")
+}
+
+fn is_quote_sign(char: Char) -> Bool {
+  char is '"' | '\'' | '`' | '´' | '‘' | '’' | '“' | '”' | '′'
+    or char is '\u{2033}' | '\u{ff02}' | '\u{2ba}' | '\u{2dd}'
+}
+
+// Whether the sign here is like the first in `40 "HEAVY"`, and not like that in `2 "x3"`.
+fn opens_quotation(text: Str, at: Size) -> Bool {
+  start = skip_chars(text, at, is_quote_sign)
+  end = skip_chars(text, start, unicode.is_letter)
+  (end > start or has_digit_at(text, start))
+    and text[start..end] is not "x" | "X"
+    and text[start..].chars.any(is_quote_sign)
 }
 
 // If the numeral that ends here is a fraction's numerator, returns the end of the fraction.
 fn denominator_end(text: Str, numerator_end: Size) -> Size? {
-  start = try char_end(text, numerator_end, char => char is '/' | '\u{2044}')
+  start = try char_end(text, numerator_end, char => char is '/' | '\u{2044}' | '\u{2215}')
   if has_digit_at(text, start) { numeral_end(text, start) } else { none }
 }
 
 fn hyphen_end(text: Str, at: Size) -> Size? {
-  char_end(text, at, char => char is '-' | '\u{2010}'..='\u{2013}')
+  char_end(text, at, char => char is '-' | '\u{2010}'..='\u{2013}' | '\u{2212}')
 }
 
 fn is_fraction_sign(char: Char) -> Bool { char is '¼'..='¾' | '⅐'..='⅟' }
