@@ -257,3 +257,17 @@ test "nor does a mark after a space make the metric lengths absent" {
   book = group_of(["SCREW 4x40 A2"], confirmed(`SCREW [4]x2 " (A2)`))
   expect cells(book, :length) == ["review"]
 }
+
+test "a size that's only half understood isn't filled in from its first digits" {
+  sizes = ["1/2", "1 1/2", "3/4 NPT", "2cmPN6", "2-cm", "2 mtrs", "2 M 316", "1 250", "5cm²"]
+  book = group_of(
+    sizes.map(size => "PIPE PVC Ø{size} L=2m"),
+    confirmed(`PIPE (PVC) Ø[32] L={2m}`) + confirmed(`PIPE (PVC) Ø[40] PN16 L={3m}`),
+  )
+  expect cells(book, :diameter) == List<Text>.filled(sizes.size, "review")
+}
+
+test "nor does a fraction with no mark make the metric lengths absent" {
+  book = group_of(["SCREW 4x40 A2"], confirmed("SCREW [4]x3/4 (A2)"))
+  expect cells(book, :length) == ["review"]
+}
