@@ -98,6 +98,62 @@ test "opinions say who wants what" {
   expect opinions.sum(opinion => opinion.votes) == lesson.patterns.size
 }
 
+// These leave only "the number after [l =]" and its like, which look at nothing that follows.
+const loosely_labeled: List<Text> = ["L=<40>", "7 ROD L=<2m> 8", "3 4 BAR L=<50> ZN 5 6"]
+
+// A person reads `size` as `truth`. The patterns may give that or leave it to her.
+fn expect_true_or_asked(lesson: Lesson, size: Str, truth: Str) {
+  said = lesson.says("ROD L={size}")
+  if said is not "nothing" | "disputed" { expect "{size} is {said}" == "{size} is {truth}" }
+}
+
+test "a metric unit is never dropped, however it's joined to its neighbors" {
+  lesson = Lesson(loosely_labeled.map(text => marked(text, :length)))
+  (names, truth) = each(
+    ("\u{b5}m um micron micrometre Mikrometer", "0.002 mm"),
+    ("cm cms centimetre Zentimeter \u{339d} \u{441}\u{43c}", "20 mm"),
+    ("dm decimeter Dezimeter", "200 mm"),
+    ("m mt mts mtr mtrs metre Metern lfm", "2000 mm"),
+    ("km kilometres", "2000000 mm"),
+  )
+  (gap, next) = (each("", " ", "-", "\u{200b}"), each("", " LG", " 316", "L=3", "PN6"))
+  for name in names.words() {
+    expect_true_or_asked(lesson, "2{gap}{name}{next}", truth)
+    expect_true_or_asked(lesson, "2{name.upper_ascii()}{next}", truth)
+    expect_true_or_asked(lesson, "2{gap}{name.upper_ascii()} 316", truth)
+  }
+}
+
+test "a number in several pieces is never filled in from one of them" {
+  first = Lesson(loosely_labeled.map(text => marked(text, :length)))
+  last = taught(:length, ["L=<40>", "ROD 7 8 <2m>", "BAR 3x<50>"])
+  var sizes = List<Text>()
+  for gap in [" ", "\u{a0}", "\u{2009}", "\u{202f}", "'", "’"] { sizes.push("1{gap}250") }
+
+  for denominator in [2, 4, 8, 16, 32, 64] {
+    for numerator in 1..denominator by 2 {
+      for whole in ["", "1 ", "12-"] { sizes.push("{whole}{numerator}/{denominator}") }
+    }
+  }
+
+  unit = each("", "mm", " m", " NPT")
+  for size in sizes + ["1 / 2", `1"1/2`, "2/3", "2·5", "1¹\u{2044}₂"] {
+    for lesson in [first, last] { expect_true_or_asked(lesson, "{size}{unit}", "all of it") }
+  }
+}
+
+test "nor is a number filled in that may not be a metric length at all" {
+  lesson = Lesson(loosely_labeled.map(text => marked(text, :length)))
+  size = each("2INNPT", "2 ins", "2FTLG", "2 yd", "5cm²", "5m³", "2,5mm2", "90 °", `2 "NPT 3 "`)
+  expect_true_or_asked(lesson, size, "no length")
+}
+
+test "an ordinary word or number after a size doesn't hold it up" {
+  lesson = Lesson(loosely_labeled.map(text => marked(text, :length)))
+  next = each("", " MESSING", " INOX", " M8", "-M8", "A2", "LG", "/22", " 50", " 1.4301", ", 100")
+  expect lesson.says("ROD L=40{next}") == "40 mm"
+}
+
 const words = ["M", "x", "8", "40", "1,250", "2 cm", "1/2\"", "steel", "A2", "=", "L", ","]
 
 // Returns an example of any valid choice, in a description made of `words`.
