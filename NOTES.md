@@ -31,11 +31,13 @@
 - A material is `absent` if no pattern finds it, and each word and each number's cue was seen in an example that gives none, on at least as many numbers. The `A` in `A2` isn't the word `A`.
 - If a description has a number that can be chosen, its diameter or length is `absent` only if it would also be so without the answers for parts in inches. The exception is a part in inches, if each such number was turned down in the same position, with the same label and unit, in a part that has its inches in the same positions. Otherwise the field is filled if the patterns agree on a value, or else asked about.
 - The units are µm, mm, cm, dm, m and km, in any case. An M before a number is a thread, as in `933 M8`. A number with no unit is proposed in the unit that an example had, or else in mm.
-- A number in inches, feet, kg, %, degrees or square units can't be chosen as a length. A following `in` always means inches, also in `2inNPT`. So does a quote sign, unless it comes after a space and opens a quotation, as in `40 "HEAVY"`.
+- A number in inches, feet, kg, %, °, mm² or m² can't be chosen as a length. A following `in` always means inches, also in `2inNPT`. So does a quote sign, unless it comes after a space and opens a quotation, as in `40 "HEAVY"`.
 - A whole number with no unit is part of an inch size if a fraction in inches follows it, after nothing, spaces or a hyphen, as in `1 1/2"` and `1-1/4 in`. Before a sign such as `½` that holds with any unit or none. The numbers in `2-inch` and `1/2-inch` are inches too. None of these is proposed, chosen or filled in as a diameter or a length.
 - If a saved answer chose such a number as a diameter or a length, that field counts as unanswered, and the file's other answers stand.
 - A unit may run on into an x and the next size, as in `2cmxL=40`, `2cmxØ 8` and `2inx½in`. If a saved answer chose such a number without its unit, that field counts as unanswered.
 - A comma or a point between digits is part of the number, so `M8,40` has the one number 8.40. A space never is, so `1 250` has two.
+- A number is in doubt if it may be part of a fraction (halves to 64ths, or thirds, in lowest terms), part of a numeral such as `1 250`, `1'250` or `2·5`, or followed by a unit that wasn't recognized, as in `2cmL`, `5-metre`, `2 M 316`, `2 yd` and `2,5mm2`. It waits for review until the editor has chosen a number with the same fraction, gap or following word, for that field and group. For `absent`, it's only like a number with the same doubt.
+- A number that may be in inches, such as `3/4` with no mark, can be chosen but isn't proposed while it waits. Its part counts as a part in inches.
 - The export has the catalog's separator, line endings and byte-order mark. It has decimal commas if the separator is a semicolon, and otherwise points. It replaces any earlier export, and an export can't be opened as a catalog.
 - An answer that can't be saved isn't accepted. Once another session has saved to the same answers file, this one accepts no more.
 - Skips and the undo history last only for the session.

@@ -10,10 +10,10 @@ import ./search { Example }
 import ./units { Unit }
 
 // What could be the field: a number, or for a material also a word. A number is known by its unit,
-// the piece before it and the nearest that isn't a separator, which in "L=40" are the = and the L.
-// A word that begins a code, as A does in A2, isn't that word by itself.
+// its caveat, the piece before it and the nearest that isn't a separator, which in "L=40" are the =
+// and the L. A word that begins a code, as A does in A2, isn't that word by itself.
 pub type Cue =
-  | number(sign: Neighbor, label: Neighbor, unit: Unit?)
+  | number(sign: Neighbor, label: Neighbor, unit: Unit?, caveat: Text?)
   | word(key: Text, begins_code: Bool)
 
 // Some cues, each with how many numbers that can be chosen for the field have it in one
@@ -258,6 +258,7 @@ fn cue_at(field: Field, description: Description, at: Size) -> Cue? {
     as_neighbor(earlier.last()),
     as_neighbor(earlier.last_where(other => other.kind is not :separator)),
     piece.unit(),
+    description.caveat_at(at)?.key,
   )
 }
 

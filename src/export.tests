@@ -211,6 +211,10 @@ test "a rule tells the sign # from any number" {
   expect check_rules(["SCREW #4 40", "SCREW #6 30"], [answer("SCREW #<4> 40", :diameter)]) == 2
 }
 
+test "a dispute about a number that's in doubt can be followed" {
+  expect check_rules(["L=2 mtrs"], [answer("L=<40>", :length), answer("L=<5> ZN", :length)]) == 2
+}
+
 test "a rule for a part of a code can be followed too" {
   expect check_rules(["A2 A2 A2"], [answer("A<2 A2> A2", :material)]) == 1
 }

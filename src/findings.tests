@@ -245,3 +245,9 @@ test "no field is absent from a description that has one more number than the ex
   expect after_nothing(field, [example], "{example}{more}") == :review(:not_found)
   expect after_nothing(field, ["{example}{more}"], example) == :absent
 }
+
+test "a number that's in doubt is turned down only by one with the same doubt" {
+  expect after_nothing(:length, ["HOSE 12"], "HOSE 5 mtrs") == :review(:not_found)
+  expect after_nothing(:length, ["NUT M8 100 PCS"], "NUT M10 200 PCS") == :absent
+  expect after_nothing(:diameter, ["PIPE G3/4 L=2m"], "PIPE G3/4 L=5m") == :absent
+}

@@ -51,6 +51,10 @@ fn proposal(book: Workbook, id: PartId, field: Field, bare_unit: Unit) -> Choice
   is_in_doubt = book.outcome(id, field) is :review(_)
   for pattern in book.findings(id, field).lesson.patterns {
     choice = pattern.choose(description)
+    if choice is :measure(measure) and is_in_doubt and description.may_be_inches(measure.at) {
+      continue
+    }
+
     if choice is :words(span) and is_in_doubt {
       return :words(guess.whole_material(description, span))
     }

@@ -80,3 +80,14 @@ test "what stands next to a size in inches can still be chosen" {
   expect form_for(`WASHER A2 1/2"`).values() == "nothing, nothing, A2"
   expect form_for("HEX BOLT M8x60/22 A2").values() == "8 mm, 60 mm, A2"
 }
+
+test "a fraction with no mark isn't proposed, but can be chosen" {
+  var form = form_for("PIN D=3/16")
+  expect form.values() == "nothing, nothing, nothing"
+  form.move_choice(1)
+  expect form.values() == "3 mm, nothing, nothing"
+
+  var book = book_of("PIN D=8;\nPIN D=3/16;")
+  book.set_answer(book.ids[0], :diameter, marked("PIN D=<8>", :diameter).choice)
+  expect Form(book, book.ids[1]).values() == "nothing, nothing, nothing"
+}

@@ -31,6 +31,7 @@ pub fn guess(field: Field, description: Description) -> Span? {
 
 fn find_number(description: Description, is_wanted: fn(Size) -> Bool) -> Size? {
   for at, piece in description.pieces {
+    if description.may_be_inches(at) { continue }
     if piece.kind is :number(_) and is_wanted(at) { return at }
   }
 

@@ -104,7 +104,7 @@ const loosely_labeled: List<Text> = ["L=<40>", "7 ROD L=<2m> 8", "3 4 BAR L=<50>
 // A person reads `size` as `truth`. The patterns may give that or leave it to her.
 fn expect_true_or_asked(lesson: Lesson, size: Str, truth: Str) {
   said = lesson.says("ROD L={size}")
-  if said is not "nothing" | "disputed" { expect "{size} is {said}" == "{size} is {truth}" }
+  expect ["nothing", "disputed", truth].map(right => "{size} is {right}").has("{size} is {said}")
 }
 
 test "a metric unit is never dropped, however it's joined to its neighbors" {
@@ -152,6 +152,15 @@ test "an ordinary word or number after a size doesn't hold it up" {
   lesson = Lesson(loosely_labeled.map(text => marked(text, :length)))
   next = each("", " MESSING", " INOX", " M8", "-M8", "A2", "LG", "/22", " 50", " 1.4301", ", 100")
   expect lesson.says("ROD L=40{next}") == "40 mm"
+}
+
+test "once one such number is confirmed, its like are filled in" {
+  pins = taught(:diameter, ["PIN <8>/40", "PIN <3>/16"])
+  expect pins.says("PIN 3/16") == "3 mm" and pins.says("PIN 3/4") == "disputed"
+  expect taught(:length, ["M8x<40> 100 PCS"]).says("M6x20 500 PCS") == "20 mm"
+  rods = Lesson([marked("ROD L=<40>", :length), marked("ROD L=<2> mtrs", :length, :m)])
+  expect_true_or_asked(rods, "3 mtrs", "3000 mm")
+  expect Lesson([marked("ROD L=<2> mtrs", :length, :m)]).says("ROD L=3 mtrs") == "3000 mm"
 }
 
 const words = ["M", "x", "8", "40", "1,250", "2 cm", "1/2\"", "steel", "A2", "=", "L", ","]

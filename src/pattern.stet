@@ -33,6 +33,8 @@ pub data Rule {
   before: List<Neighbor> = [],
   after: List<Neighbor> = [],
   occurrence: Occurrence = :only,
+  // A wary rule finds nothing if its match is unfamiliar.
+  is_wary: Bool = false,
 }
 
 // What a pattern's rules take for granted about their product group.
@@ -41,6 +43,8 @@ pub data Conventions {
   thousands_marks: List<Mark> = [],
   // The keys of each material's pieces, with the longest material first.
   materials: List<List<Text>> = [],
+  // The keys of the caveats on the numbers that the editor has chosen.
+  settled_caveats: List<Text> = [],
 }
 
 // The first rule that finds something decides. A pattern with no rules never finds anything.
@@ -73,11 +77,18 @@ pub fn Rule.choose(self, description: Description, conventions: Conventions) -> 
   }
 
   span = spans.get(index) else return :nothing
+  if @is_wary and not conventions.is_familiar(description, span) { return :nothing }
   match @target {
     :number(bare_unit) => measure_at(description, span.first, bare_unit, conventions)
     :number_in(_) => measure_at(description, span.first, :refused, conventions)
     :known_material | :qualified_material | :word | :stretch | :pieces(_) => :words(span)
   }
+}
+
+// A number that has a caveat is familiar once the editor has chosen one like it.
+fn Conventions.is_familiar(self, description: Description, span: Span) -> Bool {
+  caveat = description.caveat_at(span.first) else return true
+  @settled_caveats.has(caveat.key)
 }
 
 // Returns each place where the target has the rule's neighbors.
@@ -272,7 +283,8 @@ pub fn Rule.text(self) -> Text {
     :number_in(_) | :known_material | :qualified_material | :word | :stretch | :pieces(_) => ""
   }
 
-  "the {which}{what}{places}{unit}"
+  condition = if @is_wary { ", unless it's in doubt" } else { "" }
+  "the {which}{what}{places}{unit}{condition}"
 }
 
 // Gives a phrase such as ` after [# x]`, in which # is any number, and "#" is that sign.

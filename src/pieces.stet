@@ -1,5 +1,6 @@
 // Splits a description into pieces: words, separators, and numbers together with their units.
 import unicode
+import ./caveats { Caveat }
 import ./numerals { Number }
 import ./units { Unit }
 
@@ -30,6 +31,7 @@ pub type Description {
   pub readonly pieces: List<Piece>,
   // This is the same for all descriptions that differ only in their numbers.
   pub readonly layout: Text,
+  pub readonly caveats: List<Caveat>,
 }
   // A number has the digits of all of the numeral that's written where it starts.
   claim every piece in @pieces { piece.is_true_to(@text.bytes) }
@@ -72,7 +74,7 @@ pub fn Description.new(text: Str) -> Description {
   }
 
   layout = pieces.map(piece => if piece.is_numeric() { "0" } else { copy piece.key }).join(" ")
-  Description { text, pieces, layout }
+  Description { text, caveats: caveats.find(text, pieces), pieces, layout }
 }
 
 // The text of the pieces from `first` to `last`, as it's written.
@@ -85,7 +87,16 @@ pub fn Description.number_at(self, at: Size) -> Number {
   number
 }
 
-pub fn Description.has_inches(self) -> Bool { @pieces.any(piece => piece.is_in_inches()) }
+pub fn Description.caveat_at(self, at: Size) -> read Caveat? {
+  @caveats.first_where(caveat => caveat.at == at)
+}
+
+pub fn Description.may_be_inches(self, at: Size) -> Bool { @caveat_at(at)?.may_be_inches == true }
+
+// What only may be in inches counts too, such as 3/4 with no mark.
+pub fn Description.has_inches(self) -> Bool {
+  @pieces.any(piece => piece.is_in_inches()) or @caveats.any(caveat => caveat.may_be_inches)
+}
 
 // Whether it has a number that can be chosen as a diameter or a length.
 pub fn Description.has_measure(self) -> Bool { @pieces.any(piece => piece.kind is :number(_)) }
@@ -244,7 +255,7 @@ fn names_inches(word: Str) -> Bool {
     or key.starts_with("zoll")
 }
 
-fn is_quote_sign(char: Char) -> Bool {
+pub fn is_quote_sign(char: Char) -> Bool {
   char is '"' | '\'' | '`' | '´' | '‘' | '’' | '“' | '”' | '′'
     or char is '\u{2033}' | '\u{ff02}' | '\u{2ba}' | '\u{2dd}'
 }
@@ -260,13 +271,15 @@ fn opens_quotation(text: Str, at: Size) -> Bool {
 
 // If the numeral that ends here is a fraction's numerator, returns the end of the fraction.
 fn denominator_end(text: Str, numerator_end: Size) -> Size? {
-  start = try char_end(text, numerator_end, char => char is '/' | '\u{2044}' | '\u{2215}')
+  start = try char_end(text, numerator_end, is_slash)
   if has_digit_at(text, start) { numeral_end(text, start) } else { none }
 }
 
-fn hyphen_end(text: Str, at: Size) -> Size? {
-  char_end(text, at, char => char is '-' | '\u{2010}'..='\u{2013}' | '\u{2212}')
-}
+fn hyphen_end(text: Str, at: Size) -> Size? { char_end(text, at, is_hyphen) }
+
+pub fn is_hyphen(char: Char) -> Bool { char is '-' | '\u{2010}'..='\u{2013}' | '\u{2212}' }
+
+pub fn is_slash(char: Char) -> Bool { char is '/' | '\u{2044}' | '\u{2215}' }
 
 fn is_fraction_sign(char: Char) -> Bool { char is '¼'..='¾' | '⅐'..='⅟' }
 

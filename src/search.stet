@@ -48,6 +48,12 @@ pub fn propose(examples: [Example]) -> Proposal {
     patterns.push(Pattern { rules: variant, conventions })
   }
 
+  // This one disagrees wherever the base finds something unfamiliar.
+  if examples.any(example => example.choice is :measure(_)) {
+    wary_rules = base_rules.map(rule => Rule { ..rule, is_wary: true })
+    patterns.push(Pattern { rules: wary_rules, conventions })
+  }
+
   Proposal { patterns }
 }
 
@@ -75,7 +81,17 @@ fn possible_conventions(examples: [Example]) -> List<Frozen<Conventions>> {
     mark_sets = with_mark(with_mark(mark_sets, ',', examples), '.', examples)
   }
 
-  mark_sets.map(thousands_marks => Frozen.of(Conventions { thousands_marks, materials }))
+  settled_caveats = examples.filter_map(example => example.chosen_caveat())
+  mark_sets.map(thousands_marks => Frozen.of(Conventions {
+    thousands_marks,
+    materials,
+    settled_caveats,
+  }))
+}
+
+fn Example.chosen_caveat(self) -> Text? {
+  :measure(measure) = @choice else return none
+  @description.caveat_at(measure.at)?.key
 }
 
 // Adds the mark to each set if it's known to separate thousands, or doubles the sets if it may.

@@ -1,0 +1,150 @@
+// Finds the numbers that may not be what they seem, such as those in 3/4, 1 250 and 2cmL. Only the
+// editor can tell, so she can choose one, but none is filled in until she has chosen its like.
+import unicode
+import ./pieces { Piece, is_hyphen, is_quote_sign, is_slash }
+
+// `at` is the number's position among the pieces. Caveats with the same `key` are alike.
+pub data Caveat { at: Size, key: Text, may_be_inches: Bool = false }
+
+pub fn find(text: Str, pieces: [Piece]) -> List<Caveat> {
+  var found = List<Caveat>()
+  for at, piece in pieces {
+    if piece.kind is not :number(_) { continue }
+    caveat =
+      in_fraction(pieces, at) else before_unit(text, pieces, at) else in_numeral(text, pieces, at)
+    found.push(caveat else continue)
+  }
+
+  found
+}
+
+// Any of the numbers in 1 3/4.
+fn in_fraction(pieces: [Piece], at: Size) -> Caveat? {
+  if (fraction_at(pieces, at) else fraction_at(pieces, at - 2)) is some(fraction) {
+    return Caveat { ..fraction, at }
+  }
+
+  whole = try pieces[at].key.parse_digits(10)
+  fraction = try fraction_at(pieces, next_piece(pieces, at))
+  Caveat { ..fraction, at, key: "{whole} {fraction.key}" }
+}
+
+// Only a fraction that someone would write counts, so 60/22 and 6/8 are just two sizes each.
+fn fraction_at(pieces: [Piece], first: Int) -> Caveat? {
+  at = try Size.of(first)
+  [above, slash, below, ..] = pieces[at..] else return none
+  if not slash.key.chars.all(is_slash) { return none }
+  numerator = try above.key.to_int()
+  denominator = try leading_digits(below).to_int()
+  is_usual = denominator is 2 | 3 | 4 | 8 | 16 | 32 | 64
+    and numerator < denominator
+    and numerator.gcd(denominator) == 1
+  if not is_usual { return none }
+  Caveat { at, key: "{above.key}/{below.key}", may_be_inches: below.unit() is none }
+}
+
+// A word that begins with one of these is probably that unit, misspelled or run into another word.
+const metric_stems = [
+  "mm",
+  "cm",
+  "dm",
+  "km",
+  "\u{3bc}m",
+  "mt",
+  "meter",
+  "metr",
+  "lfm",
+  "millim",
+  "centim",
+  "zentim",
+  "decim",
+  "dezim",
+  "kilom",
+  "microm",
+  "mikrom",
+  "micron",
+  "\u{43c}\u{43c}",
+  "\u{441}\u{43c}",
+]
+
+const inch_stems = ["ft", "feet", "foot", "yd", "yard"]
+
+// Too many words begin with these for that to be enough.
+const short_metric_units = ["m", "um", "\u{43c}"]
+const short_inch_units = ["in", "ins"]
+
+// A number before something that may be a unit, though it wasn't recognized as one.
+fn before_unit(text: Str, pieces: [Piece], at: Size) -> Caveat? {
+  number = pieces[at]
+  next_at = next_piece(pieces, at)
+  next = try pieces.get(next_at)
+  is_joined = number.end == next.start
+  word = plain_letters(text[next.start..next.end])
+  is_bare = number.unit() is none
+  is_thread = word == "M" and not is_joined and text.get(next.end) is '0'..='9'
+  may_be_metric =
+    is_bare and not is_thread and may_name_unit(word, is_joined, metric_stems, short_metric_units)
+  may_be_inches = is_bare
+    and (next.key.chars.all(is_quote_sign)
+      or next.key != "inox" and may_name_unit(word, is_joined, inch_stems, short_inch_units))
+
+  // As in 90 °, 2,5mm2 and 10³.
+  may_be_other = is_bare and word is "°" | "%" or is_joined and word.get(0) is '0'..='9'
+  if not (may_be_metric or may_be_inches or may_be_other) { return none }
+  Caveat { at, key: unicode.lower(text[number.end..next.end]), may_be_inches }
+}
+
+fn may_name_unit(word: Str, is_joined: Bool, stems: [Str], short_units: [Str]) -> Bool {
+  key = unicode.lower(word)
+  (before_capitals, _) = unicode.split_prefix_where(word, unicode.is_lower)
+  stems.any(stem => key.starts_with(stem))
+    or short_units.any(
+      unit => key == unit or before_capitals == unit or is_joined and key.starts_with(unit)
+    )
+}
+
+// Spells out signs such as ² and the single one for cm, and drops characters that can't be seen.
+fn plain_letters(word: Str) -> Text {
+  var plain = ""
+  for char in unicode.nfkc(word).chars {
+    if not unicode.is_default_ignorable(char) { plain.push_char(char) }
+  }
+
+  plain
+}
+
+// Either piece of 1 250, 1'250 or 2·5.
+fn in_numeral(text: Str, pieces: [Piece], at: Size) -> Caveat? {
+  for distance in 1..=2 {
+    key = joint(text, pieces, at, at + distance) else joint(text, pieces, at - distance, at)
+    return Caveat { at, key: key else continue }
+  }
+
+  none
+}
+
+// If two pieces may be one numeral, returns what's between their digits, with the second's unit.
+fn joint(text: Str, pieces: [Piece], first: Int, second: Int) -> Text? {
+  left = try pieces.get(first)
+  right = try pieces.get(second)
+  (left_size, right_size) = (leading_digits(left).size, leading_digits(right).size)
+  if left_size == 0 or right_size == 0 { return none }
+  gap = text[left.start + left_size..right.start]
+  may_be_thousands = left_size <= 3
+    and right_size == 3
+    and gap.char_count() == 1
+    and (gap.is_blank() or gap is "'" | "’")
+  if may_be_thousands or gap == "·" { "0{gap}0{right.unit()?.name else ""}" } else { none }
+}
+
+const digits = ascii_set("0123456789")
+
+fn leading_digits(piece: Piece) -> Str { piece.key[..piece.key.skip(0, digits)] }
+
+// The position of the next piece, not counting a hyphen or an invisible sign that joins them.
+fn next_piece(pieces: [Piece], at: Size) -> Size {
+  has_link = pieces.get(at + 1) is some(next)
+    and next.start == pieces[at].end
+    and plain_letters(next.key).chars.all(is_hyphen)
+  if has_link { at + 2 } else { at + 1 }
+}
