@@ -193,3 +193,8 @@ test "the search finds patterns or names an obstacle" (field: Field, drawn: List
 
   if drawn.size == 1 { expect not lesson.patterns.is_empty() }
 }
+
+test "a thread's pitch isn't filled in as the length, beside an L= that was taught too" {
+  lesson = taught(:length, ["M8x<40>", "BOLT M6x<20> A2", "D=8 L=<30>", "L=<25> D=4 BRASS"])
+  expect lesson.says("STUD M8x1 L=40 ZN BOX 50") == "disputed"
+}
