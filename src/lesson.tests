@@ -198,3 +198,31 @@ test "a thread's pitch isn't filled in as the length, beside an L= that was taug
   lesson = taught(:length, ["M8x<40>", "BOLT M6x<20> A2", "D=8 L=<30>", "L=<25> D=4 BRASS"])
   expect lesson.says("STUD M8x1 L=40 ZN BOX 50") == "disputed"
 }
+
+const taught_formats: List<Text> = [
+  "M8x<40>", "BOLT M6x<20> A2", "D=8 L=<30>", "L=<25> D=4 BRASS", "<50> LONG 7", "ROD 5, <60> LONG",
+  "HOSE 12mm <5m>", "<2m> TUBE 8mm",
+]
+
+const length_phrases = ["M8x1", "L=40", "70 LONG", "3m"]
+
+test "nothing is filled in while any rule in use finds another value" (are_taught: [Bool; 8]) {
+  var examples = List<Example>()
+  for at, is_taught in are_taught {
+    if is_taught { examples.push(marked(taught_formats[at], :length)) }
+  }
+
+  lesson = Lesson(examples)
+  for first in length_phrases {
+    for second in length_phrases {
+      description = Description("STUD {first} ZN {second} ZN")
+      :agreed(value) = lesson.verdict(description) else continue
+      for pattern in lesson.patterns {
+        for rule in pattern.rules {
+          found = rule.choose(description, pattern.conventions.value).value(description)
+          expect found is :nothing or found == value
+        }
+      }
+    }
+  }
+}
