@@ -37,8 +37,9 @@ pub fn propose(examples: [Example]) -> Proposal {
   var patterns = readings.map(reading => Pattern { rules: base_rules, conventions: reading })
   all_sound = Set.of(rules.map(sound => sound.rule))
   for sound in rules {
-    if base_rules.has(sound.rule) { continue }
+    // The base's own rules lead in turn too, since no example says which of them comes first.
     variant = led_by(sound, base, wanted)
+    if variant == base_rules { continue }
 
     // Put in front of the whole base, a narrower rule would only repeat a wider one's objections.
     if variant.size > base.size and wider_rules(sound.rule).any(rule => all_sound.has(rule)) {
