@@ -226,3 +226,8 @@ test "nothing is filled in while any rule in use finds another value" (are_taugh
     }
   }
 }
+
+test "a color isn't filled in as a material where examples name several materials" {
+  lesson = taught(:material, ["BRUSH/STEEL/<STEEL>/BRASS/RED", "BRUSH/RED/<BRASS>/SOFT/ROUND"])
+  expect lesson.says("BRUSH/RED/BLACK/RED/RED") == "disputed"
+}
