@@ -231,3 +231,20 @@ test "a color isn't filled in as a material where examples name several material
   lesson = taught(:material, ["BRUSH/STEEL/<STEEL>/BRASS/RED", "BRUSH/RED/<BRASS>/SOFT/ROUND"])
   expect lesson.says("BRUSH/RED/BLACK/RED/RED") == "disputed"
 }
+
+test "whatever stands around the examples' materials, only a confirmed one is filled in" {
+  others: List<Text> = ["RED", "STEEL"]
+  (first, second) = (each(0..8), each(0..8))
+  lesson = Lesson(
+    [first, second].map(bits => {
+      marked(
+        "BRUSH/{others[bits % 2]}/<BRASS>/{others[bits / 2 % 2]}/{others[bits / 4]}/X",
+        :material,
+      )
+    }) + [marked("SOFT/<STEEL>/ROUND/SOFT/X", :material)]
+  )
+  for neighbor in others + ["BIG"] {
+    said = lesson.says("BRUSH/{neighbor}/BLACK/{neighbor}/BIG/X")
+    expect said is "disputed" | "nothing" | "STEEL" | "BRASS"
+  }
+}
