@@ -39,6 +39,9 @@ pub fn follow(rule: Str, description: Description, materials: [Text]) -> Value {
     else return :nothing
   value = if target.starts_with("number") {
     words.measure(description, span.first)
+  } else if words.skip(", if it's been confirmed")
+      and not is_material(description, span, materials) {
+    Value.nothing
   } else {
     Value.words(description.excerpt(span.first, span.last))
   }
@@ -153,11 +156,13 @@ fn is_target(target: Str, description: Description, span: Span, materials: [Text
 fn longest_material(description: Description, first: Size, materials: [Text]) -> Size? {
   for last in reverse first..description.pieces.size {
     if description.continues_code(first) or description.continues_code(last + 1) { continue }
-    keys = description.pieces[first..last + 1].map(piece => copy piece.key)
-    if materials.any(name => Description(name).pieces.map(piece => copy piece.key) == keys) {
-      return last
-    }
+    if is_material(description, Span { first, last }, materials) { return last }
   }
 
   none
+}
+
+fn is_material(description: Description, span: Span, materials: [Text]) -> Bool {
+  keys = description.pieces[span.first..span.last + 1].map(piece => copy piece.key)
+  materials.any(name => Description(name).pieces.map(piece => copy piece.key) == keys)
 }

@@ -24,6 +24,8 @@ pub type Target =
   // This many pieces, for a material that none of the others can pick out.
   | pieces(Size)
 
+fn Target.is_number(self) -> Bool { self is :number(_) | :number_in(_) }
+
 // Which match to take. The counts begin at 0.
 pub type Occurrence = only | from_start(Size) | from_end(Size)
 
@@ -77,7 +79,7 @@ pub fn Rule.choose(self, description: Description, conventions: Conventions) -> 
   }
 
   span = spans.get(index) else return :nothing
-  if @is_wary and not conventions.is_familiar(description, span) { return :nothing }
+  if @is_wary and not conventions.is_familiar(@target, description, span) { return :nothing }
   match @target {
     :number(bare_unit) => measure_at(description, span.first, bare_unit, conventions)
     :number_in(_) => measure_at(description, span.first, :refused, conventions)
@@ -85,8 +87,12 @@ pub fn Rule.choose(self, description: Description, conventions: Conventions) -> 
   }
 }
 
-// A number that has a caveat is familiar once the editor has chosen one like it.
-fn Conventions.is_familiar(self, description: Description, span: Span) -> Bool {
+// A material, or a number that has a caveat, is familiar once the editor has chosen one like it.
+fn Conventions.is_familiar(self, target: Target, description: Description, span: Span) -> Bool {
+  if not target.is_number() {
+    return @materials.has(description.keys(span.first, span.last))
+  }
+
   caveat = description.caveat_at(span.first) else return true
   @settled_caveats.has(caveat.key)
 }
@@ -283,8 +289,13 @@ pub fn Rule.text(self) -> Text {
     :number_in(_) | :known_material | :qualified_material | :word | :stretch | :pieces(_) => ""
   }
 
-  condition = if @is_wary { ", unless it's in doubt" } else { "" }
-  "the {which}{what}{places}{unit}{condition}"
+  condition = if @target.is_number() {
+    ", unless it's in doubt"
+  } else {
+    ", if it's been confirmed"
+  }
+
+  "the {which}{what}{places}{unit}{if @is_wary { condition } else { "" }}"
 }
 
 // Gives a phrase such as ` after [# x]`, in which # is any number, and "#" is that sign.

@@ -82,6 +82,10 @@ pub fn Description.excerpt(self, first: Size, last: Size) -> Str {
   @text[@pieces[first].start..@pieces[last].end]
 }
 
+pub fn Description.keys(self, first: Size, last: Size) -> List<Text> {
+  @pieces[first..last + 1].map(piece => copy piece.key)
+}
+
 pub fn Description.number_at(self, at: Size) -> Number {
   :number(number) = @pieces[at].kind else panic("only a number is chosen as a measure")
   number

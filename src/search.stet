@@ -50,7 +50,7 @@ pub fn propose(examples: [Example]) -> Proposal {
   }
 
   // This one disagrees wherever the base finds something unfamiliar.
-  if examples.any(example => example.choice is :measure(_)) {
+  if base_rules.any(rule => rule.target is not :known_material) {
     wary_rules = base_rules.map(rule => Rule { ..rule, is_wary: true })
     patterns.push(Pattern { rules: wary_rules, conventions })
   }
@@ -71,9 +71,7 @@ fn possible_conventions(examples: [Example]) -> List<Frozen<Conventions>> {
   var materials = List<List<Text>>()
   for example in examples {
     :words(span) = example.choice else continue
-    materials.push_unique(
-      example.description.pieces[span.first..span.last + 1].map(piece => copy piece.key)
-    )
+    materials.push_unique(example.description.keys(span.first, span.last))
   }
 
   materials.sort_by(keys => -keys.size)
