@@ -248,3 +248,8 @@ test "whatever stands around the examples' materials, only a confirmed one is fi
     expect said is "disputed" | "nothing" | "STEEL" | "BRASS"
   }
 }
+
+test "a number in doubt still waits if a rule found an example's value in another piece" {
+  lesson = taught(:length, ["L=<40>", "7 ROD L=<50> 8", "3 4 D=<20> L=20 100 PCS 5 6"])
+  expect lesson.says("BAR L=2 mtrs") == "disputed"
+}
