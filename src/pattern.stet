@@ -45,7 +45,7 @@ pub data Conventions {
   thousands_marks: List<Mark> = [],
   // The keys of each material's pieces, with the longest material first.
   materials: List<List<Text>> = [],
-  // The keys of the caveats on the numbers that the editor has chosen.
+  // The keys of the caveats on the numbers that give the examples' answers.
   settled_caveats: List<Text> = [],
 }
 

@@ -49,13 +49,25 @@ pub fn propose(examples: [Example]) -> Proposal {
     patterns.push(Pattern { rules: variant, conventions })
   }
 
-  // This one disagrees wherever the base finds something unfamiliar.
   if base_rules.any(rule => rule.target is not :known_material) {
-    wary_rules = base_rules.map(rule => Rule { ..rule, is_wary: true })
-    patterns.push(Pattern { rules: wary_rules, conventions })
+    patterns.push(wary(patterns[0], examples))
   }
 
   Proposal { patterns }
+}
+
+// Returns a pattern that disagrees with this one wherever that finds something unfamiliar. What it
+// finds in the examples is familiar, even if the editor chose the same value in another piece.
+fn wary(pattern: Pattern, examples: [Example]) -> Pattern {
+  settled_caveats = examples.filter_map(example => {
+    span = try pattern.choose(example.description).span()
+    copy example.description.caveat_at(span.first)?.key
+  })
+
+  Pattern {
+    rules: pattern.rules.map(rule => Rule { ..rule, is_wary: true }),
+    conventions: Frozen.of(Conventions { ..pattern.conventions.value, settled_caveats }),
+  }
 }
 
 // Returns the rule with one neighbor fewer, on either side.
@@ -80,17 +92,7 @@ fn possible_conventions(examples: [Example]) -> List<Frozen<Conventions>> {
     mark_sets = with_mark(with_mark(mark_sets, ',', examples), '.', examples)
   }
 
-  settled_caveats = examples.filter_map(example => example.chosen_caveat())
-  mark_sets.map(thousands_marks => Frozen.of(Conventions {
-    thousands_marks,
-    materials,
-    settled_caveats,
-  }))
-}
-
-fn Example.chosen_caveat(self) -> Text? {
-  :measure(measure) = @choice else return none
-  @description.caveat_at(measure.at)?.key
+  mark_sets.map(thousands_marks => Frozen.of(Conventions { thousands_marks, materials }))
 }
 
 // Adds the mark to each set if it's known to separate thousands, or doubles the sets if it may.
