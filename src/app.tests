@@ -1,4 +1,5 @@
 import csv
+import file_details
 import random
 import system { FakeDisk }
 import ./catalog { Catalog }
@@ -148,4 +149,12 @@ fn press_any_key(edit form: Form, edit rng: random.Rng) {
     3 => form.toggle_thousands()
     else => form.choose_nothing()
   }
+}
+
+test "an export can't overwrite answers that weren't there when the session began" {
+  file_details.make_symlink("answers.json", "filled.csv")
+  var app = started()
+  app.confirm()
+  app.export()
+  expect app.notice.is_problem and started().book.answers() == app.book.answers()
 }
