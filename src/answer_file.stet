@@ -1,5 +1,6 @@
 // Keeps the editor's answers in a JSON file. Patterns aren't saved, since they follow from these.
 import file_changes { Snapshot }
+import io
 import json { Json }
 import ./choice { Choice, Field, Measure, Span }
 import ./pieces { Description }
@@ -28,6 +29,8 @@ pub fn AnswerFile.open(take path: Path) -> (AnswerFile, List<Answer>) {
   answers = if last_seen.bytes is some(bytes) { decode(bytes) } else { List<Answer>() }
   (AnswerFile { path, last_seen }, answers)
 }
+
+pub fn AnswerFile.is_at(self, path: Path) -> Bool { io.is_same_file(@path, path) }
 
 // Fails with `changed` instead of overwriting what another session has saved.
 pub fn AnswerFile.save(edit self, answers: [Answer]) {

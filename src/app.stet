@@ -114,7 +114,15 @@ pub fn App.undo(edit self) {
 }
 
 pub fn App.export(edit self) {
-  io.save(@export_path, export.to_csv(@book)) catch e {
+  {
+    // A link may lead to the answers now, though it led nowhere when the session began.
+    if @answer_file.is_at(@export_path) {
+      @notice = Notice { text: "Not exported: it would overwrite the answers.", is_problem: true }
+      return
+    }
+
+    io.save(@export_path, export.to_csv(@book))
+  } catch e {
     @notice = Notice { text: "Not exported: {e}", is_problem: true }
     return
   }
