@@ -111,3 +111,20 @@ test "after any keys, the saved answers give what the screen has" (
   reopened = Screen().app
   expect reopened.book.answers() == screen.app.book.answers() and reopened.tally == screen.app.tally
 }
+
+fn contradicted() -> Screen {
+  var screen = Screen()
+  expect screen.press("\rb\x1b[A\rl\r").contains("Press z to undo")
+  screen
+}
+
+test "a later answer isn't blamed for an earlier contradiction" {
+  var screen = contradicted()
+  expect not screen.press("\r").contains("Press z to undo")
+}
+
+test "the example that's in the way is still named after a restart" {
+  _ = contradicted()
+  var screen = Screen()
+  expect screen.press("").contains(`No diameter pattern fits both "BOLT M8x40 A2"`)
+}
