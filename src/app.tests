@@ -158,3 +158,21 @@ test "an export can't overwrite answers that weren't there when the session bega
   app.export()
   expect app.notice.is_problem and started().book.answers() == app.book.answers()
 }
+
+test "undoing is offered just when it would remove a contradiction" (seed: u64) {
+  var app = started(), rng = random.new(seed)
+  for _ in 0..6 {
+    app.open(app.book.ids[rng.below(app.book.ids.size)])
+    if edit app.form is some(form) {
+      for _ in 0..2 { press_any_key(edit form, edit rng) }
+    }
+
+    before = copy app.book
+    app.confirm()
+    id = app.book.ids[0]
+    expect app.notice.text.contains("Press z") == Field.all.any(field => {
+      app.book.findings(id, field).lesson.unexplained is not none
+        and before.findings(id, field).lesson.unexplained is none
+    })
+  }
+}
