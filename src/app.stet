@@ -64,10 +64,11 @@ pub fn App.withdraw(edit self, id: PartId) {
 pub fn App.confirm(edit self) {
   (id, choices) = if @form is some(form) { (form.id, form.choices) } else { return }
   settled_before = @tally.settled
+  sound_fields = Field.all.filter(field => @book.findings(id, field).contradiction() is none)
   if not @change(id, choices) { return }
   @skipped.retain(other => other != id)
   gain = @tally.settled - settled_before
-  @notice = @contradiction(id) else Notice {
+  @notice = @contradiction(id, sound_fields) else Notice {
     text: if gain >= 0 {
       "Confirmed. That settled {gain.with_noun("field", "fields")}."
     } else {
@@ -78,14 +79,10 @@ pub fn App.confirm(edit self) {
   @ask_next()
 }
 
-fn App.contradiction(self, id: PartId) -> Notice? {
-  for field in Field.all {
-    lesson = @book.findings(id, field).lesson
-    example = lesson.examples[lesson.unexplained else continue]
-    return Notice {
-      text: "No {field.name} pattern fits both \"{example.description.text}\" and the group's other examples. Press z to undo.",
-      is_problem: true,
-    }
+fn App.contradiction(self, id: PartId, fields: [Field]) -> Notice? {
+  for field in fields {
+    text = @book.findings(id, field).contradiction() else continue
+    return Notice { text: "{text} Press z to undo.", is_problem: true }
   }
 
   none

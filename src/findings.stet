@@ -103,6 +103,12 @@ pub fn Findings.set_answer(edit self, part: Size, answer: Choice?) {
   self = Findings(@field, @descriptions, answers)
 }
 
+// If no pattern fits all the examples, this names one that's in the way.
+pub fn Findings.contradiction(self) -> Text? {
+  example = @lesson.examples[try @lesson.unexplained]
+  "No {@field.name} pattern fits both \"{example.description.text}\" and the group's other examples."
+}
+
 // Why a field needs the editor, with the most urgent first.
 pub table Doubt | explanation: Str {
   disputed      | "patterns disagree"

@@ -148,7 +148,10 @@ fn standing(book: Workbook, form: Form, field: Field, choice: Choice) -> Str {
 
 // Lists what the patterns make of the current field.
 fn opinions(book: Workbook, form: Form) {
-  lesson = book.findings(form.id, form.field).lesson
+  findings = book.findings(form.id, form.field)
+  if findings.contradiction() is some(text) { ui.text(text, style: muted) }
+
+  lesson = findings.lesson
   if form.choice() is none or lesson.patterns.is_empty() { return }
   patterns = lesson.patterns.size.with_noun("pattern", "patterns")
   examples = lesson.examples.size.with_noun("example", "examples")
