@@ -40,3 +40,9 @@ test "a file that could be misread is refused" {
   expect Catalog.read("description,length_status\n") fails Problem.is_an_export("length_status")
   expect Catalog.read("id,description\n1,PIN 2,5x10\n") fails csv.ParseError { line: 2, .. }
 }
+
+test "a spreadsheet's heading may be wrapped, or end in a no-break space" {
+  catalog = Catalog.read("Group\u{a0},description,\"Length\n(m)\"\r\nrods,ROD L=2m,3\r\n")
+  expect (catalog.group(0), catalog.is_missing(0, :length), catalog.dialect.line_ending)
+    == ("rods", false, :crlf)
+}
