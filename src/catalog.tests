@@ -46,3 +46,14 @@ test "a spreadsheet's heading may be wrapped, or end in a no-break space" {
   expect (catalog.group(0), catalog.is_missing(0, :length), catalog.dialect.line_ending)
     == ("rods", false, :crlf)
 }
+
+test "any space in a heading reads as a plain one does" {
+  space = each("\u{a0}", "\u{202f}", "\u{200b}", "\t", "\n", "\r\n")
+  text = `"_Product_Group_";"description_";"Length_(m)";"_material"$a;PIPE 1/2";3;$`.replace(
+    "$",
+    each("\n", "\r\n"),
+  )
+  (odd, usual) = (Catalog.read(text.replace("_", space)), Catalog.read(text.replace("_", " ")))
+  expect odd.rows == usual.rows and odd.dialect == usual.dialect and odd.group(0) == "a"
+  expect odd.field_columns == usual.field_columns
+}
