@@ -45,14 +45,15 @@ pub Problem is Shown {
 }
 
 pub fn Catalog.read(text: Str, headings: Headings = Headings {}) -> Catalog {
+  separator = find_separator(text, headings.description)
+  repaired = repair(text, separator)
   dialect = Dialect {
-    separator: find_separator(text, headings.description),
-    line_ending: if text.cut('\n').0.ends_with("\r") { :crlf } else { :lf },
+    separator,
+    line_ending: first_row_ending(repaired),
     has_byte_order_mark: text.starts_with("\u{feff}"),
   }
 
-  repaired = repair(text, dialect.separator)
-  var reader = csv.named_reader(repaired, dialect.separator)
+  var reader = csv.named_reader(repaired, separator)
   var header = copy reader.names
   if header.first_where(name => added_headings().has(plain(name))) is some(name) {
     fail Problem.is_an_export(name)
@@ -81,6 +82,21 @@ pub fn Catalog.read(text: Str, headings: Headings = Headings {}) -> Catalog {
 // Inch marks are common in descriptions, and not every program quotes them.
 fn repair(text: Str, separator: csv.Separator) -> Text {
   csv.repair(text, separator, csv.Leniency { quotes: :allow_bare })
+}
+
+// A line break between quotes is part of a heading.
+fn first_row_ending(strict_csv: Str) -> csv.LineEnding {
+  var is_quoted = false
+  for byte in strict_csv.bytes {
+    match byte {
+      '"' => is_quoted = not is_quoted
+      '\r' if not is_quoted => return :crlf
+      '\n' if not is_quoted => break
+      else => {}
+    }
+  }
+
+  :lf
 }
 
 const separators: List<csv.Separator> = [',', ';', '\t', '|']
@@ -127,10 +143,13 @@ pub fn Catalog.is_missing(self, row: Size, field: Field) -> Bool {
 
 // Turns a heading such as "Length (mm)" into length_mm.
 fn plain(heading: Str) -> Text {
-  unicode.lower(heading)
-    .split_in(ascii_set(" _-()[]"))
+  unicode.split_where(unicode.lower(heading), is_between_words)
     .filter(word => not word.is_empty())
     .join("_")
+}
+
+fn is_between_words(char: Char) -> Bool {
+  char.is_space() or char is '\u{200b}' | '_' | '-' | '(' | ')' | '[' | ']'
 }
 
 fn only_column(header: [Text], name: Str, is_match: fn(Str) -> Bool) -> Size? {
