@@ -91,3 +91,7 @@ test "a fraction with no mark isn't proposed, but can be chosen" {
   book.set_answer(book.ids[0], :diameter, marked("PIN D=<8>", :diameter).choice)
   expect Form(book, book.ids[1]).values() == "nothing, nothing, nothing"
 }
+
+test "the material A2 can be confirmed before FT or IN" {
+  expect form_for(each("BOLT M8x40 A2 FT", "BOLT M8x40 A2 IN BOX")).values() == "8 mm, 40 mm, A2"
+}
