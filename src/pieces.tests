@@ -211,3 +211,12 @@ test "a quotation or a word that begins with in isn't an inch mark" {
   next = each(` "HEAVY"`, " 'A'", " “XL”", " Inox", "INOX", " innen")
   expect measurable("L=40{next}") == ["40"]
 }
+
+test "a code ends at a space, whatever word for inches or feet follows" {
+  code = each("A2", "PA66", "MS58", "C45", "S235")
+  for unit in ["in", "IN", "inch", "Zoll", "FT", "foot", "feet"] {
+    description = Description("{code} {unit} BOX")
+    expect description.excerpt(0, description.code_end(0)) == code
+    expect measurable(description.text).is_empty()
+  }
+}
