@@ -199,11 +199,22 @@ fn read_number(text: Str, start: Size) -> (Kind, Size) {
     end
   }
 
-  if other_unit(text, fraction_end) is some(piece) { return piece }
+  if other_unit(text, fraction_end) is some(piece) {
+    return if piece.0 is :inches and ends_code(text, start, end) { (:inches, end) } else { piece }
+  }
+
   if leads_into_inches(text, start, end) { return (:inches, end) }
   number = numerals.read_numeral(text[start..end]) else return (:other_number, end)
   (unit, unit_end) = metric_unit(text, end) else return (:number(number), end)
   (:number(Number { ..number, unit }), unit_end)
+}
+
+// Whether this numeral is like the 2 in "A2 FT", which has to end a piece for A2 to be chosen.
+fn ends_code(text: Str, start: Size, end: Size) -> Bool {
+  text.get(start - 1) is some(before)
+    and before.is_letter()
+    and before is not 'x' | 'X'
+    and char_end(text, end, char => char.is_space()) is not none
 }
 
 const other_unit_signs = ["\"", "''", "'", "\u{2033}", "′", "”", "%", "°"]
