@@ -19,6 +19,13 @@ pub type Lesson {
 pub fn Lesson.new(take examples: List<Example>) -> Lesson {
   claim result.examples == old examples
 
+  // A pattern that fits is never dropped, since it may be the one that disagrees.
+  claim every pattern in search.propose(old examples).patterns {
+    if every example in old examples { pattern.value(example.description) == example.value() } {
+      result.patterns.has(pattern)
+    }
+  }
+
   proposal = search.propose(examples)
   patterns = proposal.patterns.filter(pattern => {
     examples.all(example => pattern.value(example.description) == example.value())

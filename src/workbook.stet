@@ -220,6 +220,9 @@ pub fn Workbook.doubt(self, id: PartId) -> Doubt? {
     @is_missing(id, field) and @outcome(id, field) is :review(:disputed)
   }
 
+  claim (result is not none)
+    == any field in Field.all { @is_missing(id, field) and @outcome(id, field) is :review(_) }
+
   var most_urgent: Doubt? = none
   for field in Field.all {
     if not @is_missing(id, field) { continue }
@@ -235,6 +238,8 @@ pub fn Workbook.doubt(self, id: PartId) -> Doubt? {
 fn Workbook.question(self, id: PartId, skipped: Set<PartId>) -> Doubt? {
   claim (result is :disputed)
     == (not skipped.has(id) and @description(id).pieces.size > 0 and @doubt(id) is :disputed)
+  claim (result is none)
+    == (skipped.has(id) or @description(id).pieces.size == 0 or @doubt(id) is none)
 
   if skipped.has(id) or @description(id).pieces.is_empty() { none } else { @doubt(id) }
 }
