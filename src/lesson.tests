@@ -253,3 +253,7 @@ test "a number in doubt still waits if a rule found an example's value in anothe
   lesson = taught(:length, ["L=<40>", "7 ROD L=<50> 8", "3 4 D=<20> L=20 100 PCS 5 6"])
   expect lesson.says("BAR L=2 mtrs") == "disputed"
 }
+
+test "the 2 in 2x30cm isn't filled in as 2 mm after an example with no units" {
+  expect taught(:diameter, ["ROD <8>x40"]).says("ROD 2x30cm") == "disputed"
+}
