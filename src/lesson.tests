@@ -257,3 +257,13 @@ test "a number in doubt still waits if a rule found an example's value in anothe
 test "the 2 in 2x30cm isn't filled in as 2 mm after an example with no units" {
   expect taught(:diameter, ["ROD <8>x40"]).says("ROD 2x30cm") == "disputed"
 }
+
+test "a number that may share the next one's unit has that unit, or is asked about" {
+  lesson =
+    Lesson(loosely_labeled.map(text => marked(text, :length)) + [marked("L=<9> 3m", :length)])
+  sign = each("x", " X ", "×", "-", "–", "/")
+  (unit, truth) = each(("cm", "20 mm"), (" m", "2000 mm"), ("dm", "200 mm"))
+  expect_true_or_asked(lesson, "2{sign}30{unit}", truth)
+  expect_true_or_asked(lesson, `2-3"`, "no length")
+  expect lesson.says("ROD L=2{sign}30mm") == "2 mm" and lesson.says(`ROD L=4x2"`) == "4 mm"
+}
