@@ -10,8 +10,10 @@ pub fn find(text: Str, pieces: [Piece]) -> List<Caveat> {
   var found = List<Caveat>()
   for at, piece in pieces {
     if piece.kind is not :number(_) { continue }
-    caveat =
-      in_fraction(pieces, at) else before_unit(text, pieces, at) else in_numeral(text, pieces, at)
+    caveat = in_fraction(pieces, at)
+      else before_unit(text, pieces, at)
+      else in_numeral(text, pieces, at)
+      else sharing_unit(pieces, at)
     found.push(caveat else continue)
   }
 
@@ -111,6 +113,17 @@ fn plain_letters(word: Str) -> Text {
   }
 
   plain
+}
+
+// The first number in 2x30cm, 2-3m or 1-2". But the 4 in 4x2" is metric.
+fn sharing_unit(pieces: [Piece], at: Size) -> Caveat? {
+  [number, sign, next, ..] = pieces[at..] else return none
+  if number.unit() is not none { return none }
+  is_range = sign.key.chars.all(is_hyphen)
+  if is_range and next.kind is :inches { return Caveat { at, key: "-0in", may_be_inches: true } }
+  unit = try next.unit()
+  if unit is :mm or not (is_range or sign.key is "x" | "/") { return none }
+  Caveat { at, key: "{sign.key}0{unit.name}" }
 }
 
 // Either piece of 1 250, 1'250 or 2·5.
