@@ -1,7 +1,11 @@
 # Notes
 
 ## Open questions
-- **Should a new name stop a size from being `absent`?** Here it doesn't, so one answer covers `HEX NUT M8` and `WING NUT M10`. But no length for `NUT M8x1` then also makes that of `BOLT M8x40` `absent`, while no pattern finds it. Asking would cost a question for each name.
+- **Should a new name stop a size from being `absent`?** Here it doesn't, so one answer covers `HEX NUT M8` and `WING NUT M10`. But no length for `NUT M8x1` then also makes that of `BOLT M8x40` `absent`, while no pattern finds it. The same goes for a word after the number, so `ROD 8 DIA` speaks for `ROD 40 LONG`. Asking would cost a question for each new word.
+- **May one part in inches make another's metric size `absent`?** Here it may, if the number has the same place, label and unit. So no diameter for `HOSE 1/2" 500mm` leaves none for `HOSE 1/2" 13mm`, which rule 8 forbids if it's read strictly. Asking would cost a question for each part in inches that has a metric number.
+- **Should `1 250` and `1/2 m` be readable as one number?** Here they're only kept from being filled in, and the editor has to skip them or answer nothing. Joining them would need a new key. And once she has chosen the 40 of `40 100 PCS`, the 1 of `1 250` can be filled in for that field and group.
+- **Should a rule that lands on inches stop its pattern?** Here the next rule is tried. So a group that was taught `M8x40` and `L=30` may give `M8x1 L=2"` a length of 1 mm. Stopping would mean more questions about parts in inches.
+- **Should the export's decimal mark follow the catalog's own numbers?** Here it follows the separator, so a tab-separated catalog that has `12,5` gets `1.25` in the same column.
 - **Could any new number be a material?** Here it could, as 316 and 1.4301 are. So no material for `NUT M8` doesn't settle `NUT M8 316`, or `NUT M8x1`.
 - **Is the 8 in `M8 1/2"` part of the inch size?** It's a whole number with no unit before a fraction in inches, so here it is, although an M suggests a metric thread.
 - **Do feet follow the rules for inches?** Here they do, since `1 1/2 ft` and `6-ft` would be misread in the same way. So the 40 in `M8x40-FT` can't be chosen.
@@ -35,6 +39,7 @@
 - A whole number with no unit is part of an inch size if a fraction in inches follows it, after nothing, spaces or a hyphen, as in `1 1/2"` and `1-1/4 in`. Before a sign such as `½` that holds with any unit or none. The numbers in `2-inch` and `1/2-inch` are inches too. None of these is proposed, chosen or filled in as a diameter or a length.
 - If a saved answer chose such a number as a diameter or a length, that field counts as unanswered, and the file's other answers stand.
 - A unit may run on into an x and the next size, as in `2cmxL=40`, `2cmxØ 8` and `2inx½in`. If a saved answer chose such a number without its unit, that field counts as unanswered.
+- A material ends where a piece does. So `A2` can be chosen in `A2 FT`, but `316` can't in `316 FT`, nor `A2` in `A2 MM`, where the number takes in the unit.
 - A comma or a point between digits is part of the number, so `M8,40` has the one number 8.40. A space never is, so `1 250` has two.
 - A number is in doubt if it may be part of a fraction (halves to 64ths, or thirds, in lowest terms), part of a numeral such as `1 250`, `1'250` or `2·5`, or followed by a unit that wasn't recognized, as in `2cmL`, `5-metre`, `2 M 316`, `2 yd` and `2,5mm2`. So is one that may share the next number's unit, if that isn't mm, as in `2x30cm` and `1-2"`. It waits for review until the editor has chosen a number with the same fraction, gap, following word or shared unit, for that field and group. For `absent`, it's only like a number with the same doubt.
 - A number that may be in inches, such as `3/4` with no mark, can be chosen but isn't proposed while it waits. Its part counts as a part in inches.

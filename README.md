@@ -49,16 +49,16 @@ There are three limits:
 ## What's proved
 The proofs are about what the program does when it doesn't crash. That it doesn't is only tested.
 
-- **Patterns.** Every pattern in use gives your answer for every example in its group. (Each is checked against them all whenever patterns are learned, and none that fails is kept.) Finding good patterns is only tested.
+- **Patterns.** Every pattern in use gives your answer for every example in its group. (Each is checked against them all whenever patterns are learned, and none that fails is kept.) No proposed pattern that fits is dropped. Proposing good patterns, and enough of them to dispute a new material or a number in doubt, is only tested.
 - **Examples.** A group's examples for a field are exactly your present answers for that field in that group, and the patterns depend on nothing else. So an answer that you withdraw or replace teaches nothing more. Each row belongs to the part with its group and description, and each answer to the part and field that it names. That an answer fits its description is checked whenever one is loaded or given. Finding the group and the description in a row is only tested.
 - **Filling in.** A field that you haven't answered is filled in exactly when there are patterns and all of them find the same value. If two disagree, it's left for review. Your own answer always stands, and no verdict is out of date.
-- **`absent`.** A field is `absent` only if no pattern finds it, and each number (for a material, each word too) has its like in an example where you answered nothing. A number after `L` is only like another after `L`, and for a size that example needs at least as many such numbers. For a material, or in a group with no examples in inches, that's also enough. The finer points of what counts as alike are only tested.
-- **Inches.** If a part has a metric number and no inches, and its diameter or length is `absent`, it's still so without your answers for parts in inches. Recognizing inches, that none is ever exported as a size, and the metric sizes of parts that also have inches are only tested.
+- **`absent`.** A field is `absent` only if no pattern finds it, and each number (for a material, each word too) has its like in an example where you answered nothing. A number after `L` is only like another after `L`, one in meters only like another in meters, and that example needs at least as many such numbers. For a material, or in a group with no examples that may be in inches, that's also enough. The finer points of what counts as alike are only tested.
+- **Inches.** If a part has a metric number and nothing that may be in inches, and its diameter or length is `absent`, it's still so without your answers for parts in inches. Recognizing inches, that none is ever exported as a size, and the metric sizes of parts that also have inches are only tested.
 - **Exact values.** When you or the patterns choose a number, its cell has every digit that's written there in that row's description, with decimal and thousands marks read as such, and moved only by the true sizes of the units. No rule overrules a unit that was recognized. Splitting a description into pieces, recognizing the unit there or in a heading, and choosing the export's decimal mark are only tested.
 - **The export.** The CSV writer gets each row once and in order. Each missing field's value is in its own cell of its own row, with the right status, and no other cell of the catalog changes. Finding columns by their headings, naming the added ones, and reading and writing the CSV are only tested.
 - **The rule beside a value** that's filled or confirmed is one of a pattern in use, and finds that value by itself. Its wording, and the text of a dispute, are only tested, by a separate reader that follows the exported words.
-- **The queue.** While a part that isn't blank or skipped has a disputed field that one of its rows is missing, the queue's next question is such a part. The order of other questions, and that the screen shows the queue's, are only tested.
-- **Saving.** The step that saves a change reports success only once all present answers have been passed to a save that succeeded. The file's format, and that each key goes through that step, are only tested, also with a power cut, a full disk and two sessions at once.
+- **The queue.** While a part that isn't blank or skipped has a disputed field that one of its rows is missing, the queue's next question is such a part. The queue is empty just when no part that isn't blank or skipped has a missing field left for review. The order of other questions, and that the screen shows the queue's, are only tested.
+- **Saving.** The step that saves a change reports success only once all present answers have been passed to a save that succeeded. The file's format, that the step makes the change or takes it back, and that each key goes through it, are only tested, also with a power cut, a full disk and two sessions at once.
 
 The screen and the keys are only tested. A script checks an export of 20,000 parts against exact fractions. Learning and exporting a group of that size takes about a second.
 
