@@ -275,3 +275,29 @@ test "nor does a fraction with no mark make the metric lengths absent" {
   book = group_of(["SCREW 4x40 A2"], confirmed("SCREW [4]x3/4 (A2)"))
   expect cells(book, :length) == ["review"]
 }
+
+test "no length for a hex nut doesn't lose the length of a coupling nut" {
+  book = group_of(
+    [
+      "COUPLING NUT M8x24 A2",
+      "HEX BOLT M8x40 A2",
+      "HEX NUT M12x1,5 A2",
+      "hex nut M10x1 A2",
+      "SPACER",
+    ],
+    confirmed("HEX NUT M[8]x1 (A2)"),
+  )
+  expect cells(book, :length) == ["review", "review", "absent", "absent", "absent"]
+  expect book.next_question(Set()) is not none
+}
+
+test "a size is absent only if each word was in some part that lacks it" {
+  rods = group_of(["ROD 40 LONG STEEL", "ROD 10 DIA STEEL"], confirmed("ROD [8] DIA (STEEL)"))
+  expect cells(rods, :length) == ["review", "absent"]
+
+  nuts = group_of(
+    ["WING NUT M10 STEEL", "CAP NUT M10 STEEL"],
+    confirmed("HEX NUT M[8] (STEEL)") + confirmed("WING NUT M[6] (BRASS)"),
+  )
+  expect cells(nuts, :length) == ["absent", "review"]
+}
