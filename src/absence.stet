@@ -137,9 +137,16 @@ pub proof fn new_unit_is_not_turned_down(
   if cue_at(field, description, at) is some(cue) { prove has_cue(field, description, cue) }
 }
 
-// Nor is a material turned down if the description has a word that no empty example had.
-pub proof fn new_word_is_not_turned_down(examples: [Example], description: Description, at: Size) {
-  require is_turned_down(:material, examples, description)
+// Nor is a field turned down if the description has a word that no empty example had, unless it's a
+// size and there's no number to choose.
+pub proof fn new_word_is_not_turned_down(
+  field: Field,
+  examples: [Example],
+  description: Description,
+  at: Size,
+) {
+  require is_turned_down(field, examples, description)
+  require not field.is_length or any piece in description.pieces { piece.kind is :number(_) }
   require description.pieces.get(at)?.kind is :word
   claim any example in examples {
     example.choice is :nothing
