@@ -1,7 +1,6 @@
 # Notes
 
 ## Open questions
-- **Should a new name stop a size from being `absent`?** Here it doesn't, so one answer covers `HEX NUT M8` and `WING NUT M10`. But no length for `NUT M8x1` then also makes that of `BOLT M8x40` `absent`, while no pattern finds it. The same goes for a word after the number, so `ROD 8 DIA` speaks for `ROD 40 LONG`. Asking would cost a question for each new word.
 - **May one part in inches make another's metric size `absent`?** Here it may, if the number has the same place, label and unit. So no diameter for `HOSE 1/2" 500mm` leaves none for `HOSE 1/2" 13mm`, which rule 8 forbids if it's read strictly. Asking would cost a question for each part in inches that has a metric number.
 - **Should `1 250` and `1/2 m` be readable as one number?** Here they're only kept from being filled in, and the editor has to skip them or answer nothing. Joining them would need a new key. And once she has chosen the 40 of `40 100 PCS`, the 1 of `1 250` can be filled in for that field and group.
 - **Should a rule that lands on inches stop its pattern?** Here the next rule is tried. So a group that was taught `M8x40` and `L=30` may give `M8x1 L=2"` a length of 1 mm. Stopping would mean more questions about parts in inches.
@@ -19,6 +18,7 @@
 6. While patterns disagree about a description that I haven't skipped, that's what I'm asked about next.
 7. No part of a size in inches is ever exported as a metric measurement.
 8. A metric size is never called `absent` because of what I answered for a part in inches.
+9. A size is never called `absent` in a description that has a number to choose, and a word that's in none of the parts that I said lack that size.
 
 ## Other rules
 - A number such as `1,250` is proposed as a decimal, and waits for review until the editor has confirmed one with the same mark, for that field and group.
@@ -32,6 +32,7 @@
 - Values that the catalog already has aren't examples, and aren't checked against the description.
 - Answers about parts that have left the catalog still count as examples, and can be withdrawn from the list.
 - A diameter or a length is `absent` if no pattern finds it, and each number's cue was seen in an example that doesn't give the field. A cue is the number's unit and the piece before it, with the nearest that isn't a separator. So `D=` and `L=` differ, as do `12mm` and `5m`. That example needs at least as many choosable numbers with the cue, so `M8x1` says nothing about `M8x1x40`, nor `90°` about `90`.
+- If the description has a number that can be chosen, each of its words must have been seen in such an example too, though not all in the same one. Words compare as they do for a material.
 - A material is `absent` if no pattern finds it, and each word and each number's cue was seen in an example that gives none, on at least as many numbers. The `A` in `A2` isn't the word `A`.
 - If a description has a number that can be chosen, its diameter or length is `absent` only if it would also be so without the answers for parts in inches. The exception is a part in inches, if each such number was turned down in the same position, with the same label and unit, in a part that has its inches in the same positions. Otherwise the field is filled if the patterns agree on a value, or else asked about.
 - The units are µm, mm, cm, dm, m and km, in any case. An M before a number is a thread, as in `933 M8`. A number with no unit is proposed in the unit that an example had, or else in mm.

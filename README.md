@@ -33,7 +33,7 @@ The export has all of its columns, with the empty cells of `diameter`, `length` 
 | `absent` | The description is like those that you said don't give it | |
 | `review` | It's left empty | why, with the competing values and their rules |
 
-Patterns can agree and still be wrong, about a kind of description that no example is like. So can `absent`: after no length for `NUT M8x1`, that of `BOLT M8x40` is `absent` until a pattern finds it. Look through the list (`b`) before you rely on an export.
+Patterns can agree and still be wrong, about a kind of description that no example is like. So can `absent`. If a description has a number to choose, a size is `absent` only if each of its words was in a part that you said lacks that size. But familiar words can still mislead: after no length for `HEX NUT M8x1`, that of `HEX NUT M8x24` is `absent` until a pattern finds it. Look through the list (`b`) before you rely on an export.
 
 ## Inches
 A size in inches or feet isn't converted, and no part of it can be chosen as a diameter or a length. Answer nothing (`n`) for it. Parts in inches that are like that one may then be `absent`, while metric parts are still filled in or asked about.
@@ -52,7 +52,7 @@ The proofs are about what the program does when it doesn't crash. That it doesn'
 - **Patterns.** Every pattern in use gives your answer for every example in its group. (Each is checked against them all whenever patterns are learned, and none that fails is kept.) No proposed pattern that fits is dropped. Proposing good patterns, and enough of them to dispute a new material or a number in doubt, is only tested.
 - **Examples.** A group's examples for a field are exactly your present answers for that field in that group, and the patterns depend on nothing else. So an answer that you withdraw or replace teaches nothing more. Each row belongs to the part with its group and description, and each answer to the part and field that it names. That an answer fits its description is checked whenever one is loaded or given. Finding the group and the description in a row is only tested.
 - **Filling in.** A field that you haven't answered is filled in exactly when there are patterns and all of them find the same value. If two disagree, it's left for review. Your own answer always stands, and no verdict is out of date.
-- **`absent`.** A field is `absent` only if no pattern finds it, and each number (for a material, each word too) has its like in an example where you answered nothing. A number after `L` is only like another after `L`, one in meters only like another in meters, and that example needs at least as many such numbers. For a material, or in a group with no examples that may be in inches, that's also enough. The finer points of what counts as alike are only tested.
+- **`absent`.** A field is `absent` only if no pattern finds it, and each number and each word has its like in an example where you answered nothing. For a size, words count only if there's a number to choose. A number after `L` is only like another after `L`, one in meters only like another in meters, and that example needs at least as many such numbers. For a material, or in a group with no examples that may be in inches, that's also enough. The finer points of what counts as alike are only tested.
 - **Inches.** If a part has a metric number and nothing that may be in inches, and its diameter or length is `absent`, it's still so without your answers for parts in inches. Recognizing inches, that none is ever exported as a size, and the metric sizes of parts that also have inches are only tested.
 - **Exact values.** When you or the patterns choose a number, its cell has every digit that's written there in that row's description, with decimal and thousands marks read as such, and moved only by the true sizes of the units. No rule overrules a unit that was recognized. Splitting a description into pieces, recognizing the unit there or in a heading, and choosing the export's decimal mark are only tested.
 - **The export.** The CSV writer gets each row once and in order. Each missing field's value is in its own cell of its own row, with the right status, and no other cell of the catalog changes. Finding columns by their headings, naming the added ones, and reading and writing the CSV are only tested.

@@ -9,9 +9,9 @@ import ./pieces { Description, Piece }
 import ./search { Example }
 import ./units { Unit }
 
-// What could be the field: a number, or for a material also a word. A number is known by its unit,
-// its caveat, the piece before it and the nearest that isn't a separator, which in "L=40" are the =
-// and the L. A word that begins a code, as A does in A2, isn't that word by itself.
+// What could be the field, or show that a number is. A number is known by its unit, its caveat, the
+// piece before it and the nearest that isn't a separator, which in "L=40" are the = and the L. A
+// word that begins a code, as A does in A2, isn't that word by itself.
 pub type Cue =
   | number(sign: Neighbor, label: Neighbor, unit: Unit?, caveat: Text?)
   | word(key: Text, begins_code: Bool)
@@ -53,8 +53,8 @@ pub spec fn has_empty_metric_example(examples: [Example]) -> Bool {
   }
 }
 
-spec fn has_cue(field: Field, description: Description, cue: Cue) -> Bool {
-  any at in 0..description.pieces.size { cue_at(field, description, at) == cue }
+spec fn has_cue(description: Description, cue: Cue) -> Bool {
+  any at in 0..description.pieces.size { cue_at(description, at) == cue }
 }
 
 // How many numbers with this cue can be chosen for the field, among the pieces before `end`.
@@ -62,8 +62,8 @@ spec fn measure_count(field: Field, description: Description, cue: Cue, end: Int
   claim result >= 0
 
   if not (0 < end <= description.pieces.size) { return 0 }
-  is_counted = is_choosable_number(field, description.pieces[end - 1])
-    and cue_at(field, description, end - 1) == cue
+  is_counted =
+    is_choosable_number(field, description.pieces[end - 1]) and cue_at(description, end - 1) == cue
   measure_count(field, description, cue, end - 1) + if is_counted { 1 } else { 0 }
 }
 
@@ -71,17 +71,18 @@ spec fn measure_count(field: Field, description: Description, cue: Cue, end: Int
 spec fn is_cue_turned_down(field: Field, examples: [Example], cue: Cue, measures: Int) -> Bool {
   any example in examples {
     example.choice is :nothing
-      and has_cue(field, example.description, cue)
+      and has_cue(example.description, cue)
       and measures
         <= measure_count(field, example.description, cue, example.description.pieces.size)
   }
 }
 
-// Whether the editor has turned down the like of each piece that could be the field.
+// Whether the editor has turned down the like of each piece that matters.
 pub spec fn is_turned_down(field: Field, examples: [Example], description: Description) -> Bool {
   opaque
   (any example in examples { example.choice is :nothing }) and every cue: Cue {
-    if has_cue(field, description, cue) {
+    if has_cue(description, cue)
+        and (cue is not :word(_, _) or do_words_matter(field, description)) {
       is_cue_turned_down(
         field,
         examples,
@@ -116,7 +117,7 @@ pub proof fn new_label_is_not_turned_down(
     }
   }
 
-  if cue_at(field, description, at) is some(cue) { prove has_cue(field, description, cue) }
+  if cue_at(description, at) is some(cue) { prove has_cue(description, cue) }
 }
 
 // And a number in meters only by one that's in meters too, or a bare one by a bare one.
@@ -134,7 +135,7 @@ pub proof fn new_unit_is_not_turned_down(
     }
   }
 
-  if cue_at(field, description, at) is some(cue) { prove has_cue(field, description, cue) }
+  if cue_at(description, at) is some(cue) { prove has_cue(description, cue) }
 }
 
 // Nor is a field turned down if the description has a word that no empty example had, unless it's a
@@ -207,7 +208,8 @@ pub fn Absence.is_known(self, description: Description) -> Bool {
     Lesson(metric_only(@examples)).verdict(description) is :agreed(:nothing)
   }
 
-  found = cues(@field, description)
+  var found = cues(@field, description)
+  if not do_words_matter(@field, description) { found.retain((cue, _) => cue is not :word(_, _)) }
   if not are_turned_down(found, @false_cues) { return false }
   if not (@field.is_length and description.has_measure()) { return true }
   if description.has_inches() and places(description).all(place => @false_places.has(place)) {
@@ -219,6 +221,11 @@ pub fn Absence.is_known(self, description: Description) -> Bool {
     and (@metric_lesson is none or @metric_lesson?.verdict(description) is :agreed(:nothing))
 }
 
+// A word can't give a size by itself, but it can make one of a number, as LONG does in "40 LONG".
+fn do_words_matter(field: Field, description: Description) -> Bool {
+  not field.is_length or description.has_measure()
+}
+
 // Turning down one number says nothing about a second with the same cue, and turning down one that
 // can't be chosen says nothing about one that can.
 fn are_turned_down(found: Cues, false_cues: Cues?) -> Bool {
@@ -227,7 +234,7 @@ fn are_turned_down(found: Cues, false_cues: Cues?) -> Bool {
 }
 
 fn cues(field: Field, description: Description) -> Cues {
-  claim every cue: Cue { result.has(cue) == has_cue(field, description, cue) }
+  claim every cue: Cue { result.has(cue) == has_cue(description, cue) }
   claim every cue: Cue {
     (result.get(cue) else 0) == measure_count(field, description, cue, description.pieces.size)
   }
@@ -235,14 +242,14 @@ fn cues(field: Field, description: Description) -> Cues {
   var found: Cues = Map()
   for at, piece in description.pieces {
     invariant every cue: Cue {
-      found.has(cue) == any done in 0..at { cue_at(field, description, done) == cue }
+      found.has(cue) == any done in 0..at { cue_at(description, done) == cue }
     }
 
     invariant every cue: Cue {
       (found.get(cue) else 0) == measure_count(field, description, cue, at)
     }
 
-    cue = cue_at(field, description, at) else continue
+    cue = cue_at(description, at) else continue
     found.get_or_insert(cue, 0) += if is_choosable_number(field, piece) { 1 } else { 0 }
   }
 
@@ -253,9 +260,9 @@ fn is_choosable_number(field: Field, piece: Piece) -> Bool {
   if field.is_length { piece.kind is :number(_) } else { piece.is_numeric() }
 }
 
-fn cue_at(field: Field, description: Description, at: Size) -> Cue? {
+fn cue_at(description: Description, at: Size) -> Cue? {
   piece = description.pieces[at]
-  if piece.kind is :word and not field.is_length {
+  if piece.kind is :word {
     return Cue.word(piece.key, description.continues_code(at + 1))
   }
 

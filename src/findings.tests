@@ -26,9 +26,9 @@ test "an answer settles other parts, until it's withdrawn" {
 }
 
 test "a field is absent only if nothing new in the description could be it" {
-  var lengths = unanswered(:length, ["NUT M8", "WING NUT M10", "STUD M8x40"])
+  var lengths = unanswered(:length, ["NUT M8", "NUT M10", "WING NUT M10", "NUT M8/40"])
   lengths.set_answer(0, Choice.nothing)
-  expect lengths.summary() == "confirmed nothing, absent, not_found"
+  expect lengths.summary() == "confirmed nothing, absent, not_found, not_found"
 
   var materials = unanswered(:material, ["HEX NUT M8", "NUT M10", "NUT M8 BRASS"])
   materials.set_answer(0, Choice.nothing)
@@ -156,23 +156,27 @@ test "a part in inches speaks for those that have the same numbers in the same p
     "SCREW",
     `SCREW 1/4"x40`,
     "SCREW 4",
+    `BIG BRASS ½"`,
   ])
   lengths.set_answer(0, Choice.nothing)
+  expect lengths.outcome(1) == :review(:not_found)
+  lengths.set_answer(7, Choice.nothing)
   expect lengths.summary()
-    == "confirmed nothing, absent, absent, absent, absent, not_found, not_found"
+    == "confirmed nothing, absent, absent, absent, absent, not_found, not_found, confirmed nothing"
 
   var diameters = unanswered(:diameter, [
     `PIPE 1/2" L=2m`,
     `PIPE 3/4" L=5m`,
     `PIPE 1/2" D=1m`,
     `PIPE 1/2" L=20mm`,
+    "D",
   ])
-  diameters.set_answer(0, Choice.nothing)
-  expect diameters.summary() == "confirmed nothing, absent, not_found, not_found"
+  for part in [0, 4] { diameters.set_answer(part, Choice.nothing) }
+  expect diameters.summary() == "confirmed nothing, absent, not_found, not_found, confirmed nothing"
 }
 
 test "a weight or an angle says nothing about its own place, but the rest of its part does" {
-  var lengths = unanswered(:length, ["ELBOW 90° Ø32", "ELBOW 45° Ø40", "BEND Ø40", "ELBOW 90 Ø40"])
+  var lengths = unanswered(:length, ["ELBOW 90° Ø32", "ELBOW 45° Ø40", "ELBOW Ø40", "ELBOW 90 Ø40"])
   lengths.set_answer(0, Choice.nothing)
   expect lengths.summary() == "confirmed nothing, absent, absent, not_found"
 }
@@ -188,8 +192,18 @@ test "a part in inches doesn't stop metric parts from being absent, or speak les
 }
 
 // What becomes of the field in `text`, once it's confirmed that each of `empty` doesn't give it.
+// For a size, the text's words have been seen too, so that its numbers decide.
 fn after_nothing(field: Field, empty: [Str], text: Str) -> Outcome {
-  outcome_after(field, empty.map(example => marked(example, field)), Description(text))
+  description = Description(text)
+  var examples = empty.map(example => marked(example, field))
+  for at, piece in description.pieces {
+    if piece.kind is not :word or not field.is_length { continue }
+    examples.push(
+      marked(piece.key + if description.continues_code(at + 1) { "1kg" } else { "" }, field)
+    )
+  }
+
+  outcome_after(field, examples, description)
 }
 
 test "turning down D= says nothing about L=, whatever the sign is" {
@@ -250,4 +264,26 @@ test "a number that's in doubt is turned down only by one with the same doubt" {
   expect after_nothing(:length, ["HOSE 12"], "HOSE 5 mtrs") == :review(:not_found)
   expect after_nothing(:length, ["NUT M8 100 PCS"], "NUT M10 200 PCS") == :absent
   expect after_nothing(:diameter, ["PIPE G3/4 L=2m"], "PIPE G3/4 L=5m") == :absent
+}
+
+test "words compare for a size as they do for a material, wherever they stand" {
+  (field, example) = (each(Field.all), "Mütze A2 8")
+  (text, is_absent) = each(
+    ("MÜTZE A4 10", true),
+    ("A4 10 MÜTZE", true),
+    ("MÜTZE A4 10 LONG", false),
+    ("MÜTZE A4 10 A", false),
+  )
+  expect (outcome_after(field, [marked(example, field)], Description(text)) is :absent) == is_absent
+}
+
+test "a word counts from any part that lacks the size, but from one in inches only for its like" {
+  (other, text, outcome) = each(
+    ("WING", "WING NUT M10", Outcome.absent),
+    ("WING 1 2 L=<5m> 3 4", "WING NUT M10", Outcome.review(:not_found)),
+    (`WING 2"`, "WING NUT M10", Outcome.review(:not_found)),
+    (`WING NUT M8 x 2"`, `WING NUT M10 x 3"`, Outcome.absent),
+  )
+  examples = ["NUT M8", other].map(example => marked(example, :length))
+  expect outcome_after(:length, examples, Description(text)) == outcome
 }
