@@ -301,3 +301,27 @@ test "a size is absent only if each word was in some part that lacks it" {
   )
   expect cells(nuts, :length) == ["absent", "review"]
 }
+
+fn bolts_and_studs() -> List<Answer> {
+  [
+    `BOLT M[8]x{40} (A2)`,
+    `BOLT M[6]x{20} (A2) BOX 50`,
+    `STUD M[8] L={30} (A2)`,
+    `STUD L={25} M[10] (A2) BOX 50`,
+    `BOLT DIN 933 M[12]x{60} ZN (A2)`,
+  ].flat_map(text => confirmed(text))
+}
+
+test "a thread's pitch isn't filled in as the length, beside a length in inches" {
+  metric: List<Text> = ["BOLT M12x50 A2", "STUD M12 L=60 A2"]
+  in_inches = [`2"`, `1 1/2"`, "2 ft", `½"`].map(size => "STUD M8x1 L={size} A2")
+  expect cells(group_of(metric + in_inches, bolts_and_studs()), :length)
+    == ["50 filled", "60 filled", "review", "review", "review", "review"]
+
+  later = group_of(
+    metric + [`STUD M10x1 L=3" A2`],
+    bolts_and_studs() + confirmed(`STUD M[8]x1 L=2" (A2)`),
+  )
+  expect later.findings(later.row_parts[0], :length).contradiction() is none
+  expect cells(later, :length) == ["50 filled", "60 filled", "absent"]
+}
