@@ -76,3 +76,82 @@ test ordinal {
   13 => "13th"
   21 => "21st"
 }
+
+const inch_sizes: List<Text> = [
+  `2"`,
+  `2 "`,
+  "2’’",
+  "2 in",
+  "2-inch",
+  "2 ft",
+  "2-foot",
+  `1/2"`,
+  `1/2 "`,
+  "1/2-inch",
+  `1 1/2"`,
+  "1-1/4 in",
+  "3\u{2044}4\"",
+  `½"`,
+  `1½"`,
+  `1 ½ "`,
+  "1-½in",
+  "½ inch",
+  "1½",
+]
+
+// Each rule that finds the number at `at` by its position and up to two neighbors on each side.
+fn rules_that_find(description: Description, at: Size) -> List<Rule> {
+  var rules = List<Rule>()
+  sides = [-1, 1].map(step => [1, 2].map(distance => {
+    piece = description.pieces.get(at + step * distance) else return Neighbor.edge
+    if piece.is_numeric() { Neighbor.number } else { Neighbor.text(piece.key) }
+  }))
+
+  for before in 0..=2 {
+    for after in 0..=2 {
+      for count in 0..4 {
+        for occurrence in [Occurrence.only, :from_start(count), :from_end(count)] {
+          rules.push_unique(Rule {
+            ..any_number,
+            before: copy sides[0][..before],
+            after: copy sides[1][..after],
+            occurrence,
+          })
+        }
+      }
+    }
+  }
+
+  rules.filter(rule => found(rule, description.text) == "77 mm")
+}
+
+test "where a rule would find a metric size, its pattern finds nothing if that's in inches" {
+  format = each("M8x1 L=$ A2", "M8x1 L$", "Ø$ M8 BOX 50", "$ LONG M8x1", "M8 4x$x30", "M8 ($), 5m")
+  metric = Description(format.replace("$", "77"))
+  rules = rules_that_find(
+    metric,
+    metric.pieces.find_where(piece => piece.key == "77") else panic("it's there"),
+  )
+  expect rules.size >= 9
+  for size in inch_sizes {
+    description = Description(format.replace("$", size))
+    for rule in rules {
+      pattern = Pattern { rules: [rule, after_m], conventions: Frozen.of(known) }
+      expect "{description.text}: {pattern.value(description).text('.')} by {pattern.reason(description)}"
+        == "{description.text}: nothing by {rule.text()}"
+    }
+  }
+}
+
+test "a size in inches ends no pattern that doesn't land on it, nor one for a material" {
+  size = inch_sizes[each(0..inch_sizes.size)]
+  description = Description("STUD M8 L={size} STEEL")
+  (rules, value) = each(
+    ([Rule { ..any_number, before: [:text("x")] }, after_m], "8 mm"),
+    (
+      [Rule { target: :known_material, before: [:text("=")] }, Rule { target: :known_material }],
+      "STEEL",
+    ),
+  )
+  expect Pattern { rules, conventions: Frozen.of(known) }.value(description).text('.') == value
+}
