@@ -32,6 +32,8 @@ pub type Description {
   // This is the same for all descriptions that differ only in their numbers.
   pub readonly layout: Text,
   pub readonly caveats: List<Caveat>,
+  // The pieces again, with each size in inches as a single one, or none if there's no such size.
+  pub readonly joined_pieces: List<Piece>?,
 }
   // A number has the digits of all of the numeral that's written where it starts.
   claim every piece in @pieces { piece.is_true_to(@text.bytes) }
@@ -74,7 +76,13 @@ pub fn Description.new(text: Str) -> Description {
   }
 
   layout = pieces.map(piece => if piece.is_numeric() { "0" } else { copy piece.key }).join(" ")
-  Description { text, caveats: caveats.find(text, pieces), pieces, layout }
+  joined_pieces = if pieces.any(piece => piece.is_in_inches()) {
+    some(join_inches(text, pieces))
+  } else {
+    none
+  }
+
+  Description { text, caveats: caveats.find(text, pieces), pieces, layout, joined_pieces }
 }
 
 // The text of the pieces from `first` to `last`, as it's written.
@@ -282,6 +290,54 @@ fn opens_quotation(text: Str, at: Size) -> Bool {
   (end > start or has_digit_at(text, start))
     and text[start..end] is not "x" | "X"
     and text[start..].chars.any(is_quote_sign)
+}
+
+// Makes one piece of a size such as 1 1/2", 2-inch or the ½" in x½".
+fn join_inches(text: Str, pieces: [Piece]) -> List<Piece> {
+  var joined = List<Piece>()
+  for piece in pieces.flat_map(piece => split_at_fraction_signs(text, piece)) {
+    if edit joined.last() is some(size) and size.kind is :inches and is_more_of(text, size, piece) {
+      size.end = piece.end
+      size.key = key_of(text[size.start..size.end])
+    } else {
+      joined.push(piece)
+    }
+  }
+
+  joined
+}
+
+fn split_at_fraction_signs(text: Str, piece: Piece) -> List<Piece> {
+  if piece.kind is not :word { return [piece] }
+  var parts = List<Piece>(), start = piece.start
+  while start < piece.end {
+    (kind, end) = if char_end(text, start, is_fraction_sign) is some(sign_end) {
+      (Kind.inches, sign_end)
+    } else {
+      (
+        Kind.word,
+        skip_chars(text, start, char => is_word_char(char) and not is_fraction_sign(char)),
+      )
+    }
+
+    parts.push(Piece { kind, start, end, key: key_of(text[start..end]) })
+    start = end
+  }
+
+  parts
+}
+
+// A size in inches goes on until it has its unit, which may be two quote signs.
+fn is_more_of(text: Str, size: Piece, piece: Piece) -> Bool {
+  is_quote = piece.key.chars.all(is_quote_sign)
+  if size.key.chars.any(char => is_quote_sign(char) or unicode.is_letter(char)) {
+    return is_quote and piece.start == size.end
+  }
+
+  is_quote
+    or piece.kind is :inches
+    or piece.key.chars.all(char => is_hyphen(char) or is_slash(char))
+    or names_inches(text[piece.start..piece.end])
 }
 
 // If the numeral that ends here is a fraction's numerator, returns the end of the fraction.

@@ -220,3 +220,18 @@ test "a code ends at a space, whatever word for inches or feet follows" {
     expect measurable(description.text).is_empty()
   }
 }
+
+test "a size in inches is one of the joined pieces, and takes in none of its neighbors" {
+  (before, after) =
+    each(("", ""), ("PIPE Ø", " L=2m"), ("4x", ", 200"), ("L=", " x 40"), (`3" x `, " IN"))
+  for amount in inch_amounts(each(1, 20)) {
+    for mark in inch_marks {
+      size = "{amount}{mark.trim_suffix(".")}"
+      text = "{before}{size}{after}"
+      joined = Description(text).joined_pieces else panic("it has inches")
+      found =
+        joined.first_where(piece => piece.start == before.size) else panic("none starts there")
+      expect (text, found.kind, text[found.start..found.end]) == (text, :inches, size[..])
+    }
+  }
+}
