@@ -3,7 +3,6 @@
 ## Open questions
 - **May one part in inches make another's metric size `absent`?** Here it may, if the number has the same place, label and unit. So no diameter for `HOSE 1/2" 500mm` leaves none for `HOSE 1/2" 13mm`, which rule 8 forbids if it's read strictly. Asking would cost a question for each part in inches that has a metric number.
 - **Should `1 250` and `1/2 m` be readable as one number?** Here they're only kept from being filled in, and the editor has to skip them or answer nothing. Joining them would need a new key. And once she has chosen the 40 of `40 100 PCS`, the 1 of `1 250` can be filled in for that field and group.
-- **Should a rule that lands on inches stop its pattern?** Here the next rule is tried. So a group that was taught `M8x40` and `L=30` may give `M8x1 L=2"` a length of 1 mm. Stopping would mean more questions about parts in inches.
 - **Should the export's decimal mark follow the catalog's own numbers?** Here it follows the separator, so a tab-separated catalog that has `12,5` gets `1.25` in the same column.
 - **Could any new number be a material?** Here it could, as 316 and 1.4301 are. So no material for `NUT M8` doesn't settle `NUT M8 316`, or `NUT M8x1`.
 - **Is the 8 in `M8 1/2"` part of the inch size?** It's a whole number with no unit before a fraction in inches, so here it is, although an M suggests a metric thread.
@@ -19,11 +18,13 @@
 7. No part of a size in inches is ever exported as a metric measurement.
 8. A metric size is never called `absent` because of what I answered for a part in inches.
 9. A size is never called `absent` in a description that has a number to choose, and a word that's in none of the parts that I said lack that size.
+10. A pattern never passes over a size in inches to fill the field from another number.
 
 ## Other rules
 - A number such as `1,250` is proposed as a decimal, and waits for review until the editor has confirmed one with the same mark, for that field and group.
 - A pattern that finds nothing disagrees with one that finds a value.
-- A pattern may be a few rules, of which the first that finds something decides. The pattern as a whole has to give every confirmed answer. Each of its rules comes first in some pattern, so a description in which two find different values is disputed.
+- A pattern may be a few rules, of which the first that finds something decides. The pattern as a whole has to give every confirmed answer. Each of its rules comes first in some pattern, so a description in which two find different values is disputed. But a rule that would be wrong about a part in inches stays behind one that gives your answer there, so choosing the 15 of `Ø1/2" DN15` puts `DN` before `Ø`.
+- A rule that lands on a size in inches ends its pattern, which then finds nothing for that diameter or length. It lands on one if it picks any of its numbers, or would pick the size if that were a single number, as with `L=½"` and `2-inch LONG`.
 - A material that has never been confirmed isn't filled in, so each new one is asked about once in each group.
 - Patterns agree or disagree by value, so two that pick different pieces of `10x10` agree.
 - If no pattern fits all of a group's examples, that field is left for review in the whole group, and the screen names an example that's in the way.

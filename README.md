@@ -36,7 +36,7 @@ The export has all of its columns, with the empty cells of `diameter`, `length` 
 Patterns can agree and still be wrong, about a kind of description that no example is like. So can `absent`. If a description has a number to choose, a size is `absent` only if each of its words was in a part that you said lacks that size. But familiar words can still mislead: after no length for `HEX NUT M8x1`, that of `HEX NUT M8x24` is `absent` until a pattern finds it. Look through the list (`b`) before you rely on an export.
 
 ## Inches
-A size in inches or feet isn't converted, and no part of it can be chosen as a diameter or a length. Answer nothing (`n`) for it. Parts in inches that are like that one may then be `absent`, while metric parts are still filled in or asked about.
+A size in inches or feet isn't converted, and no part of it can be chosen as a diameter or a length. A pattern whose rule lands on one finds nothing, so the pitch in `M8x1 L=2"` isn't taken for the length once you've taught `L=`. Answer nothing (`n`) for such a size. Parts in inches that are like that one may then be `absent`, while metric parts are still filled in or asked about.
 
 There are three limits:
 - `20 1/2"` might mean 20 mm with a half-inch thread, and nothing can settle that. It's treated as inches, and so is `M8 1/2"`. A number with its own unit, as in `13mm 1/2"`, can be chosen.
@@ -53,7 +53,7 @@ The proofs are about what the program does when it doesn't crash. That it doesn'
 - **Examples.** A group's examples for a field are exactly your present answers for that field in that group, and the patterns depend on nothing else. So an answer that you withdraw or replace teaches nothing more. Each row belongs to the part with its group and description, and each answer to the part and field that it names. That an answer fits its description is checked whenever one is loaded or given. Finding the group and the description in a row is only tested.
 - **Filling in.** A field that you haven't answered is filled in exactly when there are patterns and all of them find the same value. If two disagree, it's left for review. Your own answer always stands, and no verdict is out of date.
 - **`absent`.** A field is `absent` only if no pattern finds it, and each number and each word has its like in an example where you answered nothing. For a size, words count only if there's a number to choose. A number after `L` is only like another after `L`, one in meters only like another in meters, and that example needs at least as many such numbers. For a material, or in a group with no examples that may be in inches, that's also enough. The finer points of what counts as alike are only tested.
-- **Inches.** If a part has a metric number and nothing that may be in inches, and its diameter or length is `absent`, it's still so without your answers for parts in inches. Recognizing inches, that none is ever exported as a size, and the metric sizes of parts that also have inches are only tested.
+- **Inches.** If a part has a metric number and nothing that may be in inches, and its diameter or length is `absent`, it's still so without your answers for parts in inches. Recognizing inches, that none is ever exported as a size, that a pattern ends at one, and the metric sizes of parts that also have inches are only tested.
 - **Exact values.** When you or the patterns choose a number, its cell has every digit that's written there in that row's description, with decimal and thousands marks read as such, and moved only by the true sizes of the units. No rule overrules a unit that was recognized. Splitting a description into pieces, recognizing the unit there or in a heading, and choosing the export's decimal mark are only tested.
 - **The export.** The CSV writer gets each row once and in order. Each missing field's value is in its own cell of its own row, with the right status, and no other cell of the catalog changes. Finding columns by their headings, naming the added ones, and reading and writing the CSV are only tested.
 - **The rule beside a value** that's filled or confirmed is one of a pattern in use, and finds that value by itself. Its wording, and the text of a dispute, are only tested, by a separate reader that follows the exported words.

@@ -1,7 +1,7 @@
 // Follows a rule from its words alone, as someone who checks an export would. This is a model of
 // pattern.stet, so it mustn't use that module.
 import ./choice { Span, Value }
-import ./pieces { Description }
+import ./pieces { Description, Kind, Piece }
 import ./units { Unit }
 
 // `materials` are those that have been confirmed.
@@ -14,29 +14,34 @@ pub fn follow(rule: Str, description: Description, materials: [Text]) -> Value {
   _ = words.skip(" and")
   after = words.side(" before [", " at the end")
 
+  // A size in inches counts as one number too, and a rule that lands on one finds nothing.
+  if target == "number" and description.joined_pieces is some(joined) {
+    var kinds = List<Kind>()
+    for at, piece in joined {
+      if piece.is_numeric() and before.is_before(joined, at) and after.is_after(joined, at) {
+        kinds.push(piece.kind)
+      }
+    }
+
+    if nth(position, kinds.size) is some(at) and kinds[at] is :inches { return :nothing }
+  }
+
   var spans = List<Span>()
   for first in 0..description.pieces.size {
     if description.pieces[first].kind is :separator { continue }
     if target == "known material" and spans.any(span => first <= span.last) { continue }
-    start = first - before.keys.size
-    if not has_keys(description, start, before.keys) or before.is_at_edge and start != 0 {
-      continue
-    }
-
+    if not before.is_before(description.pieces, first) { continue }
     for last in first..description.pieces.size {
       span = Span { first, last }
       if is_target(target, description, span, materials)
-          and has_keys(description, last + 1, after.keys)
-          and (not after.is_at_edge or last + 1 + after.keys.size == description.pieces.size) {
+          and after.is_after(description.pieces, last) {
         spans.push(span)
         break
       }
     }
   }
 
-  if position == 0 and spans.size != 1 { return :nothing }
-  span = spans.get(if position < 0 { spans.size + position } else { max(position - 1, 0) })
-    else return :nothing
+  span = spans[nth(position, spans.size) else return :nothing]
   value = if target.starts_with("number") {
     words.measure(description, span.first)
   } else if words.skip(", if it's been confirmed")
@@ -52,6 +57,19 @@ pub fn follow(rule: Str, description: Description, materials: [Text]) -> Value {
 
 type Words { rest: Text }
 data Side { keys: List<Text>, is_at_edge: Bool }
+
+fn Side.is_before(self, pieces: [Piece], first: Size) -> Bool {
+  has_keys(pieces, first - @keys.size, @keys) and (not @is_at_edge or first == @keys.size)
+}
+
+fn Side.is_after(self, pieces: [Piece], last: Size) -> Bool {
+  has_keys(pieces, last + 1, @keys) and (not @is_at_edge or last + 1 + @keys.size == pieces.size)
+}
+
+fn nth(position: Int, count: Size) -> Int? {
+  at = if position < 0 { count + position } else { max(position - 1, 0) }
+  if 0 <= at < count and (position != 0 or count == 1) { at } else { none }
+}
 
 fn Words.skip(edit self, phrase: Str) -> Bool {
   @rest = copy (@rest.strip_prefix(phrase) else return false)
@@ -110,9 +128,9 @@ fn Words.measure(edit self, description: Description, at: Size) -> Value {
   :millimeters(amount.shifted(places + (unit else return :nothing).power))
 }
 
-fn has_keys(description: Description, start: Int, keys: [Text]) -> Bool {
+fn has_keys(pieces: [Piece], start: Int, keys: [Text]) -> Bool {
   for offset, key in keys {
-    piece = description.pieces.get(start + offset) else return false
+    piece = pieces.get(start + offset) else return false
     is_match = match key {
       "#" => piece.is_numeric()
       `"#"` => piece.key == "#"

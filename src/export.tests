@@ -187,7 +187,7 @@ const slots: List<List<Text>> = [
   ["", "M", "D=", "#"],
   ["8", "2,5", "12mm", "1.250", `1/2"`],
   ["x", " L=", " "],
-  ["40", "3cm", "1,250", "1,250 m", ""],
+  ["40", "3cm", "1,250", "1,250 m", `1 1/2"`, `½"`, ""],
   ["", " STEEL", " STAINLESS STEEL", " A2", " (A2) 100"],
 ]
 

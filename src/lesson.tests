@@ -267,3 +267,22 @@ test "a number that may share the next one's unit has that unit, or is asked abo
   expect_true_or_asked(lesson, `2-3"`, "no length")
   expect lesson.says("ROD L=2{sign}30mm") == "2 mm" and lesson.says(`ROD L=4x2"`) == "4 mm"
 }
+
+test "a number that's chosen beside a size in inches contradicts no metric example" {
+  lesson = taught(:diameter, [`PIPE Ø1/2" L=2m DN<15>`, "PIPE Ø<20> L=2m"])
+  expect lesson.says(`PIPE Ø3/4" L=5m DN20`) == "20 mm" and lesson.says("PIPE Ø32 L=5m") == "32 mm"
+  expect lesson.says("PIPE Ø2 mtrs L=5m") == "disputed"
+}
+
+test "a rule that lands on inches in an example still disputes other descriptions" {
+  lesson = taught(:diameter, [`PIPE Ø1/2" DN<15>`, "PIPE Ø<20>"])
+  expect lesson.says("PIPE Ø20 PN16") == "disputed"
+}
+
+// The lesson would drop one that doesn't, and with it the disputes that it was there for.
+test "every pattern that's proposed fits the examples" (drawn: List<([u8; 6], u8)>) {
+  examples = drawn.first_items(4).map(((picks, place)) => any_example(:length, picks, place))
+  for pattern in search.propose(examples).patterns {
+    for example in examples { expect pattern.value(example.description) == example.value() }
+  }
+}

@@ -1,7 +1,7 @@
 // Patterns: how each finds a field in a description, and how it's put into words.
 import ./choice { Choice, Measure, Span, Value }
 import ./exact { Mark }
-import ./pieces { Description }
+import ./pieces { Description, Piece }
 import ./units { Unit }
 
 // `edge` is the start or the end of the description, and `number` is any number.
@@ -29,6 +29,15 @@ fn Target.is_number(self) -> Bool { self is :number(_) | :number_in(_) }
 // Which match to take. The counts begin at 0.
 pub type Occurrence = only | from_start(Size) | from_end(Size)
 
+fn Occurrence.index(self, matches: Size) -> Size? {
+  match self {
+    :only if matches == 1 => 0
+    :from_start(count) if count < matches => count
+    :from_end(count) if count < matches => matches - 1 - count
+    else => none
+  }
+}
+
 // Both lists of neighbors begin with the nearest.
 pub data Rule {
   target: Target,
@@ -49,15 +58,15 @@ pub data Conventions {
   settled_caveats: List<Text> = [],
 }
 
-// The first rule that finds something decides. A pattern with no rules never finds anything.
+// The first rule that finds something, or lands on a size in inches, decides. A pattern with no
+// rules never finds anything.
 pub data Pattern { rules: List<Rule>, conventions: Frozen<Conventions> }
 
 pub fn Pattern.choose(self, description: Description) -> Choice {
   claim result is not :measure(_) or result.is_valid(:length, description)
 
   for rule in @rules {
-    choice = rule.choose(description, @conventions.value)
-    if choice is not :nothing { return choice }
+    if rule.decide(description, @conventions.value) is some(choice) { return choice }
   }
 
   :nothing
@@ -67,18 +76,39 @@ pub fn Pattern.value(self, description: Description) -> Value {
   @choose(description).value(description)
 }
 
+// Returns none if the rule gives way to the next one.
+pub fn Rule.decide(self, description: Description, conventions: Conventions) -> Choice? {
+  if @lands_on_inches(description) { return Choice.nothing }
+  choice = @choose(description, conventions)
+  if choice is :nothing { none } else { choice }
+}
+
+// It may land on one piece of a size, or on the size as a whole.
+fn Rule.lands_on_inches(self, description: Description) -> Bool {
+  @target is :number(_)
+    and description.joined_pieces is some(joined)
+    and (@picks_inches(description.pieces) or @picks_inches(joined))
+}
+
+fn Rule.picks_inches(self, pieces: [Piece]) -> Bool {
+  var are_inches = List<Bool>()
+  for at, piece in pieces {
+    if piece.is_numeric()
+        and has_neighbors(pieces, at, -1, @before)
+        and has_neighbors(pieces, at, 1, @after) {
+      are_inches.push(piece.kind is :inches)
+    }
+  }
+
+  @occurrence.index(are_inches.size) is some(index) and are_inches[index]
+}
+
 pub fn Rule.choose(self, description: Description, conventions: Conventions) -> Choice {
   // No rule overrules a written unit, or reads thousands into a number that can't have them.
   claim result is not :measure(_) or result.is_valid(:length, description)
 
   spans = @matches(description, conventions)
-  index = match @occurrence {
-    :only => if spans.size == 1 { 0 } else { return :nothing }
-    :from_start(count) => count
-    :from_end(count) => spans.size - 1 - count
-  }
-
-  span = spans.get(index) else return :nothing
+  span = spans[@occurrence.index(spans.size) else return :nothing]
   if @is_wary and not conventions.is_familiar(@target, description, span) { return :nothing }
   match @target {
     :number(bare_unit) => measure_at(description, span.first, bare_unit, conventions)
@@ -101,9 +131,9 @@ fn Conventions.is_familiar(self, target: Target, description: Description, span:
 pub fn Rule.matches(self, description: Description, conventions: Conventions) -> List<Span> {
   var spans = List<Span>(), first = 0
   while first < description.pieces.size {
-    if has_neighbors(description, first, -1, @before)
+    if has_neighbors(description.pieces, first, -1, @before)
         and @target_end(description, first, conventions) is some(last)
-        and has_neighbors(description, last, 1, @after) {
+        and has_neighbors(description.pieces, last, 1, @after) {
       spans.push(Span { first, last })
 
       // The steel in "stainless steel" isn't a second material.
@@ -137,7 +167,7 @@ fn Rule.target_end(self, description: Description, first: Size, conventions: Con
     }
     :stretch => {
       for last in first..description.pieces.size {
-        if has_neighbors(description, last, 1, @after) { return last }
+        if has_neighbors(description.pieces, last, 1, @after) { return last }
       }
 
       none
@@ -169,14 +199,14 @@ fn qualified_material_end(description: Description, first: Size, materials: [Lis
 }
 
 // `step` is -1 to look to the left of the piece at `from`, and 1 to look to its right.
-fn has_neighbors(description: Description, from: Size, step: Int, neighbors: [Neighbor]) -> Bool {
+fn has_neighbors(pieces: [Piece], from: Size, step: Int, neighbors: [Neighbor]) -> Bool {
   for distance, neighbor in neighbors {
     at = from + step * (distance + 1)
-    is_inside = 0 <= at < description.pieces.size
+    is_inside = 0 <= at < pieces.size
     is_match = match neighbor {
       :edge => not is_inside
-      :number => is_inside and description.pieces[at].is_numeric()
-      :text(key) => is_inside and description.pieces[at].key == key
+      :number => is_inside and pieces[at].is_numeric()
+      :text(key) => is_inside and pieces[at].key == key
     }
 
     if not is_match { return false }
@@ -225,8 +255,9 @@ pub spec fn Pattern.is_reason_for(
   value: Value,
 ) -> Bool {
   any rule in @rules {
-    choice = rule.choose(description, @conventions.value)
-    reason == rule.reason(choice, @conventions.value) and choice.value(description) == value
+    rule.decide(description, @conventions.value) is some(choice)
+      and reason == rule.reason(choice, @conventions.value)
+      and choice.value(description) == value
   }
 }
 
@@ -237,8 +268,8 @@ pub fn Pattern.reason(self, description: Description) -> Text {
   }
 
   for rule in @rules {
-    choice = rule.choose(description, @conventions.value)
-    if choice is not :nothing { return rule.reason(choice, @conventions.value) }
+    choice = rule.decide(description, @conventions.value) else continue
+    return rule.reason(choice, @conventions.value)
   }
 
   @text()

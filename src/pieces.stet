@@ -295,7 +295,7 @@ fn opens_quotation(text: Str, at: Size) -> Bool {
 // Makes one piece of a size such as 1 1/2", 2-inch or the ½" in x½".
 fn join_inches(text: Str, pieces: [Piece]) -> List<Piece> {
   var joined = List<Piece>()
-  for piece in pieces.flat_map(piece => split_at_fraction_signs(text, piece)) {
+  for piece in pieces.flat_map(piece => split_word(text, piece)) {
     if edit joined.last() is some(size) and size.kind is :inches and is_more_of(text, size, piece) {
       size.end = piece.end
       size.key = key_of(text[size.start..size.end])
@@ -307,19 +307,17 @@ fn join_inches(text: Str, pieces: [Piece]) -> List<Piece> {
   joined
 }
 
-fn split_at_fraction_signs(text: Str, piece: Piece) -> List<Piece> {
+// Sets apart the fraction signs and the unit in a word such as x½inx.
+fn split_word(text: Str, piece: Piece) -> List<Piece> {
   if piece.kind is not :word { return [piece] }
   var parts = List<Piece>(), start = piece.start
   while start < piece.end {
-    (kind, end) = if char_end(text, start, is_fraction_sign) is some(sign_end) {
-      (Kind.inches, sign_end)
-    } else {
-      (
-        Kind.word,
-        skip_chars(text, start, char => is_word_char(char) and not is_fraction_sign(char)),
-      )
-    }
-
+    sign_end = char_end(text, start, is_fraction_sign)
+    kind: Kind = if sign_end is none { :word } else { :inches }
+    end = sign_end else min(
+      unit_word_end(text, start),
+      skip_chars(text, start, char => not is_fraction_sign(char)),
+    )
     parts.push(Piece { kind, start, end, key: key_of(text[start..end]) })
     start = end
   }

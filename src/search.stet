@@ -12,8 +12,13 @@ pub fn Example.value(self) -> Value { @choice.value(@description) }
 // If there are no patterns, `unexplained` is the position of an example that no rule could fit.
 pub data Proposal { patterns: List<Pattern> = [], unexplained: Size? = none }
 
-// A rule that's wrong about no example. `explains` says, for each example, whether it finds it.
-data SoundRule { rule: Rule, explains: List<Bool> }
+// What a rule makes of the examples. `explains` says, for each, whether it finds it. `mistakes` has
+// the positions of those where it lands on inches, though the editor chose another number.
+data Trial { rule: Rule, explains: List<Bool>, mistakes: List<Size> }
+
+// A rule that's wrong about no example, so long as its `shields` come first and decide its
+// mistakes.
+data SoundRule { rule: Rule, explains: List<Bool>, shields: List<Rule> }
 
 // How many neighbors a rule looks at on each side.
 const max_neighbors = 2
@@ -33,20 +38,21 @@ pub fn propose(examples: [Example]) -> Proposal {
   }
 
   base = cover(rules, wanted)
-  base_rules = base.map(sound => sound.rule)
+  base_rules = in_order(base)
   var patterns = readings.map(reading => Pattern { rules: base_rules, conventions: reading })
-  all_sound = Set.of(rules.map(sound => sound.rule))
+  all_sound = Set.of(rules.map(sound => (sound.rule, sound.shields)))
   for sound in rules {
     // The base's own rules lead in turn too, since no example says which of them comes first.
     variant = led_by(sound, base, wanted)
-    if variant == base_rules { continue }
+    if variant == base { continue }
 
     // Put in front of the whole base, a narrower rule would only repeat a wider one's objections.
-    if variant.size > base.size and wider_rules(sound.rule).any(rule => all_sound.has(rule)) {
+    if variant.size > base.size
+        and wider_rules(sound.rule).any(rule => all_sound.has((rule, sound.shields))) {
       continue
     }
 
-    patterns.push(Pattern { rules: variant, conventions })
+    patterns.push(Pattern { rules: in_order(variant), conventions })
   }
 
   if base_rules.any(rule => rule.target is not :known_material) {
@@ -54,6 +60,15 @@ pub fn propose(examples: [Example]) -> Proposal {
   }
 
   Proposal { patterns }
+}
+
+fn in_order(picked: [SoundRule]) -> List<Rule> {
+  var rules = List<Rule>()
+  for sound in picked {
+    for rule in sound.shields + [sound.rule] { rules.push_unique(rule) }
+  }
+
+  rules
 }
 
 // Returns a pattern that disagrees with this one wherever that finds something unfamiliar. What it
@@ -114,9 +129,27 @@ fn sound_rules(examples: [Example], conventions: Conventions) -> List<SoundRule>
   for example in examples { suggested.extend(suggested_rules(example, conventions)) }
 
   values = examples.map(example => example.value())
-  var rules = suggested.filter_map(rule => check_rule(rule, examples, values, conventions))
-  rules.sort_by(sound => complexity(sound.rule))
-  rules
+  var trials = suggested.filter_map(rule => check_rule(rule, examples, values, conventions))
+  trials.sort_by(trial => complexity(trial.rule))
+
+  faultless = trials.filter(trial => trial.mistakes.is_empty())
+  trials.filter_map(trial => shielded(trial, faultless))
+}
+
+// A shield should find few of the examples that the rule does, so that the rule still has a say.
+fn shielded(trial: Trial, faultless: [Trial]) -> SoundRule? {
+  var shields = List<Rule>()
+  if not trial.mistakes.is_empty() {
+    var ranked =
+      List.filled_by(faultless.size, at => (count_both(faultless[at].explains, trial.explains), at))
+    ranked.sort()
+    for mistake in trial.mistakes {
+      (_, at) = try ranked.first_where(((_, at)) => faultless[at].explains[mistake])
+      shields.push_unique(faultless[at].rule)
+    }
+  }
+
+  SoundRule { rule: trial.rule, explains: trial.explains, shields }
 }
 
 fn check_rule(
@@ -124,15 +157,20 @@ fn check_rule(
   examples: [Example],
   values: [Value],
   conventions: Conventions,
-) -> SoundRule? {
-  var explains = List<Bool>()
+) -> Trial? {
+  var explains = List.filled(examples.size, false), mistakes = List<Size>()
   for at, example in examples {
-    choice = rule.choose(example.description, conventions)
-    if choice is not :nothing and choice.value(example.description) != values[at] { return none }
-    explains.push(choice is not :nothing)
+    choice = rule.decide(example.description, conventions) else continue
+    if choice.value(example.description) == values[at] {
+      explains[at] = choice is not :nothing
+    } else if choice is :nothing {
+      mistakes.push(at)
+    } else {
+      return none
+    }
   }
 
-  if explains.has(true) { SoundRule { rule, explains } } else { none }
+  if explains.has(true) { Trial { rule, explains, mistakes } } else { none }
 }
 
 fn complexity(rule: Rule) -> Int {
@@ -227,11 +265,11 @@ fn cover(rules: [SoundRule], wanted: [Bool]) -> List<SoundRule> {
 }
 
 // Returns `leader`, followed by those of the base's rules that are still needed after it.
-fn led_by(leader: SoundRule, base: [SoundRule], wanted: [Bool]) -> List<Rule> {
-  var rules: List<Rule> = [leader.rule], left = copy wanted
+fn led_by(leader: SoundRule, base: [SoundRule], wanted: [Bool]) -> List<SoundRule> {
+  var rules: List<SoundRule> = [leader], left = copy wanted
   leader.cross_off(edit left)
   for sound in base {
-    if sound.gain(left) > 0 { rules.push(sound.rule) }
+    if sound.gain(left) > 0 { rules.push(sound) }
     sound.cross_off(edit left)
   }
 
@@ -239,10 +277,12 @@ fn led_by(leader: SoundRule, base: [SoundRule], wanted: [Bool]) -> List<Rule> {
 }
 
 // How many of the examples that are left this rule explains.
-fn SoundRule.gain(self, left: [Bool]) -> Int {
+fn SoundRule.gain(self, left: [Bool]) -> Int { count_both(@explains, left) }
+
+fn count_both(some_examples: [Bool], others: [Bool]) -> Int {
   var count = 0
-  for at, is_left in left {
-    if is_left and @explains[at] { count += 1 }
+  for at, is_among in others {
+    if is_among and some_examples[at] { count += 1 }
   }
 
   count
