@@ -325,3 +325,12 @@ test "a thread's pitch isn't filled in as the length, beside a length in inches"
   expect later.findings(later.row_parts[0], :length).contradiction() is none
   expect cells(later, :length) == ["50 filled", "60 filled", "absent"]
 }
+
+test "no length for a stud in inches is no contradiction, wherever its pitch stands" {
+  stud = each(`STUD M$x1 L=2" A2`, `STUD L=2" M$x1 A2`, `STUD L=1½" M$x1 A2 BOX 50`)
+  book = group_of(
+    ["BOLT M12x50 A2", "STUD M12 L=60 A2", stud.replace("$", "10")],
+    bolts_and_studs() + confirmed(stud.replace("$", "[8]").replace("A2", "(A2)")),
+  )
+  expect cells(book, :length) == ["50 filled", "60 filled", "absent"]
+}

@@ -12,9 +12,11 @@ pub fn Example.value(self) -> Value { @choice.value(@description) }
 // If there are no patterns, `unexplained` is the position of an example that no rule could fit.
 pub data Proposal { patterns: List<Pattern> = [], unexplained: Size? = none }
 
-// What a rule makes of the examples. `explains` says, for each, whether it finds it. `mistakes` has
-// the positions of those where it lands on inches, though the editor chose another number.
-data Trial { rule: Rule, explains: List<Bool>, mistakes: List<Size> }
+// What a rule makes of the examples. For each, `explains` says whether it finds it, and `decides`
+// whether it gives the answer, which may be nothing. `mistakes` has the positions of those where it
+// lands on inches though the editor chose a number, or finds a number beside inches though she
+// didn't.
+data Trial { rule: Rule, explains: List<Bool>, decides: List<Bool>, mistakes: List<Size> }
 
 // A rule that's wrong about no example, so long as its `shields` come first and decide its
 // mistakes.
@@ -133,6 +135,13 @@ fn sound_rules(examples: [Example], conventions: Conventions) -> List<SoundRule>
   trials.sort_by(trial => complexity(trial.rule))
 
   faultless = trials.filter(trial => trial.mistakes.is_empty())
+
+  // An answer of nothing rules out a rule that finds a number, unless another example needs it.
+  needy = List.filled_by(examples.size, at => not faultless.any(trial => trial.explains[at]))
+  trials.retain(trial => {
+    trial.mistakes.all(at => values[at] is not :nothing) or count_both(trial.explains, needy) > 0
+  })
+
   trials.filter_map(trial => shielded(trial, faultless))
 }
 
@@ -144,7 +153,7 @@ fn shielded(trial: Trial, faultless: [Trial]) -> SoundRule? {
       List.filled_by(faultless.size, at => (count_both(faultless[at].explains, trial.explains), at))
     ranked.sort()
     for mistake in trial.mistakes {
-      (_, at) = try ranked.first_where(((_, at)) => faultless[at].explains[mistake])
+      (_, at) = try ranked.first_where(((_, at)) => faultless[at].decides[mistake])
       shields.push_unique(faultless[at].rule)
     }
   }
@@ -158,19 +167,20 @@ fn check_rule(
   values: [Value],
   conventions: Conventions,
 ) -> Trial? {
-  var explains = List.filled(examples.size, false), mistakes = List<Size>()
+  var explains = List.filled(examples.size, false), decides = explains, mistakes = List<Size>()
   for at, example in examples {
     choice = rule.decide(example.description, conventions) else continue
     if choice.value(example.description) == values[at] {
       explains[at] = choice is not :nothing
-    } else if choice is :nothing {
+      decides[at] = true
+    } else if choice is :nothing or values[at] is :nothing and example.description.has_inches() {
       mistakes.push(at)
     } else {
       return none
     }
   }
 
-  if explains.has(true) { Trial { rule, explains, mistakes } } else { none }
+  if explains.has(true) { Trial { rule, explains, decides, mistakes } } else { none }
 }
 
 fn complexity(rule: Rule) -> Int {
