@@ -334,3 +334,11 @@ test "no length for a stud in inches is no contradiction, wherever its pitch sta
   )
   expect cells(book, :length) == ["50 filled", "60 filled", "absent"]
 }
+
+test "choosing the 40 of 40 100 PCS doesn't fill in 1 250 as 1 mm" {
+  book = group_of(
+    ["BAR Ø8 L=1 250 STEEL", "BAR Ø8 L=1 250", "BAR Ø8 L=50 200 PCS STEEL"],
+    confirmed(`BAR Ø[10] L={40} 100 PCS (STEEL)`) + confirmed(`BAR L={300} Ø[12] (STEEL)`),
+  )
+  expect cells(book, :length) == ["review", "review", "50 filled"]
+}
