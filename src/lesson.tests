@@ -286,3 +286,45 @@ test "every pattern that's proposed fits the examples" (drawn: List<([u8; 6], u8
     for example in examples { expect pattern.value(example.description) == example.value() }
   }
 }
+
+// What may follow two numbers. The texts in each list begin with the same word, or with none.
+const sequels: List<List<Text>> = [
+  ["", ",", " 7", " 7 PCS"],
+  [" PCS", "pcs", " PCS STEEL", ", PCS", " (PCS)"],
+  [" STEEL", " STEEL PCS"],
+  [" A", " A 2"],
+  [" A2", " A4"],
+  [" kg", "kg STEEL", " KG PCS"],
+]
+
+test "choosing from two numbers that may be one settles just the pairs before the same word" {
+  (gap, chosen) = (each(" ", "\u{a0}", "'", "·"), each(0..sequels.size))
+  examples = loosely_labeled + ["L=<40>{gap}100{sequels[chosen][0]}"]
+  lesson = Lesson(examples.map(text => marked(text, :length)))
+  for at, texts in sequels {
+    for sequel in texts {
+      text = "ROD L=1{gap}250{sequel}"
+      expect "{text}: {lesson.says(text)}"
+        == "{text}: {if at == chosen { "1 mm" } else { "disputed" }}"
+    }
+  }
+}
+
+test "that holds for the second of the two, and for a number that's in two pairs" {
+  second = taught(:length, ["D=8 <100> LONG", "7 x 12 <20> ZN 4", "4 x 5 x 6 <30> 1.2.3"])
+  expect second.says("D=6 250 LONG") == "250 mm" and second.says("D=1 250 ZN") == "disputed"
+
+  first =
+    taught(:length, ["1 2 BAR <40> 100 PCS", "3 4 5 ROD <50> 200 PCS ZN 9", "6 7 <60> 8 ZN 1 x 2"])
+  expect first.says("1 2 ZN 250 100 PCS") == "250 mm"
+    and first.says("1 2 250 100 PCS") == "disputed"
+}
+
+test "nor is a pair settled by a lone number that has another of its doubts" {
+  lesson = Lesson(
+    ["L=<2> mtrs", "7 ROD <3> mtrs", "4 x 5 x <6> mtrs 1 x 2"].map(
+      text => marked(text, :length, :m)
+    )
+  )
+  expect lesson.says("L=250 mtrs") == "250000 mm" and lesson.says("L=1 250 mtrs") == "disputed"
+}
