@@ -2,7 +2,6 @@
 
 ## Open questions
 - **May one part in inches make another's metric size `absent`?** Here it may, if the number has the same place, label and unit. So no diameter for `HOSE 1/2" 500mm` leaves none for `HOSE 1/2" 13mm`, which rule 8 forbids if it's read strictly. Asking would cost a question for each part in inches that has a metric number.
-- **Should `1 250` and `1/2 m` be readable as one number?** Here they're only kept from being filled in, and the editor has to skip them or answer nothing. Joining them would need a new key. And once she has chosen the 40 of `40 100 PCS`, the 1 of `1 250` can be filled in for that field and group.
 - **Should the export's decimal mark follow the catalog's own numbers?** Here it follows the separator, so a tab-separated catalog that has `12,5` gets `1.25` in the same column.
 - **Could any new number be a material?** Here it could, as 316 and 1.4301 are. So no material for `NUT M8` doesn't settle `NUT M8 316`, or `NUT M8x1`.
 - **Is the 8 in `M8 1/2"` part of the inch size?** It's a whole number with no unit before a fraction in inches, so here it is, although an M suggests a metric thread.
@@ -44,6 +43,8 @@
 - A material ends where a piece does. So `A2` can be chosen in `A2 FT`, but `316` can't in `316 FT`, nor `A2` in `A2 MM`, where the number takes in the unit.
 - A comma or a point between digits is part of the number, so `M8,40` has the one number 8.40. A space never is, so `1 250` has two.
 - A number is in doubt if it may be part of a fraction (halves to 64ths, or thirds, in lowest terms), part of a numeral such as `1 250`, `1'250` or `2·5`, or followed by a unit that wasn't recognized, as in `2cmL`, `5-metre`, `2 M 316`, `2 yd` and `2,5mm2`. So is one that may share the next number's unit, if that isn't mm, as in `2x30cm` and `1-2"`. It waits for review until the editor has chosen a number with the same fraction, gap, following word or shared unit, for that field and group. For `absent`, it's only like a number with the same doubt.
+- Choosing from two numbers that may be one numeral settles only pairs that are also followed by the same word, or likewise by none. Separators and a metric unit before that word don't count, and words compare as they do for an `absent` material. A number that's in two pairs, as in `1 250 100 PCS`, is only like another that is.
+- `1 250` and `1/2 m` aren't read as one number, so the editor skips them or answers nothing.
 - A number that may be in inches, such as `3/4` with no mark, can be chosen but isn't proposed while it waits. Its part counts as a part in inches.
 - The export has the catalog's separator, line endings and byte-order mark. It has decimal commas if the separator is a semicolon, and otherwise points. It replaces any earlier export, and an export can't be opened as a catalog.
 - An answer that can't be saved isn't accepted. Once another session has saved to the same answers file, this one accepts no more.

@@ -4,17 +4,30 @@ import unicode
 import ./pieces { Piece, is_hyphen, is_quote_sign, is_slash }
 
 // `at` is the number's position among the pieces. Caveats with the same `key` are alike.
-pub data Caveat { at: Size, key: Text, may_be_inches: Bool = false }
+pub data Caveat {
+  at: Size,
+  key: Text,
+  may_be_inches: Bool = false,
+  // The word, if any, after each pair that this number is in and that may be one numeral.
+  sequels: List<Text?> = [],
+}
+
+// It's the PCS that shows 40 100 PCS to be two numbers, so that says nothing about 1 250 STEEL.
+pub fn Caveat.is_settled_by(self, chosen: Caveat) -> Bool {
+  @key == chosen.key and @sequels == chosen.sequels
+}
 
 pub fn find(text: Str, pieces: [Piece]) -> List<Caveat> {
   var found = List<Caveat>()
   for at, piece in pieces {
     if piece.kind is not :number(_) { continue }
+    pairs = numeral_pairs(text, pieces, at)
     caveat = in_fraction(pieces, at)
       else before_unit(text, pieces, at)
-      else in_numeral(text, pieces, at)
+      else pairs.first().map(pair => Caveat { at, key: pair.joint })
       else sharing_unit(pieces, at)
-    found.push(caveat else continue)
+      else continue
+    found.push(Caveat { ..caveat, sequels: pairs.map(pair => pair.sequel) })
   }
 
   found
@@ -126,14 +139,25 @@ fn sharing_unit(pieces: [Piece], at: Size) -> Caveat? {
   Caveat { at, key: "{sign.key}0{unit.name}" }
 }
 
-// Either piece of 1 250, 1'250 or 2·5.
-fn in_numeral(text: Str, pieces: [Piece], at: Size) -> Caveat? {
-  for distance in 1..=2 {
-    key = joint(text, pieces, at, at + distance) else joint(text, pieces, at - distance, at)
-    return Caveat { at, key: key else continue }
-  }
+// Two numbers that may be one numeral, as in 1 250, 1'250 or 2·5.
+data Pair { joint: Text, sequel: Text? }
 
-  none
+fn numeral_pairs(text: Str, pieces: [Piece], at: Size) -> List<Pair> {
+  [(at, at + 1), (at - 1, at), (at, at + 2), (at - 2, at)].filter_map(((first, second)) => {
+    Pair { joint: try joint(text, pieces, first, second), sequel: word_after(pieces[second..]) }
+  })
+}
+
+// The word after the number that these begin with, not counting separators or a metric unit. One
+// that begins a code, as A does in A2, isn't that word by itself.
+fn word_after(pieces: [Piece]) -> Text? {
+  (number, rest) = (pieces[0], pieces[1..])
+  (_, other_unit) = unicode.split_prefix_where(number.key, char => not unicode.is_letter(char))
+  if number.unit() is none and not other_unit.is_empty() { return other_unit }
+  at = try rest.find_where(piece => piece.kind is not :separator)
+  if rest[at].kind is not :word { return none }
+  begins_code = rest.get(at + 1) is some(next) and next.start == rest[at].end and next.is_numeric()
+  if begins_code { "{rest[at].key}0" } else { copy rest[at].key }
 }
 
 // If two pieces may be one numeral, returns what's between their digits, with the second's unit.

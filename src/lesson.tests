@@ -298,7 +298,7 @@ const sequels: List<List<Text>> = [
 ]
 
 test "choosing from two numbers that may be one settles just the pairs before the same word" {
-  (gap, chosen) = (each(" ", "\u{a0}", "'", "·"), each(0..sequels.size))
+  (gap, chosen) = (each(" ", "\u{a0}", "\u{202f}", "·"), each(0..sequels.size))
   examples = loosely_labeled + ["L=<40>{gap}100{sequels[chosen][0]}"]
   lesson = Lesson(examples.map(text => marked(text, :length)))
   for at, texts in sequels {
@@ -316,7 +316,7 @@ test "that holds for the second of the two, and for a number that's in two pairs
 
   first =
     taught(:length, ["1 2 BAR <40> 100 PCS", "3 4 5 ROD <50> 200 PCS ZN 9", "6 7 <60> 8 ZN 1 x 2"])
-  expect first.says("1 2 ZN 250 100 PCS") == "250 mm"
+  expect first.says("1 2 BAR 250 100 PCS") == "250 mm"
     and first.says("1 2 250 100 PCS") == "disputed"
 }
 

@@ -1,4 +1,5 @@
 // Patterns: how each finds a field in a description, and how it's put into words.
+import ./caveats { Caveat }
 import ./choice { Choice, Measure, Span, Value }
 import ./exact { Mark }
 import ./pieces { Description, Piece }
@@ -54,8 +55,8 @@ pub data Conventions {
   thousands_marks: List<Mark> = [],
   // The keys of each material's pieces, with the longest material first.
   materials: List<List<Text>> = [],
-  // The keys of the caveats on the numbers that give the examples' answers.
-  settled_caveats: List<Text> = [],
+  // The caveats on the numbers that give the examples' answers.
+  settled_caveats: List<Caveat> = [],
 }
 
 // The first rule that finds something, or lands on a size in inches, decides. A pattern with no
@@ -124,7 +125,7 @@ fn Conventions.is_familiar(self, target: Target, description: Description, span:
   }
 
   caveat = description.caveat_at(span.first) else return true
-  @settled_caveats.has(caveat.key)
+  @settled_caveats.any(chosen => caveat.is_settled_by(chosen))
 }
 
 // Returns each place where the target has the rule's neighbors.

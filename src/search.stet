@@ -78,7 +78,7 @@ fn in_order(picked: [SoundRule]) -> List<Rule> {
 fn wary(pattern: Pattern, examples: [Example]) -> Pattern {
   settled_caveats = examples.filter_map(example => {
     span = try pattern.choose(example.description).span()
-    copy example.description.caveat_at(span.first)?.key
+    copy example.description.caveat_at(span.first)
   })
 
   Pattern {
