@@ -342,3 +342,9 @@ test "choosing the 40 of 40 100 PCS doesn't fill in 1 250 as 1 mm" {
   )
   expect cells(book, :length) == ["review", "review", "50 filled"]
 }
+
+test "nor is a pitch filled in beside a number in doubt that begins with the same digit" {
+  studs = ["1 250", "1/2", "1 1/2", "1 yd", "1 mtrs"].map(size => "STUD M8x1 L={size} A2")
+  expect cells(group_of(studs, bolts_and_studs()), :length)
+    == List<Text>.filled(studs.size, "review")
+}
