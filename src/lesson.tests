@@ -328,3 +328,24 @@ test "nor is a pair settled by a lone number that has another of its doubts" {
   )
   expect lesson.says("L=250 mtrs") == "250000 mm" and lesson.says("L=1 250 mtrs") == "disputed"
 }
+
+test "a number in doubt waits, though another rule finds the same value" (are_taught: [Bool; 8]) {
+  var examples = List<Example>()
+  for at, is_taught in are_taught {
+    if is_taught { examples.push(marked(taught_formats[at], :length)) }
+  }
+
+  lesson = Lesson(examples)
+  simplest = lesson.patterns.first() else return
+  for (plain, doubtful) in [("M8x1", "L=1 250"), ("L=1", "M8x1/2"), ("1 LONG", "L=1 yd")] {
+    for text in ["STUD {plain} ZN {doubtful} ZN", "STUD {doubtful} ZN {plain} ZN"] {
+      description = Description(text)
+      finds_doubtful = simplest.rules.any(rule => {
+        rule.choose(description, simplest.conventions.value) is :measure(measure)
+          and description.caveat_at(measure.at) is not none
+      })
+
+      if finds_doubtful { expect (text, lesson.says(text)) == (text, "disputed") }
+    }
+  }
+}
