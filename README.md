@@ -44,7 +44,7 @@ There are three limits:
 - Parts in inches count as alike if their numbers have the same places, labels and units. If you answer that `HOSE 1/2" 500mm` has no diameter, then `HOSE 1/2" 13mm` has none either.
 
 ## Numbers that may not be what they seem
-`3/4` may be a fraction, `1 250` one number, and the 2 in `2cmL=3` or `2 mtrs` in a unit that wasn't recognized, or in `2x30cm` the next number's. One pattern, whose rules end in `unless it's in doubt`, disputes such a number until you've chosen one like it for that field and group. You can always choose it, and set its unit with `u`, but a fraction or `1 250` can't be chosen as a whole.
+`3/4` may be a fraction, `1 250` one number, and the 2 in `2cmL=3` or `2 mtrs` in a unit that wasn't recognized, or in `2x30cm` the next number's. Patterns whose rules end in `unless it's in doubt` dispute such a number until you've chosen one like it for that field and group. You can always choose it, and set its unit with `u`, but a fraction or `1 250` can't be chosen as a whole.
 
 Choosing from two numbers that may be one settles only pairs that are followed by the same word, or likewise by none. So the 40 of `40 100 PCS` settles `50 200 PCS`, and not `1 250 STEEL`. But that word can mislead: once you've chosen the 40 of `40 100 STEEL`, `1 250 STEEL` is filled in as 1 mm.
 

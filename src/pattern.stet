@@ -25,7 +25,7 @@ pub type Target =
   // This many pieces, for a material that none of the others can pick out.
   | pieces(Size)
 
-fn Target.is_number(self) -> Bool { self is :number(_) | :number_in(_) }
+pub fn Target.is_number(self) -> Bool { self is :number(_) | :number_in(_) }
 
 // Which match to take. The counts begin at 0.
 pub type Occurrence = only | from_start(Size) | from_end(Size)
@@ -45,7 +45,7 @@ pub data Rule {
   before: List<Neighbor> = [],
   after: List<Neighbor> = [],
   occurrence: Occurrence = :only,
-  // A wary rule finds nothing if its match is unfamiliar.
+  // A wary rule finds nothing if its match is unfamiliar. For a number, that ends its pattern.
   is_wary: Bool = false,
 }
 
@@ -59,8 +59,7 @@ pub data Conventions {
   settled_caveats: List<Caveat> = [],
 }
 
-// The first rule that finds something, or lands on a size in inches, decides. A pattern with no
-// rules never finds anything.
+// The first rule that doesn't give way decides. A pattern with no rules never finds anything.
 pub data Pattern { rules: List<Rule>, conventions: Frozen<Conventions> }
 
 pub fn Pattern.choose(self, description: Description) -> Choice {
@@ -77,11 +76,14 @@ pub fn Pattern.value(self, description: Description) -> Value {
   @choose(description).value(description)
 }
 
-// Returns none if the rule gives way to the next one.
+// Returns none if the rule gives way to the next one. It doesn't at a size that it can't read,
+// since the next rule would fill the field from another number.
 pub fn Rule.decide(self, description: Description, conventions: Conventions) -> Choice? {
   if @lands_on_inches(description) { return Choice.nothing }
   choice = @choose(description, conventions)
-  if choice is :nothing { none } else { choice }
+  span = try choice.span()
+  if not @is_wary or conventions.is_familiar(@target, description, span) { return choice }
+  if @target.is_number() { Choice.nothing } else { none }
 }
 
 // It may land on one piece of a size, or on the size as a whole.
@@ -104,13 +106,13 @@ fn Rule.picks_inches(self, pieces: [Piece]) -> Bool {
   @occurrence.index(are_inches.size) is some(index) and are_inches[index]
 }
 
+// What the rule points to, before `decide` has its say.
 pub fn Rule.choose(self, description: Description, conventions: Conventions) -> Choice {
   // No rule overrules a written unit, or reads thousands into a number that can't have them.
   claim result is not :measure(_) or result.is_valid(:length, description)
 
   spans = @matches(description, conventions)
   span = spans[@occurrence.index(spans.size) else return :nothing]
-  if @is_wary and not conventions.is_familiar(@target, description, span) { return :nothing }
   match @target {
     :number(bare_unit) => measure_at(description, span.first, bare_unit, conventions)
     :number_in(_) => measure_at(description, span.first, :refused, conventions)

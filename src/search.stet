@@ -61,6 +61,13 @@ pub fn propose(examples: [Example]) -> Proposal {
     patterns.push(wary(patterns[0], examples))
   }
 
+  // A later rule may find a number in doubt that only seems to equal the first rule's.
+  for at, sound in base {
+    if at == 0 or not sound.rule.target.is_number() { continue }
+    variant = Pattern { rules: in_order(led_by(sound, base, wanted)), conventions }
+    patterns.push(wary(variant, examples))
+  }
+
   Proposal { patterns }
 }
 
