@@ -348,3 +348,27 @@ test "nor is a pitch filled in beside a number in doubt that begins with the sam
   expect cells(group_of(studs, bolts_and_studs()), :length)
     == List<Text>.filled(studs.size, "review")
 }
+
+// Exports a rod of 1.25 mm by 2000 mm, below rows with these diameters, lengths and notes.
+fn exported_below(rows: [List<Text>], separator: csv.Separator) -> Text {
+  var writer = csv.Writer.for_programs(separator)
+  writer.write_row(["description", "diameter_mm", "length_mm", "note"])
+  for row in rows { writer.write_row(List<Text>.filled(1, "PIN 0,5x7.5") + row) }
+  writer.write_row(["ROD Ø1,25 L=2m STEEL", "", "", ""])
+  exported(writer.take_text(), confirmed(`ROD Ø[1,25] L={2m} (STEEL)`))
+}
+
+test "the export has the decimal mark that the catalog's own sizes have" {
+  (separator, diameters, length, cell) = each(
+    ("\t", "12,5", "", "\t1,25\t"),
+    (",", "12,5", "", `,"1,25",`),
+    (";", "12.5", "", ";1.25;"),
+    ("\t", "1,250", "", "\t1.25\t"),
+    (";", "12.5 8,5", "", ";1,25;"),
+    ("\t", "12", "40,5", "\t1,25\t"),
+  )
+  rows: List<List<Text>> = diameters.words().map(diameter => [copy diameter, copy length, ""])
+  text = exported_below(rows, csv.Separator(separator[0]))
+  expect text.contains("{cell}2000")
+  expect column(text, "diameter_mm")[..rows.size].join(" ") == diameters
+}
