@@ -349,13 +349,13 @@ test "nor is a pitch filled in beside a number in doubt that begins with the sam
     == List<Text>.filled(studs.size, "review")
 }
 
-// Exports a rod of 1.25 mm by 2000 mm, below rows with these diameters, lengths and notes.
-fn exported_below(rows: [List<Text>], separator: csv.Separator) -> Text {
+// A catalog that has these diameters, lengths and notes, and then a part that has none.
+fn catalog_above(rows: [List<Text>], description: Str, separator: csv.Separator) -> Text {
   var writer = csv.Writer.for_programs(separator)
   writer.write_row(["description", "diameter_mm", "length_mm", "note"])
-  for row in rows { writer.write_row(List<Text>.filled(1, "PIN 0,5x7.5") + row) }
-  writer.write_row(["ROD Ø1,25 L=2m STEEL", "", "", ""])
-  exported(writer.take_text(), confirmed(`ROD Ø[1,25] L={2m} (STEEL)`))
+  for row in rows { writer.write_row(["PIN", row[0], row[1], row[2]]) }
+  writer.write_row([description, "", "", ""])
+  writer.take_text()
 }
 
 test "the export has the decimal mark that the catalog's own sizes have" {
@@ -368,7 +368,45 @@ test "the export has the decimal mark that the catalog's own sizes have" {
     ("\t", "12", "40,5", "\t1,25\t"),
   )
   rows: List<List<Text>> = diameters.words().map(diameter => [copy diameter, copy length, ""])
-  text = exported_below(rows, csv.Separator(separator[0]))
+  text = exported(
+    catalog_above(rows, "ROD Ø1,25 L=2m STEEL", csv.Separator(separator[0])),
+    confirmed(`ROD Ø[1,25] L={2m} (STEEL)`),
+  )
   expect text.contains("{cell}2000")
   expect column(text, "diameter_mm")[..rows.size].join(" ") == diameters
+}
+
+// Cells that a catalog may have, each with the decimal mark that it shows.
+table DrawnCell | written: Str | mark: Str {
+  blank         | ""           | ""
+  whole         | "12"         | ""
+  comma         | "12,5"       | ","
+  point         | "12.5"       | "."
+  with_unit     | "0,25 m"     | ","
+  abbreviated   | "ca. 8,5"    | ","
+  four_places   | "3.1750"     | "."
+  three_places  | "0.125"      | ""
+  thousands     | "1,250 mm"   | ""
+  two_marks     | "1.250,5"    | ""
+  range         | "1,5-2,5"    | ""
+  no_whole      | ".5"         | ""
+  list          | "8, 10."     | ""
+}
+
+test "both columns get the one mark that either shows, or else the separator's" (
+  drawn: [(DrawnCell, DrawnCell, DrawnCell); 2],
+) {
+  rows: List<List<Text>> =
+    drawn.map(row => [copy row.0.written, copy row.1.written, copy row.2.written])
+  shown = Set.of(drawn.flat_map(row => [row.0.mark, row.1.mark]).filter(mark => mark != "")).keys()
+  for separator in [",", ";", "\t", "|"] {
+    mark = if shown is [only] { only } else if separator == ";" { "," } else { "." }
+    text = exported(
+      catalog_above(rows, "ROD Ø1,25 L=40.5 STEEL", csv.Separator(separator[0])),
+      confirmed(`ROD Ø[1,25] L={40.5} (STEEL)`),
+    )
+    written = csv.rows(text, csv.Separator(separator[0]))
+    expect written[3][1..3] == ["1{mark}25", "40{mark}5"]
+    for at, row in rows { expect written[at + 1][1..4] == row }
+  }
 }
