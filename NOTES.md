@@ -2,7 +2,6 @@
 
 ## Open questions
 - **May one part in inches make another's metric size `absent`?** Here it may, if the number has the same place, label and unit. So no diameter for `HOSE 1/2" 500mm` leaves none for `HOSE 1/2" 13mm`, which rule 8 forbids if it's read strictly. Asking would cost a question for each part in inches that has a metric number.
-- **Should the export's decimal mark follow the catalog's own numbers?** Here it follows the separator, so a tab-separated catalog that has `12,5` gets `1.25` in the same column.
 - **Could any new number be a material?** Here it could, as 316 and 1.4301 are. So no material for `NUT M8` doesn't settle `NUT M8 316`, or `NUT M8x1`.
 - **Is the 8 in `M8 1/2"` part of the inch size?** It's a whole number with no unit before a fraction in inches, so here it is, although an M suggests a metric thread.
 - **Do feet follow the rules for inches?** Here they do, since `1 1/2 ft` and `6-ft` would be misread in the same way. So the 40 in `M8x40-FT` can't be chosen.
@@ -18,6 +17,7 @@
 8. A metric size is never called `absent` because of what I answered for a part in inches.
 9. A size is never called `absent` in a description that has a number to choose, and a word that's in none of the parts that I said lack that size.
 10. A pattern never passes over a size in inches to fill the field from another number.
+11. The export's decimal mark never changes a measurement's value, or a cell that my catalog already has.
 
 ## Other rules
 - A number such as `1,250` is proposed as a decimal, and waits for review until the editor has confirmed one with the same mark, for that field and group.
@@ -46,7 +46,8 @@
 - Choosing from two numbers that may be one numeral settles only pairs that are also followed by the same word, or likewise by none. Separators and a metric unit before that word don't count, and words compare as they do for an `absent` material. A number that's in two pairs, as in `1 250 100 PCS`, is only like another that is.
 - `1 250` and `1/2 m` aren't read as one number, so the editor skips them or answers nothing.
 - A number that may be in inches, such as `3/4` with no mark, can be chosen but isn't proposed while it waits. Its part counts as a part in inches.
-- The export has the catalog's separator, line endings and byte-order mark. It has decimal commas if the separator is a semicolon, and otherwise points. It replaces any earlier export, and an export can't be opened as a catalog.
+- The export has the catalog's separator, line endings and byte-order mark. It replaces any earlier export, and an export can't be opened as a catalog.
+- If the catalog's own diameter and length cells show just one decimal mark, the export uses it in both columns, and for the values in a dispute. A cell shows a mark if it has just one comma or point between digits, unless exactly three digits follow. With both marks or neither, the export has commas if the separator is a semicolon, and otherwise points.
 - An answer that can't be saved isn't accepted. Once another session has saved to the same answers file, this one accepts no more.
 - Skips and the undo history last only for the session.
 - The program exits with 0 after quitting or exporting, 1 if it can't start or `--export` fails, 2 for a wrong option and 130 after Ctrl-C.

@@ -2,6 +2,7 @@
 import csv
 import unicode
 import ./choice { Field }
+import ./exact { Mark }
 import ./units { Unit }
 
 // `unit` is the one in the column's heading, as in "Length (m)".
@@ -18,6 +19,8 @@ pub data Headings { description: Text = "description", group: Text? = none }
 
 pub type Catalog {
   pub readonly dialect: Dialect,
+  // The one for the export to use.
+  pub readonly decimal_mark: Mark,
   // These include an empty column for each field that the file has none for.
   pub readonly header: List<Text>,
   pub readonly rows: List<List<Text>>,
@@ -76,7 +79,41 @@ pub fn Catalog.read(text: Str, headings: Headings = Headings {}) -> Catalog {
     rows.push(reader.row + List.filled(header.size - reader.row.size, Text()))
   }
 
-  Catalog { dialect, header, rows, description_at, group_at, field_columns }
+  decimal_mark = find_decimal_mark(rows, field_columns, separator)
+  Catalog { dialect, decimal_mark, header, rows, description_at, group_at, field_columns }
+}
+
+fn find_decimal_mark(
+  rows: [List<Text>],
+  field_columns: [Column],
+  separator: csv.Separator,
+) -> Mark {
+  var shown = List<Mark>()
+  for field in Field.all {
+    if not field.is_length { continue }
+    for row in rows {
+      shown.push_unique(shown_mark(row[field_columns[Int(field)].at]) else continue)
+    }
+  }
+
+  if shown is [only] { return only }
+
+  // Spreadsheets that use semicolons expect a decimal comma.
+  if separator == ';' { ',' } else { '.' }
+}
+
+// A mark before exactly three digits may separate thousands, and so may one of several.
+fn shown_mark(cell: Str) -> Mark? {
+  var marks = List<Size>()
+  for at, byte in cell.bytes {
+    if byte is ',' | '.' and cell.get(at - 1) is '0'..='9' and cell.get(at + 1) is '0'..='9' {
+      marks.push(at)
+    }
+  }
+
+  [at] = marks else return none
+  places = cell.skip(at + 1, ascii_set("0123456789")) - (at + 1)
+  if places == 3 { none } else { Mark(cell[at]) }
 }
 
 // Inch marks are common in descriptions, and not every program quotes them.

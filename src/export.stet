@@ -29,11 +29,6 @@ pub fn to_csv(book: Workbook) -> Text {
   if dialect.has_byte_order_mark { "\u{feff}{writer.take_text()}" } else { writer.take_text() }
 }
 
-// Spreadsheets that use semicolons expect a decimal comma.
-pub fn decimal_mark(book: Workbook) -> Mark {
-  if book.catalog.dialect.separator == ';' { ',' } else { '.' }
-}
-
 // The numeral in a length's cell, which is followed by mm unless the heading has a unit.
 spec fn numeral_in(cell: [u8], unit: Unit?) -> [u8]? {
   if unit is not none { return cell }
@@ -86,7 +81,7 @@ fn filled_row(book: Workbook, row: Size) -> List<Text> {
         result[column.at],
         book.outcome(book.row_parts[row], field),
         column.unit,
-        decimal_mark(book),
+        book.catalog.decimal_mark,
       )
     }
   }
@@ -96,7 +91,7 @@ fn filled_row(book: Workbook, row: Size) -> List<Text> {
     column = book.catalog.column(field)
     if book.catalog.is_missing(row, field) {
       outcome = book.outcome(book.row_parts[row], field)
-      cells[column.at] = cell_text(outcome, column.unit, decimal_mark(book))
+      cells[column.at] = cell_text(outcome, column.unit, book.catalog.decimal_mark)
     }
   }
 
@@ -161,7 +156,7 @@ fn source(book: Workbook, row: Size, field: Field) -> Source {
     :absent => Source { status: "absent" }
     :review(:disputed) => {
       opinions = lesson.opinions(description).map(opinion => {
-        "{opinion.value.text(decimal_mark(book))} by {opinion.reason}"
+        "{opinion.value.text(book.catalog.decimal_mark)} by {opinion.reason}"
       })
 
       Source { status: "review", pattern: "patterns disagree: {opinions.join(" | ")}" }
@@ -188,7 +183,7 @@ pub proof fn cell_is_exact(book: Workbook, row: Size, field: Field, measure: Mea
   claim if filled_row(book, row) returns cells {
     numeral_in(cells[column.at].bytes, column.unit) is some(numeral)
       and every place in -far_place..far_place {
-        written_digit(numeral, decimal_mark(book), place)
+        written_digit(numeral, book.catalog.decimal_mark, place)
           == measure.digit_at(book.description(id), place + (column.unit else :mm).power)
       }
   }
@@ -197,6 +192,6 @@ pub proof fn cell_is_exact(book: Workbook, row: Size, field: Field, measure: Mea
   prove book.outcome(id, field) is :confirmed(value) | :filled(value)
     and value.has_digits_of(measure, book.description(id))
   prove if filled_row(book, row) returns cells {
-    shows(cells[column.at], book.outcome(id, field), column.unit, decimal_mark(book))
+    shows(cells[column.at], book.outcome(id, field), column.unit, book.catalog.decimal_mark)
   }
 }
