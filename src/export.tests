@@ -410,3 +410,17 @@ test "both columns get the one mark that either shows, or else the separator's" 
     for at, row in rows { expect written[at + 1][1..4] == row }
   }
 }
+
+test "a column headed Length in m is the one that's filled" {
+  text = exported(
+    "description,Length in m\nROD Ø12 L=3m STEEL,3\nROD Ø8 L=200cm STEEL,\n",
+    confirmed(`ROD Ø[8] L={200cm} (STEEL)`),
+  )
+  expect column(text, "Length in m") == ["3", "2"]
+  expect column(text, "length_status") == ["given", "confirmed"] and not text.contains("length_mm")
+
+  expect Catalog.read("description,Length in inches\n").header.has("length_mm")
+  expect Catalog.read("description,Length in mm,length_mm\n") fails catalog.Problem.two_columns(
+    "length"
+  )
+}
