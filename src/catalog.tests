@@ -57,3 +57,20 @@ test "any space in a heading reads as a plain one does" {
   expect odd.rows == usual.rows and odd.dialect == usual.dialect and odd.group(0) == "a"
   expect odd.field_columns == usual.field_columns
 }
+
+test "a size's heading means the same with an in before its unit" {
+  field = each(Field.diameter, Field.length)
+  for word in Unit.all.map(unit => unit.symbol)
+      + ["MM", "Metres", "microns", "inches", "in", "kg"] {
+    usual = Catalog.read("description;{field.title} ({word})\n")
+    for heading in [
+      "{field.title} in {word}",
+      "{field.name}_in_{word}",
+      "{field.title} (IN {word})",
+    ] {
+      catalog = Catalog.read("description;{heading}\n")
+      expect (heading, catalog.column(field), catalog.header[2..])
+        == (heading, usual.column(field), usual.header[2..])
+    }
+  }
+}
