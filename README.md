@@ -23,7 +23,7 @@ Fills in a catalog's missing diameters, lengths and materials from descriptions 
 ## The catalog
 It's a UTF-8 CSV file, separated by commas, semicolons, tabs or bars, and it's never changed. It needs a `description` column, and may have a `group` column. For other headings, pass `--description-column NAME` and `--group-column NAME`.
 
-The export has all of its columns, with the empty cells of `diameter`, `length` and `material` filled in. Any of those that's missing is added. Under a heading with a unit, such as `diameter_mm` or `Length (m)`, a length is a bare number in that unit. Otherwise it's written as `12.5 mm`. The decimal mark is the one that your own diameters and lengths show. If they show both or neither, it's a comma in a file with semicolons, and else a point. Each field also gets a `_status` and a `_pattern` column:
+The export has all of its columns, with the empty cells of `diameter`, `length` and `material` filled in. Any of those that's missing is added. Under a heading with a unit, such as `diameter_mm`, `Length (m)` or `Length in m`, a length is a bare number in that unit. Otherwise it's written as `12.5 mm`. The decimal mark is the one that your own diameters and lengths show. If they show both or neither, it's a comma in a file with semicolons, and else a point. Each field also gets a `_status` and a `_pattern` column:
 
 | Status | Meaning | The pattern column has |
 |-|-|-|

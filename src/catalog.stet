@@ -220,6 +220,9 @@ fn field_column(edit header: List<Text>, names: [Text], field: Field) -> Column 
   Column { at, unit: heading_unit(plain(header[at]), field) }
 }
 
+// As in length_mm or length_in_mm.
 fn heading_unit(name: Str, field: Field) -> Unit? {
-  if field.is_length { units.unit_named(try name.strip_prefix("{field.name}_")) } else { none }
+  if not field.is_length { return none }
+  rest = try name.strip_prefix("{field.name}_")
+  units.unit_named(rest.trim_prefix("in_"))
 }
