@@ -424,3 +424,11 @@ test "a column headed Length in m is the one that's filled" {
     "length"
   )
 }
+
+test "an answer for a part that only may be in inches makes no metric size absent" {
+  pipes = group_of(["PIPE PVC 25"], confirmed(`PIPE 3/4 (PVC) {2000}`))
+  expect cells(pipes, :diameter) == ["review"]
+
+  ropes = group_of(["ROPE 500 PP"], confirmed("ROPE [8] (PP) 10 yd"))
+  expect cells(ropes, :length) == ["review"]
+}

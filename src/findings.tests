@@ -287,3 +287,15 @@ test "a word counts from any part that lacks the size, but from one in inches on
   examples = ["NUT M8", other].map(example => marked(example, :length))
   expect outcome_after(:length, examples, Description(text)) == outcome
 }
+
+test "what only may be in inches speaks for no metric part, and what's metric still does" {
+  field = each(Field.diameter, Field.length)
+  for size in ["3/4", "1 1/2", "10 yd", "10 yards", "2 ins", "2FTLG", "2INNPT", `2 "NPT 3 "`] {
+    expect (size, after_nothing(field, ["ROPE 8 PP {size}"], "ROPE 500 PP"))
+      == (size, :review(:not_found))
+  }
+
+  for size in ["3/4 mm", "10 mtrs", "10 INOX", "1 250"] {
+    expect (size, after_nothing(field, ["ROPE 8 PP {size}"], "ROPE 500 PP")) == (size, :absent)
+  }
+}
