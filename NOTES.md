@@ -1,10 +1,7 @@
 # Notes
 
 ## Open questions
-- **May one part in inches make another's metric size `absent`?** Here it may, if the number has the same place, label and unit. So no diameter for `HOSE 1/2" 500mm` leaves none for `HOSE 1/2" 13mm`, which rule 8 forbids if it's read strictly. Asking would cost a question for each part in inches that has a metric number.
-- **Could any new number be a material?** Here it could, as 316 and 1.4301 are. So no material for `NUT M8` doesn't settle `NUT M8 316`, or `NUT M8x1`.
-- **Is the 8 in `M8 1/2"` part of the inch size?** It's a whole number with no unit before a fraction in inches, so here it is, although an M suggests a metric thread.
-- **Do feet follow the rules for inches?** Here they do, since `1 1/2 ft` and `6-ft` would be misread in the same way. So the 40 in `M8x40-FT` can't be chosen.
+None.
 
 ## Rules that must always hold
 1. Every pattern in use gives my answer for every example that I confirmed in its product group.
@@ -14,7 +11,7 @@
 5. An answer that the screen has accepted is saved, and is what gets exported.
 6. While patterns disagree about a description that I haven't skipped, that's what I'm asked about next.
 7. No part of a size in inches is ever exported as a metric measurement.
-8. A metric size is never called `absent` because of what I answered for a part in inches.
+8. A metric size is never called `absent` because of what I answered for a part in inches, or one that only may be. The exception is another part in inches whose numbers have the same places, labels and units, subject to rule 9. So no diameter for `HOSE 1/2" 500mm` leaves none for `HOSE 1/2" 13mm`.
 9. A size is never called `absent` in a description that has a number to choose, and a word that's in none of the parts that I said lack that size.
 10. A pattern never passes over a size in inches to fill the field from another number.
 11. The export's decimal mark never changes a measurement's value, or a cell that my catalog already has.
@@ -33,12 +30,13 @@
 - Answers about parts that have left the catalog still count as examples, and can be withdrawn from the list.
 - A diameter or a length is `absent` if no pattern finds it, and each number's cue was seen in an example that doesn't give the field. A cue is the number's unit and the piece before it, with the nearest that isn't a separator. So `D=` and `L=` differ, as do `12mm` and `5m`. That example needs at least as many choosable numbers with the cue, so `M8x1` says nothing about `M8x1x40`, nor `90°` about `90`.
 - If the description has a number that can be chosen, each of its words must have been seen in such an example too, though not all in the same one. Words compare as they do for a material.
-- A material is `absent` if no pattern finds it, and each word and each number's cue was seen in an example that gives none, on at least as many numbers. The `A` in `A2` isn't the word `A`.
+- A material is `absent` if no pattern finds it, and each word and each number's cue was seen in an example that gives none, on at least as many numbers. The `A` in `A2` isn't the word `A`. Any new number could be a material, as 316 and 1.4301 are, so no material for `NUT M8` doesn't settle `NUT M8 316` or `NUT M8x1`.
 - If a description has a number that can be chosen, its diameter or length is `absent` only if it would also be so without the answers for parts in inches. The exception is a part in inches, if each such number was turned down in the same position, with the same label and unit, in a part that has its inches in the same positions. Otherwise the field is filled if the patterns agree on a value, or else asked about.
 - The units are µm, mm, cm, dm, m and km, in any case. An M before a number is a thread, as in `933 M8`. A number with no unit is proposed in the unit that an example had, or else in mm.
 - A number in inches, feet, kg, %, °, mm² or m² can't be chosen as a length. A following `in` always means inches, also in `2inNPT`. So does a quote sign, unless it comes after a space and opens a quotation, as in `40 "HEAVY"`.
-- A whole number with no unit is part of an inch size if a fraction in inches follows it, after nothing, spaces or a hyphen, as in `1 1/2"` and `1-1/4 in`. Before a sign such as `½` that holds with any unit or none. The numbers in `2-inch` and `1/2-inch` are inches too. None of these is proposed, chosen or filled in as a diameter or a length.
-- If a saved answer chose such a number as a diameter or a length, that field counts as unanswered, and the file's other answers stand.
+- A whole number with no unit is part of an inch size if a fraction in inches follows it, after nothing, spaces or a hyphen, as in `1 1/2"`, `1-1/4 in` and even `M8 1/2"`. Before a sign such as `½` that holds with any unit or none. The numbers in `2-inch` and `1/2-inch` are inches too. None of these is proposed, chosen or filled in as a diameter or a length.
+- Feet follow the rules for inches, so the 40 in `M8x40-FT` can't be chosen.
+- If a saved answer chose a size in inches as a diameter or a length, that field counts as unanswered, and the file's other answers stand.
 - A unit may run on into an x and the next size, as in `2cmxL=40`, `2cmxØ 8` and `2inx½in`. If a saved answer chose such a number without its unit, that field counts as unanswered.
 - A material ends where a piece does. So `A2` can be chosen in `A2 FT`, but `316` can't in `316 FT`, nor `A2` in `A2 MM`, where the number takes in the unit.
 - A comma or a point between digits is part of the number, so `M8,40` has the one number 8.40. A space never is, so `1 250` has two.

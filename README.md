@@ -41,7 +41,7 @@ A size in inches or feet isn't converted, and no part of it can be chosen as a d
 There are three limits:
 - `20 1/2"` might mean 20 mm with a half-inch thread, and nothing can settle that. It's treated as inches, and so is `M8 1/2"`. A number with its own unit, as in `13mm 1/2"`, can be chosen.
 - Inches are known by a quote sign after the number, straight or curly, or by `in`, `inch`, `inches` or `Zoll`. So the 4 in `4x2"` is read as metric.
-- Parts in inches count as alike if their numbers have the same places, labels and units. If you answer that `HOSE 1/2" 500mm` has no diameter, then `HOSE 1/2" 13mm` has none either.
+- Parts in inches count as alike if their numbers have the same places, labels and units, and they have no new word. If you answer that `HOSE 1/2" 500mm` has no diameter, then `HOSE 1/2" 13mm` has none either.
 
 ## Numbers that may not be what they seem
 `3/4` may be a fraction, `1 250` one number, and the 2 in `2cmL=3` or `2 mtrs` in a unit that wasn't recognized, or in `2x30cm` the next number's. Patterns whose rules end in `unless it's in doubt` dispute such a number until you've chosen one like it for that field and group. You can always choose it, and set its unit with `u`, but a fraction or `1 250` can't be chosen as a whole.

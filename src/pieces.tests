@@ -235,3 +235,7 @@ test "a size in inches is one of the joined pieces, and takes in none of its nei
     }
   }
 }
+
+test "a space after a comma, or an exponent, makes two numbers" {
+  expect numbers("Ø2, 5") == "2 5" and numbers("Ø1e3") == "1 3"
+}
