@@ -432,3 +432,8 @@ test "an answer for a part that only may be in inches makes no metric size absen
   ropes = group_of(["ROPE 500 PP"], confirmed("ROPE [8] (PP) 10 yd"))
   expect cells(ropes, :length) == ["review"]
 }
+
+test "nor is a pitch filled in beside a length in inches that's given twice" {
+  studs: List<Text> = [`STUD M8x1 L=2" (L=50.8) A2`, `STUD M8x1 L=2 ft (L=24") A2`]
+  expect cells(group_of(studs, bolts_and_studs()), :length) == ["review", "review"]
+}
