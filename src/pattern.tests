@@ -155,3 +155,14 @@ test "a size in inches ends no pattern that doesn't land on it, nor one for a ma
   )
   expect Pattern { rules, conventions: Frozen.of(known) }.value(description).text('.') == value
 }
+
+test "a rule that can't tell a size in inches from another match doesn't pass over it" {
+  size = inch_sizes[each(0..inch_sizes.size)]
+  rules = [Rule { ..any_number, before: [:text("="), :text("l")] }, after_m]
+  pattern = Pattern { rules, conventions: Frozen.of(known) }
+  for other in inch_sizes + ["50", "5cm", "2 kg"] {
+    for text in ["M8 L={size}, L={other}", "M8 L={other}, L={size}"] {
+      expect (text, pattern.value(Description(text))) == (text, :nothing)
+    }
+  }
+}
