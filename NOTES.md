@@ -20,7 +20,7 @@ None.
 - A number such as `1,250` is proposed as a decimal, and waits for review until the editor has confirmed one with the same mark, for that field and group.
 - A pattern that finds nothing disagrees with one that finds a value.
 - A pattern may be a few rules, of which the first that finds something decides. The pattern as a whole has to give every confirmed answer. Each of its rules comes first in some pattern, so a description in which two find different values is disputed. But a rule that would be wrong about a part in inches stays behind one that gives your answer there, so choosing the 15 of `Ø1/2" DN15` puts `DN` before `Ø`.
-- A rule that lands on a size in inches ends its pattern, which then finds nothing for that diameter or length. It lands on one if it picks any of its numbers, or would pick the size if that were a single number, as with `L=½"` and `2-inch LONG`.
+- A rule that lands on a size in inches ends its pattern, which then finds nothing for that diameter or length. It lands on one if it picks any of its numbers, or would pick the size if that were a single number, as with `L=½"` and `2-inch LONG`. A rule that goes by its neighbors alone lands on each of its matches, as in `L=2" (L=50.8)`.
 - A material that has never been confirmed isn't filled in, so each new one is asked about once in each group.
 - Patterns agree or disagree by value, so two that pick different pieces of `10x10` agree.
 - If no pattern fits all of a group's examples, that field is left for review in the whole group, and the screen names an example that's in the way.

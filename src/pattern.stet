@@ -103,6 +103,9 @@ fn Rule.picks_inches(self, pieces: [Piece]) -> Bool {
     }
   }
 
+  // A rule that goes by its neighbors alone may mean any of its matches.
+  has_neighbor = not (@before.is_empty() and @after.is_empty())
+  if has_neighbor and @occurrence is :only { return are_inches.has(true) }
   @occurrence.index(are_inches.size) is some(index) and are_inches[index]
 }
 
