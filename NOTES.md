@@ -1,7 +1,8 @@
 # Notes
 
 ## Open questions
-None.
+- Should `g` count an answered part that has left the catalog? For now it does, in a word's count and in how many parts moved, since its answer may be the very one that's in the way.
+- Is a unit that's written apart from its number, like the mm of `12 mm` or the FT of `M8x40 FT`, a word to split by? For now it isn't, since it's part of the number everywhere else.
 
 ## Rules that must always hold
 1. Every pattern in use gives my answer for every example that I confirmed in its product group.
@@ -15,6 +16,9 @@ None.
 9. A size is never called `absent` in a description that has a number to choose, and a word that's in none of the parts that I said lack that size.
 10. A pattern never passes over a size in inches to fill the field from another number.
 11. The export's decimal mark never changes a measurement's value, or a cell that my catalog already has.
+12. After any splits, each field has the value, status and pattern that it would have if my catalog and my answers had had those groups from the start.
+13. Making, removing or undoing a split never loses or changes an answer.
+14. A split that the screen has accepted is saved, and is what the export goes by.
 
 ## Other rules
 - A number such as `1,250` is proposed as a decimal, and waits for review until the editor has confirmed one with the same mark, for that field and group.
@@ -25,7 +29,12 @@ None.
 - Patterns agree or disagree by value, so two that pick different pieces of `10x10` agree.
 - If no pattern fits all of a group's examples, that field is left for review in the whole group, and the screen names an example that's in the way.
 - Questions come in this order: disputes, groups with no examples, fields that no pattern finds, and fields that no pattern fits. Within each, the commonest layout is first. A blank description is never asked about, and stays for review.
-- Rows with the same group and description are one part. Spaces around a group's name don't count, but its case does. With no group column, the catalog is one group.
+- Rows with the same group and description are one part. Spaces around a group's name don't count, but its case does. With no group column, the catalog is one group until it's split.
+- Each group that a split leaves is a product group, and every rule about a group applies to it separately. Two groups that happen to have the same name are still two.
+- A word to split by has a letter, and touches no digit or fraction sign on either side, so the L of `316L` isn't one. A hyphen or any other sign ends a word, so `HEX-NUT` has two, and `1/2"NPT` has `npt`. A part that has a word twice counts once. Accents tell words apart, but in the alphabetical order they only break ties.
+- A group with no examples for a field isn't one that no pattern fits, so a word can be marked though one of its two groups would have no examples.
+- After a split is made, removed or undone, the queue goes on to its next question.
+- A split is kept even if its whole catalog group has gone, and the export then still has `pattern_group`. That column is added even if the catalog has one of that name, which stays as it is.
 - Values that the catalog already has aren't examples, and aren't checked against the description.
 - Answers about parts that have left the catalog still count as examples, and can be withdrawn from the list.
 - A diameter or a length is `absent` if no pattern finds it, and each number's cue was seen in an example that doesn't give the field. A cue is the number's unit and the piece before it, with the nearest that isn't a separator. So `D=` and `L=` differ, as do `12mm` and `5m`. That example needs at least as many choosable numbers with the cue, so `M8x1` says nothing about `M8x1x40`, nor `90°` about `90`.
@@ -46,6 +55,6 @@ None.
 - A number that may be in inches, such as `3/4` with no mark, can be chosen but isn't proposed while it waits. Its part counts as a part in inches.
 - The export has the catalog's separator, line endings and byte-order mark. It replaces any earlier export, and an export can't be opened as a catalog.
 - If the catalog's own diameter and length cells show just one decimal mark, the export uses it in both columns, and for the values in a dispute. A cell shows a mark if it has just one comma or point between digits, unless exactly three digits follow. With both marks or neither, the export has commas if the separator is a semicolon, and otherwise points.
-- An answer that can't be saved isn't accepted. Once another session has saved to the same answers file, this one accepts no more.
+- An answer, or a change to the splits, that can't be saved isn't accepted. Once another session has saved to the same answers file, this one accepts no more.
 - Skips and the undo history last only for the session.
 - The program exits with 0 after quitting or exporting, 1 if it can't start or `--export` fails, 2 for a wrong option and 130 after Ctrl-C.
