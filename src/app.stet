@@ -1,10 +1,10 @@
 // An editing session: which part is in front of the editor, and what she can do about it.
 import io
 import ./answer_file { AnswerFile }
-import ./choice { Field }
+import ./choice { Answers, Field }
 import ./export
 import ./form { Form }
-import ./workbook { Answers, PartId, Tally, Workbook }
+import ./workbook { PartId, Tally, Workbook }
 
 pub data Notice { text: Text = "", is_problem: Bool = false }
 

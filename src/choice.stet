@@ -94,3 +94,6 @@ pub fn Value.text(self, mark: Mark) -> Text {
     :words(words) => words
   }
 }
+
+// A part's answer for each Field.
+pub type Answers = [Choice?; 3]

@@ -1,10 +1,10 @@
 // The choices for one part, as they're proposed and while the editor adjusts them.
-import ./choice { Choice, Field, Measure, Span }
+import ./choice { Answers, Choice, Field, Measure, Span }
 import ./guess
 import ./numerals { Number }
 import ./pieces { Description }
 import ./units { Unit }
-import ./workbook { Answers, PartId, Workbook }
+import ./workbook { PartId, Workbook }
 
 pub type Form {
   pub readonly id: PartId,

@@ -14,7 +14,8 @@ spec fn has_entry(entries: Entries, name: PartName) -> Bool {
   entries.get(name.group) is some(parts) and parts.has(name.description)
 }
 
-fn sort_into_groups(catalog: Catalog, answers: [Answer]) -> List<Group> {
+fn sort_into_groups(catalog: Catalog, answers: [Answer], splits: [Split]) -> List<Group> {
+  claim every group in result { group.division.splits == made_in(splits, group.name) }
   claim result.all_distinct(group => group.name)
   claim every row in 0..catalog.rows.size {
     any id: PartId { has_row(result, id, row) }
@@ -37,7 +38,7 @@ fn sort_into_groups(catalog: Catalog, answers: [Answer]) -> List<Group> {
 
   var entries = entries_of_rows(catalog)
   add_answers(edit entries, answers)
-  groups = groups_of(entries)
+  groups = groups_of(entries, splits)
   prove every row in 0..catalog.rows.size {
     name = PartName { group: catalog.group(row), description: catalog.description(row) }
     entry_of(entries, name).rows.has(row) and has_entry(entries, name) and has_part(groups, name)
@@ -48,13 +49,16 @@ fn sort_into_groups(catalog: Catalog, answers: [Answer]) -> List<Group> {
 
 spec fn Group.is_made_of(self, name: Str, entries: Map<Text, Entry>) -> Bool {
   @name == name and @parts.size == entries.size and every at, entry in entries.entry_list() {
-    @descriptions.value.get(at)?.text == entry.key
+    @division.descriptions.value.get(at)?.text == entry.key
       and @parts[at].rows == entry.value.rows
-      and every field: Field { @answer(at, field) == entry.value.answers[Int(field)] }
+      and every field: Field {
+        @division.answer(at, field) == entry.value.answers[Int(field)]
+      }
   }
 }
 
-fn groups_of(entries: Entries) -> List<Group> {
+fn groups_of(entries: Entries, splits: [Split]) -> List<Group> {
+  claim every group in result { group.division.splits == made_in(splits, group.name) }
   claim result.all_distinct(group => group.name)
   claim every name: PartName {
     if has_entry(entries, name) { has_part(result, name) }
@@ -70,7 +74,7 @@ fn groups_of(entries: Entries) -> List<Group> {
   }
 
   var groups = List<Group>()
-  for name, parts in entries { groups.push(Group(name, parts)) }
+  for name, parts in entries { groups.push(Group(name, parts, splits)) }
 
   prove every name: PartName {
     if has_entry(entries, name) {
@@ -174,20 +178,10 @@ fn parts_of_rows(groups: [Group], ids: [PartId], row_count: Size) -> List<PartId
   row_parts
 }
 
-fn Group.new(name: Str, entries: Map<Text, Entry>) -> Group {
-  claim result.is_made_of(name, entries)
+fn Group.new(name: Str, entries: Map<Text, Entry>, splits: [Split]) -> Group {
+  claim result.is_made_of(name, entries) and result.division.splits == made_in(splits, name)
 
   descriptions = Frozen.of(entries.map((text, _) => Description(text)))
-  var layouts = Map<Text, Int>()
-  for description in descriptions.value { layouts.increment(description.layout) }
-
-  var parts = entries.map((_, entry) => Part { rows: entry.rows })
-  for at, description in descriptions.value {
-    parts[at].lookalikes = layouts.get(description.layout) else panic("it was just counted")
-  }
-
-  findings = Field.all.map(
-    field => Findings(field, descriptions, entries.map((_, entry) => entry.answers[Int(field)]))
-  )
-  Group { name, descriptions, parts, findings }
+  division = Division(made_in(splits, name), descriptions, entries.map((_, entry) => entry.answers))
+  Group { name, parts: entries.map((_, entry) => Part { rows: entry.rows }), division }
 }

@@ -2,11 +2,14 @@
 part sorting
 
 import ./catalog { Catalog }
-import ./choice { Choice, Field }
+import ./choice { Answers, Choice, Field }
+import ./division { Division, Place, ProductGroup }
 import ./findings { Doubt, Findings, Outcome }
 import ./pieces { Description }
+import ./splits { Split, made_in }
 
-// A part is a description in a group. Rows that have both in common are one part.
+// A part is a description in one of the catalog's groups. Rows that have both in common are one
+// part. No split changes a part's id or its name.
 pub data PartId { group: Size, part: Size }
 
 pub data PartName { group: Text, description: Text }
@@ -20,32 +23,18 @@ spec fn is_row_of(catalog: Catalog, row: Size, name: PartName) -> Bool {
 // Answers name their part by its text, so that they outlast a change to the catalog's order.
 pub data Answer { group: Text, description: Text, field: Field, choice: Choice }
 
-// A part's answer for each Field.
-pub type Answers = [Choice?; 3]
+type Part { rows: List<Size> = [] }
 
-type Part {
-  rows: List<Size> = [],
-  // How many of the group's parts have this one's layout.
-  lookalikes: Int = 0,
-}
-
-type Group {
-  name: Text,
-  descriptions: Frozen<List<Description>>,
-  parts: List<Part>,
-  // One for each Field.
-  findings: List<Findings>,
-}
-  // Each field is learned from this group's parts, and no others.
-  claim @parts.size == @descriptions.value.size and @findings.size == Field.all.size
-  claim every at, findings in @findings {
-    Int(findings.field) == at and findings.descriptions == @descriptions
-  }
-  claim @descriptions.value.all_distinct(description => description.text)
+// One of the catalog's own groups.
+type Group { name: Text, parts: List<Part>, division: Division }
+  claim @parts.size == @division.descriptions.value.size
+  claim @division.descriptions.value.all_distinct(description => description.text)
 
 pub type Workbook {
   pub readonly catalog: Catalog,
-  // Every part, group by group.
+  // These are in the order that they were made, and some may have no parts.
+  pub readonly splits: List<Split>,
+  // Every part, in the order of the catalog's groups.
   pub readonly ids: List<PartId>,
   // The part that each of the catalog's rows belongs to.
   pub readonly row_parts: List<PartId>,
@@ -53,6 +42,9 @@ pub type Workbook {
 }
   claim @groups.all_distinct(group => group.name)
   claim every id: PartId { @ids.has(id) == is_part(@groups, id) }
+
+  // A split never reaches into another of the catalog's groups.
+  claim every group in @groups { group.division.splits == made_in(@splits, group.name) }
 
   // A row belongs to the part that has its group and its description.
   claim @row_parts.size == @catalog.rows.size
@@ -70,7 +62,10 @@ spec fn is_part(groups: [Group], id: PartId) -> Bool {
 spec fn name_of(groups: [Group], id: PartId) -> PartName {
   if not is_part(groups, id) { return PartName { group: "", description: "" } }
   group = groups[id.group]
-  PartName { group: group.name, description: group.descriptions.value.get(id.part)?.text else "" }
+  PartName {
+    group: group.name,
+    description: group.division.descriptions.value.get(id.part)?.text else "",
+  }
 }
 
 spec fn has_part(groups: [Group], name: PartName) -> Bool {
@@ -81,13 +76,8 @@ spec fn has_row(groups: [Group], id: PartId, row: Size) -> Bool {
   is_part(groups, id) and groups[id.group].parts[id.part].rows.has(row)
 }
 
-spec fn Group.answer(self, part: Int, field: Field) -> Choice? {
-  findings = try @findings.get(Int(field))
-  if 0 <= part < findings.answers.size { findings.answers[part] } else { none }
-}
-
 spec fn answer_of(groups: [Group], id: PartId, field: Field) -> Choice? {
-  if is_part(groups, id) { groups[id.group].answer(id.part, field) } else { none }
+  if is_part(groups, id) { groups[id.group].division.answer(id.part, field) } else { none }
 }
 
 spec fn Answer.part_name(self) -> PartName { PartName { group: @group, description: @description } }
@@ -100,8 +90,12 @@ spec fn last_answer(answers: [Answer], name: PartName, field: Field) -> Choice? 
 
 // An answer about a part that has left the catalog is still an example, so that part is kept, with
 // no rows.
-pub fn Workbook.new(take catalog: Catalog, answers: [Answer] = []) -> Workbook {
-  claim result.catalog == old catalog
+pub fn Workbook.new(
+  take catalog: Catalog,
+  answers: [Answer] = [],
+  splits: [Split] = [],
+) -> Workbook {
+  claim result.catalog == old catalog and result.splits == splits
 
   // Each answer goes to the part and the field that it names, and to no other.
   claim every answer in answers { has_part(result.groups, answer.part_name()) }
@@ -111,34 +105,62 @@ pub fn Workbook.new(take catalog: Catalog, answers: [Answer] = []) -> Workbook {
     }
   }
 
-  groups = sort_into_groups(catalog, answers)
+  groups = sort_into_groups(catalog, answers, splits)
   ids = part_ids(groups)
   row_parts = parts_of_rows(groups, ids, catalog.rows.size)
-  Workbook { catalog, ids, row_parts, groups }
+  Workbook { catalog, splits, ids, row_parts, groups }
 }
 
-pub fn Workbook.group_name(self, id: PartId) -> Str { @groups[id.group].name }
+pub fn Workbook.set_splits(edit self, splits: [Split]) {
+  claim @splits == splits and @catalog == old @catalog and @ids == old @ids
+
+  // No answer is lost or changed.
+  claim every id: PartId {
+    name_of(@groups, id) == name_of(old @groups, id) and every field: Field {
+      answer_of(@groups, id, field) == answer_of(old @groups, id, field)
+    }
+  }
+
+  for edit group in @groups { group.division.set_splits(made_in(splits, group.name)) }
+  @splits = splits
+}
+
+pub fn Workbook.catalog_group(self, id: PartId) -> Str { @groups[id.group].name }
+
+pub fn Workbook.product_group(self, id: PartId) -> read ProductGroup {
+  @groups[id.group].division.group_of(id.part)
+}
+
+pub fn Workbook.place(self, id: PartId) -> Place { @groups[id.group].division.places[id.part] }
+
+// The name of the part's product group.
+pub fn Workbook.group_name(self, id: PartId) -> Text {
+  splits.group_name(@catalog_group(id), @product_group(id).trail)
+}
 
 pub fn Workbook.description(self, id: PartId) -> read Description {
-  @groups[id.group].descriptions.value[id.part]
+  @groups[id.group].division.descriptions.value[id.part]
 }
 
 pub fn Workbook.rows(self, id: PartId) -> [Size] { @groups[id.group].parts[id.part].rows }
 
 pub fn Workbook.findings(self, id: PartId, field: Field) -> read Findings {
   // The export's claims rely on these being the right field's, in the right group.
-  claim result.field == field and result.descriptions == @groups[id.group].descriptions
-  claim if is_part(@groups, id) { result.answers[id.part] == answer_of(@groups, id, field) }
+  claim result.field == field and result.descriptions == @product_group(id).descriptions
+  claim result.descriptions.value[@place(id).at] == @description(id)
+  claim if is_part(@groups, id) {
+    result.answers[@place(id).at] == answer_of(@groups, id, field)
+  }
 
-  @groups[id.group].findings[Int(field)]
+  @product_group(id).findings[Int(field)]
 }
 
 pub fn Workbook.answer(self, id: PartId, field: Field) -> Choice? {
-  @findings(id, field).answers[id.part]
+  @findings(id, field).answers[@place(id).at]
 }
 
 pub fn Workbook.outcome(self, id: PartId, field: Field) -> Outcome {
-  @findings(id, field).outcome(id.part)
+  @findings(id, field).outcome(@place(id).at)
 }
 
 pub fn Workbook.is_missing(self, id: PartId, field: Field) -> Bool {
@@ -149,7 +171,7 @@ pub fn Workbook.is_missing(self, id: PartId, field: Field) -> Bool {
 
 pub fn Workbook.set_answer(edit self, id: PartId, field: Field, answer: Choice?) {
   require answer is none or answer is some(choice) and choice.is_valid(field, @description(id))
-  claim @catalog == old @catalog and @ids == old @ids
+  claim @catalog == old @catalog and @splits == old @splits and @ids == old @ids
   claim every other: PartId { name_of(@groups, other) == name_of(old @groups, other) }
 
   // No other field, part or group is touched.
@@ -164,13 +186,11 @@ pub fn Workbook.set_answer(edit self, id: PartId, field: Field, answer: Choice?)
     }
   }
 
-  @groups[id.group].findings[Int(field)].set_answer(id.part, answer)
+  @groups[id.group].division.set_answer(id.part, field, answer)
 }
 
 pub fn Workbook.part_answers(self, id: PartId) -> Answers {
-  var answers: Answers = [none; 3]
-  for at, field in Field.all { answers[at] = @answer(id, field) }
-  answers
+  @groups[id.group].division.answers(id.part)
 }
 
 pub fn Workbook.set_part_answers(edit self, id: PartId, answers: Answers) {
@@ -203,7 +223,7 @@ pub fn Workbook.answers(self) -> List<Answer> {
     for field in Field.all {
       choice = @answer(id, field) else continue
       answers.push(Answer {
-        group: @group_name(id),
+        group: @catalog_group(id),
         description: @description(id).text,
         field,
         choice,
@@ -254,7 +274,7 @@ pub fn Workbook.next_question(self, skipped: Set<PartId>) -> PartId? {
 
   for doubt in Doubt.all {
     waiting = @ids.filter(id => @question(id, skipped) == doubt)
-    if waiting.max_by(id => @groups[id.group].parts[id.part].lookalikes) is some(id) { return id }
+    if waiting.max_by(id => @product_group(id).lookalikes[@place(id).at]) is some(id) { return id }
   }
 
   none

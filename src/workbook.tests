@@ -123,3 +123,24 @@ test "parts in inches don't take a question each" {
   mixed: List<Text> = ["$N $Dx$L $S", `$N $Dx2" $S`, `$N $Dx1-1/4" $S`, `$N 1½"x$L $S`]
   expect work_through(mixed, each(1, 2), 300) <= 16
 }
+
+const by_pin = Split { group: "a", word: "pin" }
+
+test "a split's groups don't teach each other, until it's removed" {
+  var book = opened(["a;PIN 8x40;;", "a;ROD 6x20;;", "a;PIN 5x9;;", "b;PIN 5x9;;"])
+  book.teach(0, "PIN 8x<40>")
+  whole = copy book
+  book.set_splits([by_pin])
+  expect book.row_parts.map(id => book.group_name(id)) == ["a / pin", "a", "a / pin", "b"]
+  expect book.outcome(book.row_parts[1], :length) is :review(:untaught)
+  expect book.outcome(book.row_parts[2], :length) is :filled(_)
+  expect book.answers() == whole.answers()
+  book.set_splits([])
+  expect book == whole
+}
+
+test "the commonest layout is counted in each of a split's groups" {
+  var book = opened(["a;ROD 5;;", "a;PIN 4x9 A2;;", "a;PIN 8x40;;", "a;PIN 6x20;;"])
+  book.set_splits([by_pin])
+  expect book.asks() == "PIN 8x40"
+}
