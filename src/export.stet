@@ -13,7 +13,7 @@ pub fn to_csv(book: Workbook) -> Text {
   claim before csv.Writer.write_row(_, cells) {
     written = csv.Writer.write_row.calls.size
     if written == 0 {
-      cells == book.catalog.header + catalog.added_headings()
+      cells == exported_header(book)
     } else {
       written <= book.catalog.rows.size and cells == exported_row(book, written - 1)
     }
@@ -23,10 +23,19 @@ pub fn to_csv(book: Workbook) -> Text {
 
   // The writer for people would put quote marks into the catalog's own cells.
   var writer = csv.Writer.for_programs(dialect.separator, dialect.line_ending)
-  writer.write_row(book.catalog.header + catalog.added_headings())
+  writer.write_row(exported_header(book))
   for row in 0..book.catalog.rows.size { writer.write_row(exported_row(book, row)) }
 
   if dialect.has_byte_order_mark { "\u{feff}{writer.take_text()}" } else { writer.take_text() }
+}
+
+fn exported_header(book: Workbook) -> List<Text> {
+  spec usual = book.catalog.header + catalog.added_headings()
+  claim result == if book.splits.is_empty() { usual } else { usual + ["pattern_group"] }
+
+  var headings = book.catalog.header + catalog.added_headings()
+  if not book.splits.is_empty() { headings.push("pattern_group") }
+  headings
 }
 
 // The numeral in a length's cell, which is followed by mm unless the heading has a unit.
@@ -50,7 +59,9 @@ spec fn shows(cell: Str, outcome: Outcome, unit: Unit?, mark: Mark) -> Bool {
 
 fn exported_row(book: Workbook, row: Size) -> List<Text> {
   spec width = book.catalog.header.size
-  claim result.size == width + 2 * Field.all.size and result[..width] == filled_row(book, row)
+  claim result.size == width + 2 * Field.all.size + if book.splits.is_empty() { 0 } else { 1 }
+  claim result[..width] == filled_row(book, row)
+  claim book.splits.is_empty() or result.last() == book.group_name(book.row_parts[row])
   claim every field: Field {
     result[width + 2 * Int(field)] == source(book, row, field).status
       and result[width + 2 * Int(field) + 1] == source(book, row, field).pattern
@@ -62,6 +73,7 @@ fn exported_row(book: Workbook, row: Size) -> List<Text> {
     cells += [status, pattern]
   }
 
+  if not book.splits.is_empty() { cells.push(book.group_name(book.row_parts[row])) }
   cells
 }
 

@@ -3,6 +3,7 @@ import ./by_hand
 import ./catalog { Catalog }
 import ./helpers { marked, random_choice }
 import ./pieces { Description }
+import ./splits { Split }
 import ./workbook { Answer }
 
 fn answer(text: Str, field: Field) -> Answer {
@@ -436,4 +437,86 @@ test "an answer for a part that only may be in inches makes no metric size absen
 test "nor is a pitch filled in beside a length in inches that's given twice" {
   studs: List<Text> = [`STUD M8x1 L=2" (L=50.8) A2`, `STUD M8x1 L=2 ft (L=24") A2`]
   expect cells(group_of(studs, bolts_and_studs()), :length) == ["review", "review"]
+}
+
+test "a split adds pattern_group, even beside a column of that name, or if it moves no part" {
+  text = "group,description,pattern_group\n nuts ,HEX NUT,mine\nnuts,CAP NUT,\n"
+  (split, added) = each(
+    (Split { group: "nuts", word: "hex" }, "nuts / hex"),
+    (Split { group: "nuts", word: "wing" }, "nuts"),
+    (Split { group: "gone", word: "hex" }, "nuts"),
+  )
+  usual = exported(text, []).lines().map(line => copy line)
+  expect to_csv(Workbook(Catalog.read(text), [], [split])).lines()
+    == ["{usual[0]},pattern_group", "{usual[1]},{added}", "{usual[2]},nuts"]
+}
+
+// A part as the plain model has it. `key` tells its group from any other with the same name.
+data SortedPart { group: Text, description: Text, key: Text, name: Text }
+
+const drawn_words: List<Text> = ["hex", "coupling", "nut"]
+
+fn drawn_part(edit rng: random.Rng) -> SortedPart {
+  group = ["", "hex", "nuts", "nuts", "nuts", "nuts / hex"][rng.below(6)]
+  description = [
+    ["", "HEX ", "Hex ", "HEX2 "][rng.below(4)],
+    ["", "COUPLING ", "COUPLINGS "][rng.below(3)],
+    ["NUT ", "BOLT "][rng.below(2)],
+    ["M8x1", "M10x30", "D=6 L=2m", `M8x2"`][rng.below(4)],
+    ["", " A2", " BRASS"][rng.below(3)],
+  ].join("")
+  SortedPart { group, description, key: "<{group}>", name: group }
+}
+
+// Moves the parts as the editor would by hand.
+fn split_by_hand(edit parts: List<SortedPart>, key: Str, word: Str) {
+  for edit part in parts {
+    if part.key == key and part.description.lower_ascii().words().has(word) {
+      part.key.add(" {word}")
+      part.name = if part.name.is_empty() { copy word } else { "{part.name} / {word}" }
+    }
+  }
+}
+
+fn catalog_of(parts: [SortedPart], group: fn(SortedPart) -> Text) -> Catalog {
+  lines = parts.map(part => "{group(part)};{part.description}\n")
+  Catalog.read("group;description\n{lines.join("")}")
+}
+
+test "after any splits, the export is that of a catalog that had those groups" (seed: u64) {
+  var rng = random.new(seed), parts = List.filled_by(30, _ => drawn_part(edit rng))
+
+  // Parts from the 24th on have left the catalog.
+  var answered = List<(Int, Answer)>()
+  for _ in 0..10 {
+    at = rng.below(parts.size)
+    SortedPart { group, description, .. } = parts[at]
+    for field in Field.all {
+      choice = random_choice(field, Description(description), edit rng)
+      answered.push((at, Answer { group, description, field, choice }))
+    }
+  }
+
+  rows = catalog_of(parts[..24], part => part.group)
+  var book = Workbook(rows, answered.map(pair => pair.1))
+  unsplit = copy book
+  for _ in 0..1 + rng.below(5) {
+    at = rng.below(24)
+    word = drawn_words[rng.below(drawn_words.size)]
+    within = copy book.product_group(book.row_parts[at]).trail
+    book.set_splits(book.splits + [Split { group: parts[at].group, within, word }])
+    split_by_hand(edit parts, copy parts[at].key, word)
+  }
+
+  by_hand_answers = answered.map(((at, answer)) => Answer { ..answer, group: parts[at].key })
+  expected =
+    csv.rows(to_csv(Workbook(catalog_of(parts[..24], part => part.key), by_hand_answers)), ';')
+  for at, row in csv.rows(to_csv(book), ';')[1..] {
+    expect row == [copy parts[at].group] + expected[at + 1][1..] + [copy parts[at].name]
+  }
+
+  expect book.answers() == unsplit.answers()
+  expect to_csv(Workbook(rows, book.answers(), book.splits)) == to_csv(book)
+  book.set_splits([])
+  expect to_csv(book) == to_csv(unsplit)
 }
