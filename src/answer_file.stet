@@ -1,9 +1,11 @@
-// Keeps the editor's answers in a JSON file. Patterns aren't saved, since they follow from these.
+// Keeps the editor's answers and splits in a JSON file. Patterns aren't saved, since they follow
+// from these.
 import file_changes { Snapshot }
 import io
 import json { Json }
 import ./choice { Choice, Field, Measure, Span }
 import ./pieces { Description }
+import ./splits { Split }
 import ./units { Unit }
 import ./workbook { Answer }
 
@@ -12,7 +14,7 @@ import ./workbook { Answer }
 data Pick { start: Size, end: Size, unit: Unit? = none, is_in_thousands: Bool = false }
 
 data SavedAnswer { group: Text, description: Text, field: Field, pick: Pick? = none }
-data Saved { answers: List<SavedAnswer> }
+data Saved { answers: List<SavedAnswer>, splits: List<Split> = [] }
 Saved is Json { is_saved = true }
 
 pub data BadAnswer { number: Int }
@@ -21,25 +23,28 @@ pub BadAnswer is Shown {
   fn text(self) -> LogLine { "answer {@number} doesn't fit its description" }
 }
 
+// An answer names the catalog's own group, whatever the splits are.
+pub data Contents { answers: List<Answer> = [], splits: List<Split> = [] }
+
 pub type AnswerFile { path: Path, last_seen: Snapshot }
 
 // A file that's missing has no answers yet.
-pub fn AnswerFile.open(take path: Path) -> (AnswerFile, List<Answer>) {
+pub fn AnswerFile.open(take path: Path) -> (AnswerFile, Contents) {
   last_seen = file_changes.snapshot(path)
-  answers = if last_seen.bytes is some(bytes) { decode(bytes) } else { List<Answer>() }
-  (AnswerFile { path, last_seen }, answers)
+  contents = if last_seen.bytes is some(bytes) { decode(bytes) } else { Contents {} }
+  (AnswerFile { path, last_seen }, contents)
 }
 
 pub fn AnswerFile.is_at(self, path: Path) -> Bool { io.is_same_file(@path, path) }
 
 // Fails with `changed` instead of overwriting what another session has saved.
-pub fn AnswerFile.save(edit self, answers: [Answer]) {
-  text = encode(answers)
+pub fn AnswerFile.save(edit self, answers: [Answer], splits: [Split]) {
+  text = encode(answers, splits)
   @last_seen.replace_if_unchanged(@path, text)
   @last_seen = Snapshot { bytes: text.into_bytes() }
 }
 
-fn encode(answers: [Answer]) -> Text {
+fn encode(answers: [Answer], splits: [Split]) -> Text {
   saved = answers.map(answer => SavedAnswer {
     group: answer.group,
     description: answer.description,
@@ -47,7 +52,7 @@ fn encode(answers: [Answer]) -> Text {
     pick: pick_of(answer.choice, Description(answer.description)),
   })
 
-  "{json.pretty(json.encode(Saved { answers: saved }))}\n"
+  "{json.pretty(json.encode(Saved { answers: saved, splits }))}\n"
 }
 
 fn pick_of(choice: Choice, description: Description) -> Pick? {
@@ -61,9 +66,10 @@ fn pick_of(choice: Choice, description: Description) -> Pick? {
   Pick { ..pick, unit: measure.unit, is_in_thousands: measure.is_in_thousands }
 }
 
-fn decode(bytes: [u8]) -> List<Answer> {
+fn decode(bytes: [u8]) -> Contents {
+  file = json.decode_saved<Saved>(bytes)
   var answers = List<Answer>()
-  for at, saved in json.decode_saved<Saved>(bytes).answers {
+  for at, saved in file.answers {
     description = Description(saved.description)
     if measures_part_of_inches(saved, description) or leaves_out_unit(saved, description) {
       continue
@@ -78,7 +84,7 @@ fn decode(bytes: [u8]) -> List<Answer> {
     })
   }
 
-  answers
+  Contents { answers, splits: file.splits }
 }
 
 // Earlier versions let a number such as the 1 in 1 1/2" be chosen. That counts as no answer. They

@@ -20,17 +20,29 @@ fn some_answers() -> List<Answer> {
 
 test "answers are read back as they were saved" {
   var (file, none_yet) = AnswerFile.open("answers.json")
-  expect none_yet.is_empty()
-  file.save([])
-  file.save(some_answers())
-  expect AnswerFile.open("answers.json").1 == some_answers()
+  expect none_yet == Contents {}
+  file.save([], [])
+  file.save(some_answers(), [])
+  expect AnswerFile.open("answers.json").1 == Contents { answers: some_answers() }
+}
+
+test "so are splits, in their order" (splits: List<Split>) {
+  expect decode(encode(some_answers(), splits)) == Contents { answers: some_answers(), splits }
+}
+
+test "a file from before there were splits has none" {
+  earlier =
+    `{"answers": [{"group": "rods", "description": "ROD", "field": "length", "pick": null}]}`
+  expect decode(earlier) == Contents {
+    answers: [Answer { group: "rods", description: "ROD", field: :length, choice: :nothing }],
+  }
 }
 
 test "one session can't overwrite another's answers" {
   var first = AnswerFile.open("answers.json").0, second = AnswerFile.open("answers.json").0
-  first.save(some_answers())
-  expect second.save([]) fails io.Error { reason: :changed, .. }
-  expect AnswerFile.open("answers.json").1 == some_answers()
+  first.save(some_answers(), [])
+  expect second.save([], []) fails io.Error { reason: :changed, .. }
+  expect AnswerFile.open("answers.json").1.answers == some_answers()
 }
 
 test "a pick is accepted only if it's a valid choice" (
@@ -41,20 +53,22 @@ test "a pick is accepted only if it's a valid choice" (
 ) {
   pick = Pick { start: start % 32, end: end % 32, unit }
   saved = Saved { answers: [SavedAnswer { group: "rods", description: rod, field, pick }] }
-  answers = decode(json.encode(saved)) catch BadAnswer(_) { return }
+  Contents { answers, .. } = decode(json.encode(saved)) catch BadAnswer(_) { return }
   expect answers[0].choice.is_valid(field, Description(rod))
-  expect decode(encode(answers)) == answers
+  expect decode(encode(answers, [])).answers == answers
 }
 
 test "a damaged file is refused" {
   expect decode("[]") fails json.Error { .. }
-  expect decode(encode(some_answers()).replace("cast iron", "tin")) fails BadAnswer { number: 2 }
+  expect decode(encode(some_answers(), []).replace("cast iron", "tin")) fails BadAnswer {
+    number: 2,
+  }
 }
 
 fn decoded_pick(text: Str, field: Field, pick: Pick) -> List<Answer> {
   decode(json.encode(Saved {
     answers: [SavedAnswer { group: "", description: text, field, pick }],
-  }))
+  })).answers
 }
 
 test "only a measure of a part of an inch size is dropped" {

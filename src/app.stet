@@ -139,12 +139,14 @@ fn App.change(edit self, id: PartId, answers: Answers) -> Bool {
 // A change that can't be saved isn't made, so the screen never shows work that could be lost.
 fn App.save_answers(edit self, id: PartId, answers: Answers) -> Bool {
   claim if result {
-    last AnswerFile.save(_, saved) returned _ and saved == @book.answers()
+    last AnswerFile.save(_, saved, splits) returned _
+      and saved == @book.answers()
+      and splits == @book.splits
   }
 
   before = @book.part_answers(id)
   @book.set_part_answers(id, answers)
-  @answer_file.save(@book.answers()) catch e {
+  @answer_file.save(@book.answers(), @book.splits) catch e {
     @book.set_part_answers(id, before)
     text = if e.reason is :changed {
       "Not saved: something else has changed the answers file. Quit, and start again."

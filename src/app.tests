@@ -69,8 +69,8 @@ const two_groups = """
   """
 
 fn started_on(text: Str) -> App {
-  (file, answers) = AnswerFile.open("answers.json")
-  App(Workbook(Catalog.read(text), answers), file, "filled.csv")
+  (file, saved) = AnswerFile.open("answers.json")
+  App(Workbook(Catalog.read(text), saved.answers, saved.splits), file, "filled.csv")
 }
 
 // The value of each answer that was accepted, by group, description and field.

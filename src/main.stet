@@ -62,11 +62,11 @@ fn load(options: Options) -> App {
     fail Failure { message: "can't read the catalog: {e}" }
   }
 
-  (answer_file, answers) = AnswerFile.open(answers_path) catch e {
+  (answer_file, saved) = AnswerFile.open(answers_path) catch e {
     fail Failure { message: "can't read the answers: {e}" }
   }
 
-  App(Workbook(catalog, answers), answer_file, export_path)
+  App(Workbook(catalog, saved.answers, saved.splits), answer_file, export_path)
 }
 
 // Takes over the terminal, runs the view until it ends, and then puts the terminal back. Each

@@ -18,9 +18,9 @@ const parts = """
 type Screen { app: App, session: ui.Session }
 
 fn Screen.new(size: (Int, Int) = (80, 24)) -> Screen {
-  (file, answers) = AnswerFile.open("answers.json")
+  (file, saved) = AnswerFile.open("answers.json")
   Screen {
-    app: App(Workbook(Catalog.read(parts), answers), file, "filled.csv"),
+    app: App(Workbook(Catalog.read(parts), saved.answers, saved.splits), file, "filled.csv"),
     session: ui.Session.new(size),
   }
 }
