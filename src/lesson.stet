@@ -34,6 +34,9 @@ pub fn Lesson.new(take examples: List<Example>) -> Lesson {
   Lesson { examples, patterns, unexplained: proposal.unexplained }
 }
 
+// Whether there are examples, and no pattern fits them all.
+pub fn Lesson.has_no_fit(self) -> Bool { @patterns.is_empty() and not @examples.is_empty() }
+
 // Patterns may agree that a description gives nothing.
 pub type Verdict = no_patterns | disputed | agreed(Value)
 

@@ -1,0 +1,92 @@
+import random
+import ./catalog { Catalog }
+import ./helpers { marked, random_choice }
+import ./splits { Split }
+import ./workbook { Answer, Workbook }
+
+fn book_of(descriptions: [Text], answers: [Answer] = []) -> Workbook {
+  Workbook(Catalog.read("id;description\n1;{descriptions.join("\n1;")}"), answers)
+}
+
+fn answer(text: Str, field: Field) -> Answer {
+  example = marked(text, field)
+  Answer { group: "", description: example.description.text, field, choice: example.choice }
+}
+
+fn offers_at(book: Workbook, row: Size) -> List<Offer> {
+  id = book.row_parts[row]
+  offers_for(book.product_group(id), book.description(id))
+}
+
+fn listed(book: Workbook, row: Size) -> Text {
+  offers_at(book, row)
+    .map(offer => "{offer.word} {offer.parts}{if offer.is_marked { "*" } else { "" }}")
+    .join(", ")
+}
+
+test "this part's words come first, then the commonest, then the alphabet" {
+  book = book_of(["NUT ZINC", "NUT WING wing", "NUT WING CAP", "NUT ÖSE PIN OVAL", "NUT ZINC"])
+  expect listed(book, 0) == "zinc 1, wing 2, cap 1, öse 1, oval 1, pin 1"
+}
+
+test "a part that has left the catalog counts, since its answer does" {
+  book = book_of(
+    ["HEX NUT M10x1", "CAP NUT M6"],
+    [answer("HEX NUT M8x1", :length), answer("COUPLING NUT M8x<24>", :length)],
+  )
+  expect listed(book, 1) == "hex 2*, coupling 1*, cap 1"
+}
+
+test "a word isn't marked if it leaves another field that no pattern fits" {
+  book = book_of(
+    ["NUT M6"],
+    [
+      answer("HEX NUT M8x1", :length),
+      answer("LONG THIN NUT M8x<24>", :length),
+      answer("HEX NUT M<8>x1", :diameter),
+      answer("THIN NUT M8x1", :diameter),
+    ],
+  )
+  expect listed(book, 0) == "thin 2*, hex 1*, long 1"
+}
+
+fn has_unfit_field(book: Workbook) -> Bool {
+  book.ids.any(id => Field.all.any(field => {
+    lesson = book.findings(id, field).lesson
+    lesson.patterns.size == 0 and lesson.examples.size > 0
+  }))
+}
+
+const slots: List<List<Text>> = [
+  ["", "HEX ", "Wing ", "LONG "],
+  ["NUT ", "BOLT ", "nut hex "],
+  ["M8x1", "M8x24", "8 x 2cm", "L=4cm", `M8x2"`],
+  ["", " A2", " BRASS", " RED BRASS"],
+]
+
+test "a word's count and mark are what splitting by it shows" (seed: u64) {
+  var rng = random.new(seed), descriptions = List<Text>(), answers = List<Answer>()
+  for _ in 0..10 {
+    descriptions.push_unique(slots.map(texts => copy texts[rng.below(texts.size)]).join(""))
+  }
+
+  for description in descriptions.first_items(2 + rng.below(4)) {
+    for field in Field.all {
+      choice = random_choice(field, Description(description), edit rng)
+      if rng.below(3) > 0 {
+        answers.push(Answer { group: "", description, field, choice })
+      }
+    }
+  }
+
+  book = book_of(descriptions, answers)
+  var expected = Set<Offer>()
+  for word in ["hex", "wing", "long", "nut", "bolt", "x", "m", "l", "cm", "a", "brass", "red"] {
+    after = Workbook(book.catalog, answers, [Split { group: "", word }])
+    parts = after.ids.count(id => after.group_name(id) == word)
+    is_marked = has_unfit_field(book) and not has_unfit_field(after)
+    if 0 < parts < descriptions.size { expected.add(Offer { word, parts, is_marked }) }
+  }
+
+  expect Set.of(offers_at(book, 0)) == expected
+}
