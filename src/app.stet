@@ -4,13 +4,15 @@ import ./answer_file { AnswerFile }
 import ./choice { Answers, Field }
 import ./export
 import ./form { Form }
+import ./splits { Split }
 import ./workbook { PartId, Tally, Workbook }
 
 pub data Notice { text: Text = "", is_problem: Bool = false }
 
 pub type Page = queue | parts(List<PartId>) | patterns
 
-data UndoStep { id: PartId, answers: Answers }
+// New answers for one part, or a new list of all the splits.
+type Change = answers(PartId, Answers) | splits(List<Split>)
 
 pub type App {
   pub readonly book: Workbook,
@@ -25,7 +27,7 @@ pub type App {
   pub readonly export_path: Path,
   pub readonly has_unexported_changes: Bool = false,
   answer_file: AnswerFile,
-  undo_steps: List<UndoStep> = [],
+  undo_steps: List<Change> = [],
 }
 
 pub fn App.new(take book: Workbook, take answer_file: AnswerFile, take export_path: Path) -> App {
@@ -56,7 +58,10 @@ pub fn App.list_patterns(edit self) { @page = :patterns }
 pub fn App.back_to_queue(edit self) { @page = :queue }
 
 pub fn App.withdraw(edit self, id: PartId) {
-  if @book.part_answers(id).all(answer => answer is none) or not @change(id, [none; 3]) { return }
+  if @book.part_answers(id).all(answer => answer is none) or not @change(:answers(id, [none; 3])) {
+    return
+  }
+
   @notice = Notice { text: "Withdrawn." }
   @ask_next()
 }
@@ -65,7 +70,7 @@ pub fn App.confirm(edit self) {
   (id, choices) = if @form is some(form) { (form.id, form.choices) } else { return }
   settled_before = @tally.settled
   sound_fields = Field.all.filter(field => @book.findings(id, field).contradiction() is none)
-  if not @change(id, choices) { return }
+  if not @change(:answers(id, choices)) { return }
   @skipped.retain(other => other != id)
   gain = @tally.settled - settled_before
   @notice = @contradiction(id, sound_fields) else Notice {
@@ -98,15 +103,43 @@ pub fn App.ask_skipped(edit self) {
   @ask_next()
 }
 
+// Splits this part's product group.
+pub fn App.split(edit self, id: PartId, word: Str) {
+  group = @book.product_group(id)
+  split = Split { group: @book.catalog_group(id), within: group.trail, word }
+  moved = group.descriptions.value.count(description => splits.has_word(description, word))
+  if not @change(:splits(@book.splits + [split])) { return }
+  @notice = Notice { text: "Moved {moved.with_noun("part", "parts")} to {split.name()}." }
+  @resume_queue()
+}
+
+pub fn App.remove_split(edit self, split: Split) {
+  kept = splits.without(@book.splits, split)
+  inside = @book.splits.size - kept.size - 1
+  if not @change(:splits(kept)) { return }
+  others = if inside > 0 { ", and {inside.with_noun("split", "splits")} inside it" } else { "" }
+  @notice = Notice { text: "Removed {split.name()}{others}." }
+  @resume_queue()
+}
+
+fn App.resume_queue(edit self) {
+  @back_to_queue()
+  @ask_next()
+}
+
 pub fn App.undo(edit self) {
   step = copy @undo_steps.last() else {
     @notice = Notice { text: "There's nothing to undo." }
     return
   }
 
-  if not @save_answers(step.id, step.answers) { return }
+  if not @save_change(step) { return }
   _ = @undo_steps.pop()
-  @open(step.id)
+  match step {
+    :answers(id, _) => @open(id)
+    :splits(_) => @resume_queue()
+  }
+
   @notice = Notice { text: "Undone." }
 }
 
@@ -128,26 +161,26 @@ pub fn App.export(edit self) {
   @notice = Notice { text: "Exported to {@export_path.display()}: {@tally}." }
 }
 
-// Like `save_answers`, but it can be undone.
-fn App.change(edit self, id: PartId, answers: Answers) -> Bool {
-  step = UndoStep { id, answers: @book.part_answers(id) }
-  if not @save_answers(id, answers) { return false }
+// Like `save_change`, but it can be undone.
+fn App.change(edit self, change: Change) -> Bool {
+  step = change.reverse(@book)
+  if not @save_change(change) { return false }
   @undo_steps.push(step)
   true
 }
 
 // A change that can't be saved isn't made, so the screen never shows work that could be lost.
-fn App.save_answers(edit self, id: PartId, answers: Answers) -> Bool {
+fn App.save_change(edit self, change: Change) -> Bool {
   claim if result {
-    last AnswerFile.save(_, saved, splits) returned _
+    last AnswerFile.save(_, saved, saved_splits) returned _
       and saved == @book.answers()
-      and splits == @book.splits
+      and saved_splits == @book.splits
   }
 
-  before = @book.part_answers(id)
-  @book.set_part_answers(id, answers)
+  reverse = change.reverse(@book)
+  change.apply(edit @book)
   @answer_file.save(@book.answers(), @book.splits) catch e {
-    @book.set_part_answers(id, before)
+    reverse.apply(edit @book)
     text = if e.reason is :changed {
       "Not saved: something else has changed the answers file. Quit, and start again."
     } else {
@@ -161,4 +194,19 @@ fn App.save_answers(edit self, id: PartId, answers: Answers) -> Bool {
   @tally = @book.tally()
   @has_unexported_changes = true
   true
+}
+
+fn Change.apply(self, edit book: Workbook) {
+  match self {
+    :answers(id, answers) => book.set_part_answers(id, answers)
+    :splits(splits) => book.set_splits(splits)
+  }
+}
+
+// Returns the change that would take this one back, given the book as it is before.
+fn Change.reverse(self, book: Workbook) -> Change {
+  match self {
+    :answers(id, _) => :answers(id, book.part_answers(id))
+    :splits(_) => :splits(book.splits)
+  }
 }

@@ -176,3 +176,85 @@ test "undoing is offered just when it would remove a contradiction" (seed: u64) 
     })
   }
 }
+
+const nuts_and_bolts = """
+  group,description
+  nuts,HEX NUT M8x1 A2
+  nuts,COUPLING NUT M8x24 A2
+  bolts,COUPLING BOLT M8x40 A2
+  nuts,HEX COUPLING NUT M6x18 BRASS
+  nuts,WING NUT M6 A2
+  bolts,HEX BOLT M6x20 A2
+  """
+
+// Two of the answered parts have left the catalog.
+fn started_with_departed_parts() -> App {
+  var earlier = started_on("{nuts_and_bolts}\nnuts,COUPLING NUT L=9 M5\nnuts,CAP NUT M4x7 A2")
+  for id in copy earlier.book.row_parts[6..] {
+    earlier.open(id)
+    earlier.confirm()
+  }
+
+  started_on(nuts_and_bolts)
+}
+
+test "splits and answers are saved, exported and undone in turn, even if the disk fills" (
+  seed: u64,
+) {
+  var app = started_with_departed_parts(), rng = random.new(seed), history = List<Workbook>()
+  for _ in 0..10 {
+    id = app.book.ids[rng.below(app.book.ids.size)]
+    is_full = rng.below(5) == 0
+    Fs.free_bytes = if is_full { 0 } else { 1 << 20 }
+    before = copy app.book
+    match rng.below(6) {
+      0 => {
+        app.undo()
+        if not is_full { expect app.book == (history.pop() else before) }
+      }
+      1 | 2 => {
+        word = ["hex", "coupling", "nut"][rng.below(3)]
+        app.split(id, word)
+        expect app.book.answers() == before.answers()
+        if not is_full {
+          expect app.book.splits.size == before.splits.size + 1
+          history.push(before)
+        }
+      }
+      3 => {
+        split = rng.choice(before.splits) else continue
+        app.remove_split(split)
+        expect app.book.answers() == before.answers()
+        if not is_full {
+          expect not app.book.splits.has(split)
+          history.push(before)
+        }
+      }
+      4 => {
+        app.withdraw(id)
+        if app.book != before { history.push(before) }
+      }
+      else => {
+        app.open(id)
+        if edit app.form is some(form) { press_any_key(edit form, edit rng) }
+        app.confirm()
+        if not is_full { history.push(before) }
+      }
+    }
+
+    if is_full { expect app.book == before }
+    reopened = started_on(nuts_and_bolts)
+    expect reopened.book.splits == app.book.splits and reopened.tally == app.tally
+    expect export.to_csv(reopened.book) == export.to_csv(app.book)
+  }
+}
+
+test "a split whose parts have all gone is kept, and sorts them when they're back" {
+  var app = started_on(nuts_and_bolts)
+  app.split(app.book.row_parts[0], "wing")
+  expect app.notice.text == "Moved 1 part to nuts / wing."
+  var without_wings = started_on(each("group,description\nnuts,HEX NUT M8\n", pins))
+  without_wings.confirm()
+  book = started_on(nuts_and_bolts).book
+  expect book.group_name(book.row_parts[4]) == "nuts / wing"
+}
