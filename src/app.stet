@@ -4,12 +4,13 @@ import ./answer_file { AnswerFile }
 import ./choice { Answers, Field }
 import ./export
 import ./form { Form }
+import ./offers { Offer, offers_for }
 import ./splits { Split }
 import ./workbook { PartId, Tally, Workbook }
 
 pub data Notice { text: Text = "", is_problem: Bool = false }
 
-pub type Page = queue | parts(List<PartId>) | patterns
+pub type Page = queue | parts(List<PartId>) | patterns | splits(PartId, List<Offer>)
 
 // New answers for one part, or a new list of all the splits.
 type Change = answers(PartId, Answers) | splits(List<Split>)
@@ -18,8 +19,9 @@ pub type App {
   pub readonly book: Workbook,
   pub readonly tally: Tally,
   pub readonly page: Page = :queue,
-  // The row that's selected in a list of parts.
+  // The row that's selected in a list of parts or words.
   pub selected: Size = 0,
+  pub selected_split: Size = 0,
   // This is none when there's nothing left to ask.
   pub form: Form? = none,
   pub readonly skipped: Set<PartId> = Set(),
@@ -54,6 +56,12 @@ pub fn App.list_parts(edit self, only_answered: Bool) {
 }
 
 pub fn App.list_patterns(edit self) { @page = :patterns }
+
+pub fn App.list_words(edit self) {
+  id = @form?.id else return
+  (@selected, @selected_split) = (0, 0)
+  @page = :splits(id, offers_for(@book.product_group(id), @book.description(id)))
+}
 
 pub fn App.back_to_queue(edit self) { @page = :queue }
 

@@ -4,6 +4,7 @@ import extra/tui { Style }
 import ./app { App, Notice }
 import ./lists_view
 import ./question_view
+import ./splits_view
 
 // This runs again after every key, so change the state only inside a handler.
 pub fn show(edit app: App) {
@@ -40,6 +41,7 @@ fn page(edit app: App) {
   match copy app.page {
     :queue => queue(edit app)
     :parts(ids) => lists_view.show_parts(edit app, ids)
+    :splits(id, offers) => splits_view.show(edit app, id, offers)
     :patterns => if app.form is some(form) {
       lists_view.show_patterns(app.book, form.id, form.field)
     }
@@ -58,6 +60,7 @@ fn queue(edit app: App) {
     question_view.show(app.book, edit form)
     if ui.is_pressed(:enter, help: "confirm") { app.confirm() }
     if ui.is_pressed(:char('s'), help: "skip") { app.skip() }
+    if ui.is_pressed(:char('g'), help: "split") { app.list_words() }
     if ui.is_pressed(:char('p')) { app.list_patterns() }
   } else if app.skipped.is_empty() {
     ui.panel("Done", padding: (1, 1), () => ui.text("No questions are left. Press e to export."))

@@ -1,7 +1,10 @@
 // A Session runs the view with no terminal.
+import csv
+import io
 import system { FakeDisk }
 import ./answer_file { AnswerFile }
 import ./catalog { Catalog }
+import ./choice { Field }
 import ./workbook { Workbook }
 
 with Fs, Disk, FileInfo, FileControl = FakeDisk.new()
@@ -17,10 +20,10 @@ const parts = """
 
 type Screen { app: App, session: ui.Session }
 
-fn Screen.new(size: (Int, Int) = (80, 24)) -> Screen {
+fn Screen.new(size: (Int, Int) = (80, 24), catalog: Str = parts) -> Screen {
   (file, saved) = AnswerFile.open("answers.json")
   Screen {
-    app: App(Workbook(Catalog.read(parts), saved.answers, saved.splits), file, "filled.csv"),
+    app: App(Workbook(Catalog.read(catalog), saved.answers, saved.splits), file, "filled.csv"),
     session: ui.Session.new(size),
   }
 }
@@ -127,4 +130,207 @@ test "the example that's in the way is still named after a restart" {
   _ = contradicted()
   var screen = Screen()
   expect screen.press("").contains(`No diameter pattern fits both "BOLT M8x40 A2"`)
+}
+
+const nuts = """
+  group;description
+  nuts;HEX NUT M8x1 A2
+  nuts;HEX NUT M10x1,25 A2
+  nuts;COUPLING NUT M8x24 A2
+  nuts;COUPLING NUT M10x30 A2
+  nuts;Coupling nut M12x36 A2
+  nuts;HEX COUPLING NUT M6x18 A2
+  nuts;WING NUT M6 A2
+  bolts;COUPLING BOLT M8x40 A2
+  """
+
+const up = "\x1b[A"
+const down = "\x1b[B"
+
+// Parts are numbered from 1, in the catalog's order.
+fn Screen.open(edit self, part: Int) { @app.open(@app.book.row_parts[part - 1]) }
+
+// Confirms the part with these values, by moving each choice until it shows one.
+fn Screen.answer(edit self, part: Int, values: [Str]) {
+  @open(part)
+  for field in Field.all {
+    while @app.form?.field != field { _ = @press("j") }
+    var text = @press("n")
+    for _ in 0..10 {
+      if not text.contains("> {field.title} {values[Int(field)]} ") { text = @press("l") }
+    }
+
+    expect text.contains("> {field.title} {values[Int(field)]} ")
+  }
+
+  expect not @press("\r").contains("Not saved")
+}
+
+fn at_odds() -> Screen {
+  var screen = Screen(catalog: nuts)
+  screen.answer(1, ["8 mm", "nothing", "A2"])
+  screen.answer(3, ["8 mm", "24 mm", "A2"])
+  screen
+}
+
+// Returns the rows of the list of words.
+fn Screen.words_at(edit self, part: Int) -> Text {
+  @open(part)
+  _ = @press("g")
+  @frame()
+    .text()
+    .lines()
+    .filter(line => line.contains(" part"))
+    .map(line => { line.replace("│", "").words().list().join(" ") })
+    .join(", ")
+}
+
+// Splits the part's group, and returns what the screen then shows.
+fn Screen.split(edit self, part: Int, word: Str) -> Text {
+  rows = @words_at(part)
+  at = rows.split(',').list().find_where(row => row.words().has(word))
+    else panic("it's not offered")
+  @press("{down.repeat(at)}\r")
+}
+
+fn Screen.exported(edit self) -> Text {
+  expect @press("e").contains("Exported")
+  io.read_text("filled.csv")
+}
+
+// Each row's exported cells under these headings.
+fn Screen.columns(edit self, headings: [Str]) -> List<Text> {
+  rows = csv.rows(@exported(), ';')
+  places = headings.map(heading => rows[0].find(heading) else panic("there's no such column"))
+  rows[1..].map(row => copy places.map(at => copy row[at]).join(" ").trim())
+}
+
+fn Screen.lengths(edit self) -> List<Text> { @columns(["length_mm", "length_status"]) }
+
+fn Screen.groups(edit self) -> List<Text> { @columns(["pattern_group"]) }
+
+test "g lists the words that some of the group's parts have, and Esc changes nothing" {
+  var screen = at_odds()
+  saved = io.read_text("answers.json")
+  expect screen.words_at(4) == "* coupling 4 parts, * hex 3 parts, wing 1 part"
+  expect screen.words_at(2) == "* hex 3 parts, * coupling 4 parts, wing 1 part"
+  expect screen.words_at(7) == "* coupling 4 parts, * hex 3 parts, wing 1 part"
+  _ = screen.press("{down}{down}{up}")
+  expect ui.highlighted_text(screen.frame()).contains("hex")
+  expect screen.press("\x1b").contains("Part in nuts") and io.read_text("answers.json") == saved
+  screen.open(8)
+  expect screen.press("g\rx").contains("There's no word to split by")
+  expect io.read_text("answers.json") == saved
+}
+
+test "a split lets patterns fit each of its groups" {
+  var screen = at_odds()
+  expect screen.split(4, "coupling").contains("Moved 4 parts to nuts / coupling.")
+  expect screen.app.page is :queue and screen.app.form?.id == screen.app.book.next_question(Set())
+  expect screen.lengths() == [
+    "confirmed", "absent", "24 confirmed", "30 filled", "36 filled", "18 filled", "review",
+    "review",
+  ]
+  moved = List<Text>.filled(4, "nuts / coupling")
+  expect screen.groups() == ["nuts", "nuts"] + moved + ["nuts", "bolts"]
+  expect screen.columns(["group"]) == List<Text>.filled(7, "nuts") + ["bolts"]
+  screen.open(4)
+  expect screen.press("").contains("Part in nuts / coupling")
+}
+
+const statuses = ["diameter_status", "length_status", "material_status"]
+
+test "either group can be split again, and a split is removed with those inside it" {
+  var screen = at_odds()
+  _ = screen.split(4, "coupling")
+  expect screen.split(7, "hex").contains("Moved 2 parts to nuts / hex.")
+  expect screen.groups()[5] == "nuts / coupling"
+  expect screen.split(4, "hex").contains("Moved 1 part to nuts / coupling / hex.")
+  (hex, coupling) = ("nuts / hex", "nuts / coupling")
+  expect screen.groups()
+    == [hex, hex, coupling, coupling, coupling, "nuts / coupling / hex", "nuts", "bolts"]
+  expect screen.columns(statuses)[5] == "review review review"
+  before = screen.exported()
+
+  screen.open(8)
+  expect not screen.press("g").contains("nuts")
+  screen.open(7)
+  expect screen.press("g").contains("nuts / coupling │ │ nuts / hex │ │ nuts / coupling / hex")
+  expect screen.press("x").contains("Removed nuts / coupling, and 1 split inside it.")
+  expect screen.groups() == [hex, hex, "nuts", "nuts", "nuts", hex, "nuts", "bolts"]
+  expect screen.lengths()[3..5] == ["30 filled", "36 filled"]
+  _ = screen.press("z")
+  expect screen.exported() == before
+}
+
+test "x removes a split only once it's selected, and Enter doesn't split there" {
+  var screen = at_odds()
+  _ = screen.split(4, "coupling")
+  _ = screen.split(4, "hex")
+  screen.open(7)
+  _ = screen.press("g")
+  expect screen.press("x\t\r").contains("Splits made") and screen.app.book.splits.size == 2
+  expect screen.press("{down}x").contains("Removed nuts / coupling / hex.")
+  _ = screen.split(7, "wing")
+  expect screen.app.book.splits.map(split => split.name()) == ["nuts / coupling", "nuts / wing"]
+}
+
+test "a skipped part stays skipped, and z undoes splits in turn with answers" {
+  var screen = at_odds()
+  screen.open(6)
+  _ = screen.press("s")
+  first = screen.exported()
+  _ = screen.split(4, "coupling")
+  expect screen.columns(statuses)[5].ends_with("review")
+  var rest = copy screen.app
+  while rest.form is some(form) {
+    expect form.id != rest.book.row_parts[5]
+    rest.skip()
+  }
+
+  screen.answer(4, ["10 mm", "30 mm", "A2"])
+  _ = screen.press("z")
+  expect screen.lengths()[3] == "30 filled" and screen.groups()[3] == "nuts / coupling"
+  _ = screen.press("z")
+  expect screen.exported() == first and not first.contains("pattern_group")
+  _ = screen.press("z")
+  expect screen.columns(statuses).map(row => row.contains("confirmed"))[..3] == [true, false, false]
+}
+
+fn washers_and_pins() -> Screen {
+  var screen = Screen(
+    catalog: "id;description\n1;WASHER 8x16 A2\n2;WASHER 6x12 A2\n3;PIN 8x16 A2\n4;PIN 6x30 A2\n"
+  )
+  screen.answer(1, ["8 mm", "nothing", "A2"])
+  screen.answer(3, ["8 mm", "16 mm", "A2"])
+  screen
+}
+
+test "with no group column, the new group is named by just the word" {
+  var screen = washers_and_pins()
+  _ = screen.split(2, "washer")
+  expect screen.lengths() == ["confirmed", "absent", "16 confirmed", "30 filled"]
+  expect screen.groups() == ["washer", "washer", "", ""]
+}
+
+test "a split isn't made once another session has saved" {
+  var screen = washers_and_pins(), other = Screen()
+  _ = other.press("\r")
+  (saved, exported) = (io.read_text("answers.json"), screen.exported())
+  expect screen.split(2, "washer").contains("Not saved")
+  expect screen.exported() == exported and io.read_text("answers.json") == saved
+}
+
+test "a material isn't learned from across a split" {
+  var screen = Screen(
+    catalog: "id;description\n1;ROD Ø8 L=2m BRASS\n2;BAR Ø10 L=3m STEEL\n3;BAR Ø12 L=1m BRASS\n"
+  )
+  screen.answer(1, ["8 mm", "2000 mm", "BRASS"])
+  screen.answer(2, ["10 mm", "3000 mm", "STEEL"])
+  material = ["material", "material_status"]
+  expect screen.columns(material)[2] == "BRASS filled" and not screen.words_at(3).contains("*")
+  _ = screen.split(3, "bar")
+  expect screen.columns(material)[2] == "review"
+  _ = screen.press("g\tx")
+  expect screen.columns(material)[2] == "BRASS filled"
 }
