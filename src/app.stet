@@ -48,9 +48,10 @@ pub fn App.open(edit self, id: PartId) {
 }
 
 pub fn App.list_parts(edit self, only_answered: Bool) {
-  ids = @book.ids.filter(
+  var ids = @book.ids.filter(
     id => not only_answered or @book.part_answers(id).any(answer => answer is not none)
   )
+  ids.sort_by(id => (id.group, @book.place(id).group))
   @selected = ids.find_where(id => id == @form?.id) else 0
   @page = :parts(ids)
 }

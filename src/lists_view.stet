@@ -14,9 +14,16 @@ const part_columns = [
 ]
 
 pub fn show_parts(edit app: App, ids: [PartId]) {
-  app.selected = ui.table_list("parts", part_columns, ids.size, app.selected, (row, column) => {
+  // It's their ends that tell a split's groups apart, so their names get more room. They wrap,
+  // and so do the descriptions that give up that room.
+  has_splits = not app.book.splits.is_empty()
+  var columns = part_columns
+  if has_splits { columns[0].width = :at_most(16) }
+  app.selected = ui.table_list("parts", columns, ids.size, app.selected, (row, column) => {
     match column {
+      0 if has_splits => ui.text(app.book.group_name(ids[row]))
       0 => ui.label(app.book.group_name(ids[row]))
+      1 if has_splits => ui.text(app.book.description(ids[row]).text)
       1 => ui.label(app.book.description(ids[row]).text)
       else => value_cell(app.book, ids[row], Field.all[column - 2])
     }

@@ -1,4 +1,5 @@
 // These tests run the real main on a simulated machine.
+import csv
 import extra/tui
 import server/scenarios {
   CommandResult, HostProcess, becomes_true, read_file, run_command, start_command, write_file,
@@ -148,5 +149,47 @@ test "--answers and --group-column are obeyed" with scenarios {
     expect run_command("kinds.csv --answers mine.json --out mine.json --export").exit_code == 1
     expect run_command("pins.csv --answers pins.csv --export").exit_code == 1
     expect run_command("pins.csv --answer-file mine.json").exit_code == 2
+  })
+}
+
+const nuts = """
+  group,description
+  nuts,HEX NUT M8x1 A2
+  nuts,"HEX NUT M10x1,25 A2"
+  nuts,COUPLING NUT M8x24 A2
+  nuts,COUPLING NUT M10x30 A2
+  nuts,Coupling nut M12x36 A2
+  nuts,HEX COUPLING NUT M6x18 A2
+  nuts,WING NUT M6 A2
+  bolts,COUPLING BOLT M8x40 A2
+  """
+
+test "a split survives a power cut, and sorts a later catalog's rows" with scenarios {
+  with_catalog(() => {
+    write_file("nuts.csv", nuts)
+    app = start_command("nuts.csv", has_terminal: true)
+    press(app, "", "0/24 fields")
+    press(app, "b\x1b[H\rjn\r", "Confirmed")
+    press(app, "b\x1b[H\x1b[B\x1b[B\r", "Length    24 mm")
+    press(app, "\r", "No length pattern fits")
+    press(app, "b\x1b[H\x1b[B\x1b[B\x1b[B\rg\r", "Moved 4 parts")
+    scenarios.power_loss()
+
+    write_file(
+      "nuts.csv",
+      [
+        nuts.replace("nuts,COUPLING NUT M8x24 A2\n", ""),
+        "nuts,COUPLING NUT M16x48 A2",
+        "nuts,COUPLINGS M8x24 A2",
+        "nuts / coupling,COUPLING NUT M20x60 A2",
+      ].join("\n"),
+    )
+    expect run_command("nuts.csv --export").exit_code == 0
+    rows = csv.rows(read_file("filled.csv") else "", ',')
+    expect rows[8..].map(row => [3, 5, 7, 9, 11].map(at => copy row[at]).join(",")) == [
+      "48,filled,filled,filled,nuts / coupling",
+      ",review,review,review,nuts",
+      ",review,review,review,nuts / coupling",
+    ]
   })
 }

@@ -27,7 +27,7 @@ pub fn show(book: Workbook, edit form: Form) {
 
   for field in Field.all { field_row(book, form, field) }
   key_hints(form)
-  ui.label("")
+  split_hint(book, form)
   ui.column(height: :fill, () => opinions(book, form))
   keys(edit form)
 }
@@ -60,6 +60,18 @@ fn key_hints(form: Form) {
     Run { text: "  {key} ", style: Style { bold: true } },
     Run { text: help, style: muted },
   ]))
+}
+
+// The row is blank unless no pattern fits one of the fields.
+fn split_hint(book: Workbook, form: Form) {
+  if not Field.all.any(field => book.findings(form.id, field).lesson.has_no_fit()) {
+    return ui.label("")
+  }
+
+  ui.styled_text([
+    Run { text: "  g ", style: Style { bold: true } },
+    Run { text: "splits the group by a word, which may let patterns fit", style: muted },
+  ])
 }
 
 // Draws the pieces in a line, with the initial of a field under each piece that fills it.

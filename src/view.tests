@@ -334,3 +334,21 @@ test "a material isn't learned from across a split" {
   _ = screen.press("g\tx")
   expect screen.columns(material)[2] == "BRASS filled"
 }
+
+test "a question points to g while no pattern fits, whichever field it's at" {
+  var screen = at_odds()
+  screen.open(4)
+  for keys in ["", "j", "j"] { expect screen.press(keys).contains("g splits the group") }
+  _ = screen.split(4, "coupling")
+  screen.open(7)
+  expect not screen.press("").contains("g splits the group")
+}
+
+test "the list of parts has each group's parts together, under its whole name" {
+  var screen = at_odds()
+  _ = screen.split(4, "coupling")
+  _ = screen.split(4, "hex")
+  text = screen.press("b")
+  expect text.contains("nuts WING NUT M6 A2 ? ? ? nuts / coupling COUPLING NUT M8x24 A2")
+  expect text.contains("nuts / coupling HEX COUPLING NUT M6x18 ? ? ? / hex A2 bolts")
+}
