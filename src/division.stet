@@ -79,7 +79,14 @@ fn ProductGroup.new(
   all_descriptions: Frozen<List<Description>>,
   answers: [Answers],
 ) -> ProductGroup {
-  descriptions = Frozen.of(members.map(part => copy all_descriptions.value[part]))
+  // A group that hasn't been split needs no copy.
+  is_whole = members.size == answers.size and every at, part in members { part == at }
+  descriptions = if is_whole {
+    copy all_descriptions
+  } else {
+    Frozen.of(members.map(part => copy all_descriptions.value[part]))
+  }
+
   var layouts = Map<Text, Int>()
   for description in descriptions.value { layouts.increment(description.layout) }
 
