@@ -54,31 +54,62 @@ pub fn Division.new(
     every field: Field { result.answer(part, field) == given[Int(field)] }
   }
 
-  (places, members) =
-    place_parts(descriptions.value.map(description => trail_of(splits, description)))
-  groups = members.map((trail, parts) => ProductGroup(trail, parts, descriptions, answers))
+  trails = descriptions.value.map(description => trail_of(splits, description))
+  (places, rosters) = place_parts(trails)
+  groups = rosters.map(roster => ProductGroup(roster, descriptions, answers))
   Division { splits, descriptions, places, groups }
 }
 
-// Returns each part's place, and the parts that have each trail.
-fn place_parts(trails: [Trail]) -> (List<Place>, Map<Trail, List<Size>>) {
-  var places = List<Place>(), members = Map<Trail, List<Size>>()
-  for part, trail in trails { members.get_or_insert(trail, []).push(part) }
-  places = List.filled(trails.size, Place { group: 0, at: 0 })
-  for group, parts in members.values() {
-    for at, part in parts { places[part] = Place { group, at } }
+// The parts that have one trail.
+data Roster { trail: Trail, members: List<Size> = [] }
+
+spec fn are_placed(trails: [Trail], places: [Place], rosters: [Roster]) -> Bool {
+  places.size == trails.size
+    and rosters.all_distinct(roster => roster.trail)
+    and (every part, place in places {
+      rosters.get(place.group) is some(roster)
+        and roster.members.get(place.at) == part
+        and roster.trail == trails[part]
+    })
+    and every group, roster in rosters {
+      every at, part in roster.members {
+        places.get(part) is some(place) and place.group == group and place.at == at
+      }
+    }
+}
+
+fn place_parts(trails: [Trail]) -> (List<Place>, List<Roster>) {
+  claim are_placed(trails, result.0, result.1)
+
+  var places = List<Place>(), rosters = List<Roster>()
+  for part, trail in trails {
+    invariant are_placed(trails[..part], places, rosters)
+
+    group = rosters.find_where(roster => roster.trail == trail) else rosters.size
+    if group == rosters.size { rosters.push(Roster { trail }) }
+    places.push(Place { group, at: rosters[group].members.size })
+    rosters[group].members.push(part)
   }
 
-  (places, members)
+  (places, rosters)
 }
 
 // The descriptions and the answers are those of the whole catalog group.
 fn ProductGroup.new(
-  take trail: Trail,
-  take members: List<Size>,
+  roster: Roster,
   all_descriptions: Frozen<List<Description>>,
   answers: [Answers],
 ) -> ProductGroup {
+  require answers.size == all_descriptions.value.size
+  claim result.trail == roster.trail and result.members == roster.members
+  claim every at, part in roster.members {
+    result.descriptions.value[at] == all_descriptions.value[part] and every field: Field {
+      result.findings[Int(field)].answers[at] == answers[part][Int(field)]
+    }
+  }
+
+  Roster { trail, members } = roster
+
   // A group that hasn't been split needs no copy.
   is_whole = members.size == answers.size and every at, part in members { part == at }
   descriptions = if is_whole {

@@ -48,10 +48,29 @@ fn is_whole_word(description: Description, at: Size) -> Bool {
     and not description.continues_code(at + 1)
 }
 
+// The latest split takes just the parts that the earlier ones left in its group, and that have its
+// word.
+spec fn trail_after(splits: [Split], description: Description) -> [Text] {
+  latest = splits.last() else return []
+  before = trail_after(splits[..splits.size - 1], description)
+  if latest.within == before and has_word(description, latest.word) {
+    before + [latest.word]
+  } else {
+    before
+  }
+}
+
 // Follows the splits of a part's catalog group, in the order that they were made.
 pub fn trail_of(splits: [Split], description: Description) -> Trail {
+  claim result == trail_after(splits, description)
+
+  // No part ends up under a word that it doesn't have.
+  claim every word in result { has_word(description, word) }
+
   var trail: Trail = []
-  for split in splits {
+  for at, split in splits {
+    invariant trail == trail_after(splits[..at], description)
+
     if split.within == trail and has_word(description, split.word) { trail.push(split.word) }
   }
 
@@ -59,6 +78,10 @@ pub fn trail_of(splits: [Split], description: Description) -> Trail {
 }
 
 pub fn made_in(splits: [Split], catalog_group: Str) -> List<Split> {
+  claim every split: Split {
+    result.has(split) == (splits.has(split) and split.group == catalog_group)
+  }
+
   splits.filter(split => split.group == catalog_group)
 }
 

@@ -128,6 +128,9 @@ pub fn Workbook.set_splits(edit self, splits: [Split]) {
 pub fn Workbook.catalog_group(self, id: PartId) -> Str { @groups[id.group].name }
 
 pub fn Workbook.product_group(self, id: PartId) -> read ProductGroup {
+  claim result.members[@place(id).at] == id.part
+  claim result.trail == splits.trail_of(made_in(@splits, @catalog_group(id)), @description(id))
+
   @groups[id.group].division.group_of(id.part)
 }
 
