@@ -61,7 +61,7 @@ pub fn App.list_patterns(edit self) { @page = :patterns }
 pub fn App.list_words(edit self) {
   id = @form?.id else return
   (@selected, @selected_split) = (0, 0)
-  @page = :splits(id, offers_for(@book.product_group(id), @book.description(id)))
+  @page = :splits(id, offers_for(@book, id))
 }
 
 pub fn App.back_to_queue(edit self) { @page = :queue }
@@ -114,9 +114,8 @@ pub fn App.ask_skipped(edit self) {
 
 // Splits this part's product group.
 pub fn App.split(edit self, id: PartId, word: Str) {
-  group = @book.product_group(id)
-  split = Split { group: @book.catalog_group(id), within: group.trail, word }
-  moved = group.descriptions.value.count(description => splits.has_word(description, word))
+  split = Split { group: @book.catalog_group(id), within: @book.product_group(id).trail, word }
+  moved = @book.parts_beside(id).count(other => splits.has_word(@book.description(other), word))
   if not @change(:splits(@book.splits + [split])) { return }
   @notice = Notice { text: "Moved {moved.with_noun("part", "parts")} to {split.name()}." }
   @resume_queue()

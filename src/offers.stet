@@ -3,24 +3,25 @@ import unicode
 import ./choice { Field }
 import ./division { ProductGroup }
 import ./lesson { Lesson }
-import ./pieces { Description }
 import ./search { Example }
 import ./splits { has_word, words_of }
+import ./workbook { PartId, Workbook }
 
 // `parts` is how many have the word. It's marked if no pattern fits some field of the group, and
 // splitting by it would leave no such field in either group.
 pub data Offer { word: Text, parts: Int, is_marked: Bool }
 
-// `description` is that of the part that's being asked about.
-pub fn offers_for(group: ProductGroup, description: Description) -> List<Offer> {
+// `id` is the part that's being asked about.
+pub fn offers_for(book: Workbook, id: PartId) -> List<Offer> {
+  members = book.parts_beside(id)
   var counts = Map<Text, Int>()
-  for member in group.descriptions.value {
-    for word in words_of(member) { counts.increment(word) }
+  for member in members {
+    for word in words_of(book.description(member)) { counts.increment(word) }
   }
 
-  counts.retain((_, parts) => parts < group.members.size)
-  marked = marked_words(group)
-  own = Set.of(words_of(description))
+  counts.retain((_, parts) => parts < members.size)
+  marked = marked_words(book.product_group(id))
+  own = Set.of(words_of(book.description(id)))
   var ranked = counts.map((word, parts) => {
     (not marked.has(word), not own.has(word), -parts, without_accents(word), copy word)
   })

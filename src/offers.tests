@@ -2,7 +2,8 @@ import random
 import ./catalog { Catalog }
 import ./helpers { marked, random_choice }
 import ./splits { Split }
-import ./workbook { Answer, Workbook }
+import ./workbook { Answer }
+import ./pieces { Description }
 
 fn book_of(descriptions: [Text], answers: [Answer] = []) -> Workbook {
   Workbook(Catalog.read("id;description\n1;{descriptions.join("\n1;")}"), answers)
@@ -13,10 +14,7 @@ fn answer(text: Str, field: Field) -> Answer {
   Answer { group: "", description: example.description.text, field, choice: example.choice }
 }
 
-fn offers_at(book: Workbook, row: Size) -> List<Offer> {
-  id = book.row_parts[row]
-  offers_for(book.product_group(id), book.description(id))
-}
+fn offers_at(book: Workbook, row: Size) -> List<Offer> { offers_for(book, book.row_parts[row]) }
 
 fn listed(book: Workbook, row: Size) -> Text {
   offers_at(book, row)
@@ -29,12 +27,14 @@ test "this part's words come first, then the commonest, then the alphabet" {
   expect listed(book, 0) == "zinc 1, wing 2, cap 1, öse 1, oval 1, pin 1"
 }
 
-test "a part that has left the catalog counts, since its answer does" {
-  book = book_of(
+test "a part that has left the catalog counts for as long as its answer does" {
+  var book = book_of(
     ["HEX NUT M10x1", "CAP NUT M6"],
     [answer("HEX NUT M8x1", :length), answer("COUPLING NUT M8x<24>", :length)],
   )
   expect listed(book, 1) == "hex 2*, coupling 1*, cap 1"
+  book.set_answer(book.ids[3], :length, none)
+  expect listed(book, 1) == "cap 1, hex 2"
 }
 
 test "a word isn't marked if it leaves another field that no pattern fits" {

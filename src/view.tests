@@ -113,6 +113,7 @@ test "after any keys, the saved answers give what the screen has" (
 
   reopened = Screen().app
   expect reopened.book.answers() == screen.app.book.answers() and reopened.tally == screen.app.tally
+  expect reopened.book.splits == screen.app.book.splits
 }
 
 fn contradicted() -> Screen {

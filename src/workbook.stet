@@ -136,6 +136,14 @@ pub fn Workbook.product_group(self, id: PartId) -> read ProductGroup {
 
 pub fn Workbook.place(self, id: PartId) -> Place { @groups[id.group].division.places[id.part] }
 
+// The parts of this one's product group, but for any that have left the catalog and whose answers
+// have been withdrawn. Those are kept only so that the withdrawal can be undone.
+pub fn Workbook.parts_beside(self, id: PartId) -> List<PartId> {
+  @product_group(id).members.map(part => PartId { ..id, part }).filter(other => {
+    not @rows(other).is_empty() or @part_answers(other).any(answer => answer is not none)
+  })
+}
+
 // The name of the part's product group.
 pub fn Workbook.group_name(self, id: PartId) -> Text {
   splits.group_name(@catalog_group(id), @product_group(id).trail)
