@@ -18,6 +18,7 @@ Fills in a catalog's missing diameters, lengths and materials from descriptions 
 | Enter, `s`, `z` | Confirms the part's fields, skips the part, or undoes the last change |
 | `b`, `a` | Lists all parts, or those that you answered. There Enter opens one, `x` withdraws its answers and Esc goes back |
 | `p` | Lists the patterns in use for this field |
+| `g` | Splits this part's group by a word, or removes a split |
 | `e`, `q` | Exports, or quits |
 
 ## The catalog
@@ -34,6 +35,17 @@ The export has all of its columns, with the empty cells of `diameter`, `length` 
 | `review` | It's left empty | why, with the competing values and their rules |
 
 Patterns can agree and still be wrong, about a kind of description that no example is like. So can `absent`. If a description has a number to choose, a size is `absent` only if each of its words was in a part that you said lacks that size. But familiar words can still mislead: after no length for `HEX NUT M8x1`, that of `HEX NUT M8x24` is `absent` until a pattern finds it. Look through the list (`b`) before you rely on an export.
+
+## Splitting a group
+Split a group when it has kinds of parts whose descriptions look alike but mean different things. The 1 in `HEX NUT M8x1` is a pitch, and the 24 in `COUPLING NUT M8x24` is a length. Once you've confirmed both, the question says that no pattern fits, and you'd have to answer every nut by hand. Splitting helps most in a catalog with no group column. Don't split more than you need, since each group learns its patterns, its materials and what's `absent` from its own examples alone.
+
+At a question, `g` lists the words that some, but not all, of the group's parts have, with how many have each. If no question is left, open a part from `b` first. Only whole words count, in any case, so the A of `A2` isn't one, and nor is a number's unit. If no pattern fits some field, a `*` marks each word that would leave no such field in either group. Marked words come first, then this description's, then the commonest. If none is marked, it may take more than one split, or an answer may be wrong.
+
+↑ ↓ move, Enter splits, and Esc changes nothing. The parts that have the word become a group of their own, such as `nuts / coupling`, and take their answers with them. The others keep the old name. You can split either again, and a part that has moved isn't taken by a later split of the group that it left.
+
+Below the words are the splits made anywhere in this part's catalog group. Tab goes there, and `x` removes one, with any made inside it. `z` undoes making or removing a split, in turn with your answers.
+
+Splits are saved at once in the answers file, so they hold in later sessions and for `--export`, and sort new rows too. While there's any, the export ends in a `pattern_group` column, with each row's group. Your own group column never changes.
 
 ## Inches
 A size in inches or feet isn't converted, and no part of it can be chosen as a diameter or a length. A pattern whose rule lands on one finds nothing, so the pitch in `M8x1 L=2"` isn't taken for the length once you've taught `L=`. Answer nothing (`n`) for such a size. Parts in inches that are like that one may then be `absent`, while metric parts are still filled in or asked about.
@@ -54,17 +66,18 @@ Choosing from two numbers that may be one settles only pairs that are followed b
 The proofs are about what the program does when it doesn't crash. That it doesn't is only tested.
 
 - **Patterns.** Every pattern in use gives your answer for every example in its group. (Each is checked against them all whenever patterns are learned, and none that fails is kept.) No proposed pattern that fits is dropped. Proposing good patterns, and enough of them to dispute a new material or a number in doubt, is only tested.
-- **Examples.** A group's examples for a field are exactly your present answers for that field in that group, and the patterns depend on nothing else. So an answer that you withdraw or replace teaches nothing more. Each row belongs to the part with its group and description, and each answer to the part and field that it names. That an answer fits its description is checked whenever one is loaded or given. Finding the group and the description in a row is only tested.
+- **Examples.** A group's examples for a field are exactly your present answers for that field in that group, and the patterns depend on nothing else. So an answer that you withdraw or replace teaches nothing more. Each row belongs to the part with its catalog group and description, and each answer to the part and field that it names. That an answer fits its description is checked whenever one is loaded or given. Finding the group and the description in a row is only tested.
+- **Splits.** Each part is in just the group that its own catalog group's splits send it to, in the order they were made, and never under a word that it lacks. These are the groups that the other rules here are about, so none learns from another. Regrouping the parts changes no answer. That the export is then the same as for a catalog that had those groups from the start is only tested. So are what counts as a word, the groups' names, the list of words with its marks, and which splits `x` and `z` take away.
 - **Filling in.** A field that you haven't answered is filled in exactly when there are patterns and all of them find the same value. If two disagree, it's left for review. Your own answer always stands, and no verdict is out of date.
 - **`absent`.** A field is `absent` only if no pattern finds it, and each number and each word has its like in an example where you answered nothing. For a size, words count only if there's a number to choose. A number after `L` is only like another after `L`, one in meters only like another in meters, and that example needs at least as many such numbers. For a material, or in a group with no examples that may be in inches, that's also enough. The finer points of what counts as alike are only tested.
 - **Inches.** If a part has a metric number and nothing that may be in inches, and its diameter or length is `absent`, it's still so without your answers for parts in inches. Recognizing inches, that none is ever exported as a size, that a pattern ends at one, and the metric sizes of parts that also have inches are only tested.
 - **Exact values.** When you or the patterns choose a number, its cell has every digit that's written there in that row's description, with decimal and thousands marks read as such, and moved only by the true sizes of the units. No rule overrules a unit that was recognized. Splitting a description into pieces, recognizing the unit there or in a heading, and choosing the export's decimal mark are only tested.
-- **The export.** The CSV writer gets each row once and in order. Each missing field's value is in its own cell of its own row, with the right status, and no other cell of the catalog changes. Finding columns by their headings, naming the added ones, and reading and writing the CSV are only tested.
+- **The export.** The CSV writer gets each row once and in order. Each missing field's value is in its own cell of its own row, with the right status, and no other cell of the catalog changes. `pattern_group` is added just when there's a split, and names the group of that row's part. Finding columns by their headings, naming the added ones, and reading and writing the CSV are only tested.
 - **The rule beside a value** that's filled or confirmed is one of a pattern in use, and finds that value by itself. Its wording, and the text of a dispute, are only tested, by a separate reader that follows the exported words.
 - **The queue.** While a part that isn't blank or skipped has a disputed field that one of its rows is missing, the queue's next question is such a part. The queue is empty just when no part that isn't blank or skipped has a missing field left for review. The order of other questions, and that the screen shows the queue's, are only tested.
-- **Saving.** The step that saves a change reports success only once all present answers have been passed to a save that succeeded. The file's format, that the step makes the change or takes it back, and that each key goes through it, are only tested, also with a power cut, a full disk and two sessions at once.
+- **Saving.** The step that saves a change reports success only once all present answers and splits have been passed to a save that succeeded. The file's format, that the step makes the change or takes it back, and that each key goes through it, are only tested, also with a power cut, a full disk and two sessions at once.
 
-The screen and the keys are only tested. A script checks an export of 20,000 parts against exact fractions. Learning and exporting a group of that size takes about a second.
+The screen and the keys are only tested. A script checks an export of 20,000 parts against exact fractions. Learning and exporting a group of that size takes about a second. Another script opens `g` and splits such a group, with 50 parts answered, in under two seconds each. Both take longer with more answers: there, about 10 seconds with 700.
 
 ## The code
 | In src/ | What it has |
@@ -72,5 +85,6 @@ The screen and the keys are only tested. A script checks an export of 20,000 par
 | exact, units, numerals, pieces, caveats | Exact numbers, metric units, thousands marks, splitting a description, and the numbers in it that are in doubt |
 | choice, pattern | Picking pieces for a field, by hand and by a pattern |
 | search, lesson, absence, findings | Proposing patterns, keeping those that fit, telling when a field is absent, and applying all that to a group |
+| splits, division, offers | Words and splits, the product groups that they make of a catalog's group, and the words to offer |
 | catalog, workbook, sorting, answer_file, export | The CSV, its groups and the queue, the saved answers, and the result |
 | guess, form, app, the views, main | Proposals, the session and the screen |
