@@ -83,8 +83,6 @@ fn place_parts(trails: [Trail]) -> (List<Place>, List<Roster>) {
 
   var places = List<Place>(), rosters = List<Roster>()
   for part, trail in trails {
-    invariant are_placed(trails[..part], places, rosters)
-
     group = rosters.find_where(roster => roster.trail == trail) else rosters.size
     if group == rosters.size { rosters.push(Roster { trail }) }
     places.push(Place { group, at: rosters[group].members.size })

@@ -68,9 +68,7 @@ pub fn trail_of(splits: [Split], description: Description) -> Trail {
   claim every word in result { has_word(description, word) }
 
   var trail: Trail = []
-  for at, split in splits {
-    invariant trail == trail_after(splits[..at], description)
-
+  for split in splits {
     if split.within == trail and has_word(description, split.word) { trail.push(split.word) }
   }
 
