@@ -1,8 +1,7 @@
 # Notes
 
 ## Open questions
-- Should `g` count an answered part that has left the catalog? For now it does, in a word's count and in how many parts moved, since its answer may be the very one that's in the way.
-- Is a unit that's written apart from its number, like the mm of `12 mm` or the FT of `M8x40 FT`, a word to split by? For now it isn't, since it's part of the number everywhere else.
+- What should `--decimals N` do with a size that needs more than N places? The ticket says that each size has N, but rule 3 and SPEC.md forbid rounding. For now such a size keeps all its digits, so 6.35 mm is `6.35` with `--decimals 1`, and 1255 mm is `1.255` under `Length (m)` with `--decimals 2`.
 
 ## Rules that must always hold
 1. Every pattern in use gives my answer for every example that I confirmed in its product group.
@@ -19,6 +18,8 @@
 12. After any splits, each field has the value, status and pattern that it would have if my catalog and my answers had had those groups from the start.
 13. Making, removing or undoing a split never loses or changes an answer.
 14. A split that the screen has accepted is saved, and is what the export goes by.
+15. Without `--decimals`, the export is byte for byte what it was before there was such an option.
+16. `--decimals` never changes my answers, or a cell that my catalog already has.
 
 ## Other rules
 - A number such as `1,250` is proposed as a decimal, and waits for review until the editor has confirmed one with the same mark, for that field and group.
@@ -32,6 +33,8 @@
 - Rows with the same group and description are one part. Spaces around a group's name don't count, but its case does. With no group column, the catalog is one group until it's split.
 - Each group that a split leaves is a product group, and every rule about a group applies to it separately. Two groups that happen to have the same name are still two.
 - A word to split by has a letter, and touches no digit or fraction sign on either side, so the L of `316L` isn't one. A hyphen or any other sign ends a word, so `HEX-NUT` has two, and `1/2"NPT` has `npt`. A part that has a word twice counts once. Accents tell words apart, but in the alphabetical order they only break ties.
+- A number's unit isn't a word to split by, even if it's written apart, like the mm of `12 mm` or the FT of `M8x40 FT`.
+- An answered part that has left the catalog counts in `g`'s numbers, both in a word's count and in how many parts moved, until its answers are withdrawn.
 - A group with no examples for a field isn't one that no pattern fits, so a word can be marked though one of its two groups would have no examples.
 - After a split is made, removed or undone, the queue goes on to its next question.
 - A split is kept even if its whole catalog group has gone, and the export then still has `pattern_group`. That column is added even if the catalog has one of that name, which stays as it is.
@@ -55,6 +58,7 @@
 - A number that may be in inches, such as `3/4` with no mark, can be chosen but isn't proposed while it waits. Its part counts as a part in inches.
 - The export has the catalog's separator, line endings and byte-order mark. It replaces any earlier export, and an export can't be opened as a catalog.
 - If the catalog's own diameter and length cells show just one decimal mark, the export uses it in both columns, and for the values in a dispute. A cell shows a mark if it has just one comma or point between digits, unless exactly three digits follow. With both marks or neither, the export has commas if the separator is a semicolon, and otherwise points.
+- With `--decimals N`, where N is from 1 to 6, each diameter and length that the export fills in is padded with zeros to N places, counted in its column's unit. That holds for one run, and not for materials, the screen or the text of a dispute.
 - An answer, or a change to the splits, that can't be saved isn't accepted. Once another session has saved to the same answers file, this one accepts no more.
 - Skips and the undo history last only for the session.
 - The program exits with 0 after quitting or exporting, 1 if it can't start or `--export` fails, 2 for a wrong option and 130 after Ctrl-C.
