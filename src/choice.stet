@@ -87,10 +87,10 @@ pub fn Choice.value(self, description: Description) -> Value {
   }
 }
 
-pub fn Value.text(self, mark: Mark) -> Text {
+pub fn Value.text(self, mark: Mark, min_places: Size = 0) -> Text {
   match self {
     :nothing => "nothing"
-    :millimeters(amount) => "{amount.numeral(mark)} mm"
+    :millimeters(amount) => "{amount.numeral(mark, min_places)} mm"
     :words(words) => words
   }
 }

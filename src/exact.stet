@@ -67,12 +67,14 @@ fn Exact.digit(self, place: Int) -> Ascii {
   Ascii(@digits.get(@digits.size - 1 - (place - @exponent)) else '0')
 }
 
-// Writes every digit, with no exponent and no zeros that could be left out.
-pub fn Exact.numeral(self, mark: Mark) -> Text {
+// Writes every digit, with no exponent. Zeros that could be left out are only written to make up
+// `min_places` decimal places.
+pub fn Exact.numeral(self, mark: Mark, min_places: Size = 0) -> Text {
   claim every place: Int { written_digit(result.bytes, mark, place) == @digit_at(place) }
 
   whole_size = max(@digits.size + @exponent, 1)
-  size = if @exponent < 0 { whole_size + 1 - @exponent } else { whole_size }
+  places = max(-@exponent, min_places)
+  size = if places > 0 { whole_size + 1 + places } else { whole_size }
   var text = ""
   for at in 0..size { text.push(@numeral_byte(at, whole_size, mark)) }
 

@@ -7,7 +7,9 @@ import ./findings { Outcome }
 import ./units { Unit }
 import ./workbook { Workbook }
 
-pub fn to_csv(book: Workbook) -> Text {
+// Each size that's filled in has at least `min_places` decimal places. One that needs more keeps
+// them, since a measurement is never rounded.
+pub fn to_csv(book: Workbook, min_places: Size = 0) -> Text {
   // The header is written first, and then each of the catalog's rows, once and in its order.
   claim csv.Writer.write_row.calls.size == 1 + book.catalog.rows.size
   claim before csv.Writer.write_row(_, cells) {
@@ -15,7 +17,7 @@ pub fn to_csv(book: Workbook) -> Text {
     if written == 0 {
       cells == exported_header(book)
     } else {
-      written <= book.catalog.rows.size and cells == exported_row(book, written - 1)
+      written <= book.catalog.rows.size and cells == exported_row(book, written - 1, min_places)
     }
   }
 
@@ -24,7 +26,7 @@ pub fn to_csv(book: Workbook) -> Text {
   // The writer for people would put quote marks into the catalog's own cells.
   var writer = csv.Writer.for_programs(dialect.separator, dialect.line_ending)
   writer.write_row(exported_header(book))
-  for row in 0..book.catalog.rows.size { writer.write_row(exported_row(book, row)) }
+  for row in 0..book.catalog.rows.size { writer.write_row(exported_row(book, row, min_places)) }
 
   if dialect.has_byte_order_mark { "\u{feff}{writer.take_text()}" } else { writer.take_text() }
 }
@@ -57,17 +59,17 @@ spec fn shows(cell: Str, outcome: Outcome, unit: Unit?, mark: Mark) -> Bool {
   }
 }
 
-fn exported_row(book: Workbook, row: Size) -> List<Text> {
+fn exported_row(book: Workbook, row: Size, min_places: Size) -> List<Text> {
   spec width = book.catalog.header.size
   claim result.size == width + 2 * Field.all.size + if book.splits.is_empty() { 0 } else { 1 }
-  claim result[..width] == filled_row(book, row)
+  claim result[..width] == filled_row(book, row, min_places)
   claim book.splits.is_empty() or result.last() == book.group_name(book.row_parts[row])
   claim every field: Field {
     result[width + 2 * Int(field)] == source(book, row, field).status
       and result[width + 2 * Int(field) + 1] == source(book, row, field).pattern
   }
 
-  var cells = filled_row(book, row)
+  var cells = filled_row(book, row, min_places)
   for field in Field.all {
     Source { status, pattern } = source(book, row, field)
     cells += [status, pattern]
@@ -77,7 +79,7 @@ fn exported_row(book: Workbook, row: Size) -> List<Text> {
   cells
 }
 
-fn filled_row(book: Workbook, row: Size) -> List<Text> {
+fn filled_row(book: Workbook, row: Size, min_places: Size) -> List<Text> {
   // Nothing that the catalog already says is changed or lost.
   claim result.size == book.catalog.rows[row].size
   claim every at, cell in book.catalog.rows[row] { cell.is_blank() or result[at] == cell }
@@ -103,7 +105,7 @@ fn filled_row(book: Workbook, row: Size) -> List<Text> {
     column = book.catalog.column(field)
     if book.catalog.is_missing(row, field) {
       outcome = book.outcome(book.row_parts[row], field)
-      cells[column.at] = cell_text(outcome, column.unit, book.catalog.decimal_mark)
+      cells[column.at] = cell_text(outcome, column.unit, book.catalog.decimal_mark, min_places)
     }
   }
 
@@ -111,7 +113,7 @@ fn filled_row(book: Workbook, row: Size) -> List<Text> {
 }
 
 // A length is a bare number if its column's heading has the unit.
-fn cell_text(outcome: Outcome, unit: Unit?, mark: Mark) -> Text {
+fn cell_text(outcome: Outcome, unit: Unit?, mark: Mark, min_places: Size) -> Text {
   claim if outcome is :review(_) { result.is_empty() }
   claim shows(result, outcome, unit, mark)
 
@@ -123,8 +125,8 @@ fn cell_text(outcome: Outcome, unit: Unit?, mark: Mark) -> Text {
   match value {
     :nothing => ""
     :millimeters(amount) if unit is some(known) =>
-      units.from_millimeters(amount, known).numeral(mark)
-    :millimeters(_) | :words(_) => value.text(mark)
+      units.from_millimeters(amount, known).numeral(mark, min_places)
+    :millimeters(_) | :words(_) => value.text(mark, min_places)
   }
 }
 
@@ -179,7 +181,13 @@ fn source(book: Workbook, row: Size, field: Field) -> Source {
 
 // From end to end: if the editor or the patterns chose a number for a missing field, its cell has
 // the digits that are written there in the row's own description, moved only by the units.
-pub proof fn cell_is_exact(book: Workbook, row: Size, field: Field, measure: Measure) {
+pub proof fn cell_is_exact(
+  book: Workbook,
+  row: Size,
+  field: Field,
+  measure: Measure,
+  min_places: Size,
+) {
   require row < book.catalog.rows.size, book.catalog.is_missing(row, field)
 
   spec id = book.row_parts[row]
@@ -192,7 +200,7 @@ pub proof fn cell_is_exact(book: Workbook, row: Size, field: Field, measure: Mea
         == :measure(measure)
 
   claim book.description(id).text == book.catalog.description(row)
-  claim if filled_row(book, row) returns cells {
+  claim if filled_row(book, row, min_places) returns cells {
     numeral_in(cells[column.at].bytes, column.unit) is some(numeral)
       and every place in -far_place..far_place {
         written_digit(numeral, book.catalog.decimal_mark, place)
@@ -203,7 +211,7 @@ pub proof fn cell_is_exact(book: Workbook, row: Size, field: Field, measure: Mea
   // The value has the description's digits, and the cell has the value's.
   prove book.outcome(id, field) is :confirmed(value) | :filled(value)
     and value.has_digits_of(measure, book.description(id))
-  prove if filled_row(book, row) returns cells {
+  prove if filled_row(book, row, min_places) returns cells {
     shows(cells[column.at], book.outcome(id, field), column.unit, book.catalog.decimal_mark)
   }
 }

@@ -11,7 +11,9 @@ fn answer(text: Str, field: Field) -> Answer {
   Answer { group: "", description: example.description.text, field, choice: example.choice }
 }
 
-fn exported(text: Str, answers: [Answer]) -> Text { to_csv(Workbook(Catalog.read(text), answers)) }
+fn exported(text: Str, answers: [Answer], min_places: Size = 0) -> Text {
+  to_csv(Workbook(Catalog.read(text), answers), min_places)
+}
 
 fn column(text: Str, name: Str) -> List<Text> {
   separator = csv.guess_separator(text.cut('\n').0)
@@ -519,4 +521,72 @@ test "after any splits, the export is that of a catalog that had those groups" (
   expect to_csv(Workbook(rows, book.answers(), book.splits)) == to_csv(book)
   book.set_splits([])
   expect to_csv(book) == to_csv(unsplit)
+}
+
+const rod_catalog = """
+  description
+  ROD Ø8 L=2m BRASS
+  ROD Ø12.5 L=750mm BRASS
+  ROD Ø6.35 L=1.5m BRASS
+  ROD Ø0.5 L=30cm BRASS
+  ROD Ø10.500 L=1m BRASS
+  """
+
+fn rod_answers() -> List<Answer> {
+  confirmed(`ROD Ø[8] L={2m} (BRASS)`) + confirmed(`ROD Ø[12.5] L={750mm} (BRASS)`)
+}
+
+test "sizes are padded to a number of decimals, and no other column changes" {
+  text = exported(rod_catalog, rod_answers(), min_places: 2)
+  expect column(text, "diameter_mm") == ["8.00", "12.50", "6.35", "0.50", ""]
+  expect column(text, "length_mm") == ["2000.00", "750.00", "1500.00", "300.00", "1000.00"]
+  expect csv.rows(text, ',').map(row => row[..1] + row[3..])
+    == csv.rows(exported(rod_catalog, rod_answers()), ',').map(row => row[..1] + row[3..])
+  expect column(text, "diameter_status")[4] == "review"
+  dispute = copy column(text, "diameter_pattern")[4]
+  expect dispute.contains(" 10.5 mm by ") and dispute.contains(" 10500 mm by ")
+
+  expect csv.rows(exported(rod_catalog, rod_answers(), min_places: 6), ',')[3][1..3]
+    == ["6.350000", "1500.000000"]
+}
+
+test "decimals are counted in the column's unit, with the catalog's mark, and not in its cells" {
+  mark = each(",", ".")
+  rows = rod_catalog.lines()[1..].map(description => "{description};;\n").join("")
+  text = exported(
+    "description;Diameter;Length (m)\n{rows}ROD Ø20 L=3m BRASS;20;3{mark}0\n",
+    rod_answers(),
+    min_places: 2,
+  )
+  expect column(text, "Diameter")
+    == ["8,00 mm", "12,50 mm", "6,35 mm", "0,50 mm", "", "20"].map(cell => cell.replace(",", mark))
+  expect column(text, "Length (m)")
+    == ["2,00", "0,75", "1,50", "0,30", "1,00", "3,0"].map(cell => cell.replace(",", mark))
+}
+
+test "an empty cell gets no decimals, and nor does a material that's a number" {
+  text = exported(
+    "description\nROD Ø8 L=2m 1.4301\nROD Ø10 L=3m 1.4301\nBALL Ø12 1.4301\nBALL Ø5 1.4301\n",
+    [`ROD Ø[8] L={2m} (1.4301)`, `ROD Ø[10] L={3m} (1.4301)`, "BALL Ø[12] (1.4301)"].flat_map(
+      part => confirmed(part)
+    ),
+    min_places: 5,
+  )
+  expect column(text, "diameter_mm") == ["8.00000", "10.00000", "12.00000", "5.00000"]
+  expect column(text, "length_mm") == ["2000.00000", "3000.00000", "", ""]
+  expect column(text, "length_status") == ["confirmed", "confirmed", "confirmed", "absent"]
+  expect column(text, "material") == List<Text>.filled(4, "1.4301")
+}
+
+test "a size that needs more decimals than were asked for isn't rounded" {
+  expect column(exported(rod_catalog, rod_answers(), min_places: 1), "diameter_mm")
+    == ["8.0", "12.5", "6.35", "0.5", ""]
+
+  text = exported(
+    "description,Diameter,Length (m)\nROD Ø3.1750 L=1255mm BRASS,,\nROD Ø0 L=4mm BRASS,,\n",
+    rod_answers() + confirmed(`ROD Ø[3.1750] L={1255mm} (BRASS)`),
+    min_places: 2,
+  )
+  expect column(text, "Diameter") == ["3.175 mm", "0.00 mm"]
+  expect column(text, "Length (m)") == ["1.255", "0.004"]
 }
