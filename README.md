@@ -34,6 +34,8 @@ The export has all of its columns, with the empty cells of `diameter`, `length` 
 | `absent` | The description is like those that you said don't give it | |
 | `review` | It's left empty | why, with the competing values and their rules |
 
+For a set number of decimals, pass `--decimals N`, where N is from 1 to 6. Each diameter and length that's `filled` or `confirmed` is then padded with zeros to N places, counted in its column's unit. With `--decimals 2`, 8 mm is `8.00`, 1500 mm is `1.50` under `Length (m)`, and a heading with no unit gets `12.50 mm`. **Nothing is ever rounded,** so a size that needs more places keeps them: there, 1255 mm is `1.255`. Your own cells, empty cells, materials, the text of a dispute and the screen stay as they are. The option works with `--export` and with `e`, and isn't saved, so give it on each run.
+
 Patterns can agree and still be wrong, about a kind of description that no example is like. So can `absent`. If a description has a number to choose, a size is `absent` only if each of its words was in a part that you said lacks that size. But familiar words can still mislead: after no length for `HEX NUT M8x1`, that of `HEX NUT M8x24` is `absent` until a pattern finds it. Look through the list (`b`) before you rely on an export.
 
 ## Splitting a group

@@ -29,11 +29,18 @@ pub type App {
   pub readonly export_path: Path,
   pub readonly has_unexported_changes: Bool = false,
   answer_file: AnswerFile,
+  // How many decimal places the export pads its sizes to.
+  min_places: Size,
   undo_steps: List<Change> = [],
 }
 
-pub fn App.new(take book: Workbook, take answer_file: AnswerFile, take export_path: Path) -> App {
-  var app = App { tally: book.tally(), book, answer_file, export_path }
+pub fn App.new(
+  take book: Workbook,
+  take answer_file: AnswerFile,
+  take export_path: Path,
+  min_places: Size = 0,
+) -> App {
+  var app = App { tally: book.tally(), book, answer_file, export_path, min_places }
   app.ask_next()
   app
 }
@@ -159,7 +166,7 @@ pub fn App.export(edit self) {
       return
     }
 
-    io.save(@export_path, export.to_csv(@book))
+    io.save(@export_path, export.to_csv(@book, @min_places))
   } catch e {
     @notice = Notice { text: "Not exported: {e}", is_problem: true }
     return

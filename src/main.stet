@@ -13,6 +13,8 @@ import ./catalog { Catalog, Headings }
 import ./view
 import ./workbook { Workbook }
 
+type Decimals = Int where 1 <= it <= 6
+
 // Learns patterns from the parts that you confirm, and uses them to fill in a CSV catalog's missing
 // diameters, lengths and materials.
 data Options {
@@ -20,12 +22,14 @@ data Options {
   answers: cli.File?,  // where your answers are kept (default: answers.json)
   out: cli.File?,  // where the export goes (default: filled.csv)
   export: Bool,  // export what the saved answers give, without asking anything
+  decimals: Decimals?,  // pad exported sizes to N decimals, from 1 to 6, but never round one
   description_column: Text = "description",  // the heading of the descriptions
   group_column: Text?,  // the heading of the product groups (default: group)
 }
 
 Options is cli.Cli {
   catalog as "CATALOG"
+  decimals as "--decimals N"
   description_column as "--description-column NAME"
   group_column as "--group-column NAME"
 }
@@ -66,7 +70,12 @@ fn load(options: Options) -> App {
     fail Failure { message: "can't read the answers: {e}" }
   }
 
-  App(Workbook(catalog, saved.answers, saved.splits), answer_file, export_path)
+  App(
+    Workbook(catalog, saved.answers, saved.splits),
+    answer_file,
+    export_path,
+    options.decimals else 0,
+  )
 }
 
 // Takes over the terminal, runs the view until it ends, and then puts the terminal back. Each

@@ -193,3 +193,83 @@ test "a split survives a power cut, and sorts a later catalog's rows" with scena
     ]
   })
 }
+
+const rods = """
+  description
+  ROD Ø8 L=2m BRASS
+  ROD Ø12.5 L=750mm BRASS
+  ROD Ø6.35 L=1.5m BRASS
+  ROD Ø0.5 L=30cm BRASS
+  ROD Ø10.500 L=1m BRASS
+  """
+
+// Confirms the first two rods as they're proposed.
+fn with_rods(scene: fn()) {
+  with_catalog(() => {
+    write_file("rods.csv", rods)
+    app = start_command("rods.csv", has_terminal: true)
+    press(app, "", "0/15 fields")
+    press(app, "b\x1b[H\r\r", "Confirmed")
+    press(app, "b\x1b[H\x1b[B\r\r", "14/15 fields")
+    app.type_text("q")
+    expect app.wait_for_exit(5s) == 0
+    scene()
+  })
+}
+
+// Each rod's diameter and length in the export.
+fn exported_sizes() -> List<Text> {
+  csv.rows(read_file("filled.csv") else "", ',')[1..].map(row => row[1..3].join(" x "))
+}
+
+test "--decimals pads the exported sizes, and never rounds one" with scenarios {
+  with_rods(() => {
+    expect run_command("rods.csv --export --decimals 2").exit_code == 0
+    expect exported_sizes()
+      == ["8.00 x 2000.00", "12.50 x 750.00", "6.35 x 1500.00", "0.50 x 300.00", " x 1000.00"]
+    expect run_command("rods.csv --export --decimals 6").exit_code == 0
+    expect exported_sizes()[2] == "6.350000 x 1500.000000"
+    expect run_command("rods.csv --export --decimals 1").exit_code == 0
+    expect exported_sizes()[2] == "6.35 x 1500.0"
+  })
+}
+
+test "--decimals holds for e, but not for the screen or a later run" with scenarios {
+  with_rods(() => {
+    answers = read_file("answers.json")
+    expect run_command("rods.csv --export --decimals 2 --out padded.csv").exit_code == 0
+
+    app = start_command("rods.csv --decimals 2", has_terminal: true)
+    press(app, "", "14/15 fields")
+    press(app, "b", "✓ 12.5 mm")
+    expect screen(app).contains("✓ 750 mm")
+    press(app, "e", "Exported to filled.csv")
+    app.type_text("q")
+    expect app.wait_for_exit(5s) == 0
+    expect read_file("filled.csv") == read_file("padded.csv")
+
+    expect run_command("rods.csv --export").exit_code == 0
+    expect exported_sizes()[1] == "12.5 x 750"
+    expect read_file("answers.json") == answers and read_file("rods.csv") == rods
+  })
+}
+
+test "a wrong --decimals is named, and nothing is written or shown" with scenarios {
+  with_rods(() => {
+    expect run_command("rods.csv --export --decimals 2").exit_code == 0
+    before = (read_file("filled.csv"), read_file("answers.json"))
+    for wrong in ["0", "7", "-1", "2.5", "two", ""] {
+      result = run_command("rods.csv --export --decimals {wrong}".trim())
+      expect result.exit_code == 2 and result.stderr.contains("--decimals")
+    }
+
+    app = start_command("rods.csv --decimals 7", has_terminal: true)
+    expect app.wait_for_exit(5s) == 2
+    expect app.terminal_output().contains("--decimals") and not app.terminal_output().has('\x1b')
+    expect (read_file("filled.csv"), read_file("answers.json")) == before
+  })
+}
+
+test "--help describes --decimals" with scenarios {
+  with_catalog(() => expect run_command("--help").stdout.contains("--decimals N"))
+}
