@@ -74,6 +74,7 @@ The proofs are about what the program does when it doesn't crash. That it doesn'
 - **`absent`.** A field is `absent` only if no pattern finds it, and each number and each word has its like in an example where you answered nothing. For a size, words count only if there's a number to choose. A number after `L` is only like another after `L`, one in meters only like another in meters, and that example needs at least as many such numbers. For a material, or in a group with no examples that may be in inches, that's also enough. The finer points of what counts as alike are only tested.
 - **Inches.** If a part has a metric number and nothing that may be in inches, and its diameter or length is `absent`, it's still so without your answers for parts in inches. Recognizing inches, that none is ever exported as a size, that a pattern ends at one, and the metric sizes of parts that also have inches are only tested.
 - **Exact values.** When you or the patterns choose a number, its cell has every digit that's written there in that row's description, with decimal and thousands marks read as such, and moved only by the true sizes of the units. No rule overrules a unit that was recognized. Splitting a description into pieces, recognizing the unit there or in a heading, and choosing the export's decimal mark are only tested.
+- **Decimals.** A size that's filled in has just the number of decimal places that the export was asked for, unless its last nonzero digit needs more, and then it ends at that digit. The rules on exact values and on the export hold for any such number. Reading `--decimals`, handing it to the export, and that your answers, the screen and the text of a dispute are unaffected, are only tested.
 - **The export.** The CSV writer gets each row once and in order. Each missing field's value is in its own cell of its own row, with the right status, and no other cell of the catalog changes. `pattern_group` is added just when there's a split, and names the group of that row's part. Finding columns by their headings, naming the added ones, and reading and writing the CSV are only tested.
 - **The rule beside a value** that's filled or confirmed is one of a pattern in use, and finds that value by itself. Its wording, and the text of a dispute, are only tested, by a separate reader that follows the exported words.
 - **The queue.** While a part that isn't blank or skipped has a disputed field that one of its rows is missing, the queue's next question is such a part. The queue is empty just when no part that isn't blank or skipped has a missing field left for review. The order of other questions, and that the screen shows the queue's, are only tested.

@@ -7,6 +7,7 @@ pub type Mark = Ascii where it == '.' or it == ','
 // numbers compare equal.
 pub type Exact { digits: List<u8>, exponent: Int }
   claim every digit in @digits { digit.is_digit() }
+  claim if @digits.is_empty() { @exponent == 0 } else { @digits[@digits.size - 1] != '0' }
 
 // No text is long enough to have a digit this far from its decimal mark.
 pub const far_place = 1 << 57
@@ -22,6 +23,14 @@ pub spec fn written_digit(numeral: [u8], mark: u8, place: Int) -> Int {
   point = numeral.find(mark) else numeral.size
   index = if place >= 0 { point - 1 - place } else { point - place }
   if 0 <= index < numeral.size { numeral[index] } else { '0' }
+}
+
+// Whether a numeral has just `places` decimal places, or else has more and ends in a digit that
+// can't be left out.
+pub spec fn is_padded_to(numeral: [u8], mark: u8, places: Int) -> Bool {
+  point = numeral.find(mark) else return places == 0
+  written = numeral.size - 1 - point
+  written > 0 and (written == places or written > places and numeral[numeral.size - 1] != '0')
 }
 
 // Reads digits that have at most one decimal mark among them.
@@ -71,6 +80,7 @@ fn Exact.digit(self, place: Int) -> Ascii {
 // `min_places` decimal places.
 pub fn Exact.numeral(self, mark: Mark, min_places: Size = 0) -> Text {
   claim every place: Int { written_digit(result.bytes, mark, place) == @digit_at(place) }
+  claim is_padded_to(result.bytes, mark, min_places)
 
   whole_size = max(@digits.size + @exponent, 1)
   places = max(-@exponent, min_places)

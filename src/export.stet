@@ -2,7 +2,7 @@
 import csv
 import ./catalog
 import ./choice { Choice, Field, Measure, Value }
-import ./exact { Mark, far_place, written_digit }
+import ./exact { Mark, far_place, is_padded_to, written_digit }
 import ./findings { Outcome }
 import ./units { Unit }
 import ./workbook { Workbook }
@@ -46,11 +46,12 @@ spec fn numeral_in(cell: [u8], unit: Unit?) -> [u8]? {
   if cell.size >= 3 and cell[cell.size - 3..] == " mm" { cell[..cell.size - 3] } else { none }
 }
 
-spec fn shows(cell: Str, outcome: Outcome, unit: Unit?, mark: Mark) -> Bool {
+spec fn shows(cell: Str, outcome: Outcome, unit: Unit?, mark: Mark, min_places: Size) -> Bool {
   opaque
   match outcome {
     :confirmed(:millimeters(amount)) | :filled(:millimeters(amount)) => numeral_in(cell.bytes, unit)
         is some(numeral)
+      and is_padded_to(numeral, mark, min_places)
       and every place in -far_place..far_place {
         written_digit(numeral, mark, place) == amount.digit_at(place + (unit else :mm).power)
       }
@@ -96,6 +97,7 @@ fn filled_row(book: Workbook, row: Size, min_places: Size) -> List<Text> {
         book.outcome(book.row_parts[row], field),
         column.unit,
         book.catalog.decimal_mark,
+        min_places,
       )
     }
   }
@@ -115,7 +117,7 @@ fn filled_row(book: Workbook, row: Size, min_places: Size) -> List<Text> {
 // A length is a bare number if its column's heading has the unit.
 fn cell_text(outcome: Outcome, unit: Unit?, mark: Mark, min_places: Size) -> Text {
   claim if outcome is :review(_) { result.is_empty() }
-  claim shows(result, outcome, unit, mark)
+  claim shows(result, outcome, unit, mark, min_places)
 
   value = match outcome {
     :confirmed(value) | :filled(value) => value
@@ -212,6 +214,12 @@ pub proof fn cell_is_exact(
   prove book.outcome(id, field) is :confirmed(value) | :filled(value)
     and value.has_digits_of(measure, book.description(id))
   prove if filled_row(book, row, min_places) returns cells {
-    shows(cells[column.at], book.outcome(id, field), column.unit, book.catalog.decimal_mark)
+    shows(
+      cells[column.at],
+      book.outcome(id, field),
+      column.unit,
+      book.catalog.decimal_mark,
+      min_places,
+    )
   }
 }
