@@ -22,7 +22,7 @@ data Options {
   answers: cli.File?,  // where your answers are kept (default: answers.json)
   out: cli.File?,  // where the export goes (default: filled.csv)
   export: Bool,  // export what the saved answers give, without asking anything
-  decimals: Decimals?,  // pad exported sizes to N decimals, from 1 to 6, but never round one
+  decimals: Decimals?,  // pad the sizes that are filled in to N decimals, never rounding
   description_column: Text = "description",  // the heading of the descriptions
   group_column: Text?,  // the heading of the product groups (default: group)
 }
