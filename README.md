@@ -80,7 +80,7 @@ The proofs are about what the program does when it doesn't crash. That it doesn'
 - **The queue.** While a part that isn't blank or skipped has a disputed field that one of its rows is missing, the queue's next question is such a part. The queue is empty just when no part that isn't blank or skipped has a missing field left for review. The order of other questions, and that the screen shows the queue's, are only tested.
 - **Saving.** The step that saves a change reports success only once all present answers and splits have been passed to a save that succeeded. The file's format, that the step makes the change or takes it back, and that each key goes through it, are only tested, also with a power cut, a full disk and two sessions at once.
 
-The screen and the keys are only tested. A script checks an export of 20,000 parts against exact fractions. Learning and exporting a group of that size takes about a second. Another script opens `g` and splits such a group, with 50 parts answered, in under two seconds each. Both take longer with more answers: there, about 10 seconds with 700.
+The screen and the keys are only tested. A script checks an export of 20,000 parts against exact fractions, with and without `--decimals`. Learning and exporting a group of that size takes about a second. Another script opens `g` and splits such a group, with 50 parts answered, in under two seconds each. Both take longer with more answers: there, about 10 seconds with 700.
 
 ## The code
 | In src/ | What it has |

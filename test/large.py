@@ -1,5 +1,8 @@
 #!/usr/bin/env python3
-"""Exports 20,000 parts of one group, in eight formats, and checks each value as a fraction."""
+"""Exports 20,000 parts of one group, in eight formats, and checks each value as a fraction.
+
+Then it exports them with --decimals, which may only add zeros to the sizes.
+"""
 import csv
 import json
 import os
@@ -66,11 +69,19 @@ answers = [
 with open("answers.json", "w", encoding="utf-8") as file:
     json.dump({"answers": answers}, file)
 
-subprocess.run([os.environ["PROGRAM"], "parts.csv", "--export"], check=True)
 
-with open("filled.csv", newline="", encoding="utf-8") as file:
-    rows = list(csv.DictReader(file))
+def export(*options):
+    subprocess.run([os.environ["PROGRAM"], "parts.csv", "--export", *options], check=True)
+    with open("filled.csv", newline="", encoding="utf-8") as file:
+        return list(csv.DictReader(file))
 
+
+def padded(cell, places):
+    whole, _, fraction = cell.partition(".")
+    return f"{whole}.{fraction.ljust(places, '0')}" if cell else ""
+
+
+rows = export()
 assert len(rows) == PARTS
 for_review = 0
 for row, (description, values, _) in zip(rows, parts):
@@ -85,3 +96,11 @@ for row, (description, values, _) in zip(rows, parts):
             assert row[f"{field}_pattern"], row
 
 assert for_review < 3 * PARTS // 20, for_review
+
+# Some of the sizes have four decimals, which they have to keep.
+for places in [2, 6]:
+    padded_rows = export("--decimals", str(places))
+    assert len(padded_rows) == PARTS
+    for row, padded_row in zip(rows, padded_rows):
+        sizes = {name: padded(row[name], places) for name in ["diameter_mm", "length_mm"]}
+        assert padded_row == {**row, **sizes}, padded_row
