@@ -67,13 +67,15 @@ Choosing from two numbers that may be one settles only pairs that are followed b
 ## What's proved
 The proofs are about what the program does when it doesn't crash. That it doesn't is only tested.
 
-- **Patterns.** Every pattern in use gives your answer for every example in its group. (Each is checked against them all whenever patterns are learned, and none that fails is kept.) No proposed pattern that fits is dropped. Proposing good patterns, and enough of them to dispute a new material or a number in doubt, is only tested.
-- **Examples.** A group's examples for a field are exactly your present answers for that field in that group, and the patterns depend on nothing else. So an answer that you withdraw or replace teaches nothing more. Each row belongs to the part with its catalog group and description, and each answer to the part and field that it names. That an answer fits its description is checked whenever one is loaded or given. Finding the group and the description in a row is only tested.
-- **Splits.** Each part is in just the group that its own catalog group's splits send it to, in the order they were made, and never under a word that it lacks. These are the groups that the other rules here are about, so none learns from another. Regrouping the parts changes no answer. That the export is then the same as for a catalog that had those groups from the start is only tested. So are what counts as a word, the groups' names, the list of words with its marks, and which splits `x` and `z` take away.
-- **Filling in.** A field that you haven't answered is filled in exactly when there are patterns and all of them find the same value. If two disagree, it's left for review. Your own answer always stands, and no verdict is out of date.
-- **`absent`.** A field is `absent` only if no pattern finds it, and each number and each word has its like in an example where you answered nothing. For a size, words count only if there's a number to choose. A number after `L` is only like another after `L`, one in meters only like another in meters, and that example needs at least as many such numbers. For a material, or in a group with no examples that may be in inches, that's also enough. The finer points of what counts as alike are only tested.
-- **Inches.** If a part has a metric number and nothing that may be in inches, and its diameter or length is `absent`, it's still so without your answers for parts in inches. Recognizing inches, that none is ever exported as a size, that a pattern ends at one, and the metric sizes of parts that also have inches are only tested.
-- **Exact values.** When you or the patterns choose a number, its cell has every digit that's written there in that row's description, with decimal and thousands marks read as such, and moved only by the true sizes of the units. No rule overrules a unit that was recognized. Splitting a description into pieces, recognizing the unit there or in a heading, and choosing the export's decimal mark are only tested.
+Reading a description is only tested: where each number and word begins and ends, which unit a number has, and what's in inches. Every rule below takes that reading as it comes, so a description that's misread can get a wrong value. For example, `,5m` is read as 5 m, and the `12 M` of `12 M/F` as 12 m.
+
+- **Patterns.** Every pattern in use gives your answer for every example in its group. That's checked whenever patterns are learned, and it's proved that those that fit are kept, and no others. Proposing good patterns, and enough of them to dispute a new material or a number in doubt, is only tested.
+- **Examples.** A group's examples for a field are exactly your present answers for that field in that group, so an answer that you withdraw or replace teaches nothing more. The patterns depend only on those examples and their order. That's the order of the catalog's rows, so sorting the catalog can change which fields are filled in. Each row belongs to the part with its catalog group and description, and each answer to the part and field that it names. That an answer fits its description is checked whenever one is loaded or given. Finding the group and the description in a row is only tested.
+- **Splits.** Each part is in just one group: the one that its catalog group's splits send it to, in the order they were made. It's never under a word that it lacks, and no group learns from another. Regrouping the parts changes no answer. That the export is then the same as for a catalog that had those groups from the start is only tested. So are what counts as a word, the groups' names, the list of words with its marks, and which splits `x` and `z` take away.
+- **Filling in.** A field that you haven't answered is filled in exactly when there are patterns and all of them find the same value. If two disagree, it's left for review. Your own answer always stands, and the other fields always go by the latest patterns.
+- **`absent`.** A field is `absent` only if no pattern finds it, and each of the description's numbers and words has its like in an example where you answered nothing. A blank description passes that test too. For a size, words count only if there's a number to choose. A number after `L` is only like another after `L`, one in meters only like another in meters, and that example needs at least as many such numbers. The finer points of what counts as alike are only tested. Once the group has patterns and such an example, passing the test is also enough, except for a size in a group with an example that may be in inches.
+- **Inches.** Your answers for parts in inches never make a size `absent` in a metric part: it would be `absent` without them too. A metric part here has a number to choose, and nothing that may be in inches. It's only tested that no size in inches is exported, that a pattern ends at one, and what happens to a part with both kinds of size.
+- **Exact values.** When you or the patterns choose a number, its cell has every digit of that number as it's written in the row's description. A comma or a point between its digits is read as a decimal or a thousands mark, and a change of unit moves the digits by just the right number of places. Neither you nor a pattern can overrule a unit that was recognized. Recognizing the unit in a heading, and choosing the export's decimal mark, are only tested.
 - **Decimals.** A size that's filled in has just the number of decimal places that the export was asked for, unless its last nonzero digit needs more, and then it ends at that digit. The rules on exact values and on the export hold for any such number. Reading `--decimals`, handing it to the export, and that your answers, the screen and the text of a dispute are unaffected, are only tested.
 - **The export.** The CSV writer gets each row once and in order. Each missing field's value is in its own cell of its own row, with the right status, and no other cell of the catalog changes. `pattern_group` is added just when there's a split, and names the group of that row's part. Finding columns by their headings, naming the added ones, and reading and writing the CSV are only tested.
 - **The rule beside a value** that's filled or confirmed is one of a pattern in use, and finds that value by itself. Its wording, and the text of a dispute, are only tested, by a separate reader that follows the exported words.
