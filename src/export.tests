@@ -590,3 +590,22 @@ test "a size that needs more decimals than were asked for isn't rounded" {
   expect column(text, "Diameter") == ["3.175 mm", "0.00 mm"]
   expect column(text, "Length (m)") == ["1.255", "0.004"]
 }
+
+// The field's cell and status for each description, in one group with these answers.
+fn cells_after(answers: [Answer], field: Field, descriptions: [Text]) -> List<Text> {
+  cells(group_of(descriptions, answers), field)
+}
+
+fn spacer_answers() -> List<Answer> {
+  confirmed(`SPACER M[3] L={10} (BRASS)`) + confirmed(`SPACER M[4] L={20} F/F (BRASS)`)
+}
+
+test "a male/female spacer isn't 12 meters long" {
+  waiting =
+    ["12 M/F", "12M/F", "12 m-f", "12 M/M", "12 M.S."].map(size => "SPACER M3 L={size} BRASS")
+  expect cells_after(spacer_answers(), :length, waiting) == List<Text>.filled(5, "review")
+
+  clear = ["15 F/F", "12mm M/F", "2 M", "2 M/ROLL"].map(size => "SPACER M3 L={size} BRASS")
+  expect cells_after(spacer_answers(), :length, clear)
+    == ["15 filled", "12 filled", "2000 filled", "2000 filled"]
+}

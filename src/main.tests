@@ -273,3 +273,36 @@ test "a wrong --decimals is named, and nothing is written or shown" with scenari
 test "--help describes --decimals" with scenarios {
   with_catalog(() => expect run_command("--help").stdout.contains("--decimals N"))
 }
+
+// The value and the status of a field, in each row of the export.
+fn exported_cells(value_column: Str, status_column: Str) -> List<Text> {
+  rows = csv.rows(read_file("filled.csv") else "", ',')
+  columns = [value_column, status_column].map(name => rows[0].find(name) else panic("it's added"))
+  rows[1..].map(row => copy "{row[columns[0]]} {row[columns[1]]}".trim())
+}
+
+const spacers = """
+  description
+  SPACER M3 L=10 BRASS
+  SPACER M4 L=20 F/F BRASS
+  SPACER M3 L=12 M/F BRASS
+  SPACER M4 L=25 M/F BRASS
+  SPACER M3 L=12 M.S. BRASS
+  SPACER M3 L=2 M 316 BRASS
+  """
+
+test "keys can make a male/female spacer 12 mm long, which settles just its like" with scenarios {
+  with_catalog(() => {
+    write_file("spacers.csv", spacers)
+    app = start_command("spacers.csv", has_terminal: true)
+    press(app, "", "0/18 fields")
+    for row, length in [10, 20, 12] {
+      press(app, "b\x1b[H{"\x1b[B".repeat(row)}\r", "Length    {length} mm")
+      press(app, "\r", "Confirmed")
+    }
+
+    press(app, "e", "Exported to filled.csv")
+    expect exported_cells("length_mm", "length_status")[2..]
+      == ["12 confirmed", "25 filled", "review", "review"]
+  })
+}
