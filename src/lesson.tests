@@ -349,3 +349,53 @@ test "a number in doubt waits, though another rule finds the same value" (are_ta
     }
   }
 }
+
+// These also rule out the rules that go by a later unit, so only a doubt can hold up a length.
+fn by_label_alone() -> List<Example> {
+  (loosely_labeled + ["L=<9> 3m"]).map(text => marked(text, :length))
+}
+
+test "an M after a number is meters, unless it may be the first letter of an abbreviation" {
+  lesson = Lesson(by_label_alone())
+  (start, sign) =
+    (each("12M", "12 M", "12m", "12\u{a0}m"), each("/", "-", ".", "–", " / ", ",", " "))
+  for letter in "FMSfmsAaLlRrÉ".chars {
+    for rest in ["", ".", " BRASS", ")", "/F", " 8", "8", "S", "OLL", "é"] {
+      text = "ROD L={start}{sign}{letter}{rest}"
+      is_abbreviation = sign is "/" | "-" | "." | "–"
+        and letter.lower_ascii() is 'f' | 'm' | 's'
+        and rest is not "8" | "S" | "OLL" | "é"
+      expect "{text}: {lesson.says(text)}"
+        == "{text}: {if is_abbreviation { "disputed" } else { "12000 mm" }}"
+    }
+  }
+}
+
+// Each size has a word for each doubt that a person has about its marked number. Whichever of them
+// has been chosen, another is filled in just when it has no doubt that the chosen one lacked.
+fn expect_settled_just_by_like(sizes: [(Str, Str)]) {
+  for (chosen, settled) in sizes {
+    lesson = Lesson(by_label_alone() + [marked("BAR L={chosen}", :length)])
+    for (size, doubts) in sizes {
+      part = marked("ROD L={size}", :length)
+      is_settled = doubts.words().all(doubt => settled.words().has(doubt))
+      expect "after {chosen}, {size} is {lesson.says(part.description.text)}"
+        == "after {chosen}, {size} is {if is_settled { part.value().text('.') } else { "disputed" }}"
+    }
+  }
+}
+
+test "a number before M/F is only like another before the same two letters" {
+  expect_settled_just_by_like([
+    ("<12> F/F", ""),
+    ("<12mm> M/F", ""),
+    ("<12> M/F", "mf"),
+    ("<25>m-f", "mf"),
+    ("<25>-M.F.", "mf"),
+    ("<12> M/M", "mm"),
+    ("<12> M.S.", "ms"),
+    ("<12>M/s", "ms"),
+    ("<2> M 316", "spaced-m"),
+    ("<2>-M", "hyphened-m"),
+  ])
+}
