@@ -20,6 +20,7 @@
 14. A split that the screen has accepted is saved, and is what the export goes by.
 15. Without `--decimals`, the export is byte for byte what it was before there was such an option.
 16. `--decimals` never changes my answers, or a cell that my catalog already has.
+17. Earlier answers files open, with their splits, and with all their answers except those that chose a size that's now read differently.
 
 ## Other rules
 - A number such as `1,250` is proposed as a decimal, and waits for review until the editor has confirmed one with the same mark, for that field and group.
@@ -45,6 +46,7 @@
 - A material is `absent` if no pattern finds it, and each word and each number's cue was seen in an example that gives none, on at least as many numbers. The `A` in `A2` isn't the word `A`. Any new number could be a material, as 316 and 1.4301 are, so no material for `NUT M8` doesn't settle `NUT M8 316` or `NUT M8x1`.
 - If a description has a number that can be chosen, its diameter or length is `absent` only if it would also be so without the answers for parts in inches. The exception is a part in inches, if each such number was turned down in the same position, with the same label and unit, in a part that has its inches in the same positions. Otherwise the field is filled if the patterns agree on a value, or else asked about.
 - The units are µm, mm, cm, dm, m and km, in any case. An M before a number is a thread, as in `933 M8`. A number with no unit is proposed in the unit that an example had, or else in mm.
+- An M isn't a unit if a slash, a hyphen or a point joins it to an F, M or S that touches no other letter or digit, in any case, as in `12 M/F` and `12 m.s.`. The number before it has no unit and is in doubt, and is only like another before the same two letters. `50 M/ROLL` is in meters. If a saved answer chose such a size with its M, that field counts as unanswered.
 - A number in inches, feet, kg, %, °, mm² or m² can't be chosen as a length. A following `in` always means inches, also in `2inNPT`. So does a quote sign, unless it comes after a space and opens a quotation, as in `40 "HEAVY"`.
 - A whole number with no unit is part of an inch size if a fraction in inches follows it, after nothing, spaces or a hyphen, as in `1 1/2"`, `1-1/4 in` and even `M8 1/2"`. Before a sign such as `½` that holds with any unit or none. The numbers in `2-inch` and `1/2-inch` are inches too. None of these is proposed, chosen or filled in as a diameter or a length.
 - Feet follow the rules for inches, so the 40 in `M8x40-FT` can't be chosen.
@@ -53,6 +55,7 @@
 - A material ends where a piece does. So `A2` can be chosen in `A2 FT`, but `316` can't in `316 FT`, nor `A2` in `A2 MM`, where the number takes in the unit.
 - A comma or a point between digits is part of the number, so `M8,40` has the one number 8.40. A space never is, so `1 250` has two.
 - A number is in doubt if it may be part of a fraction (halves to 64ths, or thirds, in lowest terms), part of a numeral such as `1 250`, `1'250` or `2·5`, or followed by a unit that wasn't recognized, as in `2cmL`, `5-metre`, `2 M 316`, `2 yd` and `2,5mm2`. So is one that may share the next number's unit, if that isn't mm, as in `2x30cm` and `1-2"`. It waits for review until the editor has chosen a number with the same fraction, gap, following word or shared unit, for that field and group, even if another of the simplest pattern's rules finds the same value, as in `M8x1 L=1/2`. For `absent`, it's only like a number with the same doubt.
+- A number with several doubts, such as the 2 of `1/2 M/F`, waits until the editor has chosen one number that has them all.
 - Choosing from two numbers that may be one numeral settles only pairs that are also followed by the same word, or likewise by none. Separators and a metric unit before that word don't count, and words compare as they do for an `absent` material. A number that's in two pairs, as in `1 250 100 PCS`, is only like another that is.
 - `1 250` and `1/2 m` aren't read as one number, so the editor skips them or answers nothing.
 - A number that may be in inches, such as `3/4` with no mark, can be chosen but isn't proposed while it waits. Its part counts as a part in inches.

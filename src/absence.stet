@@ -9,11 +9,11 @@ import ./pieces { Description, Piece }
 import ./search { Example }
 import ./units { Unit }
 
-// What could be the field, or show that a number is. A number is known by its unit, its caveat, the
+// What could be the field, or show that a number is. A number is known by its unit, its doubts, the
 // piece before it and the nearest that isn't a separator, which in "L=40" are the = and the L. A
 // word that begins a code, as A does in A2, isn't that word by itself.
 pub type Cue =
-  | number(sign: Neighbor, label: Neighbor, unit: Unit?, caveat: Text?)
+  | number(sign: Neighbor, label: Neighbor, unit: Unit?, doubts: List<Text>?)
   | word(key: Text, begins_code: Bool)
 
 // Some cues, each with how many numbers that can be chosen for the field have it in one
@@ -272,7 +272,7 @@ fn cue_at(description: Description, at: Size) -> Cue? {
     as_neighbor(earlier.last()),
     as_neighbor(earlier.last_where(other => other.kind is not :separator)),
     piece.unit(),
-    description.caveat_at(at)?.key,
+    description.caveat_at(at)?.keys,
   )
 }
 

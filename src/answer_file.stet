@@ -4,7 +4,7 @@ import file_changes { Snapshot }
 import io
 import json { Json }
 import ./choice { Choice, Field, Measure, Span }
-import ./pieces { Description }
+import ./pieces { Description, abbreviation_at }
 import ./splits { Split }
 import ./units { Unit }
 import ./workbook { Answer }
@@ -71,10 +71,7 @@ fn decode(bytes: [u8]) -> Contents {
   var answers = List<Answer>()
   for at, saved in file.answers {
     description = Description(saved.description)
-    if measures_part_of_inches(saved, description) or leaves_out_unit(saved, description) {
-      continue
-    }
-
+    if was_misread(saved, description) { continue }
     choice = choice_of(saved, description) else fail BadAnswer { number: at + 1 }
     answers.push(Answer {
       group: saved.group,
@@ -87,8 +84,15 @@ fn decode(bytes: [u8]) -> Contents {
   Contents { answers, splits: file.splits }
 }
 
-// Earlier versions let a number such as the 1 in 1 1/2" be chosen. That counts as no answer. They
-// never allowed a piece that has its own inch mark, so such a pick still means a damaged file.
+// An answer counts as none if it chose a size that an earlier version read differently.
+fn was_misread(saved: SavedAnswer, description: Description) -> Bool {
+  measures_part_of_inches(saved, description)
+    or leaves_out_unit(saved, description)
+    or takes_abbreviation_for_meters(saved, description)
+}
+
+// Earlier versions let a number such as the 1 in 1 1/2" be chosen. They never allowed a piece that
+// has its own inch mark, so such a pick still means a damaged file.
 fn measures_part_of_inches(saved: SavedAnswer, description: Description) -> Bool {
   pick = saved.pick else return false
   saved.field.is_length and pick.unit is not none and description.pieces.any(piece => {
@@ -97,12 +101,23 @@ fn measures_part_of_inches(saved: SavedAnswer, description: Description) -> Bool
 }
 
 // Earlier versions took the "inxL" of "2inxL=3" for a word, so the 2 could be chosen without its
-// unit. That counts as no answer too.
+// unit.
 fn leaves_out_unit(saved: SavedAnswer, description: Description) -> Bool {
   pick = saved.pick else return false
   at = description.pieces.find_where(piece => piece.start < pick.end < piece.end) else return false
   next = description.pieces.get(at + 1) else return false
   description.continues_code(at + 1) and next.key.starts_with("x") and next.key != "x"
+}
+
+// Earlier versions read the "12 M" of "12 M/F" as one piece, in meters.
+fn takes_abbreviation_for_meters(saved: SavedAnswer, description: Description) -> Bool {
+  pick = saved.pick else return false
+  at = description.pieces.find_where(piece => piece.start == pick.start) else return false
+  next = description.pieces.get(at + 1) else return false
+  saved.field.is_length
+    and pick.unit is :m
+    and next.end == pick.end
+    and abbreviation_at(description.text, next.start) is not none
 }
 
 fn choice_of(saved: SavedAnswer, description: Description) -> Choice? {

@@ -87,3 +87,13 @@ test "a number that was saved without the unit before its x is dropped" {
   expect decoded_pick(text, :diameter, two).is_empty()
   expect decoded_pick(each("2cmx3", "2cm XL", "2cm"), :diameter, two) fails BadAnswer { number: 1 }
 }
+
+test "a size that took the M of an abbreviation for meters is dropped, but a material isn't" {
+  (text, end) = each(("12 M/F", 4), ("12m-f", 3), ("12 M.S. 5", 4))
+  meters = Pick { start: 0, end, unit: :m }
+  expect decoded_pick(text, each(Field.diameter, Field.length), meters).is_empty()
+  material = decoded_pick(text, :material, Pick { start: 0, end })
+  expect material[0].choice.value(Description(text)) == :words(text[..end])
+  expect decoded_pick(text, :length, Pick { ..meters, end: 2 }).size == 1
+  expect decoded_pick(text, :length, Pick { ..meters, unit: :mm }) fails BadAnswer { number: 1 }
+}

@@ -1,20 +1,23 @@
 // Finds the numbers that may not be what they seem, such as those in 3/4, 1 250 and 2cmL. Only the
 // editor can tell, so she can choose one, but none is filled in until she has chosen its like.
 import unicode
-import ./pieces { Piece, is_hyphen, is_quote_sign, is_slash }
+import ./pieces { Piece, abbreviation_at, is_hyphen, is_quote_sign, is_slash }
 
-// `at` is the number's position among the pieces. Caveats with the same `key` are alike.
+// One reason to doubt a number. Doubts with the same `key` are alike.
+data Doubt { key: Text, may_be_inches: Bool = false }
+
+// `at` is the number's position among the pieces, and `keys` are those of its doubts.
 pub data Caveat {
   at: Size,
-  key: Text,
-  may_be_inches: Bool = false,
+  keys: List<Text>,
+  may_be_inches: Bool,
   // The word, if any, after each pair that this number is in and that may be one numeral.
-  sequels: List<Text?> = [],
+  sequels: List<Text?>,
 }
 
 // It's the PCS that shows 40 100 PCS to be two numbers, so that says nothing about 1 250 STEEL.
 pub fn Caveat.is_settled_by(self, chosen: Caveat) -> Bool {
-  @key == chosen.key and @sequels == chosen.sequels
+  @keys.all(key => chosen.keys.has(key)) and @sequels == chosen.sequels
 }
 
 pub fn find(text: Str, pieces: [Piece]) -> List<Caveat> {
@@ -22,30 +25,38 @@ pub fn find(text: Str, pieces: [Piece]) -> List<Caveat> {
   for at, piece in pieces {
     if piece.kind is not :number(_) { continue }
     pairs = numeral_pairs(text, pieces, at)
-    caveat = in_fraction(pieces, at)
-      else before_unit(text, pieces, at)
-      else pairs.first().map(pair => Caveat { at, key: pair.joint })
-      else sharing_unit(pieces, at)
-      else continue
-    found.push(Caveat { ..caveat, sequels: pairs.map(pair => pair.sequel) })
+    doubts = [
+      in_fraction(pieces, at)
+        else before_unit(text, pieces, at)
+        else pairs.first().map(pair => Doubt { key: pair.joint })
+        else sharing_unit(pieces, at),
+      before_abbreviation(text, pieces, at),
+    ].filter_map(doubt => doubt)
+    if doubts.is_empty() { continue }
+    found.push(Caveat {
+      at,
+      keys: doubts.map(doubt => copy doubt.key),
+      may_be_inches: doubts.any(doubt => doubt.may_be_inches),
+      sequels: pairs.map(pair => pair.sequel),
+    })
   }
 
   found
 }
 
 // Any of the numbers in 1 3/4.
-fn in_fraction(pieces: [Piece], at: Size) -> Caveat? {
+fn in_fraction(pieces: [Piece], at: Size) -> Doubt? {
   if (fraction_at(pieces, at) else fraction_at(pieces, at - 2)) is some(fraction) {
-    return Caveat { ..fraction, at }
+    return fraction
   }
 
   whole = try pieces[at].key.parse_digits(10)
   fraction = try fraction_at(pieces, next_piece(pieces, at))
-  Caveat { ..fraction, at, key: "{whole} {fraction.key}" }
+  Doubt { ..fraction, key: "{whole} {fraction.key}" }
 }
 
 // Only a fraction that someone would write counts, so 60/22 and 6/8 are just two sizes each.
-fn fraction_at(pieces: [Piece], first: Int) -> Caveat? {
+fn fraction_at(pieces: [Piece], first: Int) -> Doubt? {
   at = try Size.of(first)
   [above, slash, below, ..] = pieces[at..] else return none
   if not slash.key.chars.all(is_slash) { return none }
@@ -55,7 +66,7 @@ fn fraction_at(pieces: [Piece], first: Int) -> Caveat? {
     and numerator < denominator
     and numerator.gcd(denominator) == 1
   if not is_usual { return none }
-  Caveat { at, key: "{above.key}/{below.key}", may_be_inches: below.unit() is none }
+  Doubt { key: "{above.key}/{below.key}", may_be_inches: below.unit() is none }
 }
 
 // A word that begins with one of these is probably that unit, misspelled or run into another word.
@@ -89,10 +100,11 @@ const short_metric_units = ["m", "um", "\u{43c}"]
 const short_inch_units = ["in", "ins"]
 
 // A number before something that may be a unit, though it wasn't recognized as one.
-fn before_unit(text: Str, pieces: [Piece], at: Size) -> Caveat? {
+fn before_unit(text: Str, pieces: [Piece], at: Size) -> Doubt? {
   number = pieces[at]
   next_at = next_piece(pieces, at)
   next = try pieces.get(next_at)
+  if abbreviation_at(text, next.start) is not none { return none }
   is_joined = number.end == next.start
   word = plain_letters(text[next.start..next.end])
   is_bare = number.unit() is none
@@ -106,7 +118,14 @@ fn before_unit(text: Str, pieces: [Piece], at: Size) -> Caveat? {
   // As in 90 °, 2,5mm2 and 10³.
   may_be_other = is_bare and word is "°" | "%" or is_joined and word.get(0) is '0'..='9'
   if not (may_be_metric or may_be_inches or may_be_other) { return none }
-  Caveat { at, key: unicode.lower(text[number.end..next.end]), may_be_inches }
+  Doubt { key: unicode.lower(text[number.end..next.end]), may_be_inches }
+}
+
+// The 12 in 12 M/F, which may be in meters all the same.
+fn before_abbreviation(text: Str, pieces: [Piece], at: Size) -> Doubt? {
+  if pieces[at].unit() is not none { return none }
+  next = try pieces.get(next_piece(pieces, at))
+  Doubt { key: try abbreviation_at(text, next.start) }
 }
 
 fn may_name_unit(word: Str, is_joined: Bool, stems: [Str], short_units: [Str]) -> Bool {
@@ -129,14 +148,14 @@ fn plain_letters(word: Str) -> Text {
 }
 
 // The first number in 2x30cm, 2-3m or 1-2". But the 4 in 4x2" is metric.
-fn sharing_unit(pieces: [Piece], at: Size) -> Caveat? {
+fn sharing_unit(pieces: [Piece], at: Size) -> Doubt? {
   [number, sign, next, ..] = pieces[at..] else return none
   if number.unit() is not none { return none }
   is_range = sign.key.chars.all(is_hyphen)
-  if is_range and next.kind is :inches { return Caveat { at, key: "-0in", may_be_inches: true } }
+  if is_range and next.kind is :inches { return Doubt { key: "-0in", may_be_inches: true } }
   unit = try next.unit()
   if unit is :mm or not (is_range or sign.key is "x" | "/") { return none }
-  Caveat { at, key: "{sign.key}0{unit.name}" }
+  Doubt { key: "{sign.key}0{unit.name}" }
 }
 
 // Two numbers that may be one numeral, as in 1 250, 1'250 or 2·5.

@@ -365,7 +365,17 @@ fn metric_unit(text: Str, number_end: Size) -> (Unit, Size)? {
     unit is :m and has_digit_at(text, end)
   }
 
-  if is_thread { none } else { (unit, end) }
+  if is_thread or abbreviation_at(text, start) is not none { none } else { (unit, end) }
+}
+
+// If an abbreviation such as M/F (male/female) or M.S. (mild steel) begins here, returns a text
+// that tells it from those with another second letter.
+pub fn abbreviation_at(text: Str, start: Size) -> Text? {
+  sign = try char_end(text, start, char => char is 'M' | 'm')
+  letter = try char_end(text, sign, char => is_slash(char) or is_hyphen(char) or char == '.')
+  end = try char_end(text, letter, char => char.lower_ascii() is 'f' | 'm' | 's')
+  goes_on = has_digit_at(text, end) or char_end(text, end, unicode.is_letter) is not none
+  if goes_on { none } else { "m/{key_of(text[letter..end])}" }
 }
 
 // Like `word_end`, but a unit stops before the x in "8mmx40", "8mmxL=40" and "2inx½in".
