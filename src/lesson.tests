@@ -399,3 +399,8 @@ test "a number before M/F is only like another before the same two letters" {
     ("<2>-M", "hyphened-m"),
   ])
 }
+
+test "a number in doubt isn't settled by one that only has the chosen number's value" {
+  lesson = taught(:length, ["L=<40>", "7 ROD L=<50> 8", "3 4 D=<20> L=20 M/F 5 6"])
+  expect lesson.says("BAR L=12 M/F") == "disputed"
+}
