@@ -404,3 +404,36 @@ test "a number in doubt isn't settled by one that only has the chosen number's v
   lesson = taught(:length, ["L=<40>", "7 ROD L=<50> 8", "3 4 D=<20> L=20 M/F 5 6"])
   expect lesson.says("BAR L=12 M/F") == "disputed"
 }
+
+// All of its numbers have one value, so a rule can give an answer from a piece that wasn't chosen.
+data TwinPart { endings: [Ending; 3], is_first_chosen: Bool }
+
+table Ending   | written: Str {
+  plain        | ""
+  abbreviation | " M/F"
+  unknown_unit | " mtrs"
+}
+
+fn TwinPart.example(self) -> Example {
+  (first, last) = if @is_first_chosen { ("<20>", "20") } else { ("20", "<20>") }
+  endings = @endings.map(ending => ending.written)
+  marked("A {first}{endings[0]} B 20{endings[1]} C {last}{endings[2]}", :length)
+}
+
+fn TwinPart.chosen_ending(self) -> Ending {
+  @endings[if @is_first_chosen { 0 } else { 2 }]
+}
+
+test "whatever the examples are, a number in doubt waits until its like has been chosen" (
+  parts: [TwinPart; 3],
+) {
+  lesson = Lesson(parts.map(part => part.example()))
+  for part in parts {
+    expect lesson.says(part.example().description.text) == "20 mm"
+  }
+
+  for ending in [Ending.abbreviation, :unknown_unit] {
+    text = ["A", "B", "C"].map(label => "{label} 7{ending.written}").join(" ")
+    expect lesson.says(text) != "7 mm" or parts.any(part => part.chosen_ending() == ending)
+  }
+}
