@@ -21,6 +21,7 @@
 15. Without `--decimals`, the export is byte for byte what it was before there was such an option.
 16. `--decimals` never changes my answers, or a cell that my catalog already has.
 17. Earlier answers files open, with their splits, and with all their answers except those that chose a size that's now read differently.
+18. A number in doubt is never filled in before I've chosen one like it.
 
 ## Other rules
 - A number such as `1,250` is proposed as a decimal, and waits for review until the editor has confirmed one with the same mark, for that field and group.

@@ -55,8 +55,11 @@ pub data Conventions {
   thousands_marks: List<Mark> = [],
   // The keys of each material's pieces, with the longest material first.
   materials: List<List<Text>> = [],
-  // The caveats on the numbers that give the examples' answers.
+  // The caveats on the numbers that the editor chose.
   settled_caveats: List<Caveat> = [],
+  // The examples' descriptions. Nothing in one is unfamiliar, since a rule may find her answer in
+  // another piece than she chose.
+  answered: Set<Text> = Set(),
 }
 
 // The first rule that doesn't give way decides. A pattern with no rules never finds anything.
@@ -130,7 +133,7 @@ fn Conventions.is_familiar(self, target: Target, description: Description, span:
   }
 
   caveat = description.caveat_at(span.first) else return true
-  @settled_caveats.any(chosen => caveat.is_settled_by(chosen))
+  @settled_caveats.any(chosen => caveat.is_settled_by(chosen)) or @answered.has(description.text)
 }
 
 // Returns each place where the target has the rule's neighbors.

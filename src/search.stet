@@ -57,15 +57,15 @@ pub fn propose(examples: [Example]) -> Proposal {
     patterns.push(Pattern { rules: in_order(variant), conventions })
   }
 
+  familiar = with_familiar(conventions.value, examples)
   if base_rules.any(rule => rule.target is not :known_material) {
-    patterns.push(wary(patterns[0], examples))
+    patterns.push(wary(base_rules, familiar))
   }
 
   // A later rule may find a number in doubt that only seems to equal the first rule's.
   for at, sound in base {
     if at == 0 or not sound.rule.target.is_number() { continue }
-    variant = Pattern { rules: in_order(led_by(sound, base, wanted)), conventions }
-    patterns.push(wary(variant, examples))
+    patterns.push(wary(in_order(led_by(sound, base, wanted)), familiar))
   }
 
   Proposal { patterns }
@@ -80,18 +80,23 @@ fn in_order(picked: [SoundRule]) -> List<Rule> {
   rules
 }
 
-// Returns a pattern that disagrees with this one wherever that finds something unfamiliar. What it
-// finds in the examples is familiar, even if the editor chose the same value in another piece.
-fn wary(pattern: Pattern, examples: [Example]) -> Pattern {
-  settled_caveats = examples.filter_map(example => {
-    span = try pattern.choose(example.description).span()
-    copy example.description.caveat_at(span.first)
-  })
+// Returns a pattern that disagrees with these rules wherever they find something unfamiliar.
+fn wary(rules: [Rule], conventions: Frozen<Conventions>) -> Pattern {
+  Pattern { rules: rules.map(rule => Rule { ..rule, is_wary: true }), conventions }
+}
 
-  Pattern {
-    rules: pattern.rules.map(rule => Rule { ..rule, is_wary: true }),
-    conventions: Frozen.of(Conventions { ..pattern.conventions.value, settled_caveats }),
+// Adds what wary rules go by. Only the pieces that the editor chose make others familiar.
+fn with_familiar(conventions: Conventions, examples: [Example]) -> Frozen<Conventions> {
+  var familiar = copy conventions
+  for example in examples {
+    familiar.answered.add(example.description.text)
+    if example.choice is :measure(measure)
+        and example.description.caveat_at(measure.at) is some(caveat) {
+      familiar.settled_caveats.push(caveat)
+    }
   }
+
+  Frozen.of(familiar)
 }
 
 // Returns the rule with one neighbor fewer, on either side.
