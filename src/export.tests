@@ -609,3 +609,23 @@ test "a male/female spacer isn't 12 meters long" {
   expect cells_after(spacer_answers(), :length, clear)
     == ["15 filled", "12 filled", "2000 filled", "2000 filled"]
 }
+
+test "stainless steel isn't filled in as steel, nor PA66-GF30 as PA66" {
+  answers = [
+    `BOLT M[8]x{40} (STEEL)`,
+    `BOLT M[10]x{60} (PA66) WHITE`,
+    `BOLT M[6]x{20} HEX (STEEL)`,
+  ].flat_map(text => confirmed(text))
+  familiar = ["STEEL", "STEEL WHITE", "HEX PA66"].map(ending => "BOLT M8x50 {ending}")
+  expect cells_after(answers, :material, familiar)
+    == ["STEEL filled", "STEEL filled", "PA66 filled"]
+
+  new = [
+    "STAINLESS STEEL", "STEEL ZN", "S/STEEL", "STEEL (STAINLESS)", "PA66-GF30", "PA66 GF30",
+  ].map(ending => "BOLT M8x50 {ending}")
+  expect cells_after(answers, :material, new) == List<Text>.filled(6, "review")
+
+  more = confirmed(`BOLT M[8]x{55} (STAINLESS STEEL)`) + confirmed(`BOLT M[8]x{55} (STEEL) ZN`)
+  expect cells_after(answers + more, :material, new)
+    == ["STAINLESS STEEL filled", "STEEL filled", "review", "review", "review", "review"]
+}
