@@ -437,3 +437,73 @@ test "whatever the examples are, a number in doubt waits until its like has been
     expect lesson.says(text) != "7 mm" or parts.any(part => part.chosen_ending() == ending)
   }
 }
+
+// What may stand on one side of a material, with the word that a person sees next to it there.
+table Side   | before: Str      | after: Str       | word: Str {
+  edge       | ""               | ""               | ""
+  number     | "SOFT 8 "        | " 8 SOFT"        | ""
+  metric     | "SOFT 8 mm, "    | ", 8 mm SOFT"    | ""
+  inches     | "SOFT 2-inch "   | " ½ inch SOFT"   | ""
+  hex        | "HEX "           | " HEX"           | "hex"
+  signed_hex | "SOFT hex - "    | " (Hex) SOFT"    | "hex"
+  soft       | "SOFT/"          | "-SOFT"          | "soft"
+  far_soft   | "SOFT \u{200b} " | " \u{200b} SOFT" | "soft"
+  letter     | "8 A "           | " A 8"           | "a"
+  code       | "A8 "            | " A8"            | "a0"
+}
+
+data MaterialPart { before: Side, is_steel: Bool, after: Side }
+
+fn MaterialPart.example(self) -> Example {
+  marked("{@before.before}<{if @is_steel { "STEEL" } else { "PA66" }}>{@after.after}", :material)
+}
+
+// A code ends in a number, so it's no word to what follows it.
+fn MaterialPart.words(self) -> (Str, Str) {
+  (if @before is :code { "" } else { @before.word }, @after.word)
+}
+
+fn MaterialPart.has_new_word(self, answered: [MaterialPart]) -> Bool {
+  (before, after) = @words()
+  before != "" and not answered.any(part => part.words().0 == before)
+    or after != "" and not answered.any(part => part.words().1 == after)
+}
+
+test "whatever the examples are, no material is filled in beside a new word" (
+  answered: [MaterialPart; 5],
+) {
+  lesson = Lesson(answered.map(part => part.example()))
+  for before in Side.all {
+    for after in Side.all {
+      part = MaterialPart { before, is_steel: answered[0].is_steel, after }
+      text = copy part.example().description.text
+      if part.has_new_word(answered) { expect (text, lesson.says(text)) == (text, "disputed") }
+    }
+  }
+}
+
+test "a material waits just while a word beside it hasn't stood on that side of one" {
+  chosen = MaterialPart { before: each(Side.all), is_steel: true, after: each(Side.all) }
+
+  // These rule out every pattern that needs more than a known material, or that finds another word.
+  examples = ["<STEEL>", "<PA66>", "RED", "BIG <STEEL>", "BIG RED"].flat_map(middle => [
+    "{chosen.before.before}{middle}{chosen.after.after}",
+    ";{middle};",
+  ])
+  lesson = Lesson(examples.map(text => marked(text, :material)))
+  for before in Side.all {
+    for after in Side.all {
+      part = MaterialPart { before, is_steel: false, after }
+      text = copy part.example().description.text
+      expect "{text}: {lesson.says(text)}"
+        == "{text}: {if part.has_new_word([chosen]) { "disputed" } else { "PA66" }}"
+    }
+  }
+}
+
+test "a word isn't made familiar by a piece that only has the chosen material's name" {
+  lesson =
+    taught(:material, ["<STEEL> PIN 8 STEEL", "<STEEL> 6 CAP STEEL 5", "STEEL ZN 4 <STEEL> 3 2"])
+  expect lesson.says("STEEL PIN 7 STEEL") == "STEEL"
+  expect lesson.says("STEEL ZN 7 STEEL") == "disputed"
+}
