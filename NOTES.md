@@ -22,6 +22,7 @@
 16. `--decimals` never changes my answers, or a cell that my catalog already has.
 17. Earlier answers files open, with their splits, and with all their answers except those that chose a size that's now read differently.
 18. A number in doubt is never filled in before I've chosen one like it.
+19. A material is never filled in beside a word that I haven't confirmed on that side of a material in its group.
 
 ## Other rules
 - A number such as `1,250` is proposed as a decimal, and waits for review until the editor has confirmed one with the same mark, for that field and group.
@@ -29,6 +30,7 @@
 - A pattern may be a few rules, of which the first that finds something decides. The pattern as a whole has to give every confirmed answer. Each of its rules comes first in some pattern, so a description in which two find different values is disputed. But a rule that would be wrong about a part in inches stays behind one that gives your answer there, so choosing the 15 of `Ø1/2" DN15` puts `DN` before `Ø`.
 - A rule that lands on a size in inches ends its pattern, which then finds nothing for that diameter or length. It lands on one if it picks any of its numbers, or would pick the size if that were a single number, as with `L=½"` and `2-inch LONG`. A rule that goes by its neighbors alone lands on each of its matches, as in `L=2" (L=50.8)`.
 - A material that has never been confirmed isn't filled in, so each new one is asked about once in each group.
+- A material waits for review while the word just before it, or just after it, is new. Spaces and signs between don't count. A number or its unit isn't a word, so there's none on that side of `M8x50 STEEL`, `GF30 PA66` or `STEEL 100 PCS`. A word is new until it has stood on that side of any material that was confirmed in the group, in any case. One that begins a code is only like the same one in another code, so `GF30` is like `GF50`, and not like `GF`.
 - Patterns agree or disagree by value, so two that pick different pieces of `10x10` agree.
 - If no pattern fits all of a group's examples, that field is left for review in the whole group, and the screen names an example that's in the way.
 - Questions come in this order: disputes, groups with no examples, fields that no pattern finds, and fields that no pattern fits. Within each, the commonest layout is first. A blank description is never asked about, and stays for review.

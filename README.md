@@ -57,6 +57,11 @@ There are three limits:
 - Inches are known by a quote sign after the number, straight or curly, or by `in`, `inch`, `inches` or `Zoll`. So the 4 in `4x2"` is read as metric.
 - Parts in inches count as alike if their numbers have the same places, labels and units, and they have no new word. If you answer that `HOSE 1/2" 500mm` has no diameter, then `HOSE 1/2" 13mm` has none either.
 
+## Words beside a material
+`STAINLESS STEEL` isn't `STEEL`, nor `PA66-GF30` `PA66`. So patterns whose rules end in `unless a word beside it is new` dispute a material until the word just before it, and the one just after it, have each stood on that side of a material that you confirmed in the group. Spaces and signs between don't count, and a number or its unit isn't a word.
+
+Familiar words can still mislead. Once you've confirmed the `PA66` of `PA66 GF30`, `PA66-GF50` is filled in as `PA66` too. And a word beyond a number isn't looked at, so `GF30 PA66` can be filled in as `PA66`, and `STAINLESS 316 STEEL` as `STEEL`.
+
 ## Numbers that may not be what they seem
 `3/4` may be a fraction, `1 250` one number, and the 2 in `2cmL=3` or `2 mtrs` in a unit that wasn't recognized, or in `2x30cm` the next number's. Patterns whose rules end in `unless it's in doubt` dispute such a number until you've chosen one like it for that field and group. You can always choose it, and set its unit with `u`, but a fraction or `1 250` can't be chosen as a whole.
 
@@ -71,7 +76,7 @@ The proofs are about what the program does when it doesn't crash. That it doesn'
 
 Reading a description is only tested: where each number and word begins and ends, which unit a number has, and what's in inches. Every rule below takes that reading as it comes, so a description that's misread can get a wrong value. For example, `,5m` is read as 5 m, and the `12 M` of `12 M/FEM` as 12 m.
 
-- **Patterns.** Every pattern in use gives your answer for every example in its group. That's checked whenever patterns are learned, and it's proved that those that fit are kept, and no others. Proposing good patterns, and enough of them to dispute a new material or a number in doubt, is only tested.
+- **Patterns.** Every pattern in use gives your answer for every example in its group. That's checked whenever patterns are learned, and it's proved that those that fit are kept, and no others. Proposing good patterns, and enough of them to dispute a new material, a new word beside one or a number in doubt, is only tested.
 - **Examples.** A group's examples for a field are exactly your present answers for that field in that group, so an answer that you withdraw or replace teaches nothing more. The patterns depend only on those examples and their order. That's the order of the catalog's rows, so sorting the catalog can change which fields are filled in. Each row belongs to the part with its catalog group and description, and each answer to the part and field that it names. That an answer fits its description is checked whenever one is loaded or given. Finding the group and the description in a row is only tested.
 - **Splits.** Each part is in just one group: the one that its catalog group's splits send it to, in the order they were made. It's never under a word that it lacks, and no group learns from another. Regrouping the parts changes no answer. That the export is then the same as for a catalog that had those groups from the start is only tested. So are what counts as a word, the groups' names, the list of words with its marks, and which splits `x` and `z` take away.
 - **Filling in.** A field that you haven't answered is filled in exactly when there are patterns and all of them find the same value. If two disagree, it's left for review. Your own answer always stands, and the other fields always go by the latest patterns.

@@ -4,8 +4,9 @@ import ./choice { Span, Value }
 import ./pieces { Description, Kind, Piece }
 import ./units { Unit }
 
-// `materials` are those that have been confirmed.
-pub fn follow(rule: Str, description: Description, materials: [Text]) -> Value {
+// `chosen` are the materials that have been confirmed, each where it stands.
+pub fn follow(rule: Str, description: Description, chosen: [(Description, Span)]) -> Value {
+  materials = chosen.map(((part, span)) => copy part.excerpt(span.first, span.last))
   var words = Words { rest: rule }
   expect words.skip("the ")
   position = words.position()
@@ -46,6 +47,9 @@ pub fn follow(rule: Str, description: Description, materials: [Text]) -> Value {
     words.measure(description, span.first)
   } else if words.skip(", if it's been confirmed")
       and not is_material(description, span, materials) {
+    Value.nothing
+  } else if words.skip(", unless a word beside it is new")
+      and has_new_word(description, span, chosen) {
     Value.nothing
   } else {
     Value.words(description.excerpt(span.first, span.last))
@@ -183,4 +187,11 @@ fn longest_material(description: Description, first: Size, materials: [Text]) ->
 fn is_material(description: Description, span: Span, materials: [Text]) -> Bool {
   keys = description.pieces[span.first..span.last + 1].map(piece => copy piece.key)
   materials.any(name => Description(name).pieces.map(piece => copy piece.key) == keys)
+}
+
+fn has_new_word(description: Description, span: Span, chosen: [(Description, Span)]) -> Bool {
+  before = description.word_before(span.first)
+  after = description.word_after(span.last)
+  before is not none and chosen.all(((part, other)) => part.word_before(other.first) != before)
+    or after is not none and chosen.all(((part, other)) => part.word_after(other.last) != after)
 }

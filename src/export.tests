@@ -153,9 +153,11 @@ test "a metric part that has no length still makes its like absent" {
 // Follows each rule that the export names, and returns how many there were.
 fn check_rules(descriptions: [Text], answers: [Answer]) -> Int {
   text = to_csv(group_of(descriptions, answers))
-  materials = answers
-    .filter(answer => answer.choice is :words(_))
-    .map(answer => answer.choice.value(Description(answer.description)).text('.'))
+  materials = answers.filter_map(answer => {
+    :words(span) = answer.choice else return none
+    (Description(answer.description), span)
+  })
+
   var count = 0
   for field in Field.all {
     values = column(text, if field.is_length { "{field.name}_mm" } else { copy field.name })

@@ -71,7 +71,8 @@ test "a word in a material's place isn't taken for one until it's confirmed" {
 
 test "a known material with a word in front of it may be another material" {
   lesson = taught(:material, ["PIN 8x40 <STEEL>", "<BRASS> ROD L=5", "NUT, <STEEL>, M8"])
-  expect lesson.says("RIVET (STEEL) 4") == "STEEL"
+  expect lesson.says("NUT (STEEL) 4") == "STEEL" and lesson.says("RIVET (STEEL) 4") == "disputed"
+  expect lesson.says("NUT (STAINLESS STEEL) 4") == "disputed"
   expect lesson.says("RIVET (STAINLESS STEEL) 4") == "disputed"
 }
 
@@ -486,7 +487,7 @@ test "a material waits just while a word beside it hasn't stood on that side of 
   chosen = MaterialPart { before: each(Side.all), is_steel: true, after: each(Side.all) }
 
   // These rule out every pattern that needs more than a known material, or that finds another word.
-  examples = ["<STEEL>", "<PA66>", "RED", "BIG <STEEL>", "BIG RED"].flat_map(middle => [
+  examples = ["<STEEL>", "<PA66>", "RED", "ZN8", "BIG <STEEL>", "BIG RED"].flat_map(middle => [
     "{chosen.before.before}{middle}{chosen.after.after}",
     ";{middle};",
   ])

@@ -2,7 +2,7 @@
 import ./caveats { Caveat }
 import ./choice { Choice, Measure, Span, Value }
 import ./exact { Mark }
-import ./pieces { Description, Piece }
+import ./pieces { Description, Piece, Word }
 import ./units { Unit }
 
 // `edge` is the start or the end of the description, and `number` is any number.
@@ -39,14 +39,21 @@ fn Occurrence.index(self, matches: Size) -> Size? {
   }
 }
 
+// What a rule asks of its match. One that asks anything is wary, and finds nothing if it's not so.
+pub table Condition | phrase: Str {
+  always            | ""
+  no_doubt          | ", unless it's in doubt"
+  confirmed         | ", if it's been confirmed"
+  no_new_word       | ", unless a word beside it is new"
+}
+
 // Both lists of neighbors begin with the nearest.
 pub data Rule {
   target: Target,
   before: List<Neighbor> = [],
   after: List<Neighbor> = [],
   occurrence: Occurrence = :only,
-  // A wary rule finds nothing if its match is unfamiliar. For a number, that ends its pattern.
-  is_wary: Bool = false,
+  condition: Condition = :always,
 }
 
 // What a pattern's rules take for granted about their product group.
@@ -57,6 +64,9 @@ pub data Conventions {
   materials: List<List<Text>> = [],
   // The caveats on the numbers that the editor chose.
   settled_caveats: List<Caveat> = [],
+  // The words just before and just after the materials that she chose.
+  words_before: Set<Word> = Set(),
+  words_after: Set<Word> = Set(),
   // The examples' descriptions. Nothing in one is unfamiliar, since a rule may find her answer in
   // another piece than she chose.
   answered: Set<Text> = Set(),
@@ -79,14 +89,14 @@ pub fn Pattern.value(self, description: Description) -> Value {
   @choose(description).value(description)
 }
 
-// Returns none if the rule gives way to the next one. It doesn't at a size that it can't read,
-// since the next rule would fill the field from another number.
+// Returns none if the rule gives way to the next one. It doesn't at a size that it can't read, or
+// at a match that has to wait, since the next rule would fill the field from another piece.
 pub fn Rule.decide(self, description: Description, conventions: Conventions) -> Choice? {
   if @lands_on_inches(description) { return Choice.nothing }
   choice = @choose(description, conventions)
   span = try choice.span()
-  if not @is_wary or conventions.is_familiar(@target, description, span) { return choice }
-  if @target.is_number() { Choice.nothing } else { none }
+  if conventions.meets(@condition, description, span) { return choice }
+  if @condition is :confirmed { none } else { Choice.nothing }
 }
 
 // It may land on one piece of a size, or on the size as a whole.
@@ -126,14 +136,25 @@ pub fn Rule.choose(self, description: Description, conventions: Conventions) -> 
   }
 }
 
-// A material, or a number that has a caveat, is familiar once the editor has chosen one like it.
-fn Conventions.is_familiar(self, target: Target, description: Description, span: Span) -> Bool {
-  if not target.is_number() {
-    return @materials.has(description.keys(span.first, span.last))
+fn Conventions.meets(self, condition: Condition, description: Description, span: Span) -> Bool {
+  is_familiar = match condition {
+    :always => true
+    :no_doubt => @is_settled(description, span.first)
+    :confirmed => @materials.has(description.keys(span.first, span.last))
+    :no_new_word => not @has_new_word(description, span)
   }
 
-  caveat = description.caveat_at(span.first) else return true
-  @settled_caveats.any(chosen => caveat.is_settled_by(chosen)) or @answered.has(description.text)
+  is_familiar or @answered.has(description.text)
+}
+
+fn Conventions.is_settled(self, description: Description, at: Size) -> Bool {
+  caveat = description.caveat_at(at) else return true
+  @settled_caveats.any(chosen => caveat.is_settled_by(chosen))
+}
+
+fn Conventions.has_new_word(self, description: Description, span: Span) -> Bool {
+  (description.word_before(span.first) is some(before) and not @words_before.has(before))
+    or (description.word_after(span.last) is some(after) and not @words_after.has(after))
 }
 
 // Returns each place where the target has the rule's neighbors.
@@ -329,13 +350,7 @@ pub fn Rule.text(self) -> Text {
     :number_in(_) | :known_material | :qualified_material | :word | :stretch | :pieces(_) => ""
   }
 
-  condition = if @target.is_number() {
-    ", unless it's in doubt"
-  } else {
-    ", if it's been confirmed"
-  }
-
-  "the {which}{what}{places}{unit}{if @is_wary { condition } else { "" }}"
+  "the {which}{what}{places}{unit}{@condition.phrase}"
 }
 
 // Gives a phrase such as ` after [# x]`, in which # is any number, and "#" is that sign.

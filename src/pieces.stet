@@ -13,6 +13,11 @@ pub data Piece { kind: Kind, start: Size, end: Size, key: Text }
 
 pub fn Piece.is_numeric(self) -> Bool { @kind is :number(_) | :inches | :other_number }
 
+// A character that can't be seen counts as one too.
+pub fn Piece.is_sign(self) -> Bool {
+  @kind is :separator or @key.chars.all(unicode.is_default_ignorable)
+}
+
 // The metric unit that's written in it.
 pub fn Piece.unit(self) -> Unit? {
   if @kind is :number(number) { number.unit } else { none }
@@ -137,6 +142,24 @@ pub fn Description.code_end(self, from: Size) -> Size {
   var last = from
   while @continues_code(last + 1) { last += 1 }
   last
+}
+
+// One that begins a code, as A does in A2, isn't that word by itself.
+pub data Word { key: Text, begins_code: Bool }
+
+// The word just before a piece, unless a number or its unit is there.
+pub fn Description.word_before(self, at: Size) -> Word? {
+  @as_word(try join_inches(@text, @pieces[..at]).last_where(piece => not piece.is_sign()))
+}
+
+pub fn Description.word_after(self, at: Size) -> Word? {
+  @as_word(try join_inches(@text, @pieces[at + 1..]).first_where(piece => not piece.is_sign()))
+}
+
+fn Description.as_word(self, piece: Piece) -> Word? {
+  if piece.kind is not :word or not piece.key.chars.any(unicode.is_letter) { return none }
+  begins_code = @pieces.any(next => next.start == piece.end and next.is_numeric())
+  Word { key: piece.key, begins_code }
 }
 
 fn key_of(text: Str) -> Text {

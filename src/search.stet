@@ -2,7 +2,7 @@
 // them are used.
 import ./choice { Choice, Span, Value }
 import ./exact { Mark }
-import ./pattern { Conventions, Neighbor, Occurrence, Pattern, Rule, Target }
+import ./pattern { Condition, Conventions, Neighbor, Occurrence, Pattern, Rule, Target }
 import ./pieces { Description }
 
 pub data Example { description: Description, choice: Choice }
@@ -58,14 +58,15 @@ pub fn propose(examples: [Example]) -> Proposal {
   }
 
   familiar = with_familiar(conventions.value, examples)
-  if base_rules.any(rule => rule.target is not :known_material) {
-    patterns.push(wary(base_rules, familiar))
+  if base_rules.any(rule => rule.target is :qualified_material | :word | :stretch | :pieces(_)) {
+    patterns.push(wary(base_rules, :confirmed, familiar))
   }
 
-  // A later rule may find a number in doubt that only seems to equal the first rule's.
-  for at, sound in base {
-    if at == 0 or not sound.rule.target.is_number() { continue }
-    patterns.push(wary(in_order(led_by(sound, base, wanted)), familiar))
+  // Each rule leads, since a later one's match may have to wait, and only seem to equal the
+  // first's.
+  for sound in base {
+    condition: Condition = if sound.rule.target.is_number() { :no_doubt } else { :no_new_word }
+    patterns.push(wary(in_order(led_by(sound, base, wanted)), condition, familiar))
   }
 
   Proposal { patterns }
@@ -81,8 +82,8 @@ fn in_order(picked: [SoundRule]) -> List<Rule> {
 }
 
 // Returns a pattern that disagrees with these rules wherever they find something unfamiliar.
-fn wary(rules: [Rule], conventions: Frozen<Conventions>) -> Pattern {
-  Pattern { rules: rules.map(rule => Rule { ..rule, is_wary: true }), conventions }
+fn wary(rules: [Rule], condition: Condition, conventions: Frozen<Conventions>) -> Pattern {
+  Pattern { rules: rules.map(rule => Rule { ..rule, condition }), conventions }
 }
 
 // Adds what wary rules go by. Only the pieces that the editor chose make others familiar.
@@ -90,9 +91,20 @@ fn with_familiar(conventions: Conventions, examples: [Example]) -> Frozen<Conven
   var familiar = copy conventions
   for example in examples {
     familiar.answered.add(example.description.text)
-    if example.choice is :measure(measure)
-        and example.description.caveat_at(measure.at) is some(caveat) {
-      familiar.settled_caveats.push(caveat)
+    match example.choice {
+      :nothing => {}
+      :measure(measure) => if example.description.caveat_at(measure.at) is some(caveat) {
+        familiar.settled_caveats.push(caveat)
+      }
+      :words(span) => {
+        if example.description.word_before(span.first) is some(word) {
+          familiar.words_before.add(word)
+        }
+
+        if example.description.word_after(span.last) is some(word) {
+          familiar.words_after.add(word)
+        }
+      }
     }
   }
 

@@ -114,7 +114,11 @@ fn work_through(group_formats: [Text], seed: u64, size: Size) -> Int {
 
 test "a few answers fill in every part correctly" {
   set_time_limit(120s)
-  expect work_through(formats[each(0..formats.size)], each(1, 2), 300) <= 12
+  group_formats = formats[each(0..formats.size)]
+
+  // A name that stands just after a material is asked about once more.
+  extra = if group_formats.any(format => format.contains("$S $N")) { names.size } else { 0 }
+  expect work_through(group_formats, each(1, 2), 300) <= 12 + extra
 }
 
 // Each of the four names may be asked about once with inches first, and once with inches second.

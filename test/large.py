@@ -7,6 +7,7 @@ import csv
 import json
 import os
 import random
+import re
 import subprocess
 import sys
 from fractions import Fraction
@@ -81,6 +82,17 @@ def padded(cell, places):
     return f"{whole}.{fraction.ljust(places, '0')}" if cell else ""
 
 
+def words_beside(description, material):
+    """Returns the word just before the material and the one just after it, each with its side."""
+    before, _, after = description.partition(material)
+    found = {"before": re.search(r"([A-Z]+)\W*$", before), "after": re.match(r"\W*([A-Z]+)", after)}
+    return {(side, word[1]) for side, word in found.items() if word}
+
+
+familiar = set()
+for description, values, _ in parts[:EXAMPLES]:
+    familiar |= words_beside(description, values["material"])
+
 rows = export()
 assert len(rows) == PARTS
 for_review = 0
@@ -88,7 +100,9 @@ for row, (description, values, _) in zip(rows, parts):
     assert row["description"] == description
     for field, value in values.items():
         cell = row[field if field == "material" else f"{field}_mm"]
-        if row[f"{field}_status"] == "review":
+        if field == "material" and not words_beside(description, value) <= familiar:
+            assert (cell, row["material_status"]) == ("", "review"), row
+        elif row[f"{field}_status"] == "review":
             assert cell == "", row
             for_review += 1
         else:
