@@ -631,3 +631,18 @@ test "stainless steel isn't filled in as steel, nor PA66-GF30 as PA66" {
   expect cells_after(answers + more, :material, new)
     == ["STAINLESS STEEL filled", "STEEL filled", "review", "review", "review", "review"]
 }
+
+test "a tube of 3 cm isn't filled in as 3 mm" {
+  starred = ["3*50cm", "30*500mm", "3cm*50cm"].map(size => "TUBE {size} PVC")
+  expect cells_after(confirmed(`TUBE [20]*{500} (PVC)`), :diameter, starred)
+    == ["review", "30 filled", "30 filled"]
+
+  labeled = group_of(["TUBE Ø3xL50cm PVC"], confirmed(`TUBE Ø[20]xL{500} (PVC)`))
+  expect cells(labeled, :diameter) == ["review"] and cells(labeled, :length) == ["500 filled"]
+
+  walled = ["3x0.2x50cm", "32x3x3m"].map(size => "TUBE {size} PVC")
+  answers = confirmed(`TUBE [20]x2x{500} (PVC)`)
+  expect cells_after(answers, :diameter, walled) == ["review", "review"]
+  expect cells_after(answers + confirmed(`TUBE [25]x2x{6m} (PVC)`), :diameter, walled)
+    == ["review", "32 filled"]
+}
