@@ -352,8 +352,8 @@ test "a number in doubt waits, though another rule finds the same value" (are_ta
 }
 
 // These also rule out the rules that go by a later unit, so only a doubt can hold up a length.
-fn by_label_alone() -> List<Example> {
-  (loosely_labeled + ["L=<9> 3m"]).map(text => marked(text, :length))
+fn by_label_alone(label: Str = "L=") -> List<Example> {
+  (loosely_labeled + ["L=<9> 3m"]).map(text => marked(text.replace("L=", label), :length))
 }
 
 test "an M after a number is meters, unless it may be the first letter of an abbreviation" {
@@ -376,7 +376,9 @@ test "an M after a number is meters, unless it may be the first letter of an abb
 // has been chosen, another is filled in just when it has no doubt that the chosen one lacked.
 fn expect_settled_just_by_like(sizes: [(Str, Str)]) {
   for (chosen, settled) in sizes {
-    lesson = Lesson(by_label_alone() + [marked("BAR L={chosen}", :length)])
+    // The second rules out the rules that go by what follows the chosen number.
+    examples = ["BAR L={chosen}", "L=<7> AND {chosen.replace("<", "").replace(">", "")}"]
+    lesson = Lesson(by_label_alone() + examples.map(text => marked(text, :length)))
     for (size, doubts) in sizes {
       part = marked("ROD L={size}", :length)
       is_settled = doubts.words().all(doubt => settled.words().has(doubt))
@@ -507,4 +509,68 @@ test "a word isn't made familiar by a piece that only has the chosen material's 
     taught(:material, ["<STEEL> PIN 8 STEEL", "<STEEL> 6 CAP STEEL 5", "STEEL ZN 4 <STEEL> 3 2"])
   expect lesson.says("STEEL PIN 7 STEEL") == "STEEL"
   expect lesson.says("STEEL ZN 7 STEEL") == "disputed"
+}
+
+// A later size in a run, with the sign and the labels that lead to it.
+data RunSize { label_before: u8, sign: u8, label: u8, gaps: [Bool; 3], unit: RunUnit }
+
+table RunUnit | written: Str | is_shared: Bool {
+  bare        | ""           | false
+  millimeters | "mm"         | false
+  centimeters | "cm"         | true
+  meters      | " m"         | true
+  microns     | "µm"         | true
+  inches      | `"`          | false
+  weight      | " kg"        | false
+}
+
+const run_signs = ["x", "X", "×", "*"]
+const run_labels = ["", "", "L", "L=", "l: ", "Ø", "⌀", "ØD=", "LG.", "DIA", "Länge", "WALL="]
+const trailing_labels = ["", "", "", "D", "OD", "Ø", "DIA."]
+
+fn RunSize.text(self, is_after_unit: Bool) -> Text {
+  gaps = @gaps.map(has_gap => if has_gap { " " } else { "" })
+  trailing = if is_after_unit { "" } else { trailing_labels[@label_before % trailing_labels.size] }
+  sign = run_signs[@sign % run_signs.size]
+  label = run_labels[@label % run_labels.size]
+  "{gaps[0]}{trailing}{gaps[0]}{sign}{gaps[1]}{label}{gaps[2]}50{@unit.written}"
+}
+
+test "the first size of any run waits just if the next unit is metric, and isn't mm" (
+  later: [RunSize; 3],
+) {
+  lesson = Lesson(by_label_alone("Q~"))
+  var text = "ROD Q~3", next_unit = RunUnit.bare
+  for size in later {
+    text.add(size.text(next_unit is not :bare))
+    if next_unit is :bare { next_unit = size.unit }
+    expect "{text}: {lesson.says(text)}"
+      == "{text}: {if next_unit.is_shared { "disputed" } else { "3 mm" }}"
+  }
+}
+
+test "a word with an x in it doesn't join sizes" {
+  between = each("BOX", "HEX", "INOX", "MAX.", "XLPE", "PVC", "x 2 PCS", "x 2,", "LONG FLEX PIPE x")
+  expect Lesson(by_label_alone()).says("ROD L=3 {between} 50cm") == "3 mm"
+}
+
+test "a size in a run is like another that may share the same unit" {
+  expect_settled_just_by_like([
+    ("<3>x50mm", ""),
+    ("<3>x2mmx50cm", ""),
+    ("<3>x50cm", "cm"),
+    ("<4> * 2 * 30 CM", "cm"),
+    ("<5>×Ø2xH20cmx3m", "cm"),
+    ("<6>x50cmL", "cm"),
+    ("<3>x2x6m", "m"),
+    ("<3>x6 mtrs", "mtrs"),
+    ("<3>-6m", "range"),
+  ])
+}
+
+test "one doubt doesn't hide another" {
+  lesson =
+    taught(:length, ["<40> x 5 LONG 7m", "1 2 D=<50> x 6 LONG", "4 5 6 PIN 1/<2> x 7 LONG 8 9"])
+  expect lesson.says("PIN 1/2 x 7 LONG") == "2 mm"
+  expect lesson.says("PIN 1/2 x 7cm LONG") == "disputed"
 }
