@@ -1,6 +1,7 @@
 // Finds the numbers that may not be what they seem, such as those in 3/4, 1 250 and 2cmL. Only the
 // editor can tell, so she can choose one, but none is filled in until she has chosen its like.
 import unicode
+import ./guess
 import ./pieces { Piece, abbreviation_at, is_hyphen, is_quote_sign, is_slash }
 
 // One reason to doubt a number. Doubts with the same `key` are alike.
@@ -22,6 +23,7 @@ pub fn Caveat.is_settled_by(self, chosen: Caveat) -> Bool {
 
 pub fn find(text: Str, pieces: [Piece]) -> List<Caveat> {
   var found = List<Caveat>()
+  run_units = next_units_in_runs(text, pieces)
   for at, piece in pieces {
     if piece.kind is not :number(_) { continue }
     pairs = numeral_pairs(text, pieces, at)
@@ -31,6 +33,7 @@ pub fn find(text: Str, pieces: [Piece]) -> List<Caveat> {
         else pairs.first().map(pair => Doubt { key: pair.joint })
         else sharing_unit(pieces, at),
       before_abbreviation(text, pieces, at),
+      run_units[at].map(unit => Doubt { key: "x0{unit}" }),
     ].filter_map(doubt => doubt)
     if doubts.is_empty() { continue }
     found.push(Caveat {
@@ -147,15 +150,70 @@ fn plain_letters(word: Str) -> Text {
   plain
 }
 
-// The first number in 2x30cm, 2-3m or 1-2". But the 4 in 4x2" is metric.
+// The first number in 2/30cm, 2-3m or 1-2".
 fn sharing_unit(pieces: [Piece], at: Size) -> Doubt? {
   [number, sign, next, ..] = pieces[at..] else return none
   if number.unit() is not none { return none }
   is_range = sign.key.chars.all(is_hyphen)
   if is_range and next.kind is :inches { return Doubt { key: "-0in", may_be_inches: true } }
   unit = try next.unit()
-  if unit is :mm or not (is_range or sign.key is "x" | "/") { return none }
+  if unit is :mm or not (is_range or sign.key == "/") { return none }
   Doubt { key: "{sign.key}0{unit.name}" }
+}
+
+// For each number with no unit in a run such as 3x0.2xL50cm, the next unit in that run, if it's
+// metric and isn't mm. So the 4 in 4x2" is in no doubt.
+fn next_units_in_runs(text: Str, pieces: [Piece]) -> List<Str?> {
+  var units = List<Str?>.filled(pieces.size, none), next_unit: Str? = none, end = pieces.size
+  for at, piece in reverse pieces {
+    if not (piece.is_numeric() or piece.is_in_inches()) { continue }
+    if next_unit is not none and not leads_to_next_size(piece, pieces[at + 1..end]) {
+      next_unit = none
+    }
+
+    end = at
+    if piece.kind is :number(number) and number.unit is none {
+      units[at] = next_unit
+      next_unit = stem_after(text, pieces, at) else next_unit
+    } else {
+      next_unit = piece.unit()?.name
+    }
+
+    if next_unit is "mm" | "millim" | "\u{43c}\u{43c}" { next_unit = none }
+  }
+
+  units
+}
+
+// How a metric unit that wasn't recognized begins, as in 50cmL, 6 mtrs and "6 mxLG 2". The M of
+// 40 M8 or 40 M/F is none.
+fn stem_after(text: Str, pieces: [Piece], at: Size) -> Str? {
+  next = try pieces.get(next_piece(pieces, at))
+  word = unicode.lower(plain_letters(next.key))
+  if metric_stems.first_where(stem => word.starts_with(stem)) is some(stem) { return stem }
+  if text.get(next.end) is '0'..='9' or abbreviation_at(text, next.start) is not none {
+    return none
+  }
+
+  short_metric_units.first_where(unit => unit == word.cut('x').0)
+}
+
+fn is_size_label(word: Str) -> Bool {
+  word.char_count() == 1 and word.chars.all(unicode.is_letter)
+    or guess.diameter_labels.has(word)
+    or guess.length_labels.has(word)
+    or word == "id"
+}
+
+// Whether the pieces after a size are an x or a *, with any labels, as in "xL=" and "OD x". Any one
+// word may follow the sign, but a word of its own that begins with an x, as in "4 XLPE", isn't one.
+pub fn leads_to_next_size(size: Piece, rest: [Piece]) -> Bool {
+  keys = rest.filter(piece => piece.key is not "=" | ":" | ".").map(piece => copy piece.key)
+  spelled = keys.join(" ").replace("*", "x")
+  (before, some(after)) = spelled.cut('x') else return false
+  is_sign = after.starts_with(" ") or rest[0].start == size.end or rest.last()?.key is "=" | ":"
+  other_words = after.words().filter(word => not is_size_label(word)).size
+  before.words().all(is_size_label) and (other_words == 0 or other_words == 1 and is_sign)
 }
 
 // Two numbers that may be one numeral, as in 1 250, 1'250 or 2·5.

@@ -4,8 +4,8 @@ import ./choice { Field, Span }
 import ./pattern
 import ./pieces { Description }
 
-const diameter_labels = ["ø", "m", "d", "dia", "diam", "diameter", "dn", "od"]
-const length_labels = ["l", "xl", "lg", "len", "length", "länge"]
+pub const diameter_labels = ["ø", "m", "d", "dia", "diam", "diameter", "dn", "od"]
+pub const length_labels = ["l", "xl", "lg", "len", "length", "länge"]
 
 // A name comes before any that it begins with.
 const material_names = [

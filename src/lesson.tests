@@ -351,9 +351,12 @@ test "a number in doubt waits, though another rule finds the same value" (are_ta
   }
 }
 
-// These also rule out the rules that go by a later unit, so only a doubt can hold up a length.
+// These also rule out the rules that go by another number's unit, so only a doubt can hold up a
+// length.
 fn by_label_alone(label: Str = "L=") -> List<Example> {
-  (loosely_labeled + ["L=<9> 3m"]).map(text => marked(text.replace("L=", label), :length))
+  (loosely_labeled + ["L=<9> 3m", "1m 2m L=<9> 3m 4m"]).map(
+    text => marked(text.replace("L=", label), :length)
+  )
 }
 
 test "an M after a number is meters, unless it may be the first letter of an abbreviation" {
@@ -563,6 +566,9 @@ test "a size in a run is like another that may share the same unit" {
     ("<5>×Ø2xH20cmx3m", "cm"),
     ("<6>x50cmL", "cm"),
     ("<3>x2x6m", "m"),
+    ("<3>x50 mxLG.50", "m"),
+    ("<3>x50 M8", ""),
+    ("<3>x50 M/F", ""),
     ("<3>x6 mtrs", "mtrs"),
     ("<3>-6m", "range"),
   ])
