@@ -646,3 +646,11 @@ test "a tube of 3 cm isn't filled in as 3 mm" {
   expect cells_after(answers + confirmed(`TUBE [25]x2x{6m} (PVC)`), :diameter, walled)
     == ["review", "32 filled"]
 }
+
+test "half a meter isn't filled in as five" {
+  answers = confirmed(`ROD Ø[8] L={2m} (BRASS)`) + confirmed(`(BRASS) ROD {3m} Ø[20]`)
+  rods = ["L=,5m BRASS", "L=,250m BRASS", "BRASS,5m", ",5m BRASS"].map(rest => "ROD Ø8 {rest}")
+  expect cells_after(answers, :length, rods)
+    == ["500 filled", "250 filled", "5000 filled", "review"]
+  expect cells_after(answers, :diameter, ["ROD Ø,8 L=1m BRASS"]) == ["0.8 filled"]
+}

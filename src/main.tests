@@ -306,3 +306,35 @@ test "keys can make a male/female spacer 12 mm long, which settles just its like
       == ["12 confirmed", "25 filled", "review", "review"]
   })
 }
+
+const misread_spacers = ["SPACER M3 L=12 M/F BRASS", "SPACER M3 L=,5m BRASS"]
+
+// The lengths were saved as 12 m and 5 m.
+const answers_with_misread_lengths = """
+  \{"answers": [
+    \{"group": "", "description": "SPACER M3 L=12 M/F BRASS", "field": "diameter",
+      "pick": \{"start": 8, "end": 9, "unit": "mm", "is_in_thousands": false}},
+    \{"group": "", "description": "SPACER M3 L=12 M/F BRASS", "field": "length",
+      "pick": \{"start": 12, "end": 16, "unit": "m", "is_in_thousands": false}},
+    \{"group": "", "description": "SPACER M3 L=12 M/F BRASS", "field": "material",
+      "pick": \{"start": 19, "end": 24, "unit": null, "is_in_thousands": false}},
+    \{"group": "", "description": "SPACER M3 L=,5m BRASS", "field": "diameter",
+      "pick": \{"start": 8, "end": 9, "unit": "mm", "is_in_thousands": false}},
+    \{"group": "", "description": "SPACER M3 L=,5m BRASS", "field": "length",
+      "pick": \{"start": 13, "end": 15, "unit": "m", "is_in_thousands": false}},
+    \{"group": "", "description": "SPACER M3 L=,5m BRASS", "field": "material",
+      "pick": \{"start": 16, "end": 21, "unit": null, "is_in_thousands": false}}
+  ], "splits": [\{"group": "", "within": [], "word": "spacer"}]}
+  """
+
+test "a saved size that's now read differently counts as unanswered" with scenarios {
+  with_catalog(() => {
+    write_file("spacers.csv", "description\n\"{misread_spacers.join("\"\n\"")}\"\n")
+    write_file("answers.json", answers_with_misread_lengths)
+    expect run_command("spacers.csv --export").exit_code == 0
+    expect exported_cells("diameter_mm", "diameter_status") == ["3 confirmed", "3 confirmed"]
+    expect exported_cells("length_mm", "length_status") == ["review", "review"]
+    expect exported_cells("material", "material_status") == ["BRASS confirmed", "BRASS confirmed"]
+    expect (read_file("filled.csv") else "").ends_with(",spacer\n")
+  })
+}
