@@ -580,3 +580,14 @@ test "one doubt doesn't hide another" {
   expect lesson.says("PIN 1/2 x 7 LONG") == "2 mm"
   expect lesson.says("PIN 1/2 x 7cm LONG") == "disputed"
 }
+
+test "a number after a space and a comma waits until one like it has been chosen" {
+  examples = ["ROD <2m>", "<3m> BAR 8", "7 8 PIN,<4m> 5 6 7"].map(text => marked(text, :length))
+  space = each(" ", "  ", "\u{a0}", "\t")
+  for before in ["ROD", "ROD 8", "ROD L=", "ROD 8 x"] {
+    text = "{before}{space},5m"
+    expect Lesson(examples).says(text) == "disputed"
+    expect Lesson(examples).says("{before}{space}, 5m") == "5000 mm"
+    expect Lesson(examples + [marked("2 3 4 BAR ,<6m>", :length)]).says(text) == "5000 mm"
+  }
+}

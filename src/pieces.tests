@@ -239,3 +239,23 @@ test "a size in inches is one of the joined pieces, and takes in none of its nei
 test "a space after a comma, or an exponent, makes two numbers" {
   expect numbers("Ø2, 5") == "2 5" and numbers("Ø1e3") == "1 3"
 }
+
+// The last number in a text, as a person would write it with a point.
+fn last_number(text: Str) -> Text { copy numbers(text).cut_last(' ').1 else numbers(text) }
+
+test "a comma that can only be a decimal mark begins a number, and no other does" {
+  (digits, unit) = (each("5", "05", "125"), each("", "m", "cm"))
+  labels = ["L=", "L =", "L:", "ROD (", "Ø", "ø", "⌀", "∅", "RODØ", "8xØ", "8mmxL="]
+  runs = ["8x", "8X", "8×", "8 x", "8mmx", "M8x", "8 OD x", `2"x`, `½"x`, "2-inch x", "8x,5x"]
+  for before in labels[..] + runs {
+    expect (before, last_number("{before},{digits}{unit}")) == (before, "0.{digits}{unit}")
+  }
+
+  for before in ["", "BRASS", "BOX", "TYPE X", "8 ", "L= ", "8 x ", "8mm", "8*", ")", ";", ","] {
+    expect (before, last_number("{before},{digits}{unit}")) == (before, numbers("{digits}{unit}"))
+  }
+}
+
+test "a comma before a size in inches makes no part of it a measurement" {
+  for amount in inch_amounts(1) { expect measurable(`Ø,{amount}"`).is_empty() }
+}
