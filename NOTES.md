@@ -20,7 +20,7 @@
 14. A split that the screen has accepted is saved, and is what the export goes by.
 15. Without `--decimals`, the export is byte for byte what it was before there was such an option.
 16. `--decimals` never changes my answers, or a cell that my catalog already has.
-17. Earlier answers files open, with their splits, and with all their answers except those that chose a size that's now read differently.
+17. Earlier answers files open, with their splits, and with all their answers except those that chose a size, or a part of one, that's now read differently.
 18. A number in doubt is never filled in before I've chosen one like it.
 19. A material is never filled in beside a word that I haven't confirmed on that side of a material in its group.
 
@@ -57,6 +57,8 @@
 - A unit may run on into an x and the next size, as in `2cmxL=40`, `2cmxØ 8` and `2inx½in`. If a saved answer chose such a number without its unit, that field counts as unanswered.
 - A material ends where a piece does. So `A2` can be chosen in `A2 FT`, but `316` can't in `316 FT`, nor `A2` in `A2 MM`, where the number takes in the unit.
 - A comma or a point between digits is part of the number, so `M8,40` has the one number 8.40. A space never is, so `1 250` has two.
+- A comma before a digit is a decimal comma if it comes straight after `=`, `:`, `(`, `Ø` or the `x` or `×` between sizes. After a space it's a separator, but the number is in doubt, and is like any other after a space and a comma. Any other comma is just a separator. If a saved answer chose a size without its decimal comma, that field counts as unanswered.
+- A material leaves out a decimal comma that it begins with, so that of `MAT:,316` is `316`. A saved material that ended with such a comma, as `MAT:,` does there, counts as unanswered.
 - A number is in doubt if it may be part of a fraction (halves to 64ths, or thirds, in lowest terms), part of a numeral such as `1 250`, `1'250` or `2·5`, or followed by a unit that wasn't recognized, as in `2cmL`, `5-metre`, `2 M 316`, `2 yd` and `2,5mm2`. So is one that may share the next number's unit, if that isn't mm, as in `2-3m`, `2/30cm` and `1-2"`. It waits for review until the editor has chosen a number with the same fraction, gap, following word or shared unit, for that field and group, even if another of the simplest pattern's rules finds the same value, as in `M8x1 L=1/2`. For `absent`, it's only like a number with the same doubt.
 - In a run of sizes joined by `x`, `×` or `*`, a number with no unit is in doubt if the next unit in the run is metric and isn't mm, as in `3*50cm` and `3x0.2xL50cm`. A unit that wasn't recognized counts too, as in `3x50cmL`. It's like another in a run that may share the same unit, and not like the 2 of `2-3m`. Spaces may stand anywhere in a run. A label may be any word after the sign, or a letter or a usual label such as `OD` before it.
 - A number with several doubts, such as the 2 of `1/2 M/F`, waits until the editor has chosen one number that has them all.

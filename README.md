@@ -67,6 +67,8 @@ Familiar words can still mislead. Once you've confirmed the `PA66` of `PA66 GF30
 
 The M of `12 M/F`, `12 M-M` or `12 M.S.` isn't a unit, so the 12 is in doubt too, until you've chosen a number before the same two letters. Before any other letter or a longer word, as in `50 M/ROLL`, it means meters.
 
+A comma before a digit is a decimal comma straight after `=`, `:`, `(`, `Ø` or the x between sizes, so `L=,5m` is 500 mm. After a space, as in `Ø8 ,5m`, it may only be a separator, so that's 5 m and in doubt. No key makes it 0.5, and once you've chosen one such number, the others' commas are taken for separators too. Any other comma is a separator, so `BRASS,5m`, `L,5m`, `8*,5m` and a description that begins with `,5m` can be filled in as 5 m.
+
 Choosing from two numbers that may be one settles only pairs that are followed by the same word, or likewise by none. So the 40 of `40 100 PCS` settles `50 200 PCS`, and not `1 250 STEEL`. But that word can mislead: once you've chosen the 40 of `40 100 STEEL`, `1 250 STEEL` is filled in as 1 mm.
 
 `Ø2, 5` and `Ø1e3` are two numbers each, and aren't in doubt, so they can be filled in as 2 and 1. A unit that looks like none that the program has heard of is still taken for an ordinary word.
@@ -74,7 +76,7 @@ Choosing from two numbers that may be one settles only pairs that are followed b
 ## What's proved
 The proofs are about what the program does when it doesn't crash. That it doesn't is only tested.
 
-Reading a description is only tested: where each number and word begins and ends, which unit a number has, and what's in inches. Every rule below takes that reading as it comes, so a description that's misread can get a wrong value. For example, `,5m` is read as 5 m, and the `12 M` of `12 M/FEM` as 12 m.
+Reading a description is only tested: where each number and word begins and ends, which unit a number has, and what's in inches. Every rule below takes that reading as it comes, so a description that's misread can get a wrong value. For example, `L,5m` is read as 5 m, and the `12 M` of `12 M/FEM` as 12 m.
 
 - **Patterns.** Every pattern in use gives your answer for every example in its group. That's checked whenever patterns are learned, and it's proved that those that fit are kept, and no others. Proposing good patterns, and enough of them to dispute a new material, a new word beside one or a number in doubt, is only tested.
 - **Examples.** A group's examples for a field are exactly your present answers for that field in that group, so an answer that you withdraw or replace teaches nothing more. The patterns depend only on those examples and their order. That's the order of the catalog's rows, so sorting the catalog can change which fields are filled in. Each row belongs to the part with its catalog group and description, and each answer to the part and field that it names. That an answer fits its description is checked whenever one is loaded or given. Finding the group and the description in a row is only tested.

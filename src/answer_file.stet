@@ -4,7 +4,7 @@ import file_changes { Snapshot }
 import io
 import json { Json }
 import ./choice { Choice, Field, Measure, Span }
-import ./pieces { Description, abbreviation_at }
+import ./pieces { Description, Piece, abbreviation_at }
 import ./splits { Split }
 import ./units { Unit }
 import ./workbook { Answer }
@@ -89,6 +89,7 @@ fn was_misread(saved: SavedAnswer, description: Description) -> Bool {
   measures_part_of_inches(saved, description)
     or leaves_out_unit(saved, description)
     or takes_abbreviation_for_meters(saved, description)
+    or cuts_off_decimal_comma(saved, description)
 }
 
 // Earlier versions let a number such as the 1 in 1 1/2" be chosen. They never allowed a piece that
@@ -120,9 +121,23 @@ fn takes_abbreviation_for_meters(saved: SavedAnswer, description: Description) -
     and abbreviation_at(description.text, next.start) is not none
 }
 
+// Earlier versions took the comma of "L=,5m" for a separator. A material that began after it still
+// stands, but one that ended with it can't.
+fn cuts_off_decimal_comma(saved: SavedAnswer, description: Description) -> Bool {
+  pick = saved.pick else return false
+  cut = if saved.field.is_length { pick.start } else { pick.end }
+  description.pieces.any(piece => is_just_after_comma(piece, cut))
+}
+
+fn is_just_after_comma(piece: Piece, offset: Size) -> Bool {
+  piece.is_numeric() and piece.key.starts_with(",") and offset == piece.start + 1
+}
+
 fn choice_of(saved: SavedAnswer, description: Description) -> Choice? {
   pick = saved.pick else return Choice.nothing
-  first = try description.pieces.find_where(piece => piece.start == pick.start)
+  first = try description.pieces.find_where(
+    piece => piece.start == pick.start or is_just_after_comma(piece, pick.start)
+  )
   last = try description.pieces.find_where(piece => piece.end == pick.end)
   choice: Choice = if pick.unit is some(unit) and first == last {
     :measure(Measure { at: first, unit, is_in_thousands: pick.is_in_thousands })

@@ -97,3 +97,15 @@ test "a size that took the M of an abbreviation for meters is dropped, but a mat
   expect decoded_pick(text, :length, Pick { ..meters, end: 2 }).size == 1
   expect decoded_pick(text, :length, Pick { ..meters, unit: :mm }) fails BadAnswer { number: 1 }
 }
+
+test "a size that left out its decimal comma is dropped, but a material after one isn't" {
+  text = each("L=,316 A", "8x,316 A", "Ø,316 A")
+  digits = Pick { start: 3, end: 6 }
+  expect decoded_pick(text, each(Field.diameter, Field.length), Pick { ..digits, unit: :mm })
+    .is_empty()
+  material = decoded_pick(text, :material, digits)
+  expect material[0].choice.value(Description(text)) == :words("316")
+  expect decode(encode(material, [])).answers == material
+  expect decoded_pick(text, :material, Pick { start: 0, end: 3 }).is_empty()
+  expect decoded_pick("L ,316", :length, Pick { ..digits, unit: :mm }).size == 1
+}

@@ -52,7 +52,7 @@ pub fn follow(rule: Str, description: Description, chosen: [(Description, Span)]
       and has_new_word(description, span, chosen) {
     Value.nothing
   } else {
-    Value.words(description.excerpt(span.first, span.last))
+    Value.words(description.excerpt(span.first, span.last).trim_prefix(","))
   }
 
   expect words.rest == ""

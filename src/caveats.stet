@@ -33,6 +33,7 @@ pub fn find(text: Str, pieces: [Piece]) -> List<Caveat> {
         else pairs.first().map(pair => Doubt { key: pair.joint })
         else sharing_unit(pieces, at),
       before_abbreviation(text, pieces, at),
+      after_loose_comma(pieces, at),
       run_units[at].map(unit => Doubt { key: "x0{unit}" }),
     ].filter_map(doubt => doubt)
     if doubts.is_empty() { continue }
@@ -148,6 +149,16 @@ fn plain_letters(word: Str) -> Text {
   }
 
   plain
+}
+
+// The 5 in "Ø8 ,5m", whose comma may be a decimal one.
+fn after_loose_comma(pieces: [Piece], at: Size) -> Doubt? {
+  comma = try pieces.get(at - 1)
+  is_loose = comma.key == ","
+    and comma.start > (pieces.get(at - 2)?.end else 0)
+    and comma.end == pieces[at].start
+    and pieces[at].key[0].is_digit()
+  if is_loose { Doubt { key: " ,0" } } else { none }
 }
 
 // The first number in 2/30cm, 2-3m or 1-2".

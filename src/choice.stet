@@ -67,7 +67,9 @@ pub fn Choice.value(self, description: Description) -> Value {
   claim if self is :words(span) {
     result is :words(words)
       and words
-        == description.text[description.pieces[span.first].start..description.pieces[span.last].end]
+        == description.text[
+          description.pieces[span.first].start..description.pieces[span.last].end
+        ].trim_prefix(",")
   }
 
   match self {
@@ -83,7 +85,8 @@ pub fn Choice.value(self, description: Description) -> Value {
         )
       )
     }
-    :words(span) => :words(description.excerpt(span.first, span.last))
+    // The comma in "MAT:,316" is read as part of the number, but it's no part of a material.
+    :words(span) => :words(description.excerpt(span.first, span.last).trim_prefix(","))
   }
 }
 

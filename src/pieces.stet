@@ -193,11 +193,23 @@ fn has_digit_at(text: Str, at: Int) -> Bool { text.get(at) is some(byte) and byt
 // A point begins a number in "L .5" and "8x.5", but it ends an abbreviation in "DIA.5".
 fn starts_number(text: Str, at: Size, earlier: [Piece]) -> Bool {
   if has_digit_at(text, at) { return true }
-  if text[at] != '.' or not has_digit_at(text, at + 1) { return false }
+  if text[at] is not '.' | ',' or not has_digit_at(text, at + 1) { return false }
+  if text[at] == ',' { return is_decimal_comma(text, at, earlier) }
   previous = earlier.last() else return true
   previous.end < at
     or previous.key is "x" | "ø"
     or (previous.kind is :separator and previous.key != ".")
+}
+
+// A comma begins a number only where it can't be a separator, as in "L=,5", "Ø,5" and "8x,5".
+fn is_decimal_comma(text: Str, at: Size, earlier: [Piece]) -> Bool {
+  previous = earlier.last() else return false
+  if previous.end < at { return false }
+  if previous.key is "=" | ":" | "(" or previous.key.ends_with("ø") { return true }
+  if not previous.key.ends_with("x") { return false }
+  joined = join_inches(text, earlier)
+  size = joined.find_last_where(piece => piece.is_numeric()) else return false
+  joined.last()?.key == "x" and caveats.leads_to_next_size(joined[size], joined[size + 1..])
 }
 
 fn numeral_end(text: Str, from: Size) -> Size {
@@ -274,7 +286,7 @@ fn other_unit(text: Str, number_end: Size) -> (Kind, Size)? {
 // half.
 fn leads_into_inches(text: Str, start: Size, end: Size) -> Bool {
   if has_inch_unit(text, denominator_end(text, end) else end) { return true }
-  if not text[start..end].bytes.all(byte => byte.is_digit()) { return false }
+  if not text[start..end].trim_prefix(",").bytes.all(byte => byte.is_digit()) { return false }
   next = hyphen_end(text, end) else skip_chars(text, end, char => char.is_space())
   char_end(text, next, is_fraction_sign) is not none
     or has_digit_at(text, next)
