@@ -654,3 +654,26 @@ test "half a meter isn't filled in as five" {
     == ["500 filled", "250 filled", "5000 filled", "review"]
   expect cells_after(answers, :diameter, ["ROD Ø,8 L=1m BRASS"]) == ["0.8 filled"]
 }
+
+test "a pipe of an inch and a half isn't filled in as 1 mm" {
+  answers = [
+    "PIPE Ø[20] (PVC)",
+    "DIN 8061 PIPE Ø[32] PN 10 (PVC)",
+    "PIPE Ø[32] GREY (PVC) 5 PCS",
+  ].flat_map(text => confirmed(text))
+  metric = [`20mm + 1/2"`, `20 THREAD 1/2"`].map(size => "PIPE Ø{size} BLUE PVC")
+  expect cells_after(answers, :diameter, metric) == ["20 filled", "20 filled"]
+
+  pipes = [`20 (1/2")`, `1 - ½"`, `1.½"`, `1+1/2"`, `1_1/2"`, `1 & 1/2"`, `1 to 2"`, `1 ¹/₂"`].map(
+    size => "PIPE Ø{size} BLUE PVC"
+  )
+  expect cells_after(answers, :diameter, pipes) == List<Text>.filled(8, "review")
+
+  more = [
+    answer(`PIPE Ø<25> (3/4") BLUE PVC`, :diameter),
+    answer(`PIPE Ø25 (3/4") BLUE PVC`, :length),
+    answer(`PIPE Ø25 (3/4") BLUE <PVC>`, :material),
+  ]
+  expect cells_after(answers + more, :diameter, pipes)
+    == ["20 filled"] + List<Text>.filled(7, "review")
+}
