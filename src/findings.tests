@@ -59,7 +59,7 @@ const formats = [
   "ELBOW 90° Ø$D",
 ]
 
-const inch_sizes = [`2"`, `1/2"`, `1-1/4"`, `1½"`, `½"`, "2-inch", "3 ft"]
+const inch_sizes = [`2"`, `1/2"`, `1-1/4"`, `1½"`, `½"`, "2-inch", "3 ft", `¹/₂"`]
 
 // The true example, with each size in inches if it's given, and else in mm.
 fn true_example(format: Str, field: Field, diameter: Str?, length: Str?) -> Example {

@@ -1,3 +1,4 @@
+import unicode
 import ./choice { Field, Measure, Span }
 import ./helpers { marked }
 
@@ -590,4 +591,67 @@ test "a number after a space and a comma waits until one like it has been chosen
     expect Lesson(examples).says("{before}{space}, 5m") == "5000 mm"
     expect Lesson(examples + [marked("2 3 4 BAR ,<6m>", :length)]).says(text) == "5000 mm"
   }
+}
+
+const inch_sizes = [
+  `2"`,
+  `2 "`,
+  "2 in",
+  "2-inch",
+  "2 ft",
+  `1/2"`,
+  `1 1/2"`,
+  `½"`,
+  "½ inch",
+  `¹/₂"`,
+  "¹⁵\u{2044}₁₆in",
+]
+
+// Whatever isn't a letter or a digit may join a number to a size in inches.
+test "a number with no unit is never filled in if only signs part it from inches" (
+  drawn: [Char; 2],
+  ascii: [u8; 2],
+  gaps: [Bool; 2],
+) {
+  lesson = Lesson(by_label_alone("Q~"))
+  (left, right) = (if gaps[0] { " " } else { "" }, if gaps[1] { " " } else { "" })
+  signs = (drawn[..] + ascii.map(byte => Char(byte % 128))).filter(unicode.is_punctuation_or_symbol)
+  for link in signs.map(sign => "{sign}") + [signs.map(sign => "{sign}").join(" "), "to", "TO"] {
+    for size in inch_sizes {
+      text = "ROD Q~7{left}{link}{right}{size}"
+      expect "{text}: {lesson.says(text)}" != "{text}: 7 mm"
+    }
+  }
+}
+
+test "nor is one that follows inches, but a unit or another word clears it on either side" {
+  size = inch_sizes[each(0..inch_sizes.size)]
+  last = taught(:length, ["<40> LONG", "7 x 8 <2m> LONG 9 9 9", "3m 4 5 BAR (<50> LONG 6m"])
+  for link in [" ", " - ", "+", " (", " to "] {
+    expect last.says("{size}{link}7 LONG") == "disputed"
+    expect last.says("{size}{link}7mm LONG") == "7 mm"
+    expect Lesson(by_label_alone()).says("L=7mm{link}{size}") == "7 mm"
+  }
+
+  for link in [" THREAD ", " x ", " to fit ", " - NPT - "] {
+    expect last.says("{size}{link}7 LONG") == "7 mm"
+    expect Lesson(by_label_alone()).says("L=7{link}{size}") == "7 mm"
+  }
+}
+
+test "a number beside inches is only like another with the same signs or word between" {
+  expect_settled_just_by_like([
+    (`<20> THREAD 1/2"`, ""),
+    (`<20> - 1/2"`, "hyphen"),
+    (`<1> – ½"`, "hyphen"),
+    (`<1>-2 in`, "hyphen"),
+    (`<20> (1/2")`, "bracket"),
+    (`<25>(¾")`, "bracket"),
+    (`<20> - (1/2")`, "both"),
+    (`<1>+1/2"`, "plus"),
+    (`<1> to 2"`, "to"),
+    (`<3>TO½"`, "to"),
+    (`<1> ¹/₂"`, "spaces"),
+    (`<40> 2"`, "spaces"),
+  ])
 }

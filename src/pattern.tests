@@ -97,6 +97,8 @@ const inch_sizes: List<Text> = [
   "1-½in",
   "½ inch",
   "1½",
+  `¹/₂"`,
+  "¹⁵\u{2044}₁₆ in",
 ]
 
 // Each rule that finds the number at `at` by its position and up to two neighbors on each side.
