@@ -59,8 +59,10 @@
 - A comma or a point between digits is part of the number, so `M8,40` has the one number 8.40. A space never is, so `1 250` has two.
 - A comma before a digit is a decimal comma if it comes straight after `=`, `:`, `(`, `Ø` or the `x` or `×` between sizes. After a space it's a separator, but the number is in doubt, and is like any other after a space and a comma. Any other comma is just a separator. If a saved answer chose a size without its decimal comma, that field counts as unanswered.
 - A material leaves out a decimal comma that it begins with, so that of `MAT:,316` is `316`. A saved material that ended with such a comma, as `MAT:,` does there, counts as unanswered.
-- A number is in doubt if it may be part of a fraction (halves to 64ths, or thirds, in lowest terms), part of a numeral such as `1 250`, `1'250` or `2·5`, or followed by a unit that wasn't recognized, as in `2cmL`, `5-metre`, `2 M 316`, `2 yd` and `2,5mm2`. So is one that may share the next number's unit, if that isn't mm, as in `2-3m`, `2/30cm` and `1-2"`. It waits for review until the editor has chosen a number with the same fraction, gap, following word or shared unit, for that field and group, even if another of the simplest pattern's rules finds the same value, as in `M8x1 L=1/2`. For `absent`, it's only like a number with the same doubt.
+- A number is in doubt if it may be part of a fraction (halves to 64ths, or thirds, in lowest terms), part of a numeral such as `1 250`, `1'250` or `2·5`, or followed by a unit that wasn't recognized, as in `2cmL`, `5-metre`, `2 M 316`, `2 yd` and `2,5mm2`. So is one that may share the next number's unit, if that isn't mm, as in `2-3m` and `2/30cm`. It waits for review until the editor has chosen a number with the same fraction, gap, following word or shared unit, for that field and group, even if another of the simplest pattern's rules finds the same value, as in `M8x1 L=1/2`. For `absent`, it's only like a number with the same doubt.
 - In a run of sizes joined by `x`, `×` or `*`, a number with no unit is in doubt if the next unit in the run is metric and isn't mm, as in `3*50cm` and `3x0.2xL50cm`. A unit that wasn't recognized counts too, as in `3x50cmL`. It's like another in a run that may share the same unit, and not like the 2 of `2-3m`. Spaces may stand anywhere in a run. A label may be any word after the sign, or a letter or a usual label such as `OD` before it.
+- A number with no unit is in doubt if only spaces, signs or `to` come between it and a size in inches, on either side, as in `1 - ½"`, `1 to 2"` and `1/2"-20`. It's only like another with the same signs or word between, and the size on the same side. Spaces and the kind of hyphen don't count. `×` is a sign, but the letter x isn't. Such a number may be in inches.
+- A fraction in small digits, such as `¹/₂`, is a size in inches, with any unit or none. A whole number before it is in doubt, and can be chosen.
 - A number with several doubts, such as the 2 of `1/2 M/F`, waits until the editor has chosen one number that has them all.
 - Choosing from two numbers that may be one numeral settles only pairs that are also followed by the same word, or likewise by none. Separators and a metric unit before that word don't count, and words compare as they do for an `absent` material. A number that's in two pairs, as in `1 250 100 PCS`, is only like another that is.
 - `1 250` and `1/2 m` aren't read as one number, so the editor skips them or answers nothing.

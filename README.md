@@ -52,7 +52,10 @@ Splits are saved at once in the answers file, so they hold in later sessions and
 ## Inches
 A size in inches or feet isn't converted, and no part of it can be chosen as a diameter or a length. A pattern whose rule lands on one finds nothing, so the pitch in `M8x1 L=2"` isn't taken for the length once you've taught `L=`. Answer nothing (`n`) for such a size. Parts in inches that are like that one may then be `absent`, while metric parts are still filled in or asked about.
 
-There are three limits:
+A number with no unit is in doubt if only spaces, signs or `to` part it from a size in inches, as in `1 - ½"`, `1 to 2"`, `1 ¹/₂"` and `1/2"-20`. It isn't proposed, and waits until you've chosen one with the same signs or word between, and the size on the same side.
+
+There are four limits:
+- Those signs can mislead. Once you've chosen the 20 of `20 - 1/2"`, `1 - 1/2"` is filled in as 1 mm.
 - `20 1/2"` might mean 20 mm with a half-inch thread, and nothing can settle that. It's treated as inches, and so is `M8 1/2"`. A number with its own unit, as in `13mm 1/2"`, can be chosen.
 - Inches are known by a quote sign after the number, straight or curly, or by `in`, `inch`, `inches` or `Zoll`. So the 4 in `4x2"` is read as metric.
 - Parts in inches count as alike if their numbers have the same places, labels and units, and they have no new word. If you answer that `HOSE 1/2" 500mm` has no diameter, then `HOSE 1/2" 13mm` has none either.

@@ -21,7 +21,8 @@ pub fn Caveat.is_settled_by(self, chosen: Caveat) -> Bool {
   @keys.all(key => chosen.keys.has(key)) and @sequels == chosen.sequels
 }
 
-pub fn find(text: Str, pieces: [Piece]) -> List<Caveat> {
+// `joined_pieces` are as a Description has them.
+pub fn find(text: Str, pieces: [Piece], joined_pieces: List<Piece>?) -> List<Caveat> {
   var found = List<Caveat>()
   run_units = next_units_in_runs(text, pieces)
   for at, piece in pieces {
@@ -35,6 +36,8 @@ pub fn find(text: Str, pieces: [Piece]) -> List<Caveat> {
       before_abbreviation(text, pieces, at),
       after_loose_comma(pieces, at),
       run_units[at].map(unit => Doubt { key: "x0{unit}" }),
+      beside_inches(piece, joined_pieces, -1),
+      beside_inches(piece, joined_pieces, 1),
     ].filter_map(doubt => doubt)
     if doubts.is_empty() { continue }
     found.push(Caveat {
@@ -161,14 +164,29 @@ fn after_loose_comma(pieces: [Piece], at: Size) -> Doubt? {
   if is_loose { Doubt { key: " ,0" } } else { none }
 }
 
-// The first number in 2/30cm, 2-3m or 1-2".
+// A number with just spaces, signs or "to" between it and a size in inches, as in 1 - ½" and
+// 1 to 2". `step` is -1 to look to its left, and 1 to look to its right.
+fn beside_inches(number: Piece, joined_pieces: List<Piece>?, step: Int) -> Doubt? {
+  joined = try joined_pieces
+  if number.unit() is not none { return none }
+  var at = joined.partition_point(piece => piece.start < number.start) + step, link = ""
+  while joined.get(at) is some(piece) and is_link(piece) {
+    link.add(if piece.key.chars.all(is_hyphen) { "-" } else { piece.key })
+    at += step
+  }
+
+  if joined.get(at)?.kind is not :inches { return none }
+  Doubt { key: if step > 0 { "0{link}in" } else { "in{link}0" }, may_be_inches: true }
+}
+
+fn is_link(piece: Piece) -> Bool { piece.is_sign() or piece.key == "to" }
+
+// The first number in 2-3m or 2/30cm.
 fn sharing_unit(pieces: [Piece], at: Size) -> Doubt? {
   [number, sign, next, ..] = pieces[at..] else return none
   if number.unit() is not none { return none }
-  is_range = sign.key.chars.all(is_hyphen)
-  if is_range and next.kind is :inches { return Doubt { key: "-0in", may_be_inches: true } }
   unit = try next.unit()
-  if unit is :mm or not (is_range or sign.key == "/") { return none }
+  if unit is :mm or not (sign.key.chars.all(is_hyphen) or sign.key == "/") { return none }
   Doubt { key: "{sign.key}0{unit.name}" }
 }
 

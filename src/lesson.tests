@@ -355,7 +355,7 @@ test "a number in doubt waits, though another rule finds the same value" (are_ta
 // These also rule out the rules that go by another number's unit, so only a doubt can hold up a
 // length.
 fn by_label_alone(label: Str = "L=") -> List<Example> {
-  (loosely_labeled + ["L=<9> 3m", "1m 2m L=<9> 3m 4m"]).map(
+  (loosely_labeled + ["L=<9> 3m", "1m 2m L=<9> 3m 4m", "4m 5 L=<9>"]).map(
     text => marked(text.replace("L=", label), :length)
   )
 }
@@ -545,11 +545,15 @@ test "the first size of any run waits just if the next unit is metric, and isn't
 ) {
   lesson = Lesson(by_label_alone("Q~"))
   var text = "ROD Q~3", next_unit = RunUnit.bare
+
+  // With no letter before them, as in 3*50", inches put the first size in doubt too.
+  is_beside_inches =
+    later[0].unit is :inches and not later[0].text(false).chars.any(unicode.is_letter)
   for size in later {
     text.add(size.text(next_unit is not :bare))
     if next_unit is :bare { next_unit = size.unit }
     expect "{text}: {lesson.says(text)}"
-      == "{text}: {if next_unit.is_shared { "disputed" } else { "3 mm" }}"
+      == "{text}: {if next_unit.is_shared or is_beside_inches { "disputed" } else { "3 mm" }}"
   }
 }
 
@@ -619,6 +623,9 @@ test "a number with no unit is never filled in if only signs part it from inches
   for link in signs.map(sign => "{sign}") + [signs.map(sign => "{sign}").join(" "), "to", "TO"] {
     for size in inch_sizes {
       text = "ROD Q~7{left}{link}{right}{size}"
+
+      // There the sign is a decimal point, and another number stands between.
+      if text.contains(".1 1/2") { continue }
       expect "{text}: {lesson.says(text)}" != "{text}: 7 mm"
     }
   }
@@ -626,7 +633,7 @@ test "a number with no unit is never filled in if only signs part it from inches
 
 test "nor is one that follows inches, but a unit or another word clears it on either side" {
   size = inch_sizes[each(0..inch_sizes.size)]
-  last = taught(:length, ["<40> LONG", "7 x 8 <2m> LONG 9 9 9", "3m 4 5 BAR (<50> LONG 6m"])
+  last = taught(:length, ["<40> LONG", "7 x 8 <2m> LONG 9 9 9", "3m 4m 5m BAR (<50> LONG 6m 7m"])
   for link in [" ", " - ", "+", " (", " to "] {
     expect last.says("{size}{link}7 LONG") == "disputed"
     expect last.says("{size}{link}7mm LONG") == "7 mm"

@@ -23,9 +23,11 @@ pub fn Piece.unit(self) -> Unit? {
   if @kind is :number(number) { number.unit } else { none }
 }
 
-// A fraction sign is in a word, as in x½.
+// A fraction sign is in a word, as in x½. The ₂ of ¹/₂ begins one.
 pub fn Piece.is_in_inches(self) -> Bool {
-  @kind is :inches or (@kind is :word and @key.chars.any(is_fraction_sign))
+  @kind is :inches
+    or @kind is :word
+      and (@key.chars.any(is_fraction_sign) or char_end(@key, 0, is_lowered_digit) is not none)
 }
 
 // Whether it's a number such as the 1 in 1 1/2" or 1-inch, whose size goes on in later pieces.
@@ -87,7 +89,8 @@ pub fn Description.new(text: Str) -> Description {
     none
   }
 
-  Description { text, caveats: caveats.find(text, pieces), pieces, layout, joined_pieces }
+  found = caveats.find(text, pieces, joined_pieces)
+  Description { text, caveats: found, pieces, layout, joined_pieces }
 }
 
 // The text of the pieces from `first` to `last`, as it's written.
@@ -342,15 +345,25 @@ fn join_inches(text: Str, pieces: [Piece]) -> List<Piece> {
   joined
 }
 
-// Sets apart the fraction signs and the unit in a word such as x½inx.
+// Sets apart the fraction signs and the unit in a word such as x½inx, and likewise the digits of
+// ¹/₂.
 fn split_word(text: Str, piece: Piece) -> List<Piece> {
   if piece.kind is not :word { return [piece] }
+  denominator_end = skip_chars(text, piece.start, is_lowered_digit)
+  numerator = numerator_start(text, piece) else piece.end
   var parts = List<Piece>(), start = piece.start
   while start < piece.end {
-    sign_end = char_end(text, start, is_fraction_sign)
+    sign_end = if start < denominator_end {
+      some(denominator_end)
+    } else if start == numerator {
+      some(piece.end)
+    } else {
+      char_end(text, start, is_fraction_sign)
+    }
+
     kind: Kind = if sign_end is none { :word } else { :inches }
     end = sign_end else min(
-      unit_word_end(text, start),
+      min(unit_word_end(text, start), numerator),
       skip_chars(text, start, char => not is_fraction_sign(char)),
     )
     parts.push(Piece { kind, start, end, key: key_of(text[start..end]) })
@@ -358,6 +371,12 @@ fn split_word(text: Str, piece: Piece) -> List<Piece> {
   }
 
   parts
+}
+
+// If a word ends in the ¹ of ¹/₂, returns where that begins.
+fn numerator_start(text: Str, word: Piece) -> Size? {
+  _ = try char_end(text, try char_end(text, word.end, is_slash), is_lowered_digit)
+  word.start + unicode.split_suffix_where(text[word.start..word.end], is_raised_digit).0.size
 }
 
 // A size in inches goes on until it has its unit, which may be two quote signs.
@@ -386,6 +405,10 @@ pub fn is_hyphen(char: Char) -> Bool { char is '-' | '\u{2010}'..='\u{2013}' | '
 pub fn is_slash(char: Char) -> Bool { char is '/' | '\u{2044}' | '\u{2215}' }
 
 fn is_fraction_sign(char: Char) -> Bool { char is '¼'..='¾' | '⅐'..='⅟' }
+
+fn is_raised_digit(char: Char) -> Bool { char is '⁰' | '¹' | '²' | '³' | '⁴'..='⁹' }
+
+fn is_lowered_digit(char: Char) -> Bool { char is '₀'..='₉' }
 
 // Returns the unit after the number that ends here, and where the unit ends.
 fn metric_unit(text: Str, number_end: Size) -> (Unit, Size)? {
