@@ -57,7 +57,7 @@ fn in_fraction(pieces: [Piece], at: Size) -> Doubt? {
     return fraction
   }
 
-  whole = try pieces[at].key.parse_digits(10)
+  whole = try pieces[at].key.trim_prefix(",").parse_digits(10)
   fraction = try fraction_at(pieces, next_piece(pieces, at))
   Doubt { ..fraction, key: "{whole} {fraction.key}" }
 }
@@ -67,7 +67,7 @@ fn fraction_at(pieces: [Piece], first: Int) -> Doubt? {
   at = try Size.of(first)
   [above, slash, below, ..] = pieces[at..] else return none
   if not slash.key.chars.all(is_slash) { return none }
-  numerator = try above.key.to_int()
+  numerator = try above.key.trim_prefix(",").to_int()
   denominator = try leading_digits(below).to_int()
   is_usual = denominator is 2 | 3 | 4 | 8 | 16 | 32 | 64
     and numerator < denominator

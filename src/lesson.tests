@@ -586,6 +586,10 @@ test "one doubt doesn't hide another" {
   expect lesson.says("PIN 1/2 x 7cm LONG") == "disputed"
 }
 
+test "a fraction with no mark is still in doubt after a decimal comma" {
+  expect Lesson(by_label_alone()).says("ROD L=,{each("3/4", "1 1/2")}") == "disputed"
+}
+
 test "a number after a space and a comma waits until one like it has been chosen" {
   examples = ["ROD <2m>", "<3m> BAR 8", "7 8 PIN,<4m> 5 6 7"].map(text => marked(text, :length))
   space = each(" ", "  ", "\u{a0}", "\t")
