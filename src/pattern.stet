@@ -56,7 +56,8 @@ pub data Rule {
   condition: Condition = :always,
 }
 
-// What a pattern's rules take for granted about their product group.
+// What a pattern's rules take for granted about their product group. It has no Sets, since the
+// proofs rely on equal lessons being identical, and equal Sets may differ in their order.
 pub data Conventions {
   // The marks that separate thousands in a number such as 1,250.
   thousands_marks: List<Mark> = [],
@@ -65,11 +66,11 @@ pub data Conventions {
   // The caveats on the numbers that the editor chose.
   settled_caveats: List<Caveat> = [],
   // The words just before and just after the materials that she chose.
-  words_before: Set<Word> = Set(),
-  words_after: Set<Word> = Set(),
+  words_before: List<Word> = [],
+  words_after: List<Word> = [],
   // The examples' descriptions. Nothing in one is unfamiliar, since a rule may find her answer in
   // another piece than she chose.
-  answered: Set<Text> = Set(),
+  answered: List<Text> = [],
 }
 
 // The first rule that doesn't give way decides. A pattern with no rules never finds anything.

@@ -90,7 +90,7 @@ fn wary(rules: [Rule], condition: Condition, conventions: Frozen<Conventions>) -
 fn with_familiar(conventions: Conventions, examples: [Example]) -> Frozen<Conventions> {
   var familiar = copy conventions
   for example in examples {
-    familiar.answered.add(example.description.text)
+    familiar.answered.push(example.description.text)
     match example.choice {
       :nothing => {}
       :measure(measure) => if example.description.caveat_at(measure.at) is some(caveat) {
@@ -98,11 +98,11 @@ fn with_familiar(conventions: Conventions, examples: [Example]) -> Frozen<Conven
       }
       :words(span) => {
         if example.description.word_before(span.first) is some(word) {
-          familiar.words_before.add(word)
+          familiar.words_before.push_unique(word)
         }
 
         if example.description.word_after(span.last) is some(word) {
-          familiar.words_after.add(word)
+          familiar.words_after.push_unique(word)
         }
       }
     }
