@@ -1,7 +1,9 @@
 # Notes
 
 ## Open questions
-- What should `--decimals N` do with a size that needs more than N places? The ticket says that each size has N, but rule 3 and SPEC.md forbid rounding. For now such a size keeps all its digits, so 6.35 mm is `6.35` with `--decimals 1`, and 1255 mm is `1.255` under `Length (m)` with `--decimals 2`.
+- Is a code such as `GF30` a word when it stands before a material? It ends in a number, and a number isn't a word. So for now `GF30 PA66` can be filled in as `PA66`, like `NUT M8 PA66`, while `PA66 GF30` waits.
+- Is the 20 of `1/2"-20` in doubt too? The ticket's examples all have the number before the inches, but its rule names no side. For now it waits on either side.
+- Does rule 15 only mean that `--decimals` changes nothing unless it's given? It used to say that the export is byte for byte what it was before that option, which would forbid mending any wrong cell. For now it's worded as below.
 
 ## Rules that must always hold
 1. Every pattern in use gives my answer for every example that I confirmed in its product group.
@@ -18,7 +20,7 @@
 12. After any splits, each field has the value, status and pattern that it would have if my catalog and my answers had had those groups from the start.
 13. Making, removing or undoing a split never loses or changes an answer.
 14. A split that the screen has accepted is saved, and is what the export goes by.
-15. Without `--decimals`, the export is byte for byte what it was before there was such an option.
+15. Without `--decimals`, the export is byte for byte what it would be if there were no such option.
 16. `--decimals` never changes my answers, or a cell that my catalog already has.
 17. Earlier answers files open, with their splits, and with all their answers except those that chose a size, or a part of one, that's now read differently.
 18. A number in doubt is never filled in before I've chosen one like it.
@@ -69,7 +71,7 @@
 - A number that may be in inches, such as `3/4` with no mark, can be chosen but isn't proposed while it waits. Its part counts as a part in inches.
 - The export has the catalog's separator, line endings and byte-order mark. It replaces any earlier export, and an export can't be opened as a catalog.
 - If the catalog's own diameter and length cells show just one decimal mark, the export uses it in both columns, and for the values in a dispute. A cell shows a mark if it has just one comma or point between digits, unless exactly three digits follow. With both marks or neither, the export has commas if the separator is a semicolon, and otherwise points.
-- With `--decimals N`, where N is from 1 to 6, each diameter and length that the export fills in is padded with zeros to N places, counted in its column's unit. That holds for one run, and not for materials, the screen or the text of a dispute.
+- With `--decimals N`, where N is from 1 to 6, each diameter and length that the export fills in is padded with zeros to N places, counted in its column's unit. A size that needs more places keeps them. That holds for one run, and not for materials, the screen or the text of a dispute.
 - An answer, or a change to the splits, that can't be saved isn't accepted. Once another session has saved to the same answers file, this one accepts no more.
 - Skips and the undo history last only for the session.
 - The program exits with 0 after quitting or exporting, 1 if it can't start or `--export` fails, 2 for a wrong option and 130 after Ctrl-C.
