@@ -210,7 +210,8 @@ fn is_decimal_comma(text: Str, at: Size, earlier: [Piece]) -> Bool {
   if previous.end < at { return false }
   if previous.key is "=" | ":" | "(" or previous.key.ends_with("ø") { return true }
   if not previous.key.ends_with("x") { return false }
-  joined = join_inches(text, earlier)
+  from = earlier.find_last_where(piece => piece.is_numeric()) else 0
+  joined = join_inches(text, earlier[from..])
   size = joined.find_last_where(piece => piece.is_numeric()) else return false
   joined.last()?.key == "x" and caveats.leads_to_next_size(joined[size], joined[size + 1..])
 }
