@@ -25,6 +25,10 @@ pub fn follow(rule: Str, description: Description, chosen: [(Description, Span)]
     }
 
     if nth(position, kinds.size) is some(at) and kinds[at] is :inches { return :nothing }
+
+    // One that goes by its neighbors alone lands on each of its matches.
+    has_neighbors = [before, after].any(side => side.is_at_edge or not side.keys.is_empty())
+    if position == 0 and has_neighbors and kinds.has(:inches) { return :nothing }
   }
 
   var spans = List<Span>()

@@ -677,3 +677,7 @@ test "a pipe of an inch and a half isn't filled in as 1 mm" {
   expect cells_after(answers + more, :diameter, pipes)
     == ["20 filled"] + List<Text>.filled(7, "review")
 }
+
+test "a rule that lands on inches in one of its two matches can be followed" {
+  expect check_rules([`D=8 L=½" (A2) 100`], [answer("PIN D=<6> 40", :diameter)]) >= 2
+}
