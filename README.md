@@ -63,7 +63,7 @@ There are four limits:
 ## Words beside a material
 `STAINLESS STEEL` isn't `STEEL`, nor `PA66-GF30` `PA66`. So patterns whose rules end in `unless a word beside it is new` dispute a material until the word just before it, and the one just after it, have each stood on that side of a material that you confirmed in the group. Spaces and signs between don't count, and a number or its unit isn't a word.
 
-Familiar words can still mislead. Once you've confirmed the `PA66` of `PA66 GF30`, `PA66-GF50` is filled in as `PA66` too. And a word beyond a number isn't looked at, so `GF30 PA66` can be filled in as `PA66`, and `STAINLESS 316 STEEL` as `STEEL`.
+Familiar words can still mislead. Once you've confirmed the `PA66` of `PA66 GF30`, `PA66-GF50` can be filled in as `PA66` too. And a word beyond a number isn't looked at, so `GF30 PA66` can be filled in as `PA66`, and `STAINLESS 316 STEEL` as `STEEL`.
 
 ## Numbers that may not be what they seem
 `3/4` may be a fraction, `1 250` one number, and the 2 in `2cmL=3` or `2 mtrs` in a unit that wasn't recognized, or in `2x30cm`, `2*30cm` and `Ø2x0.2xL30cm` a later number's. Patterns whose rules end in `unless it's in doubt` dispute such a number until you've chosen one like it for that field and group. You can always choose it, and set its unit with `u`, but a fraction or `1 250` can't be chosen as a whole.
