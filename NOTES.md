@@ -1,10 +1,5 @@
 # Notes
 
-## Open questions
-- Is a code such as `GF30` a word when it stands before a material? It ends in a number, and a number isn't a word. So for now `GF30 PA66` can be filled in as `PA66`, like `NUT M8 PA66`, while `PA66 GF30` waits.
-- Is the 20 of `1/2"-20` in doubt too? The ticket's examples all have the number before the inches, but its rule names no side. For now it waits on either side.
-- Does rule 15 only mean that `--decimals` changes nothing unless it's given? It used to say that the export is byte for byte what it was before that option, which would forbid mending any wrong cell. For now it's worded as below.
-
 ## Rules that must always hold
 1. Every pattern in use gives my answer for every example that I confirmed in its product group.
 2. A field is filled in only if all of those patterns give the same value. If they disagree, it's left for me to review.
