@@ -632,6 +632,12 @@ test "stainless steel isn't filled in as steel, nor PA66-GF30 as PA66" {
     == ["STAINLESS STEEL filled", "STEEL filled", "review", "review", "review", "review"]
 }
 
+test "a code such as GF30 is a word after a material, but not before one" {
+  answers = confirmed(`BOLT M[8]x{40} (PA66)`) + confirmed("(PA66) NUT M[6]")
+  nuts: List<Text> = ["NUT M8 GF30 PA66", "NUT M8 PA66 GF30", "NUT M8 GF PA66"]
+  expect cells_after(answers, :material, nuts) == ["PA66 filled", "review", "review"]
+}
+
 test "a tube of 3 cm isn't filled in as 3 mm" {
   starred = ["3*50cm", "30*500mm", "3cm*50cm"].map(size => "TUBE {size} PVC")
   expect cells_after(confirmed(`TUBE [20]*{500} (PVC)`), :diameter, starred)

@@ -152,6 +152,50 @@ test "--answers and --group-column are obeyed" with scenarios {
   })
 }
 
+const german_bolts = """
+  Gruppe|Text|diameter_mm
+  b|BOLT M8x40 A2|
+  b|933 BOLT M2.5x16 A2|
+  b|BOLT M1x5 A2|1,6
+  """
+
+test "other headings can be named, and a dispute has the catalog's decimal mark" with scenarios {
+  with_catalog(() => {
+    write_file("bolts.csv", german_bolts)
+    command = "bolts.csv --description-column text --group-column GRUPPE"
+    app = start_command(command, has_terminal: true)
+    press(app, "", "0/8 fields")
+    press(app, "b\x1b[H\r", "Length    40 mm")
+    press(app, "\r", "Confirmed")
+    expect run_command("{command} --export").stdout.contains("5 of 8 missing fields settled")
+    rows = csv.rows(read_file("filled.csv") else "", '|')
+    expect rows[2][rows[0].find("diameter_pattern") else panic("it's added")]
+      == "patterns disagree: 2,5 mm by the number after [m], in mm by default"
+        + " | 933 mm by the first number, in mm by default"
+    expect run_command("bolts.csv --export")
+      == refusal("can't read the catalog: there's no column named description")
+  })
+}
+
+test "a catalog with no rows has no questions, and exports just a header" with scenarios {
+  with_catalog(() => {
+    write_file("empty.csv", "id,description\n")
+    app = start_command("empty.csv", has_terminal: true)
+    press(app, "", "0/0 fields settled")
+    press(app, "gp", "No questions are left")
+    press(app, "bx\r", "Description")
+    press(app, "\x1b", "No questions are left")
+    app.type_text("q")
+    expect app.wait_for_exit(5s) == 0
+    expect read_file("answers.json") is none and read_file("filled.csv") is none
+
+    expect run_command("empty.csv --export").exit_code == 0
+    expect read_file("filled.csv")
+      == "id,description,diameter_mm,length_mm,material,diameter_status,diameter_pattern,"
+        + "length_status,length_pattern,material_status,material_pattern\n"
+  })
+}
+
 const nuts = """
   group,description
   nuts,HEX NUT M8x1 A2

@@ -57,6 +57,16 @@ test "keys move the choice" {
   expect screen.press("n").contains("> Material nothing")
 }
 
+test "k goes round to the field above, and = takes in a piece as + does" {
+  var screen = Screen(catalog: "description\nBOLT M8x40 A2-70\n")
+  longer = each("=", "+")
+  expect screen.press("k").contains("> Material A2 ")
+  expect screen.press(longer).contains("> Material A2- ")
+  expect screen.press(longer).contains("> Material A2-70 ")
+  expect screen.press("-").contains("> Material A2- ")
+  expect screen.press("k").contains("> Length 40 mm")
+}
+
 test "the next question is one where patterns disagree, and it shows how" {
   var screen = Screen()
   text = screen.press("\r")
@@ -64,6 +74,58 @@ test "the next question is one where patterns disagree, and it shows how" {
     and text.contains("> Diameter 6 mm patterns disagree")
   expect text.contains("933 mm the first number") and text.contains("That settled 6 fields")
   expect not screen.press("l").contains("That settled")
+}
+
+const every_kind_of_question = """
+  group;description;diameter;material
+  a;PIN 8x40;8;steel
+  a;PIN 40x8;8;steel
+  a;PIN 6x20;6;steel
+  b;ROD L=40;8;steel
+  b;ROD;8;steel
+  c;BAR 5;5;steel
+  d;BOLT M8x40;8;steel
+  d;BOLT M6x20 A2;6;steel
+  """
+
+test "disputes come first, then new groups, then what no pattern finds, then what none fits" {
+  var screen = Screen(catalog: every_kind_of_question)
+  for part in [1, 2, 4, 7] {
+    screen.open(part)
+    for _ in 0..2 {
+      if not screen.press("").contains("> Length 40 mm") { _ = screen.press("l") }
+    }
+
+    expect screen.press("").contains("> Length 40 mm")
+    _ = screen.press("\r")
+  }
+
+  for (description, reason) in [
+    ("BOLT M6x20 A2", "patterns disagree"),
+    ("BAR 5", "no examples in this group yet"),
+    ("ROD", "no pattern finds it"),
+    ("PIN 6x20", "no pattern fits all the examples"),
+  ] {
+    expect screen.app.form?.description.text == description and screen.press("").contains(reason)
+    _ = screen.press("s")
+  }
+
+  expect screen.press("").contains("Only the parts that you skipped")
+}
+
+test "a group's case counts and its spaces don't, and a restart forgets skips and undoing" {
+  catalog = "group;description\nNuts;NUT M8 A2\n nuts ;NUT M6 A2\nnuts;NUT M5 A2\n"
+  var screen = Screen(catalog: catalog)
+  text = screen.press("")
+  expect text.contains("NUT M6 A2") and text.contains("Diameter 6 mm")
+  expect text.contains("Length nothing") and text.contains("Material A2")
+  expect screen.press("\r").contains("Confirmed. That settled 6 fields.")
+  expect screen.press("").contains("NUT M8 A2") and not screen.press("s").contains("NUT M8 A2")
+
+  var later = Screen(catalog: catalog)
+  expect later.press("").contains("NUT M8 A2")
+  undone = later.press("z")
+  expect undone.contains("There's nothing to undo.") and undone.contains("6/9 fields settled")
 }
 
 test "a number that may be in thousands can be read either way" {
