@@ -177,7 +177,7 @@ fn source(book: Workbook, row: Size, field: Field) -> Source {
 
       Source { status: "review", pattern: "patterns disagree: {opinions.join(" | ")}" }
     }
-    :review(doubt) => Source { status: "review", pattern: doubt.explanation }
+    :review(why) => Source { status: "review", pattern: why.explanation }
   }
 }
 

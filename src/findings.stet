@@ -110,16 +110,16 @@ pub fn Findings.contradiction(self) -> Text? {
 }
 
 // Why a field needs the editor, with the most urgent first.
-pub table Doubt | explanation: Str {
-  disputed      | "patterns disagree"
-  untaught      | "no examples in this group yet"
-  not_found     | "no pattern finds it"
-  unexplained   | "no pattern fits all the examples"
+pub table ReviewReason | explanation: Str {
+  disputed             | "patterns disagree"
+  untaught             | "no examples in this group yet"
+  not_found            | "no pattern finds it"
+  unexplained          | "no pattern fits all the examples"
 }
 
 // `absent` means that no pattern finds the field, and that the editor has turned down all in the
 // description that could be it.
-pub type Outcome = confirmed(Value) | filled(Value) | absent | review(Doubt)
+pub type Outcome = confirmed(Value) | filled(Value) | absent | review(ReviewReason)
 
 pub fn Findings.outcome(self, part: Size) -> Outcome {
   require part < @answers.size

@@ -11,7 +11,7 @@ fn Findings.summary(self) -> Text {
       :confirmed(value) => "confirmed {value.text('.')}"
       :filled(value) => value.text('.')
       :absent => "absent"
-      :review(doubt) => copy doubt.name
+      :review(reason) => copy reason.name
     })
     .join(", ")
 }

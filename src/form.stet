@@ -17,7 +17,7 @@ pub type Form {
   bare_units: [Unit; 3],
 }
 
-// Begins at the first field that's in doubt.
+// Begins at the first field that's left for review.
 pub fn Form.new(book: Workbook, id: PartId) -> Form {
   var choices: Answers = [none; 3], bare_units = [Unit.mm; 3]
   for at, field in Field.all {
@@ -48,14 +48,14 @@ fn usual_bare_unit(book: Workbook, id: PartId, field: Field) -> Unit {
 fn proposal(book: Workbook, id: PartId, field: Field, bare_unit: Unit) -> Choice {
   description = book.description(id)
   if book.outcome(id, field) is :absent { return :nothing }
-  is_in_doubt = book.outcome(id, field) is :review(_)
+  is_for_review = book.outcome(id, field) is :review(_)
   for pattern in book.findings(id, field).lesson.patterns {
     choice = pattern.choose(description)
-    if choice is :measure(measure) and is_in_doubt and description.may_be_inches(measure.at) {
+    if choice is :measure(measure) and is_for_review and description.may_be_inches(measure.at) {
       continue
     }
 
-    if choice is :words(span) and is_in_doubt {
+    if choice is :words(span) and is_for_review {
       return :words(guess.whole_material(description, span))
     }
 

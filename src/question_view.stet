@@ -154,7 +154,7 @@ fn standing(book: Workbook, form: Form, field: Field, choice: Choice) -> Str {
     :filled(known) if known == value => "all patterns agree"
     :absent if value is :nothing => "not in this description"
     :confirmed(_) | :filled(_) | :absent => "your correction"
-    :review(doubt) => doubt.explanation
+    :review(reason) => reason.explanation
   }
 }
 

@@ -4,7 +4,7 @@ part sorting
 import ./catalog { Catalog }
 import ./choice { Answers, Choice, Field }
 import ./division { Division, Place, ProductGroup }
-import ./findings { Doubt, Findings, Outcome }
+import ./findings { ReviewReason, Findings, Outcome }
 import ./pieces { Description }
 import ./splits { Split, made_in }
 
@@ -245,8 +245,8 @@ pub fn Workbook.answers(self) -> List<Answer> {
   answers
 }
 
-// The most urgent doubt about a field that the catalog is missing for this part.
-pub fn Workbook.doubt(self, id: PartId) -> Doubt? {
+// The most urgent reason to review a field that the catalog is missing for this part.
+pub fn Workbook.review_reason(self, id: PartId) -> ReviewReason? {
   claim (result is :disputed) == any field in Field.all {
     @is_missing(id, field) and @outcome(id, field) is :review(:disputed)
   }
@@ -254,37 +254,39 @@ pub fn Workbook.doubt(self, id: PartId) -> Doubt? {
   claim (result is not none)
     == any field in Field.all { @is_missing(id, field) and @outcome(id, field) is :review(_) }
 
-  var most_urgent: Doubt? = none
+  var most_urgent: ReviewReason? = none
   for field in Field.all {
     if not @is_missing(id, field) { continue }
-    :review(doubt) = @outcome(id, field) else continue
-    if most_urgent is some(other) and Int(other) <= Int(doubt) { continue }
-    most_urgent = doubt
+    :review(reason) = @outcome(id, field) else continue
+    if most_urgent is some(other) and Int(other) <= Int(reason) { continue }
+    most_urgent = reason
   }
 
   most_urgent
 }
 
 // There's nothing to ask about a blank description.
-fn Workbook.question(self, id: PartId, skipped: Set<PartId>) -> Doubt? {
+fn Workbook.question(self, id: PartId, skipped: Set<PartId>) -> ReviewReason? {
   claim (result is :disputed)
-    == (not skipped.has(id) and @description(id).pieces.size > 0 and @doubt(id) is :disputed)
+    == (not skipped.has(id)
+      and @description(id).pieces.size > 0
+      and @review_reason(id) is :disputed)
   claim (result is none)
-    == (skipped.has(id) or @description(id).pieces.size == 0 or @doubt(id) is none)
+    == (skipped.has(id) or @description(id).pieces.size == 0 or @review_reason(id) is none)
 
-  if skipped.has(id) or @description(id).pieces.is_empty() { none } else { @doubt(id) }
+  if skipped.has(id) or @description(id).pieces.is_empty() { none } else { @review_reason(id) }
 }
 
-// Returns the part with the most urgent doubt. Among those, the commonest layout comes first, since
-// its answer is likely to settle the most.
+// Returns the part with the most urgent reason for review. Among those, the commonest layout comes
+// first, since its answer is likely to settle the most.
 pub fn Workbook.next_question(self, skipped: Set<PartId>) -> PartId? {
   claim (result is none) == every id in @ids { @question(id, skipped) is none }
   claim if any id in @ids { @question(id, skipped) is :disputed } {
     result is some(next) and @question(next, skipped) is :disputed
   }
 
-  for doubt in Doubt.all {
-    waiting = @ids.filter(id => @question(id, skipped) == doubt)
+  for reason in ReviewReason.all {
+    waiting = @ids.filter(id => @question(id, skipped) == reason)
     if waiting.max_by(id => @product_group(id).lookalikes[@place(id).at]) is some(id) { return id }
   }
 
