@@ -99,7 +99,7 @@ The screen and the keys are only tested. A script checks an export of 20,000 par
 ## The code
 | In src/ | What it has |
 |-|-|
-| exact, units, numerals, pieces, caveats | Exact numbers, metric units, thousands marks, splitting a description, and the numbers in it that are in doubt |
+| exact, units, numerals, pieces, doubts | Exact numbers, metric units, thousands marks, splitting a description, and the numbers in it that are in doubt |
 | choice, pattern | Picking pieces for a field, by hand and by a pattern |
 | search, lesson, absence, findings | Proposing patterns, keeping those that fit, telling when a field is absent, and applying all that to a group |
 | splits, division, offers | Words and splits, the product groups that they make of a catalog's group, and the words to offer |

@@ -3,6 +3,7 @@
 // For a part in inches, an answer of nothing may only mean that the size couldn't be chosen. So it
 // speaks for other parts in inches, and never for a metric one.
 import ./choice { Field }
+import ./doubts { Doubt }
 import ./lesson { Lesson }
 import ./pattern { Neighbor }
 import ./pieces { Description, Piece }
@@ -13,7 +14,7 @@ import ./units { Unit }
 // piece before it and the nearest that isn't a separator, which in "L=40" are the = and the L. A
 // word that begins a code, as A does in A2, isn't that word by itself.
 pub type Cue =
-  | number(sign: Neighbor, label: Neighbor, unit: Unit?, doubts: List<Text>?)
+  | number(sign: Neighbor, label: Neighbor, unit: Unit?, doubts: List<Doubt>?)
   | word(key: Text, begins_code: Bool)
 
 // Some cues, each with how many numbers that can be chosen for the field have it in one
@@ -272,7 +273,7 @@ fn cue_at(description: Description, at: Size) -> Cue? {
     as_neighbor(earlier.last()),
     as_neighbor(earlier.last_where(other => other.kind is not :separator)),
     piece.unit(),
-    description.caveat_at(at)?.keys,
+    description.doubted_at(at)?.doubts,
   )
 }
 

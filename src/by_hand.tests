@@ -127,7 +127,7 @@ fn Words.measure(edit self, description: Description, at: Size) -> Value {
     }
   }
 
-  if @skip(", unless it's in doubt") and description.caveat_at(at) is not none { unit = none }
+  if @skip(", unless it's in doubt") and description.doubted_at(at) is not none { unit = none }
   for mark in [",", "."] {
     if @skip(", with 1{mark}000 as a thousand") and number?.doubtful_mark == mark[0] { places = 3 }
   }

@@ -344,7 +344,7 @@ test "a number in doubt waits, though another rule finds the same value" (are_ta
       description = Description(text)
       finds_doubtful = simplest.rules.any(rule => {
         rule.choose(description, simplest.conventions.value) is :measure(measure)
-          and description.caveat_at(measure.at) is not none
+          and description.doubted_at(measure.at) is not none
       })
 
       if finds_doubtful { expect (text, lesson.says(text)) == (text, "disputed") }

@@ -1,6 +1,6 @@
 // Patterns: how each finds a field in a description, and how it's put into words.
-import ./caveats { Caveat }
 import ./choice { Choice, Measure, Span, Value }
+import ./doubts { DoubtedNumber }
 import ./exact { Mark }
 import ./pieces { Description, Piece, Word }
 import ./units { Unit }
@@ -63,8 +63,8 @@ pub data Conventions {
   thousands_marks: List<Mark> = [],
   // The keys of each material's pieces, with the longest material first.
   materials: List<List<Text>> = [],
-  // The caveats on the numbers that the editor chose.
-  settled_caveats: List<Caveat> = [],
+  // The numbers in doubt that the editor chose.
+  settled: List<DoubtedNumber> = [],
   // The words just before and just after the materials that she chose.
   words_before: List<Word> = [],
   words_after: List<Word> = [],
@@ -149,8 +149,8 @@ fn Conventions.meets(self, condition: Condition, description: Description, span:
 }
 
 fn Conventions.is_settled(self, description: Description, at: Size) -> Bool {
-  caveat = description.caveat_at(at) else return true
-  @settled_caveats.any(chosen => caveat.is_settled_by(chosen))
+  number = description.doubted_at(at) else return true
+  @settled.any(chosen => number.is_settled_by(chosen))
 }
 
 fn Conventions.has_new_word(self, description: Description, span: Span) -> Bool {

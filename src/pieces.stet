@@ -1,6 +1,6 @@
 // Splits a description into pieces: words, separators, and numbers together with their units.
 import unicode
-import ./caveats { Caveat }
+import ./doubts { DoubtedNumber }
 import ./numerals { Number }
 import ./units { Unit }
 
@@ -38,7 +38,7 @@ pub type Description {
   pub readonly pieces: List<Piece>,
   // This is the same for all descriptions that differ only in their numbers.
   pub readonly layout: Text,
-  pub readonly caveats: List<Caveat>,
+  pub readonly doubted: List<DoubtedNumber>,
   // The pieces again, with each size in inches as a single one, or none if there's no such size.
   pub readonly joined_pieces: List<Piece>?,
 }
@@ -89,8 +89,8 @@ pub fn Description.new(text: Str) -> Description {
     none
   }
 
-  found = caveats.find(text, pieces, joined_pieces)
-  Description { text, caveats: found, pieces, layout, joined_pieces }
+  doubted = doubts.find(text, pieces, joined_pieces)
+  Description { text, doubted, pieces, layout, joined_pieces }
 }
 
 // The text of the pieces from `first` to `last`, as it's written.
@@ -107,15 +107,15 @@ pub fn Description.number_at(self, at: Size) -> Number {
   number
 }
 
-pub fn Description.caveat_at(self, at: Size) -> read Caveat? {
-  @caveats.first_where(caveat => caveat.at == at)
+pub fn Description.doubted_at(self, at: Size) -> read DoubtedNumber? {
+  @doubted.first_where(number => number.at == at)
 }
 
-pub fn Description.may_be_inches(self, at: Size) -> Bool { @caveat_at(at)?.may_be_inches == true }
+pub fn Description.may_be_inches(self, at: Size) -> Bool { @doubted_at(at)?.may_be_inches == true }
 
 // What only may be in inches counts too, such as 3/4 with no mark.
 pub fn Description.has_inches(self) -> Bool {
-  @pieces.any(piece => piece.is_in_inches()) or @caveats.any(caveat => caveat.may_be_inches)
+  @pieces.any(piece => piece.is_in_inches()) or @doubted.any(number => number.may_be_inches)
 }
 
 // Whether it has a number that can be chosen as a diameter or a length.
@@ -213,7 +213,7 @@ fn is_decimal_comma(text: Str, at: Size, earlier: [Piece]) -> Bool {
   from = earlier.find_last_where(piece => piece.is_numeric()) else 0
   joined = join_inches(text, earlier[from..])
   size = joined.find_last_where(piece => piece.is_numeric()) else return false
-  joined.last()?.key == "x" and caveats.leads_to_next_size(joined[size], joined[size + 1..])
+  joined.last()?.key == "x" and doubts.leads_to_next_size(joined[size], joined[size + 1..])
 }
 
 fn numeral_end(text: Str, from: Size) -> Size {
@@ -427,14 +427,14 @@ fn metric_unit(text: Str, number_end: Size) -> (Unit, Size)? {
   if is_thread or abbreviation_at(text, start) is not none { none } else { (unit, end) }
 }
 
-// If an abbreviation such as M/F (male/female) or M.S. (mild steel) begins here, returns a text
-// that tells it from those with another second letter.
+// If an abbreviation such as M/F (male/female) or M.S. (mild steel) begins here, returns its
+// second letter, in lower case.
 pub fn abbreviation_at(text: Str, start: Size) -> Text? {
   sign = try char_end(text, start, char => char is 'M' | 'm')
   letter = try char_end(text, sign, char => is_slash(char) or is_hyphen(char) or char == '.')
   end = try char_end(text, letter, char => char.lower_ascii() is 'f' | 'm' | 's')
   goes_on = has_digit_at(text, end) or char_end(text, end, unicode.is_letter) is not none
-  if goes_on { none } else { "m/{key_of(text[letter..end])}" }
+  if goes_on { none } else { key_of(text[letter..end]) }
 }
 
 // Like `word_end`, but a unit stops before the x in "8mmx40", "8mmxL=40" and "2inx½in".

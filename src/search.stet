@@ -93,8 +93,8 @@ fn with_familiar(conventions: Conventions, examples: [Example]) -> Frozen<Conven
     familiar.answered.push(example.description.text)
     match example.choice {
       :nothing => {}
-      :measure(measure) => if example.description.caveat_at(measure.at) is some(caveat) {
-        familiar.settled_caveats.push(caveat)
+      :measure(measure) => if example.description.doubted_at(measure.at) is some(number) {
+        familiar.settled.push(number)
       }
       :words(span) => {
         if example.description.word_before(span.first) is some(word) {

@@ -3,67 +3,110 @@
 import unicode
 import ./guess
 import ./pieces { Piece, abbreviation_at, is_hyphen, is_quote_sign, is_slash }
+import ./units { Unit }
 
-// One reason to doubt a number. Doubts with the same `key` are alike.
-data Doubt { key: Text, may_be_inches: Bool = false }
+// One reason to doubt a number. Two doubts are alike just when they're equal.
+pub type Doubt =
+  // Either number of 3/4.
+  | in_fraction(Fraction)
+  // The 1 of 1 3/4.
+  | before_fraction(whole: Int, fraction: Fraction)
+  // The 2 of "2 mtrs". This and the next hold all from the number to that word's end.
+  | before_unit(Text)
+  // The 2 of "2 yd".
+  | before_inch_unit(Text)
+  // Either number of 1 250, 1'250 or 2·5.
+  | in_pair(Joint)
+  // The 2 of 2-3m or 2/30cm.
+  | sharing_unit(sign: Text, unit: Unit)
+  // The 12 of 12 M/F, which may be in meters all the same.
+  | before_abbreviation(second_letter: Text)
+  // The 5 of "Ø8 ,5m", whose comma may be a decimal one.
+  | after_loose_comma
+  // The 3 of 3x0.2xL50cm. A unit that wasn't recognized is named by how it begins.
+  | in_run(unit_name: Text)
+  // The 1 of 1 - ½" or 1 to 2". This and the next hold the signs or the word between.
+  | before_inches(link: Text)
+  // The 20 of 1/2"-20.
+  | after_inches(link: Text)
 
-// `at` is the number's position among the pieces, and `keys` are those of its doubts.
-pub data Caveat {
+// It's metric if its denominator has a metric unit, as in 3/4mm.
+pub data Fraction { written: Text, is_metric: Bool }
+
+// What's between the digits of two numbers that may be one numeral, and the second's unit.
+pub data Joint { gap: Text, unit: Unit? }
+
+fn Doubt.suggests_inches(self) -> Bool {
+  match self {
+    :in_fraction(fraction) | :before_fraction(_, fraction) => not fraction.is_metric
+    :before_inch_unit(_) | :before_inches(_) | :after_inches(_) => true
+    :before_unit(_) | :in_pair(_) | :sharing_unit(_, _) | :before_abbreviation(_) => false
+    :after_loose_comma | :in_run(_) => false
+  }
+}
+
+// A number that's in doubt. `at` is its position among the pieces.
+pub data DoubtedNumber {
   at: Size,
-  keys: List<Text>,
+  doubts: List<Doubt>,
   may_be_inches: Bool,
   // The word, if any, after each pair that this number is in and that may be one numeral.
   sequels: List<Text?>,
 }
 
 // It's the PCS that shows 40 100 PCS to be two numbers, so that says nothing about 1 250 STEEL.
-pub fn Caveat.is_settled_by(self, chosen: Caveat) -> Bool {
-  @keys.all(key => chosen.keys.has(key)) and @sequels == chosen.sequels
+pub fn DoubtedNumber.is_settled_by(self, chosen: DoubtedNumber) -> Bool {
+  @doubts.all(doubt => chosen.doubts.has(doubt)) and @sequels == chosen.sequels
 }
 
 // `joined_pieces` are as a Description has them.
-pub fn find(text: Str, pieces: [Piece], joined_pieces: List<Piece>?) -> List<Caveat> {
-  var found = List<Caveat>()
+pub fn find(text: Str, pieces: [Piece], joined_pieces: List<Piece>?) -> List<DoubtedNumber> {
+  var found = List<DoubtedNumber>()
   run_units = next_units_in_runs(text, pieces)
   for at, piece in pieces {
-    if piece.kind is not :number(_) { continue }
+    :number(number) = piece.kind else continue
     pairs = numeral_pairs(text, pieces, at)
+
+    // Each of these counts whatever the others are, so the 2 of 1/2 M/F has two doubts.
     doubts = [
-      in_fraction(pieces, at)
-        else before_unit(text, pieces, at)
-        else pairs.first().map(pair => Doubt { key: pair.joint })
-        else sharing_unit(pieces, at),
+      as_part_of_more(text, pieces, at, pairs),
       before_abbreviation(text, pieces, at),
       after_loose_comma(pieces, at),
-      run_units[at].map(unit => Doubt { key: "x0{unit}" }),
-      beside_inches(piece, joined_pieces, -1),
-      beside_inches(piece, joined_pieces, 1),
+      run_units[at].map(unit => Doubt.in_run(unit)),
+      link_to_inches(piece, joined_pieces, -1).map(link => Doubt.after_inches(link)),
+      link_to_inches(piece, joined_pieces, 1).map(link => Doubt.before_inches(link)),
     ].filter_map(doubt => doubt)
     if doubts.is_empty() { continue }
-    found.push(Caveat {
-      at,
-      keys: doubts.map(doubt => copy doubt.key),
-      may_be_inches: doubts.any(doubt => doubt.may_be_inches),
-      sequels: pairs.map(pair => pair.sequel),
-    })
+    may_be_inches = number.unit is none and doubts.any(doubt => doubt.suggests_inches())
+    found.push(DoubtedNumber { at, doubts, may_be_inches, sequels: pairs.map(pair => pair.sequel) })
   }
 
   found
 }
 
+// These four are guesses at the larger size that a number is part of, and only the first that fits
+// counts, since one sign can suggest two of them: the / of 1/2m makes a fraction, and not a shared
+// unit. It also hides a guess that's no rival, so the 2 of "1/2 mtrs" is like that of 1/2. A hidden
+// pair still counts through its sequel. Add a new kind of doubt in `find`, where none is hidden.
+fn as_part_of_more(text: Str, pieces: [Piece], at: Size, pairs: [Pair]) -> Doubt? {
+  in_fraction(pieces, at)
+    else before_unit(text, pieces, at)
+    else pairs.first().map(pair => Doubt.in_pair(pair.joint))
+    else sharing_unit(pieces, at)
+}
+
 // Any of the numbers in 1 3/4.
 fn in_fraction(pieces: [Piece], at: Size) -> Doubt? {
   if (fraction_at(pieces, at) else fraction_at(pieces, at - 2)) is some(fraction) {
-    return fraction
+    return Doubt.in_fraction(fraction)
   }
 
   whole = try pieces[at].key.trim_prefix(",").parse_digits(10)
-  fraction = try fraction_at(pieces, next_piece(pieces, at))
-  Doubt { ..fraction, key: "{whole} {fraction.key}" }
+  Doubt.before_fraction(whole, try fraction_at(pieces, next_piece(pieces, at)))
 }
 
 // Only a fraction that someone would write counts, so 60/22 and 6/8 are just two sizes each.
-fn fraction_at(pieces: [Piece], first: Int) -> Doubt? {
+fn fraction_at(pieces: [Piece], first: Int) -> Fraction? {
   at = try Size.of(first)
   [above, slash, below, ..] = pieces[at..] else return none
   if not slash.key.chars.all(is_slash) { return none }
@@ -73,7 +116,7 @@ fn fraction_at(pieces: [Piece], first: Int) -> Doubt? {
     and numerator < denominator
     and numerator.gcd(denominator) == 1
   if not is_usual { return none }
-  Doubt { key: "{above.key}/{below.key}", may_be_inches: below.unit() is none }
+  Fraction { written: "{above.key}/{below.key}", is_metric: below.unit() is not none }
 }
 
 // A word that begins with one of these is probably that unit, misspelled or run into another word.
@@ -125,14 +168,22 @@ fn before_unit(text: Str, pieces: [Piece], at: Size) -> Doubt? {
   // As in 90 °, 2,5mm2 and 10³.
   may_be_other = is_bare and word is "°" | "%" or is_joined and word.get(0) is '0'..='9'
   if not (may_be_metric or may_be_inches or may_be_other) { return none }
-  Doubt { key: unicode.lower(text[number.end..next.end]), may_be_inches }
+  written = unicode.lower(text[number.end..next.end])
+  if may_be_inches { Doubt.before_inch_unit(written) } else { before_other(written) }
 }
 
-// The 12 in 12 M/F, which may be in meters all the same.
+// A size that runs into a fraction, as in 13mm1/2", is like a number in that fraction, and one that
+// runs into 0in is like a number just before inches. Neither likeness was designed, but both decide
+// what's filled in.
+fn before_other(written: Str) -> Doubt {
+  if written.has('/') { return :in_fraction(Fraction { written, is_metric: false }) }
+  if written == "0in" { :before_inches("") } else { :before_unit(written) }
+}
+
 fn before_abbreviation(text: Str, pieces: [Piece], at: Size) -> Doubt? {
   if pieces[at].unit() is not none { return none }
   next = try pieces.get(next_piece(pieces, at))
-  Doubt { key: try abbreviation_at(text, next.start) }
+  Doubt.before_abbreviation(try abbreviation_at(text, next.start))
 }
 
 fn may_name_unit(word: Str, is_joined: Bool, stems: [Str], short_units: [Str]) -> Bool {
@@ -154,19 +205,18 @@ fn plain_letters(word: Str) -> Text {
   plain
 }
 
-// The 5 in "Ø8 ,5m", whose comma may be a decimal one.
 fn after_loose_comma(pieces: [Piece], at: Size) -> Doubt? {
   comma = try pieces.get(at - 1)
   is_loose = comma.key == ","
     and comma.start > (pieces.get(at - 2)?.end else 0)
     and comma.end == pieces[at].start
     and pieces[at].key[0].is_digit()
-  if is_loose { Doubt { key: " ,0" } } else { none }
+  if is_loose { Doubt.after_loose_comma } else { none }
 }
 
-// A number with just spaces, signs or "to" between it and a size in inches, as in 1 - ½" and
-// 1 to 2". `step` is -1 to look to its left, and 1 to look to its right.
-fn beside_inches(number: Piece, joined_pieces: List<Piece>?, step: Int) -> Doubt? {
+// If just spaces, signs or "to" part a number from a size in inches, returns all but the spaces.
+// `step` is -1 to look to its left, and 1 to look to its right.
+fn link_to_inches(number: Piece, joined_pieces: List<Piece>?, step: Int) -> Text? {
   joined = try joined_pieces
   if number.unit() is not none { return none }
   var at = joined.partition_point(piece => piece.start < number.start) + step, link = ""
@@ -175,19 +225,17 @@ fn beside_inches(number: Piece, joined_pieces: List<Piece>?, step: Int) -> Doubt
     at += step
   }
 
-  if joined.get(at)?.kind is not :inches { return none }
-  Doubt { key: if step > 0 { "0{link}in" } else { "in{link}0" }, may_be_inches: true }
+  if joined.get(at)?.kind is :inches { link } else { none }
 }
 
 fn is_link(piece: Piece) -> Bool { piece.is_sign() or piece.key == "to" }
 
-// The first number in 2-3m or 2/30cm.
 fn sharing_unit(pieces: [Piece], at: Size) -> Doubt? {
   [number, sign, next, ..] = pieces[at..] else return none
   if number.unit() is not none { return none }
   unit = try next.unit()
   if unit is :mm or not (sign.key.chars.all(is_hyphen) or sign.key == "/") { return none }
-  Doubt { key: "{sign.key}0{unit.name}" }
+  Doubt.sharing_unit(sign.key, unit)
 }
 
 // For each number with no unit in a run such as 3x0.2xL50cm, the next unit in that run, if it's
@@ -246,7 +294,7 @@ pub fn leads_to_next_size(size: Piece, rest: [Piece]) -> Bool {
 }
 
 // Two numbers that may be one numeral, as in 1 250, 1'250 or 2·5.
-data Pair { joint: Text, sequel: Text? }
+data Pair { joint: Joint, sequel: Text? }
 
 fn numeral_pairs(text: Str, pieces: [Piece], at: Size) -> List<Pair> {
   [(at, at + 1), (at - 1, at), (at, at + 2), (at - 2, at)].filter_map(((first, second)) => {
@@ -266,8 +314,8 @@ fn word_after(pieces: [Piece]) -> Text? {
   if begins_code { "{rest[at].key}0" } else { copy rest[at].key }
 }
 
-// If two pieces may be one numeral, returns what's between their digits, with the second's unit.
-fn joint(text: Str, pieces: [Piece], first: Int, second: Int) -> Text? {
+// Returns none unless the two pieces may be one numeral.
+fn joint(text: Str, pieces: [Piece], first: Int, second: Int) -> Joint? {
   left = try pieces.get(first)
   right = try pieces.get(second)
   (left_size, right_size) = (leading_digits(left).size, leading_digits(right).size)
@@ -277,7 +325,7 @@ fn joint(text: Str, pieces: [Piece], first: Int, second: Int) -> Text? {
     and right_size == 3
     and gap.char_count() == 1
     and (gap.is_blank() or gap is "'" | "’")
-  if may_be_thousands or gap == "·" { "0{gap}0{right.unit()?.name else ""}" } else { none }
+  if may_be_thousands or gap == "·" { Joint { gap, unit: right.unit() } } else { none }
 }
 
 const digits = ascii_set("0123456789")
