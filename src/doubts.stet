@@ -2,7 +2,8 @@
 // editor can tell, so she can choose one, but none is filled in until she has chosen its like.
 import unicode
 import ./guess
-import ./pieces { Piece, abbreviation_at, is_hyphen, is_quote_sign, is_slash }
+import ./pieces { Piece, abbreviation_at, is_hyphen, is_slash }
+import ./unit_lookalikes { plain_letters }
 import ./units { Unit }
 
 // One reason to doubt a number. Two doubts are alike just when they're equal.
@@ -119,57 +120,18 @@ fn fraction_at(pieces: [Piece], first: Int) -> Fraction? {
   Fraction { written: "{above.key}/{below.key}", is_metric: below.unit() is not none }
 }
 
-// A word that begins with one of these is probably that unit, misspelled or run into another word.
-const metric_stems = [
-  "mm",
-  "cm",
-  "dm",
-  "km",
-  "\u{3bc}m",
-  "mt",
-  "meter",
-  "metr",
-  "lfm",
-  "millim",
-  "centim",
-  "zentim",
-  "decim",
-  "dezim",
-  "kilom",
-  "microm",
-  "mikrom",
-  "micron",
-  "\u{43c}\u{43c}",
-  "\u{441}\u{43c}",
-]
-
-const inch_stems = ["ft", "feet", "foot", "yd", "yard"]
-
-// Too many words begin with these for that to be enough.
-const short_metric_units = ["m", "um", "\u{43c}"]
-const short_inch_units = ["in", "ins"]
-
 // A number before something that may be a unit, though it wasn't recognized as one.
 fn before_unit(text: Str, pieces: [Piece], at: Size) -> Doubt? {
   number = pieces[at]
   next_at = next_piece(pieces, at)
   next = try pieces.get(next_at)
-  if abbreviation_at(text, next.start) is not none { return none }
-  is_joined = number.end == next.start
-  word = plain_letters(text[next.start..next.end])
-  is_bare = number.unit() is none
-  is_thread = word == "M" and not is_joined and text.get(next.end) is '0'..='9'
-  may_be_metric =
-    is_bare and not is_thread and may_name_unit(word, is_joined, metric_stems, short_metric_units)
-  may_be_inches = is_bare
-    and (next.key.chars.all(is_quote_sign)
-      or next.key != "inox" and may_name_unit(word, is_joined, inch_stems, short_inch_units))
-
-  // As in 90 °, 2,5mm2 and 10³.
-  may_be_other = is_bare and word is "°" | "%" or is_joined and word.get(0) is '0'..='9'
-  if not (may_be_metric or may_be_inches or may_be_other) { return none }
+  lookalike = try unit_lookalikes.for_number(text, number, next)
   written = unicode.lower(text[number.end..next.end])
-  if may_be_inches { Doubt.before_inch_unit(written) } else { before_other(written) }
+  match lookalike {
+    :metric(_) => Doubt.before_unit(written)
+    :inches => Doubt.before_inch_unit(written)
+    :other => before_other(written)
+  }
 }
 
 // A size that runs into a fraction, as in 13mm1/2", is like a number in that fraction, and one that
@@ -184,25 +146,6 @@ fn before_abbreviation(text: Str, pieces: [Piece], at: Size) -> Doubt? {
   if pieces[at].unit() is not none { return none }
   next = try pieces.get(next_piece(pieces, at))
   Doubt.before_abbreviation(try abbreviation_at(text, next.start))
-}
-
-fn may_name_unit(word: Str, is_joined: Bool, stems: [Str], short_units: [Str]) -> Bool {
-  key = unicode.lower(word)
-  (before_capitals, _) = unicode.split_prefix_where(word, unicode.is_lower)
-  stems.any(stem => key.starts_with(stem))
-    or short_units.any(
-      unit => key == unit or before_capitals == unit or is_joined and key.starts_with(unit)
-    )
-}
-
-// Spells out signs such as ² and the single one for cm, and drops characters that can't be seen.
-fn plain_letters(word: Str) -> Text {
-  var plain = ""
-  for char in unicode.nfkc(word).chars {
-    if not unicode.is_default_ignorable(char) { plain.push_char(char) }
-  }
-
-  plain
 }
 
 fn after_loose_comma(pieces: [Piece], at: Size) -> Doubt? {
@@ -251,28 +194,17 @@ fn next_units_in_runs(text: Str, pieces: [Piece]) -> List<Str?> {
     end = at
     if piece.kind is :number(number) and number.unit is none {
       units[at] = next_unit
-      next_unit = stem_after(text, pieces, at) else next_unit
+      if pieces.get(next_piece(pieces, at)) is some(next) {
+        next_unit = unit_lookalikes.for_run(text, next) else next_unit
+      }
     } else {
       next_unit = piece.unit()?.name
     }
 
-    if next_unit is "mm" | "millim" | "\u{43c}\u{43c}" { next_unit = none }
+    if next_unit is some(name) and unit_lookalikes.is_millimeters(name) { next_unit = none }
   }
 
   units
-}
-
-// How a metric unit that wasn't recognized begins, as in 50cmL, 6 mtrs and "6 mxLG 2". The M of
-// 40 M8 or 40 M/F is none.
-fn stem_after(text: Str, pieces: [Piece], at: Size) -> Str? {
-  next = try pieces.get(next_piece(pieces, at))
-  word = unicode.lower(plain_letters(next.key))
-  if metric_stems.first_where(stem => word.starts_with(stem)) is some(stem) { return stem }
-  if text.get(next.end) is '0'..='9' or abbreviation_at(text, next.start) is not none {
-    return none
-  }
-
-  short_metric_units.first_where(unit => unit == word.cut('x').0)
 }
 
 fn is_size_label(word: Str) -> Bool {
