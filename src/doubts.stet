@@ -1,9 +1,10 @@
 // Finds the numbers that may not be what they seem, such as those in 3/4, 1 250 and 2cmL. Only the
 // editor can tell, so she can choose one, but none is filled in until she has chosen its like.
 import unicode
+import ./chars { is_hyphen, is_slash, plain_letters }
 import ./guess
-import ./pieces { Piece, abbreviation_at, is_hyphen, is_slash }
-import ./unit_lookalikes { plain_letters }
+import ./pieces { Piece, abbreviation_at }
+import ./unit_lookalikes
 import ./units { Unit }
 
 // One reason to doubt a number. Two doubts are alike just when they're equal.

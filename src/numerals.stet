@@ -1,4 +1,5 @@
 // Reads a numeral whose commas and points may be decimal marks or thousands marks.
+import ./chars { has_digit_at }
 import ./exact { Exact, Mark, written_digit }
 import ./units { Unit }
 
@@ -8,6 +9,34 @@ pub data Number {
   // The mark, if it could also be separating thousands, as in 1,250.
   doubtful_mark: Mark? = none,
   unit: Unit? = none,
+}
+
+// The digits from `start` on, with each comma or point that has a digit after it.
+pub spec fn written_numeral(text: [u8], start: Int) -> [u8] {
+  decreases text.size - start
+
+  byte = text.get(start) else return []
+  is_inside = byte.is_digit() or byte is ',' | '.' and text.get(start + 1) is '0'..='9'
+  if is_inside { [byte] + written_numeral(text, start + 1) } else { [] }
+}
+
+pub fn numeral_end(text: Str, from: Size) -> Size {
+  claim if from <= text.size {
+    from <= result <= text.size and text.bytes[from..result] == written_numeral(text.bytes, from)
+  }
+
+  var at = from
+  while has_digit_at(text, at) or (text.get(at) is '.' | ',' and has_digit_at(text, at + 1)) {
+    invariant if from <= text.size {
+      from <= at <= text.size
+        and text.bytes[from..at] + written_numeral(text.bytes, at)
+          == written_numeral(text.bytes, from)
+    }
+
+    at += 1
+  }
+
+  at
 }
 
 spec fn is_mark(byte: u8) -> Bool { byte == ',' or byte == '.' }

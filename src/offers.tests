@@ -1,9 +1,9 @@
 import random
 import ./catalog { Catalog }
 import ./helpers { marked, random_choice }
+import ./pieces { Description }
 import ./splits { Split }
 import ./workbook { Answer }
-import ./pieces { Description }
 
 fn book_of(descriptions: [Text], answers: [Answer] = []) -> Workbook {
   Workbook(Catalog.read("id;description\n1;{descriptions.join("\n1;")}"), answers)

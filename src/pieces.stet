@@ -1,7 +1,11 @@
 // Splits a description into pieces: words, separators, and numbers together with their units.
 import unicode
+import ./chars {
+  char_end, has_digit_at, is_fraction_sign, is_hyphen, is_lowered_digit, is_raised_digit, is_slash,
+  is_word_char, key_of, skip_chars, spaces_end, word_end,
+}
 import ./doubts { DoubtedNumber }
-import ./numerals { Number }
+import ./numerals { Number, numeral_end, written_numeral }
 import ./units { Unit }
 
 // Only a `number` can be read as a metric length. `inches` is a size in inches or feet, or a part
@@ -44,15 +48,6 @@ pub type Description {
 }
   // A number has the digits of all of the numeral that's written where it starts.
   claim every piece in @pieces { piece.is_true_to(@text.bytes) }
-
-// The digits from `start` on, with each comma or point that has a digit after it.
-pub spec fn written_numeral(text: [u8], start: Int) -> [u8] {
-  decreases text.size - start
-
-  byte = text.get(start) else return []
-  is_inside = byte.is_digit() or byte is ',' | '.' and text.get(start + 1) is '0'..='9'
-  if is_inside { [byte] + written_numeral(text, start + 1) } else { [] }
-}
 
 pub spec fn Piece.is_true_to(self, text: [u8]) -> Bool {
   opaque
@@ -165,34 +160,6 @@ fn Description.as_word(self, piece: Piece) -> Word? {
   Word { key: piece.key, begins_code }
 }
 
-fn key_of(text: Str) -> Text {
-  match text {
-    "×" => "x"
-    "⌀" | "∅" => "ø"
-    else => unicode.lower(text)
-  }
-}
-
-fn is_word_char(char: Char) -> Bool {
-  not (char.is_digit() or char.is_space() or unicode.is_punctuation_or_symbol(char))
-}
-
-fn skip_chars(text: Str, from: Size, is_skipped: fn(Char) -> Bool) -> Size {
-  var at = from
-  while text.bytes.decode_char(at) is some((char, size)) and is_skipped(char) { at += size }
-  at
-}
-
-// Returns the end of the character that begins here, if it's one that's wanted.
-fn char_end(text: Str, at: Size, is_wanted: fn(Char) -> Bool) -> Size? {
-  (char, size) = try text.bytes.decode_char(at)
-  if is_wanted(char) { at + size } else { none }
-}
-
-fn word_end(text: Str, from: Size) -> Size { skip_chars(text, from, is_word_char) }
-
-fn has_digit_at(text: Str, at: Int) -> Bool { text.get(at) is some(byte) and byte.is_digit() }
-
 // A point begins a number in "L .5" and "8x.5", but it ends an abbreviation in "DIA.5".
 fn starts_number(text: Str, at: Size, earlier: [Piece]) -> Bool {
   if has_digit_at(text, at) { return true }
@@ -214,25 +181,6 @@ fn is_decimal_comma(text: Str, at: Size, earlier: [Piece]) -> Bool {
   joined = join_inches(text, earlier[from..])
   size = joined.find_last_where(piece => piece.is_numeric()) else return false
   joined.last()?.key == "x" and doubts.leads_to_next_size(joined[size], joined[size + 1..])
-}
-
-fn numeral_end(text: Str, from: Size) -> Size {
-  claim if from <= text.size {
-    from <= result <= text.size and text.bytes[from..result] == written_numeral(text.bytes, from)
-  }
-
-  var at = from
-  while has_digit_at(text, at) or (text.get(at) is '.' | ',' and has_digit_at(text, at + 1)) {
-    invariant if from <= text.size {
-      from <= at <= text.size
-        and text.bytes[from..at] + written_numeral(text.bytes, at)
-          == written_numeral(text.bytes, from)
-    }
-
-    at += 1
-  }
-
-  at
 }
 
 // Returns the kind of the piece that begins at `start`, and where it ends.
@@ -280,7 +228,7 @@ fn other_unit(text: Str, number_end: Size) -> (Kind, Size)? {
     return (try kind_with_unit(sign), number_end + sign.size)
   }
 
-  start = skip_chars(text, number_end, char => char.is_space())
+  start = spaces_end(text, number_end)
   end = unit_word_end(text, start)
   (try kind_with_unit(key_of(text[start..end])), end)
 }
@@ -291,7 +239,7 @@ fn other_unit(text: Str, number_end: Size) -> (Kind, Size)? {
 fn leads_into_inches(text: Str, start: Size, end: Size) -> Bool {
   if has_inch_unit(text, denominator_end(text, end) else end) { return true }
   if not text[start..end].trim_prefix(",").bytes.all(byte => byte.is_digit()) { return false }
-  next = hyphen_end(text, end) else skip_chars(text, end, char => char.is_space())
+  next = hyphen_end(text, end) else spaces_end(text, end)
   char_end(text, next, is_fraction_sign) is not none
     or has_digit_at(text, next)
       and denominator_end(text, numeral_end(text, next)) is some(fraction_end)
@@ -299,7 +247,7 @@ fn leads_into_inches(text: Str, start: Size, end: Size) -> Bool {
 }
 
 fn has_inch_unit(text: Str, number_end: Size) -> Bool {
-  next = skip_chars(text, number_end, char => char.is_space())
+  next = spaces_end(text, number_end)
   if char_end(text, next, is_quote_sign) is not none {
     return next == number_end or not opens_quotation(text, next)
   }
@@ -401,25 +349,15 @@ fn denominator_end(text: Str, numerator_end: Size) -> Size? {
 
 fn hyphen_end(text: Str, at: Size) -> Size? { char_end(text, at, is_hyphen) }
 
-pub fn is_hyphen(char: Char) -> Bool { char is '-' | '\u{2010}'..='\u{2013}' | '\u{2212}' }
-
-pub fn is_slash(char: Char) -> Bool { char is '/' | '\u{2044}' | '\u{2215}' }
-
-fn is_fraction_sign(char: Char) -> Bool { char is '¼'..='¾' | '⅐'..='⅟' }
-
-fn is_raised_digit(char: Char) -> Bool { char is '⁰' | '¹' | '²' | '³' | '⁴'..='⁹' }
-
-fn is_lowered_digit(char: Char) -> Bool { char is '₀'..='₉' }
-
 // Returns the unit after the number that ends here, and where the unit ends.
 fn metric_unit(text: Str, number_end: Size) -> (Unit, Size)? {
-  start = skip_chars(text, number_end, char => char.is_space())
+  start = spaces_end(text, number_end)
   end = unit_word_end(text, start)
   unit = try units.unit_named(key_of(text[start..end]))
 
   // An M before a number is a thread or a fit, as in "933 M8", "933 M 8" and "6m6".
   is_thread = if start > number_end and text[start..end] == "M" {
-    has_digit_at(text, skip_chars(text, end, char => char.is_space()))
+    has_digit_at(text, spaces_end(text, end))
   } else {
     unit is :m and has_digit_at(text, end)
   }

@@ -1,5 +1,6 @@
 // Decides what looks like a unit after a number, though it wasn't recognized as one.
 import unicode
+import ./chars { plain_letters }
 import ./pieces { Piece, abbreviation_at, is_quote_sign }
 
 // A metric one is named by how it begins. Examples of `other` are in 90 °, 2,5mm2 and 10³.
@@ -80,14 +81,4 @@ fn word_lookalike(text: Str, word: Piece, key: Str, has_short_unit: fn(Str) -> B
   is_inches = inch_stems.any(stem => key.starts_with(stem))
     or short_inch_units.any(unit => has_short_unit(unit))
   if is_inches { Lookalike.inches } else { none }
-}
-
-// Spells out signs such as ² and the single one for cm, and drops characters that can't be seen.
-pub fn plain_letters(word: Str) -> Text {
-  var plain = ""
-  for char in unicode.nfkc(word).chars {
-    if not unicode.is_default_ignorable(char) { plain.push_char(char) }
-  }
-
-  plain
 }
