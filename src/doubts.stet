@@ -2,7 +2,7 @@
 // editor can tell, so she can choose one, but none is filled in until she has chosen its like.
 import unicode
 import ./chars { is_hyphen, is_slash, plain_letters }
-import ./guess
+import ./labels { leads_to_next_size }
 import ./pieces { Piece, abbreviation_at }
 import ./unit_lookalikes
 import ./units { Unit }
@@ -206,24 +206,6 @@ fn next_units_in_runs(text: Str, pieces: [Piece]) -> List<Str?> {
   }
 
   units
-}
-
-fn is_size_label(word: Str) -> Bool {
-  word.char_count() == 1 and word.chars.all(unicode.is_letter)
-    or guess.diameter_labels.has(word)
-    or guess.length_labels.has(word)
-    or word == "id"
-}
-
-// Whether the pieces after a size are an x or a *, with any labels, as in "xL=" and "OD x". Any one
-// word may follow the sign, but a word of its own that begins with an x, as in "4 XLPE", isn't one.
-pub fn leads_to_next_size(size: Piece, rest: [Piece]) -> Bool {
-  keys = rest.filter(piece => piece.key is not "=" | ":" | ".").map(piece => copy piece.key)
-  spelled = keys.join(" ").replace("*", "x")
-  (before, some(after)) = spelled.cut('x') else return false
-  is_sign = after.starts_with(" ") or rest[0].start == size.end or rest.last()?.key is "=" | ":"
-  other_words = after.words().filter(word => not is_size_label(word)).size
-  before.words().all(is_size_label) and (other_words == 0 or other_words == 1 and is_sign)
 }
 
 // Two numbers that may be one numeral, as in 1 250, 1'250 or 2·5.

@@ -1,11 +1,9 @@
 // First guesses, for when the patterns have nothing to propose. They're only ever shown to the
 // editor, and never fill a field by themselves.
 import ./choice { Field, Span }
+import ./labels { diameter_labels, length_labels }
 import ./pattern
 import ./pieces { Description }
-
-pub const diameter_labels = ["ø", "m", "d", "dia", "diam", "diameter", "dn", "od"]
-pub const length_labels = ["l", "xl", "lg", "len", "length", "länge"]
 
 // A name comes before any that it begins with.
 const material_names = [

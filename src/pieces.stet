@@ -5,6 +5,7 @@ import ./chars {
   is_word_char, key_of, skip_chars, spaces_end, word_end,
 }
 import ./doubts { DoubtedNumber }
+import ./labels { leads_to_next_size }
 import ./numerals { Number, numeral_end, written_numeral }
 import ./units { Unit }
 
@@ -180,7 +181,7 @@ fn is_decimal_comma(text: Str, at: Size, earlier: [Piece]) -> Bool {
   from = earlier.find_last_where(piece => piece.is_numeric()) else 0
   joined = join_inches(text, earlier[from..])
   size = joined.find_last_where(piece => piece.is_numeric()) else return false
-  joined.last()?.key == "x" and doubts.leads_to_next_size(joined[size], joined[size + 1..])
+  joined.last()?.key == "x" and leads_to_next_size(joined[size], joined[size + 1..])
 }
 
 // Returns the kind of the piece that begins at `start`, and where it ends.
