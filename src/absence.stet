@@ -3,10 +3,11 @@
 // For a part in inches, an answer of nothing may only mean that the size couldn't be chosen. So it
 // speaks for other parts in inches, and never for a metric one.
 import ./choice { Field }
+import ./description { Description }
 import ./doubts { Doubt }
 import ./lesson { Lesson }
 import ./pattern { Neighbor }
-import ./pieces { Description, Piece }
+import ./pieces { Piece }
 import ./search { Example }
 import ./units { Unit }
 

@@ -4,7 +4,8 @@ import file_changes { Snapshot }
 import io
 import json { Json }
 import ./choice { Choice, Field, Measure, Span }
-import ./pieces { Description, Piece, abbreviation_at }
+import ./description { Description }
+import ./pieces { Piece, abbreviation_at }
 import ./splits { Split }
 import ./units { Unit }
 import ./workbook { Answer }

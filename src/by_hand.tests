@@ -1,7 +1,9 @@
 // Follows a rule from its words alone, as someone who checks an export would. This is a model of
 // pattern.stet, so it mustn't use that module.
 import ./choice { Span, Value }
-import ./pieces { Description, Kind, Piece }
+import ./description { Description }
+import ./material_words { word_after, word_before }
+import ./pieces { Kind, Piece }
 import ./units { Unit }
 
 // `chosen` are the materials that have been confirmed, each where it stands.
@@ -194,8 +196,8 @@ fn is_material(description: Description, span: Span, materials: [Text]) -> Bool 
 }
 
 fn has_new_word(description: Description, span: Span, chosen: [(Description, Span)]) -> Bool {
-  before = description.word_before(span.first)
-  after = description.word_after(span.last)
-  before is not none and chosen.all(((part, other)) => part.word_before(other.first) != before)
-    or after is not none and chosen.all(((part, other)) => part.word_after(other.last) != after)
+  before = word_before(description, span.first)
+  after = word_after(description, span.last)
+  before is not none and chosen.all(((part, other)) => word_before(part, other.first) != before)
+    or after is not none and chosen.all(((part, other)) => word_after(part, other.last) != after)
 }

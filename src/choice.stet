@@ -1,7 +1,7 @@
 // The fields, the choice of pieces that fills one, and the value that results.
+import ./description { Description }
 import ./exact { Exact, Mark, far_place }
 import ./numerals { read_digit, written_numeral }
-import ./pieces { Description }
 import ./units { Unit }
 
 pub table Field | title: Str | is_length: Bool {

@@ -1,8 +1,8 @@
 // One of the catalog's groups, divided into the product groups that its splits make. A part keeps
 // its position among the catalog group's parts, however that's divided.
 import ./choice { Answers, Choice, Field }
+import ./description { Description }
 import ./findings { Findings }
-import ./pieces { Description }
 import ./splits { Split, Trail, trail_of }
 
 pub type ProductGroup {

@@ -1,8 +1,8 @@
 import random
 import ./by_hand
 import ./catalog { Catalog }
+import ./description { Description }
 import ./helpers { marked, random_choice }
-import ./pieces { Description }
 import ./splits { Split }
 import ./workbook { Answer }
 

@@ -2,8 +2,8 @@
 // that were learned from them, and what those say about the other parts.
 import ./absence { Absence, has_empty_metric_example, is_metric, is_turned_down, metric_only }
 import ./choice { Choice, Field, Value }
+import ./description { Description }
 import ./lesson { Lesson, Verdict }
-import ./pieces { Description }
 import ./search { Example }
 
 // Each list has an item for each part.

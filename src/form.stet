@@ -1,8 +1,8 @@
 // The choices for one part, as they're proposed and while the editor adjusts them.
 import ./choice { Answers, Choice, Field, Measure, Span }
+import ./description { Description }
 import ./guess
 import ./numerals { Number }
-import ./pieces { Description }
 import ./units { Unit }
 import ./workbook { PartId, Workbook }
 

@@ -1,9 +1,9 @@
 // First guesses, for when the patterns have nothing to propose. They're only ever shown to the
 // editor, and never fill a field by themselves.
 import ./choice { Field, Span }
+import ./description { Description }
 import ./labels { diameter_labels, length_labels }
 import ./pattern
-import ./pieces { Description }
 
 // A name comes before any that it begins with.
 const material_names = [

@@ -1,7 +1,7 @@
 // Lets a test mark a choice in a description, as in "BOLT M<8>x40", or draw one.
 import random
 import ./choice { Choice, Field, Measure, Span }
-import ./pieces { Description }
+import ./description { Description }
 import ./search { Example }
 import ./units { Unit }
 

@@ -1,7 +1,7 @@
 // What has been learned about one field of one product group, and what that says of a description.
 import ./choice { Choice, Value }
+import ./description { Description }
 import ./pattern { Pattern }
-import ./pieces { Description }
 import ./search { Example }
 
 pub type Lesson {

@@ -1,7 +1,7 @@
 import random
 import ./catalog { Catalog }
+import ./description { Description }
 import ./helpers { marked, random_choice }
-import ./pieces { Description }
 import ./splits { Split }
 import ./workbook { Answer }
 

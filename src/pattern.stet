@@ -1,8 +1,10 @@
 // Patterns: how each finds a field in a description, and how it's put into words.
 import ./choice { Choice, Measure, Span, Value }
+import ./description { Description }
 import ./doubts { DoubtedNumber }
 import ./exact { Mark }
-import ./pieces { Description, Piece, Word }
+import ./material_words { word_after, word_before }
+import ./pieces { Piece, Word }
 import ./units { Unit }
 
 // `edge` is the start or the end of the description, and `number` is any number.
@@ -154,8 +156,8 @@ fn Conventions.is_settled(self, description: Description, at: Size) -> Bool {
 }
 
 fn Conventions.has_new_word(self, description: Description, span: Span) -> Bool {
-  (description.word_before(span.first) is some(before) and not @words_before.has(before))
-    or (description.word_after(span.last) is some(after) and not @words_after.has(after))
+  (word_before(description, span.first) is some(before) and not @words_before.has(before))
+    or (word_after(description, span.last) is some(after) and not @words_after.has(after))
 }
 
 // Returns each place where the target has the rule's neighbors.

@@ -4,7 +4,6 @@ import ./chars {
   char_end, has_digit_at, is_fraction_sign, is_hyphen, is_lowered_digit, is_raised_digit, is_slash,
   is_word_char, key_of, skip_chars, spaces_end, word_end,
 }
-import ./doubts { DoubtedNumber }
 import ./labels { leads_to_next_size }
 import ./numerals { Number, numeral_end, written_numeral }
 import ./units { Unit }
@@ -38,26 +37,17 @@ pub fn Piece.is_in_inches(self) -> Bool {
 // Whether it's a number such as the 1 in 1 1/2" or 1-inch, whose size goes on in later pieces.
 pub fn Piece.is_open_inches(self) -> Bool { @kind is :inches and @key[@key.size - 1].is_digit() }
 
-pub type Description {
-  pub readonly text: Text,
-  pub readonly pieces: List<Piece>,
-  // This is the same for all descriptions that differ only in their numbers.
-  pub readonly layout: Text,
-  pub readonly doubted: List<DoubtedNumber>,
-  // The pieces again, with each size in inches as a single one, or none if there's no such size.
-  pub readonly joined_pieces: List<Piece>?,
-}
-  // A number has the digits of all of the numeral that's written where it starts.
-  claim every piece in @pieces { piece.is_true_to(@text.bytes) }
-
 pub spec fn Piece.is_true_to(self, text: [u8]) -> Bool {
   opaque
   :number(number) = @kind else return true
   number.is_read_from(written_numeral(text, @start))
 }
 
-pub fn Description.new(text: Str) -> Description {
-  claim result.text == text
+// One that begins a code, as A does in A2, isn't that word by itself.
+pub data Word { key: Text, begins_code: Bool }
+
+pub fn pieces_of(text: Str) -> List<Piece> {
+  claim every piece in result { piece.is_true_to(text.bytes) }
 
   var pieces = List<Piece>(), at = 0
   while text.bytes.decode_char(at) is some((char, size)) {
@@ -78,87 +68,7 @@ pub fn Description.new(text: Str) -> Description {
     at = end
   }
 
-  layout = pieces.map(piece => if piece.is_numeric() { "0" } else { copy piece.key }).join(" ")
-  joined_pieces = if pieces.any(piece => piece.is_in_inches()) {
-    some(join_inches(text, pieces))
-  } else {
-    none
-  }
-
-  doubted = doubts.find(text, pieces, joined_pieces)
-  Description { text, doubted, pieces, layout, joined_pieces }
-}
-
-// The text of the pieces from `first` to `last`, as it's written.
-pub fn Description.excerpt(self, first: Size, last: Size) -> Str {
-  @text[@pieces[first].start..@pieces[last].end]
-}
-
-pub fn Description.keys(self, first: Size, last: Size) -> List<Text> {
-  @pieces[first..last + 1].map(piece => copy piece.key)
-}
-
-pub fn Description.number_at(self, at: Size) -> Number {
-  :number(number) = @pieces[at].kind else panic("only a number is chosen as a measure")
-  number
-}
-
-pub fn Description.doubted_at(self, at: Size) -> read DoubtedNumber? {
-  @doubted.first_where(number => number.at == at)
-}
-
-pub fn Description.may_be_inches(self, at: Size) -> Bool { @doubted_at(at)?.may_be_inches == true }
-
-// What only may be in inches counts too, such as 3/4 with no mark.
-pub fn Description.has_inches(self) -> Bool {
-  @pieces.any(piece => piece.is_in_inches()) or @doubted.any(number => number.may_be_inches)
-}
-
-// Whether it has a number that can be chosen as a diameter or a length.
-pub fn Description.has_measure(self) -> Bool { @pieces.any(piece => piece.kind is :number(_)) }
-
-// The piece that introduces this one, such as the L in "L40" or "L=40".
-pub fn Description.label_of(self, at: Size) -> read Piece? {
-  @pieces[..at].last_where(piece => piece.key is not "=" | ":" | ".")
-}
-
-// Whether a piece carries on a size in inches, as the fraction does in 1-1/2".
-pub fn Description.continues_inches(self, at: Size) -> Bool {
-  @pieces[at].is_in_inches()
-    and @pieces[..at].last_where(piece => piece.kind is not :separator) is some(previous)
-    and previous.is_open_inches()
-}
-
-// Whether a piece carries on a code such as A2 or PA66, with no space or separator before it.
-pub fn Description.continues_code(self, at: Size) -> Bool {
-  previous = @pieces.get(at - 1) else return false
-  piece = @pieces.get(at) else return false
-  previous.end == piece.start and previous.kind is not :separator and piece.kind is not :separator
-}
-
-// The last piece of the word or code that this piece is in.
-pub fn Description.code_end(self, from: Size) -> Size {
-  var last = from
-  while @continues_code(last + 1) { last += 1 }
-  last
-}
-
-// One that begins a code, as A does in A2, isn't that word by itself.
-pub data Word { key: Text, begins_code: Bool }
-
-// The word just before a piece, unless a number or its unit is there.
-pub fn Description.word_before(self, at: Size) -> Word? {
-  @as_word(try join_inches(@text, @pieces[..at]).last_where(piece => not piece.is_sign()))
-}
-
-pub fn Description.word_after(self, at: Size) -> Word? {
-  @as_word(try join_inches(@text, @pieces[at + 1..]).first_where(piece => not piece.is_sign()))
-}
-
-fn Description.as_word(self, piece: Piece) -> Word? {
-  if piece.kind is not :word or not piece.key.chars.any(unicode.is_letter) { return none }
-  begins_code = @pieces.any(next => next.start == piece.end and next.is_numeric())
-  Word { key: piece.key, begins_code }
+  pieces
 }
 
 // A point begins a number in "L .5" and "8x.5", but it ends an abbreviation in "DIA.5".
@@ -281,7 +191,7 @@ fn opens_quotation(text: Str, at: Size) -> Bool {
 }
 
 // Makes one piece of a size such as 1 1/2", 2-inch or the ½" in x½".
-fn join_inches(text: Str, pieces: [Piece]) -> List<Piece> {
+pub fn join_inches(text: Str, pieces: [Piece]) -> List<Piece> {
   var joined = List<Piece>()
   for piece in pieces.flat_map(piece => split_word(text, piece)) {
     if edit joined.last() is some(size) and size.kind is :inches and is_more_of(text, size, piece) {

@@ -1,3 +1,5 @@
+import ./description { Description }
+
 fn split(text: Str) -> Text {
   description = Description(text)
   List.filled_by(description.pieces.size, at => copy description.excerpt(at, at)).join("|")

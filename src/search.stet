@@ -1,9 +1,10 @@
 // Searches for the patterns that fit some examples. This only proposes: a Lesson decides which of
 // them are used.
 import ./choice { Choice, Span, Value }
+import ./description { Description }
 import ./exact { Mark }
+import ./material_words { word_after, word_before }
 import ./pattern { Condition, Conventions, Neighbor, Occurrence, Pattern, Rule, Target }
-import ./pieces { Description }
 
 pub data Example { description: Description, choice: Choice }
 
@@ -97,11 +98,11 @@ fn with_familiar(conventions: Conventions, examples: [Example]) -> Frozen<Conven
         familiar.settled.push(number)
       }
       :words(span) => {
-        if example.description.word_before(span.first) is some(word) {
+        if word_before(example.description, span.first) is some(word) {
           familiar.words_before.push_unique(word)
         }
 
-        if example.description.word_after(span.last) is some(word) {
+        if word_after(example.description, span.last) is some(word) {
           familiar.words_after.push_unique(word)
         }
       }

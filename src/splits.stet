@@ -1,6 +1,6 @@
 // Splitting a product group by a word: the words that a part has, and where the splits send it.
 import unicode
-import ./pieces { Description }
+import ./description { Description }
 
 // The words of the splits that lead from one of the catalog's groups to a product group. It's this
 // that tells product groups apart, since their names may clash with the catalog's.

@@ -1,4 +1,4 @@
-import ./pieces { Description }
+import ./description { Description }
 
 test "a short unit may be a number's own and not a run's, or the other way round" {
   (text, doubted) = each(("3x6 mxLG", "3"), ("3x6MLG", "6"), ("3x6 mtrs", "3 6"), ("3x6 M8", ""))

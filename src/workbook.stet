@@ -3,9 +3,9 @@ part sorting
 
 import ./catalog { Catalog }
 import ./choice { Answers, Choice, Field }
+import ./description { Description }
 import ./division { Division, Place, ProductGroup }
-import ./findings { ReviewReason, Findings, Outcome }
-import ./pieces { Description }
+import ./findings { Findings, Outcome, ReviewReason }
 import ./splits { Split, made_in }
 
 // A part is a description in one of the catalog's groups. Rows that have both in common are one
