@@ -99,17 +99,8 @@ fn read_number(text: Str, start: Size) -> (Kind, Size) {
   claim if result.0 is :number(number) { number.is_read_from(written_numeral(text.bytes, start)) }
 
   end = numeral_end(text, start)
-  fraction_end = if text.get(end) == '/' and has_digit_at(text, end + 1) {
-    numeral_end(text, end + 1)
-  } else {
-    end
-  }
-
-  if other_unit(text, fraction_end) is some(piece) {
-    return if piece.0 is :inches and ends_code(text, start, end) { (:inches, end) } else { piece }
-  }
-
-  if leads_into_inches(text, start, end) { return (:inches, end) }
+  if other_number_end(text, end) is some(piece_end) { return (:other_number, piece_end) }
+  if inch_piece_end(text, start, end) is some(piece_end) { return (:inches, piece_end) }
   number = numerals.read_numeral(text[start..end]) else return (:other_number, end)
   (unit, unit_end) = metric_unit(text, end) else return (:number(number), end)
   (:number(Number { ..number, unit }), unit_end)
@@ -123,48 +114,80 @@ fn ends_code(text: Str, start: Size, end: Size) -> Bool {
     and char_end(text, end, char => char.is_space()) is not none
 }
 
-const other_unit_signs = ["\"", "''", "'", "\u{2033}", "′", "”", "%", "°"]
-
-// What a number is if it has this unit, for the units that aren't metric lengths.
-table kind_with_unit(unit: Str) -> Kind? {
-  "\"" or "''" or "\u{2033}" or "”" or "in" or "inch" or "inches" or "zoll" => :inches
-  "'" or "′" or "ft" or "foot" or "feet" => :inches
-  "%" or "°" or "kg" or "mm²" or "m²"    => :other_number
-  else                                   => none
+// What a number is if it has this word for a unit, for those that aren't metric lengths.
+table kind_with_unit(word: Str) -> Kind? {
+  "in" or "inch" or "inches" or "zoll" or "ft" or "foot" or "feet" => :inches
+  "kg" or "mm²" or "m²" => :other_number
+  else                  => none
 }
 
-// If such a unit follows the number that ends here, returns the number's kind and the unit's end.
-fn other_unit(text: Str, number_end: Size) -> (Kind, Size)? {
-  if other_unit_signs.first_where(sign => text[number_end..].starts_with(sign)) is some(sign) {
-    return (try kind_with_unit(sign), number_end + sign.size)
+// If the numeral that ends here begins a number such as 5 kg, 90° or 1/2%, returns that one's end.
+fn other_number_end(text: Str, digits_end: Size) -> Size? {
+  end = fraction_end(text, digits_end) else digits_end
+  if char_end(text, end, char => char is '%' | '°') is some(sign_end) { return sign_end }
+  start = spaces_end(text, end)
+  unit_end = unit_word_end(text, start)
+  if kind_with_unit(key_of(text[start..unit_end])) is :other_number { unit_end } else { none }
+}
+
+// Like `denominator_end`, but for a fraction that can be one piece, which takes the plain slash.
+fn fraction_end(text: Str, numerator_end: Size) -> Size? {
+  if text.get(numerator_end) == '/' { denominator_end(text, numerator_end) } else { none }
+}
+
+// If this numeral is a size in inches or begins one, returns the end of its piece.
+fn inch_piece_end(text: Str, start: Size, end: Size) -> Size? {
+  marking = marking_after(text, denominator_end(text, end) else end) else {
+    return if is_whole_part(text, start, end) { end } else { none }
   }
 
-  start = spaces_end(text, number_end)
-  end = unit_word_end(text, start)
-  (try kind_with_unit(key_of(text[start..end])), end)
+  has_other_slash = denominator_end(text, end) != fraction_end(text, end)
+  match marking {
+    :in_piece(mark_end) if not (has_other_slash or ends_code(text, start, end)) => mark_end
+    :in_piece(_) | :apart => end
+  }
 }
 
-// Whether this numeral begins a size in inches that goes on in later pieces, as the 1 does in
-// 1 1/2", 1 ", 1-inch and 1/2-inch. The 1 in 1½ counts whatever follows, since it would lose its
-// half.
-fn leads_into_inches(text: Str, start: Size, end: Size) -> Bool {
-  if has_inch_unit(text, denominator_end(text, end) else end) { return true }
+// Whether this numeral is like the 1 in 1 1/2". The 1 in 1½ counts whatever follows, since it would
+// lose its half.
+fn is_whole_part(text: Str, start: Size, end: Size) -> Bool {
   if not text[start..end].trim_prefix(",").bytes.all(byte => byte.is_digit()) { return false }
   next = hyphen_end(text, end) else spaces_end(text, end)
   char_end(text, next, is_fraction_sign) is not none
     or has_digit_at(text, next)
-      and denominator_end(text, numeral_end(text, next)) is some(fraction_end)
-      and has_inch_unit(text, fraction_end)
+      and denominator_end(text, numeral_end(text, next)) is some(number_end)
+      and marking_after(text, number_end) is not none
 }
 
-fn has_inch_unit(text: Str, number_end: Size) -> Bool {
+// The usual marks, as in 2" and 2 in, are in their number's piece, which ends at this offset. The
+// others, as in 2“, 2 " and 2-inch, are left to later pieces. Both mean inches, but the screen,
+// a rule's neighbors and the saved answers all go by where pieces end.
+type Marking = in_piece(Size) | apart
+
+// A stand-in is what a keyboard or a word processor makes of an inch mark or a foot mark.
+type QuoteSign = usual | stand_in
+
+table quote_sign(char: Char) -> QuoteSign? {
+  '"' or '\'' or '\u{2033}' or '′' or '”' => :usual
+  '`' or '´' or '‘' or '’' or '“'         => :stand_in
+  '\u{ff02}' or '\u{2ba}' or '\u{2dd}'    => :stand_in
+  else                                    => none
+}
+
+// Finds the sign or the word for inches or feet, if one follows the number that ends here.
+fn marking_after(text: Str, number_end: Size) -> Marking? {
   next = spaces_end(text, number_end)
-  if char_end(text, next, is_quote_sign) is not none {
-    return next == number_end or not opens_quotation(text, next)
+  if text.bytes.decode_char(next) is some((char, size)) and quote_sign(char) is some(sign) {
+    if next > number_end and opens_quotation(text, next) { return none }
+    if next > number_end or sign is :stand_in { return Marking.apart }
+    return Marking.in_piece(next + if text[next..].starts_with("''") { 2 } else { size })
   }
 
   start = hyphen_end(text, number_end) else next
-  names_inches(text[start..unit_word_end(text, start)])
+  end = unit_word_end(text, start)
+  if not names_inches(text[start..end]) { return none }
+  is_usual = start == next and kind_with_unit(key_of(text[start..end])) is :inches
+  if is_usual { Marking.in_piece(end) } else { Marking.apart }
 }
 
 // The unit may run into another word, as in "inNPT" and "INCHOD", but INOX has none.
@@ -176,10 +199,7 @@ fn names_inches(word: Str) -> Bool {
     or key.starts_with("zoll")
 }
 
-pub fn is_quote_sign(char: Char) -> Bool {
-  char is '"' | '\'' | '`' | '´' | '‘' | '’' | '“' | '”' | '′'
-    or char is '\u{2033}' | '\u{ff02}' | '\u{2ba}' | '\u{2dd}'
-}
+pub fn is_quote_sign(char: Char) -> Bool { quote_sign(char) is not none }
 
 // Whether the sign here is like the first in `40 "HEAVY"`, and not like that in `2 "x3"`.
 fn opens_quotation(text: Str, at: Size) -> Bool {

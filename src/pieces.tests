@@ -52,6 +52,12 @@ test "inches, weights and areas aren't metric lengths" {
   expect numbers(`1/2" x 3 in 2ftx5 kg 1,5mm² 8/40`) == "other other other other other 8 40"
 }
 
+test "the usual inch marks are in their number's piece, and the others are left to later ones" {
+  expect split(`2" 2'' 2′ 1/2” 2 in`) == `2"|2''|2′|1/2”|2 in`
+  expect split(`2“ 2 " 2-inch 2inNPT`) == `2|“|2|"|2|-|inch|2|inNPT`
+  expect split("1\u{2044}2\"") == "1|\u{2044}|2\""
+}
+
 const fragments = [
   "1",
   "250",
