@@ -5,8 +5,9 @@ import io
 import json { Json }
 import ./choice { Choice, Field, Measure, Span }
 import ./description { Description }
-import ./pieces { Piece, abbreviation_at }
+import ./pieces { Piece }
 import ./splits { Split }
+import ./unit_words { abbreviation_at }
 import ./units { Unit }
 import ./workbook { Answer }
 

@@ -3,8 +3,9 @@
 import unicode
 import ./chars { is_hyphen, is_slash, plain_letters }
 import ./labels { leads_to_next_size }
-import ./pieces { Piece, abbreviation_at }
+import ./pieces { Piece }
 import ./unit_lookalikes
+import ./unit_words { abbreviation_at }
 import ./units { Unit }
 
 // One reason to doubt a number. Two doubts are alike just when they're equal.

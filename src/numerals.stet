@@ -1,5 +1,6 @@
-// Reads a numeral whose commas and points may be decimal marks or thousands marks.
-import ./chars { has_digit_at }
+// Finds where a numeral ends, and reads it. Its commas and points may be decimal marks or thousands
+// marks.
+import ./chars { char_end, has_digit_at, is_slash }
 import ./exact { Exact, Mark, written_digit }
 import ./units { Unit }
 
@@ -37,6 +38,17 @@ pub fn numeral_end(text: Str, from: Size) -> Size {
   }
 
   at
+}
+
+// If the numeral that ends here is a fraction's numerator, returns the end of the fraction.
+pub fn denominator_end(text: Str, numerator_end: Size) -> Size? {
+  start = try char_end(text, numerator_end, is_slash)
+  if has_digit_at(text, start) { numeral_end(text, start) } else { none }
+}
+
+// Like `denominator_end`, but for a fraction that can be one piece, which takes the plain slash.
+pub fn fraction_end(text: Str, numerator_end: Size) -> Size? {
+  if text.get(numerator_end) == '/' { denominator_end(text, numerator_end) } else { none }
 }
 
 spec fn is_mark(byte: u8) -> Bool { byte == ',' or byte == '.' }

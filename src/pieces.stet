@@ -5,7 +5,8 @@ import ./chars {
   is_word_char, key_of, skip_chars, spaces_end, word_end,
 }
 import ./labels { leads_to_next_size }
-import ./numerals { Number, numeral_end, written_numeral }
+import ./numerals { Number, denominator_end, fraction_end, numeral_end, written_numeral }
+import ./unit_words { kind_with_unit, metric_unit, other_number_end, unit_word_end }
 import ./units { Unit }
 
 // Only a `number` can be read as a metric length. `inches` is a size in inches or feet, or a part
@@ -112,27 +113,6 @@ fn ends_code(text: Str, start: Size, end: Size) -> Bool {
     and before.is_letter()
     and before is not 'x' | 'X'
     and char_end(text, end, char => char.is_space()) is not none
-}
-
-// What a number is if it has this word for a unit, for those that aren't metric lengths.
-table kind_with_unit(word: Str) -> Kind? {
-  "in" or "inch" or "inches" or "zoll" or "ft" or "foot" or "feet" => :inches
-  "kg" or "mm²" or "m²" => :other_number
-  else                  => none
-}
-
-// If the numeral that ends here begins a number such as 5 kg, 90° or 1/2%, returns that one's end.
-fn other_number_end(text: Str, digits_end: Size) -> Size? {
-  end = fraction_end(text, digits_end) else digits_end
-  if char_end(text, end, char => char is '%' | '°') is some(sign_end) { return sign_end }
-  start = spaces_end(text, end)
-  unit_end = unit_word_end(text, start)
-  if kind_with_unit(key_of(text[start..unit_end])) is :other_number { unit_end } else { none }
-}
-
-// Like `denominator_end`, but for a fraction that can be one piece, which takes the plain slash.
-fn fraction_end(text: Str, numerator_end: Size) -> Size? {
-  if text.get(numerator_end) == '/' { denominator_end(text, numerator_end) } else { none }
 }
 
 // If this numeral is a size in inches or begins one, returns the end of its piece.
@@ -272,51 +252,4 @@ fn is_more_of(text: Str, size: Piece, piece: Piece) -> Bool {
     or names_inches(text[piece.start..piece.end])
 }
 
-// If the numeral that ends here is a fraction's numerator, returns the end of the fraction.
-fn denominator_end(text: Str, numerator_end: Size) -> Size? {
-  start = try char_end(text, numerator_end, is_slash)
-  if has_digit_at(text, start) { numeral_end(text, start) } else { none }
-}
-
 fn hyphen_end(text: Str, at: Size) -> Size? { char_end(text, at, is_hyphen) }
-
-// Returns the unit after the number that ends here, and where the unit ends.
-fn metric_unit(text: Str, number_end: Size) -> (Unit, Size)? {
-  start = spaces_end(text, number_end)
-  end = unit_word_end(text, start)
-  unit = try units.unit_named(key_of(text[start..end]))
-
-  // An M before a number is a thread or a fit, as in "933 M8", "933 M 8" and "6m6".
-  is_thread = if start > number_end and text[start..end] == "M" {
-    has_digit_at(text, spaces_end(text, end))
-  } else {
-    unit is :m and has_digit_at(text, end)
-  }
-
-  if is_thread or abbreviation_at(text, start) is not none { none } else { (unit, end) }
-}
-
-// If an abbreviation such as M/F (male/female) or M.S. (mild steel) begins here, returns its
-// second letter, in lower case.
-pub fn abbreviation_at(text: Str, start: Size) -> Text? {
-  sign = try char_end(text, start, char => char is 'M' | 'm')
-  letter = try char_end(text, sign, char => is_slash(char) or is_hyphen(char) or char == '.')
-  end = try char_end(text, letter, char => char.lower_ascii() is 'f' | 'm' | 's')
-  goes_on = has_digit_at(text, end) or char_end(text, end, unicode.is_letter) is not none
-  if goes_on { none } else { key_of(text[letter..end]) }
-}
-
-// Like `word_end`, but a unit stops before the x in "8mmx40", "8mmxL=40" and "2inx½in".
-fn unit_word_end(text: Str, start: Size) -> Size {
-  end = word_end(text, start)
-  times = start + (text[start..end].find_in(ascii_set("xX")) else return end)
-  word = key_of(text[start..times])
-  is_unit = units.unit_named(word) is not none or kind_with_unit(word) is not none
-  if not is_unit { return end }
-  if times + 1 == end or has_digit_at(text, end) { return times }
-  is_before_size = text.get(end) is '=' | ':'
-    or char_end(text, times + 1, char => char is 'Ø' | 'ø' or is_fraction_sign(char)) is not none
-
-  // The M in "A2 MxL=8x40" is a thread.
-  if is_before_size and text[start..times] != "M" { times } else { end }
-}

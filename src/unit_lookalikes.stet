@@ -1,7 +1,8 @@
 // Decides what looks like a unit after a number, though it wasn't recognized as one.
 import unicode
 import ./chars { plain_letters }
-import ./pieces { Piece, abbreviation_at, is_quote_sign }
+import ./pieces { Piece, is_quote_sign }
+import ./unit_words { abbreviation_at }
 
 // A metric one is named by how it begins. Examples of `other` are in 90 °, 2,5mm2 and 10³.
 pub type Lookalike = metric(Str) | inches | other
