@@ -5,6 +5,7 @@
 import ./choice { Field }
 import ./description { Description }
 import ./doubts { Doubt }
+import ./inches { continues_inches, is_in_inches }
 import ./lesson { Lesson }
 import ./pattern { Neighbor }
 import ./pieces { Piece }
@@ -309,9 +310,9 @@ fn keep_most(edit most: Cues, more: Cues) {
 fn places(description: Description) -> List<Place> {
   var starts = List<Size>(), inch_positions = List<Size>()
   for at, piece in description.pieces {
-    if description.continues_inches(at) { continue }
-    if piece.is_in_inches() { inch_positions.push(starts.size) }
-    if piece.is_in_inches() or piece.is_numeric() { starts.push(at) }
+    if continues_inches(description.pieces, at) { continue }
+    if is_in_inches(piece) { inch_positions.push(starts.size) }
+    if is_in_inches(piece) or piece.is_numeric() { starts.push(at) }
   }
 
   var found = List<Place>()

@@ -5,6 +5,7 @@ import io
 import json { Json }
 import ./choice { Choice, Field, Measure, Span }
 import ./description { Description }
+import ./inches { is_open_inches }
 import ./pieces { Piece }
 import ./splits { Split }
 import ./unit_words { abbreviation_at }
@@ -99,7 +100,7 @@ fn was_misread(saved: SavedAnswer, description: Description) -> Bool {
 fn measures_part_of_inches(saved: SavedAnswer, description: Description) -> Bool {
   pick = saved.pick else return false
   saved.field.is_length and pick.unit is not none and description.pieces.any(piece => {
-    (piece.start, piece.end) == (pick.start, pick.end) and piece.is_open_inches()
+    (piece.start, piece.end) == (pick.start, pick.end) and is_open_inches(piece)
   })
 }
 

@@ -1,7 +1,8 @@
 // A part's description, with its pieces and what's known about them.
 import ./doubts { DoubtedNumber }
+import ./inches { is_in_inches, join_inches }
 import ./numerals { Number }
-import ./pieces { Piece, join_inches, pieces_of }
+import ./pieces { Piece, pieces_of }
 
 pub type Description {
   pub readonly text: Text,
@@ -20,7 +21,7 @@ pub fn Description.new(text: Str) -> Description {
 
   pieces = pieces_of(text)
   layout = pieces.map(piece => if piece.is_numeric() { "0" } else { copy piece.key }).join(" ")
-  joined_pieces = if pieces.any(piece => piece.is_in_inches()) {
+  joined_pieces = if pieces.any(piece => is_in_inches(piece)) {
     some(join_inches(text, pieces))
   } else {
     none
@@ -52,7 +53,7 @@ pub fn Description.may_be_inches(self, at: Size) -> Bool { @doubted_at(at)?.may_
 
 // What only may be in inches counts too, such as 3/4 with no mark.
 pub fn Description.has_inches(self) -> Bool {
-  @pieces.any(piece => piece.is_in_inches()) or @doubted.any(number => number.may_be_inches)
+  @pieces.any(piece => is_in_inches(piece)) or @doubted.any(number => number.may_be_inches)
 }
 
 // Whether it has a number that can be chosen as a diameter or a length.
@@ -61,13 +62,6 @@ pub fn Description.has_measure(self) -> Bool { @pieces.any(piece => piece.kind i
 // The piece that introduces this one, such as the L in "L40" or "L=40".
 pub fn Description.label_of(self, at: Size) -> read Piece? {
   @pieces[..at].last_where(piece => piece.key is not "=" | ":" | ".")
-}
-
-// Whether a piece carries on a size in inches, as the fraction does in 1-1/2".
-pub fn Description.continues_inches(self, at: Size) -> Bool {
-  @pieces[at].is_in_inches()
-    and @pieces[..at].last_where(piece => piece.kind is not :separator) is some(previous)
-    and previous.is_open_inches()
 }
 
 // Whether a piece carries on a code such as A2 or PA66, with no space or separator before it.

@@ -2,6 +2,7 @@
 // editor can tell, so she can choose one, but none is filled in until she has chosen its like.
 import unicode
 import ./chars { is_hyphen, is_slash, plain_letters }
+import ./inches { is_in_inches }
 import ./labels { leads_to_next_size }
 import ./pieces { Piece }
 import ./unit_lookalikes
@@ -188,7 +189,7 @@ fn sharing_unit(pieces: [Piece], at: Size) -> Doubt? {
 fn next_units_in_runs(text: Str, pieces: [Piece]) -> List<Str?> {
   var units = List<Str?>.filled(pieces.size, none), next_unit: Str? = none, end = pieces.size
   for at, piece in reverse pieces {
-    if not (piece.is_numeric() or piece.is_in_inches()) { continue }
+    if not (piece.is_numeric() or is_in_inches(piece)) { continue }
     if next_unit is not none and not leads_to_next_size(piece, pieces[at + 1..end]) {
       next_unit = none
     }

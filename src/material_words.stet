@@ -1,7 +1,8 @@
 // Finds the words beside a material, which may make it another one, as STAINLESS does STEEL.
 import unicode
 import ./description { Description }
-import ./pieces { Piece, Word, join_inches }
+import ./inches { join_inches }
+import ./pieces { Piece, Word }
 
 // The word just before a piece, unless a number or its unit is there.
 pub fn word_before(description: Description, at: Size) -> Word? {

@@ -1,6 +1,7 @@
 // Splitting a product group by a word: the words that a part has, and where the splits send it.
 import unicode
 import ./description { Description }
+import ./inches { is_in_inches }
 
 // The words of the splits that lead from one of the catalog's groups to a product group. It's this
 // that tells product groups apart, since their names may clash with the catalog's.
@@ -37,7 +38,7 @@ pub fn has_word(description: Description, word: Str) -> Bool {
 
 fn is_whole_word(description: Description, at: Size) -> Bool {
   piece = description.pieces[at]
-  if piece.kind is not :word or piece.is_in_inches() { return false }
+  if piece.kind is not :word or is_in_inches(piece) { return false }
 
   // A sign ends a number, so the NPT in 1/2"NPT runs into no digit.
   follows_number = description.continues_code(at)

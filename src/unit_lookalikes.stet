@@ -1,7 +1,8 @@
 // Decides what looks like a unit after a number, though it wasn't recognized as one.
 import unicode
 import ./chars { plain_letters }
-import ./pieces { Piece, is_quote_sign }
+import ./inches { is_quote_sign }
+import ./pieces { Piece }
 import ./unit_words { abbreviation_at }
 
 // A metric one is named by how it begins. Examples of `other` are in 90 °, 2,5mm2 and 10³.
