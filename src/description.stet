@@ -2,7 +2,8 @@
 import ./doubts { DoubtedNumber }
 import ./inches { is_in_inches, join_inches }
 import ./numerals { Number }
-import ./pieces { Piece, pieces_of }
+import ./pieces { Piece }
+import ./reading { pieces_of }
 
 pub type Description {
   pub readonly text: Text,

@@ -1,3 +1,4 @@
+import unicode
 import ./description { Description }
 
 fn split(text: Str) -> Text {
