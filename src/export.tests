@@ -2,14 +2,9 @@ import random
 import ./by_hand
 import ./catalog { Catalog }
 import ./description { Description }
-import ./helpers { marked, random_choice }
+import ./helpers { answer, confirmed, random_choice, rod_catalog, workbook_of }
 import ./splits { Split }
 import ./workbook { Answer }
-
-fn answer(text: Str, field: Field) -> Answer {
-  example = marked(text, field)
-  Answer { group: "", description: example.description.text, field, choice: example.choice }
-}
 
 fn exported(text: Str, answers: [Answer], min_places: Size = 0) -> Text {
   to_csv(Workbook(Catalog.read(text), answers), min_places)
@@ -68,28 +63,6 @@ test "the catalog's own cells come through unchanged" (rows: List<(Text, Text, T
   for at, length in column(text, "length") { expect rows[at].2.is_blank() or length == rows[at].2 }
 }
 
-// One group, with every field missing.
-fn group_of(descriptions: [Text], answers: [Answer]) -> Workbook {
-  var writer = csv.Writer.for_programs(',')
-  writer.write_row(["id", "description"])
-  for description in descriptions { writer.write_row(["1", description]) }
-  Workbook(Catalog.read(writer.take_text()), answers)
-}
-
-// Answers all three fields of a part, whose marks are [diameter], {length} and (material).
-fn confirmed(text: Str) -> List<Answer> {
-  marks = [("[", "]"), ("\{", "}"), ("(", ")")]
-  Field.all.map(field => {
-    var only_this = copy text
-    for at, (open, close) in marks {
-      (new_open, new_close) = if at == Int(field) { ("<", ">") } else { ("", "") }
-      only_this = only_this.replace(open, new_open).replace(close, new_close)
-    }
-
-    answer(only_this, field)
-  })
-}
-
 // Each row's exported cell for the field, followed by its status.
 fn cells(book: Workbook, field: Field) -> List<Text> {
   text = to_csv(book)
@@ -100,7 +73,7 @@ fn cells(book: Workbook, field: Field) -> List<Text> {
 
 test "one and a half inches isn't filled in as 1 mm" {
   sizes = [`1½"`, `1 1/2"`, `1-1/4"`, `1 ½"`, "2 1/2 in", "2-inch", "1½"]
-  book = group_of(
+  book = workbook_of(
     sizes.map(size => "PIPE PVC Ø{size} L=2m"),
     confirmed(`PIPE (PVC) Ø[32] L={2m}`) + confirmed(`PIPE (PVC) Ø[40] PN16 L={3m}`),
   )
@@ -115,11 +88,11 @@ const screws: List<Text> = [
 
 test "a length in inches doesn't make the metric lengths absent" {
   in_inches = confirmed(`WOOD SCREW [4]x2" (STEEL)`)
-  book = group_of(screws, in_inches)
+  book = workbook_of(screws, in_inches)
   expect cells(book, :length) == ["confirmed", "review", "review"]
   expect book.next_question(Set()) is some(id) and id != book.row_parts[0]
 
-  later = group_of(
+  later = workbook_of(
     screws + [`WOOD SCREW 5x3" STEEL`],
     in_inches + confirmed(`WOOD SCREW [4]x{40} (STEEL)`),
   )
@@ -127,7 +100,7 @@ test "a length in inches doesn't make the metric lengths absent" {
 }
 
 test "a diameter in inches doesn't make the metric diameters absent" {
-  book = group_of(
+  book = workbook_of(
     [`HOSE 1/2" 15m PVC`, "HOSE 12mm 5m PVC", "HOSE 19mm 25m PVC"],
     confirmed(`HOSE 1/2" {15m} (PVC)`),
   )
@@ -136,7 +109,7 @@ test "a diameter in inches doesn't make the metric diameters absent" {
 }
 
 test "nor do the other numbers of parts in inches" {
-  book = group_of(
+  book = workbook_of(
     ["WOOD SCREW 10x40 BRASS"],
     confirmed(`COACH SCREW [10]x3/4" (BRASS) BOX 200`)
       + confirmed(`WOOD SCREW [8]x1-1/4" (BRASS) BOX 200`)
@@ -146,13 +119,13 @@ test "nor do the other numbers of parts in inches" {
 }
 
 test "a metric part that has no length still makes its like absent" {
-  book = group_of(["HEX NUT M10 STEEL"], confirmed("HEX NUT M[8] (STEEL)"))
+  book = workbook_of(["HEX NUT M10 STEEL"], confirmed("HEX NUT M[8] (STEEL)"))
   expect Field.all.flat_map(field => cells(book, field)) == ["10 filled", "absent", "STEEL filled"]
 }
 
 // Follows each rule that the export names, and returns how many there were.
 fn check_rules(descriptions: [Text], answers: [Answer]) -> Int {
-  text = to_csv(group_of(descriptions, answers))
+  text = to_csv(workbook_of(descriptions, answers))
   materials = answers.filter_map(answer => {
     :words(span) = answer.choice else return none
     (Description(answer.description), span)
@@ -244,18 +217,18 @@ test "a heading's unit is that of its own column, with any separator" {
 }
 
 test "no length for a hose of 12mm doesn't lose the length of a hose of 5m" {
-  book = group_of(["HOSE 5m PVC", "HOSE 19mm PVC"], confirmed("HOSE [12mm] (PVC)"))
+  book = workbook_of(["HOSE 5m PVC", "HOSE 19mm PVC"], confirmed("HOSE [12mm] (PVC)"))
   expect cells(book, :length) == ["review", "absent"]
 }
 
 test "no material for a nut doesn't lose the 316 after its other numbers" {
-  book = group_of(["NUT M8 13 316", "NUT M10 17"], confirmed("NUT M[8] 13"))
+  book = workbook_of(["NUT M8 13 316", "NUT M10 17"], confirmed("NUT M[8] 13"))
   expect cells(book, :material) == ["review", "absent"]
 }
 
 test "two inches isn't filled in as 2 mm, however it's marked" {
   sizes = ["2’’", "2“", `2 "`, `1 1/2 "`, "1/2inNPT"]
-  book = group_of(
+  book = workbook_of(
     sizes.map(size => "PIPE PVC Ø{size} L=2m"),
     confirmed(`PIPE (PVC) Ø[32] L={2m}`) + confirmed(`PIPE (PVC) Ø[40] PN16 L={3m}`),
   )
@@ -263,13 +236,13 @@ test "two inches isn't filled in as 2 mm, however it's marked" {
 }
 
 test "nor does a mark after a space make the metric lengths absent" {
-  book = group_of(["SCREW 4x40 A2"], confirmed(`SCREW [4]x2 " (A2)`))
+  book = workbook_of(["SCREW 4x40 A2"], confirmed(`SCREW [4]x2 " (A2)`))
   expect cells(book, :length) == ["review"]
 }
 
 test "a size that's only half understood isn't filled in from its first digits" {
   sizes = ["1/2", "1 1/2", "3/4 NPT", "2cmPN6", "2-cm", "2 mtrs", "2 M 316", "1 250", "5cm²"]
-  book = group_of(
+  book = workbook_of(
     sizes.map(size => "PIPE PVC Ø{size} L=2m"),
     confirmed(`PIPE (PVC) Ø[32] L={2m}`) + confirmed(`PIPE (PVC) Ø[40] PN16 L={3m}`),
   )
@@ -277,12 +250,12 @@ test "a size that's only half understood isn't filled in from its first digits" 
 }
 
 test "nor does a fraction with no mark make the metric lengths absent" {
-  book = group_of(["SCREW 4x40 A2"], confirmed("SCREW [4]x3/4 (A2)"))
+  book = workbook_of(["SCREW 4x40 A2"], confirmed("SCREW [4]x3/4 (A2)"))
   expect cells(book, :length) == ["review"]
 }
 
 test "no length for a hex nut doesn't lose the length of a coupling nut" {
-  book = group_of(
+  book = workbook_of(
     [
       "COUPLING NUT M8x24 A2",
       "HEX BOLT M8x40 A2",
@@ -297,10 +270,10 @@ test "no length for a hex nut doesn't lose the length of a coupling nut" {
 }
 
 test "a size is absent only if each word was in some part that lacks it" {
-  rods = group_of(["ROD 40 LONG STEEL", "ROD 10 DIA STEEL"], confirmed("ROD [8] DIA (STEEL)"))
+  rods = workbook_of(["ROD 40 LONG STEEL", "ROD 10 DIA STEEL"], confirmed("ROD [8] DIA (STEEL)"))
   expect cells(rods, :length) == ["review", "absent"]
 
-  nuts = group_of(
+  nuts = workbook_of(
     ["WING NUT M10 STEEL", "CAP NUT M10 STEEL"],
     confirmed("HEX NUT M[8] (STEEL)") + confirmed("WING NUT M[6] (BRASS)"),
   )
@@ -320,10 +293,10 @@ fn bolts_and_studs() -> List<Answer> {
 test "a thread's pitch isn't filled in as the length, beside a length in inches" {
   metric: List<Text> = ["BOLT M12x50 A2", "STUD M12 L=60 A2"]
   in_inches = [`2"`, `1 1/2"`, "2 ft", `½"`].map(size => "STUD M8x1 L={size} A2")
-  expect cells(group_of(metric + in_inches, bolts_and_studs()), :length)
+  expect cells(workbook_of(metric + in_inches, bolts_and_studs()), :length)
     == ["50 filled", "60 filled", "review", "review", "review", "review"]
 
-  later = group_of(
+  later = workbook_of(
     metric + [`STUD M10x1 L=3" A2`],
     bolts_and_studs() + confirmed(`STUD M[8]x1 L=2" (A2)`),
   )
@@ -333,7 +306,7 @@ test "a thread's pitch isn't filled in as the length, beside a length in inches"
 
 test "no length for a stud in inches is no contradiction, wherever its pitch stands" {
   stud = each(`STUD M$x1 L=2" A2`, `STUD L=2" M$x1 A2`, `STUD L=1½" M$x1 A2 BOX 50`)
-  book = group_of(
+  book = workbook_of(
     ["BOLT M12x50 A2", "STUD M12 L=60 A2", stud.replace("$", "10")],
     bolts_and_studs() + confirmed(stud.replace("$", "[8]").replace("A2", "(A2)")),
   )
@@ -341,7 +314,7 @@ test "no length for a stud in inches is no contradiction, wherever its pitch sta
 }
 
 test "choosing the 40 of 40 100 PCS doesn't fill in 1 250 as 1 mm" {
-  book = group_of(
+  book = workbook_of(
     ["BAR Ø8 L=1 250 STEEL", "BAR Ø8 L=1 250", "BAR Ø8 L=50 200 PCS STEEL"],
     confirmed(`BAR Ø[10] L={40} 100 PCS (STEEL)`) + confirmed(`BAR L={300} Ø[12] (STEEL)`),
   )
@@ -350,7 +323,7 @@ test "choosing the 40 of 40 100 PCS doesn't fill in 1 250 as 1 mm" {
 
 test "nor is a pitch filled in beside a number in doubt that begins with the same digit" {
   studs = ["1 250", "1/2", "1 1/2", "1 yd", "1 mtrs"].map(size => "STUD M8x1 L={size} A2")
-  expect cells(group_of(studs, bolts_and_studs()), :length)
+  expect cells(workbook_of(studs, bolts_and_studs()), :length)
     == List<Text>.filled(studs.size, "review")
 }
 
@@ -431,16 +404,16 @@ test "a column headed Length in m is the one that's filled" {
 }
 
 test "an answer for a part that only may be in inches makes no metric size absent" {
-  pipes = group_of(["PIPE PVC 25"], confirmed(`PIPE 3/4 (PVC) {2000}`))
+  pipes = workbook_of(["PIPE PVC 25"], confirmed(`PIPE 3/4 (PVC) {2000}`))
   expect cells(pipes, :diameter) == ["review"]
 
-  ropes = group_of(["ROPE 500 PP"], confirmed("ROPE [8] (PP) 10 yd"))
+  ropes = workbook_of(["ROPE 500 PP"], confirmed("ROPE [8] (PP) 10 yd"))
   expect cells(ropes, :length) == ["review"]
 }
 
 test "nor is a pitch filled in beside a length in inches that's given twice" {
   studs: List<Text> = [`STUD M8x1 L=2" (L=50.8) A2`, `STUD M8x1 L=2 ft (L=24") A2`]
-  expect cells(group_of(studs, bolts_and_studs()), :length) == ["review", "review"]
+  expect cells(workbook_of(studs, bolts_and_studs()), :length) == ["review", "review"]
 }
 
 test "a split adds pattern_group, even beside a column of that name, or if it moves no part" {
@@ -525,15 +498,6 @@ test "after any splits, the export is that of a catalog that had those groups" (
   expect to_csv(book) == to_csv(unsplit)
 }
 
-const rod_catalog = """
-  description
-  ROD Ø8 L=2m BRASS
-  ROD Ø12.5 L=750mm BRASS
-  ROD Ø6.35 L=1.5m BRASS
-  ROD Ø0.5 L=30cm BRASS
-  ROD Ø10.500 L=1m BRASS
-  """
-
 fn rod_answers() -> List<Answer> {
   confirmed(`ROD Ø[8] L={2m} (BRASS)`) + confirmed(`ROD Ø[12.5] L={750mm} (BRASS)`)
 }
@@ -595,7 +559,7 @@ test "a size that needs more decimals than were asked for isn't rounded" {
 
 // The field's cell and status for each description, in one group with these answers.
 fn cells_after(answers: [Answer], field: Field, descriptions: [Text]) -> List<Text> {
-  cells(group_of(descriptions, answers), field)
+  cells(workbook_of(descriptions, answers), field)
 }
 
 fn spacer_answers() -> List<Answer> {
@@ -643,7 +607,7 @@ test "a tube of 3 cm isn't filled in as 3 mm" {
   expect cells_after(confirmed(`TUBE [20]*{500} (PVC)`), :diameter, starred)
     == ["review", "30 filled", "30 filled"]
 
-  labeled = group_of(["TUBE Ø3xL50cm PVC"], confirmed(`TUBE Ø[20]xL{500} (PVC)`))
+  labeled = workbook_of(["TUBE Ø3xL50cm PVC"], confirmed(`TUBE Ø[20]xL{500} (PVC)`))
   expect cells(labeled, :diameter) == ["review"] and cells(labeled, :length) == ["500 filled"]
 
   walled = ["3x0.2x50cm", "32x3x3m"].map(size => "TUBE {size} PVC")

@@ -1,9 +1,6 @@
-import ./catalog { Catalog }
-import ./helpers { marked }
+import ./helpers { marked, workbook_of }
 
-fn book_of(rows: Str) -> Workbook { Workbook(Catalog.read("description;diameter\n{rows}")) }
-
-fn form_for(text: Str) -> Form { Form(book_of("{text};"), PartId { group: 0, part: 0 }) }
+fn form_for(text: Str) -> Form { Form(workbook_of([text]), PartId { group: 0, part: 0 }) }
 
 fn Form.values(self) -> Text {
   @choices.map(choice => choice?.value(@description).text('.') else "given").join(", ")
@@ -17,13 +14,13 @@ test "before any examples, the proposal is a guess" {
 }
 
 test "a disputed material is proposed by its whole name" {
-  var book = book_of("PIN 8 BRASS;\nPIN 6 STAINLESS STEEL;")
+  var book = workbook_of(["PIN 8 BRASS", "PIN 6 STAINLESS STEEL"])
   book.set_answer(book.ids[0], :material, marked("PIN 8 <BRASS>", :material).choice)
   expect Form(book, book.ids[1]).values().ends_with(", STAINLESS STEEL")
 }
 
 test "patterns propose once there are some, and a field that's given isn't asked" {
-  var book = book_of("PIN 40x8;8\nPIN 30x6;6")
+  var book = workbook_of(["PIN 40x8;8", "PIN 30x6;6"], headings: "description;diameter")
   book.set_answer(book.ids[0], :length, marked("PIN <40>x8", :length, :cm).choice)
   var form = Form(book, book.ids[1])
   expect form.values() == "given, 300 mm, nothing" and form.field == :material
@@ -87,7 +84,7 @@ test "a fraction with no mark isn't proposed, but can be chosen" {
   form.move_choice(1)
   expect form.values() == "3 mm, nothing, nothing"
 
-  var book = book_of("PIN D=8;\nPIN D=3/16;")
+  var book = workbook_of(["PIN D=8", "PIN D=3/16"])
   book.set_answer(book.ids[0], :diameter, marked("PIN D=<8>", :diameter).choice)
   expect Form(book, book.ids[1]).values() == "nothing, nothing, nothing"
 }

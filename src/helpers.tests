@@ -1,9 +1,12 @@
-// Lets a test mark a choice in a description, as in "BOLT M<8>x40", or draw one.
+// What tests share. A test marks a choice in a description, as in "BOLT M<8>x40", or draws one.
+import csv
 import random
+import ./catalog { Catalog }
 import ./choice { Choice, Field, Measure, Span }
 import ./description { Description }
 import ./search { Example }
 import ./units { Unit }
+import ./workbook { Answer, Workbook }
 
 // A number with no unit is in `bare_unit`. With no marks, the choice is nothing.
 pub fn marked(
@@ -51,3 +54,59 @@ pub fn random_choice(field: Field, description: Description, edit rng: random.Rn
 
   :nothing
 }
+
+pub fn answer(text: Str, field: Field) -> Answer {
+  example = marked(text, field)
+  Answer { group: "", description: example.description.text, field, choice: example.choice }
+}
+
+// Answers all three fields of a part, whose marks are [diameter], {length} and (material).
+pub fn confirmed(text: Str) -> List<Answer> {
+  marks = [("[", "]"), ("\{", "}"), ("(", ")")]
+  Field.all.map(field => {
+    var only_this = copy text
+    for at, (open, close) in marks {
+      (new_open, new_close) = if at == Int(field) { ("<", ">") } else { ("", "") }
+      only_this = only_this.replace(open, new_open).replace(close, new_close)
+    }
+
+    answer(only_this, field)
+  })
+}
+
+// Each row has a cell for each of the headings, with semicolons between them. The catalog itself
+// has commas, so its export has decimal points.
+pub fn workbook_of(
+  rows: [Text],
+  answers: [Answer] = [],
+  headings: Str = "description",
+) -> Workbook {
+  var writer = csv.Writer.for_programs(',')
+  writer.write_row("id;{headings}".split(';').map(cell => copy cell))
+  for row in rows {
+    writer.write_row("1;{row}".split(';').map(cell => copy cell))
+  }
+
+  Workbook(Catalog.read(writer.take_text()), answers)
+}
+
+pub const nut_catalog = """
+  group,description
+  nuts,HEX NUT M8x1 A2
+  nuts,"HEX NUT M10x1,25 A2"
+  nuts,COUPLING NUT M8x24 A2
+  nuts,COUPLING NUT M10x30 A2
+  nuts,Coupling nut M12x36 A2
+  nuts,HEX COUPLING NUT M6x18 A2
+  nuts,WING NUT M6 A2
+  bolts,COUPLING BOLT M8x40 A2
+  """
+
+pub const rod_catalog = """
+  description
+  ROD Ø8 L=2m BRASS
+  ROD Ø12.5 L=750mm BRASS
+  ROD Ø6.35 L=1.5m BRASS
+  ROD Ø0.5 L=30cm BRASS
+  ROD Ø10.500 L=1m BRASS
+  """

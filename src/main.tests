@@ -4,6 +4,7 @@ import extra/tui
 import server/scenarios {
   CommandResult, HostProcess, becomes_true, read_file, run_command, start_command, write_file,
 }
+import ./helpers { nut_catalog, rod_catalog }
 
 const pins = "id,description\n1,PIN 8x40 STEEL\n2,\"PIN 2,5x16 STEEL\"\n"
 
@@ -196,21 +197,9 @@ test "a catalog with no rows has no questions, and exports just a header" with s
   })
 }
 
-const nuts = """
-  group,description
-  nuts,HEX NUT M8x1 A2
-  nuts,"HEX NUT M10x1,25 A2"
-  nuts,COUPLING NUT M8x24 A2
-  nuts,COUPLING NUT M10x30 A2
-  nuts,Coupling nut M12x36 A2
-  nuts,HEX COUPLING NUT M6x18 A2
-  nuts,WING NUT M6 A2
-  bolts,COUPLING BOLT M8x40 A2
-  """
-
 test "a split survives a power cut, and sorts a later catalog's rows" with scenarios {
   with_catalog(() => {
-    write_file("nuts.csv", nuts)
+    write_file("nuts.csv", nut_catalog)
     app = start_command("nuts.csv", has_terminal: true)
     press(app, "", "0/24 fields")
     press(app, "b\x1b[H\rjn\r", "Confirmed")
@@ -222,7 +211,7 @@ test "a split survives a power cut, and sorts a later catalog's rows" with scena
     write_file(
       "nuts.csv",
       [
-        nuts.replace("nuts,COUPLING NUT M8x24 A2\n", ""),
+        nut_catalog.replace("nuts,COUPLING NUT M8x24 A2\n", ""),
         "nuts,COUPLING NUT M16x48 A2",
         "nuts,COUPLINGS M8x24 A2",
         "nuts / coupling,COUPLING NUT M20x60 A2",
@@ -238,19 +227,10 @@ test "a split survives a power cut, and sorts a later catalog's rows" with scena
   })
 }
 
-const rods = """
-  description
-  ROD Ø8 L=2m BRASS
-  ROD Ø12.5 L=750mm BRASS
-  ROD Ø6.35 L=1.5m BRASS
-  ROD Ø0.5 L=30cm BRASS
-  ROD Ø10.500 L=1m BRASS
-  """
-
 // Confirms the first two rods as they're proposed.
 fn with_rods(scene: fn()) {
   with_catalog(() => {
-    write_file("rods.csv", rods)
+    write_file("rods.csv", rod_catalog)
     app = start_command("rods.csv", has_terminal: true)
     press(app, "", "0/15 fields")
     press(app, "b\x1b[H\r\r", "Confirmed")
@@ -294,7 +274,7 @@ test "--decimals holds for e, but not for the screen or a later run" with scenar
 
     expect run_command("rods.csv --export").exit_code == 0
     expect exported_sizes()[1] == "12.5 x 750"
-    expect read_file("answers.json") == answers and read_file("rods.csv") == rods
+    expect read_file("answers.json") == answers and read_file("rods.csv") == rod_catalog
   })
 }
 

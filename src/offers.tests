@@ -1,18 +1,8 @@
 import random
-import ./catalog { Catalog }
 import ./description { Description }
-import ./helpers { marked, random_choice }
+import ./helpers { answer, random_choice, workbook_of }
 import ./splits { Split }
 import ./workbook { Answer }
-
-fn book_of(descriptions: [Text], answers: [Answer] = []) -> Workbook {
-  Workbook(Catalog.read("id;description\n1;{descriptions.join("\n1;")}"), answers)
-}
-
-fn answer(text: Str, field: Field) -> Answer {
-  example = marked(text, field)
-  Answer { group: "", description: example.description.text, field, choice: example.choice }
-}
 
 fn offers_at(book: Workbook, row: Size) -> List<Offer> { offers_for(book, book.row_parts[row]) }
 
@@ -23,12 +13,12 @@ fn listed(book: Workbook, row: Size) -> Text {
 }
 
 test "this part's words come first, then the commonest, then the alphabet" {
-  book = book_of(["NUT ZINC", "NUT WING wing", "NUT WING CAP", "NUT ÖSE PIN OVAL", "NUT ZINC"])
+  book = workbook_of(["NUT ZINC", "NUT WING wing", "NUT WING CAP", "NUT ÖSE PIN OVAL", "NUT ZINC"])
   expect listed(book, 0) == "zinc 1, wing 2, cap 1, öse 1, oval 1, pin 1"
 }
 
 test "a part that has left the catalog counts for as long as its answer does" {
-  var book = book_of(
+  var book = workbook_of(
     ["HEX NUT M10x1", "CAP NUT M6"],
     [answer("HEX NUT M8x1", :length), answer("COUPLING NUT M8x<24>", :length)],
   )
@@ -38,7 +28,7 @@ test "a part that has left the catalog counts for as long as its answer does" {
 }
 
 test "a word isn't marked if it leaves another field that no pattern fits" {
-  book = book_of(
+  book = workbook_of(
     ["NUT M6"],
     [
       answer("HEX NUT M8x1", :length),
@@ -79,7 +69,7 @@ test "a word's count and mark are what splitting by it shows" (seed: u64) {
     }
   }
 
-  book = book_of(descriptions, answers)
+  book = workbook_of(descriptions, answers)
   var expected = Set<Offer>()
   for word in ["hex", "wing", "long", "nut", "bolt", "x", "m", "l", "cm", "a", "brass", "red"] {
     after = Workbook(book.catalog, answers, [Split { group: "", word }])

@@ -1,6 +1,6 @@
 // Splits a description into pieces: words, separators, and numbers together with their units.
 import ./chars { has_digit_at, is_word_char, key_of, word_end }
-import ./inches { join_inches, piece_end }
+import ./inches { join_inches }
 import ./labels { leads_to_next_size }
 import ./numerals { Number, numeral_end, written_numeral }
 import ./pieces { Kind, Piece }

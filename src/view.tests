@@ -5,6 +5,7 @@ import system { FakeDisk }
 import ./answer_file { AnswerFile }
 import ./catalog { Catalog }
 import ./choice { Field }
+import ./helpers { nut_catalog }
 import ./workbook { Workbook }
 
 with Fs, Disk, FileInfo, FileControl = FakeDisk.new()
@@ -195,18 +196,6 @@ test "the example that's in the way is still named after a restart" {
   expect screen.press("").contains(`No diameter pattern fits both "BOLT M8x40 A2"`)
 }
 
-const nuts = """
-  group;description
-  nuts;HEX NUT M8x1 A2
-  nuts;HEX NUT M10x1,25 A2
-  nuts;COUPLING NUT M8x24 A2
-  nuts;COUPLING NUT M10x30 A2
-  nuts;Coupling nut M12x36 A2
-  nuts;HEX COUPLING NUT M6x18 A2
-  nuts;WING NUT M6 A2
-  bolts;COUPLING BOLT M8x40 A2
-  """
-
 const up = "\x1b[A"
 const down = "\x1b[B"
 
@@ -230,7 +219,7 @@ fn Screen.answer(edit self, part: Int, values: [Str]) {
 }
 
 fn at_odds() -> Screen {
-  var screen = Screen(catalog: nuts)
+  var screen = Screen(catalog: nut_catalog)
   screen.answer(1, ["8 mm", "nothing", "A2"])
   screen.answer(3, ["8 mm", "24 mm", "A2"])
   screen
@@ -263,7 +252,7 @@ fn Screen.exported(edit self) -> Text {
 
 // Each row's exported cells under these headings.
 fn Screen.columns(edit self, headings: [Str]) -> List<Text> {
-  rows = csv.rows(@exported(), ';')
+  rows = csv.rows(@exported(), @app.book.catalog.dialect.separator)
   places = headings.map(heading => rows[0].find(heading) else panic("there's no such column"))
   rows[1..].map(row => copy places.map(at => copy row[at]).join(" ").trim())
 }

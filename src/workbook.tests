@@ -1,10 +1,8 @@
 import random
-import ./helpers { marked }
+import ./helpers { marked, workbook_of }
 import ./search { Example }
 
-fn opened(lines: [Str], answers: [Answer] = []) -> Workbook {
-  Workbook(Catalog.read("group;description;diameter;material\n{lines.join("\n")}"), answers)
-}
+const headings = "group;description;diameter;material"
 
 fn Workbook.asks(self, skipped: [PartId] = []) -> Text {
   copy @description(@next_question(Set.of(skipped)) else return "nothing").text
@@ -15,10 +13,13 @@ fn Workbook.teach(edit self, row: Size, text: Str) {
 }
 
 test "the commonest layout is asked first, and then a disagreement before a new group" {
-  var book = opened([
-    "a;ROD 5;1;x", "a;ROD 6;1;x", "b;PIN 4x9 A2;1;x", "b;PIN 8x40;1;x", "b;PIN 6x20;1;x",
-    "b;PIN 5x9;1;x",
-  ])
+  var book = workbook_of(
+    [
+      "a;ROD 5;1;x", "a;ROD 6;1;x", "b;PIN 4x9 A2;1;x", "b;PIN 8x40;1;x", "b;PIN 6x20;1;x",
+      "b;PIN 5x9;1;x",
+    ],
+    headings: headings,
+  )
   expect book.asks() == "PIN 8x40"
   book.teach(3, "PIN 8x<40>")
   expect book.asks() == "PIN 4x9 A2"
@@ -27,21 +28,21 @@ test "the commonest layout is asked first, and then a disagreement before a new 
 }
 
 test "an example teaches only its own group" {
-  var book = opened(["a;PIN 8x40;;", "b;PIN 8x40;;"])
+  var book = workbook_of(["a;PIN 8x40;;", "b;PIN 8x40;;"], headings: headings)
   book.teach(0, "PIN 8x<40>")
   expect book.outcome(book.row_parts[1], :length) is :review(:untaught)
 }
 
 test "rows with the same description are one question, and a blank one is none" {
-  var book = opened(["a;PIN 8x40;8;steel", "a;;;", "a;PIN 8x40;8;steel"])
+  var book = workbook_of(["a;PIN 8x40;8;steel", "a;;;", "a;PIN 8x40;8;steel"], headings: headings)
   book.teach(0, "PIN 8x<40>")
   expect book.asks() == "nothing" and book.tally() == Tally { settled: 2, other: 3 }
 }
 
 test "answers carry over to another catalog" {
-  var book = opened(["a;PIN 8x40;8;steel"])
+  var book = workbook_of(["a;PIN 8x40;8;steel"], headings: headings)
   book.teach(0, "PIN 8x<40>")
-  later = opened(["a;PIN 6x20;6;steel"], book.answers())
+  later = workbook_of(["a;PIN 6x20;6;steel"], book.answers(), headings)
   expect later.asks() == "nothing" and later.answers() == book.answers()
 }
 
@@ -93,7 +94,7 @@ fn work_through(group_formats: [Text], seed: u64, size: Size) -> Int {
     truth[part[0].description.text] = part
   }
 
-  var book = Workbook(Catalog.read("id;description\n1;{truth.keys().join("\n1;")}")), questions = 0
+  var book = workbook_of(truth.keys()), questions = 0
   while book.next_question(Set()) is some(id) {
     questions += 1
     examples = truth.get(book.description(id).text) else panic("it's in the catalog")
@@ -131,7 +132,8 @@ test "parts in inches don't take a question each" {
 const by_pin = Split { group: "a", word: "pin" }
 
 test "a split's groups don't teach each other, until it's removed" {
-  var book = opened(["a;PIN 8x40;;", "a;ROD 6x20;;", "a;PIN 5x9;;", "b;PIN 5x9;;"])
+  var book =
+    workbook_of(["a;PIN 8x40;;", "a;ROD 6x20;;", "a;PIN 5x9;;", "b;PIN 5x9;;"], headings: headings)
   book.teach(0, "PIN 8x<40>")
   whole = copy book
   book.set_splits([by_pin])
@@ -144,7 +146,8 @@ test "a split's groups don't teach each other, until it's removed" {
 }
 
 test "the commonest layout is counted in each of a split's groups" {
-  var book = opened(["a;ROD 5;;", "a;PIN 4x9 A2;;", "a;PIN 8x40;;", "a;PIN 6x20;;"])
+  var book =
+    workbook_of(["a;ROD 5;;", "a;PIN 4x9 A2;;", "a;PIN 8x40;;", "a;PIN 6x20;;"], headings: headings)
   book.set_splits([by_pin])
   expect book.asks() == "PIN 8x40"
 }
