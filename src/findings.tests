@@ -1,5 +1,5 @@
 import ./choice { Measure }
-import ./helpers { marked }
+import ./helpers { inch_sizes, marked }
 
 fn unanswered(field: Field, texts: [Str]) -> Findings {
   Findings(field, Frozen.of(texts.map(text => Description(text))), texts.map(_ => none))
@@ -58,8 +58,6 @@ const formats = [
   "HOSE 15m $D",
   "ELBOW 90° Ø$D",
 ]
-
-const inch_sizes = [`2"`, `1/2"`, `1-1/4"`, `1½"`, `½"`, "2-inch", "3 ft", `¹/₂"`]
 
 // The true example, with each size in inches if it's given, and else in mm.
 fn true_example(format: Str, field: Field, diameter: Str?, length: Str?) -> Example {

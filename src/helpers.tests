@@ -110,3 +110,30 @@ pub const rod_catalog = """
   ROD Ø0.5 L=30cm BRASS
   ROD Ø10.500 L=1m BRASS
   """
+
+pub const inch_sizes: List<Text> = [
+  `2"`,
+  `2 "`,
+  "2’’",
+  "2 in",
+  "2-inch",
+  "2 ft",
+  "3 ft",
+  "2-foot",
+  `1/2"`,
+  `1/2 "`,
+  "1/2-inch",
+  `1 1/2"`,
+  `1-1/4"`,
+  "1-1/4 in",
+  "3\u{2044}4\"",
+  `½"`,
+  `1½"`,
+  `1 ½ "`,
+  "1-½in",
+  "½ inch",
+  "1½",
+  `¹/₂"`,
+  "¹⁵\u{2044}₁₆ in",
+  "¹⁵\u{2044}₁₆in",
+]

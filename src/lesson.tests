@@ -1,6 +1,6 @@
 import unicode
 import ./choice { Field, Measure, Span }
-import ./helpers { marked }
+import ./helpers { inch_sizes, marked }
 
 fn taught(field: Field, texts: [Str]) -> Lesson { Lesson(texts.map(text => marked(text, field))) }
 
@@ -601,20 +601,6 @@ test "a number after a space and a comma waits until one like it has been chosen
   }
 }
 
-const inch_sizes = [
-  `2"`,
-  `2 "`,
-  "2 in",
-  "2-inch",
-  "2 ft",
-  `1/2"`,
-  `1 1/2"`,
-  `½"`,
-  "½ inch",
-  `¹/₂"`,
-  "¹⁵\u{2044}₁₆in",
-]
-
 // Whatever isn't a letter or a digit may join a number to a size in inches.
 test "a number with no unit is never filled in if only signs part it from inches" (
   drawn: [Char; 2],
@@ -628,8 +614,9 @@ test "a number with no unit is never filled in if only signs part it from inches
     for size in inch_sizes {
       text = "ROD Q~7{left}{link}{right}{size}"
 
-      // There the sign is a decimal point, and another number stands between.
-      if text.contains(".1 1/2") { continue }
+      // In .1 1/2" the sign is a decimal point, and another number stands between.
+      has_whole_part = size.starts_with("1") and not size.starts_with("1/")
+      if has_whole_part and text.ends_with(".{size}") { continue }
       expect "{text}: {lesson.says(text)}" != "{text}: 7 mm"
     }
   }

@@ -1,3 +1,5 @@
+import ./helpers { inch_sizes }
+
 const known = Conventions { materials: [["stainless", "steel"], ["a", "2"], ["steel"]] }
 
 fn found(rule: Rule, text: Str, conventions: Conventions = known) -> Text {
@@ -76,30 +78,6 @@ test ordinal {
   13 => "13th"
   21 => "21st"
 }
-
-const inch_sizes: List<Text> = [
-  `2"`,
-  `2 "`,
-  "2’’",
-  "2 in",
-  "2-inch",
-  "2 ft",
-  "2-foot",
-  `1/2"`,
-  `1/2 "`,
-  "1/2-inch",
-  `1 1/2"`,
-  "1-1/4 in",
-  "3\u{2044}4\"",
-  `½"`,
-  `1½"`,
-  `1 ½ "`,
-  "1-½in",
-  "½ inch",
-  "1½",
-  `¹/₂"`,
-  "¹⁵\u{2044}₁₆ in",
-]
 
 // Each rule that finds the number at `at` by its position and up to two neighbors on each side.
 fn rules_that_find(description: Description, at: Size) -> List<Rule> {
