@@ -2,22 +2,15 @@ import random
 import ./by_hand
 import ./catalog { Catalog }
 import ./description { Description }
-import ./helpers { answer, confirmed, random_choice, rod_catalog, workbook_of }
+import ./helpers {
+  answer, bolts_and_studs, cells, cells_after, column, confirmed, random_choice, rod_catalog,
+  workbook_of,
+}
 import ./splits { Split }
 import ./workbook { Answer }
 
 fn exported(text: Str, answers: [Answer], min_places: Size = 0) -> Text {
   to_csv(Workbook(Catalog.read(text), answers), min_places)
-}
-
-fn column(text: Str, name: Str) -> List<Text> {
-  separator = csv.guess_separator(text.cut('\n').0)
-  var reader = csv.named_reader(text, separator), cells = List<Text>()
-  while reader.next() {
-    cells.push(reader.get(name) else panic("there's no such column"))
-  }
-
-  cells
 }
 
 test "each field comes with its status and its pattern" {
@@ -61,14 +54,6 @@ test "the catalog's own cells come through unchanged" (rows: List<(Text, Text, T
   expect column(text, "note") == rows.map(row => row.0)
   expect column(text, "description") == rows.map(row => row.1)
   for at, length in column(text, "length") { expect rows[at].2.is_blank() or length == rows[at].2 }
-}
-
-// Each row's exported cell for the field, followed by its status.
-fn cells(book: Workbook, field: Field) -> List<Text> {
-  text = to_csv(book)
-  values = column(text, if field.is_length { "{field.name}_mm" } else { copy field.name })
-  statuses = column(text, "{field.name}_status")
-  List.filled_by(values.size, row => copy "{values[row]} {statuses[row]}".trim())
 }
 
 test "one and a half inches isn't filled in as 1 mm" {
@@ -278,16 +263,6 @@ test "a size is absent only if each word was in some part that lacks it" {
     confirmed("HEX NUT M[8] (STEEL)") + confirmed("WING NUT M[6] (BRASS)"),
   )
   expect cells(nuts, :length) == ["absent", "review"]
-}
-
-fn bolts_and_studs() -> List<Answer> {
-  [
-    `BOLT M[8]x{40} (A2)`,
-    `BOLT M[6]x{20} (A2) BOX 50`,
-    `STUD M[8] L={30} (A2)`,
-    `STUD L={25} M[10] (A2) BOX 50`,
-    `BOLT DIN 933 M[12]x{60} ZN (A2)`,
-  ].flat_map(text => confirmed(text))
 }
 
 test "a thread's pitch isn't filled in as the length, beside a length in inches" {
@@ -555,11 +530,6 @@ test "a size that needs more decimals than were asked for isn't rounded" {
   )
   expect column(text, "Diameter") == ["3.175 mm", "0.00 mm"]
   expect column(text, "Length (m)") == ["1.255", "0.004"]
-}
-
-// The field's cell and status for each description, in one group with these answers.
-fn cells_after(answers: [Answer], field: Field, descriptions: [Text]) -> List<Text> {
-  cells(workbook_of(descriptions, answers), field)
 }
 
 fn spacer_answers() -> List<Answer> {

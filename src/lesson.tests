@@ -1,95 +1,85 @@
 import unicode
 import ./choice { Field, Measure, Span }
-import ./helpers { inch_sizes, marked }
-
-fn taught(field: Field, texts: [Str]) -> Lesson { Lesson(texts.map(text => marked(text, field))) }
-
-fn Lesson.says(self, text: Str) -> Text {
-  match @verdict(Description(text)) {
-    :no_patterns => "no patterns"
-    :disputed => "disputed"
-    :agreed(value) => value.text('.')
-  }
-}
+import ./helpers { inch_sizes, marked, says, taught, taught_formats }
 
 test "with no examples, nothing is filled in" {
-  expect taught(:length, []).says("BOLT M8x40") == "no patterns"
+  expect says(taught(:length, []), "BOLT M8x40") == "no patterns"
 }
 
 test "one example settles only descriptions that are like it" {
   lesson = taught(:diameter, ["BOLT M<8>x40 STEEL"])
-  expect lesson.says("BOLT M2,5x16 BRASS") == "2.5 mm"
-  expect lesson.says("SCREW M6x20 STEEL") == "disputed"
+  expect says(lesson, "BOLT M2,5x16 BRASS") == "2.5 mm"
+  expect says(lesson, "SCREW M6x20 STEEL") == "disputed"
 }
 
 test "a second example rules out what was a coincidence" {
   lesson = taught(:diameter, ["BOLT M<8>x40 STEEL", "DIN 912 SCREW M<6>x20"])
-  expect lesson.says("STUD M12x100 BRASS") == "12 mm"
-  expect lesson.says("STUD M12x100 A2") == "disputed"  // It was the 2nd-last number in both.
+  expect says(lesson, "STUD M12x100 BRASS") == "12 mm"
+  expect says(lesson, "STUD M12x100 A2") == "disputed"  // It was the 2nd-last number in both.
   expect lesson.patterns[0].text() == "the number after [m], in mm by default"
 }
 
 test "a group may have several formats" {
   lesson = taught(:length, ["M8x<40>", "BOLT M6x<20> A2", "D=8 L=<30>", "L=<25> D=4 BRASS"])
-  expect lesson.says("STUD M10x60 STEEL") == "60 mm"
-  expect lesson.says("D=3 L=12") == "12 mm"
+  expect says(lesson, "STUD M10x60 STEEL") == "60 mm"
+  expect says(lesson, "D=3 L=12") == "12 mm"
   expect lesson.patterns[0].rules.size == 2
 }
 
 test "a position that fits every example doesn't settle an unfamiliar description" {
   lesson = taught(:diameter, ["M<8>x40", "PIN D=<6> L=30", "ROD Ø<5> 100 LONG"])
-  expect lesson.says("PIN L=40 D=8") == "disputed"
-  expect lesson.says("ISO 4017 8/40") == "disputed"
+  expect says(lesson, "PIN L=40 D=8") == "disputed"
+  expect says(lesson, "ISO 4017 8/40") == "disputed"
 }
 
 test "units tell numbers apart, and are converted" {
   lesson = taught(:length, ["HOSE 12mm <5m> RED", "TUBE <2,5 m> 8mm"])
-  expect lesson.says("PIPE 20mm PVC 0,75 m") == "750 mm"
+  expect says(lesson, "PIPE 20mm PVC 0,75 m") == "750 mm"
 }
 
 test "a number with no unit takes the one that was confirmed" {
   lesson = Lesson([marked("ROD L=<12>", :length, :cm)])
-  expect lesson.says("ROD L=3,5") == "35 mm"
-  expect taught(:length, ["ROD L=<12mm>"]).says("ROD L=3,5") == "nothing"
-  expect taught(:diameter, ["ROD <8>x40mm"]).says("ROD 2x30cm") == "disputed"
+  expect says(lesson, "ROD L=3,5") == "35 mm"
+  expect says(taught(:length, ["ROD L=<12mm>"]), "ROD L=3,5") == "nothing"
+  expect says(taught(:diameter, ["ROD <8>x40mm"]), "ROD 2x30cm") == "disputed"
 }
 
 test "1,250 is disputed until one like it is confirmed" {
   plain = marked("ROD L=<40>", :length)
-  expect Lesson([plain]).says("ROD L=1,250") == "disputed"
+  expect says(Lesson([plain]), "ROD L=1,250") == "disputed"
   decimal = Lesson([plain, marked("ROD L=<3,175>", :length)])
-  expect decimal.says("ROD L=1,250") == "1.25 mm" and decimal.says("ROD L=1.250") == "disputed"
+  expect says(decimal, "ROD L=1,250") == "1.25 mm" and says(decimal, "ROD L=1.250") == "disputed"
   thousands = Lesson([plain, marked("ROD L=<2.000>", :length, is_in_thousands: true)])
-  expect thousands.says("ROD L=1.250") == "1250 mm" and thousands.says("ROD L=1.25") == "1.25 mm"
+  expect says(thousands, "ROD L=1.250") == "1250 mm" and says(thousands, "ROD L=1.25") == "1.25 mm"
 }
 
 test "a word in a material's place isn't taken for one until it's confirmed" {
   lesson =
     taught(:material, ["PIN 8x40 <STEEL>", "BOLT M6x20 <A2>", "STUD M4x10 <STAINLESS STEEL>"])
-  expect lesson.says("STUD M5x30 Stainless Steel") == "Stainless Steel"
-  expect lesson.says("STUD M5x30 BLACK") == "disputed"
+  expect says(lesson, "STUD M5x30 Stainless Steel") == "Stainless Steel"
+  expect says(lesson, "STUD M5x30 BLACK") == "disputed"
 }
 
 test "a known material with a word in front of it may be another material" {
   lesson = taught(:material, ["PIN 8x40 <STEEL>", "<BRASS> ROD L=5", "NUT, <STEEL>, M8"])
-  expect lesson.says("NUT (STEEL) 4") == "STEEL" and lesson.says("RIVET (STEEL) 4") == "disputed"
-  expect lesson.says("NUT (STAINLESS STEEL) 4") == "disputed"
-  expect lesson.says("RIVET (STAINLESS STEEL) 4") == "disputed"
+  expect says(lesson, "NUT (STEEL) 4") == "STEEL" and says(lesson, "RIVET (STEEL) 4") == "disputed"
+  expect says(lesson, "NUT (STAINLESS STEEL) 4") == "disputed"
+  expect says(lesson, "RIVET (STAINLESS STEEL) 4") == "disputed"
 }
 
 test "a material can be picked out of the middle of a code" {
-  expect taught(:material, ["M M 8 A2 A<2 A2>"]).says("M M 8 A2 A2 A2") == "2 A2"
+  expect says(taught(:material, ["M M 8 A2 A<2 A2>"]), "M M 8 A2 A2 A2") == "2 A2"
 }
 
 test "an example may say that a field isn't given" {
-  expect taught(:length, ["WASHER 8x1,6"]).says("WASHER 10x2") == "nothing"
+  expect says(taught(:length, ["WASHER 8x1,6"]), "WASHER 10x2") == "nothing"
   lesson = taught(:length, ["WASHER 8x1,6", "PIN 8x<40>"])
-  expect lesson.says("WASHER 10x2") != "2 mm"
+  expect says(lesson, "WASHER 10x2") != "2 mm"
 }
 
 test "examples that contradict each other leave no patterns" {
   lesson = taught(:diameter, ["PIN <8>x40", "PIN 40x<8>"])
-  expect lesson.says("PIN 6x20") == "no patterns" and lesson.unexplained == 0
+  expect says(lesson, "PIN 6x20") == "no patterns" and lesson.unexplained == 0
 }
 
 test "opinions say who wants what" {
@@ -105,7 +95,7 @@ const loosely_labeled: List<Text> = ["L=<40>", "7 ROD L=<2m> 8", "3 4 BAR L=<50>
 
 // A person reads `size` as `truth`. The patterns may give that or leave it to her.
 fn expect_true_or_asked(lesson: Lesson, size: Str, truth: Str) {
-  said = lesson.says("ROD L={size}")
+  said = says(lesson, "ROD L={size}")
   expect ["nothing", "disputed", truth].map(right => "{size} is {right}").has("{size} is {said}")
 }
 
@@ -153,16 +143,16 @@ test "nor is a number filled in that may not be a metric length at all" {
 test "an ordinary word or number after a size doesn't hold it up" {
   lesson = Lesson(loosely_labeled.map(text => marked(text, :length)))
   next = each("", " MESSING", " INOX", " M8", "-M8", "A2", "LG", "/22", " 50", " 1.4301", ", 100")
-  expect lesson.says("ROD L=40{next}") == "40 mm"
+  expect says(lesson, "ROD L=40{next}") == "40 mm"
 }
 
 test "once one such number is confirmed, its like are filled in" {
   pins = taught(:diameter, ["PIN <8>/40", "PIN <3>/16"])
-  expect pins.says("PIN 3/16") == "3 mm" and pins.says("PIN 3/4") == "disputed"
-  expect taught(:length, ["M8x<40> 100 PCS"]).says("M6x20 500 PCS") == "20 mm"
+  expect says(pins, "PIN 3/16") == "3 mm" and says(pins, "PIN 3/4") == "disputed"
+  expect says(taught(:length, ["M8x<40> 100 PCS"]), "M6x20 500 PCS") == "20 mm"
   rods = Lesson([marked("ROD L=<40>", :length), marked("ROD L=<2> mtrs", :length, :m)])
   expect_true_or_asked(rods, "3 mtrs", "3000 mm")
-  expect Lesson([marked("ROD L=<2> mtrs", :length, :m)]).says("ROD L=3 mtrs") == "3000 mm"
+  expect says(Lesson([marked("ROD L=<2> mtrs", :length, :m)]), "ROD L=3 mtrs") == "3000 mm"
 }
 
 const words = ["M", "x", "8", "40", "1,250", "2 cm", "1/2\"", "steel", "A2", "=", "L", ","]
@@ -198,13 +188,8 @@ test "the search finds patterns or names an obstacle" (field: Field, drawn: List
 
 test "a thread's pitch isn't filled in as the length, beside an L= that was taught too" {
   lesson = taught(:length, ["M8x<40>", "BOLT M6x<20> A2", "D=8 L=<30>", "L=<25> D=4 BRASS"])
-  expect lesson.says("STUD M8x1 L=40 ZN BOX 50") == "disputed"
+  expect says(lesson, "STUD M8x1 L=40 ZN BOX 50") == "disputed"
 }
-
-const taught_formats: List<Text> = [
-  "M8x<40>", "BOLT M6x<20> A2", "D=8 L=<30>", "L=<25> D=4 BRASS", "<50> LONG 7", "ROD 5, <60> LONG",
-  "HOSE 12mm <5m>", "<2m> TUBE 8mm",
-]
 
 const length_phrases = ["M8x1", "L=40", "70 LONG", "3m"]
 
@@ -231,7 +216,7 @@ test "nothing is filled in while any rule in use finds another value" (are_taugh
 
 test "a color isn't filled in as a material where examples name several materials" {
   lesson = taught(:material, ["BRUSH/STEEL/<STEEL>/BRASS/RED", "BRUSH/RED/<BRASS>/SOFT/ROUND"])
-  expect lesson.says("BRUSH/RED/BLACK/RED/RED") == "disputed"
+  expect says(lesson, "BRUSH/RED/BLACK/RED/RED") == "disputed"
 }
 
 test "whatever stands around the examples' materials, only a confirmed one is filled in" {
@@ -246,18 +231,18 @@ test "whatever stands around the examples' materials, only a confirmed one is fi
     }) + [marked("SOFT/<STEEL>/ROUND/SOFT/X", :material)]
   )
   for neighbor in others + ["BIG"] {
-    said = lesson.says("BRUSH/{neighbor}/BLACK/{neighbor}/BIG/X")
+    said = says(lesson, "BRUSH/{neighbor}/BLACK/{neighbor}/BIG/X")
     expect said is "disputed" | "nothing" | "STEEL" | "BRASS"
   }
 }
 
 test "a number in doubt still waits if a rule found an example's value in another piece" {
   lesson = taught(:length, ["L=<40>", "7 ROD L=<50> 8", "3 4 D=<20> L=20 100 PCS 5 6"])
-  expect lesson.says("BAR L=2 mtrs") == "disputed"
+  expect says(lesson, "BAR L=2 mtrs") == "disputed"
 }
 
 test "the 2 in 2x30cm isn't filled in as 2 mm after an example with no units" {
-  expect taught(:diameter, ["ROD <8>x40"]).says("ROD 2x30cm") == "disputed"
+  expect says(taught(:diameter, ["ROD <8>x40"]), "ROD 2x30cm") == "disputed"
 }
 
 test "a number that may share the next one's unit has that unit, or is asked about" {
@@ -267,18 +252,19 @@ test "a number that may share the next one's unit has that unit, or is asked abo
   (unit, truth) = each(("cm", "20 mm"), (" m", "2000 mm"), ("dm", "200 mm"))
   expect_true_or_asked(lesson, "2{sign}30{unit}", truth)
   expect_true_or_asked(lesson, `2-3"`, "no length")
-  expect lesson.says("ROD L=2{sign}30mm") == "2 mm" and lesson.says(`ROD L=4x2"`) == "4 mm"
+  expect says(lesson, "ROD L=2{sign}30mm") == "2 mm" and says(lesson, `ROD L=4x2"`) == "4 mm"
 }
 
 test "a number that's chosen beside a size in inches contradicts no metric example" {
   lesson = taught(:diameter, [`PIPE Ø1/2" L=2m DN<15>`, "PIPE Ø<20> L=2m"])
-  expect lesson.says(`PIPE Ø3/4" L=5m DN20`) == "20 mm" and lesson.says("PIPE Ø32 L=5m") == "32 mm"
-  expect lesson.says("PIPE Ø2 mtrs L=5m") == "disputed"
+  expect says(lesson, `PIPE Ø3/4" L=5m DN20`) == "20 mm"
+    and says(lesson, "PIPE Ø32 L=5m") == "32 mm"
+  expect says(lesson, "PIPE Ø2 mtrs L=5m") == "disputed"
 }
 
 test "a rule that lands on inches in an example still disputes other descriptions" {
   lesson = taught(:diameter, [`PIPE Ø1/2" DN<15>`, "PIPE Ø<20>"])
-  expect lesson.says("PIPE Ø20 PN16") == "disputed"
+  expect says(lesson, "PIPE Ø20 PN16") == "disputed"
 }
 
 // The lesson would drop one that doesn't, and with it the disputes that it was there for.
@@ -306,7 +292,7 @@ test "choosing from two numbers that may be one settles just the pairs before th
   for at, texts in sequels {
     for sequel in texts {
       text = "ROD L=1{gap}250{sequel}"
-      expect "{text}: {lesson.says(text)}"
+      expect "{text}: {says(lesson, text)}"
         == "{text}: {if at == chosen { "1 mm" } else { "disputed" }}"
     }
   }
@@ -314,12 +300,12 @@ test "choosing from two numbers that may be one settles just the pairs before th
 
 test "that holds for the second of the two, and for a number that's in two pairs" {
   second = taught(:length, ["D=8 <100> LONG", "7 x 12 <20> ZN 4", "4 x 5 x 6 <30> 1.2.3"])
-  expect second.says("D=6 250 LONG") == "250 mm" and second.says("D=1 250 ZN") == "disputed"
+  expect says(second, "D=6 250 LONG") == "250 mm" and says(second, "D=1 250 ZN") == "disputed"
 
   first =
     taught(:length, ["1 2 BAR <40> 100 PCS", "3 4 5 ROD <50> 200 PCS ZN 9", "6 7 <60> 8 ZN 1 x 2"])
-  expect first.says("1 2 BAR 250 100 PCS") == "250 mm"
-    and first.says("1 2 250 100 PCS") == "disputed"
+  expect says(first, "1 2 BAR 250 100 PCS") == "250 mm"
+    and says(first, "1 2 250 100 PCS") == "disputed"
 }
 
 test "nor is a pair settled by a lone number that has another of its doubts" {
@@ -328,7 +314,7 @@ test "nor is a pair settled by a lone number that has another of its doubts" {
       text => marked(text, :length, :m)
     )
   )
-  expect lesson.says("L=250 mtrs") == "250000 mm" and lesson.says("L=1 250 mtrs") == "disputed"
+  expect says(lesson, "L=250 mtrs") == "250000 mm" and says(lesson, "L=1 250 mtrs") == "disputed"
 }
 
 test "a number in doubt waits, though another rule finds the same value" (are_taught: [Bool; 8]) {
@@ -347,7 +333,7 @@ test "a number in doubt waits, though another rule finds the same value" (are_ta
           and description.doubted_at(measure.at) is not none
       })
 
-      if finds_doubtful { expect (text, lesson.says(text)) == (text, "disputed") }
+      if finds_doubtful { expect (text, says(lesson, text)) == (text, "disputed") }
     }
   }
 }
@@ -370,7 +356,7 @@ test "an M after a number is meters, unless it may be the first letter of an abb
       is_abbreviation = sign is "/" | "-" | "." | "–"
         and letter.lower_ascii() is 'f' | 'm' | 's'
         and rest is not "8" | "S" | "OLL" | "é"
-      expect "{text}: {lesson.says(text)}"
+      expect "{text}: {says(lesson, text)}"
         == "{text}: {if is_abbreviation { "disputed" } else { "12000 mm" }}"
     }
   }
@@ -386,7 +372,7 @@ fn expect_settled_just_by_like(sizes: [(Str, Str)]) {
     for (size, doubts) in sizes {
       part = marked("ROD L={size}", :length)
       is_settled = doubts.words().all(doubt => settled.words().has(doubt))
-      expect "after {chosen}, {size} is {lesson.says(part.description.text)}"
+      expect "after {chosen}, {size} is {says(lesson, part.description.text)}"
         == "after {chosen}, {size} is {if is_settled { part.value().text('.') } else { "disputed" }}"
     }
   }
@@ -409,7 +395,7 @@ test "a number before M/F is only like another before the same two letters" {
 
 test "a number in doubt isn't settled by one that only has the chosen number's value" {
   lesson = taught(:length, ["L=<40>", "7 ROD L=<50> 8", "3 4 D=<20> L=20 M/F 5 6"])
-  expect lesson.says("BAR L=12 M/F") == "disputed"
+  expect says(lesson, "BAR L=12 M/F") == "disputed"
 }
 
 // All of its numbers have one value, so a rule can give an answer from a piece that wasn't chosen.
@@ -436,12 +422,12 @@ test "whatever the examples are, a number in doubt waits until its like has been
 ) {
   lesson = Lesson(parts.map(part => part.example()))
   for part in parts {
-    expect lesson.says(part.example().description.text) == "20 mm"
+    expect says(lesson, part.example().description.text) == "20 mm"
   }
 
   for ending in [Ending.abbreviation, :unknown_unit] {
     text = ["A", "B", "C"].map(label => "{label} 7{ending.written}").join(" ")
-    expect lesson.says(text) != "7 mm" or parts.any(part => part.chosen_ending() == ending)
+    expect says(lesson, text) != "7 mm" or parts.any(part => part.chosen_ending() == ending)
   }
 }
 
@@ -484,7 +470,7 @@ test "whatever the examples are, no material is filled in beside a new word" (
     for after in Side.all {
       part = MaterialPart { before, is_steel: answered[0].is_steel, after }
       text = copy part.example().description.text
-      if part.has_new_word(answered) { expect (text, lesson.says(text)) == (text, "disputed") }
+      if part.has_new_word(answered) { expect (text, says(lesson, text)) == (text, "disputed") }
     }
   }
 }
@@ -502,7 +488,7 @@ test "a material waits just while a word beside it hasn't stood on that side of 
     for after in Side.all {
       part = MaterialPart { before, is_steel: false, after }
       text = copy part.example().description.text
-      expect "{text}: {lesson.says(text)}"
+      expect "{text}: {says(lesson, text)}"
         == "{text}: {if part.has_new_word([chosen]) { "disputed" } else { "PA66" }}"
     }
   }
@@ -511,8 +497,8 @@ test "a material waits just while a word beside it hasn't stood on that side of 
 test "a word isn't made familiar by a piece that only has the chosen material's name" {
   lesson =
     taught(:material, ["<STEEL> PIN 8 STEEL", "<STEEL> 6 CAP STEEL 5", "STEEL ZN 4 <STEEL> 3 2"])
-  expect lesson.says("STEEL PIN 7 STEEL") == "STEEL"
-  expect lesson.says("STEEL ZN 7 STEEL") == "disputed"
+  expect says(lesson, "STEEL PIN 7 STEEL") == "STEEL"
+  expect says(lesson, "STEEL ZN 7 STEEL") == "disputed"
 }
 
 // A later size in a run, with the sign and the labels that lead to it.
@@ -552,14 +538,14 @@ test "the first size of any run waits just if the next unit is metric, and isn't
   for size in later {
     text.add(size.text(next_unit is not :bare))
     if next_unit is :bare { next_unit = size.unit }
-    expect "{text}: {lesson.says(text)}"
+    expect "{text}: {says(lesson, text)}"
       == "{text}: {if next_unit.is_shared or is_beside_inches { "disputed" } else { "3 mm" }}"
   }
 }
 
 test "a word with an x in it doesn't join sizes" {
   between = each("BOX", "HEX", "INOX", "MAX.", "XLPE", "PVC", "x 2 PCS", "x 2,", "LONG FLEX PIPE x")
-  expect Lesson(by_label_alone()).says("ROD L=3 {between} 50cm") == "3 mm"
+  expect says(Lesson(by_label_alone()), "ROD L=3 {between} 50cm") == "3 mm"
 }
 
 test "a size in a run is like another that may share the same unit" {
@@ -582,12 +568,12 @@ test "a size in a run is like another that may share the same unit" {
 test "one doubt doesn't hide another" {
   lesson =
     taught(:length, ["<40> x 5 LONG 7m", "1 2 D=<50> x 6 LONG", "4 5 6 PIN 1/<2> x 7 LONG 8 9"])
-  expect lesson.says("PIN 1/2 x 7 LONG") == "2 mm"
-  expect lesson.says("PIN 1/2 x 7cm LONG") == "disputed"
+  expect says(lesson, "PIN 1/2 x 7 LONG") == "2 mm"
+  expect says(lesson, "PIN 1/2 x 7cm LONG") == "disputed"
 }
 
 test "a fraction with no mark is still in doubt after a decimal comma" {
-  expect Lesson(by_label_alone()).says("ROD L=,{each("3/4", "1 1/2")}") == "disputed"
+  expect says(Lesson(by_label_alone()), "ROD L=,{each("3/4", "1 1/2")}") == "disputed"
 }
 
 test "a number after a space and a comma waits until one like it has been chosen" {
@@ -595,9 +581,9 @@ test "a number after a space and a comma waits until one like it has been chosen
   space = each(" ", "  ", "\u{a0}", "\t")
   for before in ["ROD", "ROD 8", "ROD L=", "ROD 8 x"] {
     text = "{before}{space},5m"
-    expect Lesson(examples).says(text) == "disputed"
-    expect Lesson(examples).says("{before}{space}, 5m") == "5000 mm"
-    expect Lesson(examples + [marked("2 3 4 BAR ,<6m>", :length)]).says(text) == "5000 mm"
+    expect says(Lesson(examples), text) == "disputed"
+    expect says(Lesson(examples), "{before}{space}, 5m") == "5000 mm"
+    expect says(Lesson(examples + [marked("2 3 4 BAR ,<6m>", :length)]), text) == "5000 mm"
   }
 }
 
@@ -617,7 +603,7 @@ test "a number with no unit is never filled in if only signs part it from inches
       // In .1 1/2" the sign is a decimal point, and another number stands between.
       has_whole_part = size.starts_with("1") and not size.starts_with("1/")
       if has_whole_part and text.ends_with(".{size}") { continue }
-      expect "{text}: {lesson.says(text)}" != "{text}: 7 mm"
+      expect "{text}: {says(lesson, text)}" != "{text}: 7 mm"
     }
   }
 }
@@ -626,14 +612,14 @@ test "nor is one that follows inches, but a unit or another word clears it on ei
   size = inch_sizes[each(0..inch_sizes.size)]
   last = taught(:length, ["<40> LONG", "7 x 8 <2m> LONG 9 9 9", "3m 4m 5m BAR (<50> LONG 6m 7m"])
   for link in [" ", " - ", "+", " (", " to "] {
-    expect last.says("{size}{link}7 LONG") == "disputed"
-    expect last.says("{size}{link}7mm LONG") == "7 mm"
-    expect Lesson(by_label_alone()).says("L=7mm{link}{size}") == "7 mm"
+    expect says(last, "{size}{link}7 LONG") == "disputed"
+    expect says(last, "{size}{link}7mm LONG") == "7 mm"
+    expect says(Lesson(by_label_alone()), "L=7mm{link}{size}") == "7 mm"
   }
 
   for link in [" THREAD ", " x ", " to fit ", " - NPT - "] {
-    expect last.says("{size}{link}7 LONG") == "7 mm"
-    expect Lesson(by_label_alone()).says("L=7{link}{size}") == "7 mm"
+    expect says(last, "{size}{link}7 LONG") == "7 mm"
+    expect says(Lesson(by_label_alone()), "L=7{link}{size}") == "7 mm"
   }
 }
 
