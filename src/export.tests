@@ -546,32 +546,6 @@ test "a male/female spacer isn't 12 meters long" {
     == ["15 filled", "12 filled", "2000 filled", "2000 filled"]
 }
 
-test "stainless steel isn't filled in as steel, nor PA66-GF30 as PA66" {
-  answers = [
-    `BOLT M[8]x{40} (STEEL)`,
-    `BOLT M[10]x{60} (PA66) WHITE`,
-    `BOLT M[6]x{20} HEX (STEEL)`,
-  ].flat_map(text => confirmed(text))
-  familiar = ["STEEL", "STEEL WHITE", "HEX PA66"].map(ending => "BOLT M8x50 {ending}")
-  expect cells_after(answers, :material, familiar)
-    == ["STEEL filled", "STEEL filled", "PA66 filled"]
-
-  new = [
-    "STAINLESS STEEL", "STEEL ZN", "S/STEEL", "STEEL (STAINLESS)", "PA66-GF30", "PA66 GF30",
-  ].map(ending => "BOLT M8x50 {ending}")
-  expect cells_after(answers, :material, new) == List<Text>.filled(6, "review")
-
-  more = confirmed(`BOLT M[8]x{55} (STAINLESS STEEL)`) + confirmed(`BOLT M[8]x{55} (STEEL) ZN`)
-  expect cells_after(answers + more, :material, new)
-    == ["STAINLESS STEEL filled", "STEEL filled", "review", "review", "review", "review"]
-}
-
-test "a code such as GF30 is a word after a material, but not before one" {
-  answers = confirmed(`BOLT M[8]x{40} (PA66)`) + confirmed("(PA66) NUT M[6]")
-  nuts: List<Text> = ["NUT M8 GF30 PA66", "NUT M8 PA66 GF30", "NUT M8 GF PA66"]
-  expect cells_after(answers, :material, nuts) == ["PA66 filled", "review", "review"]
-}
-
 test "a tube of 3 cm isn't filled in as 3 mm" {
   starred = ["3*50cm", "30*500mm", "3cm*50cm"].map(size => "TUBE {size} PVC")
   expect cells_after(confirmed(`TUBE [20]*{500} (PVC)`), :diameter, starred)

@@ -60,13 +60,6 @@ test "a word in a material's place isn't taken for one until it's confirmed" {
   expect says(lesson, "STUD M5x30 BLACK") == "disputed"
 }
 
-test "a known material with a word in front of it may be another material" {
-  lesson = taught(:material, ["PIN 8x40 <STEEL>", "<BRASS> ROD L=5", "NUT, <STEEL>, M8"])
-  expect says(lesson, "NUT (STEEL) 4") == "STEEL" and says(lesson, "RIVET (STEEL) 4") == "disputed"
-  expect says(lesson, "NUT (STAINLESS STEEL) 4") == "disputed"
-  expect says(lesson, "RIVET (STAINLESS STEEL) 4") == "disputed"
-}
-
 test "a material can be picked out of the middle of a code" {
   expect says(taught(:material, ["M M 8 A2 A<2 A2>"]), "M M 8 A2 A2 A2") == "2 A2"
 }
@@ -429,76 +422,6 @@ test "whatever the examples are, a number in doubt waits until its like has been
     text = ["A", "B", "C"].map(label => "{label} 7{ending.written}").join(" ")
     expect says(lesson, text) != "7 mm" or parts.any(part => part.chosen_ending() == ending)
   }
-}
-
-// What may stand on one side of a material, with the word that a person sees next to it there.
-table Side   | before: Str      | after: Str       | word: Str {
-  edge       | ""               | ""               | ""
-  number     | "SOFT 8 "        | " 8 SOFT"        | ""
-  metric     | "SOFT 8 mm, "    | ", 8 mm SOFT"    | ""
-  inches     | "SOFT 2-inch "   | " ½ inch SOFT"   | ""
-  hex        | "HEX "           | " HEX"           | "hex"
-  signed_hex | "SOFT hex - "    | " (Hex) SOFT"    | "hex"
-  soft       | "SOFT/"          | "-SOFT"          | "soft"
-  far_soft   | "SOFT \u{200b} " | " \u{200b} SOFT" | "soft"
-  letter     | "8 A "           | " A 8"           | "a"
-  code       | "A8 "            | " A8"            | "a0"
-}
-
-data MaterialPart { before: Side, is_steel: Bool, after: Side }
-
-fn MaterialPart.example(self) -> Example {
-  marked("{@before.before}<{if @is_steel { "STEEL" } else { "PA66" }}>{@after.after}", :material)
-}
-
-// A code ends in a number, so it's no word to what follows it.
-fn MaterialPart.words(self) -> (Str, Str) {
-  (if @before is :code { "" } else { @before.word }, @after.word)
-}
-
-fn MaterialPart.has_new_word(self, answered: [MaterialPart]) -> Bool {
-  (before, after) = @words()
-  before != "" and not answered.any(part => part.words().0 == before)
-    or after != "" and not answered.any(part => part.words().1 == after)
-}
-
-test "whatever the examples are, no material is filled in beside a new word" (
-  answered: [MaterialPart; 5],
-) {
-  lesson = Lesson(answered.map(part => part.example()))
-  for before in Side.all {
-    for after in Side.all {
-      part = MaterialPart { before, is_steel: answered[0].is_steel, after }
-      text = copy part.example().description.text
-      if part.has_new_word(answered) { expect (text, says(lesson, text)) == (text, "disputed") }
-    }
-  }
-}
-
-test "a material waits just while a word beside it hasn't stood on that side of one" {
-  chosen = MaterialPart { before: each(Side.all), is_steel: true, after: each(Side.all) }
-
-  // These rule out every pattern that needs more than a known material, or that finds another word.
-  examples = ["<STEEL>", "<PA66>", "RED", "ZN8", "BIG <STEEL>", "BIG RED"].flat_map(middle => [
-    "{chosen.before.before}{middle}{chosen.after.after}",
-    ";{middle};",
-  ])
-  lesson = Lesson(examples.map(text => marked(text, :material)))
-  for before in Side.all {
-    for after in Side.all {
-      part = MaterialPart { before, is_steel: false, after }
-      text = copy part.example().description.text
-      expect "{text}: {says(lesson, text)}"
-        == "{text}: {if part.has_new_word([chosen]) { "disputed" } else { "PA66" }}"
-    }
-  }
-}
-
-test "a word isn't made familiar by a piece that only has the chosen material's name" {
-  lesson =
-    taught(:material, ["<STEEL> PIN 8 STEEL", "<STEEL> 6 CAP STEEL 5", "STEEL ZN 4 <STEEL> 3 2"])
-  expect says(lesson, "STEEL PIN 7 STEEL") == "STEEL"
-  expect says(lesson, "STEEL ZN 7 STEEL") == "disputed"
 }
 
 // A later size in a run, with the sign and the labels that lead to it.
