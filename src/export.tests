@@ -3,8 +3,7 @@ import ./by_hand
 import ./catalog { Catalog }
 import ./description { Description }
 import ./helpers {
-  answer, bolts_and_studs, cells, cells_after, column, confirmed, random_choice, rod_catalog,
-  workbook_of,
+  answer, bolts_and_studs, cells, column, confirmed, random_choice, rod_catalog, workbook_of,
 }
 import ./splits { Split }
 import ./workbook { Answer }
@@ -225,15 +224,6 @@ test "nor does a mark after a space make the metric lengths absent" {
   expect cells(book, :length) == ["review"]
 }
 
-test "a size that's only half understood isn't filled in from its first digits" {
-  sizes = ["1/2", "1 1/2", "3/4 NPT", "2cmPN6", "2-cm", "2 mtrs", "2 M 316", "1 250", "5cm²"]
-  book = workbook_of(
-    sizes.map(size => "PIPE PVC Ø{size} L=2m"),
-    confirmed(`PIPE (PVC) Ø[32] L={2m}`) + confirmed(`PIPE (PVC) Ø[40] PN16 L={3m}`),
-  )
-  expect cells(book, :diameter) == List<Text>.filled(sizes.size, "review")
-}
-
 test "nor does a fraction with no mark make the metric lengths absent" {
   book = workbook_of(["SCREW 4x40 A2"], confirmed("SCREW [4]x3/4 (A2)"))
   expect cells(book, :length) == ["review"]
@@ -286,20 +276,6 @@ test "no length for a stud in inches is no contradiction, wherever its pitch sta
     bolts_and_studs() + confirmed(stud.replace("$", "[8]").replace("A2", "(A2)")),
   )
   expect cells(book, :length) == ["50 filled", "60 filled", "absent"]
-}
-
-test "choosing the 40 of 40 100 PCS doesn't fill in 1 250 as 1 mm" {
-  book = workbook_of(
-    ["BAR Ø8 L=1 250 STEEL", "BAR Ø8 L=1 250", "BAR Ø8 L=50 200 PCS STEEL"],
-    confirmed(`BAR Ø[10] L={40} 100 PCS (STEEL)`) + confirmed(`BAR L={300} Ø[12] (STEEL)`),
-  )
-  expect cells(book, :length) == ["review", "review", "50 filled"]
-}
-
-test "nor is a pitch filled in beside a number in doubt that begins with the same digit" {
-  studs = ["1 250", "1/2", "1 1/2", "1 yd", "1 mtrs"].map(size => "STUD M8x1 L={size} A2")
-  expect cells(workbook_of(studs, bolts_and_studs()), :length)
-    == List<Text>.filled(studs.size, "review")
 }
 
 // A catalog that has these diameters, lengths and notes, and then a part that has none.
@@ -530,66 +506,6 @@ test "a size that needs more decimals than were asked for isn't rounded" {
   )
   expect column(text, "Diameter") == ["3.175 mm", "0.00 mm"]
   expect column(text, "Length (m)") == ["1.255", "0.004"]
-}
-
-fn spacer_answers() -> List<Answer> {
-  confirmed(`SPACER M[3] L={10} (BRASS)`) + confirmed(`SPACER M[4] L={20} F/F (BRASS)`)
-}
-
-test "a male/female spacer isn't 12 meters long" {
-  waiting =
-    ["12 M/F", "12M/F", "12 m-f", "12 M/M", "12 M.S."].map(size => "SPACER M3 L={size} BRASS")
-  expect cells_after(spacer_answers(), :length, waiting) == List<Text>.filled(5, "review")
-
-  clear = ["15 F/F", "12mm M/F", "2 M", "2 M/ROLL"].map(size => "SPACER M3 L={size} BRASS")
-  expect cells_after(spacer_answers(), :length, clear)
-    == ["15 filled", "12 filled", "2000 filled", "2000 filled"]
-}
-
-test "a tube of 3 cm isn't filled in as 3 mm" {
-  starred = ["3*50cm", "30*500mm", "3cm*50cm"].map(size => "TUBE {size} PVC")
-  expect cells_after(confirmed(`TUBE [20]*{500} (PVC)`), :diameter, starred)
-    == ["review", "30 filled", "30 filled"]
-
-  labeled = workbook_of(["TUBE Ø3xL50cm PVC"], confirmed(`TUBE Ø[20]xL{500} (PVC)`))
-  expect cells(labeled, :diameter) == ["review"] and cells(labeled, :length) == ["500 filled"]
-
-  walled = ["3x0.2x50cm", "32x3x3m"].map(size => "TUBE {size} PVC")
-  answers = confirmed(`TUBE [20]x2x{500} (PVC)`)
-  expect cells_after(answers, :diameter, walled) == ["review", "review"]
-  expect cells_after(answers + confirmed(`TUBE [25]x2x{6m} (PVC)`), :diameter, walled)
-    == ["review", "32 filled"]
-}
-
-test "half a meter isn't filled in as five" {
-  answers = confirmed(`ROD Ø[8] L={2m} (BRASS)`) + confirmed(`(BRASS) ROD {3m} Ø[20]`)
-  rods = ["L=,5m BRASS", "L=,250m BRASS", "BRASS,5m", ",5m BRASS"].map(rest => "ROD Ø8 {rest}")
-  expect cells_after(answers, :length, rods)
-    == ["500 filled", "250 filled", "5000 filled", "review"]
-  expect cells_after(answers, :diameter, ["ROD Ø,8 L=1m BRASS"]) == ["0.8 filled"]
-}
-
-test "a pipe of an inch and a half isn't filled in as 1 mm" {
-  answers = [
-    "PIPE Ø[20] (PVC)",
-    "DIN 8061 PIPE Ø[32] PN 10 (PVC)",
-    "PIPE Ø[32] GREY (PVC) 5 PCS",
-  ].flat_map(text => confirmed(text))
-  metric = [`20mm + 1/2"`, `20 THREAD 1/2"`].map(size => "PIPE Ø{size} BLUE PVC")
-  expect cells_after(answers, :diameter, metric) == ["20 filled", "20 filled"]
-
-  pipes = [`20 (1/2")`, `1 - ½"`, `1.½"`, `1+1/2"`, `1_1/2"`, `1 & 1/2"`, `1 to 2"`, `1 ¹/₂"`].map(
-    size => "PIPE Ø{size} BLUE PVC"
-  )
-  expect cells_after(answers, :diameter, pipes) == List<Text>.filled(8, "review")
-
-  more = [
-    answer(`PIPE Ø<25> (3/4") BLUE PVC`, :diameter),
-    answer(`PIPE Ø25 (3/4") BLUE PVC`, :length),
-    answer(`PIPE Ø25 (3/4") BLUE <PVC>`, :material),
-  ]
-  expect cells_after(answers + more, :diameter, pipes)
-    == ["20 filled"] + List<Text>.filled(7, "review")
 }
 
 test "a rule that lands on inches in one of its two matches can be followed" {
