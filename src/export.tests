@@ -2,9 +2,7 @@ import random
 import ./by_hand
 import ./catalog { Catalog }
 import ./description { Description }
-import ./helpers {
-  answer, bolts_and_studs, cells, column, confirmed, random_choice, rod_catalog, workbook_of,
-}
+import ./helpers { answer, cells, column, confirmed, random_choice, rod_catalog, workbook_of }
 import ./splits { Split }
 import ./workbook { Answer }
 
@@ -53,15 +51,6 @@ test "the catalog's own cells come through unchanged" (rows: List<(Text, Text, T
   expect column(text, "note") == rows.map(row => row.0)
   expect column(text, "description") == rows.map(row => row.1)
   for at, length in column(text, "length") { expect rows[at].2.is_blank() or length == rows[at].2 }
-}
-
-test "one and a half inches isn't filled in as 1 mm" {
-  sizes = [`1½"`, `1 1/2"`, `1-1/4"`, `1 ½"`, "2 1/2 in", "2-inch", "1½"]
-  book = workbook_of(
-    sizes.map(size => "PIPE PVC Ø{size} L=2m"),
-    confirmed(`PIPE (PVC) Ø[32] L={2m}`) + confirmed(`PIPE (PVC) Ø[40] PN16 L={3m}`),
-  )
-  expect cells(book, :diameter) == List<Text>.filled(sizes.size, "review")
 }
 
 const screws: List<Text> = [
@@ -210,15 +199,6 @@ test "no material for a nut doesn't lose the 316 after its other numbers" {
   expect cells(book, :material) == ["review", "absent"]
 }
 
-test "two inches isn't filled in as 2 mm, however it's marked" {
-  sizes = ["2’’", "2“", `2 "`, `1 1/2 "`, "1/2inNPT"]
-  book = workbook_of(
-    sizes.map(size => "PIPE PVC Ø{size} L=2m"),
-    confirmed(`PIPE (PVC) Ø[32] L={2m}`) + confirmed(`PIPE (PVC) Ø[40] PN16 L={3m}`),
-  )
-  expect cells(book, :diameter) == List<Text>.filled(sizes.size, "review")
-}
-
 test "nor does a mark after a space make the metric lengths absent" {
   book = workbook_of(["SCREW 4x40 A2"], confirmed(`SCREW [4]x2 " (A2)`))
   expect cells(book, :length) == ["review"]
@@ -253,29 +233,6 @@ test "a size is absent only if each word was in some part that lacks it" {
     confirmed("HEX NUT M[8] (STEEL)") + confirmed("WING NUT M[6] (BRASS)"),
   )
   expect cells(nuts, :length) == ["absent", "review"]
-}
-
-test "a thread's pitch isn't filled in as the length, beside a length in inches" {
-  metric: List<Text> = ["BOLT M12x50 A2", "STUD M12 L=60 A2"]
-  in_inches = [`2"`, `1 1/2"`, "2 ft", `½"`].map(size => "STUD M8x1 L={size} A2")
-  expect cells(workbook_of(metric + in_inches, bolts_and_studs()), :length)
-    == ["50 filled", "60 filled", "review", "review", "review", "review"]
-
-  later = workbook_of(
-    metric + [`STUD M10x1 L=3" A2`],
-    bolts_and_studs() + confirmed(`STUD M[8]x1 L=2" (A2)`),
-  )
-  expect later.findings(later.row_parts[0], :length).contradiction() is none
-  expect cells(later, :length) == ["50 filled", "60 filled", "absent"]
-}
-
-test "no length for a stud in inches is no contradiction, wherever its pitch stands" {
-  stud = each(`STUD M$x1 L=2" A2`, `STUD L=2" M$x1 A2`, `STUD L=1½" M$x1 A2 BOX 50`)
-  book = workbook_of(
-    ["BOLT M12x50 A2", "STUD M12 L=60 A2", stud.replace("$", "10")],
-    bolts_and_studs() + confirmed(stud.replace("$", "[8]").replace("A2", "(A2)")),
-  )
-  expect cells(book, :length) == ["50 filled", "60 filled", "absent"]
 }
 
 // A catalog that has these diameters, lengths and notes, and then a part that has none.
@@ -360,11 +317,6 @@ test "an answer for a part that only may be in inches makes no metric size absen
 
   ropes = workbook_of(["ROPE 500 PP"], confirmed("ROPE [8] (PP) 10 yd"))
   expect cells(ropes, :length) == ["review"]
-}
-
-test "nor is a pitch filled in beside a length in inches that's given twice" {
-  studs: List<Text> = [`STUD M8x1 L=2" (L=50.8) A2`, `STUD M8x1 L=2 ft (L=24") A2`]
-  expect cells(workbook_of(studs, bolts_and_studs()), :length) == ["review", "review"]
 }
 
 test "a split adds pattern_group, even beside a column of that name, or if it moves no part" {

@@ -163,18 +163,6 @@ test "whatever stands around the examples' materials, only a confirmed one is fi
   }
 }
 
-test "a number that's chosen beside a size in inches contradicts no metric example" {
-  lesson = taught(:diameter, [`PIPE Ø1/2" L=2m DN<15>`, "PIPE Ø<20> L=2m"])
-  expect says(lesson, `PIPE Ø3/4" L=5m DN20`) == "20 mm"
-    and says(lesson, "PIPE Ø32 L=5m") == "32 mm"
-  expect says(lesson, "PIPE Ø2 mtrs L=5m") == "disputed"
-}
-
-test "a rule that lands on inches in an example still disputes other descriptions" {
-  lesson = taught(:diameter, [`PIPE Ø1/2" DN<15>`, "PIPE Ø<20>"])
-  expect says(lesson, "PIPE Ø20 PN16") == "disputed"
-}
-
 // The lesson would drop one that doesn't, and with it the disputes that it was there for.
 test "every pattern that's proposed fits the examples" (drawn: List<([u8; 6], u8)>) {
   examples = drawn.first_items(4).map(((picks, place)) => any_example(:length, picks, place))

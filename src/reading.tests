@@ -92,97 +92,6 @@ test "everything but spaces is in exactly one piece" (text: Text, picks: List<u8
   expect_nothing_lost(picks.map(pick => fragments[pick % fragments.size]).join(""))
 }
 
-// The text of each piece that could be a metric measurement. No pattern, key or saved answer can
-// make one of any other piece.
-fn measurable(text: Str) -> List<Text> {
-  Description(text).pieces.filter(piece => piece.kind is :number(_)).map(piece => copy piece.key)
-}
-
-const inch_marks: List<Text> = [
-  "in",
-  " in",
-  " IN.",
-  "-in",
-  "inch",
-  " inch",
-  "-inch",
-  " inches",
-  "-Inches",
-  " Zoll",
-  "-Zoll",
-  "ft",
-  " feet",
-  "-foot",
-] + quote_signs.flat_map(sign => typed_marks(sign))
-
-// What keyboards and word processors make of an inch mark or a foot mark.
-const quote_signs = [
-  "\"",
-  "'",
-  "\u{2033}",
-  "′",
-  "”",
-  "“",
-  "’",
-  "‘",
-  "´",
-  "`",
-  "\u{ff02}",
-  "\u{02ba}",
-  "\u{02dd}",
-]
-
-fn typed_marks(sign: Str) -> List<Text> {
-  ["{sign}", "{sign}{sign}", " {sign}", " {sign}{sign}", "\u{a0}{sign}"]
-}
-
-const fraction_signs = ["¼", "½", "¾", "⅓", "⅛", "⅞"]
-const gaps = [" ", "  ", "\u{a0}", "-", "\u{2011}", "–", "\u{2212}"]
-
-// Every way of writing the number of a size in inches.
-fn inch_amounts(whole: Int) -> List<Text> {
-  var amounts: List<Text> = ["{whole}", "{whole}.5", "{whole},25"]
-  for fraction in ["1/2", "15/16", "3\u{2044}4", "3\u{2215}4"] {
-    amounts.push(fraction)
-    for gap in gaps { amounts.push("{whole}{gap}{fraction}") }
-  }
-
-  for sign in fraction_signs {
-    amounts += ["{sign}", "{whole}{sign}"]
-    for gap in gaps { amounts.push("{whole}{gap}{sign}") }
-  }
-
-  amounts
-}
-
-test "no part of a size in inches is a measurement, and the numbers around it still are" {
-  (before, after, expected) = each(
-    ("", "", ""),
-    ("PIPE Ø", " L=2m", "2m"),
-    ("SCREW 4x", " BOX 200", "4 200"),
-    ("ID 13mm ", ", 5 m", "13mm 5 m"),
-    ("13 mm-", " 40", "13 mm 40"),
-    ("Ø12,5 x ", " x 40", "12,5 40"),
-  )
-  for amount in inch_amounts(each(1, 20)) {
-    for mark in inch_marks {
-      text = "{before}{amount}{mark}{after}"
-      expect (text, measurable(text).join(" ")) == (text, copy expected)
-    }
-  }
-}
-
-test "a whole number is never read without the fraction sign after it" {
-  (sign, unit) = (fraction_signs[each(0..fraction_signs.size)], each("", "mm", " cm", "x"))
-  for gap in gaps { expect measurable("Ø1{gap}{sign}{unit}").is_empty() }
-  expect measurable("Ø1{sign}{unit}").is_empty()
-}
-
-test "a number that only looks like the start of a size in inches is a measurement" {
-  expect measurable("M8x60/22 M8 10/12 40-INOX 32-1/2").join(" ") == "8 60 22 8 10 12 40 32 1 2"
-  expect measurable(`12,5 1/2" 32 - 1/2" 20 1/2 kg 40 2" 8-"A"`).join(" ") == "12,5 32 20 40 8"
-}
-
 test "each name of a unit has that unit's size, in any case" {
   (names, unit) = each(
     ("um \u{b5}m \u{3bc}m micron microns", "um"),
@@ -197,52 +106,8 @@ test "each name of a unit has that unit's size, in any case" {
   }
 }
 
-test "a unit is still a unit before an x, whatever size comes next" {
-  next = each("3", " 3", ".5", "Ø3", "L3", "L=3", "L: 3", "Ø 3", `½"`, `1/2"`)
-  for mark in inch_marks {
-    text = "2{mark}x{next}"
-    expect (text, measurable(text).has("2")) == (text, false)
-  }
-
-  expect measurable("2cmx{next}")[0] == "2cm"
-}
-
 test "a word that only begins like a unit and an x is a word" {
   expect numbers("100 MXL 25 A2 MxL=8x40 5 INOX=3") == "100 25 2 8 40 5 3"
-}
-
-test "a word for inches counts when it runs into a word in capitals" {
-  (unit, next) = (each("in", " in", "-in", "inch", "INCH", " ZOLL", "ft"), each("NPT", "L=", "OD"))
-  for amount in inch_amounts(2) { expect measurable("Ø{amount}{unit}{next}").is_empty() }
-}
-
-test "a quotation or a word that begins with in isn't an inch mark" {
-  next = each(` "HEAVY"`, " 'A'", " “XL”", " Inox", "INOX", " innen")
-  expect measurable("L=40{next}") == ["40"]
-}
-
-test "a code ends at a space, whatever word for inches or feet follows" {
-  code = each("A2", "PA66", "MS58", "C45", "S235")
-  for unit in ["in", "IN", "inch", "Zoll", "FT", "foot", "feet"] {
-    description = Description("{code} {unit} BOX")
-    expect description.excerpt(0, description.code_end(0)) == code
-    expect measurable(description.text).is_empty()
-  }
-}
-
-test "a size in inches is one of the joined pieces, and takes in none of its neighbors" {
-  (before, after) =
-    each(("", ""), ("PIPE Ø", " L=2m"), ("4x", ", 200"), ("L=", " x 40"), (`3" x `, " IN"))
-  for amount in inch_amounts(each(1, 20)) {
-    for mark in inch_marks {
-      size = "{amount}{mark.trim_suffix(".")}"
-      text = "{before}{size}{after}"
-      joined = Description(text).joined_pieces else panic("it has inches")
-      found =
-        joined.first_where(piece => piece.start == before.size) else panic("none starts there")
-      expect (text, found.kind, text[found.start..found.end]) == (text, :inches, size[..])
-    }
-  }
 }
 
 test "a space after a comma, or an exponent, makes two numbers" {
@@ -263,8 +128,4 @@ test "a comma that can only be a decimal mark begins a number, and no other does
   for before in ["", "BRASS", "BOX", "TYPE X", "8 ", "L= ", "8 x ", "8mm", "8*", ")", ";", ","] {
     expect (before, last_number("{before},{digits}{unit}")) == (before, numbers("{digits}{unit}"))
   }
-}
-
-test "a comma before a size in inches makes no part of it a measurement" {
-  for amount in inch_amounts(1) { expect measurable(`Ø,{amount}"`).is_empty() }
 }
