@@ -2,7 +2,7 @@ import random
 import ./by_hand
 import ./catalog { Catalog }
 import ./description { Description }
-import ./helpers { answer, cells, column, confirmed, random_choice, rod_catalog, workbook_of }
+import ./helpers { answer, column, confirmed, random_choice, rod_catalog, workbook_of }
 import ./splits { Split }
 import ./workbook { Answer }
 
@@ -51,49 +51,6 @@ test "the catalog's own cells come through unchanged" (rows: List<(Text, Text, T
   expect column(text, "note") == rows.map(row => row.0)
   expect column(text, "description") == rows.map(row => row.1)
   for at, length in column(text, "length") { expect rows[at].2.is_blank() or length == rows[at].2 }
-}
-
-const screws: List<Text> = [
-  `WOOD SCREW 4x2" STEEL`,
-  "WOOD SCREW 4x40 STEEL",
-  "WOOD SCREW 5x30 STEEL",
-]
-
-test "a length in inches doesn't make the metric lengths absent" {
-  in_inches = confirmed(`WOOD SCREW [4]x2" (STEEL)`)
-  book = workbook_of(screws, in_inches)
-  expect cells(book, :length) == ["confirmed", "review", "review"]
-  expect book.next_question(Set()) is some(id) and id != book.row_parts[0]
-
-  later = workbook_of(
-    screws + [`WOOD SCREW 5x3" STEEL`],
-    in_inches + confirmed(`WOOD SCREW [4]x{40} (STEEL)`),
-  )
-  expect cells(later, :length) == ["confirmed", "40 confirmed", "30 filled", "absent"]
-}
-
-test "a diameter in inches doesn't make the metric diameters absent" {
-  book = workbook_of(
-    [`HOSE 1/2" 15m PVC`, "HOSE 12mm 5m PVC", "HOSE 19mm 25m PVC"],
-    confirmed(`HOSE 1/2" {15m} (PVC)`),
-  )
-  expect cells(book, :diameter) == ["confirmed", "review", "review"]
-  expect book.next_question(Set()) is not none
-}
-
-test "nor do the other numbers of parts in inches" {
-  book = workbook_of(
-    ["WOOD SCREW 10x40 BRASS"],
-    confirmed(`COACH SCREW [10]x3/4" (BRASS) BOX 200`)
-      + confirmed(`WOOD SCREW [8]x1-1/4" (BRASS) BOX 200`)
-      + confirmed(`WOOD SCREW [4]x{20} (STEEL)`),
-  )
-  expect cells(book, :length) == ["review"] or cells(book, :length) == ["40 filled"]
-}
-
-test "a metric part that has no length still makes its like absent" {
-  book = workbook_of(["HEX NUT M10 STEEL"], confirmed("HEX NUT M[8] (STEEL)"))
-  expect Field.all.flat_map(field => cells(book, field)) == ["10 filled", "absent", "STEEL filled"]
 }
 
 // Follows each rule that the export names, and returns how many there were.
@@ -189,52 +146,6 @@ test "a heading's unit is that of its own column, with any separator" {
     == "A2/{length.replace(".", mark)}/ROD D=8 L=1250.5 A2/0{mark}8"
 }
 
-test "no length for a hose of 12mm doesn't lose the length of a hose of 5m" {
-  book = workbook_of(["HOSE 5m PVC", "HOSE 19mm PVC"], confirmed("HOSE [12mm] (PVC)"))
-  expect cells(book, :length) == ["review", "absent"]
-}
-
-test "no material for a nut doesn't lose the 316 after its other numbers" {
-  book = workbook_of(["NUT M8 13 316", "NUT M10 17"], confirmed("NUT M[8] 13"))
-  expect cells(book, :material) == ["review", "absent"]
-}
-
-test "nor does a mark after a space make the metric lengths absent" {
-  book = workbook_of(["SCREW 4x40 A2"], confirmed(`SCREW [4]x2 " (A2)`))
-  expect cells(book, :length) == ["review"]
-}
-
-test "nor does a fraction with no mark make the metric lengths absent" {
-  book = workbook_of(["SCREW 4x40 A2"], confirmed("SCREW [4]x3/4 (A2)"))
-  expect cells(book, :length) == ["review"]
-}
-
-test "no length for a hex nut doesn't lose the length of a coupling nut" {
-  book = workbook_of(
-    [
-      "COUPLING NUT M8x24 A2",
-      "HEX BOLT M8x40 A2",
-      "HEX NUT M12x1,5 A2",
-      "hex nut M10x1 A2",
-      "SPACER",
-    ],
-    confirmed("HEX NUT M[8]x1 (A2)"),
-  )
-  expect cells(book, :length) == ["review", "review", "absent", "absent", "absent"]
-  expect book.next_question(Set()) is not none
-}
-
-test "a size is absent only if each word was in some part that lacks it" {
-  rods = workbook_of(["ROD 40 LONG STEEL", "ROD 10 DIA STEEL"], confirmed("ROD [8] DIA (STEEL)"))
-  expect cells(rods, :length) == ["review", "absent"]
-
-  nuts = workbook_of(
-    ["WING NUT M10 STEEL", "CAP NUT M10 STEEL"],
-    confirmed("HEX NUT M[8] (STEEL)") + confirmed("WING NUT M[6] (BRASS)"),
-  )
-  expect cells(nuts, :length) == ["absent", "review"]
-}
-
 // A catalog that has these diameters, lengths and notes, and then a part that has none.
 fn catalog_above(rows: [List<Text>], description: Str, separator: csv.Separator) -> Text {
   var writer = csv.Writer.for_programs(separator)
@@ -309,14 +220,6 @@ test "a column headed Length in m is the one that's filled" {
   expect Catalog.read("description,Length in mm,length_mm\n") fails catalog.Problem.two_columns(
     "length"
   )
-}
-
-test "an answer for a part that only may be in inches makes no metric size absent" {
-  pipes = workbook_of(["PIPE PVC 25"], confirmed(`PIPE 3/4 (PVC) {2000}`))
-  expect cells(pipes, :diameter) == ["review"]
-
-  ropes = workbook_of(["ROPE 500 PP"], confirmed("ROPE [8] (PP) 10 yd"))
-  expect cells(ropes, :length) == ["review"]
 }
 
 test "a split adds pattern_group, even beside a column of that name, or if it moves no part" {

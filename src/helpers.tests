@@ -5,6 +5,7 @@ import ./catalog { Catalog }
 import ./choice { Choice, Field, Measure, Span }
 import ./description { Description }
 import ./export { to_csv }
+import ./findings { Findings }
 import ./lesson { Lesson }
 import ./search { Example }
 import ./units { Unit }
@@ -188,4 +189,19 @@ pub fn bolts_and_studs() -> List<Answer> {
     `STUD L={25} M[10] (A2) BOX 50`,
     `BOLT DIN 933 M[12]x{60} ZN (A2)`,
   ].flat_map(text => confirmed(text))
+}
+
+pub fn unanswered(field: Field, texts: [Str]) -> Findings {
+  Findings(field, Frozen.of(texts.map(text => Description(text))), texts.map(_ => none))
+}
+
+pub fn summary(findings: Findings) -> Text {
+  List
+    .filled_by(findings.answers.size, part => match findings.outcome(part) {
+      :confirmed(value) => "confirmed {value.text('.')}"
+      :filled(value) => value.text('.')
+      :absent => "absent"
+      :review(reason) => copy reason.name
+    })
+    .join(", ")
 }
