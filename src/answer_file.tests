@@ -26,7 +26,7 @@ test "answers are read back as they were saved" {
   expect AnswerFile.open("answers.json").1 == Contents { answers: some_answers() }
 }
 
-test "so are splits, in their order" (splits: List<Split>) {
+test "splits are read back as they were saved, in their order" (splits: List<Split>) {
   expect decode(encode(some_answers(), splits)) == Contents { answers: some_answers(), splits }
 }
 

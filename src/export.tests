@@ -33,15 +33,6 @@ test "a disputed field stays empty, with the competing values beside it" {
   expect column(text, "diameter_pattern")[0].contains(" | 933 mm by the first number")
 }
 
-test "a length is in its column's unit, and the file is written as the catalog was" {
-  text = exported("\u{feff}description;Length (m)\r\nL=1,1cm;\r\nL=0,07 km;\r\nL=3,1750mm;\r\n", [
-    answer("L=<5mm>", :length),
-    answer("L=<2m>", :length),
-  ])
-  expect column(text, "Length (m)") == ["0,011", "70", "0,003175"]
-  expect text.starts_with("\u{feff}description;") and text.ends_with("\r\n")
-}
-
 test "the catalog's own cells come through unchanged" (rows: List<(Text, Text, Text)>) {
   var writer = csv.Writer.for_programs(',')
   writer.write_row(["note", "description", "length"])
@@ -52,6 +43,8 @@ test "the catalog's own cells come through unchanged" (rows: List<(Text, Text, T
   expect column(text, "description") == rows.map(row => row.1)
   for at, length in column(text, "length") { expect rows[at].2.is_blank() or length == rows[at].2 }
 }
+
+// ---- The rule beside a value ----
 
 // Follows each rule that the export names, and returns how many there were.
 fn check_rules(descriptions: [Text], answers: [Answer]) -> Int {
@@ -123,8 +116,23 @@ test "a dispute about a number that's in doubt can be followed" {
   expect check_rules(["L=2 mtrs"], [answer("L=<40>", :length), answer("L=<5> ZN", :length)]) == 2
 }
 
-test "a rule for a part of a code can be followed too" {
+test "a rule that lands on inches in one of its two matches can be followed" {
+  expect check_rules([`D=8 L=½" (A2) 100`], [answer("PIN D=<6> 40", :diameter)]) >= 2
+}
+
+test "a rule for a part of a code can be followed" {
   expect check_rules(["A2 A2 A2"], [answer("A<2 A2> A2", :material)]) == 1
+}
+
+// ---- The columns' units and the decimal mark ----
+
+test "a length is in its column's unit, and the file is written as the catalog was" {
+  text = exported("\u{feff}description;Length (m)\r\nL=1,1cm;\r\nL=0,07 km;\r\nL=3,1750mm;\r\n", [
+    answer("L=<5mm>", :length),
+    answer("L=<2m>", :length),
+  ])
+  expect column(text, "Length (m)") == ["0,011", "70", "0,003175"]
+  expect text.starts_with("\u{feff}description;") and text.ends_with("\r\n")
 }
 
 test "a heading's unit is that of its own column, with any separator" {
@@ -144,6 +152,20 @@ test "a heading's unit is that of its own column, with any separator" {
   )
   expect csv.rows(text, csv.Separator(separator[0]))[1][..4].join("/")
     == "A2/{length.replace(".", mark)}/ROD D=8 L=1250.5 A2/0{mark}8"
+}
+
+test "a column headed Length in m is the one that's filled" {
+  text = exported(
+    "description,Length in m\nROD Ø12 L=3m STEEL,3\nROD Ø8 L=200cm STEEL,\n",
+    confirmed(`ROD Ø[8] L={200cm} (STEEL)`),
+  )
+  expect column(text, "Length in m") == ["3", "2"]
+  expect column(text, "length_status") == ["given", "confirmed"] and not text.contains("length_mm")
+
+  expect Catalog.read("description,Length in inches\n").header.has("length_mm")
+  expect Catalog.read("description,Length in mm,length_mm\n") fails catalog.Problem.two_columns(
+    "length"
+  )
 }
 
 // A catalog that has these diameters, lengths and notes, and then a part that has none.
@@ -208,19 +230,7 @@ test "both columns get the one mark that either shows, or else the separator's" 
   }
 }
 
-test "a column headed Length in m is the one that's filled" {
-  text = exported(
-    "description,Length in m\nROD Ø12 L=3m STEEL,3\nROD Ø8 L=200cm STEEL,\n",
-    confirmed(`ROD Ø[8] L={200cm} (STEEL)`),
-  )
-  expect column(text, "Length in m") == ["3", "2"]
-  expect column(text, "length_status") == ["given", "confirmed"] and not text.contains("length_mm")
-
-  expect Catalog.read("description,Length in inches\n").header.has("length_mm")
-  expect Catalog.read("description,Length in mm,length_mm\n") fails catalog.Problem.two_columns(
-    "length"
-  )
-}
+// ---- Splits ----
 
 test "a split adds pattern_group, even beside a column of that name, or if it moves no part" {
   text = "group,description,pattern_group\n nuts ,HEX NUT,mine\nnuts,CAP NUT,\n"
@@ -304,6 +314,8 @@ test "after any splits, the export is that of a catalog that had those groups" (
   expect to_csv(book) == to_csv(unsplit)
 }
 
+// ---- --decimals ----
+
 fn rod_answers() -> List<Answer> {
   confirmed(`ROD Ø[8] L={2m} (BRASS)`) + confirmed(`ROD Ø[12.5] L={750mm} (BRASS)`)
 }
@@ -361,8 +373,4 @@ test "a size that needs more decimals than were asked for isn't rounded" {
   )
   expect column(text, "Diameter") == ["3.175 mm", "0.00 mm"]
   expect column(text, "Length (m)") == ["1.255", "0.004"]
-}
-
-test "a rule that lands on inches in one of its two matches can be followed" {
-  expect check_rules([`D=8 L=½" (A2) 100`], [answer("PIN D=<6> 40", :diameter)]) >= 2
 }

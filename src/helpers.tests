@@ -93,6 +93,60 @@ pub fn workbook_of(
   Workbook(Catalog.read(writer.take_text()), answers)
 }
 
+pub fn taught(field: Field, texts: [Str]) -> Lesson {
+  Lesson(texts.map(text => marked(text, field)))
+}
+
+// What the lesson makes of a description: a value, "nothing", "disputed" or "no patterns".
+pub fn says(lesson: Lesson, text: Str) -> Text {
+  match lesson.verdict(Description(text)) {
+    :no_patterns => "no patterns"
+    :disputed => "disputed"
+    :agreed(value) => value.text('.')
+  }
+}
+
+pub fn unanswered(field: Field, texts: [Str]) -> Findings {
+  Findings(field, Frozen.of(texts.map(text => Description(text))), texts.map(_ => none))
+}
+
+// Each part's outcome, in a word or two.
+pub fn summary(findings: Findings) -> Text {
+  List
+    .filled_by(findings.answers.size, part => match findings.outcome(part) {
+      :confirmed(value) => "confirmed {value.text('.')}"
+      :filled(value) => value.text('.')
+      :absent => "absent"
+      :review(reason) => copy reason.name
+    })
+    .join(", ")
+}
+
+pub fn column(text: Str, name: Str) -> List<Text> {
+  separator = csv.guess_separator(text.cut('\n').0)
+  var reader = csv.named_reader(text, separator), cells = List<Text>()
+  while reader.next() {
+    cells.push(reader.get(name) else panic("there's no such column"))
+  }
+
+  cells
+}
+
+// Each row's exported cell for the field, followed by its status.
+pub fn cells(book: Workbook, field: Field) -> List<Text> {
+  text = to_csv(book)
+  values = column(text, if field.is_length { "{field.name}_mm" } else { copy field.name })
+  statuses = column(text, "{field.name}_status")
+  List.filled_by(values.size, row => copy "{values[row]} {statuses[row]}".trim())
+}
+
+// The field's cell and status for each description, in one group with these answers.
+pub fn cells_after(answers: [Answer], field: Field, descriptions: [Text]) -> List<Text> {
+  cells(workbook_of(descriptions, answers), field)
+}
+
+// ---- Samples ----
+
 pub const nut_catalog = """
   group,description
   nuts,HEX NUT M8x1 A2
@@ -141,45 +195,11 @@ pub const inch_sizes: List<Text> = [
   "¹⁵\u{2044}₁₆in",
 ]
 
-pub fn taught(field: Field, texts: [Str]) -> Lesson {
-  Lesson(texts.map(text => marked(text, field)))
-}
-
-pub fn says(lesson: Lesson, text: Str) -> Text {
-  match lesson.verdict(Description(text)) {
-    :no_patterns => "no patterns"
-    :disputed => "disputed"
-    :agreed(value) => value.text('.')
-  }
-}
-
+// Lengths in four formats, with two examples of each.
 pub const taught_formats: List<Text> = [
   "M8x<40>", "BOLT M6x<20> A2", "D=8 L=<30>", "L=<25> D=4 BRASS", "<50> LONG 7", "ROD 5, <60> LONG",
   "HOSE 12mm <5m>", "<2m> TUBE 8mm",
 ]
-
-pub fn column(text: Str, name: Str) -> List<Text> {
-  separator = csv.guess_separator(text.cut('\n').0)
-  var reader = csv.named_reader(text, separator), cells = List<Text>()
-  while reader.next() {
-    cells.push(reader.get(name) else panic("there's no such column"))
-  }
-
-  cells
-}
-
-// Each row's exported cell for the field, followed by its status.
-pub fn cells(book: Workbook, field: Field) -> List<Text> {
-  text = to_csv(book)
-  values = column(text, if field.is_length { "{field.name}_mm" } else { copy field.name })
-  statuses = column(text, "{field.name}_status")
-  List.filled_by(values.size, row => copy "{values[row]} {statuses[row]}".trim())
-}
-
-// The field's cell and status for each description, in one group with these answers.
-pub fn cells_after(answers: [Answer], field: Field, descriptions: [Text]) -> List<Text> {
-  cells(workbook_of(descriptions, answers), field)
-}
 
 pub fn bolts_and_studs() -> List<Answer> {
   [
@@ -189,19 +209,4 @@ pub fn bolts_and_studs() -> List<Answer> {
     `STUD L={25} M[10] (A2) BOX 50`,
     `BOLT DIN 933 M[12]x{60} ZN (A2)`,
   ].flat_map(text => confirmed(text))
-}
-
-pub fn unanswered(field: Field, texts: [Str]) -> Findings {
-  Findings(field, Frozen.of(texts.map(text => Description(text))), texts.map(_ => none))
-}
-
-pub fn summary(findings: Findings) -> Text {
-  List
-    .filled_by(findings.answers.size, part => match findings.outcome(part) {
-      :confirmed(value) => "confirmed {value.text('.')}"
-      :filled(value) => value.text('.')
-      :absent => "absent"
-      :review(reason) => copy reason.name
-    })
-    .join(", ")
 }

@@ -37,10 +37,48 @@ test "a mark before three digits may separate thousands" {
   expect numbers("1.2.3 8,40,2 1.25,5 1,2.000,5") == "other other other other"
 }
 
+test "a space after a comma, or an exponent, makes two numbers" {
+  expect numbers("Ø2, 5") == "2 5" and numbers("Ø1e3") == "1 3"
+}
+
+// The last number in a text, as a person would write it with a point.
+fn last_number(text: Str) -> Text { copy numbers(text).cut_last(' ').1 else numbers(text) }
+
+test "a comma that can only be a decimal mark begins a number, and no other does" {
+  (digits, unit) = (each("5", "05", "125"), each("", "m", "cm"))
+  labels = ["L=", "L =", "L:", "ROD (", "Ø", "ø", "⌀", "∅", "RODØ", "8xØ", "8mmxL="]
+  runs = ["8x", "8X", "8×", "8 x", "8mmx", "M8x", "8 OD x", `2"x`, `½"x`, "2-inch x", "8x,5x"]
+  for before in labels[..] + runs {
+    expect (before, last_number("{before},{digits}{unit}")) == (before, "0.{digits}{unit}")
+  }
+
+  for before in ["", "BRASS", "BOX", "TYPE X", "8 ", "L= ", "8 x ", "8mm", "8*", ")", ";", ","] {
+    expect (before, last_number("{before},{digits}{unit}")) == (before, numbers("{digits}{unit}"))
+  }
+}
+
 test "a unit belongs to its number" {
   expect numbers("8MM 4 cm 2 Metres 5µm 7 μm 1km 3 M") == "8mm 4cm 2m 5um 7um 1km 3m"
   expect split("8mmx40mm 5mx2 8MMXL40 2cmx 3") == "8mm|x|40mm|5m|x|2|8MM|XL|40|2cm|x|3"
   expect numbers("5 m 3x1 5M 3x1") == "5m 3 1 5m 3 1"
+}
+
+test "each name of a unit has that unit's size, in any case" {
+  (names, unit) = each(
+    ("um \u{b5}m \u{3bc}m micron microns", "um"),
+    ("mm millimeter millimeters millimetre millimetres", "mm"),
+    ("cm centimeter centimeters centimetre centimetres", "cm"),
+    ("dm", "dm"),
+    ("m mtr meter meters metre metres", "m"),
+    ("km", "km"),
+  )
+  for name in names.words() {
+    expect numbers("2,5{name}, 3 {name.upper_ascii()}, 4{name}x5") == "2.5{unit} 3{unit} 4{unit} 5"
+  }
+}
+
+test "a word that only begins like a unit and an x is a word" {
+  expect numbers("100 MXL 25 A2 MxL=8x40 5 INOX=3") == "100 25 2 8 40 5 3"
 }
 
 test "a thread isn't a length in meters" {
@@ -90,42 +128,4 @@ fn expect_nothing_lost(text: Str) {
 test "everything but spaces is in exactly one piece" (text: Text, picks: List<u8>) {
   expect_nothing_lost(text)
   expect_nothing_lost(picks.map(pick => fragments[pick % fragments.size]).join(""))
-}
-
-test "each name of a unit has that unit's size, in any case" {
-  (names, unit) = each(
-    ("um \u{b5}m \u{3bc}m micron microns", "um"),
-    ("mm millimeter millimeters millimetre millimetres", "mm"),
-    ("cm centimeter centimeters centimetre centimetres", "cm"),
-    ("dm", "dm"),
-    ("m mtr meter meters metre metres", "m"),
-    ("km", "km"),
-  )
-  for name in names.words() {
-    expect numbers("2,5{name}, 3 {name.upper_ascii()}, 4{name}x5") == "2.5{unit} 3{unit} 4{unit} 5"
-  }
-}
-
-test "a word that only begins like a unit and an x is a word" {
-  expect numbers("100 MXL 25 A2 MxL=8x40 5 INOX=3") == "100 25 2 8 40 5 3"
-}
-
-test "a space after a comma, or an exponent, makes two numbers" {
-  expect numbers("Ø2, 5") == "2 5" and numbers("Ø1e3") == "1 3"
-}
-
-// The last number in a text, as a person would write it with a point.
-fn last_number(text: Str) -> Text { copy numbers(text).cut_last(' ').1 else numbers(text) }
-
-test "a comma that can only be a decimal mark begins a number, and no other does" {
-  (digits, unit) = (each("5", "05", "125"), each("", "m", "cm"))
-  labels = ["L=", "L =", "L:", "ROD (", "Ø", "ø", "⌀", "∅", "RODØ", "8xØ", "8mmxL="]
-  runs = ["8x", "8X", "8×", "8 x", "8mmx", "M8x", "8 OD x", `2"x`, `½"x`, "2-inch x", "8x,5x"]
-  for before in labels[..] + runs {
-    expect (before, last_number("{before},{digits}{unit}")) == (before, "0.{digits}{unit}")
-  }
-
-  for before in ["", "BRASS", "BOX", "TYPE X", "8 ", "L= ", "8 x ", "8mm", "8*", ")", ";", ","] {
-    expect (before, last_number("{before},{digits}{unit}")) == (before, numbers("{digits}{unit}"))
-  }
 }

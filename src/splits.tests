@@ -12,7 +12,7 @@ test "letters that run into a digit aren't a word" {
   expect words(`90°ELBOW 1/2"NPT L=40 M 8 A`) == "elbow npt l m a"
 }
 
-test "nor is a number's unit" { expect words("HOSE 12 mm 5m 2 in") == "hose" }
+test "a number's unit isn't a word" { expect words("HOSE 12 mm 5m 2 in") == "hose" }
 
 test "a part has just the words that are listed for it" (text: Text) {
   description = Description(text)
