@@ -8,16 +8,15 @@ import ./doubts { Doubt }
 import ./inches { continues_inches, is_in_inches }
 import ./lesson { Lesson }
 import ./pattern { Neighbor }
-import ./pieces { Piece }
+import ./pieces { Piece, Word }
 import ./search { Example }
 import ./units { Unit }
 
 // What could be the field, or show that a number is. A number is known by its unit, its doubts, the
-// piece before it and the nearest that isn't a separator, which in "L=40" are the = and the L. A
-// word that begins a code, as A does in A2, isn't that word by itself.
+// piece before it and the nearest that isn't a separator, which in "L=40" are the = and the L.
 pub type Cue =
   | number(sign: Neighbor, label: Neighbor, unit: Unit?, doubts: List<Doubt>?)
-  | word(key: Text, begins_code: Bool)
+  | word(Word)
 
 // Some cues, each with how many numbers that can be chosen for the field have it in one
 // description.
@@ -84,8 +83,7 @@ spec fn is_cue_turned_down(field: Field, examples: [Example], cue: Cue, measures
 pub spec fn is_turned_down(field: Field, examples: [Example], description: Description) -> Bool {
   opaque
   (any example in examples { example.choice is :nothing }) and every cue: Cue {
-    if has_cue(description, cue)
-        and (cue is not :word(_, _) or do_words_matter(field, description)) {
+    if has_cue(description, cue) and (cue is not :word(_) or do_words_matter(field, description)) {
       is_cue_turned_down(
         field,
         examples,
@@ -212,7 +210,7 @@ pub fn Absence.is_known(self, description: Description) -> Bool {
   }
 
   var found = cues(@field, description)
-  if not do_words_matter(@field, description) { found.retain((cue, _) => cue is not :word(_, _)) }
+  if not do_words_matter(@field, description) { found.retain((cue, _) => cue is not :word(_)) }
   if not are_turned_down(found, @false_cues) { return false }
   if not (@field.is_length and description.has_measure()) { return true }
   if description.has_inches() and places(description).all(place => @false_places.has(place)) {
@@ -265,9 +263,7 @@ fn is_choosable_number(field: Field, piece: Piece) -> Bool {
 
 fn cue_at(description: Description, at: Size) -> Cue? {
   piece = description.pieces[at]
-  if piece.kind is :word {
-    return Cue.word(piece.key, description.continues_code(at + 1))
-  }
+  if piece.kind is :word { return Cue.word(Word(piece, description.pieces.get(at + 1))) }
 
   if not piece.is_numeric() { return none }
   earlier = description.pieces[..at]

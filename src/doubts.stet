@@ -4,7 +4,7 @@ import unicode
 import ./chars { is_hyphen, is_slash, plain_letters }
 import ./inches { is_in_inches }
 import ./labels { leads_to_next_size }
-import ./pieces { Piece }
+import ./pieces { Piece, Word }
 import ./unit_lookalikes
 import ./unit_words { abbreviation_at }
 import ./units { Unit }
@@ -55,7 +55,7 @@ pub data DoubtedNumber {
   doubts: List<Doubt>,
   may_be_inches: Bool,
   // The word, if any, after each pair that this number is in and that may be one numeral.
-  sequels: List<Text?>,
+  sequels: List<Word?>,
 }
 
 // It's the PCS that shows 40 100 PCS to be two numbers, so that says nothing about 1 250 STEEL.
@@ -211,24 +211,24 @@ fn next_units_in_runs(text: Str, pieces: [Piece]) -> List<Str?> {
 }
 
 // Two numbers that may be one numeral, as in 1 250, 1'250 or 2·5.
-data Pair { joint: Joint, sequel: Text? }
+data Pair { joint: Joint, sequel: Word? }
 
 fn numeral_pairs(text: Str, pieces: [Piece], at: Size) -> List<Pair> {
   [(at, at + 1), (at - 1, at), (at, at + 2), (at - 2, at)].filter_map(((first, second)) => {
-    Pair { joint: try joint(text, pieces, first, second), sequel: word_after(pieces[second..]) }
+    Pair { joint: try joint(text, pieces, first, second), sequel: sequel_of(pieces[second..]) }
   })
 }
 
-// The word after the number that these begin with, not counting separators or a metric unit. One
-// that begins a code, as A does in A2, isn't that word by itself.
-fn word_after(pieces: [Piece]) -> Text? {
+// The word after the number that these begin with, not counting separators or a metric unit.
+fn sequel_of(pieces: [Piece]) -> Word? {
   (number, rest) = (pieces[0], pieces[1..])
   (_, other_unit) = unicode.split_prefix_where(number.key, char => not unicode.is_letter(char))
-  if number.unit() is none and not other_unit.is_empty() { return other_unit }
+  if number.unit() is none and not other_unit.is_empty() {
+    return Word { key: other_unit, begins_code: false }
+  }
+
   at = try rest.find_where(piece => piece.kind is not :separator)
-  if rest[at].kind is not :word { return none }
-  begins_code = rest.get(at + 1) is some(next) and next.start == rest[at].end and next.is_numeric()
-  if begins_code { "{rest[at].key}0" } else { copy rest[at].key }
+  if rest[at].kind is :word { Word(rest[at], rest.get(at + 1)) } else { none }
 }
 
 // Returns none unless the two pieces may be one numeral.

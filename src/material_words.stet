@@ -15,8 +15,9 @@ pub fn word_after(description: Description, at: Size) -> Word? {
   as_word(description, try later.first_where(piece => not piece.is_sign()))
 }
 
+// Only a piece with a letter can change a material's name. For `absent` and for the word after a
+// pair of numbers, one such as ½ or ² counts too, since it's still something that may be new.
 fn as_word(description: Description, piece: Piece) -> Word? {
   if piece.kind is not :word or not piece.key.chars.any(unicode.is_letter) { return none }
-  begins_code = description.pieces.any(next => next.start == piece.end and next.is_numeric())
-  Word { key: piece.key, begins_code }
+  Word(piece, description.pieces.first_where(next => next.start >= piece.end))
 }

@@ -31,3 +31,9 @@ pub spec fn Piece.is_true_to(self, text: [u8]) -> Bool {
 
 // One that begins a code, as A does in A2, isn't that word by itself.
 pub data Word { key: Text, begins_code: Bool }
+
+// `next` is the piece after this one.
+pub fn Word.new(piece: Piece, next: read Piece?) -> Word {
+  begins_code = next is some(other) and other.start == piece.end and other.is_numeric()
+  Word { key: piece.key, begins_code }
+}
