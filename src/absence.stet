@@ -268,16 +268,11 @@ fn cue_at(description: Description, at: Size) -> Cue? {
   if not piece.is_numeric() { return none }
   earlier = description.pieces[..at]
   Cue.number(
-    as_neighbor(earlier.last()),
-    as_neighbor(earlier.last_where(other => other.kind is not :separator)),
+    Neighbor(earlier.last()),
+    Neighbor(earlier.last_where(other => other.kind is not :separator)),
     piece.unit(),
     description.doubted_at(at)?.doubts,
   )
-}
-
-fn as_neighbor(found: read Piece?) -> Neighbor {
-  piece = found else return :edge
-  if piece.is_numeric() { :number } else { :text(piece.key) }
 }
 
 fn cues_of_empty_examples(field: Field, examples: [Example]) -> Cues? {
@@ -314,7 +309,7 @@ fn places(description: Description) -> List<Place> {
   var found = List<Place>()
   for position, at in starts {
     :number(number) = description.pieces[at].kind else continue
-    label = as_neighbor(description.label_of(at))
+    label = Neighbor(description.label_of(at))
     found.push(Place { label, unit: number.unit, position, inch_positions })
   }
 

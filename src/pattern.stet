@@ -10,6 +10,12 @@ import ./units { Unit }
 // `edge` is the start or the end of the description, and `number` is any number.
 pub type Neighbor = edge | number | text(Text)
 
+// There's no piece beyond an edge.
+pub fn Neighbor.new(found: read Piece?) -> Neighbor {
+  piece = found else return :edge
+  if piece.is_numeric() { :number } else { :text(piece.key) }
+}
+
 // How to read a number that has no unit. In "2x30cm", the 2 may share the unit that follows.
 pub type BareUnit = refused | fixed(Unit) | next_written
 

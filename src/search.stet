@@ -262,8 +262,8 @@ fn targets(example: Example) -> List<Target> {
 fn neighbors(description: Description, from: Size, step: Int) -> List<Neighbor> {
   var found = List<Neighbor>()
   for distance in 1..=max_neighbors {
-    piece = description.pieces.get(from + step * distance) else return found + [:edge]
-    found.push(if piece.is_numeric() { :number } else { :text(piece.key) })
+    found.push(Neighbor(description.pieces.get(from + step * distance)))
+    if found.last() is :edge { break }
   }
 
   found
