@@ -1,7 +1,7 @@
 // The fields, the choice of pieces that fills one, and the value that results.
 import ./description { Description }
 import ./exact { Exact, Mark, far_place }
-import ./numerals { read_digit, written_numeral }
+import ./numerals { read_digit, without_leading_comma, written_numeral }
 import ./units { Unit }
 
 pub table Field | title: Str | is_length: Bool {
@@ -85,8 +85,7 @@ pub fn Choice.value(self, description: Description) -> Value {
         )
       )
     }
-    // The comma in "MAT:,316" is read as part of the number, but it's no part of a material.
-    :words(span) => :words(description.excerpt(span.first, span.last).trim_prefix(","))
+    :words(span) => :words(without_leading_comma(description.excerpt(span.first, span.last)))
   }
 }
 

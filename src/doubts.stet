@@ -4,6 +4,7 @@ import unicode
 import ./chars { is_hyphen, is_slash, plain_letters }
 import ./inches { is_in_inches }
 import ./labels { leads_to_next_size }
+import ./numerals { without_leading_comma }
 import ./pieces { Piece, Word }
 import ./unit_lookalikes
 import ./unit_words { abbreviation_at }
@@ -105,7 +106,7 @@ fn in_fraction(pieces: [Piece], at: Size) -> Doubt? {
     return Doubt.in_fraction(fraction)
   }
 
-  whole = try pieces[at].key.trim_prefix(",").parse_digits(10)
+  whole = try without_leading_comma(pieces[at].key).parse_digits(10)
   Doubt.before_fraction(whole, try fraction_at(pieces, next_piece(pieces, at)))
 }
 
@@ -114,7 +115,7 @@ fn fraction_at(pieces: [Piece], first: Int) -> Fraction? {
   at = try Size.of(first)
   [above, slash, below, ..] = pieces[at..] else return none
   if not slash.key.chars.all(is_slash) { return none }
-  numerator = try above.key.trim_prefix(",").to_int()
+  numerator = try without_leading_comma(above.key).to_int()
   denominator = try leading_digits(below).to_int()
   is_usual = denominator is 2 | 3 | 4 | 8 | 16 | 32 | 64
     and numerator < denominator

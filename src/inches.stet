@@ -5,7 +5,7 @@ import ./chars {
   char_end, has_digit_at, is_fraction_sign, is_hyphen, is_lowered_digit, is_raised_digit, is_slash,
   key_of, skip_chars, spaces_end,
 }
-import ./numerals { denominator_end, fraction_end, numeral_end }
+import ./numerals { denominator_end, fraction_end, numeral_end, without_leading_comma }
 import ./pieces { Kind, Piece }
 import ./unit_words { kind_with_unit, unit_word_end }
 
@@ -53,7 +53,7 @@ fn ends_code(text: Str, start: Size, end: Size) -> Bool {
 // Whether this numeral is like the 1 in 1 1/2". The 1 in 1½ counts whatever follows, since it would
 // lose its half.
 fn is_whole_part(text: Str, start: Size, end: Size) -> Bool {
-  if not text[start..end].trim_prefix(",").bytes.all(byte => byte.is_digit()) { return false }
+  if not without_leading_comma(text[start..end]).bytes.all(byte => byte.is_digit()) { return false }
   next = hyphen_end(text, end) else spaces_end(text, end)
   char_end(text, next, is_fraction_sign) is not none
     or has_digit_at(text, next)

@@ -51,6 +51,11 @@ pub fn fraction_end(text: Str, numerator_end: Size) -> Size? {
   if text.get(numerator_end) == '/' { denominator_end(text, numerator_end) } else { none }
 }
 
+// The comma in "L=,5" is read as part of its number, but it may be a separator after all. So it's
+// left out wherever that number isn't taken as an amount: in the material of "MAT:,316", and in the
+// fractions of "L=,3/4" and "L=,1 1/2".
+pub fn without_leading_comma(text: Str) -> Str { text.trim_prefix(",") }
+
 spec fn is_mark(byte: u8) -> Bool { byte == ',' or byte == '.' }
 
 spec fn opposite(mark: u8) -> u8 {
