@@ -24,7 +24,7 @@ type Cues = Map<Cue, Size>
 
 // Where a number that can be chosen stands, and where the sizes in inches around it do. Positions
 // count a description's numbers and sizes.
-data Place { label: Neighbor, unit: Unit?, position: Size, inch_positions: List<Size> }
+data Spot { label: Neighbor, unit: Unit?, position: Size, inch_positions: List<Size> }
 
 // An example is empty if its answer is nothing, and metric if it has no size in inches.
 pub type Absence {
@@ -36,8 +36,8 @@ pub type Absence {
   metric_false_cues: Cues?,
   // What the metric examples teach by themselves, if that's needed and there are others.
   metric_lesson: Lesson?,
-  // The places of the empty examples that are in inches.
-  false_places: Set<Place>,
+  // The spots of the empty examples that are in inches.
+  false_spots: Set<Spot>,
 }
   claim sums_up(@false_cues, @field, @examples)
   claim sums_up(@metric_false_cues, @field, metric_only(@examples))
@@ -191,7 +191,7 @@ pub fn Absence.new(field: Field, examples: [Example]) -> Absence {
     false_cues: cues_of_empty_examples(field, examples),
     metric_false_cues,
     metric_lesson: if is_relearned { Lesson(metric) } else { none },
-    false_places: Set.of(empty_in_inches.flat_map(example => places(example.description))),
+    false_spots: Set.of(empty_in_inches.flat_map(example => spots(example.description))),
   }
 }
 
@@ -213,7 +213,7 @@ pub fn Absence.is_known(self, description: Description) -> Bool {
   if not do_words_matter(@field, description) { found.retain((cue, _) => cue is not :word(_)) }
   if not are_turned_down(found, @false_cues) { return false }
   if not (@field.is_length and description.has_measure()) { return true }
-  if description.has_inches() and places(description).all(place => @false_places.has(place)) {
+  if description.has_inches() and spots(description).all(spot => @false_spots.has(spot)) {
     return true
   }
 
@@ -298,7 +298,7 @@ fn keep_most(edit most: Cues, more: Cues) {
   for cue, measures in more { most[cue] = max(most.get(cue) else 0, measures) }
 }
 
-fn places(description: Description) -> List<Place> {
+fn spots(description: Description) -> List<Spot> {
   var starts = List<Size>(), inch_positions = List<Size>()
   for at, piece in description.pieces {
     if continues_inches(description.pieces, at) { continue }
@@ -306,11 +306,11 @@ fn places(description: Description) -> List<Place> {
     if is_in_inches(piece) or piece.is_numeric() { starts.push(at) }
   }
 
-  var found = List<Place>()
+  var found = List<Spot>()
   for position, at in starts {
     :number(number) = description.pieces[at].kind else continue
     label = Neighbor(description.label_of(at))
-    found.push(Place { label, unit: number.unit, position, inch_positions })
+    found.push(Spot { label, unit: number.unit, position, inch_positions })
   }
 
   found

@@ -63,10 +63,11 @@ fn proposal(book: Workbook, id: PartId, field: Field, bare_unit: Unit) -> Choice
   }
 
   span = guess.guess(field, description) else return :nothing
-  if field.is_length { measure_at(description, span.first, bare_unit) } else { :words(span) }
+  if field.is_length { offered_measure(description, span.first, bare_unit) } else { :words(span) }
 }
 
-fn measure_at(description: Description, at: Size, bare_unit: Unit) -> Choice {
+// The number as it's first offered, before any key has changed its unit or its thousands.
+fn offered_measure(description: Description, at: Size, bare_unit: Unit) -> Choice {
   :measure(Measure { at, unit: description.number_at(at).unit else bare_unit })
 }
 
@@ -101,7 +102,7 @@ pub fn Form.move_choice(edit self, step: Step) {
     at = (from + step * distance).floor_mod(count)
     kind = @description.pieces[at].kind
     if @field.is_length and kind is :number(_) {
-      return @choose(measure_at(@description, at, @bare_units[Int(@field)]))
+      return @choose(offered_measure(@description, at, @bare_units[Int(@field)]))
     }
 
     if not @field.is_length and kind is not :separator {

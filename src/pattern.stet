@@ -139,8 +139,8 @@ pub fn Rule.choose(self, description: Description, conventions: Conventions) -> 
   spans = @matches(description, conventions)
   span = spans[@occurrence.index(spans.size) else return :nothing]
   match @target {
-    :number(bare_unit) => measure_at(description, span.first, bare_unit, conventions)
-    :number_in(_) => measure_at(description, span.first, :refused, conventions)
+    :number(bare_unit) => read_measure(description, span.first, bare_unit, conventions)
+    :number_in(_) => read_measure(description, span.first, :refused, conventions)
     :known_material | :qualified_material | :word | :stretch | :pieces(_) => :words(span)
   }
 }
@@ -254,7 +254,8 @@ fn has_neighbors(pieces: [Piece], from: Size, step: Int, neighbors: [Neighbor]) 
   true
 }
 
-pub fn measure_at(
+// The number as a rule reads it, or nothing if the rule can't give it a unit.
+fn read_measure(
   description: Description,
   at: Size,
   bare_unit: BareUnit,
@@ -271,7 +272,7 @@ pub fn measure_at(
   :measure(Measure { at, unit, is_in_thousands })
 }
 
-pub fn next_written_unit(description: Description, at: Size) -> Unit? {
+fn next_written_unit(description: Description, at: Size) -> Unit? {
   for piece in description.pieces[at..] {
     if piece.kind is :number(number) and number.unit is some(unit) { return unit }
   }
