@@ -40,25 +40,40 @@ pub fn propose(examples: [Example]) -> Proposal {
     }
   }
 
+  // The simplest pattern, in each way of reading 1,250.
   base = cover(rules, wanted)
   base_rules = in_order(base)
-  var patterns = readings.map(reading => Pattern { rules: base_rules, conventions: reading })
+  simplest = readings.map(reading => Pattern { rules: base_rules, conventions: reading })
+  others = variants(base, rules, wanted).map(variant => Pattern { rules: variant, conventions })
+  Proposal { patterns: simplest + others + wary_patterns(base, wanted, conventions, examples) }
+}
+
+// Returns the rules of each variant of the base, which is led by one of the sound rules. The base's
+// own rules lead in turn too, since no example says which of them comes first.
+fn variants(base: [SoundRule], rules: [SoundRule], wanted: [Bool]) -> List<List<Rule>> {
   all_sound = Set.of(rules.map(sound => (sound.rule, sound.shields)))
-  for sound in rules {
-    // The base's own rules lead in turn too, since no example says which of them comes first.
+  rules.filter_map(sound => {
     variant = led_by(sound, base, wanted)
-    if variant == base { continue }
 
     // Put in front of the whole base, a narrower rule would only repeat a wider one's objections.
-    if variant.size > base.size
-        and wider_rules(sound.rule).any(rule => all_sound.has((rule, sound.shields))) {
-      continue
-    }
+    is_repeat = variant.size > base.size
+      and wider_rules(sound.rule).any(rule => all_sound.has((rule, sound.shields)))
+    if variant == base or is_repeat { none } else { in_order(variant) }
+  })
+}
 
-    patterns.push(Pattern { rules: in_order(variant), conventions })
-  }
-
+// Returns patterns that disagree with the base wherever it finds something unfamiliar.
+fn wary_patterns(
+  base: [SoundRule],
+  wanted: [Bool],
+  conventions: Frozen<Conventions>,
+  examples: [Example],
+) -> List<Pattern> {
   familiar = with_familiar(conventions.value, examples)
+  var patterns = List<Pattern>()
+
+  // These targets can find a material that was never confirmed.
+  base_rules = in_order(base)
   if base_rules.any(rule => rule.target is :qualified_material | :word | :stretch | :pieces(_)) {
     patterns.push(wary(base_rules, :confirmed, familiar))
   }
@@ -70,7 +85,7 @@ pub fn propose(examples: [Example]) -> Proposal {
     patterns.push(wary(in_order(led_by(sound, base, wanted)), condition, familiar))
   }
 
-  Proposal { patterns }
+  patterns
 }
 
 fn in_order(picked: [SoundRule]) -> List<Rule> {
@@ -82,7 +97,6 @@ fn in_order(picked: [SoundRule]) -> List<Rule> {
   rules
 }
 
-// Returns a pattern that disagrees with these rules wherever they find something unfamiliar.
 fn wary(rules: [Rule], condition: Condition, conventions: Frozen<Conventions>) -> Pattern {
   Pattern { rules: rules.map(rule => Rule { ..rule, condition }), conventions }
 }
