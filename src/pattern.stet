@@ -1,11 +1,10 @@
 // Patterns: how each finds a field in a description, and how it's put into words.
 import ./choice { Choice, Measure, Span, Value }
 import ./description { Description }
-import ./doubts { DoubtedNumber }
 import ./exact { Mark }
-import ./material_words { word_after, word_before }
-import ./pieces { Piece, Word }
+import ./pieces { Piece }
 import ./units { Unit }
+import ./wariness { Wariness }
 
 // `edge` is the start or the end of the description, and `number` is any number.
 pub type Neighbor = edge | number | text(Text)
@@ -47,48 +46,31 @@ fn Occurrence.index(self, matches: Size) -> Size? {
   }
 }
 
-// What a rule asks of its match. One that asks anything is wary, and finds nothing if it's not so.
-pub table Condition | phrase: Str {
-  always            | ""
-  no_doubt          | ", unless it's in doubt"
-  confirmed         | ", if it's been confirmed"
-  no_new_word       | ", unless a word beside it is new"
-}
-
 // Both lists of neighbors begin with the nearest.
 pub data Rule {
   target: Target,
   before: List<Neighbor> = [],
   after: List<Neighbor> = [],
   occurrence: Occurrence = :only,
-  condition: Condition = :always,
 }
 
-// What a pattern's rules take for granted about their product group. It has no Sets, since the
-// proofs rely on equal lessons being identical, and equal Sets may differ in their order.
+// How a pattern's rules read the numbers and materials of their product group. It has no Sets,
+// since the proofs rely on equal lessons being identical, and equal Sets may differ in their order.
 pub data Conventions {
   // The marks that separate thousands in a number such as 1,250.
   thousands_marks: List<Mark> = [],
   // The keys of each material's pieces, with the longest material first.
   materials: List<List<Text>> = [],
-  // The numbers in doubt that the editor chose.
-  settled: List<DoubtedNumber> = [],
-  // The words just before and just after the materials that she chose.
-  words_before: List<Word> = [],
-  words_after: List<Word> = [],
-  // The examples' descriptions. Nothing in one is unfamiliar, since a rule may find her answer in
-  // another piece than she chose.
-  answered: List<Text> = [],
 }
 
 // The first rule that doesn't give way decides. A pattern with no rules never finds anything.
-pub data Pattern { rules: List<Rule>, conventions: Frozen<Conventions> }
+pub data Pattern { rules: List<Rule>, conventions: Frozen<Conventions>, wariness: Wariness? = none }
 
 pub fn Pattern.choose(self, description: Description) -> Choice {
   claim result is not :measure(_) or result.is_valid(:length, description)
 
   for rule in @rules {
-    if rule.decide(description, @conventions.value) is some(choice) { return choice }
+    if @decide(rule, description) is some(choice) { return choice }
   }
 
   :nothing
@@ -98,14 +80,21 @@ pub fn Pattern.value(self, description: Description) -> Value {
   @choose(description).value(description)
 }
 
-// Returns none if the rule gives way to the next one. It doesn't at a size that it can't read, or
-// at a match that has to wait, since the next rule would fill the field from another piece.
+// Like `Rule.decide`, but a wary pattern first looks at what the rule has found.
+fn Pattern.decide(self, rule: Rule, description: Description) -> Choice? {
+  choice = try rule.decide(description, @conventions.value)
+  wariness = @wariness else return choice
+  span = choice.span() else return choice
+  if wariness.accepts(description, span, @conventions.value.materials) { return choice }
+  if wariness.condition.gives_way { none } else { Choice.nothing }
+}
+
+// Returns none if the rule gives way to the next one. It doesn't at a size in inches, since the
+// next rule would fill the field from another piece.
 pub fn Rule.decide(self, description: Description, conventions: Conventions) -> Choice? {
   if @lands_on_inches(description) { return Choice.nothing }
   choice = @choose(description, conventions)
-  span = try choice.span()
-  if conventions.meets(@condition, description, span) { return choice }
-  if @condition is :confirmed { none } else { Choice.nothing }
+  if choice is :nothing { none } else { choice }
 }
 
 // It may land on one piece of a size, or on the size as a whole.
@@ -143,27 +132,6 @@ pub fn Rule.choose(self, description: Description, conventions: Conventions) -> 
     :number_in(_) => read_measure(description, span.first, :refused, conventions)
     :known_material | :qualified_material | :word | :stretch | :pieces(_) => :words(span)
   }
-}
-
-fn Conventions.meets(self, condition: Condition, description: Description, span: Span) -> Bool {
-  is_familiar = match condition {
-    :always => true
-    :no_doubt => @is_settled(description, span.first)
-    :confirmed => @materials.has(description.keys(span.first, span.last))
-    :no_new_word => not @has_new_word(description, span)
-  }
-
-  is_familiar or @answered.has(description.text)
-}
-
-fn Conventions.is_settled(self, description: Description, at: Size) -> Bool {
-  number = description.doubted_at(at) else return true
-  @settled.any(chosen => number.is_settled_by(chosen))
-}
-
-fn Conventions.has_new_word(self, description: Description, span: Span) -> Bool {
-  (word_before(description, span.first) is some(before) and not @words_before.has(before))
-    or (word_after(description, span.last) is some(after) and not @words_after.has(after))
 }
 
 // Returns each place where the target has the rule's neighbors.
@@ -283,7 +251,7 @@ fn next_written_unit(description: Description, at: Size) -> Unit? {
 // Describes the whole pattern.
 pub fn Pattern.text(self) -> Text {
   if @rules.is_empty() { return "never given" }
-  rules = @rules.map(rule => rule.text()).join("; or else ")
+  rules = @rules.map(rule => @rule_text(rule)).join("; or else ")
   "{rules}{@conventions.value.text()}"
 }
 
@@ -295,8 +263,8 @@ pub spec fn Pattern.is_reason_for(
   value: Value,
 ) -> Bool {
   any rule in @rules {
-    rule.decide(description, @conventions.value) is some(choice)
-      and reason == rule.reason(choice, @conventions.value)
+    @decide(rule, description) is some(choice)
+      and reason == @rule_reason(rule, choice)
       and choice.value(description) == value
   }
 }
@@ -308,20 +276,24 @@ pub fn Pattern.reason(self, description: Description) -> Text {
   }
 
   for rule in @rules {
-    choice = rule.decide(description, @conventions.value) else continue
-    return rule.reason(choice, @conventions.value)
+    choice = @decide(rule, description) else continue
+    return @rule_reason(rule, choice)
   }
 
   @text()
 }
 
 // The rule, with the conventions if its choice depends on them.
-fn Rule.reason(self, choice: Choice, conventions: Conventions) -> Text {
+fn Pattern.rule_reason(self, rule: Rule, choice: Choice) -> Text {
   if choice is :measure(measure) and measure.is_in_thousands {
-    "{@text()}{conventions.text()}"
+    "{@rule_text(rule)}{@conventions.value.text()}"
   } else {
-    @text()
+    @rule_text(rule)
   }
+}
+
+fn Pattern.rule_text(self, rule: Rule) -> Text {
+  rule.text() + (@wariness?.condition.phrase else "")
 }
 
 fn Conventions.text(self) -> Text {
@@ -360,7 +332,7 @@ pub fn Rule.text(self) -> Text {
     :number_in(_) | :known_material | :qualified_material | :word | :stretch | :pieces(_) => ""
   }
 
-  "the {which}{what}{places}{unit}{@condition.phrase}"
+  "the {which}{what}{places}{unit}"
 }
 
 // Gives a phrase such as ` after [# x]`, in which # is any number, and "#" is that sign.

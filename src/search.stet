@@ -3,8 +3,8 @@
 import ./choice { Choice, Span, Value }
 import ./description { Description }
 import ./exact { Mark }
-import ./material_words { word_after, word_before }
-import ./pattern { Condition, Conventions, Neighbor, Occurrence, Pattern, Rule, Target }
+import ./pattern { Conventions, Neighbor, Occurrence, Pattern, Rule, Target }
+import ./wariness { Condition, Familiar, Wariness }
 
 pub data Example { description: Description, choice: Choice }
 
@@ -45,7 +45,8 @@ pub fn propose(examples: [Example]) -> Proposal {
   base_rules = in_order(base)
   simplest = readings.map(reading => Pattern { rules: base_rules, conventions: reading })
   others = variants(base, rules, wanted).map(variant => Pattern { rules: variant, conventions })
-  Proposal { patterns: simplest + others + wary_patterns(base, wanted, conventions, examples) }
+  wary = wary_patterns(base, wanted, conventions, familiar_from(examples))
+  Proposal { patterns: simplest + others + wary }
 }
 
 // Returns the rules of each variant of the base, which is led by one of the sound rules. The base's
@@ -67,25 +68,32 @@ fn wary_patterns(
   base: [SoundRule],
   wanted: [Bool],
   conventions: Frozen<Conventions>,
-  examples: [Example],
+  familiar: Frozen<Familiar>,
 ) -> List<Pattern> {
-  familiar = with_familiar(conventions.value, examples)
   var patterns = List<Pattern>()
 
   // These targets can find a material that was never confirmed.
   base_rules = in_order(base)
   if base_rules.any(rule => rule.target is :qualified_material | :word | :stretch | :pieces(_)) {
-    patterns.push(wary(base_rules, :confirmed, familiar))
+    wariness = Wariness { condition: :confirmed, familiar }
+    patterns.push(Pattern { rules: base_rules, conventions, wariness })
   }
 
   // Each rule leads, since a later one's match may have to wait, and only seem to equal the
   // first's.
   for sound in base {
     condition: Condition = if sound.rule.target.is_number() { :no_doubt } else { :no_new_word }
-    patterns.push(wary(in_order(led_by(sound, base, wanted)), condition, familiar))
+    rules = in_order(led_by(sound, base, wanted))
+    patterns.push(Pattern { rules, conventions, wariness: Wariness { condition, familiar } })
   }
 
   patterns
+}
+
+fn familiar_from(examples: [Example]) -> Frozen<Familiar> {
+  var familiar = Familiar()
+  for example in examples { familiar.add(example.description, example.choice) }
+  Frozen.of(familiar)
 }
 
 fn in_order(picked: [SoundRule]) -> List<Rule> {
@@ -95,35 +103,6 @@ fn in_order(picked: [SoundRule]) -> List<Rule> {
   }
 
   rules
-}
-
-fn wary(rules: [Rule], condition: Condition, conventions: Frozen<Conventions>) -> Pattern {
-  Pattern { rules: rules.map(rule => Rule { ..rule, condition }), conventions }
-}
-
-// Adds what wary rules go by. Only the pieces that the editor chose make others familiar.
-fn with_familiar(conventions: Conventions, examples: [Example]) -> Frozen<Conventions> {
-  var familiar = copy conventions
-  for example in examples {
-    familiar.answered.push(example.description.text)
-    match example.choice {
-      :nothing => {}
-      :measure(measure) => if example.description.doubted_at(measure.at) is some(number) {
-        familiar.settled.push(number)
-      }
-      :words(span) => {
-        if word_before(example.description, span.first) is some(word) {
-          familiar.words_before.push_unique(word)
-        }
-
-        if word_after(example.description, span.last) is some(word) {
-          familiar.words_after.push_unique(word)
-        }
-      }
-    }
-  }
-
-  Frozen.of(familiar)
 }
 
 // Returns the rule with one neighbor fewer, on either side.
