@@ -1,12 +1,13 @@
 // Keeps the editor's answers and splits in a JSON file. Patterns aren't saved, since they follow
-// from these.
+// from these. `Saved` is the file's format.
+part earlier_readings
+
 import file_changes { Snapshot }
 import io
 import json { Json }
 import ./choice { Choice, Field, Measure, Span }
 import ./description { Description }
 import ./inches { is_open_inches }
-import ./pieces { Piece }
 import ./splits { Split }
 import ./unit_words { abbreviation_at }
 import ./units { Unit }
@@ -16,6 +17,7 @@ import ./workbook { Answer }
 // descriptions can't silently move a choice.
 data Pick { start: Size, end: Size, unit: Unit? = none, is_in_thousands: Bool = false }
 
+// An answer of nothing has no pick. Only a diameter's or a length's pick has a unit.
 data SavedAnswer { group: Text, description: Text, field: Field, pick: Pick? = none }
 data Saved { answers: List<SavedAnswer>, splits: List<Split> = [] }
 Saved is Json { is_saved = true }
@@ -74,8 +76,12 @@ fn decode(bytes: [u8]) -> Contents {
   var answers = List<Answer>()
   for at, saved in file.answers {
     description = Description(saved.description)
-    if was_misread(saved, description) { continue }
-    choice = choice_of(saved, description) else fail BadAnswer { number: at + 1 }
+    var pick = saved.pick
+    if saved.pick is some(earlier) {
+      pick = carried_over(earlier, saved.field, description) else continue
+    }
+
+    choice = choice_of(pick, saved.field, description) else fail BadAnswer { number: at + 1 }
     answers.push(Answer {
       group: saved.group,
       description: saved.description,
@@ -87,60 +93,9 @@ fn decode(bytes: [u8]) -> Contents {
   Contents { answers, splits: file.splits }
 }
 
-// An answer counts as none if it chose a size that an earlier version read differently.
-fn was_misread(saved: SavedAnswer, description: Description) -> Bool {
-  measures_part_of_inches(saved, description)
-    or leaves_out_unit(saved, description)
-    or takes_abbreviation_for_meters(saved, description)
-    or cuts_off_decimal_comma(saved, description)
-}
-
-// Earlier versions let a number such as the 1 in 1 1/2" be chosen. They never allowed a piece that
-// has its own inch mark, so such a pick still means a damaged file.
-fn measures_part_of_inches(saved: SavedAnswer, description: Description) -> Bool {
-  pick = saved.pick else return false
-  saved.field.is_length and pick.unit is not none and description.pieces.any(piece => {
-    (piece.start, piece.end) == (pick.start, pick.end) and is_open_inches(piece)
-  })
-}
-
-// Earlier versions took the "inxL" of "2inxL=3" for a word, so the 2 could be chosen without its
-// unit.
-fn leaves_out_unit(saved: SavedAnswer, description: Description) -> Bool {
-  pick = saved.pick else return false
-  at = description.pieces.find_where(piece => piece.start < pick.end < piece.end) else return false
-  next = description.pieces.get(at + 1) else return false
-  description.continues_code(at + 1) and next.key.starts_with("x") and next.key != "x"
-}
-
-// Earlier versions read the "12 M" of "12 M/F" as one piece, in meters.
-fn takes_abbreviation_for_meters(saved: SavedAnswer, description: Description) -> Bool {
-  pick = saved.pick else return false
-  at = description.pieces.find_where(piece => piece.start == pick.start) else return false
-  next = description.pieces.get(at + 1) else return false
-  saved.field.is_length
-    and pick.unit is :m
-    and next.end == pick.end
-    and abbreviation_at(description.text, next.start) is not none
-}
-
-// Earlier versions took the comma of "L=,5m" for a separator. A material that began after it still
-// stands, but one that ended with it can't.
-fn cuts_off_decimal_comma(saved: SavedAnswer, description: Description) -> Bool {
-  pick = saved.pick else return false
-  cut = if saved.field.is_length { pick.start } else { pick.end }
-  description.pieces.any(piece => is_just_after_comma(piece, cut))
-}
-
-fn is_just_after_comma(piece: Piece, offset: Size) -> Bool {
-  piece.is_numeric() and piece.key.starts_with(",") and offset == piece.start + 1
-}
-
-fn choice_of(saved: SavedAnswer, description: Description) -> Choice? {
-  pick = saved.pick else return Choice.nothing
-  first = try description.pieces.find_where(
-    piece => piece.start == pick.start or is_just_after_comma(piece, pick.start)
-  )
+fn choice_of(saved: Pick?, field: Field, description: Description) -> Choice? {
+  pick = saved else return Choice.nothing
+  first = try description.pieces.find_where(piece => piece.start == pick.start)
   last = try description.pieces.find_where(piece => piece.end == pick.end)
   choice: Choice = if pick.unit is some(unit) and first == last {
     :measure(Measure { at: first, unit, is_in_thousands: pick.is_in_thousands })
@@ -148,5 +103,5 @@ fn choice_of(saved: SavedAnswer, description: Description) -> Choice? {
     :words(Span { first, last })
   }
 
-  if choice.is_valid(saved.field, description) { choice } else { none }
+  if choice.is_valid(field, description) { choice } else { none }
 }

@@ -65,6 +65,8 @@ test "a damaged file is refused" {
   }
 }
 
+// ---- Picks that earlier versions saved (earlier_readings.stet) ----
+
 fn decoded_pick(text: Str, field: Field, pick: Pick) -> List<Answer> {
   decode(json.encode(Saved {
     answers: [SavedAnswer { group: "", description: text, field, pick }],
