@@ -42,6 +42,30 @@ test "one confirmation fills in the catalog" with scenarios {
   })
 }
 
+const readme: Str = embed "../README.md"
+const sample: Str = embed "../sample/parts.csv"
+
+// The lines of the README's block that has this text.
+fn shown_in_readme(text: Str) -> List<Text> {
+  block =
+    readme.split_text("\n\n").first_where(lines => lines.contains(text)) else panic("it's gone")
+  block.lines().map(line => copy line.trim())
+}
+
+test "the README's first run goes as it's shown" with scenarios {
+  with_catalog(() => {
+    write_file("parts.csv", sample)
+    app = start_command("parts.csv", has_terminal: true)
+    for line in shown_in_readme("Part in rods") { press(app, "", line) }
+    press(app, "\r", "That settled 11 fields")
+    expect screen(app).contains("ROD Ø20 L=75cm BRASS")
+      and screen(app).contains("> Length    750 mm")
+    press(app, "\re", "Exported to filled.csv")
+    exported = read_file("filled.csv") else ""
+    for row in shown_in_readme("id,group,description") { expect exported.lines().has(row) }
+  })
+}
+
 test "an accepted answer survives a power cut" with scenarios {
   with_catalog(() => {
     press(started("0/6 fields"), "\r", "Confirmed")
